@@ -1,0 +1,77 @@
+// What a search has seen: which file had which name in which snapshots.
+//
+// Most names lead to the same file in hundreds of snapshots, so the catalog keeps one run for each
+// such stretch. Its size follows the number of distinct files, and not the number of names.
+import json { Json }
+
+// One file, whatever its names. The size and time tell it from a later file that reuses its inode.
+pub data FileId { device: Int, inode: Int, size: Int, modified_seconds: Int, modified_nanos: Int }
+pub FileId is Json
+
+// `special` is a pipe, a socket or a device, which has no contents.
+pub type Kind = regular | symlink | special
+
+// One name in one snapshot. `path` starts at the snapshot's top.
+pub data Entry { path: Text, id: FileId, kind: Kind, links: Int }
+
+// `series` is a position among the searched folders. `name` is empty if that's a single tree.
+pub data Snapshot { series: Size, name: Text }
+
+pub data File {
+  id: FileId,
+  kind: Kind,
+  links: Int,            // the link count, which counts its names anywhere on the disk
+  names_found: Int = 0,  // its names in the searched folders
+  paths: List<Text> = [],
+}
+
+// A stretch of neighboring snapshots in one series, in which one path leads to one file.
+pub data Run { file: Size, first: Size, last: Size }
+
+pub type Catalog {
+  pub readonly snapshots: List<Snapshot> = [],
+  pub readonly files: List<File> = [],
+  pub readonly runs: Map<Text, List<Run>> = Map(),  // by path, in the order of the snapshots
+  positions: Map<FileId, Size> = Map(),
+}
+
+pub fn Catalog.new() -> Catalog { Catalog {} }
+
+// Adds a snapshot that comes after those that have been added.
+pub fn Catalog.add_snapshot(edit self, take snapshot: Snapshot, entries: [Entry]) {
+  now = @snapshots.size
+  follows = @snapshots.last()?.series == snapshot.series
+  @snapshots.push(snapshot)
+
+  for entry in entries {
+    position = @positions.get_or_insert(entry.id, @files.size)
+    if position == @files.size {
+      @files.push(File { id: entry.id, kind: entry.kind, links: entry.links })
+    }
+
+    edit file = @files[position]
+    edit runs = @runs.get_or_insert(entry.path, [])
+    file.links = max(file.links, entry.links)  // A backup may add links during the search.
+    file.names_found += 1
+    if follows and runs.last() is some(run) and run.file == position and run.last == now - 1 {
+      runs[runs.size - 1].last = now
+      continue
+    }
+
+    if file.names_found == 1 or runs.all(run => run.file != position) {
+      file.paths.push(entry.path)
+    }
+
+    runs.push(Run { file: position, first: now, last: now })
+  }
+}
+
+pub fn Catalog.runs_at(self, path: Str) -> [Run] { @runs.get(path) else [] }
+
+pub fn Catalog.file_with(self, id: FileId) -> read File? { @files[try @positions.get(id)] }
+
+// Returns true if `later` begins in the very next snapshot after `earlier` ends.
+pub fn Catalog.are_neighbors(self, earlier: Run, later: Run) -> Bool {
+  later.first == earlier.last + 1
+    and @snapshots[earlier.last].series == @snapshots[later.first].series
+}

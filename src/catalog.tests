@@ -1,0 +1,22 @@
+import ./sketches { file_id, sketch }
+
+fn stretches(catalog: Catalog, path: Str) -> List<(Int, Int)> {
+  catalog.runs_at(path).map(run => (run.first, run.last))
+}
+
+test "a run ends at a new file, at a gap and at the end of a series" {
+  catalog = sketch(["a=x1", "a=x1", "a=y1", "", "a=y1", "|", "a=y1"])
+  expect stretches(catalog, "a") == [(0, 1), (2, 2), (4, 4), (5, 5)]
+  expect stretches(catalog, "b").is_empty()
+
+  runs = catalog.runs_at("a")
+  expect catalog.are_neighbors(runs[0], runs[1])
+  expect not catalog.are_neighbors(runs[1], runs[2]) and not catalog.are_neighbors(runs[2], runs[3])
+}
+
+test "a file has each of its paths once, and counts all of its names" {
+  catalog = sketch(["a=x1", "b=x1 c=x2", "a=x1 b=x1"], outside: ["x1"])
+  expect catalog.file_with(file_id("x1")) is some(File { links: 5, names_found: 4, .. })
+  expect catalog.file_with(file_id("x1"))?.paths == ["a", "b"]
+  expect catalog.file_with(file_id("y1")) is none
+}

@@ -1,0 +1,73 @@
+// The names of files and snapshots.
+import system
+
+// Returns a path that an officer typed in the form that a search gives it, such as a/b.pdf. Returns
+// none if it doesn't name something below a snapshot's top.
+pub fn normalize(typed: Str) -> Text? {
+  if typed.starts_with("/") { return none }
+  parts = typed.split('/').filter(part => part != "" and part != ".")
+  if parts.is_empty() or parts.any(part => part == "..") { return none }
+  parts.join("/")
+}
+
+// Returns true if `path` is `top` itself, or is in the folder `top` at any depth.
+pub fn is_within(path: Str, top: Str) -> Bool {
+  rest = path.strip_prefix(top) else return false
+  rest.is_empty() or rest.starts_with("/")
+}
+
+// Joins two paths, of which either may be empty.
+pub fn join(folder: Str, below: Str) -> Text {
+  if folder.is_empty() or below.is_empty() { "{folder}{below}" } else { "{folder}/{below}" }
+}
+
+// Splits a path into its folder, which may be empty, and its last name.
+pub fn split(path: Str) -> (Text, Text) {
+  (before, after) = path.cut_last('/')
+  if after is some(name) { (before, name) } else { ("", path) }
+}
+
+// Escapes a name so that it can't forge a line of a report, and so that two names never look alike
+// because of the escaping.
+pub fn show(name: Str) -> Text {
+  var shown = ""
+  for char in name.chars {
+    if char == '\\' {
+      shown.add(`\\`)
+    } else if char.is_unsafe_to_print() {
+      for byte in system.raw_name_bytes("{char}") { shown.add("\\x{Int(byte).hex(2)}") }
+    } else {
+      shown.push_char(char)
+    }
+  }
+
+  shown
+}
+
+// Sorts the names of snapshots so that neighbors in time are next to each other. Numbers count by
+// their value, so daily.2 comes before daily.10, and a German date counts as year, month and day.
+pub fn in_series_order(snapshots: [Text]) -> List<Text> {
+  snapshots.sorted_by(name => (order_key(name), copy name))
+}
+
+// Splits a name into runs of digits and runs of other bytes. A number's length is compared first.
+fn order_key(name: Str) -> List<(Int, List<u8>)> {
+  var runs = name.bytes.chunks_by(byte => byte.is_digit()).map(run => copy run)
+  for at in 0..runs.size - 4 {
+    if is_german_date(runs[at..at + 5]) { runs.swap(at, at + 4) }
+  }
+
+  runs.map(run => (if is_number(run) { run.size } else { 0 }, run))
+}
+
+fn is_number(run: [u8]) -> Bool { run.all(byte => byte.is_digit()) }
+
+fn is_german_date(runs: [List<u8>]) -> Bool {
+  [day, dot, month, second_dot, year] = runs else return false
+  is_number(day)
+    and day.size <= 2
+    and month.size <= 2
+    and year.size == 4
+    and dot == ".".bytes
+    and second_dot == ".".bytes
+}

@@ -1,0 +1,28 @@
+test "a typed path is tidied, and has to stay below a snapshot's top" {
+  expect normalize("./kunden//Müller/") == "kunden/Müller"
+  expect normalize(each("", ".", "./", "/kunden", "..", "kunden/../x")) is none
+}
+
+test "a folder doesn't cover a longer name beside it" {
+  expect is_within(each("kunden/17", "kunden/17/a/b"), "kunden/17")
+  expect not is_within(each("kunden/170", "kunden/17.pdf", "kunden"), "kunden/17")
+}
+
+test "a path is split at its last slash, and joined again" {
+  expect split("a/b/c") == ("a/b", "c") and split("c") == ("", "c")
+  expect join("a/b", "c") == "a/b/c" and join("", "c") == "c" and join("a", "") == "a"
+}
+
+test "line breaks and bytes that aren't UTF-8 are escaped" {
+  expect show("Müller\n2 kept") == `Müller\x0a2 kept`
+  expect show(system.decode_file_name(['M', 0xfc])) == `M\xfc`
+  expect show(`M\xfc`) == `M\\xfc`
+}
+
+fn expect_order(snapshots: List<Text>) { expect in_series_order(snapshots.reversed()) == snapshots }
+
+test "snapshots are ordered by the numbers and dates in their names" {
+  expect_order(["2026-12-31", "2027-01-01", "2027-01-01T09", "2027-01-02"])
+  expect_order(["daily.0", "daily.2", "daily.10", "weekly.0"])
+  expect_order(["Stand 30.11.2026", "Stand 1.12.2026", "Stand 02.01.2027"])
+}

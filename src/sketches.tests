@@ -1,0 +1,41 @@
+// Builds catalogs for tests from sketches of snapshots.
+//
+// A snapshot is sketched as "a=x1 b=x1 c=x2 d=y1". Each word is a path and a file, and a file's
+// letter stands for its contents. So a and b are hard links, c is a copy, and d is something else.
+// A snapshot that's just "|" starts another series.
+import ./catalog { Catalog, Entry, FileId, Snapshot }
+
+// Files with the letter e are empty. All others have the same size.
+pub fn file_id(file: Str) -> FileId {
+  inode = Int(file[0]) * 1000 + (file[1..].to_int() else panic("a file is a letter and a number"))
+  size = if file[0] == 'e' { 0 } else { 5 }
+  FileId { device: 1, inode, size, modified_seconds: 0, modified_nanos: 0 }
+}
+
+// Each file in `outside` has a further name that's in no snapshot.
+pub fn sketch(snapshots: List<Text>, outside: List<Text> = []) -> Catalog {
+  var links = Map<Text, Int>()
+  for file in outside { links.increment(file) }
+  for snapshot in snapshots {
+    for word in snapshot.words() {
+      if word.cut('=') is (_, some(file)) { links.increment(file) }
+    }
+  }
+
+  var catalog = Catalog.new(), series = 0
+  for at, snapshot in snapshots {
+    if snapshot == "|" {
+      series += 1
+      continue
+    }
+
+    entries = snapshot.words().map(word => {
+      (path, some(file)) = word.cut('=') else panic("a word is PATH=FILE")
+      Entry { path, id: file_id(file), kind: :regular, links: links.get(file) else 0 }
+    })
+
+    catalog.add_snapshot(Snapshot { series, name: "day{at + 1}" }, entries)
+  }
+
+  catalog
+}
