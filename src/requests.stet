@@ -1,0 +1,104 @@
+// An erasure request: the items that were found for it, and what the reviewer decided about each.
+import json { Json }
+
+// `digest` is a SHA-256 in hex.
+pub data Contents { size: Int, digest: Text }
+
+// How an item was found. A number is the position of the item that led to it.
+pub type Clue =
+  | known_path
+  | hard_link(Size)
+  | version(Size)    // It had that item's name in the snapshot just before or after.
+  | same_name(Size)  // It had that item's name, which may have been reused.
+  | same_contents(Size)
+
+pub type Decision = undecided | erase | keep
+
+// One name with one contents, in however many snapshots. Decisions are about items and not inodes,
+// so that they still hold after the snapshots have been rotated, moved or restored.
+pub data Item { path: Text, contents: Contents, clue: Clue, decision: Decision = :undecided }
+
+pub type Request {
+  pub readonly name: Text,
+  pub readonly known_paths: List<Text> = [],
+  pub readonly items: List<Item> = [],
+}
+  claim every at in 0..@items.size { @items[at].clue.is_from_before(at) }
+
+pub Request is Json
+
+pub fn Clue.is_from_before(self, position: Int) -> Bool {
+  match self {
+    :known_path => true
+    :hard_link(source) | :version(source) | :same_name(source) | :same_contents(source) =>
+      source < position
+  }
+}
+
+pub fn Request.new(name: Str) -> Request { Request { name } }
+
+pub fn Request.add_known_path(edit self, path: Str) { @known_paths.push_unique(path) }
+
+pub fn Request.add_item(edit self, path: Str, take contents: Contents, clue: Clue) {
+  require clue.is_from_before(@items.size)
+  claim @items.size == (old @items).size + 1 and @items[..@items.size - 1] == old @items
+  claim @items[@items.size - 1].decision is :undecided
+
+  @items.push(Item { path, contents, clue })
+}
+
+// Records that an item which was found in another way has turned out to be at a known path.
+pub fn Request.mark_known(edit self, at: Size) {
+  require at < @items.size
+
+  @items[at].clue = :known_path
+}
+
+// Returns true if the item counts as the customer's: the reviewer has said so, or hard links and
+// versions lead to it from such an item or from a known path. Keeping an item cuts the trail there.
+pub fn Request.is_traced(self, position: Size) -> Bool {
+  require position < @items.size
+
+  var at = position
+  loop {
+    item = @items[at]
+    if item.decision is not :undecided { return item.decision is :erase }
+    match item.clue {
+      :known_path => return true
+      :hard_link(source) | :version(source) => at = source
+      :same_name(_) | :same_contents(_) => return false
+    }
+  }
+}
+
+pub fn Request.decide(edit self, at: Size, decision: Decision) {
+  require at < @items.size
+
+  @items[at].decision = decision
+}
+
+// Approves the traced items among the first `reviewed`. Later ones are left out, since another run
+// may have added them after the reviewer read the report.
+pub fn Request.approve(edit self, reviewed: Size) {
+  require reviewed <= @items.size
+  claim @items.size == (old @items).size
+  claim every at in 0..@items.size {
+    if at >= reviewed or needs_own_decision((old @items)[at]) { @items[at] == (old @items)[at] }
+  }
+
+  // Each item comes after its source, so one pass follows a whole trail.
+  for at in 0..reviewed {
+    item = @items[at]
+    is_on_trail = match item.clue {
+      :known_path => true
+      :hard_link(source) | :version(source) => @items[source].decision is :erase
+      :same_name(_) | :same_contents(_) => false
+    }
+
+    if is_on_trail and item.decision is :undecided { @items[at].decision = :erase }
+  }
+}
+
+spec fn needs_own_decision(item: Item) -> Bool {
+  item.clue is :same_contents(_) | :same_name(_) or item.decision is :keep
+}
