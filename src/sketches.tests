@@ -4,6 +4,9 @@
 // letter stands for its contents. So a and b are hard links, c is a copy, and d is something else.
 // A snapshot that's just "|" starts another series.
 import ./catalog { Catalog, Entry, FileId, Snapshot }
+import ./evidence { Evidence, Reading }
+import ./requests { Contents, Request }
+import ./tracing
 
 // Files with the letter e are empty. All others have the same size.
 pub fn file_id(file: Str) -> FileId {
@@ -38,4 +41,24 @@ pub fn sketch(snapshots: List<Text>, outside: List<Text> = []) -> Catalog {
   }
 
   catalog
+}
+
+// Reads a sketched file. Those with the letter u can't be read.
+pub fn read_sketched(catalog: Catalog, file: Size) -> Reading? {
+  id = catalog.files[file].id
+  letter = u8(id.inode / 1000)
+  if letter == 'u' { return none }
+  Reading { contents: Contents { size: id.size, digest: "{Char(letter)}" } }
+}
+
+pub fn trace_again(edit request: Request, catalog: Catalog) {
+  var evidence = Evidence.new(catalog)
+  tracing.trace(edit request, catalog, edit evidence, file => read_sketched(catalog, file))
+}
+
+pub fn traced_from(known_path: Str, catalog: Catalog) -> Request {
+  var request = Request.new("K-17")
+  request.add_known_path(known_path)
+  trace_again(edit request, catalog)
+  request
 }
