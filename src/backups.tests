@@ -1,0 +1,34 @@
+// Builds read-only linked backups on a test's disk.
+import file_details
+import io
+import system { FileTime }
+import ./names
+
+pub fn at(path: Str) -> Path { system.any_path(path) }
+
+// Each line makes one name, with the folders above it: "PATH CONTENTS" is a new file,
+// "PATH = OTHER" a hard link, and "PATH -> TARGET" a symbolic link.
+pub fn make_files(lines: List<Text>) {
+  for line in lines {
+    words = line.words().list()
+    path = at(words[0])
+    io.make_folders(at(names.split(words[0]).0))
+    match words {
+      [_, "=", other] => file_details.make_hard_link(at(other), path)
+      [_, "->", target] => file_details.make_symlink(at(target), path)
+      else => io.save(path, words[1..].join(" "))
+    }
+  }
+}
+
+// Makes the folders below `top` read-only, and gives each an old time of its own.
+pub fn seal(top: Str) {
+  for position, entry in io.walk(at(top), _ => true) {
+    if entry.stat.kind is not :folder { continue }
+    time = FileTime.from_seconds(1_700_000_000 + position, 123_456_789)
+    file_details.chmod(entry.path, if position % 2 == 0 { 0o555 } else { 0o2550 })
+    file_details.set_times(entry.path, time, time)
+  }
+
+  io.sync_tree(at(top))
+}

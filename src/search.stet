@@ -1,0 +1,186 @@
+// Reads the backups. Nothing here changes them, or follows a symbolic link.
+import codec
+import cores
+import file_details
+import file_trees
+import io
+import sha256
+import system
+import unix { FileInfo }
+import ./areas { Area }
+import ./catalog { Catalog, Entry, FileId, Kind, Snapshot }
+import ./evidence { Reading }
+import ./names
+import ./requests { Contents }
+
+const retention_attribute = "user.retention"
+
+// `gaps` has a message for each thing that couldn't be read.
+pub data Scan { catalog: Catalog, gaps: List<Text> }
+
+// Names in such a folder would be counted twice, which would hide as many outside names.
+pub data ReachedTwice { folder: Text }
+
+pub ReachedTwice is Shown {
+  fn text(self) -> LogLine {
+    "{@folder} would be searched twice. Do the searched folders overlap?"
+  }
+}
+
+data FolderSeen { path: Text, device: Int, inode: Int }
+
+data Listing {
+  snapshot: Snapshot,
+  entries: List<Entry> = [],
+  folders: List<FolderSeen> = [],
+  gaps: List<Text> = [],
+}
+
+data Progress { scan: Scan, folders: Set<(Int, Int)> = Set() }
+
+// Lists every snapshot, several at a time.
+pub fn scan(areas: [Area]) -> Scan {
+  listed = areas.map(area => area.snapshots())
+  var snapshots = List<Snapshot>()
+  for series, each in listed {
+    for (name, _) in each { snapshots.push(Snapshot { series, name }) }
+  }
+
+  var progress = cores.fold(
+    snapshots,
+    :in_order,
+    Progress { scan: Scan { catalog: Catalog.new(), gaps: [] } },
+    snapshot => list_snapshot(areas[snapshot.series], snapshot),
+    (edit so_far, take listing) => so_far.add(listing),
+  )
+
+  for at, area in areas {
+    if area.snapshots() != listed[at] {
+      progress.scan.gaps.push(gap(area.real_path, "its snapshots changed during the search"))
+    }
+  }
+
+  take progress.scan
+}
+
+fn Progress.add(edit self, listing: Listing) {
+  for folder in listing.folders {
+    if not @folders.add((folder.device, folder.inode)) { fail ReachedTwice { folder: folder.path } }
+  }
+
+  @scan.catalog.add_snapshot(listing.snapshot, listing.entries)
+  @scan.gaps.extend(listing.gaps)
+}
+
+fn list_snapshot(area: Area, snapshot: Snapshot) -> Listing {
+  var listing = Listing { snapshot }
+  top = area.full_path(snapshot.name)
+  area.with_folder(snapshot.name, folder => listing.walk(top, folder)) catch e {
+    listing.gaps.push(gap(top, explain(e)))
+  }
+
+  listing
+}
+
+fn Listing.walk(edit self, top: Str, folder: io.Folder) {
+  @add(top, "", file_details.metadata_of(folder))
+  file_trees.walk_in(folder, entry => {
+    if entry.event is :leaving(..) { return :enter }
+    path = system.decode_file_name(entry.relative_path)
+    metadata = metadata_of_entry(entry) catch e {
+      @gaps.push(gap(names.join(top, path), explain(e)))
+      return :skip
+    }
+
+    if metadata is some(found) { @add(top, path, found) }
+    :enter
+  })
+}
+
+fn metadata_of_entry(entry: file_trees.WalkEntry) -> unix.Metadata? {
+  if entry.event is :failed(reason) { fail file_trees.error_at(entry, reason) }
+  file_trees.metadata_of(entry)
+}
+
+fn Listing.add(edit self, top: Str, take path: Text, metadata: unix.Metadata) {
+  if metadata.kind is :folder {
+    @folders.push(FolderSeen {
+      path: names.join(top, path),
+      device: metadata.device,
+      inode: metadata.inode,
+    })
+
+    return
+  }
+
+  kind: Kind = match metadata.kind {
+    :file => :regular
+    :link => :symlink
+    else => :special
+  }
+
+  @entries.push(Entry { path, id: id_of(metadata), kind, links: metadata.links })
+}
+
+pub fn id_of(metadata: unix.Metadata) -> FileId {
+  FileId {
+    device: metadata.device,
+    inode: metadata.inode,
+    size: metadata.size,
+    modified_seconds: metadata.modified.seconds,
+    modified_nanos: metadata.modified.subsecond_nanos,
+  }
+}
+
+// Reads the catalog's file at `position`. If that fails, it adds to `gaps` and returns none.
+pub fn examine(areas: [Area], catalog: Catalog, position: Size, edit gaps: List<Text>) -> Reading? {
+  file = catalog.files[position]
+  path = file.paths[0]
+  run = catalog.runs_at(path).first_where(each => each.file == position)
+    else panic("a file has a run at each of its paths")
+  snapshot = catalog.snapshots[run.first]
+  area = areas[snapshot.series]
+  below = names.join(snapshot.name, path)
+  read_file(area.folder, below, file.kind, file.id) catch e {
+    gaps.push(gap(area.full_path(below), explain(e)))
+    none
+  }
+}
+
+fn read_file(top: io.Folder, path: Str, kind: Kind, id: FileId) -> Reading {
+  var hash = sha256.Sha256.new(), retention: Text? = none
+  metadata = if kind is :regular {
+    file = top.open(path)
+    file.read_with(chunk => hash.add(chunk))
+    retention = retention_of(file)
+    some(file_details.metadata_of(file))
+  } else {
+    if kind is :symlink { hash.add(file_details.link_target_in(top, path)) }
+    file_details.metadata_in(top, path)
+  }
+
+  if metadata.map(id_of) != id { fail top.error(path, :changed) }
+
+  // The prefix keeps a link from matching a regular file that holds the link's target.
+  prefix = if kind is :regular { "" } else { "{kind.name}:" }
+  Reading {
+    contents: Contents { size: id.size, digest: "{prefix}{codec.hex(hash.digest())}" },
+    retention,
+  }
+}
+
+fn retention_of(file: io.File) -> Text? {
+  match FileInfo.get_attribute(file.handle, retention_attribute) {
+    :ok(value) => value.utf8_lossy()
+    :failed(:missing | :unsupported) => none
+    :failed(reason) => fail file.error(reason)
+  }
+}
+
+// Says why a call failed, without the path that the library gave it.
+pub fn explain(failure: io.Error) -> Text {
+  message = "{io.Error { path: "x", reason: failure.reason }.unquoted()}"
+  message.trim_prefix("x: ")
+}
+
+fn gap(path: Str, reason: Str) -> Text { "{names.show(path)}: {reason}" }
