@@ -12,7 +12,7 @@ pub FileId is Json
 pub type Kind = regular | symlink | special
 
 // One name in one snapshot. `path` starts at the snapshot's top.
-pub data Entry { path: Text, id: FileId, kind: Kind, links: Int }
+pub data Entry { path: Text, id: FileId, kind: Kind, links: Size }
 
 // `series` is a position among the searched folders. `name` is empty if that's a single tree.
 pub data Snapshot { series: Size, name: Text }
@@ -20,8 +20,8 @@ pub data Snapshot { series: Size, name: Text }
 pub data File {
   id: FileId,
   kind: Kind,
-  links: Int,            // the link count, which counts its names anywhere on the disk
-  names_found: Int = 0,  // its names in the searched folders
+  links: Size,            // the link count, which counts its names anywhere on the disk
+  names_found: Size = 0,  // its names in the searched folders
   paths: List<Text> = [],
 }
 

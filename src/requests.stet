@@ -1,5 +1,6 @@
 // An erasure request: the items that were found for it, and what the reviewer decided about each.
 import json { Json }
+import ./whereabouts { Whereabouts }
 
 // `digest` is a SHA-256 in hex.
 pub data Contents { size: Int, digest: Text }
@@ -16,7 +17,13 @@ pub type Decision = undecided | erase | keep
 
 // One name with one contents, in however many snapshots. Decisions are about items and not inodes,
 // so that they still hold after the snapshots have been rotated, moved or restored.
-pub data Item { path: Text, contents: Contents, clue: Clue, decision: Decision = :undecided }
+pub data Item {
+  path: Text,
+  contents: Contents,
+  clue: Clue,
+  decision: Decision = :undecided,
+  whereabouts: Whereabouts = Whereabouts.new(),
+}
 
 pub type Request {
   pub readonly name: Text,

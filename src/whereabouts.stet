@@ -1,0 +1,78 @@
+// Accounts for every name of an item's files, by their link counts.
+//
+// Once the last name in the searched folders is gone, nothing on the disk shows that the file had
+// another. So a file is remembered from one search to the next, until it's known to be gone.
+import json { Json }
+import ./catalog { Catalog, FileId }
+
+pub data StoredFile {
+  id: FileId,
+  areas: List<Text>,         // the folders that were searched when it was last seen
+  names_outside: Size = 0,   // how many names it then had elsewhere
+  is_in_sight: Bool = true,  // whether the last search saw it
+}
+
+// How many snapshots have an item, and the full paths of the first and last of them.
+pub data Presence { snapshots: Int, first: Text, last: Text }
+
+pub type Whereabouts {
+  pub readonly files: List<StoredFile> = [],
+  pub readonly presence: Presence? = none,
+}
+
+pub Whereabouts is Json
+
+// The folders of one search, and whether it could read all that's in them.
+pub data Coverage { areas: List<Text>, is_complete: Bool }
+
+pub fn Whereabouts.new() -> Whereabouts { Whereabouts {} }
+
+// Takes in a search, which found the item in the files `found`.
+pub fn Whereabouts.update(
+  edit self,
+  found: [FileId],
+  take presence: Presence?,
+  catalog: Catalog,
+  coverage: Coverage,
+) {
+  // A file with a name outside is only forgotten once its link count has been seen at zero.
+  claim every file in old @files {
+    if file.names_outside > 0 and not is_seen_gone(catalog, file.id) {
+      @files.any(kept => kept.id == file.id)
+    }
+  }
+
+  // Every link that a search can't account for is recorded.
+  claim every id in found {
+    if catalog.file_with(id) is some(seen) and seen.links > seen.names_found {
+      @files.any(kept => kept.id == id and kept.names_outside == seen.links - seen.names_found)
+    }
+  }
+
+  for id in found {
+    if not @files.any(file => file.id == id) {
+      @files.push(StoredFile { id, areas: coverage.areas })
+    }
+  }
+
+  @files = @files.filter_map(file => file.after_search(catalog, coverage))
+  @presence = presence
+}
+
+spec fn is_seen_gone(catalog: Catalog, id: FileId) -> Bool {
+  catalog.file_with(id) is some(seen) and seen.links == 0
+}
+
+// Returns none if the file has no name left anywhere.
+fn StoredFile.after_search(self, catalog: Catalog, coverage: Coverage) -> StoredFile? {
+  if catalog.file_with(@id) is some(seen) {
+    if seen.links == 0 { return none }
+
+    // More names than links are found if some are removed during the search.
+    names_outside = max(seen.links - seen.names_found, 0)
+    return StoredFile { id: @id, areas: coverage.areas, names_outside }
+  }
+
+  is_covered = coverage.is_complete and @areas.all(area => coverage.areas.has(area))
+  if is_covered and @names_outside == 0 { none } else { StoredFile { ..self, is_in_sight: false } }
+}
