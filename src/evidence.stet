@@ -45,6 +45,9 @@ pub fn Evidence.reading(edit self, file: Size, examine: fn(Size) -> Reading?) ->
   reading
 }
 
+// Returns what's been read of a file, if anything has.
+pub fn Evidence.known(self, file: Size) -> Reading? { try @readings.get(file) }
+
 // Returns the files that have these contents. Being empty tells nothing, so it matches no file.
 pub fn Evidence.files_with(
   edit self,

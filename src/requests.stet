@@ -23,6 +23,7 @@ pub data Item {
   clue: Clue,
   decision: Decision = :undecided,
   whereabouts: Whereabouts = Whereabouts.new(),
+  retention: Text? = none,  // why it has to be kept, as of the last search
 }
 
 pub type Request {
@@ -59,6 +60,14 @@ pub fn Request.mark_known(edit self, at: Size) {
   require at < @items.size
 
   @items[at].clue = :known_path
+}
+
+// Records what a search has shown of an item.
+pub fn Request.locate(edit self, at: Size, take whereabouts: Whereabouts, take retention: Text?) {
+  require at < @items.size
+
+  @items[at].whereabouts = whereabouts
+  @items[at].retention = retention
 }
 
 // Returns true if the item counts as the customer's: the reviewer has said so, or hard links and

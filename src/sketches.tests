@@ -43,12 +43,12 @@ pub fn sketch(snapshots: List<Text>, outside: List<Text> = []) -> Catalog {
   catalog
 }
 
-// Reads a sketched file. Those with the letter u can't be read.
+// Reads a sketched file. Those with the number 9 have the retention attribute.
 pub fn read_sketched(catalog: Catalog, file: Size) -> Reading? {
   id = catalog.files[file].id
   letter = u8(id.inode / 1000)
-  if letter == 'u' { return none }
-  Reading { contents: Contents { size: id.size, digest: "{Char(letter)}" } }
+  retention: Text? = if id.inode % 1000 == 9 { "attribute" } else { none }
+  Reading { contents: Contents { size: id.size, digest: "{Char(letter)}" }, retention }
 }
 
 pub fn trace_again(edit request: Request, catalog: Catalog) {

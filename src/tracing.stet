@@ -30,6 +30,15 @@ pub fn trace(
   }
 
   request = take tracer.request
+
+  // Items that aren't traced have to be located too, for the report.
+  for item in request.items {
+    for run in catalog.runs_at(item.path) {
+      if catalog.files[run.file].id.size == item.contents.size {
+        _ = evidence.reading(run.file, examine)
+      }
+    }
+  }
 }
 
 type Tracer {

@@ -1,0 +1,31 @@
+import ./sketches { read_sketched, sketch, traced_from }
+import ./tracing
+
+fn surveyed(snapshots: List<Text>, marked: Str = "nothing") -> List<Item> {
+  catalog = sketch(snapshots)
+  var request = traced_from("k", catalog), evidence = Evidence.new(catalog)
+  tracing.trace(edit request, catalog, edit evidence, file => read_sketched(catalog, file))
+  marks = [Mark { pattern: marked, reason: "mark" }]
+  survey(edit request, catalog, evidence, marks, Coverage { areas: ["/b"], is_complete: true })
+  request.items
+}
+
+fn retained(items: [Item]) -> List<Text> {
+  items.map(item => "{item.path}: {item.retention else "no"}")
+}
+
+test "an item is where its name has its contents" {
+  items = surveyed(["k=x1", "k=y1", "k=x2", "k=x2"])
+  expect items[0].whereabouts.presence
+    == Presence { snapshots: 3, first: "/b/day1", last: "/b/day4" }
+  expect items.map(item => item.whereabouts.files.size) == [2, 1]
+}
+
+test "a mark on one name retains the file under all, but not a copy" {
+  expect retained(surveyed(["k=x1 copy=x2", "invoice=x1"], marked: "invoice"))
+    == ["k: mark", "invoice: mark", "copy: no"]
+}
+
+test "an attribute in one snapshot retains the item in all" {
+  expect retained(surveyed(["k/a=x1 k/b=y1", "k/a=x9", "k/a=x2"])) == ["k/a: attribute", "k/b: no"]
+}
