@@ -23,13 +23,18 @@ pub data Item {
   clue: Clue,
   decision: Decision = :undecided,
   whereabouts: Whereabouts = Whereabouts.new(),
-  retention: Text? = none,  // why it has to be kept, as of the last search
+  retention: Text? = none,    // why it has to be kept, as of the last search
+  erased_at: Moment? = none,  // when its removal was last begun
 }
+
+// `areas` describes each folder that was searched, and `gaps` each thing that couldn't be read.
+pub data SearchNote { at: Moment, areas: List<Text>, gaps: List<Text> }
 
 pub type Request {
   pub readonly name: Text,
   pub readonly known_paths: List<Text> = [],
   pub readonly items: List<Item> = [],
+  pub last_search: SearchNote? = none,
 }
   claim every at in 0..@items.size { @items[at].clue.is_from_before(at) }
 

@@ -6,7 +6,10 @@
 import ./catalog { Catalog, Entry, FileId, Snapshot }
 import ./evidence { Evidence, Reading }
 import ./requests { Contents, Request }
+import ./retention { Mark }
+import ./survey
 import ./tracing
+import ./whereabouts { Coverage }
 
 // Files with the letter e are empty. All others have the same size.
 pub fn file_id(file: Str) -> FileId {
@@ -61,4 +64,20 @@ pub fn traced_from(known_path: Str, catalog: Catalog) -> Request {
   request.add_known_path(known_path)
   trace_again(edit request, catalog)
   request
+}
+
+// Traces and surveys, as a complete search of one area does.
+pub fn search_again(
+  edit request: Request,
+  catalog: Catalog,
+  marked: Str = "nothing",
+  area: Str = "/b",
+) {
+  var evidence = Evidence.new(catalog)
+  tracing.trace(edit request, catalog, edit evidence, file => read_sketched(catalog, file))
+  marks = [Mark { pattern: marked, reason: "mark" }]
+  survey.survey(edit request, catalog, evidence, marks, Coverage {
+    areas: [area],
+    is_complete: true,
+  })
 }

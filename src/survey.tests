@@ -1,12 +1,8 @@
-import ./sketches { read_sketched, sketch, traced_from }
-import ./tracing
+import ./sketches { search_again, sketch, traced_from }
 
 fn surveyed(snapshots: List<Text>, marked: Str = "nothing") -> List<Item> {
-  catalog = sketch(snapshots)
-  var request = traced_from("k", catalog), evidence = Evidence.new(catalog)
-  tracing.trace(edit request, catalog, edit evidence, file => read_sketched(catalog, file))
-  marks = [Mark { pattern: marked, reason: "mark" }]
-  survey(edit request, catalog, evidence, marks, Coverage { areas: ["/b"], is_complete: true })
+  var request = traced_from("k", sketch(snapshots))
+  search_again(edit request, sketch(snapshots), marked)
   request.items
 }
 

@@ -1,0 +1,82 @@
+// The report on a request, for the review and for the record. It numbers items from 1.
+import ./names { show }
+import ./requests { Clue, Item, Request }
+import ./status { Status }
+
+pub fn full(request: Request) -> Text {
+  var report = "Request {show(request.name)}\n"
+  for path in request.known_paths { report.add("Known path: {show(path)}\n") }
+  if request.last_search is some(search) {
+    report.add("Last search: {search.at}\n")
+    for area in search.areas { report.add("Searched: {area}\n") }
+    for gap in search.gaps { report.add("Not searched: {gap}\n") }
+  }
+
+  for at, each in status.statuses(request) {
+    item = request.items[at]
+    report.add("\n{at + 1}. {show(item.path)}: {each.label}\n")
+    for line in details(item, each) { report.add("   {line}\n") }
+  }
+
+  "{report}\n{summary(request)}"
+}
+
+// Counts the items of each status, in one line.
+pub fn summary(request: Request) -> Text {
+  statuses = status.statuses(request)
+  var parts = List<Text>()
+  for each in Status.all {
+    count = statuses.count(other => other == each)
+    if count > 0 { parts.push("{count} {each.label}") }
+  }
+
+  if not status.is_search_complete(request) { parts.push("the search was incomplete") }
+  "{show(request.name)}: {parts.join("; ")}\n"
+}
+
+fn details(item: Item, status: Status) -> List<Text> {
+  var lines: List<Text> = [
+    describe(item.clue),
+    "{item.contents.size.with_noun("byte", "bytes")}, digest {item.contents.digest.first_bytes(16)}",
+  ]
+
+  if item.whereabouts.presence is some(presence) {
+    lines.push(
+      if presence.snapshots == 1 {
+        "in {show(presence.first)}"
+      } else {
+        "in {presence.snapshots} snapshots, from {show(presence.first)} to {show(presence.last)}"
+      }
+    )
+  } else if item.erased_at is some(time) {
+    lines.push("removed from the searched folders at {time}")
+  }
+
+  if item.retention is some(reason) { lines.push("marked for retention: {show(reason)}") }
+  for file in item.whereabouts.files {
+    inode = "inode {file.id.inode} of device {file.id.device}"
+    if file.names_outside > 0 {
+      count = file.names_outside.with_noun("name", "names")
+      lines.push("the link count of {inode} showed {count} outside the searched folders")
+    }
+  }
+
+  if status is :unconfirmed | :retained {
+    out_of_sight = item.whereabouts.files.filter(file => not file.is_in_sight)
+    for area in Set.of(out_of_sight.flat_map(file => file.areas)) {
+      lines.push("last seen in a search of {show(area)}")
+    }
+  }
+
+  lines
+}
+
+fn describe(clue: Clue) -> Text {
+  match clue {
+    :known_path => "at a known path"
+    :hard_link(source) => "a hard link of item {source + 1}"
+    :version(source) => "the version just before or after item {source + 1}"
+    :same_name(source) => "has the name of item {source + 1}, but may be another document"
+    :same_contents(source) => "only its contents match item {source + 1}"
+  }
+}

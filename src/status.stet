@@ -1,0 +1,51 @@
+// What a report may say of each item.
+import ./requests { Item, Request }
+
+// An open item still needs someone to do something.
+pub table Status | label: Str                                 | is_open: Bool {
+  proposed       | "proposed for erasure"                     | true
+  flagged        | "flagged for review"                       | true
+  approved       | "approved, not yet removed"                | true
+  kept           | "kept by the reviewer"                     | false
+  retained       | "retained"                                 | false
+  name_outside   | "still named outside the searched folders" | false
+  other_name     | "still there under another name"           | false
+  unconfirmed    | "not confirmed gone"                       | true
+  not_found      | "no longer found"                          | false
+  fully_removed  | "fully removed"                            | false
+}
+
+pub fn status_of(request: Request, at: Size) -> Status {
+  require at < request.items.size
+  spec subject = request.items[at]
+  claim if result is :fully_removed {
+    subject.whereabouts.files.is_empty()
+      and subject.whereabouts.presence is none
+      and request.last_search is some(search)
+      and search.gaps.is_empty()
+  }
+
+  claim if subject.retention is not none { result is :retained | :kept }
+
+  item = request.items[at]
+  files = item.whereabouts.files
+  if item.decision is :keep { return :kept }
+  if item.retention is not none { return :retained }
+  if item.decision is :undecided {
+    return if request.is_traced(at) { :proposed } else { :flagged }
+  }
+
+  if item.whereabouts.presence is not none { return :approved }
+  if files.any(file => file.names_outside > 0) { return :name_outside }
+  if files.any(file => file.is_in_sight) { return :other_name }
+  if not files.is_empty() or not is_search_complete(request) { return :unconfirmed }
+  if item.erased_at is none { :not_found } else { :fully_removed }
+}
+
+pub fn is_search_complete(request: Request) -> Bool {
+  request.last_search is some(search) and search.gaps.is_empty()
+}
+
+pub fn statuses(request: Request) -> List<Status> {
+  List.filled_by(request.items.size, at => status_of(request, at))
+}
