@@ -1,0 +1,66 @@
+// What each command does. `folder` is the standing list's.
+import io
+import ./areas { Area }
+import ./findings { Findings }
+import ./names
+import ./report
+import ./requests { Request }
+import ./standing_list
+import ./status
+
+pub table Outcome | exit_code: u8 {
+  done            | 0
+  work_is_open    | 1
+}
+
+pub type Refusal = bad_path(Text) | nothing_at(Text) | no_known_path
+
+pub Refusal is Shown {
+  fn text(self) -> LogLine {
+    match self {
+      :bad_path(path) => "{path} has to be a path below a snapshot's top, such as kunden/17"
+      :nothing_at(path) => "no file was found at or below {path} in any snapshot"
+      :no_known_path => "a new request needs at least one known path"
+    }
+  }
+}
+
+fn normalized(typed: Str) -> Text { names.normalize(typed) else fail Refusal.bad_path(typed) }
+
+pub fn trace(folder: Path, name: Str, typed_paths: [Text], areas: [Area]) -> Outcome {
+  paths = typed_paths.map(typed => normalized(typed))
+  if not paths.is_empty() { standing_list.create_if_missing(folder) }
+  _lock = standing_list.lock(folder)
+  var list = standing_list.load(folder)
+  if not list.requests.any(request => request.name == name) {
+    if paths.is_empty() { fail Refusal.no_known_path }
+    list.requests.push(Request.new(name))
+  }
+
+  at = list.position_of(name)
+  var findings = Findings.gather(areas)
+  for path in paths {
+    // A mistyped path would otherwise pass for a customer with no files.
+    if findings.evidence.paths_within(path).is_empty()
+        and not list.requests[at].known_paths.has(path) {
+      for gap in findings.gaps { io.print_error("not searched: {gap}") }
+      fail Refusal.nothing_at(path)
+    }
+
+    list.requests[at].add_known_path(path)
+  }
+
+  findings.update(edit list.requests[at], list.marks)
+  standing_list.save(folder, list)
+  io.write_stdout(report.full(list.requests[at]))
+  if status.is_search_complete(list.requests[at]) { :done } else { :work_is_open }
+}
+
+pub fn show_report(folder: Path, name: Text?) {
+  list = standing_list.load(folder)
+  if name is some(given) {
+    return io.write_stdout(report.full(list.requests[list.position_of(given)]))
+  }
+
+  io.write_stdout(list.requests.map(request => report.summary(request)).join(""))
+}

@@ -1,0 +1,53 @@
+// One search of the backups, which any number of requests can then be brought up to date with.
+import ./areas { Area }
+import ./catalog { Catalog }
+import ./evidence { Evidence }
+import ./names { show }
+import ./requests { Request, SearchNote }
+import ./retention { Mark }
+import ./search
+import ./survey
+import ./tracing
+import ./whereabouts { Coverage }
+
+pub data Findings {
+  areas: [Area],
+  catalog: Catalog,
+  evidence: Evidence,
+  gaps: List<Text>,
+  at: Moment,
+}
+
+pub fn Findings.gather(areas: [Area]) -> Findings {
+  at = Clock.now()
+  search.Scan { catalog, gaps } = take search.scan(areas)
+  evidence = Evidence.new(catalog)
+  Findings { areas, catalog, evidence, gaps, at }
+}
+
+// Adds what's new to the request's items, and records where each of them is.
+pub fn Findings.update(edit self, edit request: Request, marks: [Mark]) {
+  tracing.trace(
+    edit request,
+    @catalog,
+    edit @evidence,
+    file => search.examine(@areas, @catalog, file, edit @gaps),
+  )
+
+  coverage = Coverage { areas: @areas.map(area => area.real_path), is_complete: @gaps.is_empty() }
+  survey.survey(edit request, @catalog, @evidence, marks, coverage)
+  areas = List.filled_by(@areas.size, series => @describe_area(series))
+  request.last_search = SearchNote { at: @at, areas, gaps: @gaps }
+}
+
+fn Findings.describe_area(self, series: Size) -> Text {
+  path = show(@areas[series].real_path)
+  snapshots = @catalog.snapshots.filter(snapshot => snapshot.series == series)
+  if @areas[series].layout is :tree { return "{path}, as a single tree" }
+  match snapshots {
+    [] => "{path}, with no snapshots"
+    [only] => "{path}, with the snapshot {show(only.name)}"
+    [first, .., last] =>
+      "{path}, with {snapshots.size} snapshots from {show(first.name)} to {show(last.name)}"
+  }
+}

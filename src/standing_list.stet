@@ -1,0 +1,49 @@
+// The standing list: every request, with its decisions, and the marks for retention.
+import io
+import json { Json }
+import ./requests { Request }
+import ./retention { Mark }
+
+pub data StandingList { marks: List<Mark> = [], requests: List<Request> = [] }
+pub StandingList is Json { is_saved = true }
+
+pub type ListError = missing | damaged(Text) | no_such_request(Text)
+
+pub ListError is Shown {
+  fn text(self) -> LogLine {
+    match self {
+      :missing => "--list names no standing list. The first `trace` or `retain` starts one"
+      :damaged(reason) => "the standing list is damaged, and was left as it is: {reason}"
+      :no_such_request(name) => "the standing list has no request named {name}"
+    }
+  }
+}
+
+// Only a command that adds to the list may start one. For any other, a mistyped folder would look
+// like a list with nothing to do.
+pub fn create_if_missing(folder: Path) {
+  io.make_private_folders(folder)
+  _lock = lock(folder)
+  if not io.exists("{folder}/list.json") { save(folder, StandingList {}) }
+}
+
+// Waits for other runs. A command that changes the list holds this from before it loads it.
+pub fn lock(folder: Path) -> io.Lock {
+  io.lock("{folder}/") catch io.Error { reason: :missing, .. } { fail ListError.missing }
+}
+
+pub fn load(folder: Path) -> StandingList {
+  saved = io.read("{folder}/list.json") catch io.Error { reason: :missing, .. } {
+    fail ListError.missing
+  }
+
+  json.decode_saved<StandingList>(saved) catch e { fail ListError.damaged("{e}") }
+}
+
+pub fn save(folder: Path, list: StandingList) {
+  io.save_private("{folder}/list.json", "{json.encode(list)}\n")
+}
+
+pub fn StandingList.position_of(self, name: Str) -> Size {
+  @requests.find_where(request => request.name == name) else fail ListError.no_such_request(name)
+}
