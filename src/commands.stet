@@ -1,4 +1,4 @@
-// What each command does. `folder` is the standing list's.
+// The commands that search or report. `folder` is the standing list's.
 import io
 import ./areas { Area }
 import ./findings { Findings }
@@ -13,22 +13,19 @@ pub table Outcome | exit_code: u8 {
   work_is_open    | 1
 }
 
-pub type Refusal = bad_path(Text) | nothing_at(Text) | no_known_path
+pub type Refusal = nothing_at(Text) | no_known_path
 
 pub Refusal is Shown {
   fn text(self) -> LogLine {
     match self {
-      :bad_path(path) => "{path} has to be a path below a snapshot's top, such as kunden/17"
       :nothing_at(path) => "no file was found at or below {path} in any snapshot"
       :no_known_path => "a new request needs at least one known path"
     }
   }
 }
 
-fn normalized(typed: Str) -> Text { names.normalize(typed) else fail Refusal.bad_path(typed) }
-
 pub fn trace(folder: Path, name: Str, typed_paths: [Text], areas: [Area]) -> Outcome {
-  paths = typed_paths.map(typed => normalized(typed))
+  paths = typed_paths.map(typed => names.parse(typed))
   if not paths.is_empty() { standing_list.create_if_missing(folder) }
   _lock = standing_list.lock(folder)
   var list = standing_list.load(folder)
@@ -62,5 +59,5 @@ pub fn show_report(folder: Path, name: Text?) {
     return io.write_stdout(report.full(list.requests[list.position_of(given)]))
   }
 
-  io.write_stdout(list.requests.map(request => report.summary(request)).join(""))
+  io.write_stdout(report.overview(list.requests, list.marks))
 }

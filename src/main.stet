@@ -3,6 +3,8 @@ import cli
 import io
 import ./areas { Area, Layout }
 import ./commands { Outcome }
+import ./requests { Decision }
+import ./review
 
 // Removes one customer's files from a series of read-only linked backups.
 data Options {
@@ -11,18 +13,38 @@ data Options {
 }
 
 type Command =
-  // find the files, from known paths below a snapshot's top
-  | trace(request: RequestName, paths: List<Text>, Where)
-  | report(request: Text?)  // show what the last search found, for one request or all
+  // find a customer's files, from known paths below a snapshot's top
+  | trace(request: Words, paths: List<Text>, Where)
+  // show what the last search found, for one request or for all
+  | report(request: Text?)
+  // decide about the items with these numbers, such as 3 7-12
+  | decide(request: Text, decision: Decision, items: SomeNumbers)
+  // approve the items that are proposed, but none that's flagged
+  | approve(request: Text, Approve)
+  // mark a file, a folder or a pattern for retention, in every request
+  | retain(pattern: Text, Retain)
+  // take such a mark away
+  | release(pattern: Text)
+
+data Approve {
+  up_to: Int,  // the last item in the report that you reviewed
+}
+
+data Retain {
+  reason: Words,  // why it has to be kept
+}
 
 data Where {
   series: List<cli.File>,  // a folder of snapshots
   tree: List<cli.File>,    // a folder to search as one snapshot, such as a restore
 } where series.size + tree.size > 0, "name the folders to search, with --series or --tree"
 
-type RequestName = Text where not it.is_blank(), "can't be blank"
+type Words = Text where not it.is_blank(), "can't be blank"
+type SomeNumbers = List<review.Numbers> where it.size > 0
 
 Options is cli.Cli { list as "--list FOLDER", command as "COMMAND" }
+Approve is cli.Cli { up_to as "--up-to NUMBER" }
+Retain is cli.Cli { reason as "--reason TEXT" }
 Where is cli.Cli { series as "--series FOLDER", tree as "--tree FOLDER" }
 
 data ListInBackups {}
@@ -51,6 +73,10 @@ fn run(options: Options) -> Outcome {
     :trace(request, paths, folders) =>
       return commands.trace(list, request, paths, folders.open(list))
     :report(request) => commands.show_report(list, request)
+    :decide(request, decision, items) => review.decide(list, request, decision, items)
+    :approve(request, approve) => review.approve(list, request, approve.up_to)
+    :retain(pattern, retain) => review.retain(list, pattern, retain.reason)
+    :release(pattern) => review.release(list, pattern)
   }
 
   :done

@@ -1,6 +1,8 @@
 // These tests run the real main on a simulated machine.
 import file_details
-import server/scenarios { CommandResult, main_host, read_file, run_command, write_file }
+import server/scenarios {
+  CommandResult, check_concurrent, main_host, read_file, run_command, write_file,
+}
 import ./backups { at, make_files, seal }
 
 // The contract began as a scan, was renamed and then changed. The mail has a copy of it.
@@ -98,5 +100,41 @@ test "a damaged list is refused and left as it is" with scenarios {
     write_file("list/list.json", damaged)
     expect tool("trace K k/17 --series b").stderr.contains("the standing list is damaged")
     expect read_file("list/list.json") == damaged
+  })
+}
+
+test "a review approves what's proposed, and decides the rest by number" with scenarios {
+  with_backups(three_days, () => {
+    expect tool("trace K k/17 --series b").exit_code == 0
+    expect tool("decide K keep 3-6") == refused("the request has no item 6")
+    expect tool("decide K keep 0") == refused("the request has no item 0")
+    expect tool("decide K keep 3-2").exit_code == 2
+    expect tool("approve K --up-to 6") == refused("the request has no item 6")
+    expect outcome("approve K --up-to 5")
+      == (0, "K: 1 flagged for review; 4 approved, not yet removed")
+    expect outcome("decide K keep 1 4-5")
+      == (0, "K: 2 approved, not yet removed; 3 kept by the reviewer")
+  })
+}
+
+test "a mark holds until it's released" with scenarios {
+  with_backups(three_days, () => {
+    expect tool("retain k/*/invoice --reason HGB") == CommandResult {}
+    expect tool("trace K k/17 --series b").stdout.contains("3. k/17/invoice: retained\n")
+    expect tool("report").stdout.starts_with("Marked for retention: k/*/invoice (HGB)\n")
+    expect tool("release k") == refused("there is no mark for k")
+    expect tool("release k/*/invoice") == CommandResult {}
+    expect not tool("trace K --series b").stdout.contains("retained")
+  })
+}
+
+test "two reviewers at once lose no decision or mark" with scenarios {
+  with_backups(three_days, () => {
+    expect tool("trace K k/17 --series b").exit_code == 0
+    check_concurrent(
+      "--list list {each("decide K keep 1", "retain mail --reason HGB")}",
+      "--list list approve K --up-to 5",
+      reads: ["--list list report"],
+    )
   })
 }

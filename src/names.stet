@@ -1,12 +1,18 @@
 // The names of files and snapshots.
 import system
 
-// Returns a path that an officer typed in the form that a search gives it, such as a/b.pdf. Returns
-// none if it doesn't name something below a snapshot's top.
-pub fn normalize(typed: Str) -> Text? {
-  if typed.starts_with("/") { return none }
+pub data BadPath { typed: Text }
+
+pub BadPath is Shown {
+  fn text(self) -> LogLine {
+    "{@typed} has to be a path below a snapshot's top, such as kunden/17"
+  }
+}
+
+// Returns a path that an officer typed in the form that a search gives it, such as a/b.pdf.
+pub fn parse(typed: Str) -> Text {
   parts = typed.split('/').filter(part => part != "" and part != ".")
-  if parts.is_empty() or parts.any(part => part == "..") { return none }
+  if typed.starts_with("/") or parts.is_empty() or parts.has("..") { fail BadPath { typed } }
   parts.join("/")
 }
 

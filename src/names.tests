@@ -1,6 +1,6 @@
 test "a typed path is tidied, and has to stay below a snapshot's top" {
-  expect normalize("./kunden//Müller/") == "kunden/Müller"
-  expect normalize(each("", ".", "./", "/kunden", "..", "kunden/../x")) is none
+  expect parse("./kunden//Müller/") == "kunden/Müller"
+  expect parse(each("", ".", "./", "/kunden", "..", "kunden/../x")) fails BadPath { .. }
 }
 
 test "a folder doesn't cover a longer name beside it" {

@@ -1,6 +1,7 @@
 // The report on a request, for the review and for the record. It numbers items from 1.
 import ./names { show }
 import ./requests { Clue, Item, Request }
+import ./retention { Mark }
 import ./status { Status }
 
 pub fn full(request: Request) -> Text {
@@ -19,6 +20,16 @@ pub fn full(request: Request) -> Text {
   }
 
   "{report}\n{summary(request)}"
+}
+
+pub fn overview(requests: [Request], marks: [Mark]) -> Text {
+  var report = ""
+  for mark in marks {
+    report.add("Marked for retention: {show(mark.pattern)} ({show(mark.reason)})\n")
+  }
+
+  for request in requests { report.add(summary(request)) }
+  report
 }
 
 // Counts the items of each status, in one line.

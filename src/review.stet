@@ -1,0 +1,81 @@
+// The commands that record a decision or a mark. They touch only the standing list in `folder`.
+import io
+import ./names
+import ./report
+import ./requests { Decision, Request }
+import ./retention { Mark }
+import ./standing_list
+
+// The numbers of some items in a report, written as 7 or 7-12.
+pub data Numbers { first: Int, last: Int }
+
+pub Numbers is Shown, FromText {
+  fn text(self) -> Text { "{@first}-{@last}" }
+
+  fn read(text: Str) -> Numbers? {
+    (low, high) = text.cut('-')
+    first = try low.parse_digits(10)
+    last = try (high else low).parse_digits(10)
+    if first <= last { Numbers { first, last } } else { none }
+  }
+}
+
+pub type ReviewError = no_such_item(Int) | no_such_mark(Text)
+
+pub ReviewError is Shown {
+  fn text(self) -> LogLine {
+    match self {
+      :no_such_item(number) => "the request has no item {number}"
+      :no_such_mark(pattern) => "there is no mark for {pattern}"
+    }
+  }
+}
+
+fn position_of(request: Request, number: Int) -> Size {
+  if not (1 <= number <= request.items.size) { fail ReviewError.no_such_item(number) }
+  number - 1
+}
+
+fn change_request(folder: Path, name: Str, change: fn(edit Request) fails ReviewError) {
+  _lock = standing_list.lock(folder)
+  var list = standing_list.load(folder)
+  at = list.position_of(name)
+  change(edit list.requests[at])
+  standing_list.save(folder, list)
+  io.write_stdout(report.summary(list.requests[at]))
+}
+
+pub fn approve(folder: Path, name: Str, up_to: Int) {
+  change_request(folder, name, request => request.approve(position_of(request, up_to) + 1))
+}
+
+pub fn decide(folder: Path, name: Str, decision: Decision, items: [Numbers]) {
+  change_request(
+    folder,
+    name,
+    request => for numbers in items {
+      for number in numbers.first..=numbers.last {
+        request.decide(position_of(request, number), decision)
+      }
+    },
+  )
+}
+
+pub fn retain(folder: Path, typed: Str, reason: Str) {
+  pattern = names.parse(typed)
+  standing_list.create_if_missing(folder)
+  _lock = standing_list.lock(folder)
+  var list = standing_list.load(folder)
+  list.marks.retain(mark => mark.pattern != pattern)
+  list.marks.push(Mark { pattern, reason })
+  standing_list.save(folder, list)
+}
+
+pub fn release(folder: Path, typed: Str) {
+  pattern = names.parse(typed)
+  _lock = standing_list.lock(folder)
+  var list = standing_list.load(folder)
+  if not list.marks.any(mark => mark.pattern == pattern) { fail ReviewError.no_such_mark(pattern) }
+  list.marks.retain(mark => mark.pattern != pattern)
+  standing_list.save(folder, list)
+}
