@@ -32,3 +32,16 @@ pub fn seal(top: Str) {
 
   io.sync_tree(at(top))
 }
+
+// Describes every name below `top`, with its mode and time, and a file's inode and contents.
+pub fn picture(top: Str) -> List<Text> {
+  io.walk(at(top), _ => true).map(entry => {
+    metadata = file_details.metadata(entry.path, false) else panic("it was just listed")
+    contents = if metadata.kind is :file { io.read_text(entry.path) } else { "" }
+    "{entry.name} {metadata.mode.to_radix(8, 4)} {metadata.modified} {metadata.inode} {contents}"
+  })
+}
+
+pub fn without(picture: [Text], paths: List<Text>) -> List<Text> {
+  picture.filter(line => not paths.any(path => line.starts_with("{path} ")))
+}
