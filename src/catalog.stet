@@ -33,6 +33,8 @@ pub type Catalog {
   pub readonly files: List<File> = [],
   pub readonly runs: Map<Text, List<Run>> = Map(),  // by path, in the order of the snapshots
   positions: Map<FileId, Size> = Map(),
+  // the snapshots and paths of names that have gone since the scan
+  gone: Set<(Size, Text)> = Set(),
 }
 
 pub fn Catalog.new() -> Catalog { Catalog {} }
@@ -74,4 +76,34 @@ pub fn Catalog.file_with(self, id: FileId) -> read File? { @files[try @positions
 pub fn Catalog.are_neighbors(self, earlier: Run, later: Run) -> Bool {
   later.first == earlier.last + 1
     and @snapshots[earlier.last].series == @snapshots[later.first].series
+}
+
+pub fn Catalog.is_gone(self, snapshot: Size, path: Str) -> Bool { @gone.has((snapshot, path)) }
+
+// What became of a name that was to be removed. `removed` has the link count just afterward.
+pub type Departure = removed(links_left: Size) | already_missing
+
+pub fn Catalog.record(edit self, snapshot: Size, path: Str, file: Size, departure: Departure) {
+  @gone.add((snapshot, path))
+  @files[file].lose_name(departure)
+}
+
+fn File.lose_name(edit self, departure: Departure) {
+  require @names_found > 0
+
+  // Only a link count of zero makes up for a name that wasn't found.
+  claim departure is :removed(0) or @links - @names_found >= old @links - old @names_found
+  claim if @links == 0 and old @links > 1 { departure is :removed(0) }
+  claim if departure is :removed(links_left) { @links >= links_left }
+
+  @names_found -= 1
+  match departure {
+    :removed(0) => @links = 0
+
+    // A lower count means that someone else has removed names, and those may have been found ones.
+    :removed(links_left) => @links = max(links_left, @links - 1)
+
+    // It may have been moved and not removed, so it now counts as a name outside.
+    :already_missing => {}
+  }
 }

@@ -20,3 +20,16 @@ test "a file has each of its paths once, and counts all of its names" {
   expect catalog.file_with(file_id("x1"))?.paths == ["a", "b"]
   expect catalog.file_with(file_id("y1")) is none
 }
+
+fn links_after(departures: List<Departure>) -> (Int, Int) {
+  var catalog = sketch(["a=x1", "a=x1", "a=x1"], outside: ["x1"])
+  for snapshot, departure in departures { catalog.record(snapshot, "a", 0, departure) }
+  (catalog.files[0].links, catalog.files[0].names_found)
+}
+
+test "a name outside still shows after others remove or move the names inside" {
+  expect links_after([:removed(3), :removed(2), :removed(1)]) == (1, 0)
+  expect links_after([:removed(1)]) == (3, 2)
+  expect links_after([:removed(3), :already_missing, :removed(2)]) == (2, 0)
+  expect links_after([:already_missing, :removed(1), :removed(0)]) == (0, 0)
+}

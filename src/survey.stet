@@ -15,7 +15,11 @@ pub fn places_of(item: Item, catalog: Catalog, evidence: Evidence) -> List<Place
   var places = List<Place>()
   for run in catalog.runs_at(item.path) {
     if evidence.known(run.file)?.contents != item.contents { continue }
-    for snapshot in run.first..=run.last { places.push(Place { snapshot, file: run.file }) }
+    for snapshot in run.first..=run.last {
+      if not catalog.is_gone(snapshot, item.path) {
+        places.push(Place { snapshot, file: run.file })
+      }
+    }
   }
 
   places

@@ -1,0 +1,16 @@
+import ./sketches { read_sketched, search_again, sketch, traced_from }
+import ./tracing
+
+test "each approved name is planned once, with the others in its folder" {
+  catalog = sketch(["k/a=x1 k/b=y1 k/bill=z1 copy=x2", "k/a=x1 k/b=w1 old=x1"])
+  var request = traced_from("k", catalog), evidence = Evidence.new(catalog)
+  search_again(edit request, catalog, marked: "k/bill")
+  tracing.trace(edit request, catalog, edit evidence, file => read_sketched(catalog, file))
+  request.decide(2, :keep)  // the later k/b
+  request.approve(request.items.size)
+
+  targets = request.items.flat_map(item => targets_of(item, catalog, evidence))
+  planned = by_folder(targets + targets)
+    .map(batch => "{batch.snapshot}: {batch.targets.map(target => target.path).join(" ")}")
+  expect planned == ["0: k/a k/b", "1: k/a", "1: old"]
+}
