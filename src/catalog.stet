@@ -93,7 +93,7 @@ fn File.lose_name(edit self, departure: Departure) {
 
   // Only a link count of zero makes up for a name that wasn't found.
   claim departure is :removed(0) or @links - @names_found >= old @links - old @names_found
-  claim if @links == 0 and old @links > 1 { departure is :removed(0) }
+  claim if @links == 0 and old @links > 0 { departure is :removed(0) }
   claim if departure is :removed(links_left) { @links >= links_left }
 
   @names_found -= 1

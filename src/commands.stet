@@ -11,6 +11,7 @@ import ./status
 pub table Outcome | exit_code: u8 {
   done            | 0
   work_is_open    | 1
+  names_outside   | 3  // All is done that can be, but a file has a name outside the searched folders.
 }
 
 pub type Refusal = nothing_at(Text) | no_known_path

@@ -3,6 +3,7 @@ import cli
 import io
 import ./areas { Area, Layout }
 import ./commands { Outcome }
+import ./erasure
 import ./requests { Decision }
 import ./review
 
@@ -21,6 +22,8 @@ type Command =
   | decide(request: Text, decision: Decision, items: SomeNumbers)
   // approve the items that are proposed, but none that's flagged
   | approve(request: Text, Approve)
+  // remove what's approved, and restore each folder's mode and time
+  | erase(request: Text, Where)
   // mark a file, a folder or a pattern for retention, in every request
   | retain(pattern: Text, Retain)
   // take such a mark away
@@ -75,6 +78,7 @@ fn run(options: Options) -> Outcome {
     :report(request) => commands.show_report(list, request)
     :decide(request, decision, items) => review.decide(list, request, decision, items)
     :approve(request, approve) => review.approve(list, request, approve.up_to)
+    :erase(request, folders) => return erasure.erase(list, request, folders.open(list))
     :retain(pattern, retain) => review.retain(list, pattern, retain.reason)
     :release(pattern) => review.release(list, pattern)
   }

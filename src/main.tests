@@ -3,7 +3,7 @@ import file_details
 import server/scenarios {
   CommandResult, check_concurrent, main_host, read_file, run_command, write_file,
 }
-import ./backups { at, make_files, seal }
+import ./backups { at, make_files, picture, seal, without }
 
 // The contract began as a scan, was renamed and then changed. The mail has a copy of it.
 const three_days: List<Text> = [
@@ -136,5 +136,100 @@ test "two reviewers at once lose no decision or mark" with scenarios {
       "--list list approve K --up-to 5",
       reads: ["--list list report"],
     )
+  })
+}
+
+const proposed_names: List<Text> = [
+  "day1/inbox/scan.pdf",
+  "day2/k/17/contract",
+  "day2/k/17/invoice",
+  "day3/k/17/contract",
+  "day3/k/17/invoice",
+]
+
+fn backup() -> List<Text> { on_disk(() => picture("b")) }
+
+// Approves items 1 to 4, and keeps the copy in the mail.
+fn review_three_days() {
+  for command in ["trace K k/17 --series b", "approve K --up-to 5", "decide K keep 5"] {
+    expect tool(command).exit_code == 0
+  }
+}
+
+test "only what's approved is removed, and all else is as it was" with scenarios {
+  with_backups(three_days, () => {
+    before = backup()
+    expect tool("trace K k/17 --series b").exit_code == 0
+    expect outcome("erase K --series b") == (1, "K: 4 proposed for erasure; 1 flagged for review")
+    expect backup() == before
+
+    expect tool("approve K --up-to 5").exit_code == 0
+    expect outcome("erase K --series b") == (1, "K: 1 flagged for review; 4 fully removed")
+    expect backup() == without(before, proposed_names)
+
+    expect tool("decide K erase 5").exit_code == 0
+    expect outcome("erase K --series b") == (0, "K: 5 fully removed")
+    expect backup() == without(before, proposed_names + ["day3/mail"])
+  })
+}
+
+test "a mark that comes after the approval still keeps the file, under each name" with scenarios {
+  with_backups(three_days, () => {
+    before = backup()
+    review_three_days()
+    expect tool("retain inbox --reason HGB").exit_code == 0
+    expect outcome("erase K --series b")
+      == (0, "K: 1 kept by the reviewer; 2 retained; 2 fully removed")
+    expect backup() == without(before, proposed_names[2..])
+  })
+}
+
+test "a file with a name outside isn't called fully removed until that's gone too" with scenarios {
+  with_backups(three_days, () => {
+    review_three_days()
+    on_disk(() => make_files(["export/bill = b/day2/k/17/invoice"]))
+    for _ in 0..2 {
+      expect outcome("erase K --series b")
+        == (
+          3,
+          "K: 1 kept by the reviewer; 1 still named outside the searched folders; 3 fully removed",
+        )
+    }
+
+    expect tool("trace K --series b --tree export").stdout.contains("6. bill: flagged for review")
+    expect tool("decide K erase 6").exit_code == 0
+    expect outcome("erase K --series b --tree export")
+      == (0, "K: 1 kept by the reviewer; 5 fully removed")
+  })
+}
+
+test "a file that's kept under one name isn't called fully removed under another" with scenarios {
+  with_backups(three_days, () => {
+    review_three_days()
+    expect tool("decide K keep 4").exit_code == 0
+    expect headings(tool("erase K --series b").stdout)[0]
+      == "1. k/17/contract: still there under another name"
+  })
+}
+
+test "a symbolic link is removed itself, and what it leads to stays" with scenarios {
+  with_backups(
+    ["b/day1/other/a one", "b/day1/k/link -> ../other", "b/day2/k -> ../day1/other"],
+    () => {
+      before = backup()
+      expect tool("trace K k --series b").exit_code == 0
+        and tool("approve K --up-to 2").exit_code == 0
+      expect outcome("erase K --series b") == (0, "K: 2 fully removed")
+      expect backup() == without(before, ["day1/k/link", "day2/k"])
+    },
+  )
+}
+
+test "nothing is called fully removed while a snapshot can't be read" with scenarios {
+  with_backups(three_days, () => {
+    review_three_days()
+    on_disk(() => file_details.chmod("b/day1/k", 0))
+    expect outcome("erase K --series b")
+      == (1, "K: 1 kept by the reviewer; 4 not confirmed gone; the search was incomplete")
   })
 }

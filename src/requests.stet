@@ -75,6 +75,12 @@ pub fn Request.locate(edit self, at: Size, take whereabouts: Whereabouts, take r
   @items[at].retention = retention
 }
 
+pub fn Request.begin_removal(edit self, at: Size, now: Moment) {
+  require at < @items.size
+
+  @items[at].erased_at = now
+}
+
 // Returns true if the item counts as the customer's: the reviewer has said so, or hard links and
 // versions lead to it from such an item or from a known path. Keeping an item cuts the trail there.
 pub fn Request.is_traced(self, position: Size) -> Bool {

@@ -56,7 +56,9 @@ pub fn scan(areas: [Area]) -> Scan {
 
   for at, area in areas {
     if area.snapshots() != listed[at] {
-      progress.scan.gaps.push(gap(area.real_path, "its snapshots changed during the search"))
+      progress.scan.gaps.push(
+        "{names.show(area.real_path)}: its snapshots changed during the search"
+      )
     }
   }
 
@@ -76,7 +78,7 @@ fn list_snapshot(area: Area, snapshot: Snapshot) -> Listing {
   var listing = Listing { snapshot }
   top = area.full_path(snapshot.name)
   area.with_folder(snapshot.name, folder => listing.walk(top, folder)) catch e {
-    listing.gaps.push(gap(top, explain(e)))
+    listing.gaps.push(problem(top, e))
   }
 
   listing
@@ -88,7 +90,7 @@ fn Listing.walk(edit self, top: Str, folder: io.Folder) {
     if entry.event is :leaving(..) { return :enter }
     path = system.decode_file_name(entry.relative_path)
     metadata = metadata_of_entry(entry) catch e {
-      @gaps.push(gap(names.join(top, path), explain(e)))
+      @gaps.push(problem(names.join(top, path), e))
       return :skip
     }
 
@@ -142,7 +144,7 @@ pub fn examine(areas: [Area], catalog: Catalog, position: Size, edit gaps: List<
   area = areas[snapshot.series]
   below = names.join(snapshot.name, path)
   read_file(area.folder, below, file.kind, file.id) catch e {
-    gaps.push(gap(area.full_path(below), explain(e)))
+    gaps.push(problem(area.full_path(below), e))
     none
   }
 }
@@ -177,10 +179,8 @@ fn retention_of(file: io.File) -> Text? {
   }
 }
 
-// Says why a call failed, without the path that the library gave it.
-pub fn explain(failure: io.Error) -> Text {
-  message = "{io.Error { path: "x", reason: failure.reason }.unquoted()}"
-  message.trim_prefix("x: ")
+// Says why a call on `path` failed. The library's own message lacks the full path.
+pub fn problem(path: Str, failure: io.Error) -> Text {
+  reason = io.Error { path: "x", reason: failure.reason }.unquoted()
+  "{names.show(path)}: {reason.trim_prefix("x: ")}"
 }
-
-fn gap(path: Str, reason: Str) -> Text { "{names.show(path)}: {reason}" }

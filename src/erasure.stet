@@ -1,0 +1,70 @@
+// Carries out what the reviewers have approved. `folder` is the standing list's.
+import io
+import ./areas { Area }
+import ./commands { Outcome }
+import ./findings { Findings }
+import ./plan { Target }
+import ./removal
+import ./report
+import ./requests { Request }
+import ./standing_list { StandingList }
+import ./status
+import ./unlocking
+
+pub fn erase(folder: Path, name: Str, areas: [Area]) -> Outcome {
+  _lock = standing_list.lock(folder)
+  var list = standing_list.load(folder)
+  at = list.position_of(name)
+  outcome = carry_out(folder, edit list, [at], areas)
+  io.write_stdout(report.full(list.requests[at]))
+  outcome
+}
+
+// Searches afresh, and removes what's approved in the requests at the positions `chosen`.
+fn carry_out(folder: Path, edit list: StandingList, chosen: [Size], areas: [Area]) -> Outcome {
+  // The link counts are saved first, since removing the names destroys the only sign of them.
+  claim before remove_all(_, _, _) { standing_list.save returned _ }
+
+  unlocking.recover(folder, areas)
+  var findings = Findings.gather(areas), targets = List<Target>()
+  for at in chosen {
+    findings.update(edit list.requests[at], list.marks)
+    targets.append(begin(edit list.requests[at], findings))
+  }
+
+  standing_list.save(folder, list)
+  is_finished = remove_all(folder, targets, edit findings)
+  for at in chosen { findings.update(edit list.requests[at], list.marks) }
+  standing_list.save(folder, list)
+
+  statuses = chosen.flat_map(at => status.statuses(list.requests[at]))
+  if not is_finished or not findings.gaps.is_empty() or statuses.any(each => each.is_open) {
+    return :work_is_open
+  }
+
+  if statuses.has(:name_outside) { :names_outside } else { :done }
+}
+
+fn begin(edit request: Request, findings: Findings) -> List<Target> {
+  var targets = List<Target>()
+  for at in 0..request.items.size {
+    of_item = plan.targets_of(request.items[at], findings.catalog, findings.evidence)
+    if not of_item.is_empty() { request.begin_removal(at, Clock.now()) }
+    targets.append(of_item)
+  }
+
+  targets
+}
+
+// Returns false if any name wasn't removed.
+fn remove_all(folder: Path, targets: [Target], edit findings: Findings) -> Bool {
+  var is_finished = true
+  for batch in plan.by_folder(targets) {
+    for problem in removal.remove_batch(folder, findings.areas, batch, edit findings.catalog) {
+      io.print_error("not removed: {problem}")
+      is_finished = false
+    }
+  }
+
+  is_finished
+}

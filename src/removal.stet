@@ -1,0 +1,82 @@
+// The only code that removes anything from a backup.
+import file_details
+import io
+import ./areas { Area }
+import ./catalog { Catalog, Departure, File }
+import ./names
+import ./plan { Batch }
+import ./search
+import ./unlocking
+
+// Removes the names in one folder, and records that in the catalog. Returns a message for each
+// that couldn't be removed.
+pub fn remove_batch(list: Path, areas: [Area], batch: Batch, edit catalog: Catalog) -> List<Text> {
+  snapshot = copy catalog.snapshots[batch.snapshot]
+  area = areas[snapshot.series]
+  top = area.full_path(snapshot.name)
+  var problems = List<Text>()
+  unlocking.with_unlocked(list, area, snapshot.name, batch.folder, folder => {
+    for target in batch.targets {
+      departure = remove_name(
+        folder,
+        names.split(target.path).1,
+        catalog.files[target.file],
+      ) catch e {
+        problems.push(search.problem(names.join(top, target.path), e))
+        continue
+      }
+
+      catalog.record(batch.snapshot, target.path, target.file, departure)
+      if departure is :already_missing {
+        problems.push(search.problem(names.join(top, target.path), folder.error("", :changed)))
+      }
+    }
+  }) catch io.Error(e) {
+    problems.push(search.problem(names.join(top, batch.folder), e))
+    if e.reason is :missing | :not_folder | :link {
+      for target in batch.targets {
+        catalog.record(batch.snapshot, target.path, target.file, :already_missing)
+      }
+    }
+  }
+
+  problems
+}
+
+fn remove_name(folder: io.Folder, name: Str, file: File) -> Departure {
+  // A name is removed only if it was just seen to lead to the file that the search read.
+  claim before io.Folder.remove(_, removed, _) {
+    any file_details.metadata_in(_, checked) returned some(seen) {
+      checked == removed and search.id_of(seen) == file.id
+    }
+  }
+
+  // An open file still shows its link count once the name is gone.
+  opened: io.File? = if file.kind is :regular {
+    some(folder.open(name)) catch io.Error {
+      reason: :missing | :link | :is_folder | :not_file,
+      ..,
+    } {
+      none
+    }
+  } else {
+    none
+  }
+
+  before = file_details.metadata_in(folder, name) else return :already_missing
+  if before.device != file.id.device or before.inode != file.id.inode { return :already_missing }
+
+  // A new link isn't in the saved list yet, so a crash after this removal could hide it.
+  if search.id_of(before) != file.id or before.links > file.links {
+    fail folder.error(name, :changed)
+  }
+
+  if opened is some(handle) and not file_details.metadata_of(handle).is_same_file(before) {
+    fail folder.error(name, :changed)
+  }
+
+  folder.remove(name, durable: false)
+  :removed(
+    if opened is some(handle) { file_details.metadata_of(handle).links } else { before.links - 1 }
+  )
+}
