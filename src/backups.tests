@@ -12,7 +12,8 @@ pub fn make_files(lines: List<Text>) {
   for line in lines {
     words = line.words().list()
     path = at(words[0])
-    io.make_folders(at(names.split(words[0]).0))
+    folder = names.split(words[0]).0
+    if folder != "" { io.make_folders(at(folder)) }
     match words {
       [_, "=", other] => file_details.make_hard_link(at(other), path)
       [_, "->", target] => file_details.make_symlink(at(target), path)
@@ -30,7 +31,7 @@ pub fn seal(top: Str) {
     file_details.set_times(entry.path, time, time)
   }
 
-  io.sync_tree(at(top))
+  io.sync_tree(".")
 }
 
 // Describes every name below `top`, with its mode and time, and a file's inode and contents.

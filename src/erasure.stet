@@ -1,5 +1,6 @@
 // Carries out what the reviewers have approved. `folder` is the standing list's.
 import io
+import sockets
 import ./areas { Area }
 import ./commands { Outcome }
 import ./findings { Findings }
@@ -56,15 +57,23 @@ fn begin(edit request: Request, findings: Findings) -> List<Target> {
   targets
 }
 
-// Returns false if any name wasn't removed.
+// Returns false if any name wasn't removed. A signal stops it between two folders, so that neither
+// is left unlocked.
 fn remove_all(folder: Path, targets: [Target], edit findings: Findings) -> Bool {
-  var is_finished = true
-  for batch in plan.by_folder(targets) {
-    for problem in removal.remove_batch(folder, findings.areas, batch, edit findings.catalog) {
-      io.print_error("not removed: {problem}")
-      is_finished = false
-    }
-  }
+  sockets.receive_signals([:int, :term, :hup, :quit], signals => {
+    var is_finished = true
+    for batch in plan.by_folder(targets) {
+      if signals.next(wait: 0s) is not none {
+        io.print_error("stopped by a signal. Run the command again to finish")
+        return false
+      }
 
-  is_finished
+      for problem in removal.remove_batch(folder, findings.areas, batch, edit findings.catalog) {
+        io.print_error("not removed: {problem}")
+        is_finished = false
+      }
+    }
+
+    is_finished
+  })
 }

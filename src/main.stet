@@ -6,6 +6,7 @@ import ./commands { Outcome }
 import ./erasure
 import ./requests { Decision }
 import ./review
+import ./unlocking
 
 // Removes one customer's files from a series of read-only linked backups.
 data Options {
@@ -72,6 +73,10 @@ fn Where.open(self, list: Path) -> List<Area> {
 
 fn run(options: Options) -> Outcome {
   list = options.list.path()
+  if options.command is :trace(_, _, _) | :report(_) and unlocking.is_interrupted(list) {
+    io.print_error("a folder may be unlocked: an erasure is running, or has to be run again")
+  }
+
   match options.command {
     :trace(request, paths, folders) =>
       return commands.trace(list, request, paths, folders.open(list))

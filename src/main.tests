@@ -1,7 +1,8 @@
 // These tests run the real main on a simulated machine.
 import file_details
+import sim
 import server/scenarios {
-  CommandResult, check_concurrent, main_host, read_file, run_command, write_file,
+  CommandResult, check_concurrent, main_host, read_file, run_command, start_command, write_file,
 }
 import ./backups { at, make_files, picture, seal, without }
 
@@ -231,5 +232,112 @@ test "nothing is called fully removed while a snapshot can't be read" with scena
     on_disk(() => file_details.chmod("b/day1/k", 0))
     expect outcome("erase K --series b")
       == (1, "K: 1 kept by the reviewer; 4 not confirmed gone; the search was incomplete")
+  })
+}
+
+// One file in two snapshots, and another that also has a name outside.
+const two_days: List<Text> = [
+  "b/day1/k/a one",
+  "b/day1/k/b shared",
+  "b/day1/k/bill total",
+  "b/day2/k/a = b/day1/k/a",
+  "b/day2/other two",
+  "export = b/day1/k/b",
+]
+
+const two_days_erased = "K: 1 retained; 1 still named outside the searched folders; 1 fully removed"
+
+// Calls `scene` with the backup as it should be in the end.
+fn with_two_days_approved(scene: fn([Text])) {
+  with_backups(two_days, () => {
+    for command in ["retain k/bill --reason HGB", "trace K k --series b", "approve K --up-to 3"] {
+      expect tool(command).exit_code == 0
+    }
+
+    scene(without(backup(), ["day1/k/a", "day1/k/b", "day2/k/a"]))
+  })
+}
+
+fn is_on_disk(path: Str) -> Bool { on_disk(() => io.exists(at(path))) }
+
+test "after a kill, a power cut or a failing disk, erasing again finishes the job" with scenarios {
+  set_time_limit(120s)
+  with_two_days_approved(expected => {
+    _ = simulate(() => tool("erase K --series b"))
+    report = tool("report K").stdout
+    if report.contains("k/a: fully removed") {
+      expect not is_on_disk("b/day1/k/a") and not is_on_disk("b/day2/k/a")
+    }
+
+    expect not report.contains("k/b: fully removed")
+    expect outcome("erase K --series b") == (3, two_days_erased)
+    main_host().power_loss()
+    main_host().start()
+    expect backup() == expected
+  })
+}
+
+const most_operations = 200
+
+// Erases, and calls `meanwhile` just before one of the erasure's file operations. Returns none if
+// the erasure ended before that one.
+fn erase_while(operation: Int, meanwhile: concurrent fn(scenarios.HostProcess)) -> Int? {
+  process = start_command("--list list erase K --series b")
+  (exit_code, met) = sim.pause_at_file_operation(
+    operation,
+    1m,
+    () => process.wait_for_exit(1h),
+    _ => meanwhile(process),
+  )
+  if operation == most_operations { expect met is none }  // So no operation was left out.
+  if met is none { none } else { exit_code }
+}
+
+test "Ctrl-C leaves no folder unlocked" with scenarios {
+  set_time_limit(120s)
+  with_two_days_approved(expected => {
+    _ = erase_while(each(1..=most_operations), process => process.signal(:int))
+    expect without(backup(), ["day1/k/a", "day1/k/b", "day2/k/a"]) == expected
+    expect outcome("erase K --series b") == (3, two_days_erased)
+  })
+}
+
+test "a link that's made during the erasure is noticed" with scenarios {
+  set_time_limit(120s)
+  with_two_days_approved(_ => {
+    _ = erase_while(each(1..=most_operations), _ => {
+      if is_on_disk("b/day2/k/a") { on_disk(() => make_files(["late = b/day2/k/a"])) }
+    })
+
+    expect tool("erase K --series b").stdout.contains("k/a: fully removed")
+      == not is_on_disk("late")
+  })
+}
+
+test "a snapshot that's moved away during the erasure keeps its file from being called removed"
+    with scenarios {
+  set_time_limit(120s)
+  with_two_days_approved(_ => {
+    _ = erase_while(each(1..=most_operations), _ => on_disk(() => {
+      main_host().edit_disk(disk => { disk.ignores_modes = true })
+      io.rename("b/day2", "archive")
+    }))
+
+    expect tool("erase K --series b").stdout.contains("k/a: fully removed")
+      == not is_on_disk("archive/k/a")
+  })
+}
+
+test "two erasures at once, from one list or two, leave each folder as it was" with scenarios {
+  set_time_limit(120s)
+  with_two_days_approved(expected => {
+    for command in ["trace L k/a --series b", "approve L --up-to 1"] {
+      expect run_command("--list second {command}").exit_code == 0
+    }
+
+    other = each("--list list erase K --series b", "--list second erase L --series b")
+    _ = erase_while(each(1..=most_operations), _ => { _ = start_command(other).wait_for_exit(10s) })
+    scenarios.wait(1m)
+    expect backup() == expected
   })
 }
