@@ -16,8 +16,22 @@ pub fn erase(folder: Path, name: Str, areas: [Area]) -> Outcome {
   _lock = standing_list.lock(folder)
   var list = standing_list.load(folder)
   at = list.position_of(name)
+  list.requests[at].is_standing = true
   outcome = carry_out(folder, edit list, [at], areas)
   io.write_stdout(report.full(list.requests[at]))
+  outcome
+}
+
+// Erases every standing request again, with one search.
+pub fn repeat(folder: Path, areas: [Area]) -> Outcome {
+  _lock = standing_list.lock(folder)
+  var list = standing_list.load(folder), standing = List<Size>()
+  for at, request in list.requests {
+    if request.is_standing { standing.push(at) }
+  }
+
+  outcome = carry_out(folder, edit list, standing, areas)
+  io.write_stdout(report.repeated(list.requests))
   outcome
 }
 
@@ -33,6 +47,7 @@ fn carry_out(folder: Path, edit list: StandingList, chosen: [Size], areas: [Area
     targets.append(begin(edit list.requests[at], findings))
   }
 
+  for gap in findings.gaps { io.print_error("not searched: {gap}") }
   standing_list.save(folder, list)
   is_finished = remove_all(folder, targets, edit findings)
   for at in chosen { findings.update(edit list.requests[at], list.marks) }

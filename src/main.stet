@@ -25,6 +25,8 @@ type Command =
   | approve(request: Text, Approve)
   // remove what's approved, and restore each folder's mode and time
   | erase(request: Text, Where)
+  // erase again after a restore, for every request that has been erased before
+  | repeat(Where)
   // mark a file, a folder or a pattern for retention, in every request
   | retain(pattern: Text, Retain)
   // take such a mark away
@@ -84,6 +86,7 @@ fn run(options: Options) -> Outcome {
     :decide(request, decision, items) => review.decide(list, request, decision, items)
     :approve(request, approve) => review.approve(list, request, approve.up_to)
     :erase(request, folders) => return erasure.erase(list, request, folders.open(list))
+    :repeat(folders) => return erasure.repeat(list, folders.open(list))
     :retain(pattern, retain) => review.retain(list, pattern, retain.reason)
     :release(pattern) => review.release(list, pattern)
   }

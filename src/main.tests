@@ -341,3 +341,76 @@ test "two erasures at once, from one list or two, leave each folder as it was" w
     expect backup() == expected
   })
 }
+
+// Replaces the backups with new files, as a restore from tape does.
+fn restore(files: List<Text>) {
+  on_disk(() => {
+    for entry in io.walk("b", _ => true) {
+      if entry.stat.kind is :folder { file_details.chmod(entry.path, 0o755) }
+    }
+
+    io.remove_tree("b")
+    make_files(files)
+    seal("b")
+  })
+}
+
+test "after a restore, the same files are erased again and the same are kept" with scenarios {
+  with_backups(three_days, () => {
+    review_three_days()
+    expect tool("trace L k/18 --series b").exit_code == 0
+      and tool("approve L --up-to 1").exit_code == 0
+    expect tool("erase K --series b").exit_code == 0
+
+    restore(three_days)
+    before = backup()
+    expect tool("repeat --series b") == CommandResult {
+      stdout: "K: 1 kept by the reviewer; 4 fully removed\nL: skipped, since it has never been erased\n",
+    }
+
+    expect backup() == without(before, proposed_names)
+  })
+}
+
+test "a repeat needs no hard links, and leaves anything new for review" with scenarios {
+  with_backups(three_days, () => {
+    review_three_days()
+    expect tool("erase K --series b").exit_code == 0
+
+    restore([
+      "b/live/inbox/scan.pdf stranger",
+      "b/live/k/17/contract signed",
+      "b/live/k/17/invoice total",
+      "b/live/k/17/new order",
+      "b/live/moved total",
+    ])
+
+    before = backup()
+    expect outcome("repeat --series b")
+      == (
+        1,
+        "K: 1 proposed for erasure; 2 flagged for review; 1 kept by the reviewer; 4 fully removed",
+      )
+    expect backup() == without(before, ["live/k/17/contract", "live/k/17/invoice"])
+  })
+}
+
+test "a repeat in a single tree honors a new mark, and two requests for one file" with scenarios {
+  with_backups(three_days, () => {
+    review_three_days()
+    for command in [
+      "trace L mail --series b",
+      "decide L erase 1-2",
+      "erase L --series b",
+      "erase K --series b",
+    ] {
+      expect tool(command).exit_code < 2
+    }
+
+    restore(three_days)
+    before = backup()
+    expect tool("retain k/17/invoice --reason HGB").exit_code == 0
+    expect tool("repeat --tree b/day3").stderr == ""
+    expect backup() == without(before, ["day3/k/17/contract", "day3/mail"])
+  })
+}

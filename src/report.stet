@@ -32,6 +32,16 @@ pub fn overview(requests: [Request], marks: [Mark]) -> Text {
   report
 }
 
+pub fn repeated(requests: [Request]) -> Text {
+  requests
+    .map(request => if request.is_standing {
+      summary(request)
+    } else {
+      "{show(request.name)}: skipped, since it has never been erased\n"
+    })
+    .join("")
+}
+
 // Counts the items of each status, in one line.
 pub fn summary(request: Request) -> Text {
   statuses = status.statuses(request)

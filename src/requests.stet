@@ -34,6 +34,7 @@ pub type Request {
   pub readonly name: Text,
   pub readonly known_paths: List<Text> = [],
   pub readonly items: List<Item> = [],
+  pub is_standing: Bool = false,  // whether it has been erased once, so that `repeat` covers it
   pub last_search: SearchNote? = none,
 }
   claim every at in 0..@items.size { @items[at].clue.is_from_before(at) }
