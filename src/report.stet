@@ -71,6 +71,8 @@ fn details(item: Item, status: Status) -> List<Text> {
     )
   } else if item.erased_at is some(time) {
     lines.push("removed from the searched folders at {time}")
+  } else {
+    lines.push("in none of the searched snapshots")
   }
 
   if item.retention is some(reason) { lines.push("marked for retention: {show(reason)}") }

@@ -68,9 +68,18 @@ pub fn Request.mark_known(edit self, at: Size) {
   @items[at].clue = :known_path
 }
 
-// Records what a search has shown of an item.
+// Records what a search has shown of an item. If its retention has ended, it has to be approved
+// again, since a restore may just have lost the attribute or the hard link that marked it.
 pub fn Request.locate(edit self, at: Size, take whereabouts: Whereabouts, take retention: Text?) {
   require at < @items.size
+  claim @items[at].retention == old retention
+  claim if (old @items)[at].retention is not none and old retention is none {
+    @items[at].decision is not :erase
+  }
+
+  if @items[at].retention is not none and retention is none and @items[at].decision is :erase {
+    @items[at].decision = :undecided
+  }
 
   @items[at].whereabouts = whereabouts
   @items[at].retention = retention

@@ -49,11 +49,8 @@ pub fn survey(
     found = files.map(file => catalog.files[file].id)
     whereabouts.update(found, presence_in(places, catalog, coverage), catalog, coverage)
 
-    // A search of other folders says nothing new about an item that's retained elsewhere.
-    if places.is_empty() and not whereabouts.files.is_empty() {
-      reason = request.items[at].retention
-    }
-
+    // A search that doesn't find the item says nothing new about its retention.
+    if places.is_empty() { reason = request.items[at].retention }
     request.locate(at, whereabouts, reason)
   }
 }

@@ -25,3 +25,14 @@ test "a mark on one name retains the file under all, but not a copy" {
 test "an attribute in one snapshot retains the item in all" {
   expect retained(surveyed(["k/a=x1 k/b=y1", "k/a=x9", "k/a=x2"])) == ["k/a: attribute", "k/b: no"]
 }
+
+test "a restore that loses a mark takes the approval with it" {
+  catalog = sketch(["k/a=x9 k/b=y1", "invoice=y1"])
+  var request = traced_from("k", catalog)
+  search_again(edit request, catalog, marked: "invoice")
+  request.approve(3)
+  search_again(edit request, sketch([""]), marked: "invoice")
+  search_again(edit request, sketch(["k/a=x1 k/b=y2"]), marked: "invoice")
+  expect retained(request.items) == ["k/a: no", "k/b: no", "invoice: mark"]
+  expect request.items.map(item => item.decision.name) == ["undecided", "undecided", "erase"]
+}
