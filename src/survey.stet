@@ -12,6 +12,8 @@ pub data Place { snapshot: Size, file: Size }
 // Returns the snapshots that have the item, in order. The request has to have been traced, since
 // that reads the files.
 pub fn places_of(item: Item, catalog: Catalog, evidence: Evidence) -> List<Place> {
+  claim every place in result { evidence.known(place.file)?.contents == item.contents }
+
   var places = List<Place>()
   for run in catalog.runs_at(item.path) {
     if evidence.known(run.file)?.contents != item.contents { continue }
