@@ -46,6 +46,8 @@ fn headings(report: Str) -> List<Text> {
   report.lines().filter(line => line.get(0) is some('1'..='9')).map(line => copy line)
 }
 
+const new_list = "started a new standing list, with no earlier requests or marks\n"
+
 fn refused(message: Str) -> CommandResult {
   CommandResult { exit_code: 2, stderr: "erase-snapshots: {message}\n" }
 }
@@ -63,7 +65,8 @@ test "a trace lists the files for review, and the report repeats it" with scenar
       "5. mail: flagged for review",
     ]
 
-    expect tool("report K") == traced
+    expect traced.stderr == new_list
+    expect tool("report K") == CommandResult { stdout: traced.stdout }
     expect outcome("trace K --series b") == (0, "K: 4 proposed for erasure; 1 flagged for review")
     expect tool("report").stdout == "K: 4 proposed for erasure; 1 flagged for review\n"
   })
@@ -82,6 +85,7 @@ test "mistakes on the command line are refused" with scenarios {
   with_backups(three_days, () => {
     expect tool("report")
       == refused("--list names no standing list. The first `trace` or `retain` starts one")
+    expect tool("retain x --reason HGB").exit_code == 0
     expect tool("trace K k/1 --series b")
       == refused("no file was found at or below k/1 in any snapshot")
     expect tool("trace K --series b") == refused("a new request needs at least one known path")
@@ -120,7 +124,7 @@ test "a review approves what's proposed, and decides the rest by number" with sc
 
 test "a mark holds until it's released" with scenarios {
   with_backups(three_days, () => {
-    expect tool("retain k/*/invoice --reason HGB") == CommandResult {}
+    expect tool("retain k/*/invoice --reason HGB") == CommandResult { stderr: new_list }
     expect tool("trace K k/17 --series b").stdout.contains("3. k/17/invoice: retained\n")
     expect tool("report").stdout.starts_with("Marked for retention: k/*/invoice (HGB)\n")
     expect tool("release k") == refused("there is no mark for k")

@@ -24,7 +24,9 @@ pub ListError is Shown {
 pub fn create_if_missing(folder: Path) {
   io.make_private_folders(folder)
   _lock = lock(folder)
-  if not io.exists("{folder}/list.json") { save(folder, StandingList {}) }
+  if io.exists("{folder}/list.json") { return }
+  save(folder, StandingList {})
+  io.print_error("started a new standing list, with no earlier requests or marks")
 }
 
 // Waits for other runs. A command that changes the list holds this from before it loads it.
