@@ -23,6 +23,7 @@ pub data File {
   links: Size,            // the link count, which counts its names anywhere on the disk
   names_found: Size = 0,  // its names in the searched folders
   paths: List<Text> = [],
+  has_new_link: Bool = false,  // whether its link count has risen since the scan
 }
 
 // A stretch of neighboring snapshots in one series, in which one path leads to one file.
@@ -79,6 +80,11 @@ pub fn Catalog.are_neighbors(self, earlier: Run, later: Run) -> Bool {
 }
 
 pub fn Catalog.is_gone(self, snapshot: Size, path: Str) -> Bool { @gone.has((snapshot, path)) }
+
+pub fn Catalog.record_new_link(edit self, file: Size, links: Size) {
+  @files[file].links = max(@files[file].links, links)
+  @files[file].has_new_link = true
+}
 
 // What became of a name that was to be removed. `removed` has the link count just afterward.
 pub type Departure = removed(links_left: Size) | already_missing

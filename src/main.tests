@@ -313,6 +313,12 @@ test "a link that's made during the erasure is noticed" with scenarios {
       if is_on_disk("b/day2/k/a") { on_disk(() => make_files(["late = b/day2/k/a"])) }
     })
 
+    // The link has to be remembered even if the snapshot then expires.
+    if each(false, true) {
+      main_host().edit_disk(disk => { disk.ignores_modes = true })
+      on_disk(() => io.remove_tree("b/day2"))
+    }
+
     expect tool("erase K --series b").stdout.contains("k/a: fully removed")
       == not is_on_disk("late")
   })

@@ -22,7 +22,15 @@ pub fn remove_batch(list: Path, areas: [Area], batch: Batch, edit catalog: Catal
         names.split(target.path).1,
         catalog.files[target.file],
       ) catch e {
-        problems.push(search.problem(names.join(top, target.path), e))
+        cause = match e {
+          io.Error(error) => error
+          NewLink(seen) => {
+            catalog.record_new_link(target.file, seen.links)
+            folder.error("", :changed)
+          }
+        }
+
+        problems.push(search.problem(names.join(top, target.path), cause))
         continue
       }
 
@@ -42,6 +50,8 @@ pub fn remove_batch(list: Path, areas: [Area], batch: Batch, edit catalog: Catal
 
   problems
 }
+
+data NewLink { links: Size }
 
 fn remove_name(folder: io.Folder, name: Str, file: File) -> Departure {
   // A name is removed only if it was just seen to lead to the file that the search read.
@@ -67,9 +77,8 @@ fn remove_name(folder: io.Folder, name: Str, file: File) -> Departure {
   if before.device != file.id.device or before.inode != file.id.inode { return :already_missing }
 
   // A new link isn't in the saved list yet, so a crash after this removal could hide it.
-  if search.id_of(before) != file.id or before.links > file.links {
-    fail folder.error(name, :changed)
-  }
+  if before.links > file.links or file.has_new_link { fail NewLink { links: before.links } }
+  if search.id_of(before) != file.id { fail folder.error(name, :changed) }
 
   if opened is some(handle) and not file_details.metadata_of(handle).is_same_file(before) {
     fail folder.error(name, :changed)
