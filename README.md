@@ -23,7 +23,7 @@ standing list. Keep it where a restore won't replace it, and protect it: it hold
        in /srv/backup/2026-01-01
 
     5. mail/anhang.pdf: flagged for review
-       only its contents match item 1
+       only its contents match item 3
 
 Decide on each flagged item, and keep any proposed one that isn't the customer's. Then approve the
 other proposed items, up to the last number that you read, and erase:
@@ -63,14 +63,14 @@ Proved:
 - `approve` never changes an item that was found only by its contents or a reused name, one that the
   reviewer keeps, or one past `--up-to`. A newly found item is undecided.
 - Names are planned for removal only for an item that's approved and not retained, and only where
-  the file that was read has that item's path and contents.
+  the file that was read has that item's contents.
 - A file gets a reason for retention exactly when it has the attribute or a mark covers one of its
   paths. Matching a pattern, and carrying the reason to the item, are only tested.
 - A name is removed only after it was looked up again, and had the inode, size and time that the
   search saw.
-- A link that the search can't account for is recorded, and its file is forgotten only at a link
-  count of zero. An item isn't called fully removed while such a record remains, or after a search
-  with gaps. Reading the link counts, and printing the report, are only tested.
+- A link that the search can't account for is recorded, and stays so until a search sees that file
+  again. An item isn't called fully removed while such a record remains, or after a search with
+  gaps. Finding an item's files, reading their link counts and printing the report are only tested.
 - The list is saved before any removal, and a note of a folder's mode and time before it's unlocked.
 
 Tested:

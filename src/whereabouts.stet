@@ -42,6 +42,13 @@ pub fn Whereabouts.update(
     }
   }
 
+  // A search that doesn't see such a file leaves its count as it was.
+  claim every file in old @files {
+    if file.names_outside > 0 and catalog.file_with(file.id) is none {
+      @files.any(kept => kept.id == file.id and kept.names_outside == file.names_outside)
+    }
+  }
+
   // Every link that a search can't account for is recorded.
   claim every id in found {
     if catalog.file_with(id) is some(seen) and seen.links > seen.names_found {
