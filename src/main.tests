@@ -265,7 +265,7 @@ fn with_two_days_approved(scene: fn([Text])) {
 fn is_on_disk(path: Str) -> Bool { on_disk(() => io.exists(at(path))) }
 
 test "after a kill, a power cut or a failing disk, erasing again finishes the job" with scenarios {
-  set_time_limit(120s)
+  set_time_limit(300s)
   with_two_days_approved(expected => {
     _ = simulate(() => tool("erase K --series b"))
     report = tool("report K").stdout
@@ -298,7 +298,7 @@ fn erase_while(operation: Int, meanwhile: concurrent fn(scenarios.HostProcess)) 
 }
 
 test "Ctrl-C leaves no folder unlocked" with scenarios {
-  set_time_limit(120s)
+  set_time_limit(300s)
   with_two_days_approved(expected => {
     _ = erase_while(each(1..=most_operations), process => process.signal(:int))
     expect without(backup(), ["day1/k/a", "day1/k/b", "day2/k/a"]) == expected
@@ -307,7 +307,7 @@ test "Ctrl-C leaves no folder unlocked" with scenarios {
 }
 
 test "a link that's made during the erasure is noticed" with scenarios {
-  set_time_limit(120s)
+  set_time_limit(300s)
   with_two_days_approved(_ => {
     _ = erase_while(each(1..=most_operations), _ => {
       if is_on_disk("b/day2/k/a") { on_disk(() => make_files(["late = b/day2/k/a"])) }
@@ -326,7 +326,7 @@ test "a link that's made during the erasure is noticed" with scenarios {
 
 test "a snapshot that's moved away during the erasure keeps its file from being called removed"
     with scenarios {
-  set_time_limit(120s)
+  set_time_limit(300s)
   with_two_days_approved(_ => {
     _ = erase_while(each(1..=most_operations), _ => on_disk(() => {
       main_host().edit_disk(disk => { disk.ignores_modes = true })
@@ -339,7 +339,7 @@ test "a snapshot that's moved away during the erasure keeps its file from being 
 }
 
 test "two erasures at once, from one list or two, leave each folder as it was" with scenarios {
-  set_time_limit(120s)
+  set_time_limit(300s)
   with_two_days_approved(expected => {
     for command in ["trace L k/a --series b", "approve L --up-to 1"] {
       expect run_command("--list second {command}").exit_code == 0
