@@ -424,3 +424,113 @@ test "a repeat in a single tree honors a new mark, and two requests for one file
     expect backup() == without(before, ["day3/k/17/contract", "day3/mail"])
   })
 }
+
+// The contract is a copy of a scan, which has a draft before it and a hard link after it.
+const copied_scan: List<Text> = [
+  "b/2026-01-01/inbox/scan.pdf draft",
+  "b/2026-01-02/inbox/scan.pdf signed",
+  "b/2026-01-03/mail/anhang.pdf = b/2026-01-02/inbox/scan.pdf",
+  "b/2026-01-04/kunden/17/vertrag.pdf signed",
+]
+
+fn with_copied_scan_traced(scene: fn()) {
+  with_backups(copied_scan, () => {
+    expect outcome("trace K kunden/17 --series b")
+      == (0, "K: 1 proposed for erasure; 2 flagged for review")
+    scene()
+  })
+}
+
+// Returns each item's heading in the report, with the line that says how it was found.
+fn explained() -> List<Text> {
+  parts = tool("report K").stdout.split_text("\n\n").list()
+  parts[1..parts.size - 1].map(part => "{part.lines()[0]}, {part.lines()[1].trim()}")
+}
+
+test "a flagged hard link is followed from an item that's to be erased" with scenarios {
+  with_copied_scan_traced(() => {
+    expect outcome("decide K erase 3")
+      == (0, "K: 1 proposed for erasure; 1 flagged for review; 1 approved, not yet removed")
+    expect outcome("trace K --series b")
+      == (0, "K: 3 proposed for erasure; 1 approved, not yet removed")
+    expect explained() == [
+      "1. kunden/17/vertrag.pdf: proposed for erasure, at a known path",
+      "2. inbox/scan.pdf: proposed for erasure, a hard link of item 3",
+      "3. mail/anhang.pdf: approved, not yet removed, only its contents match item 1",
+      "4. inbox/scan.pdf: proposed for erasure, the version just before or after item 2",
+    ]
+
+    expect tool(each("approve K --up-to 4", "decide K erase 1-4")).exit_code == 0
+    expect outcome("erase K --series b") == (0, "K: 4 fully removed")
+    expect explained()[1..3] == [
+      "2. inbox/scan.pdf: fully removed, a hard link of item 3",
+      "3. mail/anhang.pdf: fully removed, only its contents match item 1",
+    ]
+  })
+}
+
+test "a flagged hard link is followed from a known path that's added later" with scenarios {
+  with_copied_scan_traced(() => {
+    expect outcome("trace K mail/anhang.pdf --series b") == (0, "K: 4 proposed for erasure")
+  })
+}
+
+test "taking a decision back flags what rested on it" with scenarios {
+  with_copied_scan_traced(() => {
+    for command in ["decide K erase 3", "trace K --series b"] {
+      expect tool(command).exit_code == 0
+    }
+
+    for command in ["decide K undecided 3", "trace K --series b"] {
+      expect outcome(command) == (0, "K: 1 proposed for erasure; 3 flagged for review")
+      expect explained()[1]
+        == "2. inbox/scan.pdf: flagged for review, only its contents match item 1"
+    }
+
+    expect outcome("approve K --up-to 4")
+      == (0, "K: 3 flagged for review; 1 approved, not yet removed")
+  })
+}
+
+test "a kept hard link isn't followed" with scenarios {
+  with_copied_scan_traced(() => {
+    for command in ["decide K keep 2", "decide K erase 3"] { expect tool(command).exit_code == 0 }
+    expect outcome("trace K --series b")
+      == (0, "K: 1 proposed for erasure; 1 approved, not yet removed; 1 kept by the reviewer")
+  })
+}
+
+test "a hard link still counts once it has been erased" with scenarios {
+  with_copied_scan_traced(() => {
+    expect tool("decide K erase 3").exit_code == 0
+    summary = "K: 3 proposed for erasure; 1 still there under another name"
+    expect outcome("erase K --series b") == (1, summary)
+    expect outcome("trace K --series b") == (0, summary)
+  })
+}
+
+test "a version that was flagged for its name is followed" with scenarios {
+  files: List<Text> = [
+    "b/2026-01-01/mail/a.txt first",
+    "b/2026-01-02/mail/a.txt second",
+    "b/2026-01-03/other.txt unrelated",
+    "b/2026-01-04/mail/a.txt signed",
+    "b/2026-01-04/kunden/17/v.txt signed",
+  ]
+
+  with_backups(files, () => {
+    expect tool("trace K kunden/17 --series b").exit_code == 0
+    expect tool("decide K erase 2").stdout
+      == "K: 1 proposed for erasure; 1 approved, not yet removed\n"
+    expect tool("trace K --series b").exit_code == 0
+    expect tool("decide K erase 4").stdout
+      == "K: 1 proposed for erasure; 1 flagged for review; 2 approved, not yet removed\n"
+    expect tool("trace K --series b").exit_code == 0
+    expect explained()[2]
+      == "3. mail/a.txt: proposed for erasure, the version just before or after item 4"
+    expect tool("approve K --up-to 4").stdout == "K: 4 approved, not yet removed\n"
+    expect tool("erase K --series b").exit_code == 0
+    expect tool("report").stdout == "K: 4 fully removed\n"
+    expect files.filter(line => is_on_disk(line.cut(' ').0)) == [files[2]]
+  })
+}
