@@ -1,3 +1,6 @@
+import ./report
+import ./requests { Decision }
+import ./status
 import ./sketches { read_sketched, sketch, trace_again, traced_from }
 
 // Each item is shown as its path, its contents, and then its clue with the item that led to it.
@@ -95,18 +98,25 @@ fn leads_to(all: [Name], from: Name, to: Name) -> Bool {
       and not is_move(all, to, from.day))
 }
 
-test "tracing matches a plain model" (history: List<[Sketched; 4]>) {
-  var all = List<Name>(), snapshots = List<Text>()
+fn names_in(history: [[Sketched; 4]]) -> List<Name> {
+  var all = List<Name>()
   for day, files in history {
     for at, path in ["k", "a", "b", "c"] {
       if files[at] is not :nothing { all.push(Name { day, path, file: files[at].name }) }
     }
-
-    snapshots.push(
-      all.filter(name => name.day == day).map(name => "{name.path}={name.file}").join(" ")
-    )
   }
 
+  all
+}
+
+fn catalog_of(all: [Name], days: Size) -> Catalog {
+  sketch(List.filled_by(days, day => {
+    all.filter(name => name.day == day).map(name => "{name.path}={name.file}").join(" ")
+  }))
+}
+
+test "tracing matches a plain model" (history: List<[Sketched; 4]>) {
+  all = names_in(history)
   var traced = all.filter(name => name.path == "k")
   while all.first_where(to => not traced.has(to) and traced.any(from => leads_to(all, from, to)))
       is some(next) {
@@ -116,7 +126,7 @@ test "tracing matches a plain model" (history: List<[Sketched; 4]>) {
   listed =
     all.filter(name => traced.any(from => from.path == name.path or from.file[0] == name.file[0]))
 
-  var request = traced_from("k", sketch(snapshots))
+  var request = traced_from("k", catalog_of(all, history.size))
   request.approve(request.items.size)
   approved = request.items.filter(item => item.decision is :erase)
   expect approved.map(item => "{item.path}={item.contents.digest}").sorted()
@@ -127,4 +137,138 @@ test "tracing matches a plain model" (history: List<[Sketched; 4]>) {
 
 fn distinct_items(names: [Name]) -> List<Text> {
   Set.of(names.map(name => name.item())).keys().sorted()
+}
+
+// A whole review, in any order. A search sees the days from `first_day` on, so snapshots may expire
+// or come back.
+type Step =
+  | search(first_day: Day)
+  | add_known_path(Known)
+  | decide(item: u8, Decision)
+  | approve(up_to: u8)
+
+type Day = Int where 0 <= it <= 2
+type Known = a | b | c
+type History = List<[Sketched; 4]> where 3 <= it.size <= 6
+type Steps = List<Step> where 8 <= it.size <= 24
+
+// `seen` has each pair of items that a search has seen as hard links or versions.
+data Model {
+  known_paths: List<Text> = ["k"],
+  decisions: Map<Text, Decision> = Map(),  // of each item that has been listed
+  seen: Set<(Text, Text)> = Set(),
+}
+
+fn Model.is_start(self, item: Str) -> Bool {
+  @decisions.get(item) == :erase or @known_paths.has(item.cut('=').0)
+}
+
+fn Model.traced(self) -> Set<Text> {
+  open = @decisions.keys().filter(item => @decisions.get(item) != :keep)
+  var traced = Set.of(open.filter(item => @is_start(item)))
+  while open.first_where(to => not traced.has(to) and traced.any(from => @seen.has((from, to))))
+      is some(next) {
+    traced.add(next)
+  }
+
+  traced
+}
+
+fn Model.list(edit self, name: Name) { _ = @decisions.get_or_insert(name.item(), :undecided) }
+
+fn Model.search(edit self, all: [Name]) {
+  for name in all.filter(name => @known_paths.has(name.path)) { @list(name) }
+  var traced = Set<Text>()
+  while traced != @traced() {
+    traced = @traced()
+    for from in all.filter(name => traced.has(name.item())) {
+      for to in all.filter(name => leads_to(all, from, name)) {
+        @list(to)
+        @seen.extend([(from.item(), to.item()), (to.item(), from.item())])
+      }
+    }
+  }
+
+  for name in all {
+    has_name = traced.any(item => item.cut('=').0 == name.path)
+    has_contents = traced.any(item => item.ends_with(name.file[..1]))
+    if has_name or has_contents { @list(name) }
+  }
+}
+
+fn item_names(request: Request) -> List<Text> {
+  request.items.map(item => "{item.path}={item.contents.digest}")
+}
+
+fn shown_as_traced(request: Request) -> Set<Text> {
+  var traced = Set<Text>()
+  for at, shown in status.statuses(request) {
+    if shown is :proposed or request.items[at].decision is :erase {
+      traced.add(item_names(request)[at])
+    }
+  }
+
+  traced
+}
+
+// Follows the report's lines from each proposed item, back to a known path or a decision to erase.
+fn expect_lines_lead_back(request: Request, model: Model) {
+  names = item_names(request)
+  traced = model.traced()
+  lines = report.full(request).split_text("\n\n").list()[1..].map(part => part.lines().get(1))
+  for first, shown in status.statuses(request) {
+    var at = first, passed = Set<Int>()
+    while shown is :proposed and not model.is_start(names[at]) {
+      (words, some(number)) = (lines[at] else "").trim().cut_last(' ') else panic("it has a line")
+      source = (number.to_int() else panic("it names an item")) - 1
+      is_link = request.items[at].contents == request.items[source].contents
+      expect words
+        == if is_link { "a hard link of item" } else { "the version just before or after item" }
+      expect model.seen.has((names[source], names[at])) and traced.has(names[source])
+      expect passed.add(source)
+      at = source
+    }
+  }
+}
+
+test "a review in any order matches a plain model" (history: History, steps: Steps) {
+  var request = Request.new("K-17"), model = Model {}, followed = Set<Text>()
+  var visible = names_in(history)
+  request.add_known_path("k")
+  for step in [Step.search(0)] + steps {
+    before = item_names(request)
+    match step {
+      :search(first_day) => visible = names_in(history).filter(name => name.day >= first_day)
+      :add_known_path(path) => {
+        request.add_known_path(path.name)
+        model.known_paths.push(path.name)
+      }
+      :decide(item, decision) => if not before.is_empty() {
+        request.decide(Int(item) % before.size, decision)
+        model.decisions[before[Int(item) % before.size]] = decision
+      }
+      :approve(up_to) => {
+        reviewed = before.first_items(Int(up_to))
+        shown = shown_as_traced(request)
+        for item in reviewed.filter(item => shown.has(item)) { model.decisions[item] = :erase }
+        request.approve(reviewed.size)
+      }
+    }
+
+    if step is :search(_) | :add_known_path(_) {
+      trace_again(edit request, catalog_of(visible, history.size))
+      model.search(visible)
+      followed = model.traced()
+    }
+
+    names = item_names(request)
+    expect names[..before.size] == before and names.sorted() == model.decisions.keys().sorted()
+    for at, item in request.items { expect model.decisions.get(names[at]) == item.decision }
+
+    // What a decision adds may have to wait for a search, but what it takes away can't.
+    traced = model.traced()
+    expect traced.has_all(shown_as_traced(request))
+    if followed.has_all(traced) { expect shown_as_traced(request) == traced }
+    expect_lines_lead_back(request, model)
+  }
 }
