@@ -1,15 +1,7 @@
 # Notes
 
 ## Open questions
-- **Should emptied folders go too?** The spec removes files and restores folders, so folders stay. A
-  folder that's named after the customer still shows that name.
-- **How is a file marked for retention?** The spec doesn't say. It's by a pattern in the standing
-  list, or by the attribute `user.retention`. A mark has no end date, and holds until it's released.
-- **May the standing list hold the customer's paths?** It has them in plain text, with a SHA-256 of
-  each file, and only its owner can read it. No command drops a request.
-- **Is every file that was ever at a known path the customer's?** It's proposed as such, even after
-  a gap. So is a hard link that a deduplicator made to another customer's identical file. The
-  reviewer has to keep those that aren't.
+None.
 
 ## Rules that must always hold
 1. Nothing is removed until I have approved that name with those contents, not even after a restore.
@@ -20,6 +12,9 @@
    next erasure sees to that.
 6. Every hard link and successive version of the customer's files is found, or else the report says
    that the search was incomplete.
+7. What's proposed depends on the backups, the known paths and my decisions, never on the order in
+   which I gave them.
+8. A search approves nothing, and matching contents or a reused name alone never get an item proposed.
 
 ## Other rules
 Searching
@@ -33,14 +28,23 @@ Searching
   UTF-8 as `\xNN`.
 
 Tracing and review
+- After a search, an undecided item is proposed exactly when it's at a known path, or hard links and
+  versions lead to it from one, or from an item decided `erase`, without passing through a kept item.
+  Those that an earlier search saw still count. Its line names that link or version.
+- Every file that was ever at a known path is proposed, even after a gap. So is a hard link that a
+  deduplicator made to another customer's identical file. The reviewer has to keep those.
 - Two files are successive versions if they have one name in neighboring snapshots, unless the
   earlier one's contents moved to another name just then, or the later one's came from another. Any
   other file that had a traced name is flagged.
 - Empty files don't count as having the same contents.
-- Keeping an item turns the undecided items that were found through it into flagged ones.
+- Keeping an item, or taking back a decision to erase it, at once flags the undecided items that
+  rested on it alone. A link or version that no search has followed waits for the next search.
+- A search changes no item's number. A decided item keeps the line that it had when it was decided,
+  unless it turns out to be at a known path.
 - Hard links are separate items, so one name can be erased and another kept.
 
 Retention
+- A mark has no end date, and holds until it's released.
 - In a pattern, `*` also matches slashes. Case and the encoding of an umlaut don't matter.
 - A mark on one name keeps the file under all of its names in that search, but doesn't keep a copy.
 - When an item's retention ends, by `release` or because a restore lost its mark, it has to be
@@ -48,6 +52,7 @@ Retention
 - `report` shows the last search, so a new or released mark changes an item only at the next one.
 
 Erasing
+- Emptied folders stay, so one that's named after the customer still shows that name.
 - `erase` removes what's approved even while other items await review.
 - `repeat` covers the requests that `erase` has been run for, including what was approved since.
 - A file that has changed or gained a link since this run's search is left for the next run. A name
@@ -58,4 +63,8 @@ Erasing
 - A folder is skipped and reported if this user couldn't restore its time or its set-group-ID bit.
 - The time that's restored is the modification time. Linux itself updates the change time of those
   folders, and may update the access time of whatever is read.
+
+The standing list
+- It has the customer's paths in plain text, with a SHA-256 of each file, and only its owner can read
+  it. No command drops a request.
 - Runs on one standing list take turns.

@@ -101,7 +101,11 @@ test "a damaged list is refused and left as it is" with scenarios {
   with_backups(three_days, () => {
     expect tool("trace K k/17 --series b").exit_code == 0
     saved = read_file("list/list.json") else panic("it was saved")
-    damaged = each(saved.first_bytes(99), saved.replace(`"hard_link":0`, `"hard_link":3`))
+    damaged = each(
+      saved.first_bytes(99),
+      saved.replace(`"hard_link":0`, `"hard_link":3`),
+      saved.replace(`"items":[0,3]`, `"items":[0,5]`),
+    )
     write_file("list/list.json", damaged)
     expect tool("trace K k/17 --series b").stderr.contains("the standing list is damaged")
     expect read_file("list/list.json") == damaged

@@ -6,7 +6,7 @@ test "each approved name is planned once, with the others in its folder" {
   var request = traced_from("k", catalog), evidence = Evidence.new(catalog)
   search_again(edit request, catalog, marked: "k/bill")
   tracing.trace(edit request, catalog, edit evidence, file => read_sketched(catalog, file))
-  request.decide(2, :keep)  // the later k/b
+  request.decide([2], :keep)  // the later k/b
   request.approve(request.items.size)
 
   targets = request.items.flat_map(item => targets_of(item, catalog, evidence))

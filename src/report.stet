@@ -13,10 +13,11 @@ pub fn full(request: Request) -> Text {
     for gap in search.gaps { report.add("Not searched: {gap}\n") }
   }
 
+  traced = request.traced()
   for at, each in status.statuses(request) {
     item = request.items[at]
     report.add("\n{at + 1}. {show(item.path)}: {each.label}\n")
-    for line in details(item, each) { report.add("   {line}\n") }
+    for line in details(item, traced[at], each) { report.add("   {line}\n") }
   }
 
   "{report}\n{summary(request)}"
@@ -55,9 +56,11 @@ pub fn summary(request: Request) -> Text {
   "{show(request.name)}: {parts.join("; ")}\n"
 }
 
-fn details(item: Item, status: Status) -> List<Text> {
+fn details(item: Item, traced_by: Clue?, status: Status) -> List<Text> {
+  // A decided item keeps the line that the reviewer read.
+  lead = if item.decision is :undecided { traced_by } else { item.traced_by }
   var lines: List<Text> = [
-    describe(item.clue),
+    describe(lead else item.clue),
     "{item.contents.size.with_noun("byte", "bytes")}, digest {item.contents.digest.first_bytes(16)}",
   ]
 

@@ -1,5 +1,6 @@
 // An erasure request: the items that were found for it, and what the reviewer decided about each.
 import json { Json }
+import ./trail { Tie }
 import ./whereabouts { Whereabouts }
 
 // `digest` is a SHA-256 in hex.
@@ -22,6 +23,7 @@ pub data Item {
   contents: Contents,
   clue: Clue,
   decision: Decision = :undecided,
+  traced_by: Clue? = none,  // how it was traced when it was decided, if not by `clue`
   whereabouts: Whereabouts = Whereabouts.new(),
   retention: Text? = none,    // why it has to be kept, as of the last search
   erased_at: Moment? = none,  // when its removal was last begun
@@ -34,10 +36,14 @@ pub type Request {
   pub readonly name: Text,
   pub readonly known_paths: List<Text> = [],
   pub readonly items: List<Item> = [],
+  pub readonly ties: List<Tie> = [],
   pub is_standing: Bool = false,  // whether it has been erased once, so that `repeat` covers it
   pub last_search: SearchNote? = none,
 }
   claim every at in 0..@items.size { @items[at].clue.is_from_before(at) }
+  claim every tie in @ties {
+    every at in tie.items { at < @items.size }
+  }
 
 pub Request is Json
 
@@ -61,11 +67,18 @@ pub fn Request.add_item(edit self, path: Str, take contents: Contents, clue: Clu
   @items.push(Item { path, contents, clue })
 }
 
+pub fn Request.add_tie(edit self, take tie: Tie) {
+  require every at in tie.items { at < @items.size }
+
+  @ties.push(tie)
+}
+
 // Records that an item which was found in another way has turned out to be at a known path.
 pub fn Request.mark_known(edit self, at: Size) {
   require at < @items.size
 
   @items[at].clue = :known_path
+  @items[at].traced_by = none
 }
 
 // Records what a search has shown of an item. If its retention has ended, it has to be approved
@@ -91,27 +104,22 @@ pub fn Request.begin_removal(edit self, at: Size, now: Moment) {
   @items[at].erased_at = now
 }
 
-// Returns true if the item counts as the customer's: the reviewer has said so, or hard links and
-// versions lead to it from such an item or from a known path. Keeping an item cuts the trail there.
-pub fn Request.is_traced(self, position: Size) -> Bool {
-  require position < @items.size
+// Returns for each item the clue by which it counts as the customer's, or none if it doesn't.
+pub fn Request.traced(self) -> List<Clue?> { trail.follow(@items, @ties) }
 
-  var at = position
-  loop {
-    item = @items[at]
-    if item.decision is not :undecided { return item.decision is :erase }
-    match item.clue {
-      :known_path => return true
-      :hard_link(source) | :version(source) => at = source
-      :same_name(_) | :same_contents(_) => return false
-    }
-  }
+pub fn Request.decide(edit self, positions: [Size], decision: Decision) {
+  require every at in positions { at < @items.size }
+
+  traced = @traced()
+  for at in positions { @items[at].decide(decision, traced[at]) }
 }
 
-pub fn Request.decide(edit self, at: Size, decision: Decision) {
-  require at < @items.size
+fn Item.decide(edit self, decision: Decision, traced_by: Clue?) {
+  if @decision is :undecided {
+    @traced_by = if traced_by == @clue { none } else { traced_by }
+  }
 
-  @items[at].decision = decision
+  @decision = decision
 }
 
 // Approves the traced items among the first `reviewed`. Later ones are left out, since another run
@@ -120,22 +128,18 @@ pub fn Request.approve(edit self, reviewed: Size) {
   require reviewed <= @items.size
   claim @items.size == (old @items).size
   claim every at in 0..@items.size {
-    if at >= reviewed or needs_own_decision((old @items)[at]) { @items[at] == (old @items)[at] }
+    if at >= reviewed or needs_own_decision(old self, at) { @items[at] == (old @items)[at] }
   }
 
-  // Each item comes after its source, so one pass follows a whole trail.
+  traced = @traced()
   for at in 0..reviewed {
-    item = @items[at]
-    is_on_trail = match item.clue {
-      :known_path => true
-      :hard_link(source) | :version(source) => @items[source].decision is :erase
-      :same_name(_) | :same_contents(_) => false
-    }
-
-    if is_on_trail and item.decision is :undecided { @items[at].decision = :erase }
+    if traced[at] is not none { @items[at].decide(:erase, traced[at]) }
   }
 }
 
-spec fn needs_own_decision(item: Item) -> Bool {
-  item.clue is :same_contents(_) | :same_name(_) or item.decision is :keep
+spec fn needs_own_decision(request: Request, at: Int) -> Bool {
+  item = request.items[at]
+  is_lookalike = item.clue is :same_contents(_) | :same_name(_)
+    and not request.ties.any(tie => tie.items.has(at))
+  is_lookalike or item.decision is :keep
 }

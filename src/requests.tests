@@ -7,6 +7,8 @@ fn request_with(clues: List<Clue>) -> Request {
   request
 }
 
+fn Request.is_traced(self, at: Size) -> Bool { @traced()[at] is not none }
+
 fn Request.decisions(self) -> Text { @items.map(item => item.decision.name).join(" ") }
 
 test "approval follows links and versions, and leaves out what's only flagged" {
@@ -18,7 +20,7 @@ test "approval follows links and versions, and leaves out what's only flagged" {
 
 test "keeping an item cuts the trail there" {
   var request = request_with([:known_path, :version(0), :hard_link(1)])
-  request.decide(1, :keep)
+  request.decide([1], :keep)
   expect not request.is_traced(2)
   request.approve(3)
   expect request.decisions() == "erase keep undecided"
@@ -27,7 +29,7 @@ test "keeping an item cuts the trail there" {
 test "deciding to erase a flagged item starts a trail there" {
   var request = request_with([:known_path, :same_contents(0), :version(1)])
   expect not request.is_traced(2)
-  request.decide(1, :erase)
+  request.decide([1], :erase)
   expect request.is_traced(2)
 }
 
@@ -49,7 +51,7 @@ test "approval takes exactly the items that are shown as traced" (steps: List<(u
       :same_contents(source),
     ]
     request.add_item("a", Contents { size: 1, digest: "x" }, clues[Int(kind) % 5])
-    request.decide(request.items.size - 1, decision)
+    request.decide([request.items.size - 1], decision)
   }
 
   var approved = copy request

@@ -50,15 +50,14 @@ pub fn approve(folder: Path, name: Str, up_to: Int) {
 }
 
 pub fn decide(folder: Path, name: Str, decision: Decision, items: [Numbers]) {
-  change_request(
-    folder,
-    name,
-    request => for numbers in items {
-      for number in numbers.first..=numbers.last {
-        request.decide(position_of(request, number), decision)
-      }
-    },
-  )
+  change_request(folder, name, request => {
+    var positions = List<Size>()
+    for numbers in items {
+      for number in numbers.first..=numbers.last { positions.push(position_of(request, number)) }
+    }
+
+    request.decide(positions, decision)
+  })
 }
 
 pub fn retain(folder: Path, typed: Str, reason: Str) {

@@ -15,7 +15,7 @@ pub table Status | label: Str                                 | is_open: Bool {
   fully_removed  | "fully removed"                            | false
 }
 
-pub fn status_of(request: Request, at: Size) -> Status {
+fn status_of(request: Request, at: Size, is_traced: Bool) -> Status {
   require at < request.items.size
   spec subject = request.items[at]
   claim if result is :fully_removed {
@@ -32,7 +32,7 @@ pub fn status_of(request: Request, at: Size) -> Status {
   if item.decision is :keep { return :kept }
   if item.retention is not none { return :retained }
   if item.decision is :undecided {
-    return if request.is_traced(at) { :proposed } else { :flagged }
+    return if is_traced { :proposed } else { :flagged }
   }
 
   if item.whereabouts.presence is not none { return :approved }
@@ -47,5 +47,6 @@ pub fn is_search_complete(request: Request) -> Bool {
 }
 
 pub fn statuses(request: Request) -> List<Status> {
-  List.filled_by(request.items.size, at => status_of(request, at))
+  traced = request.traced()
+  List.filled_by(request.items.size, at => status_of(request, at, traced[at] is not none))
 }

@@ -1,9 +1,11 @@
 // Finds a customer's documents under all of their names, starting from the known paths.
 import ./catalog { Catalog, Run }
 import ./evidence { Evidence, Reading }
+import ./names
 import ./requests { Clue, Contents, Request }
+import ./trail { Tie }
 
-// Adds what the catalog has for a request to its items. No decision is made or changed.
+// Adds what the catalog has for a request to its items and ties. No decision is made or changed.
 pub fn trace(
   edit request: Request,
   catalog: Catalog,
@@ -12,22 +14,12 @@ pub fn trace(
 ) {
   var tracer = Tracer { request, catalog }
   for at, item in request.items { tracer.positions[(item.path, item.contents)] = at }
-  for top in request.known_paths {
-    for path in evidence.paths_within(top) {
-      tracer.add_all_at(path, :known_path, edit evidence, examine)
-    }
-  }
+  for position, tie in request.ties { tracer.tie_positions[tie] = position }
+  tracer.add_known(edit evidence, examine)
 
   // Links and versions come before any flags, so that an item gets the strongest clue that it has.
-  var next = 0
-  while next < tracer.request.items.size {
-    if tracer.request.is_traced(next) { tracer.follow(next, edit evidence, examine) }
-    next += 1
-  }
-
-  for at in 0..next {
-    if tracer.request.is_traced(at) { tracer.flag_lookalikes(at, edit evidence, examine) }
-  }
+  tracer.follow_all(edit evidence, examine)
+  for at in tracer.queue.sorted() { tracer.flag_lookalikes(at, edit evidence, examine) }
 
   request = take tracer.request
 
@@ -45,17 +37,45 @@ type Tracer {
   request: Request,
   catalog: read Catalog,
   positions: Map<(Text, Contents), Size> = Map(),  // of the request's items
+  tie_positions: Map<Tie, Size> = Map(),
+  queue: List<Size> = [],  // the traced items, in the order in which they're followed
+  queued: Set<Size> = Set(),
+  crossed_ties: Set<Size> = Set(),
   followed_files: Set<Size> = Set(),
   flagged_paths: Set<Text> = Set(),
   flagged_contents: Set<Contents> = Set(),
 }
 
-fn Tracer.add(edit self, path: Str, contents: Contents, clue: Clue) {
+// Returns the item's position. One that's already listed keeps its clue.
+fn Tracer.add(edit self, path: Str, contents: Contents, clue: Clue) -> Size {
   at = @positions.get_or_insert((path, contents), @request.items.size)
-  if at == @request.items.size {
-    @request.add_item(path, contents, clue)
-  } else if clue is :known_path {
-    @request.mark_known(at)
+  if at == @request.items.size { @request.add_item(path, contents, clue) }
+  at
+}
+
+// Returns the tie's position.
+fn Tracer.add_tie(edit self, kind: trail.TieKind, items: [Size]) -> Size {
+  tie = Tie { kind, items: items.sorted() }
+  position = @tie_positions.get_or_insert(tie, @request.ties.size)
+  if position == @request.ties.size { @request.add_tie(tie) }
+  position
+}
+
+fn Tracer.add_known(edit self, edit evidence: Evidence, examine: fn(Size) -> Reading?) {
+  tops = copy @request.known_paths
+
+  // An item that's listed may be at a known path though no snapshot has it any more.
+  for at in 0..@request.items.size {
+    item = @request.items[at]
+    if item.clue is not :known_path and tops.any(top => names.is_within(item.path, top)) {
+      @request.mark_known(at)
+    }
+  }
+
+  for top in tops {
+    for path in evidence.paths_within(top) {
+      @add_all_at(path, :known_path, edit evidence, examine)
+    }
   }
 }
 
@@ -68,8 +88,35 @@ fn Tracer.add_all_at(
 ) {
   catalog = @catalog
   for run in catalog.runs_at(path) {
-    if evidence.reading(run.file, examine) is some(reading) { @add(path, reading.contents, clue) }
+    if evidence.reading(run.file, examine) is some(reading) {
+      _ = @add(path, reading.contents, clue)
+    }
   }
+}
+
+// Follows each traced item, and whatever that leads to, by this search's ties or an earlier one's.
+fn Tracer.follow_all(edit self, edit evidence: Evidence, examine: fn(Size) -> Reading?) {
+  earlier_ties = trail.index(@request.items.size, @request.ties)
+  for at, clue in @request.traced() {
+    if clue is not none { @enqueue(at) }
+  }
+
+  var next = 0
+  while next < @queue.size {
+    at = @queue[next]
+    @follow(at, edit evidence, examine)
+    for tie in earlier_ties.get(at) else [] { @cross(tie) }
+    next += 1
+  }
+}
+
+fn Tracer.enqueue(edit self, at: Size) {
+  if @request.items[at].decision is not :keep and @queued.add(at) { @queue.push(at) }
+}
+
+fn Tracer.cross(edit self, tie: Size) {
+  if not @crossed_ties.add(tie) { return }
+  for at in copy @request.ties[tie].items { @enqueue(at) }
 }
 
 // Adds an item's hard links, and the versions just before and after it.
@@ -80,7 +127,8 @@ fn Tracer.follow(edit self, at: Size, edit evidence: Evidence, examine: fn(Size)
   for position, run in runs {
     if evidence.reading(run.file, examine)?.contents != item.contents { continue }
     if @followed_files.add(run.file) {
-      for path in catalog.files[run.file].paths { @add(path, item.contents, :hard_link(at)) }
+      links = catalog.files[run.file].paths.map(path => @add(path, item.contents, :hard_link(at)))
+      if links.size > 1 { @cross(@add_tie(:hard_links, links)) }
     }
 
     for other in [position - 1, position + 1] {
@@ -89,7 +137,8 @@ fn Tracer.follow(edit self, at: Size, edit evidence: Evidence, examine: fn(Size)
       if reading.contents == item.contents { continue }
       (earlier, later) = if other < position { (neighbor, run) } else { (run, neighbor) }
       if are_versions(catalog, earlier, later, edit evidence, examine) {
-        @add(item.path, reading.contents, :version(at))
+        version = @add(item.path, reading.contents, :version(at))
+        @cross(@add_tie(:versions, [at, version]))
       }
     }
   }
@@ -105,7 +154,7 @@ fn Tracer.flag_lookalikes(
   item = copy @request.items[at]
   if @flagged_contents.add(item.contents) {
     for file in evidence.files_with(item.contents, examine) {
-      for path in catalog.files[file].paths { @add(path, item.contents, :same_contents(at)) }
+      for path in catalog.files[file].paths { _ = @add(path, item.contents, :same_contents(at)) }
     }
   }
 

@@ -33,7 +33,7 @@ test "a copy is only flagged, and isn't followed" {
 test "a copy is followed once the reviewer has said to erase it" {
   catalog = sketch(["copy=y1", "copy=x2", "k=x1"])
   var request = traced_from("k", catalog)
-  request.decide(1, :erase)
+  request.decide([1], :erase)
   trace_again(edit request, catalog)
   expect describe(request) == "k=x known_path, copy=x same_contents(0), copy=y version(1)"
 }
@@ -44,6 +44,21 @@ test "a copy that turns out to be at a known path is no longer just flagged" {
   request.add_known_path("copy")
   trace_again(edit request, catalog)
   expect describe(request) == "k=x known_path, copy=x known_path"
+}
+
+test "an item that no snapshot has any more can still turn out to be at a known path" {
+  var request = traced_from("k", sketch(["k=x1 mail/copy=x2"]))
+  request.add_known_path("mail")
+  trace_again(edit request, sketch(["k=x1"]))
+  expect describe(request) == "k=x known_path, mail/copy=x known_path"
+}
+
+test "an item stays traced while any link leads to it" {
+  var request = traced_from("k", sketch(["k/a=x1 k/b=x1 c=x1"]))
+  request.decide([0], :keep)
+  expect request.traced() == [none, some(:known_path), some(:hard_link(1))]
+  request.decide([1], :keep)
+  expect request.traced() == [none, none, none]
 }
 
 test "empty files don't match each other" { expect found(["k=e1 other=e2"]) == "k=e known_path" }
@@ -244,7 +259,7 @@ test "a review in any order matches a plain model" (history: History, steps: Ste
         model.known_paths.push(path.name)
       }
       :decide(item, decision) => if not before.is_empty() {
-        request.decide(Int(item) % before.size, decision)
+        request.decide([Int(item) % before.size], decision)
         model.decisions[before[Int(item) % before.size]] = decision
       }
       :approve(up_to) => {
