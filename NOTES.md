@@ -35,7 +35,8 @@ Tracing and review
   deduplicator made to another customer's identical file. The reviewer has to keep those.
 - Two files are successive versions if they have one name in neighboring snapshots, unless the
   earlier one's contents moved to another name just then, or the later one's came from another. Any
-  other file that had a traced name is flagged.
+  other file that had a traced name is flagged. A move that a search has seen still counts after the
+  other name has been erased, as long as the snapshots keep their names.
 - Empty files don't count as having the same contents.
 - Keeping an item, or taking back a decision to erase it, at once flags the undecided items that
   rested on it alone. A link or version that no search has followed waits for the next search.

@@ -538,3 +538,24 @@ test "a version that was flagged for its name is followed" with scenarios {
     expect files.filter(line => is_on_disk(line.cut(' ').0)) == [files[2]]
   })
 }
+
+test "erasing the sign of a move doesn't turn the next scan into a version" with scenarios {
+  (first, second) = each(("day1", "day2"), ("day2", "day1"))
+  files: List<Text> = [
+    "b/{first}/scan mine",
+    "b/{second}/k = b/{first}/scan",
+    "b/{second}/scan stranger",
+  ]
+
+  with_backups(files, () => {
+    expect tool("trace K k --series b").exit_code == 0
+    expect tool("approve K --up-to 1").exit_code == 0
+    expect tool("erase K --series b").exit_code == 1
+    expect tool("trace K --series b").exit_code == 0
+    expect explained() == [
+      "1. k: still there under another name, at a known path",
+      "2. scan: proposed for erasure, a hard link of item 1",
+      "3. scan: flagged for review, has the name of item 2, but may be another document",
+    ]
+  })
+}

@@ -29,6 +29,12 @@ pub data Item {
   erased_at: Moment? = none,  // when its removal was last begun
 }
 
+// A path whose contents were replaced in the snapshot that has this name.
+pub data Change { path: Text, snapshot: Text, before: Contents, after: Contents }
+
+// A change that isn't a new version, since a document moved to or from `other_path` just then.
+pub data Move { change: Change, other_path: Text }
+
 // `areas` describes each folder that was searched, and `gaps` each thing that couldn't be read.
 pub data SearchNote { at: Moment, areas: List<Text>, gaps: List<Text> }
 
@@ -37,6 +43,7 @@ pub type Request {
   pub readonly known_paths: List<Text> = [],
   pub readonly items: List<Item> = [],
   pub readonly ties: List<Tie> = [],
+  pub moves: Set<Move> = Set(),
   pub is_standing: Bool = false,  // whether it has been erased once, so that `repeat` covers it
   pub last_search: SearchNote? = none,
 }

@@ -2,7 +2,7 @@
 import ./catalog { Catalog, Run }
 import ./evidence { Evidence, Reading }
 import ./names
-import ./requests { Clue, Contents, Request }
+import ./requests { Change, Clue, Contents, Move, Request }
 import ./trail { Tie }
 
 // Adds what the catalog has for a request to its items and ties. No decision is made or changed.
@@ -15,6 +15,7 @@ pub fn trace(
   var tracer = Tracer { request, catalog }
   for at, item in request.items { tracer.positions[(item.path, item.contents)] = at }
   for position, tie in request.ties { tracer.tie_positions[tie] = position }
+  for move in request.moves { tracer.earlier_moves[move.change] = move.other_path }
   tracer.add_known(edit evidence, examine)
 
   // Links and versions come before any flags, so that an item gets the strongest clue that it has.
@@ -38,6 +39,7 @@ type Tracer {
   catalog: read Catalog,
   positions: Map<(Text, Contents), Size> = Map(),  // of the request's items
   tie_positions: Map<Tie, Size> = Map(),
+  earlier_moves: Map<Change, Text> = Map(),
   queue: List<Size> = [],  // the traced items, in the order in which they're followed
   queued: Set<Size> = Set(),
   crossed_ties: Set<Size> = Set(),
@@ -136,7 +138,7 @@ fn Tracer.follow(edit self, at: Size, edit evidence: Evidence, examine: fn(Size)
       reading = evidence.reading(neighbor.file, examine) else continue
       if reading.contents == item.contents { continue }
       (earlier, later) = if other < position { (neighbor, run) } else { (run, neighbor) }
-      if are_versions(catalog, earlier, later, edit evidence, examine) {
+      if @are_versions(item.path, earlier, later, edit evidence, examine) {
         version = @add(item.path, reading.contents, :version(at))
         @cross(@add_tie(:versions, [at, version]))
       }
@@ -165,32 +167,56 @@ fn Tracer.flag_lookalikes(
 
 // Returns true if two runs at one path are successive versions of one document. They aren't if the
 // earlier file moved away or the later one moved in, as happens every day to inbox/scan.pdf.
-fn are_versions(
-  catalog: Catalog,
+fn Tracer.are_versions(
+  edit self,
+  path: Str,
   earlier: Run,
   later: Run,
   edit evidence: Evidence,
   examine: fn(Size) -> Reading?,
 ) -> Bool {
-  catalog.are_neighbors(earlier, later)
-    and runs_like(catalog, earlier.file, edit evidence, examine)
-      .all(run => run.first != later.first)
-    and runs_like(catalog, later.file, edit evidence, examine).all(run => run.last != earlier.last)
+  catalog = @catalog
+  if not catalog.are_neighbors(earlier, later) { return false }
+  change = Change {
+    path,
+    snapshot: catalog.snapshots[later.first].name,
+    before: evidence.known(earlier.file)?.contents else panic("the caller has read both files"),
+    after: evidence.known(later.file)?.contents else panic("the caller has read both files"),
+  }
+
+  var moved =
+    path_with_run(catalog, earlier.file, run => run.first == later.first, edit evidence, examine)
+  if moved is none {
+    moved =
+      path_with_run(catalog, later.file, run => run.last == earlier.last, edit evidence, examine)
+  }
+
+  if moved is some(other_path) {
+    @request.moves.add(Move { change, other_path })
+    return false
+  }
+
+  // Erasing the other name destroys the only sign of a move. So an earlier search's move stands,
+  // unless that name turns out to be in both snapshots.
+  other_path = @earlier_moves.get(change) else return true
+  catalog.runs_at(other_path).any(run => run.first < later.first <= run.last)
 }
 
-// Returns the runs of a file and of its copies, under any name. Copies count because rsync stores a
-// file that was moved as a new one.
-fn runs_like(
+// Returns a path at which a file or one of its copies has such a run. Copies count because rsync
+// stores a file that was moved as a new one.
+fn path_with_run(
   catalog: Catalog,
   file: Size,
+  is_wanted: fn(Run) -> Bool,
   edit evidence: Evidence,
   examine: fn(Size) -> Reading?,
-) -> List<Run> {
+) -> Text? {
   var alike = Set.of([file]), paths = Set<Text>()
   if evidence.reading(file, examine) is some(reading) {
     alike.extend(evidence.files_with(reading.contents, examine))
   }
 
   for each in alike { paths.extend(catalog.files[each].paths) }
-  paths.keys().flat_map(path => catalog.runs_at(path).filter(run => alike.has(run.file)))
+  paths.keys()
+    .first_where(path => catalog.runs_at(path).any(run => alike.has(run.file) and is_wanted(run)))
 }

@@ -77,6 +77,19 @@ test "a file that was moved over a name isn't taken for its version" {
   expect found(["a=x1 k=x1 b=y1", "a=y1"]) == "k=x known_path, a=x hard_link(0), a=y same_name(1)"
 }
 
+test "a move hides no version between the same contents on other days" {
+  var request = traced_from("k", sketch(["a=x1", "a=y1 k=x1"]))
+  trace_again(edit request, sketch(["a=x1", "a=y1 k=x1", "", "a=x1", "a=y1"]))
+  expect request.traced()[2] == :version(1)
+}
+
+test "what looked like a move is a version once the search that missed a name is repeated" {
+  var request = traced_from("k", sketch(["a=x1", "a=y1 k=x1"]))
+  expect request.traced()[2] is none
+  trace_again(edit request, sketch(["a=x1 k=x1", "a=y1 k=x1"]))
+  expect request.traced()[2] == :version(1)
+}
+
 test "only files of a traced size are read" {
   catalog = sketch(["k=e1 a=e2 b=x1"])
   var request = Request.new("K-17"), evidence = Evidence.new(catalog), files_read = List<Size>()
