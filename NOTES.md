@@ -31,6 +31,8 @@ Tracing and review
 - After a search, an undecided item is proposed exactly when it's at a known path, or hard links and
   versions lead to it from one, or from an item decided `erase`, without passing through a kept item.
   Those that an earlier search saw still count. Its line names that link or version.
+- A search sees the hard links between all of the items that it finds, but only the versions of those
+  that are traced.
 - Every file that was ever at a known path is proposed, even after a gap. So is a hard link that a
   deduplicator made to another customer's identical file. The reviewer has to keep those.
 - Two files are successive versions if they have one name in neighboring snapshots, unless the

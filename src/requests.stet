@@ -80,6 +80,12 @@ pub fn Request.add_tie(edit self, take tie: Tie) {
   @ties.push(tie)
 }
 
+pub fn Request.mark_followed(edit self, tie: Size) {
+  require tie < @ties.size
+
+  @ties[tie].is_followed = true
+}
+
 // Records that an item which was found in another way has turned out to be at a known path.
 pub fn Request.mark_known(edit self, at: Size) {
   require at < @items.size
@@ -147,6 +153,6 @@ pub fn Request.approve(edit self, reviewed: Size) {
 spec fn needs_own_decision(request: Request, at: Int) -> Bool {
   item = request.items[at]
   is_lookalike = item.clue is :same_contents(_) | :same_name(_)
-    and not request.ties.any(tie => tie.items.has(at))
+    and not request.ties.any(tie => tie.is_followed and tie.items.has(at))
   is_lookalike or item.decision is :keep
 }

@@ -3,7 +3,7 @@ import ./catalog { Catalog, Run }
 import ./evidence { Evidence, Reading }
 import ./names
 import ./requests { Change, Clue, Contents, Move, Request }
-import ./trail { Tie }
+import ./trail { Tie, TieKind }
 
 // Adds what the catalog has for a request to its items and ties. No decision is made or changed.
 pub fn trace(
@@ -14,7 +14,7 @@ pub fn trace(
 ) {
   var tracer = Tracer { request, catalog }
   for at, item in request.items { tracer.positions[(item.path, item.contents)] = at }
-  for position, tie in request.ties { tracer.tie_positions[tie] = position }
+  for position, tie in request.ties { tracer.tie_positions[(tie.kind, tie.items)] = position }
   for move in request.moves { tracer.earlier_moves[move.change] = move.other_path }
   tracer.add_known(edit evidence, examine)
 
@@ -22,23 +22,15 @@ pub fn trace(
   tracer.follow_all(edit evidence, examine)
   for at in tracer.queue.sorted() { tracer.flag_lookalikes(at, edit evidence, examine) }
 
+  tracer.note_unfollowed(edit evidence, examine)
   request = take tracer.request
-
-  // Items that aren't traced have to be located too, for the report.
-  for item in request.items {
-    for run in catalog.runs_at(item.path) {
-      if catalog.files[run.file].id.size == item.contents.size {
-        _ = evidence.reading(run.file, examine)
-      }
-    }
-  }
 }
 
 type Tracer {
   request: Request,
   catalog: read Catalog,
   positions: Map<(Text, Contents), Size> = Map(),  // of the request's items
-  tie_positions: Map<Tie, Size> = Map(),
+  tie_positions: Map<(TieKind, List<Size>), Size> = Map(),
   earlier_moves: Map<Change, Text> = Map(),
   queue: List<Size> = [],  // the traced items, in the order in which they're followed
   queued: Set<Size> = Set(),
@@ -56,9 +48,9 @@ fn Tracer.add(edit self, path: Str, contents: Contents, clue: Clue) -> Size {
 }
 
 // Returns the tie's position.
-fn Tracer.add_tie(edit self, kind: trail.TieKind, items: [Size]) -> Size {
+fn Tracer.add_tie(edit self, kind: TieKind, items: [Size]) -> Size {
   tie = Tie { kind, items: items.sorted() }
-  position = @tie_positions.get_or_insert(tie, @request.ties.size)
+  position = @tie_positions.get_or_insert((kind, tie.items), @request.ties.size)
   if position == @request.ties.size { @request.add_tie(tie) }
   position
 }
@@ -118,6 +110,7 @@ fn Tracer.enqueue(edit self, at: Size) {
 
 fn Tracer.cross(edit self, tie: Size) {
   if not @crossed_ties.add(tie) { return }
+  @request.mark_followed(tie)
   for at in copy @request.ties[tie].items { @enqueue(at) }
 }
 
@@ -162,6 +155,26 @@ fn Tracer.flag_lookalikes(
 
   if @flagged_paths.add(item.path) {
     @add_all_at(item.path, :same_name(at), edit evidence, examine)
+  }
+}
+
+// Items that aren't traced have to be located too, for the report. The hard links between them are
+// kept, since a snapshot may expire before the reviewer decides.
+fn Tracer.note_unfollowed(edit self, edit evidence: Evidence, examine: fn(Size) -> Reading?) {
+  catalog = @catalog
+  var items_of = Map<Size, Set<Size>>()
+  for at, item in @request.items {
+    for run in catalog.runs_at(item.path) {
+      if catalog.files[run.file].id.size == item.contents.size
+          and evidence.reading(run.file, examine)?.contents == item.contents
+          and not @followed_files.has(run.file) {
+        items_of.get_or_insert(run.file, Set()).add(at)
+      }
+    }
+  }
+
+  for _, links in items_of {
+    if links.size > 1 { _ = @add_tie(:hard_links, links.keys()) }
   }
 }
 

@@ -61,6 +61,14 @@ test "an item stays traced while any link leads to it" {
   expect request.traced() == [none, none, none]
 }
 
+test "a link between flagged items still counts if a snapshot expires before the decision" {
+  var request = traced_from("k", sketch(["mail=x2", "scan=x2", "scan=y1", "k=x1"]))
+  request.decide([1], :erase)
+  expect request.traced()[2] is none
+  trace_again(edit request, sketch(["scan=x2", "scan=y1", "k=x1"]))
+  expect request.traced()[2..] == [some(:hard_link(1)), some(:version(2))]
+}
+
 test "empty files don't match each other" { expect found(["k=e1 other=e2"]) == "k=e known_path" }
 
 test "a name that comes back after a gap is only flagged" {
@@ -221,6 +229,11 @@ fn Model.search(edit self, all: [Name]) {
     has_name = traced.any(item => item.cut('=').0 == name.path)
     has_contents = traced.any(item => item.ends_with(name.file[..1]))
     if has_name or has_contents { @list(name) }
+  }
+
+  listed = all.filter(name => @decisions.has(name.item()))
+  for from in listed {
+    for to in listed.filter(name => name.file == from.file) { @seen.add((from.item(), to.item())) }
   }
 }
 

@@ -4,8 +4,9 @@ import ./requests { Clue, Item }
 pub type TieKind = hard_links | versions
 
 // Items that a search saw to be the names of one file, or two successive versions. A tie leads from
-// any of its items to the others, and is kept when their files have gone.
-pub data Tie { kind: TieKind, items: List<Size> }
+// any of its items to the others, and is kept when their files have gone. It only counts once a
+// search has followed it from a traced item.
+pub data Tie { kind: TieKind, items: List<Size>, is_followed: Bool = false }
 
 // Returns for each item the clue by which it's traced, or none if it isn't. It's traced if the
 // reviewer has said to erase it, or if hard links and versions lead to it from such an item or from
@@ -21,7 +22,7 @@ pub fn follow(items: [Item], ties: [Tie]) -> List<Clue?> {
   while next < queue.size {
     source = queue[next]
     for tie in ties_of[source] {
-      if is_crossed[tie] { continue }
+      if is_crossed[tie] or not ties[tie].is_followed { continue }
       is_crossed[tie] = true
       for at in ties[tie].items {
         if trail[at] is none and items[at].decision is not :keep {
