@@ -1,7 +1,9 @@
 # Notes
 
 ## Open questions
-None.
+- **Is a name that comes into sight late a hard link of a file that's already erased?** If no search
+  saw both names, as when `--tree` is added after the erasure, it's flagged for its contents. Its
+  inode number may be the same, but a restore can give that number to a mere copy.
 
 ## Rules that must always hold
 1. Nothing is removed until I have approved that name with those contents, not even after a restore.
@@ -70,4 +72,6 @@ Erasing
 The standing list
 - It has the customer's paths in plain text, with a SHA-256 of each file, and only its owner can read
   it. No command drops a request.
+- A list from before links and versions were kept is put right at its next search. A version that
+  those searches never followed can't be recovered if one of its two files has gone since.
 - Runs on one standing list take turns.

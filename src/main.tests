@@ -559,3 +559,19 @@ test "erasing the sign of a move doesn't turn the next scan into a version" with
     ]
   })
 }
+
+// The release before ties wrote this for `copied_scan`, after `decide K erase 3` and `erase K`.
+const list_without_ties: [u8] = embed "golden/list-without-ties.json"
+
+test "an older list is put right at its next search, though the link is gone" with scenarios {
+  with_backups(copied_scan.filter(line => not line.contains("anhang")), () => {
+    on_disk(() => io.make_folders("list"))
+    write_file("list/list.json", list_without_ties)
+    expect outcome("report K")
+      == (0, "K: 1 proposed for erasure; 1 flagged for review; 1 still there under another name")
+    expect tool("trace K --series b").exit_code == 0
+    expect explained()[1] == "2. inbox/scan.pdf: proposed for erasure, a hard link of item 3"
+    expect explained()[3]
+      == "4. inbox/scan.pdf: proposed for erasure, the version just before or after item 2"
+  })
+}

@@ -43,6 +43,7 @@ pub type Request {
   pub readonly known_paths: List<Text> = [],
   pub readonly items: List<Item> = [],
   pub readonly ties: List<Tie> = [],
+  pub has_ties: Bool = false,  // false if its last search was by a release that didn't keep them
   pub moves: Set<Move> = Set(),
   pub is_standing: Bool = false,  // whether it has been erased once, so that `repeat` covers it
   pub last_search: SearchNote? = none,

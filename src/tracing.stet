@@ -1,5 +1,5 @@
 // Finds a customer's documents under all of their names, starting from the known paths.
-import ./catalog { Catalog, Run }
+import ./catalog { Catalog, FileId, Run }
 import ./evidence { Evidence, Reading }
 import ./names
 import ./requests { Change, Clue, Contents, Move, Request }
@@ -16,6 +16,7 @@ pub fn trace(
   for at, item in request.items { tracer.positions[(item.path, item.contents)] = at }
   for position, tie in request.ties { tracer.tie_positions[(tie.kind, tie.items)] = position }
   for move in request.moves { tracer.earlier_moves[move.change] = move.other_path }
+  if not request.has_ties { tracer.recover_ties() }
   tracer.add_known(edit evidence, examine)
 
   // Links and versions come before any flags, so that an item gets the strongest clue that it has.
@@ -53,6 +54,24 @@ fn Tracer.add_tie(edit self, kind: TieKind, items: [Size]) -> Size {
   position = @tie_positions.get_or_insert((kind, tie.items), @request.ties.size)
   if position == @request.ties.size { @request.add_tie(tie) }
   position
+}
+
+// An older list shows what its searches saw in its clues, and in the files that its items share.
+fn Tracer.recover_ties(edit self) {
+  var items_of = Map<(FileId, Contents), List<Size>>()
+  for at, item in copy @request.items {
+    if item.clue is :hard_link(source) { _ = @add_tie(:hard_links, [source, at]) }
+    if item.clue is :version(source) { _ = @add_tie(:versions, [source, at]) }
+    for file in item.whereabouts.files {
+      items_of.get_or_insert((file.id, item.contents), []).push(at)
+    }
+  }
+
+  for _, links in items_of {
+    if links.size > 1 { _ = @add_tie(:hard_links, links) }
+  }
+
+  @request.has_ties = true
 }
 
 fn Tracer.add_known(edit self, edit evidence: Evidence, examine: fn(Size) -> Reading?) {

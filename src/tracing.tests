@@ -69,6 +69,18 @@ test "a link between flagged items still counts if a snapshot expires before the
   expect request.traced()[2..] == [some(:hard_link(1)), some(:version(2))]
 }
 
+test "an older list's clues lead both ways, though their files are gone" {
+  var request = Request.new("K-17")
+  request.add_item("k", Contents { size: 5, digest: "x" }, :known_path)
+  request.add_item("a", Contents { size: 5, digest: "x" }, :hard_link(0))
+  request.add_item("a", Contents { size: 5, digest: "y" }, :version(1))
+  request.add_item("b", Contents { size: 5, digest: "y" }, :hard_link(2))
+  request.decide([0], :keep)
+  request.decide([3], :erase)
+  trace_again(edit request, sketch([""]))
+  expect request.traced()[..3] == [none, some(:version(2)), some(:hard_link(3))]
+}
+
 test "empty files don't match each other" { expect found(["k=e1 other=e2"]) == "k=e known_path" }
 
 test "a name that comes back after a gap is only flagged" {
