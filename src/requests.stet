@@ -145,6 +145,10 @@ pub fn Request.approve(edit self, reviewed: Size) {
     if at >= reviewed or needs_own_decision(old self, at) { @items[at] == (old @items)[at] }
   }
 
+  claim every at in 0..reviewed {
+    (@items[at].decision is :erase) == ((old self).traced()[at] is not none)
+  }
+
   traced = @traced()
   for at in 0..reviewed {
     if traced[at] is not none { @items[at].decide(:erase, traced[at]) }
@@ -152,8 +156,6 @@ pub fn Request.approve(edit self, reviewed: Size) {
 }
 
 spec fn needs_own_decision(request: Request, at: Int) -> Bool {
-  item = request.items[at]
-  is_lookalike = item.clue is :same_contents(_) | :same_name(_)
-    and not request.ties.any(tie => tie.is_followed and tie.items.has(at))
-  is_lookalike or item.decision is :keep
+  trail.is_lookalike(request.items, request.ties, at)
+    or request.items[at].decision is not :undecided
 }

@@ -12,37 +12,138 @@ pub data Tie { kind: TieKind, items: List<Size>, is_followed: Bool = false }
 // reviewer has said to erase it, or if hard links and versions lead to it from such an item or from
 // a known path. Keeping an item cuts the trail there.
 pub fn follow(items: [Item], ties: [Tie]) -> List<Clue?> {
+  require every tie in ties {
+    every at in tie.items { at < items.size }
+  }
+
+  claim result.size == items.size and honors_decisions(result, items)
+  claim every tie in ties {
+    if tie.is_followed and (any at in tie.items { result[at] is not none }) {
+      is_taken_in(tie, result, items)
+    }
+  }
+
+  // Nothing else is traced: the trail stays inside any set that nothing leads out of.
+  claim every set: [Bool] {
+    if is_closed(set, items, ties) { is_inside(result, set) }
+  }
+
+  // Matching contents or a reused name alone never get an item traced.
+  claim every at in 0..items.size {
+    if is_lookalike(items, ties, at) { result[at] is none }
+  }
+
   var trail = along_clues(items), queue = List<Size>()
   for at, clue in trail {
+    invariant every each in queue { each < items.size and trail[each] is not none }
+    invariant every each in 0..at {
+      if trail[each] is not none { queue.has(each) }
+    }
+
     if clue is not none { queue.push(at) }
   }
 
   ties_of = index(items.size, ties)
   var is_crossed = List.filled(ties.size, false), next = 0
   while next < queue.size {
+    invariant trail.size == items.size
+      and honors_decisions(trail, items)
+      and is_queued(trail, queue)
+    invariant every set: [Bool] {
+      if is_closed(set, items, ties) { is_inside(trail, set) }
+    }
+
+    invariant every tie in 0..ties.size {
+      if is_crossed[tie] { is_taken_in(ties[tie], trail, items) }
+    }
+
+    invariant next <= queue.size and every done in 0..next {
+      every tie in ties_of[queue[done]] { is_crossed[tie] or not ties[tie].is_followed }
+    }
+
     source = queue[next]
-    for tie in ties_of[source] {
+    for count, tie in ties_of[source] {
+      invariant trail.size == items.size
+        and honors_decisions(trail, items)
+        and is_queued(trail, queue)
+      invariant every set: [Bool] {
+        if is_closed(set, items, ties) { is_inside(trail, set) }
+      }
+
+      invariant every each in 0..ties.size {
+        if is_crossed[each] { is_taken_in(ties[each], trail, items) }
+      }
+
+      invariant next < queue.size and queue[next] == source and every done in 0..next {
+        every each in ties_of[queue[done]] { is_crossed[each] or not ties[each].is_followed }
+      }
+
+      invariant every each in ties_of[source][..count] {
+        is_crossed[each] or not ties[each].is_followed
+      }
+
       if is_crossed[tie] or not ties[tie].is_followed { continue }
       is_crossed[tie] = true
-      for at in ties[tie].items {
-        if trail[at] is none and items[at].decision is not :keep {
-          trail[at] = ties[tie].kind.clue(source)
-          queue.push(at)
-        }
-      }
+      cross(ties[tie], source, items, edit trail, edit queue)
     }
 
     next += 1
   }
 
+  prove every at in 0..items.size {
+    if is_lookalike(items, ties, at) { trail[at] is none }
+  } by {
+    others = range_list(0, items.size).map(each => each != at)
+    prove if is_lookalike(items, ties, at) { is_closed(others, items, ties) }
+  }
+
   trail
+}
+
+// Adds a tie's other items to the trail and to the queue.
+fn cross(tie: Tie, source: Size, items: [Item], edit trail: List<Clue?>, edit queue: List<Size>) {
+  proved require trail.size == items.size and is_queued(trail, queue)
+  proved require every at in tie.items { at < items.size }
+  claim trail.size == items.size and is_queued(trail, queue)
+  claim queue.size >= (old queue).size
+    and every at in 0..(old queue).size { queue[at] == (old queue)[at] }
+  claim every at in 0..items.size {
+    (trail[at] is not none)
+      == ((old trail)[at] is not none or (tie.items.has(at) and items[at].decision is not :keep))
+  }
+
+  for count, at in tie.items {
+    invariant trail.size == items.size and is_queued(trail, queue)
+    invariant queue.size >= (old queue).size
+      and every each in 0..(old queue).size { queue[each] == (old queue)[each] }
+    invariant every each in 0..items.size {
+      (trail[each] is not none)
+        == ((old trail)[each] is not none
+          or (tie.items[..count].has(each) and items[each].decision is not :keep))
+    }
+
+    if trail[at] is none and items[at].decision is not :keep {
+      trail[at] = tie.kind.clue(source)
+      queue.push(at)
+    }
+  }
 }
 
 // An item's own clue comes before any tie, so that its line only changes when it has to. Each item
 // comes after the one that led to it, so one pass is enough.
 fn along_clues(items: [Item]) -> List<Clue?> {
+  claim result.size == items.size and honors_decisions(result, items)
+  claim every set: [Bool] {
+    if is_closed_by_clues(set, items) { is_inside(result, set) }
+  }
+
   var trail = List<Clue?>()
-  for item in items {
+  for at, item in items {
+    invariant trail.size == at and honors_decisions(trail, items)
+    invariant every set: [Bool] {
+      if is_closed_by_clues(set, items) { is_inside(trail, set) }
+    }
+
     is_on_trail = match item.clue {
       :known_path => true
       :hard_link(source) | :version(source) => trail[source] is not none
@@ -58,6 +159,15 @@ fn along_clues(items: [Item]) -> List<Clue?> {
 
 // Returns the positions of each item's ties.
 pub fn index(item_count: Size, ties: [Tie]) -> List<List<Size>> {
+  claim result.size == item_count
+  claim every at in 0..item_count {
+    every tie in result[at] { tie < ties.size and ties[tie].items.has(at) }
+  }
+
+  claim every position, tie in ties {
+    every at in tie.items { at < item_count and result[at].has(position) }
+  }
+
   var ties_of = List.filled(item_count, List<Size>())
   for position, tie in ties {
     for at in tie.items { ties_of[at].push(position) }
@@ -71,4 +181,53 @@ fn TieKind.clue(self, source: Size) -> Clue {
     :hard_links => :hard_link(source)
     :versions => :version(source)
   }
+}
+
+spec fn is_start(item: Item) -> Bool {
+  item.decision is :erase or (item.decision is :undecided and item.clue is :known_path)
+}
+
+spec fn honors_decisions(trail: [Clue?], items: [Item]) -> Bool {
+  trail.size <= items.size and every at, clue in trail {
+    if clue is none { not is_start(items[at]) } else { items[at].decision is not :keep }
+  }
+}
+
+spec fn is_taken_in(tie: Tie, trail: [Clue?], items: [Item]) -> Bool {
+  every at in tie.items {
+    at < items.size and at < trail.size and (trail[at] is not none or items[at].decision is :keep)
+  }
+}
+
+spec fn is_queued(trail: [Clue?], queue: [Size]) -> Bool {
+  (every at in queue { at < trail.size and trail[at] is not none })
+    and every at, clue in trail { clue is none or queue.has(at) }
+}
+
+spec fn is_inside(trail: [Clue?], set: [Bool]) -> Bool {
+  every at, clue in trail { clue is none or set.get(at) == true }
+}
+
+spec fn is_closed_by_clues(set: [Bool], items: [Item]) -> Bool {
+  every at, item in items {
+    is_led_to = item.clue is :hard_link(source) | :version(source) and set.get(source) == true
+    if is_start(item) or (is_led_to and item.decision is :undecided) { set.get(at) == true }
+  }
+}
+
+spec fn is_closed(set: [Bool], items: [Item], ties: [Tie]) -> Bool {
+  is_closed_by_clues(set, items) and every tie in ties {
+    if tie.is_followed and (any at in tie.items { set.get(at) == true }) {
+      every at in tie.items {
+        at < items.size and (set.get(at) == true or items[at].decision is :keep)
+      }
+    }
+  }
+}
+
+pub spec fn is_lookalike(items: [Item], ties: [Tie], at: Int) -> Bool {
+  0 <= at < items.size
+    and items[at].decision is :undecided
+    and items[at].clue is :same_contents(_) | :same_name(_)
+    and not ties.any(tie => tie.is_followed and tie.items.has(at))
 }
