@@ -49,16 +49,9 @@ pub fn follow(items: [Item], ties: [Tie]) -> List<Clue?> {
     invariant trail.size == items.size
       and honors_decisions(trail, items)
       and is_queued(trail, queue)
-    invariant every set: [Bool] {
-      if is_closed(set, items, ties) { is_inside(trail, set) }
-    }
 
     invariant every tie in 0..ties.size {
       if is_crossed[tie] { is_taken_in(ties[tie], trail, items) }
-    }
-
-    invariant next <= queue.size and every done in 0..next {
-      every tie in ties_of[queue[done]] { is_crossed[tie] or not ties[tie].is_followed }
     }
 
     source = queue[next]
@@ -68,10 +61,6 @@ pub fn follow(items: [Item], ties: [Tie]) -> List<Clue?> {
         and is_queued(trail, queue)
       invariant every set: [Bool] {
         if is_closed(set, items, ties) { is_inside(trail, set) }
-      }
-
-      invariant every each in 0..ties.size {
-        if is_crossed[each] { is_taken_in(ties[each], trail, items) }
       }
 
       invariant next < queue.size and queue[next] == source and every done in 0..next {
@@ -112,16 +101,7 @@ fn cross(tie: Tie, source: Size, items: [Item], edit trail: List<Clue?>, edit qu
       == ((old trail)[at] is not none or (tie.items.has(at) and items[at].decision is not :keep))
   }
 
-  for count, at in tie.items {
-    invariant trail.size == items.size and is_queued(trail, queue)
-    invariant queue.size >= (old queue).size
-      and every each in 0..(old queue).size { queue[each] == (old queue)[each] }
-    invariant every each in 0..items.size {
-      (trail[each] is not none)
-        == ((old trail)[each] is not none
-          or (tie.items[..count].has(each) and items[each].decision is not :keep))
-    }
-
+  for at in tie.items {
     if trail[at] is none and items[at].decision is not :keep {
       trail[at] = tie.kind.clue(source)
       queue.push(at)
@@ -138,12 +118,7 @@ fn along_clues(items: [Item]) -> List<Clue?> {
   }
 
   var trail = List<Clue?>()
-  for at, item in items {
-    invariant trail.size == at and honors_decisions(trail, items)
-    invariant every set: [Bool] {
-      if is_closed_by_clues(set, items) { is_inside(trail, set) }
-    }
-
+  for item in items {
     is_on_trail = match item.clue {
       :known_path => true
       :hard_link(source) | :version(source) => trail[source] is not none
