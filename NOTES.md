@@ -73,5 +73,6 @@ The standing list
 - It has the customer's paths in plain text, with a SHA-256 of each file, and only its owner can read
   it. No command drops a request.
 - A list from before links and versions were kept is put right at its next search. A version that
-  those searches never followed can't be recovered if one of its two files has gone since.
+  those searches never followed can't be recovered if one of its two files has gone since, and nor can
+  a move whose other name has been erased.
 - Runs on one standing list take turns.

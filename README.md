@@ -34,6 +34,8 @@ other proposed items, up to the last number that you read, and erase:
 
 `decide` takes `erase`, `keep` or `undecided`, and numbers such as `3 7-12`. After you decide to
 erase a flagged item, run `trace K-17 --series backup` again, to follow its links and versions too.
+That search may add items, and may propose ones that were flagged, so read its report before you
+approve. If you take the decision back, the undecided items that rested on it alone are flagged again.
 
 After a restore, repeat every erasure. Anything that nobody has reviewed is only added to the report.
 
@@ -60,8 +62,12 @@ knows nothing of copies in folders that it didn't search, or inside archives.
 ## How it's checked
 
 Proved:
-- `approve` never changes an item that was found only by its contents or a reused name, one that the
-  reviewer keeps, or one past `--up-to`. A newly found item is undecided.
+- An undecided item is traced when it's at a known path, or followed links and versions lead to it
+  from one or from an item decided `erase`, without passing through a kept item. No other is, so
+  matching contents or a reused name alone never trace one. Finding, recording and following those
+  links and versions in a search, and what the report shows of them, are only tested.
+- `approve` takes exactly the traced items up to `--up-to`, and never changes a later one or one that's
+  already decided. A newly found item is undecided.
 - Names are planned for removal only for an item that's approved and not retained, and only where
   the file that was read has that item's contents.
 - A file gets a reason for retention exactly when it has the attribute or a mark covers one of its
@@ -74,7 +80,10 @@ Proved:
 - The list is saved before any removal, and a note of a folder's mode and time before it's unlocked.
 
 Tested:
-- Tracing, by examples and against a plain model on generated histories.
+- Tracing, by examples and against a plain model on generated histories. The model also goes through
+  whole reviews in any order, while snapshots expire, and checks that no search changes a number or
+  approves anything.
+- Putting an older standing list right, from one that the earlier program wrote.
 - Whole commands on a simulated disk, comparing every file and folder before and after. An erasure is
   tried with a kill, a power cut, a failing disk, Ctrl-C, a new link, a moved snapshot and a second
   erasure at each of its file operations.
@@ -85,4 +94,5 @@ Checked as it runs: each folder's mode and time are read back after they're rest
 
 By hand, with 365 snapshots of 20,000 files each (7.3 million names), a trace or an erasure took about
 13 seconds and 70 MB. Memory grows with the number of distinct files, so it takes far more if a restore
-has lost the hard links.
+has lost the hard links. A request with 100,000 items took about 4 seconds to trace, 11 to erase, and
+at most 230 MB.

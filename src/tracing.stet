@@ -52,6 +52,8 @@ fn Tracer.add(edit self, path: Str, contents: Contents, clue: Clue) -> Size {
 fn Tracer.add_tie(edit self, kind: TieKind, items: [Size]) -> Size {
   tie = Tie { kind, items: items.sorted() }
   position = @tie_positions.get_or_insert((kind, tie.items), @request.ties.size)
+
+  // allow(slow-guard): it looks at each new tie's items once.
   if position == @request.ties.size { @request.add_tie(tie) }
   position
 }

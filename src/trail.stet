@@ -17,6 +17,8 @@ pub fn follow(items: [Item], ties: [Tie]) -> List<Clue?> {
   }
 
   claim result.size == items.size and honors_decisions(result, items)
+
+  // A tie that touches the trail brings in all of its items, but for those that are kept.
   claim every tie in ties {
     if tie.is_followed and (any at in tie.items { result[at] is not none }) {
       is_taken_in(tie, result, items)
@@ -79,6 +81,7 @@ pub fn follow(items: [Item], ties: [Tie]) -> List<Clue?> {
     next += 1
   }
 
+  // Nothing leads to a lookalike, so the set of all other items is closed.
   prove every at in 0..items.size {
     if is_lookalike(items, ties, at) { trail[at] is none }
   } by {
@@ -157,6 +160,8 @@ fn TieKind.clue(self, source: Size) -> Clue {
     :versions => :version(source)
   }
 }
+
+// The rest are terms for the claims. A `set` says for each item whether it's a member.
 
 spec fn is_start(item: Item) -> Bool {
   item.decision is :erase or (item.decision is :undecided and item.clue is :known_path)
