@@ -575,3 +575,100 @@ test "an older list is put right at its next search, though the link is gone" wi
       == "4. inbox/scan.pdf: proposed for erasure, the version just before or after item 2"
   })
 }
+
+fn run_all(commands: List<Text>) {
+  for command in commands { expect tool(command).exit_code < 2 }
+}
+
+// The backups store a move as a copy. The signed scan became the contract, and the next customer's
+// scan took its name.
+const moved_scan: List<Text> = [
+  "b/2026-01-01/inbox/scan.pdf draft",
+  "b/2026-01-02/inbox/scan.pdf signed",
+  "b/2026-01-03/kunden/17/vertrag.pdf signed",
+  "b/2026-01-03/inbox/scan.pdf stranger",
+]
+
+const draft_and_stranger: List<Text> = [
+  "3. inbox/scan.pdf: proposed for erasure, the version just before or after item 2",
+  "4. inbox/scan.pdf: flagged for review, has the name of item 2, but may be another document",
+]
+
+test "erasing the contract first doesn't get the next customer's scan proposed" with scenarios {
+  with_backups(moved_scan, () => {
+    expect tool("trace K kunden/17 --series b").exit_code == 0
+    expect outcome("approve K --up-to 2")
+      == (0, "K: 1 flagged for review; 1 approved, not yet removed")
+    expect tool("erase K --series b").exit_code == 1
+    expect outcome("decide K erase 2") == (0, "K: 1 approved, not yet removed; 1 fully removed")
+    expect tool("trace K --series b").exit_code == 0
+    expect explained()[2..] == draft_and_stranger
+    expect outcome("approve K --up-to 4")
+      == (0, "K: 1 flagged for review; 2 approved, not yet removed; 1 fully removed")
+    expect tool("erase K --series b").exit_code == 1
+    expect outcome("report") == (0, "K: 1 flagged for review; 3 fully removed")
+    expect moved_scan.filter(line => is_on_disk(line.cut(' ').0)) == [moved_scan[3]]
+  })
+}
+
+test "a move still counts after a kill, a power cut or a failing disk" with scenarios {
+  set_time_limit(300s)
+  with_backups(moved_scan, () => {
+    run_all(["trace K kunden/17 --series b", "approve K --up-to 2"])
+    _ = simulate(() => tool("erase K --series b"))
+    run_all(["decide K erase 2", "trace K --series b"])
+    expect explained()[2..] == draft_and_stranger
+  })
+}
+
+test "a move still counts after another request has erased its sign" with scenarios {
+  with_backups(moved_scan + ["b/2026-01-04/kunden/18/brief.pdf stranger"], () => {
+    run_all(["trace K kunden/17 --series b", "decide K keep 2", "approve K --up-to 2"])
+    expect tool("erase K --series b").exit_code == 0
+    run_all(["trace L kunden/18 --series b", "decide L erase 2"])
+    expect outcome("trace L --series b")
+      == (0, "L: 1 proposed for erasure; 2 flagged for review; 1 approved, not yet removed")
+  })
+}
+
+const rotating: List<Text> = [
+  "b/daily.1/inbox/scan.pdf mine",
+  "b/daily.0/kunden/17/a.pdf = b/daily.1/inbox/scan.pdf",
+  "b/daily.0/inbox/scan.pdf stranger",
+]
+
+// The nightly rotation, once a.pdf has been erased.
+fn rotate() {
+  on_disk(() => {
+    io.rename("b/daily.1", "b/daily.2")
+    io.rename("b/daily.0", "b/daily.1")
+    make_files(["b/daily.0/inbox/scan.pdf = b/daily.1/inbox/scan.pdf"])
+  })
+}
+
+test "a move still counts after the snapshots have been renamed" with scenarios {
+  with_backups(rotating, () => {
+    run_all(["trace K kunden/17 --series b", "decide K erase 1", "erase K --series b"])
+    rotate()
+    expect outcome("trace K --series b")
+      == (0, "K: 1 proposed for erasure; 1 flagged for review; 1 still there under another name")
+  })
+}
+
+// The release that kept moves by request and snapshot wrote this for `rotating`, after
+// `decide K erase 1` and `erase K`.
+const list_with_a_move: [u8] = embed "golden/list-with-a-move.json"
+
+test "an older list's move counts for every request, and under new names" with scenarios {
+  with_backups([rotating[0], rotating[2], "b/weekly.0/kunden/18/b.pdf mine"], () => {
+    on_disk(() => io.make_folders("list"))
+    write_file("list/list.json", list_with_a_move)
+    if each(false, true) { rotate() }
+    expect tool("trace K --series b").exit_code == 0
+    expect explained()[2]
+      == "3. inbox/scan.pdf: flagged for review, has the name of item 2, but may be another document"
+    run_all(["trace L kunden/18 --series b", "decide L erase 2"])
+    expect outcome("trace L --series b")
+      == (0, "L: 1 proposed for erasure; 1 flagged for review; 1 approved, not yet removed")
+  })
+}
