@@ -5,8 +5,10 @@
 // A snapshot that's just "|" starts another series.
 import ./catalog { Catalog, Entry, FileId, Snapshot }
 import ./evidence { Evidence, Reading }
+import ./plan { Target }
 import ./requests { Contents, Request }
 import ./retention { Mark }
+import ./standing_list { StandingList }
 import ./survey
 import ./tracing
 import ./whereabouts { Coverage }
@@ -80,4 +82,22 @@ pub fn search_again(
     areas: [area],
     is_complete: true,
   })
+}
+
+pub fn trace_listed(edit list: StandingList, at: Size, catalog: Catalog) {
+  trace_again(edit list.requests[at], catalog)
+}
+
+// Does to the list what `erase` does before it removes anything. Returns the names to remove.
+pub fn begin_erasure(edit list: StandingList, at: Size, catalog: Catalog) -> List<Target> {
+  var evidence = Evidence.new(catalog), targets = List<Target>()
+  edit request = list.requests[at]
+  tracing.trace(edit request, catalog, edit evidence, file => read_sketched(catalog, file))
+  for item in 0..request.items.size {
+    of_item = plan.targets_of(request.items[item], catalog, evidence)
+    if not of_item.is_empty() { request.begin_removal(item, Clock.now()) }
+    targets.append(of_item)
+  }
+
+  targets
 }

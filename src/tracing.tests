@@ -1,7 +1,8 @@
 import ./report
 import ./requests { Decision }
 import ./status
-import ./sketches { read_sketched, sketch, trace_again, traced_from }
+import ./sketches { begin_erasure, read_sketched, sketch, trace_again, trace_listed, traced_from }
+import ./standing_list { StandingList }
 
 // Each item is shown as its path, its contents, and then its clue with the item that led to it.
 fn describe(request: Request) -> Text {
@@ -323,5 +324,105 @@ test "a review in any order matches a plain model" (history: History, steps: Ste
     expect traced.has_all(shown_as_traced(request))
     if followed.has_all(traced) { expect shown_as_traced(request) == traced }
     expect_lines_lead_back(request, model)
+  }
+}
+
+// Erasing in stages, from two requests. Each has a model, in whose backups nothing is ever erased.
+type Owner = k | c
+
+type Stage =
+  | approve(Owner)
+  | decide(Owner, item: u8, Decision)
+  | erase(Owner)
+  | rotate  // The first snapshot is linked again, and every other one gets a new name.
+
+type Stages = List<Stage> where 8 <= it.size <= 16
+
+data Staged {
+  days: Size,
+  all: List<Name>,
+  left: List<Name>,  // those that haven't been erased
+  list: StandingList = StandingList {},
+  models: List<Model> = [],
+  erasers: Set<Owner> = Set(),
+}
+
+fn Staged.new(history: History) -> Staged {
+  var staged = Staged { days: history.size, all: names_in(history), left: names_in(history) }
+  for owner in Owner.all {
+    var request = Request.new(owner.name)
+    request.add_known_path(owner.name)
+    staged.list.requests.push(request)
+    staged.models.push(Model { known_paths: [owner.name] })
+  }
+
+  staged
+}
+
+fn Staged.decide(edit self, owner: Owner, item: Size, decision: Decision) {
+  edit request = @list.requests[Int(owner)]
+  request.decide([item], decision)
+  @models[Int(owner)].decisions[item_names(request)[item]] = decision
+}
+
+fn rotated(names: [Name]) -> List<Name> {
+  names.filter(name => name.day == 0) + names.map(name => Name { ..name, day: name.day + 1 })
+}
+
+fn Staged.go_through(edit self, stage: Stage) {
+  match stage {
+    :approve(owner) => for item, clue in @list.requests[Int(owner)].traced() {
+      if clue is not none { @decide(owner, item, :erase) }
+    }
+    :decide(owner, item, decision) => {
+      count = @list.requests[Int(owner)].items.size
+      if count > 0 { @decide(owner, Int(item) % count, decision) }
+    }
+    :erase(owner) => {
+      targets = begin_erasure(edit @list, Int(owner), catalog_of(@left, @days))
+      @left.retain(name => not targets.any(it => it.snapshot == name.day and it.path == name.path))
+      if not targets.is_empty() { @erasers.add(owner) }
+    }
+    :rotate => {
+      @days += 1
+      @all = rotated(@all)
+      @left = rotated(@left)
+    }
+  }
+}
+
+// Returns true if the same two contents follow each other at one name by a move and by an edit.
+fn has_move_and_edit(all: [Name]) -> Bool {
+  var moves = Set<(Text, Text)>(), edits = Set<(Text, Text)>()
+  for from in all {
+    for to in all.filter(name => name.path == from.path and name.day == from.day + 1) {
+      edit kind = if leads_to(all, from, to) { edits } else { moves }
+      kind.add((from.item(), to.item()))
+    }
+  }
+
+  moves.has_any(edits)
+}
+
+fn Staged.search_and_compare(edit self) {
+  for at, owner in Owner.all {
+    trace_listed(edit @list, at, catalog_of(@left, @days))
+    @models[at].search(@all)
+    shown = shown_as_traced(@list.requests[at])
+    expect @models[at].traced().has_all(shown)
+
+    // No search can find what another request has erased.
+    if @erasers.all(eraser => eraser == owner) and not has_move_and_edit(@all) {
+      expect shown == @models[at].traced()
+    }
+  }
+}
+
+test "erasing in stages proposes what erasing at the end would" (history: History, stages: Stages) {
+  var staged = Staged.new(history)
+  staged.search_and_compare()
+  for stage in stages {
+    staged.go_through(stage)
+    staged.search_and_compare()
   }
 }
