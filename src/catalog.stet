@@ -79,6 +79,12 @@ pub fn Catalog.are_neighbors(self, earlier: Run, later: Run) -> Bool {
     and @snapshots[earlier.last].series == @snapshots[later.first].series
 }
 
+// Returns true if `path` leads to one file in this snapshot and in the one before. Then nothing
+// moved to it or from it, though a search that missed one of the two names may have thought so.
+pub fn Catalog.stays_into(self, path: Str, snapshot: Size) -> Bool {
+  @runs_at(path).any(run => run.first < snapshot <= run.last)
+}
+
 pub fn Catalog.is_gone(self, snapshot: Size, path: Str) -> Bool { @gone.has((snapshot, path)) }
 
 pub fn Catalog.record_new_link(edit self, file: Size, links: Size) {

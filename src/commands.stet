@@ -36,7 +36,7 @@ pub fn trace(folder: Path, name: Str, typed_paths: [Text], areas: [Area]) -> Out
   }
 
   at = list.position_of(name)
-  var findings = Findings.gather(areas)
+  var findings = Findings.gather(areas, list)
   for path in paths {
     // A mistyped path would otherwise pass for a customer with no files.
     if findings.evidence.paths_within(path).is_empty()

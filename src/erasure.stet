@@ -37,16 +37,19 @@ pub fn repeat(folder: Path, areas: [Area]) -> Outcome {
 
 // Searches afresh, and removes what's approved in the requests at the positions `chosen`.
 fn carry_out(folder: Path, edit list: StandingList, chosen: [Size], areas: [Area]) -> Outcome {
-  // The link counts are saved first, since removing the names destroys the only sign of them.
+  // The link counts and the moves are saved first, since removing the names destroys the only sign
+  // of them.
   claim before remove_all(_, _, _) { standing_list.save returned _ }
+  claim before standing_list.save(_, _) { Findings.remember_moves returned _ }
 
   unlocking.recover(folder, areas)
-  var findings = Findings.gather(areas), targets = List<Target>()
+  var findings = Findings.gather(areas, list), targets = List<Target>()
   for at in chosen {
     findings.update(edit list.requests[at], list.marks)
     targets.append(begin(edit list.requests[at], findings))
   }
 
+  findings.remember_moves(edit list.memory, targets)
   for gap in findings.gaps { io.print_error("not searched: {gap}") }
   standing_list.save(folder, list)
   is_finished = remove_all(folder, targets, edit findings)

@@ -59,3 +59,13 @@ pub fn Evidence.files_with(
   for file in unread { _ = @reading(file, examine) }
   (@by_contents.get(contents) else []).sorted()
 }
+
+// Returns a file, and the others that have its contents.
+pub fn Evidence.copies_of(edit self, file: Size, examine: fn(Size) -> Reading?) -> Set<Size> {
+  var copies = Set.of([file])
+  if @reading(file, examine) is some(reading) {
+    copies.extend(@files_with(reading.contents, examine))
+  }
+
+  copies
+}

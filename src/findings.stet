@@ -2,10 +2,13 @@
 import ./areas { Area }
 import ./catalog { Catalog }
 import ./evidence { Evidence }
+import ./moves { Detector, Memory }
 import ./names { show }
+import ./plan { Target }
 import ./requests { Request, SearchNote }
 import ./retention { Mark }
 import ./search
+import ./standing_list { StandingList }
 import ./survey
 import ./tracing
 import ./whereabouts { Coverage }
@@ -14,15 +17,19 @@ pub data Findings {
   areas: [Area],
   catalog: Catalog,
   evidence: Evidence,
+  detector: Detector,
   gaps: List<Text>,
   at: Moment,
 }
 
-pub fn Findings.gather(areas: [Area]) -> Findings {
+pub fn Findings.gather(areas: [Area], list: StandingList) -> Findings {
+  from areas
+
   at = Clock.now()
   search.Scan { catalog, gaps } = take search.scan(areas)
   evidence = Evidence.new(catalog)
-  Findings { areas, catalog, evidence, gaps, at }
+  detector = Detector.new(list.memory, list.requests)
+  Findings { areas, catalog, evidence, detector, gaps, at }
 }
 
 // Adds what's new to the request's items, and records where each of them is.
@@ -30,6 +37,7 @@ pub fn Findings.update(edit self, edit request: Request, marks: [Mark]) {
   tracing.trace(
     edit request,
     @catalog,
+    edit @detector,
     edit @evidence,
     file => search.examine(@areas, @catalog, file, edit @gaps),
   )
@@ -38,6 +46,17 @@ pub fn Findings.update(edit self, edit request: Request, marks: [Mark]) {
   survey.survey(edit request, @catalog, @evidence, marks, coverage)
   areas = List.filled_by(@areas.size, series => @describe_area(series))
   request.last_search = SearchNote { at: @at, areas, gaps: @gaps }
+}
+
+// Adds to `memory` the moves that removing these names could hide.
+pub fn Findings.remember_moves(edit self, edit memory: Memory, targets: [Target]) {
+  @detector.remember(
+    edit memory,
+    targets.map(target => target.file),
+    @catalog,
+    edit @evidence,
+    file => search.examine(@areas, @catalog, file, edit @gaps),
+  )
 }
 
 fn Findings.describe_area(self, series: Size) -> Text {

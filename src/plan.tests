@@ -1,11 +1,10 @@
-import ./sketches { read_sketched, search_again, sketch, traced_from }
-import ./tracing
+import ./sketches { before_any_erasure, search_again, sketch, trace_with, traced_from }
 
 test "each approved name is planned once, with the others in its folder" {
   catalog = sketch(["k/a=x1 k/b=y1 k/bill=z1 copy=x2", "k/a=x1 k/b=w1 old=x1"])
-  var request = traced_from("k", catalog), evidence = Evidence.new(catalog)
+  var request = traced_from("k", catalog)
   search_again(edit request, catalog, marked: "k/bill")
-  tracing.trace(edit request, catalog, edit evidence, file => read_sketched(catalog, file))
+  evidence = trace_with(edit request, catalog, before_any_erasure())
   request.decide([2], :keep)  // the later k/b
   request.approve(request.items.size)
 

@@ -5,6 +5,7 @@
 // A snapshot that's just "|" starts another series.
 import ./catalog { Catalog, Entry, FileId, Snapshot }
 import ./evidence { Evidence, Reading }
+import ./moves { Detector, Memory }
 import ./plan { Target }
 import ./requests { Contents, Request }
 import ./retention { Mark }
@@ -56,9 +57,23 @@ pub fn read_sketched(catalog: Catalog, file: Size) -> Reading? {
   Reading { contents: Contents { size: id.size, digest: "{Char(letter)}" }, retention }
 }
 
-pub fn trace_again(edit request: Request, catalog: Catalog) {
+// Returns what the search has read.
+pub fn trace_with(edit request: Request, catalog: Catalog, take detector: Detector) -> Evidence {
   var evidence = Evidence.new(catalog)
-  tracing.trace(edit request, catalog, edit evidence, file => read_sketched(catalog, file))
+  tracing.trace(
+    edit request,
+    catalog,
+    edit detector,
+    edit evidence,
+    file => read_sketched(catalog, file),
+  )
+  evidence
+}
+
+pub fn before_any_erasure() -> Detector { Detector.new(Memory.new(), []) }
+
+pub fn trace_again(edit request: Request, catalog: Catalog) {
+  _ = trace_with(edit request, catalog, before_any_erasure())
 }
 
 pub fn traced_from(known_path: Str, catalog: Catalog) -> Request {
@@ -75,8 +90,7 @@ pub fn search_again(
   marked: Str = "nothing",
   area: Str = "/b",
 ) {
-  var evidence = Evidence.new(catalog)
-  tracing.trace(edit request, catalog, edit evidence, file => read_sketched(catalog, file))
+  evidence = trace_with(edit request, catalog, before_any_erasure())
   marks = [Mark { pattern: marked, reason: "mark" }]
   survey.survey(edit request, catalog, evidence, marks, Coverage {
     areas: [area],
@@ -85,19 +99,28 @@ pub fn search_again(
 }
 
 pub fn trace_listed(edit list: StandingList, at: Size, catalog: Catalog) {
-  trace_again(edit list.requests[at], catalog)
+  detector = Detector.new(list.memory, list.requests)
+  _ = trace_with(edit list.requests[at], catalog, detector)
 }
 
 // Does to the list what `erase` does before it removes anything. Returns the names to remove.
 pub fn begin_erasure(edit list: StandingList, at: Size, catalog: Catalog) -> List<Target> {
-  var evidence = Evidence.new(catalog), targets = List<Target>()
+  var detector = Detector.new(list.memory, list.requests), targets = List<Target>()
   edit request = list.requests[at]
-  tracing.trace(edit request, catalog, edit evidence, file => read_sketched(catalog, file))
+  var evidence = trace_with(edit request, catalog, detector)
   for item in 0..request.items.size {
     of_item = plan.targets_of(request.items[item], catalog, evidence)
     if not of_item.is_empty() { request.begin_removal(item, Clock.now()) }
     targets.append(of_item)
   }
 
+  files = targets.map(target => target.file)
+  detector.remember(
+    edit list.memory,
+    files,
+    catalog,
+    edit evidence,
+    file => read_sketched(catalog, file),
+  )
   targets
 }

@@ -1,10 +1,17 @@
-// The standing list: every request, with its decisions, and the marks for retention.
+// The standing list: every request with its decisions, the marks for retention, and the moves that
+// erasures have seen.
 import io
 import json { Json }
+import ./moves { Memory }
 import ./requests { Request }
 import ./retention { Mark }
 
-pub data StandingList { marks: List<Mark> = [], requests: List<Request> = [] }
+pub data StandingList {
+  marks: List<Mark> = [],
+  requests: List<Request> = [],
+  memory: Memory = Memory.new(),
+}
+
 pub StandingList is Json { is_saved = true }
 
 pub type ListError = missing | damaged(Text) | no_such_request(Text)

@@ -1,6 +1,7 @@
 // Finds a customer's documents under all of their names, starting from the known paths.
 import ./catalog { Catalog, FileId, Run }
 import ./evidence { Evidence, Reading }
+import ./moves { Detector, Replacement }
 import ./names
 import ./requests { Change, Clue, Contents, Move, Request }
 import ./trail { Tie, TieKind }
@@ -9,10 +10,11 @@ import ./trail { Tie, TieKind }
 pub fn trace(
   edit request: Request,
   catalog: Catalog,
+  edit detector: Detector,
   edit evidence: Evidence,
   examine: fn(Size) -> Reading?,
 ) {
-  var tracer = Tracer { request, catalog }
+  var tracer = Tracer { request, catalog, detector }
   for at, item in request.items { tracer.positions[(item.path, item.contents)] = at }
   for position, tie in request.ties { tracer.tie_positions[(tie.kind, tie.items)] = position }
   for move in request.moves { tracer.earlier_moves[move.change] = move.other_path }
@@ -25,11 +27,13 @@ pub fn trace(
 
   tracer.note_unfollowed(edit evidence, examine)
   request = take tracer.request
+  detector = take tracer.detector
 }
 
 type Tracer {
   request: Request,
   catalog: read Catalog,
+  detector: Detector,
   positions: Map<(Text, Contents), Size> = Map(),  // of the request's items
   tie_positions: Map<(TieKind, List<Size>), Size> = Map(),
   earlier_moves: Map<Change, Text> = Map(),
@@ -211,46 +215,19 @@ fn Tracer.are_versions(
 ) -> Bool {
   catalog = @catalog
   if not catalog.are_neighbors(earlier, later) { return false }
-  change = Change {
-    path,
-    snapshot: catalog.snapshots[later.first].name,
-    before: evidence.known(earlier.file)?.contents else panic("the caller has read both files"),
-    after: evidence.known(later.file)?.contents else panic("the caller has read both files"),
-  }
-
-  var moved =
-    path_with_run(catalog, earlier.file, run => run.first == later.first, edit evidence, examine)
-  if moved is none {
-    moved =
-      path_with_run(catalog, later.file, run => run.last == earlier.last, edit evidence, examine)
-  }
-
-  if moved is some(other_path) {
+  before = evidence.known(earlier.file)?.contents else panic("the caller has read both files")
+  after = evidence.known(later.file)?.contents else panic("the caller has read both files")
+  change = Change { path, snapshot: catalog.snapshots[later.first].name, before, after }
+  if @detector.sign_of_move(catalog, earlier, later, edit evidence, examine) is some(other_path) {
     @request.moves.add(Move { change, other_path })
     return false
   }
 
-  // Erasing the other name destroys the only sign of a move. So an earlier search's move stands,
-  // unless that name turns out to be in both snapshots.
-  other_path = @earlier_moves.get(change) else return true
-  catalog.runs_at(other_path).any(run => run.first < later.first <= run.last)
-}
-
-// Returns a path at which a file or one of its copies has such a run. Copies count because rsync
-// stores a file that was moved as a new one.
-fn path_with_run(
-  catalog: Catalog,
-  file: Size,
-  is_wanted: fn(Run) -> Bool,
-  edit evidence: Evidence,
-  examine: fn(Size) -> Reading?,
-) -> Text? {
-  var alike = Set.of([file]), paths = Set<Text>()
-  if evidence.reading(file, examine) is some(reading) {
-    alike.extend(evidence.files_with(reading.contents, examine))
+  // A move still counts once its sign has gone.
+  if @earlier_moves.get(change) is some(other_path)
+      and not catalog.stays_into(other_path, later.first) {
+    return false
   }
 
-  for each in alike { paths.extend(catalog.files[each].paths) }
-  paths.keys()
-    .first_where(path => catalog.runs_at(path).any(run => alike.has(run.file) and is_wanted(run)))
+  not @detector.recalls(catalog, Replacement { path, before, after }, later)
 }

@@ -1,7 +1,9 @@
 import ./report
 import ./requests { Decision }
 import ./status
-import ./sketches { begin_erasure, read_sketched, sketch, trace_again, trace_listed, traced_from }
+import ./sketches {
+  before_any_erasure, begin_erasure, read_sketched, sketch, trace_again, trace_listed, traced_from,
+}
 import ./standing_list { StandingList }
 
 // Each item is shown as its path, its contents, and then its clue with the item that led to it.
@@ -115,7 +117,8 @@ test "only files of a traced size are read" {
   catalog = sketch(["k=e1 a=e2 b=x1"])
   var request = Request.new("K-17"), evidence = Evidence.new(catalog), files_read = List<Size>()
   request.add_known_path("k")
-  trace(edit request, catalog, edit evidence, file => {
+  var detector = before_any_erasure()
+  trace(edit request, catalog, edit detector, edit evidence, file => {
     files_read.push(file)
     read_sketched(catalog, file)
   })

@@ -1,0 +1,158 @@
+// Tells a move from an edit, where a name has other contents than in the snapshot before.
+//
+// The only sign of a move is the document's other name, which an erasure may remove. So each
+// erasure first remembers the moves around the files that it's about to remove.
+import json { Json }
+import ./catalog { Catalog, Run }
+import ./evidence { Evidence, Reading }
+import ./requests { Change, Contents, Request }
+
+// Two contents that follow each other at one name. It names no snapshot, since those get renamed.
+pub data Replacement { path: Text, before: Contents, after: Contents }
+
+data SeenMove { replacement: Replacement, other_path: Text }
+
+// What the backups showed before erasures changed them. It holds for every request.
+pub type Memory { moves: Set<SeenMove> = Set() }
+pub Memory is Json
+
+pub fn Memory.new() -> Memory { Memory {} }
+
+// Serves one search, and so one catalog.
+pub type Detector {
+  remembered: Map<Replacement, List<Text>> = Map(),  // the other paths of each move
+
+  // A group is a file with its copies, and goes by the position of the one that was asked about
+  // first. Copies count because rsync stores a file that was moved as a new one.
+  group_of: Map<Size, Size> = Map(),
+  paths_at: Map<(Size, Edge), List<Text>> = Map(),  // where a group's runs have an edge
+}
+
+// One end of a run, with the position of its snapshot.
+type Edge = first(Size) | last(Size)
+
+pub fn Detector.new(memory: Memory, requests: [Request]) -> Detector {
+  var detector = Detector {}, erased = Set<(Text, Contents)>()
+  for move in memory.moves { detector.add(move.replacement, move.other_path) }
+  for request in requests {
+    for item in request.items {
+      if item.erased_at is not none { erased.add((item.path, item.contents)) }
+    }
+  }
+
+  // Erasures used to remember nothing, but the searches before them may have seen the move.
+  for request in requests {
+    for move in request.moves {
+      Change { path, before, after, .. } = move.change
+      if erased.has((move.other_path, before)) or erased.has((move.other_path, after)) {
+        detector.add(Replacement { path, before, after }, move.other_path)
+      }
+    }
+  }
+
+  detector
+}
+
+fn Detector.add(edit self, replacement: Replacement, other_path: Str) {
+  @remembered.get_or_insert(replacement, []).push_unique(other_path)
+}
+
+// The two runs are neighbors at one name. Returns a path that the earlier file moved to just then,
+// or that the later one came from.
+pub fn Detector.sign_of_move(
+  edit self,
+  catalog: Catalog,
+  earlier: Run,
+  later: Run,
+  edit evidence: Evidence,
+  examine: fn(Size) -> Reading?,
+) -> Text? {
+  for (file, edge) in [
+    (earlier.file, Edge.first(later.first)),
+    (later.file, Edge.last(earlier.last)),
+  ] {
+    group = @group(catalog, file, edit evidence, examine)
+    if @paths_at.get((group, edge)) is some(paths) { return paths[0] }
+  }
+
+  none
+}
+
+fn Detector.group(
+  edit self,
+  catalog: Catalog,
+  file: Size,
+  edit evidence: Evidence,
+  examine: fn(Size) -> Reading?,
+) -> Size {
+  if @group_of.get(file) is some(group) { return group }
+  copies = evidence.copies_of(file, examine)
+  paths = paths_of(copies, catalog)
+  if paths.size == 1 { return file }  // It has never moved.
+
+  for each in copies { @group_of[each] = file }
+  for path in paths {
+    for run in catalog.runs_at(path).filter(run => copies.has(run.file)) {
+      @paths_at.get_or_insert((file, :first(run.first)), []).push(path)
+      @paths_at.get_or_insert((file, :last(run.last)), []).push(path)
+    }
+  }
+
+  file
+}
+
+fn paths_of(files: Set<Size>, catalog: Catalog) -> Set<Text> {
+  var paths = Set<Text>()
+  for file in files { paths.extend(catalog.files[file].paths) }
+  paths
+}
+
+// Returns true if an erasure has seen this replacement as a move. `later` is the run that makes it.
+pub fn Detector.recalls(self, catalog: Catalog, replacement: Replacement, later: Run) -> Bool {
+  (@remembered.get(replacement) else []).any(path => not catalog.stays_into(path, later.first))
+}
+
+// Adds to `memory` every move of these files and of their copies, whatever is decided about those.
+pub fn Detector.remember(
+  edit self,
+  edit memory: Memory,
+  files: [Size],
+  catalog: Catalog,
+  edit evidence: Evidence,
+  examine: fn(Size) -> Reading?,
+) {
+  var done = Set<Size>()
+  for file in files {
+    if done.has(file) { continue }
+    copies = evidence.copies_of(file, examine)
+    done.add_all(copies)
+    paths = paths_of(copies, catalog)
+    if paths.size == 1 { continue }
+    for path in paths {
+      runs = catalog.runs_at(path)
+      for at in 1..runs.size {
+        if copies.has(runs[at - 1].file) != copies.has(runs[at].file) {
+          @remember_pair(edit memory, path, runs[at - 1], runs[at], catalog, edit evidence, examine)
+        }
+      }
+    }
+  }
+}
+
+fn Detector.remember_pair(
+  edit self,
+  edit memory: Memory,
+  path: Str,
+  earlier: Run,
+  later: Run,
+  catalog: Catalog,
+  edit evidence: Evidence,
+  examine: fn(Size) -> Reading?,
+) {
+  if not catalog.are_neighbors(earlier, later) { return }
+  before = evidence.reading(earlier.file, examine)?.contents else return
+  after = evidence.reading(later.file, examine)?.contents else return
+  if @sign_of_move(catalog, earlier, later, edit evidence, examine) is some(other_path) {
+    memory.moves.add(SeenMove { replacement: Replacement { path, before, after }, other_path })
+  }
+}

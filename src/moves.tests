@@ -1,0 +1,57 @@
+import ./sketches { begin_erasure, sketch, trace_listed }
+import ./standing_list { StandingList }
+
+// Returns a list whose one request has erased all that was at k in these snapshots.
+fn erased_from(snapshots: List<Text>) -> StandingList {
+  var list = StandingList { requests: [Request.new("K")] }
+  list.requests[0].add_known_path("k")
+  trace_listed(edit list, 0, sketch(snapshots))
+  list.requests[0].decide(positions(list.requests[0], item => item.path == "k"), :erase)
+  _ = begin_erasure(edit list, 0, sketch(snapshots))
+  list
+}
+
+fn positions(request: Request, is_wanted: fn(requests.Item) -> Bool) -> List<Size> {
+  var wanted = List<Size>()
+  for at, item in request.items {
+    if is_wanted(item) { wanted.push(at) }
+  }
+
+  wanted
+}
+
+// Decides to erase a=x, and searches these snapshots. Returns all that's then traced at a.
+fn versions_of_x(take list: StandingList, snapshots: List<Text>) -> Text {
+  x = positions(list.requests[0], item => item.path == "a" and item.contents.digest == "x")
+  list.requests[0].decide(x, :erase)
+  trace_listed(edit list, 0, sketch(snapshots))
+  request = list.requests[0]
+  traced = request.traced()
+  positions(request, item => item.path == "a")
+    .filter(at => traced[at] is not none)
+    .map(at => request.items[at].contents.digest)
+    .sorted()
+    .join(" ")
+}
+
+test "a move away and a move in both outlast their signs, and the real versions are followed" {
+  list = erased_from(["a=w1", "a=x1", "a=y1 k=x2"])
+  expect versions_of_x(list, ["a=w1", "a=x1", "a=y1"]) == "w x"
+  expect versions_of_x(erased_from(["a=w1 k=x2", "a=x1", "a=y1"]), ["a=w1", "a=x1", "a=y1"])
+    == "x y"
+}
+
+test "a document that comes back after its move is followed to its next version" {
+  list = erased_from(["a=x1", "a=y1 k=x2"])
+  expect versions_of_x(list, ["a=x1", "a=y1", "", "a=x3", "a=z1"]) == "x z"
+}
+
+test "a copy that's edited after the erasure is followed" {
+  list = erased_from(["a=x1", "a=x1 k=x2"])
+  expect versions_of_x(list, ["a=x1", "a=x1", "a=y1"]) == "x y"
+}
+
+test "what an erasure took for a move is a version once a restore shows the name that it missed" {
+  list = erased_from(["a=x1", "a=y1 k=x2"])
+  expect versions_of_x(list, ["a=x3 k=x4", "a=y3 k=x4"]) == "x y"
+}
