@@ -621,6 +621,18 @@ test "a move still counts after a kill, a power cut or a failing disk" with scen
   })
 }
 
+test "a move still counts if the erasure couldn't read the scans" with scenarios {
+  with_backups(moved_scan, () => {
+    run_all(["trace K kunden/17 --series b", "approve K --up-to 2"])
+    unread = at("b/2026-01-{each("02", "03")}{each("", "/inbox", "/inbox/scan.pdf")}")
+    on_disk(() => file_details.chmod(unread, 0))
+    expect tool("erase K --series b").exit_code == 1
+    on_disk(() => file_details.chmod(unread, 0o555))
+    run_all(["decide K erase 2", "trace K --series b"])
+    expect explained()[2..] == draft_and_stranger
+  })
+}
+
 test "a move still counts after another request has erased its sign" with scenarios {
   with_backups(moved_scan + ["b/2026-01-04/kunden/18/brief.pdf stranger"], () => {
     run_all(["trace K kunden/17 --series b", "decide K keep 2", "approve K --up-to 2"])

@@ -337,6 +337,7 @@ type Stage =
   | approve(Owner)
   | decide(Owner, item: u8, Decision)
   | erase(Owner)
+  | erase_with_gap(Owner, unread: Known)  // Its search can't read this path.
   | rotate  // The first snapshot is linked again, and every other one gets a new name.
 
 type Stages = List<Stage> where 8 <= it.size <= 16
@@ -348,6 +349,7 @@ data Staged {
   list: StandingList = StandingList {},
   models: List<Model> = [],
   erasers: Set<Owner> = Set(),
+  has_had_gap: Bool = false,
 }
 
 fn Staged.new(history: History) -> Staged {
@@ -368,6 +370,13 @@ fn Staged.decide(edit self, owner: Owner, item: Size, decision: Decision) {
   @models[Int(owner)].decisions[item_names(request)[item]] = decision
 }
 
+fn Staged.erase(edit self, owner: Owner, seen: [Name]) {
+  targets = begin_erasure(edit @list, Int(owner), catalog_of(seen, @days))
+  if targets.is_empty() { return }
+  @erasers.add(owner)
+  @left.retain(name => not targets.any(it => it.snapshot == name.day and it.path == name.path))
+}
+
 fn rotated(names: [Name]) -> List<Name> {
   names.filter(name => name.day == 0) + names.map(name => Name { ..name, day: name.day + 1 })
 }
@@ -381,10 +390,11 @@ fn Staged.go_through(edit self, stage: Stage) {
       count = @list.requests[Int(owner)].items.size
       if count > 0 { @decide(owner, Int(item) % count, decision) }
     }
-    :erase(owner) => {
-      targets = begin_erasure(edit @list, Int(owner), catalog_of(@left, @days))
-      @left.retain(name => not targets.any(it => it.snapshot == name.day and it.path == name.path))
-      if not targets.is_empty() { @erasers.add(owner) }
+    :erase(owner) => @erase(owner, @left)
+    :erase_with_gap(owner, unread) => {
+      @models[Int(owner)].search(@all.filter(name => name.path != unread.name))
+      @erase(owner, @left.filter(name => name.path != unread.name))
+      @has_had_gap = true
     }
     :rotate => {
       @days += 1
@@ -414,11 +424,25 @@ fn Staged.search_and_compare(edit self) {
     shown = shown_as_traced(@list.requests[at])
     expect @models[at].traced().has_all(shown)
 
-    // No search can find what another request has erased.
-    if @erasers.all(eraser => eraser == owner) and not has_move_and_edit(@all) {
+    // No search can find what another request has erased, or a name that was never read.
+    if @erasers.all(eraser => eraser == owner)
+        and not @has_had_gap
+        and not has_move_and_edit(@all) {
       expect shown == @models[at].traced()
     }
   }
+}
+
+// A later request may come to any name that's left, and decide to erase it.
+fn Staged.compare_request_for(self, name: Name) {
+  var request = Request.new("later"), model = Model { known_paths: [] }
+  request.add_item(name.path, Contents { size: 5, digest: name.file[..1] }, :known_path)
+  request.decide([0], :erase)
+  model.decisions[name.item()] = :erase
+  var list = StandingList { ..@list, requests: @list.requests + [request] }
+  trace_listed(edit list, @models.size, catalog_of(@left, @days))
+  model.search(@all)
+  expect model.traced().has_all(shown_as_traced(list.requests[@models.size]))
 }
 
 test "erasing in stages proposes what erasing at the end would" (history: History, stages: Stages) {
@@ -428,4 +452,6 @@ test "erasing in stages proposes what erasing at the end would" (history: Histor
     staged.go_through(stage)
     staged.search_and_compare()
   }
+
+  for name in staged.left { staged.compare_request_for(name) }
 }
