@@ -79,6 +79,11 @@ pub fn Catalog.are_neighbors(self, earlier: Run, later: Run) -> Bool {
     and @snapshots[earlier.last].series == @snapshots[later.first].series
 }
 
+// Returns true if there's a snapshot at this position, and it isn't the first of its series.
+pub fn Catalog.has_predecessor(self, snapshot: Int) -> Bool {
+  0 < snapshot < @snapshots.size and @snapshots[snapshot - 1].series == @snapshots[snapshot].series
+}
+
 // Returns true if `path` leads to one file in this snapshot and in the one before. Then nothing
 // moved to it or from it, though a search that missed one of the two names may have thought so.
 pub fn Catalog.stays_into(self, path: Str, snapshot: Size) -> Bool {

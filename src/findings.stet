@@ -50,13 +50,18 @@ pub fn Findings.update(edit self, edit request: Request, marks: [Mark]) {
 
 // Adds to `memory` the moves that removing these names could hide.
 pub fn Findings.remember_moves(edit self, edit memory: Memory, targets: [Target]) {
-  @detector.remember(
-    edit memory,
-    targets.map(target => target.file),
+  var seen = @detector.observe(
+    targets,
     @catalog,
     edit @evidence,
     file => search.examine(@areas, @catalog, file, edit @gaps),
   )
+
+  if not @gaps.is_empty() {
+    for target in targets { seen.suspect(target, @catalog, @evidence) }
+  }
+
+  memory.add(seen)
 }
 
 fn Findings.describe_area(self, series: Size) -> Text {

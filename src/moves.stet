@@ -5,6 +5,7 @@
 import json { Json }
 import ./catalog { Catalog, Run }
 import ./evidence { Evidence, Reading }
+import ./plan { Target }
 import ./requests { Change, Contents, Request }
 
 // Two contents that follow each other at one name. It names no snapshot, since those get renamed.
@@ -12,14 +13,50 @@ pub data Replacement { path: Text, before: Contents, after: Contents }
 
 data SeenMove { replacement: Replacement, other_path: Text }
 
+// Contents whose erased name may have been the sign of a move that the erasure couldn't see. A
+// replacement that has them on this side counts as a move, unless it was seen to be an edit.
+data Suspect { side: Side, contents: Contents }
+type Side = before | after
+
 // What the backups showed before erasures changed them. It holds for every request.
-pub type Memory { moves: Set<SeenMove> = Set() }
+pub type Memory {
+  moves: Set<SeenMove> = Set(),
+  edits: Set<Replacement> = Set(),
+  suspects: Set<Suspect> = Set(),
+}
+
 pub Memory is Json
 
 pub fn Memory.new() -> Memory { Memory {} }
 
+// Takes in what another erasure has seen. An edit that it didn't see is no proof against its
+// suspects, since the search that saw that edit may have missed their names.
+pub fn Memory.add(edit self, seen: Memory) {
+  @edits.retain(replacement => not seen.has_suspect(replacement))
+  @edits.add_all(seen.edits)
+  @moves.add_all(seen.moves)
+  @suspects.add_all(seen.suspects)
+}
+
+fn Memory.has_suspect(self, replacement: Replacement) -> Bool {
+  @suspects.has(Suspect { side: :before, contents: replacement.before })
+    or @suspects.has(Suspect { side: :after, contents: replacement.after })
+}
+
+// Call this for each name that's erased after an incomplete search. Where it appears or disappears,
+// it may have moved from or to a name that wasn't read.
+pub fn Memory.suspect(edit self, name: Target, catalog: Catalog, evidence: Evidence) {
+  contents = evidence.known(name.file)?.contents else panic("a target has been read")
+  for (side, snapshot) in [(Side.before, name.snapshot), (Side.after, name.snapshot + 1)] {
+    if catalog.has_predecessor(snapshot) and not catalog.stays_into(name.path, snapshot) {
+      @suspects.add(Suspect { side, contents })
+    }
+  }
+}
+
 // Serves one search, and so one catalog.
 pub type Detector {
+  memory: Memory,
   remembered: Map<Replacement, List<Text>> = Map(),  // the other paths of each move
 
   // A group is a file with its copies, and goes by the position of the one that was asked about
@@ -32,7 +69,7 @@ pub type Detector {
 type Edge = first(Size) | last(Size)
 
 pub fn Detector.new(memory: Memory, requests: [Request]) -> Detector {
-  var detector = Detector {}, erased = Set<(Text, Contents)>()
+  var detector = Detector { memory }, erased = Set<(Text, Contents)>()
   for move in memory.moves { detector.add(move.replacement, move.other_path) }
   for request in requests {
     for item in request.items {
@@ -107,24 +144,25 @@ fn paths_of(files: Set<Size>, catalog: Catalog) -> Set<Text> {
   paths
 }
 
-// Returns true if an erasure has seen this replacement as a move. `later` is the run that makes it.
+// Returns true if an erasure may have hidden that this is a move. `later` is the run that makes it.
 pub fn Detector.recalls(self, catalog: Catalog, replacement: Replacement, later: Run) -> Bool {
-  (@remembered.get(replacement) else []).any(path => not catalog.stays_into(path, later.first))
+  other_paths = @remembered.get(replacement) else []
+  other_paths.any(path => not catalog.stays_into(path, later.first))
+    or (@memory.has_suspect(replacement) and not @memory.edits.has(replacement))
 }
 
-// Adds to `memory` every move of these files and of their copies, whatever is decided about those.
-pub fn Detector.remember(
+// Returns every move and edit of these files and their copies, whoever those belong to.
+pub fn Detector.observe(
   edit self,
-  edit memory: Memory,
-  files: [Size],
+  targets: [Target],
   catalog: Catalog,
   edit evidence: Evidence,
   examine: fn(Size) -> Reading?,
-) {
-  var done = Set<Size>()
-  for file in files {
-    if done.has(file) { continue }
-    copies = evidence.copies_of(file, examine)
+) -> Memory {
+  var seen = Memory {}, done = Set<Size>()
+  for target in targets {
+    if done.has(target.file) { continue }
+    copies = evidence.copies_of(target.file, examine)
     done.add_all(copies)
     paths = paths_of(copies, catalog)
     if paths.size == 1 { continue }
@@ -132,16 +170,18 @@ pub fn Detector.remember(
       runs = catalog.runs_at(path)
       for at in 1..runs.size {
         if copies.has(runs[at - 1].file) != copies.has(runs[at].file) {
-          @remember_pair(edit memory, path, runs[at - 1], runs[at], catalog, edit evidence, examine)
+          @observe_pair(edit seen, path, runs[at - 1], runs[at], catalog, edit evidence, examine)
         }
       }
     }
   }
+
+  seen
 }
 
-fn Detector.remember_pair(
+fn Detector.observe_pair(
   edit self,
-  edit memory: Memory,
+  edit seen: Memory,
   path: Str,
   earlier: Run,
   later: Run,
@@ -152,7 +192,10 @@ fn Detector.remember_pair(
   if not catalog.are_neighbors(earlier, later) { return }
   before = evidence.reading(earlier.file, examine)?.contents else return
   after = evidence.reading(later.file, examine)?.contents else return
+  replacement = Replacement { path, before, after }
   if @sign_of_move(catalog, earlier, later, edit evidence, examine) is some(other_path) {
-    memory.moves.add(SeenMove { replacement: Replacement { path, before, after }, other_path })
+    seen.moves.add(SeenMove { replacement, other_path })
+  } else if not @recalls(catalog, replacement, later) {
+    seen.edits.add(replacement)
   }
 }

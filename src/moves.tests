@@ -2,12 +2,12 @@ import ./sketches { begin_erasure, sketch, trace_listed }
 import ./standing_list { StandingList }
 
 // Returns a list whose one request has erased all that was at k in these snapshots.
-fn erased_from(snapshots: List<Text>) -> StandingList {
+fn erased_from(snapshots: List<Text>, has_gap: Bool = false) -> StandingList {
   var list = StandingList { requests: [Request.new("K")] }
   list.requests[0].add_known_path("k")
   trace_listed(edit list, 0, sketch(snapshots))
   list.requests[0].decide(positions(list.requests[0], item => item.path == "k"), :erase)
-  _ = begin_erasure(edit list, 0, sketch(snapshots))
+  _ = begin_erasure(edit list, 0, sketch(snapshots), has_gap)
   list
 }
 
@@ -54,4 +54,17 @@ test "a copy that's edited after the erasure is followed" {
 test "what an erasure took for a move is a version once a restore shows the name that it missed" {
   list = erased_from(["a=x1", "a=y1 k=x2"])
   expect versions_of_x(list, ["a=x3 k=x4", "a=y3 k=x4"]) == "x y"
+}
+
+test "after an erasure with a gap, the edits that it saw are still followed" {
+  list = erased_from(["a=x1", "a=y1", "k=x2"], has_gap: true)
+  expect versions_of_x(list, ["a=x1", "a=y1", ""]) == "x y"
+}
+
+test "an edit that one search saw through a gap doesn't outweigh the next erasure's doubt" {
+  var list = erased_from(["a=y1 k=x2", "a=x1 k=x2"], has_gap: true)  // It misses k/old.
+  trace_listed(edit list, 0, sketch(["k/old=x3", ""]))
+  list.requests[0].decide(positions(list.requests[0], item => item.path == "k/old"), :erase)
+  _ = begin_erasure(edit list, 0, sketch(["k/old=x3", ""]), has_gap: true)  // It misses a.
+  expect versions_of_x(list, ["a=y1", "a=x1"]) == "x"
 }

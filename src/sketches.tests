@@ -104,7 +104,12 @@ pub fn trace_listed(edit list: StandingList, at: Size, catalog: Catalog) {
 }
 
 // Does to the list what `erase` does before it removes anything. Returns the names to remove.
-pub fn begin_erasure(edit list: StandingList, at: Size, catalog: Catalog) -> List<Target> {
+pub fn begin_erasure(
+  edit list: StandingList,
+  at: Size,
+  catalog: Catalog,
+  has_gap: Bool = false,
+) -> List<Target> {
   var detector = Detector.new(list.memory, list.requests), targets = List<Target>()
   edit request = list.requests[at]
   var evidence = trace_with(edit request, catalog, detector)
@@ -114,13 +119,11 @@ pub fn begin_erasure(edit list: StandingList, at: Size, catalog: Catalog) -> Lis
     targets.append(of_item)
   }
 
-  files = targets.map(target => target.file)
-  detector.remember(
-    edit list.memory,
-    files,
-    catalog,
-    edit evidence,
-    file => read_sketched(catalog, file),
-  )
+  var seen = detector.observe(targets, catalog, edit evidence, file => read_sketched(catalog, file))
+  if has_gap {
+    for target in targets { seen.suspect(target, catalog, evidence) }
+  }
+
+  list.memory.add(seen)
   targets
 }

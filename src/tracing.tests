@@ -371,7 +371,7 @@ fn Staged.decide(edit self, owner: Owner, item: Size, decision: Decision) {
 }
 
 fn Staged.erase(edit self, owner: Owner, seen: [Name]) {
-  targets = begin_erasure(edit @list, Int(owner), catalog_of(seen, @days))
+  targets = begin_erasure(edit @list, Int(owner), catalog_of(seen, @days), has_gap: seen != @left)
   if targets.is_empty() { return }
   @erasers.add(owner)
   @left.retain(name => not targets.any(it => it.snapshot == name.day and it.path == name.path))
