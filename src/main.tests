@@ -684,3 +684,22 @@ test "an older list's move counts for every request, and under new names" with s
       == (0, "L: 1 proposed for erasure; 1 flagged for review; 1 approved, not yet removed")
   })
 }
+
+// Half erased, k looks as if the mail had moved there.
+const edited_copy: List<Text> = [
+  "b/day1/k signed",
+  "b/day1/mail signed",
+  "b/day2/k = b/day1/k",
+  "b/day2/mail amended",
+]
+
+test "an interrupted erasure doesn't make an edit look like a move" with scenarios {
+  set_time_limit(300s)
+  with_backups(edited_copy, () => {
+    run_all(["trace K k --series b", "approve K --up-to 2"])
+    _ = erase_while(each(1..=most_operations), process => process.signal(:int))
+    run_all(["erase K --series b", "decide K erase 2", "trace K --series b"])
+    expect explained()[2]
+      == "3. mail: proposed for erasure, the version just before or after item 2"
+  })
+}
