@@ -337,10 +337,28 @@ type Stage =
   | approve(Owner)
   | decide(Owner, item: u8, Decision)
   | erase(Owner)
+  | erase_partly(Owner, spared: Day)  // One snapshot is left as it was.
   | erase_with_gap(Owner, unread: Known)  // Its search can't read this path.
   | rotate  // The first snapshot is linked again, and every other one gets a new name.
 
 type Stages = List<Stage> where 8 <= it.size <= 16
+
+// As in real backups, a name often has the same file as on the day before.
+type Cell = unchanged | changed(Sketched)
+type Changes = List<[Cell; 4]> where 3 <= it.size <= 6
+
+fn history_of(changes: Changes) -> List<[Sketched; 4]> {
+  var history = List<[Sketched; 4]>(), today = [Sketched.x1, :x2, :y1, :nothing]
+  for cells in changes {
+    for at, cell in cells {
+      if cell is :changed(file) { today[at] = file }
+    }
+
+    history.push(today)
+  }
+
+  history
+}
 
 data Staged {
   days: Size,
@@ -352,7 +370,7 @@ data Staged {
   has_had_gap: Bool = false,
 }
 
-fn Staged.new(history: History) -> Staged {
+fn Staged.new(history: [[Sketched; 4]]) -> Staged {
   var staged = Staged { days: history.size, all: names_in(history), left: names_in(history) }
   for owner in Owner.all {
     var request = Request.new(owner.name)
@@ -391,6 +409,11 @@ fn Staged.go_through(edit self, stage: Stage) {
       if count > 0 { @decide(owner, Int(item) % count, decision) }
     }
     :erase(owner) => @erase(owner, @left)
+    :erase_partly(owner, spared) => {
+      of_day = @left.filter(name => name.day == spared)
+      @erase(owner, @left)
+      for name in of_day { @left.push_unique(name) }
+    }
     :erase_with_gap(owner, unread) => {
       @models[Int(owner)].search(@all.filter(name => name.path != unread.name))
       @erase(owner, @left.filter(name => name.path != unread.name))
@@ -417,6 +440,9 @@ fn has_move_and_edit(all: [Name]) -> Bool {
   moves.has_any(edits)
 }
 
+// Returns false if a real version may be flagged, because it can't be told from a move any more.
+fn Staged.is_exact(self) -> Bool { not @has_had_gap and not has_move_and_edit(@all) }
+
 fn Staged.search_and_compare(edit self) {
   for at, owner in Owner.all {
     trace_listed(edit @list, at, catalog_of(@left, @days))
@@ -424,10 +450,8 @@ fn Staged.search_and_compare(edit self) {
     shown = shown_as_traced(@list.requests[at])
     expect @models[at].traced().has_all(shown)
 
-    // No search can find what another request has erased, or a name that was never read.
-    if @erasers.all(eraser => eraser == owner)
-        and not @has_had_gap
-        and not has_move_and_edit(@all) {
+    // No search can find what another request has erased.
+    if @erasers.all(eraser => eraser == owner) and @is_exact() {
       expect shown == @models[at].traced()
     }
   }
@@ -442,16 +466,34 @@ fn Staged.compare_request_for(self, name: Name) {
   var list = StandingList { ..@list, requests: @list.requests + [request] }
   trace_listed(edit list, @models.size, catalog_of(@left, @days))
   model.search(@all)
-  expect model.traced().has_all(shown_as_traced(list.requests[@models.size]))
+  shown = shown_as_traced(list.requests[@models.size])
+  expect model.traced().has_all(shown)
+  is_whole = @all.all(each => @left.has(each) or not model.traced().has(each.item()))
+  if is_whole and @is_exact() { expect shown == model.traced() }
 }
 
-test "erasing in stages proposes what erasing at the end would" (history: History, stages: Stages) {
+fn compare_stages(history: [[Sketched; 4]], stages: [Stage]) {
   var staged = Staged.new(history)
   staged.search_and_compare()
-  for stage in stages {
+  for stage in [Stage.approve(:k)] + stages {
     staged.go_through(stage)
     staged.search_and_compare()
   }
 
   for name in staged.left { staged.compare_request_for(name) }
+}
+
+test "erasing in stages proposes what erasing at the end would" (changes: Changes, stages: Stages) {
+  compare_stages(history_of(changes), stages)
+}
+
+// Drawn histories seldom have a move with just one sign.
+test "erasing in stages does so for every history of two names and three days" {
+  history = List.filled_by(3, _ => {
+    [each(Sketched.nothing, :x1, :y1), each(Sketched.nothing, :x2, :y2, :z1), :nothing, :nothing]
+  })
+
+  for day in 0..3 {
+    compare_stages(history, [:erase_partly(:k, day), :erase(:k), :rotate])
+  }
 }
