@@ -57,6 +57,7 @@ pub fn Memory.suspect(edit self, name: Target, catalog: Catalog, evidence: Evide
 // Serves one search, and so one catalog.
 pub type Detector {
   memory: Memory,
+  erased: Set<(Text, Contents)> = Set(),             // the items whose removal has ever been begun
   remembered: Map<Replacement, List<Text>> = Map(),  // the other paths of each move
 
   // A group is a file with its copies, and goes by the position of the one that was asked about
@@ -69,11 +70,11 @@ pub type Detector {
 type Edge = first(Size) | last(Size)
 
 pub fn Detector.new(memory: Memory, requests: [Request]) -> Detector {
-  var detector = Detector { memory }, erased = Set<(Text, Contents)>()
+  var detector = Detector { memory }
   for move in memory.moves { detector.add(move.replacement, move.other_path) }
   for request in requests {
     for item in request.items {
-      if item.erased_at is not none { erased.add((item.path, item.contents)) }
+      if item.erased_at is not none { detector.erased.add((item.path, item.contents)) }
     }
   }
 
@@ -81,7 +82,7 @@ pub fn Detector.new(memory: Memory, requests: [Request]) -> Detector {
   for request in requests {
     for move in request.moves {
       Change { path, before, after, .. } = move.change
-      if erased.has((move.other_path, before)) or erased.has((move.other_path, after)) {
+      if [before, after].any(contents => detector.erased.has((move.other_path, contents))) {
         detector.add(Replacement { path, before, after }, move.other_path)
       }
     }
@@ -94,22 +95,27 @@ fn Detector.add(edit self, replacement: Replacement, other_path: Str) {
   @remembered.get_or_insert(replacement, []).push_unique(other_path)
 }
 
-// The two runs are neighbors at one name. Returns a path that the earlier file moved to just then,
-// or that the later one came from.
+// The two runs are the neighbors that make this replacement. Returns a path that the earlier file
+// moved to just then, or that the later one came from.
 pub fn Detector.sign_of_move(
   edit self,
   catalog: Catalog,
+  replacement: Replacement,
   earlier: Run,
   later: Run,
   edit evidence: Evidence,
   examine: fn(Size) -> Reading?,
 ) -> Text? {
-  for (file, edge) in [
-    (earlier.file, Edge.first(later.first)),
-    (later.file, Edge.last(earlier.last)),
+  is_known_edit = @memory.edits.has(replacement)
+  for (file, contents, edge) in [
+    (earlier.file, replacement.before, Edge.first(later.first)),
+    (later.file, replacement.after, Edge.last(earlier.last)),
   ] {
     group = @group(catalog, file, edit evidence, examine)
-    if @paths_at.get((group, edge)) is some(paths) { return paths[0] }
+    for path in @paths_at.get((group, edge)) else [] {
+      // A name that's only partly erased, or partly restored, seems to come and go.
+      if not (is_known_edit and @erased.has((path, contents))) { return path }
+    }
   }
 
   none
@@ -193,7 +199,8 @@ fn Detector.observe_pair(
   before = evidence.reading(earlier.file, examine)?.contents else return
   after = evidence.reading(later.file, examine)?.contents else return
   replacement = Replacement { path, before, after }
-  if @sign_of_move(catalog, earlier, later, edit evidence, examine) is some(other_path) {
+  if @sign_of_move(catalog, replacement, earlier, later, edit evidence, examine)
+      is some(other_path) {
     seen.moves.add(SeenMove { replacement, other_path })
   } else if not @recalls(catalog, replacement, later) {
     seen.edits.add(replacement)

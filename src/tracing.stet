@@ -218,7 +218,9 @@ fn Tracer.are_versions(
   before = evidence.known(earlier.file)?.contents else panic("the caller has read both files")
   after = evidence.known(later.file)?.contents else panic("the caller has read both files")
   change = Change { path, snapshot: catalog.snapshots[later.first].name, before, after }
-  if @detector.sign_of_move(catalog, earlier, later, edit evidence, examine) is some(other_path) {
+  replacement = Replacement { path, before, after }
+  if @detector.sign_of_move(catalog, replacement, earlier, later, edit evidence, examine)
+      is some(other_path) {
     @request.moves.add(Move { change, other_path })
     return false
   }
@@ -229,5 +231,5 @@ fn Tracer.are_versions(
     return false
   }
 
-  not @detector.recalls(catalog, Replacement { path, before, after }, later)
+  not @detector.recalls(catalog, replacement, later)
 }
