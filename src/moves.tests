@@ -68,3 +68,9 @@ test "an edit that one search saw through a gap doesn't outweigh the next erasur
   _ = begin_erasure(edit list, 0, sketch(["k/old=x3", ""]), has_gap: true)  // It misses a.
   expect versions_of_x(list, ["a=y1", "a=x1"]) == "x"
 }
+
+test "a move still counts when the snapshot that showed it has expired" {
+  list = erased_from(["a=x1", each("a=y1 k=x2", "k=x2", ""), "a=z1 k=x2"])
+  expect versions_of_x(list, ["a=x1", "a=z1"]) == "x"
+  expect versions_of_x(erased_from(["a=w1 k=x2", "a=y1 k=x2", "a=x1"]), ["a=w1", "a=x1"]) == "x"
+}
