@@ -337,8 +337,9 @@ type Stage =
   | approve(Owner)
   | decide(Owner, item: u8, Decision)
   | erase(Owner)
-  | erase_partly(Owner, spared: Day)  // One snapshot is left as it was.
+  | erase_partly(Owner, spared: Day)      // One snapshot is left as it was.
   | erase_with_gap(Owner, unread: Known)  // Its search can't read this path.
+  | expire(Day)
   | rotate  // The first snapshot is linked again, and every other one gets a new name.
 
 type Stages = List<Stage> where 8 <= it.size <= 16
@@ -368,6 +369,8 @@ data Staged {
   models: List<Model> = [],
   erasers: Set<Owner> = Set(),
   has_had_gap: Bool = false,
+  is_thinned: Bool = false,          // whether a snapshot has expired between two others
+  edits: Set<(Text, Text)> = Set(),  // those that the backups showed at an erasure
 }
 
 fn Staged.new(history: [[Sketched; 4]]) -> Staged {
@@ -392,7 +395,14 @@ fn Staged.erase(edit self, owner: Owner, seen: [Name]) {
   targets = begin_erasure(edit @list, Int(owner), catalog_of(seen, @days), has_gap: seen != @left)
   if targets.is_empty() { return }
   @erasers.add(owner)
+  for (from, to) in replacements(seen).edits { @edits.extend([(from, to), (to, from)]) }
   @left.retain(name => not targets.any(it => it.snapshot == name.day and it.path == name.path))
+}
+
+fn without_day(names: [Name], day: Day) -> List<Name> {
+  names
+    .filter(name => name.day != day)
+    .map(name => if name.day > day { Name { ..name, day: name.day - 1 } } else { name })
 }
 
 fn rotated(names: [Name]) -> List<Name> {
@@ -419,6 +429,12 @@ fn Staged.go_through(edit self, stage: Stage) {
       @erase(owner, @left.filter(name => name.path != unread.name))
       @has_had_gap = true
     }
+    :expire(day) => if day < @days {
+      if 0 < day < @days - 1 { @is_thinned = true }
+      @days -= 1
+      @all = without_day(@all, day)
+      @left = without_day(@left, day)
+    }
     :rotate => {
       @days += 1
       @all = rotated(@all)
@@ -427,8 +443,10 @@ fn Staged.go_through(edit self, stage: Stage) {
   }
 }
 
-// Returns true if the same two contents follow each other at one name by a move and by an edit.
-fn has_move_and_edit(all: [Name]) -> Bool {
+// The pairs of items that follow each other at one name.
+data Replacements { moves: Set<(Text, Text)>, edits: Set<(Text, Text)> }
+
+fn replacements(all: [Name]) -> Replacements {
   var moves = Set<(Text, Text)>(), edits = Set<(Text, Text)>()
   for from in all {
     for to in all.filter(name => name.path == from.path and name.day == from.day + 1) {
@@ -437,15 +455,24 @@ fn has_move_and_edit(all: [Name]) -> Bool {
     }
   }
 
-  moves.has_any(edits)
+  Replacements { moves, edits }
 }
 
 // Returns false if a real version may be flagged, because it can't be told from a move any more.
-fn Staged.is_exact(self) -> Bool { not @has_had_gap and not has_move_and_edit(@all) }
+fn Staged.is_exact(self) -> Bool {
+  Replacements { moves, edits } = replacements(@all)
+  not @has_had_gap and not @is_thinned and not moves.has_any(edits)
+}
+
+// An edit that an erasure saw stays one, even if thinning would make it look like a move.
+fn Staged.kept_edits(self) -> Set<(Text, Text)> {
+  if @is_thinned { @edits } else { Set() }
+}
 
 fn Staged.search_and_compare(edit self) {
   for at, owner in Owner.all {
     trace_listed(edit @list, at, catalog_of(@left, @days))
+    @models[at].seen.add_all(@kept_edits())
     @models[at].search(@all)
     shown = shown_as_traced(@list.requests[at])
     expect @models[at].traced().has_all(shown)
@@ -465,6 +492,7 @@ fn Staged.compare_request_for(self, name: Name) {
   model.decisions[name.item()] = :erase
   var list = StandingList { ..@list, requests: @list.requests + [request] }
   trace_listed(edit list, @models.size, catalog_of(@left, @days))
+  model.seen.add_all(@kept_edits())
   model.search(@all)
   shown = shown_as_traced(list.requests[@models.size])
   expect model.traced().has_all(shown)
@@ -496,4 +524,6 @@ test "erasing in stages does so for every history of two names and three days" {
   for day in 0..3 {
     compare_stages(history, [:erase_partly(:k, day), :erase(:k), :rotate])
   }
+
+  compare_stages(history, [:erase(:k), :expire(1)])
 }
