@@ -79,9 +79,9 @@ pub fn Catalog.are_neighbors(self, earlier: Run, later: Run) -> Bool {
     and @snapshots[earlier.last].series == @snapshots[later.first].series
 }
 
-// Returns true if there's a snapshot at this position, and it isn't the first of its series.
-pub fn Catalog.has_predecessor(self, snapshot: Int) -> Bool {
-  0 < snapshot < @snapshots.size and @snapshots[snapshot - 1].series == @snapshots[snapshot].series
+// Returns true if these are the positions of two snapshots in one series, in this order.
+pub fn Catalog.is_before(self, earlier: Int, later: Int) -> Bool {
+  0 <= earlier < later < @snapshots.size and @snapshots[earlier].series == @snapshots[later].series
 }
 
 // Returns true if `path` leads to one file in this snapshot and in the one before. Then nothing

@@ -3,7 +3,7 @@
 // The only sign of a move is the document's other name, which an erasure may remove. So each
 // erasure first remembers the moves around the files that it's about to remove.
 import json { Json }
-import ./catalog { Catalog, Run }
+import ./catalog { Catalog, FileId, Run }
 import ./evidence { Evidence, Reading }
 import ./plan { Target }
 import ./requests { Change, Contents, Request }
@@ -18,11 +18,16 @@ data SeenMove { replacement: Replacement, other_path: Text }
 data Suspect { side: Side, contents: Contents }
 type Side = before | after
 
+// A file at a name that gets other neighbors if snapshots expire, where a copy would have shown a
+// move. A replacement that has it on this side counts as one, unless it was seen to be an edit.
+data Parting { side: Side, path: Text, file: FileId }
+
 // What the backups showed before erasures changed them. It holds for every request.
 pub type Memory {
   moves: Set<SeenMove> = Set(),
   edits: Set<Replacement> = Set(),
   suspects: Set<Suspect> = Set(),
+  partings: Set<Parting> = Set(),
 }
 
 pub Memory is Json
@@ -36,6 +41,7 @@ pub fn Memory.add(edit self, seen: Memory) {
   @edits.add_all(seen.edits)
   @moves.add_all(seen.moves)
   @suspects.add_all(seen.suspects)
+  @partings.add_all(seen.partings)
 }
 
 fn Memory.has_suspect(self, replacement: Replacement) -> Bool {
@@ -48,7 +54,7 @@ fn Memory.has_suspect(self, replacement: Replacement) -> Bool {
 pub fn Memory.suspect(edit self, name: Target, catalog: Catalog, evidence: Evidence) {
   contents = evidence.known(name.file)?.contents else panic("a target has been read")
   for (side, snapshot) in [(Side.before, name.snapshot), (Side.after, name.snapshot + 1)] {
-    if catalog.has_predecessor(snapshot) and not catalog.stays_into(name.path, snapshot) {
+    if catalog.is_before(snapshot - 1, snapshot) and not catalog.stays_into(name.path, snapshot) {
       @suspects.add(Suspect { side, contents })
     }
   }
@@ -150,11 +156,21 @@ fn paths_of(files: Set<Size>, catalog: Catalog) -> Set<Text> {
   paths
 }
 
-// Returns true if an erasure may have hidden that this is a move. `later` is the run that makes it.
-pub fn Detector.recalls(self, catalog: Catalog, replacement: Replacement, later: Run) -> Bool {
+// Returns true if an erasure may have hidden that these two runs are a move.
+pub fn Detector.recalls(
+  self,
+  catalog: Catalog,
+  replacement: Replacement,
+  earlier: Run,
+  later: Run,
+) -> Bool {
   other_paths = @remembered.get(replacement) else []
-  other_paths.any(path => not catalog.stays_into(path, later.first))
-    or (@memory.has_suspect(replacement) and not @memory.edits.has(replacement))
+  if other_paths.any(path => not catalog.stays_into(path, later.first)) { return true }
+  if @memory.edits.has(replacement) { return false }
+  path = replacement.path
+  @memory.has_suspect(replacement)
+    or @memory.partings.has(Parting { side: :before, path, file: catalog.files[earlier.file].id })
+    or @memory.partings.has(Parting { side: :after, path, file: catalog.files[later.file].id })
 }
 
 // Returns every move and edit of these files and their copies, whoever those belong to.
@@ -172,6 +188,7 @@ pub fn Detector.observe(
     done.add_all(copies)
     paths = paths_of(copies, catalog)
     if paths.size == 1 { continue }
+    seen.add_partings(copies, paths, catalog)
     for path in paths {
       runs = catalog.runs_at(path)
       for at in 1..runs.size {
@@ -183,6 +200,36 @@ pub fn Detector.observe(
   }
 
   seen
+}
+
+fn Memory.add_partings(edit self, copies: Set<Size>, paths: Set<Text>, catalog: Catalog) {
+  var stretches = Set<(Size, Size)>()
+  for path in paths {
+    for run in catalog.runs_at(path) {
+      if copies.has(run.file) { stretches.add((run.first, run.last)) }
+    }
+  }
+
+  for path in paths {
+    runs = catalog.runs_at(path)
+    others = runs.filter(run => not copies.has(run.file))
+    for run in runs.filter(each => copies.has(each.file)) {
+      file = catalog.files[run.file].id
+      if others.any(other => catalog.is_before(run.last, other.first))
+          and stretches.any(
+            ((first, last)) => catalog.is_before(run.first, first) and run.last < last
+          ) {
+        @partings.add(Parting { side: :before, path, file })
+      }
+
+      if others.any(other => catalog.is_before(other.last, run.first))
+          and stretches.any(
+            ((first, last)) => catalog.is_before(last, run.last) and first < run.first
+          ) {
+        @partings.add(Parting { side: :after, path, file })
+      }
+    }
+  }
 }
 
 fn Detector.observe_pair(
@@ -202,7 +249,7 @@ fn Detector.observe_pair(
   if @sign_of_move(catalog, replacement, earlier, later, edit evidence, examine)
       is some(other_path) {
     seen.moves.add(SeenMove { replacement, other_path })
-  } else if not @recalls(catalog, replacement, later) {
+  } else if not @recalls(catalog, replacement, earlier, later) {
     seen.edits.add(replacement)
   }
 }

@@ -74,3 +74,8 @@ test "a move still counts when the snapshot that showed it has expired" {
   expect versions_of_x(list, ["a=x1", "a=z1"]) == "x"
   expect versions_of_x(erased_from(["a=w1 k=x2", "a=y1 k=x2", "a=x1"]), ["a=w1", "a=x1"]) == "x"
 }
+
+test "an edit of a copy is still followed after the snapshot between two versions has expired" {
+  list = erased_from(["a=x1 k=x2", "a=y1 k=x2", "a=z1 k=x2"])
+  expect versions_of_x(list, ["a=x1", "a=z1"]) == "x z"
+}

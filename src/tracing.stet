@@ -231,5 +231,5 @@ fn Tracer.are_versions(
     return false
   }
 
-  not @detector.recalls(catalog, replacement, later)
+  not @detector.recalls(catalog, replacement, earlier, later)
 }

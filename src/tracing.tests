@@ -464,16 +464,21 @@ fn Staged.is_exact(self) -> Bool {
   not @has_had_gap and not @is_thinned and not moves.has_any(edits)
 }
 
-// An edit that an erasure saw stays one, even if thinning would make it look like a move.
-fn Staged.kept_edits(self) -> Set<(Text, Text)> {
-  if @is_thinned { @edits } else { Set() }
+// Searches as if nothing had been erased. An edit that an erasure saw stays one, even if thinning
+// makes it look like a move. The model only lists its other end at first, so it has to go on.
+fn Staged.searched(self, take model: Model) -> Model {
+  if @is_thinned { model.seen.add_all(@edits) }
+  loop {
+    count = model.decisions.size
+    model.search(@all)
+    if not @is_thinned or model.decisions.size == count { return model }
+  }
 }
 
 fn Staged.search_and_compare(edit self) {
   for at, owner in Owner.all {
     trace_listed(edit @list, at, catalog_of(@left, @days))
-    @models[at].seen.add_all(@kept_edits())
-    @models[at].search(@all)
+    @models[at] = @searched(@models[at])
     shown = shown_as_traced(@list.requests[at])
     expect @models[at].traced().has_all(shown)
 
@@ -492,8 +497,7 @@ fn Staged.compare_request_for(self, name: Name) {
   model.decisions[name.item()] = :erase
   var list = StandingList { ..@list, requests: @list.requests + [request] }
   trace_listed(edit list, @models.size, catalog_of(@left, @days))
-  model.seen.add_all(@kept_edits())
-  model.search(@all)
+  model = @searched(model)
   shown = shown_as_traced(list.requests[@models.size])
   expect model.traced().has_all(shown)
   is_whole = @all.all(each => @left.has(each) or not model.traced().has(each.item()))
