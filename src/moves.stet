@@ -13,6 +13,10 @@ pub data Replacement { path: Text, before: Contents, after: Contents }
 
 data SeenMove { replacement: Replacement, other_path: Text }
 
+// An erased name whose contents were edited under some name. While it's only partly erased, or
+// partly restored, it seems to come and go, but that doesn't make the edit a move.
+data Bystander { path: Text, contents: Contents }
+
 // Contents whose erased name may have been the sign of a move that the erasure couldn't see. A
 // replacement that has them on this side counts as a move, unless it was seen to be an edit.
 data Suspect { side: Side, contents: Contents }
@@ -26,6 +30,7 @@ data Parting { side: Side, path: Text, file: FileId }
 pub type Memory {
   moves: Set<SeenMove> = Set(),
   edits: Set<Replacement> = Set(),
+  bystanders: Set<Bystander> = Set(),
   suspects: Set<Suspect> = Set(),
   partings: Set<Parting> = Set(),
 }
@@ -39,6 +44,7 @@ pub fn Memory.new() -> Memory { Memory {} }
 pub fn Memory.add(edit self, seen: Memory) {
   @edits.retain(replacement => not seen.has_suspect(replacement))
   @edits.add_all(seen.edits)
+  @bystanders.add_all(seen.bystanders)
   @moves.add_all(seen.moves)
   @suspects.add_all(seen.suspects)
   @partings.add_all(seen.partings)
@@ -52,7 +58,7 @@ fn Memory.has_suspect(self, replacement: Replacement) -> Bool {
 // Call this for each name that's erased after an incomplete search. Where it appears or disappears,
 // it may have moved from or to a name that wasn't read.
 pub fn Memory.suspect(edit self, name: Target, catalog: Catalog, evidence: Evidence) {
-  contents = evidence.known(name.file)?.contents else panic("a target has been read")
+  contents = contents_of(name, evidence)
   for (side, snapshot) in [(Side.before, name.snapshot), (Side.after, name.snapshot + 1)] {
     if catalog.is_before(snapshot - 1, snapshot) and not catalog.stays_into(name.path, snapshot) {
       @suspects.add(Suspect { side, contents })
@@ -63,7 +69,6 @@ pub fn Memory.suspect(edit self, name: Target, catalog: Catalog, evidence: Evide
 // Serves one search, and so one catalog.
 pub type Detector {
   memory: Memory,
-  erased: Set<(Text, Contents)> = Set(),             // the items whose removal has ever been begun
   remembered: Map<Replacement, List<Text>> = Map(),  // the other paths of each move
 
   // A group is a file with its copies, and goes by the position of the one that was asked about
@@ -76,11 +81,11 @@ pub type Detector {
 type Edge = first(Size) | last(Size)
 
 pub fn Detector.new(memory: Memory, requests: [Request]) -> Detector {
-  var detector = Detector { memory }
+  var detector = Detector { memory }, erased = Set<(Text, Contents)>()
   for move in memory.moves { detector.add(move.replacement, move.other_path) }
   for request in requests {
     for item in request.items {
-      if item.erased_at is not none { detector.erased.add((item.path, item.contents)) }
+      if item.erased_at is not none { erased.add((item.path, item.contents)) }
     }
   }
 
@@ -88,7 +93,7 @@ pub fn Detector.new(memory: Memory, requests: [Request]) -> Detector {
   for request in requests {
     for move in request.moves {
       Change { path, before, after, .. } = move.change
-      if [before, after].any(contents => detector.erased.has((move.other_path, contents))) {
+      if [before, after].any(contents => erased.has((move.other_path, contents))) {
         detector.add(Replacement { path, before, after }, move.other_path)
       }
     }
@@ -119,8 +124,9 @@ pub fn Detector.sign_of_move(
   ] {
     group = @group(catalog, file, edit evidence, examine)
     for path in @paths_at.get((group, edge)) else [] {
-      // A name that's only partly erased, or partly restored, seems to come and go.
-      if not (is_known_edit and @erased.has((path, contents))) { return path }
+      if not (is_known_edit and @memory.bystanders.has(Bystander { path, contents })) {
+        return path
+      }
     }
   }
 
@@ -199,7 +205,19 @@ pub fn Detector.observe(
     }
   }
 
+  edited = Set.of(seen.edits.keys().flat_map(each => [each.before, each.after]))
+  for target in targets {
+    contents = contents_of(target, evidence)
+    if edited.has(contents) {
+      seen.bystanders.add(Bystander { path: target.path, contents })
+    }
+  }
+
   seen
+}
+
+fn contents_of(target: Target, evidence: Evidence) -> Contents {
+  evidence.known(target.file)?.contents else panic("a target has been read")
 }
 
 fn Memory.add_partings(edit self, copies: Set<Size>, paths: Set<Text>, catalog: Catalog) {

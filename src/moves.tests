@@ -79,3 +79,15 @@ test "an edit of a copy is still followed after the snapshot between two version
   list = erased_from(["a=x1 k=x2", "a=y1 k=x2", "a=z1 k=x2"])
   expect versions_of_x(list, ["a=x1", "a=z1"]) == "x z"
 }
+
+test "a sign that an older release erased counts again once it's restored" {
+  var list = StandingList { requests: [Request.new("K")] }
+  edit request = list.requests[0]
+  request.add_known_path("k")
+  request.add_item("k/old", Contents { size: 5, digest: "x" }, :known_path)
+  request.add_item("k/other", Contents { size: 5, digest: "x" }, :known_path)
+  request.decide([0, 1], :erase)
+  request.begin_removal(0, Clock.now())
+  _ = begin_erasure(edit list, 0, sketch(["a=x1 k/other=x3", "a=y1 k/other=x3"]))
+  expect versions_of_x(list, ["a=x1 k/other=x3", "a=y1 k/other=x3 k/old=x2"]) == "x"
+}
