@@ -1,9 +1,14 @@
 # Notes
 
 ## Open questions
-- **Is a name that comes into sight late a hard link of a file that's already erased?** If no search
-  saw both names, as when `--tree` is added after the erasure, it's flagged for its contents. Its
-  inode number may be the same, but a restore can give that number to a mere copy.
+- **Should a request follow links and versions through a file that another request has erased?** It
+  doesn't, unless one of its own searches had seen them. The request that erased the file lists
+  them, and any other flags them at most.
+- **What if a move only shows in a snapshot that's made after the erasure?** Say that `k` is erased
+  from the last snapshot, and the next backup has its contents at a name that held something else.
+  That can't be told from an edit, so the two count as versions, although `k` would have shown a move.
+- **May an edit that an erasure saw stay an edit?** It does, even if the snapshots are then thinned
+  so that the erased name would have made it look like a move. A version that a search saw stays too.
 
 ## Rules that must always hold
 1. Nothing is removed until I have approved that name with those contents, not even after a restore.
@@ -17,6 +22,9 @@
 7. What's proposed depends on the backups, the known paths and my decisions, never on the order in
    which I gave them.
 8. A search approves nothing, and matching contents or a reused name alone never get an item proposed.
+9. An erasure never makes a search propose an item that it wouldn't propose if the erased names were
+   still there.
+10. Erasing in stages still finds every hard link and version that erasing at the end would.
 
 ## Other rules
 Searching
@@ -39,8 +47,17 @@ Tracing and review
   deduplicator made to another customer's identical file. The reviewer has to keep those.
 - Two files are successive versions if they have one name in neighboring snapshots, unless the
   earlier one's contents moved to another name just then, or the later one's came from another. Any
-  other file that had a traced name is flagged. A move that a search has seen still counts after the
-  other name has been erased, as long as the snapshots keep their names.
+  other file that had a traced name is flagged.
+- A move that the backups showed when one of its names was erased still counts, for every request in
+  the list, and however the snapshots are renamed, provided their order stays. If its sign goes in
+  some other way, it counts for a request whose search saw it, while the snapshots keep their names.
+- Where rules 9 and 10 can't both be kept, a possible version is flagged and not proposed:
+  - if the same two contents follow each other at one name twice, by a move and by an edit
+  - if a copy of an erased file gets a new neighbor at its name, as when snapshots are thinned, and
+    the erased name could have shown that as a move
+  - if an erasure's search was incomplete, and the erased contents could have moved from or to a name
+    that it didn't read. Then only those edits of them that it saw are followed.
+- A name that comes into sight only after the file's other names were erased is flagged.
 - Empty files don't count as having the same contents.
 - Keeping an item, or taking back a decision to erase it, at once flags the undecided items that
   rested on it alone. A link or version that no search has followed waits for the next search.
@@ -58,6 +75,8 @@ Retention
 
 Erasing
 - Emptied folders stay, so one that's named after the customer still shows that name.
+- `erase` also reads the files just before and after each copy of what it removes, to tell moves from
+  edits. If it can't read one, its search is incomplete.
 - `erase` removes what's approved even while other items await review.
 - `repeat` covers the requests that `erase` has been run for, including what was approved since.
 - A file that has changed or gained a link since this run's search is left for the next run. A name
@@ -71,8 +90,8 @@ Erasing
 
 The standing list
 - It has the customer's paths in plain text, with a SHA-256 of each file, and only its owner can read
-  it. No command drops a request.
+  it. It also has the paths of their copies, and a SHA-256 of the files just before and after those.
+  No command drops a request.
 - A list from before links and versions were kept is put right at its next search. A version that
-  those searches never followed can't be recovered if one of its two files has gone since, and nor can
-  a move whose other name has been erased.
+  those searches never followed can't be recovered if one of its two files has gone since.
 - Runs on one standing list take turns.

@@ -37,6 +37,15 @@ erase a flagged item, run `trace K-17 --series backup` again, to follow its link
 That search may add items, and may propose ones that were flagged, so read its report before you
 approve. If you take the decision back, the undecided items that rested on it alone are flagged again.
 
+You can erase in stages. A name such as `inbox/scan.pdf` is reused, and the only sign that the next
+scan is another document may be the name that yours moved to. So an erasure remembers such moves, for
+every request in the list and however the snapshots are renamed, provided their order stays. Where it
+can no longer tell a move from an edit, as after an incomplete search, the file is flagged.
+
+Earlier releases only remembered the moves of items that were already traced. **Any other move whose
+only sign they erased stays lost,** so the next file at that name may be proposed as a version. Check
+such items before you approve them. NOTES.md has the other limits, under its open questions.
+
 After a restore, repeat every erasure. Anything that nobody has reviewed is only added to the report.
 
     erase-snapshots --list erasures repeat --series backup
@@ -78,12 +87,16 @@ Proved:
   again. An item isn't called fully removed while such a record remains, or after a search with
   gaps. Finding an item's files, reading their link counts and printing the report are only tested.
 - The list is saved before any removal, and a note of a folder's mode and time before it's unlocked.
+  The search for the moves around the names to remove comes before that save. What it finds, and
+  that later searches heed it, are only tested.
 
 Tested:
 - Tracing, by examples and against a plain model on generated histories. The model also goes through
   whole reviews in any order, while snapshots expire, and checks that no search changes a number or
   approves anything.
-- Putting an older standing list right, from one that the earlier program wrote.
+- Erasing in stages, against that model on backups from which nothing is erased. Two requests erase
+  in any order, some erasures stop halfway or miss a name, and snapshots are renamed and thinned.
+- Opening older standing lists and putting them right, from two that earlier releases wrote.
 - Whole commands on a simulated disk, comparing every file and folder before and after. An erasure is
   tried with a kill, a power cut, a failing disk, Ctrl-C, a new link, a moved snapshot and a second
   erasure at each of its file operations.
@@ -94,5 +107,5 @@ Checked as it runs: each folder's mode and time are read back after they're rest
 
 By hand, with 365 snapshots of 20,000 files each (7.3 million names), a trace or an erasure took about
 13 seconds and 70 MB. Memory grows with the number of distinct files, so it takes far more if a restore
-has lost the hard links. A request with 100,000 items took about 4 seconds to trace, 11 to erase, and
-at most 230 MB.
+has lost the hard links. A request with 100,000 items took about 3 seconds to trace, 5 to 11 to
+erase, and 230 to 350 MB, the most when each item had been moved or edited.
