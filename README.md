@@ -107,5 +107,5 @@ Checked as it runs: each folder's mode and time are read back after they're rest
 
 By hand, with 365 snapshots of 20,000 files each (7.3 million names), a trace or an erasure took about
 13 seconds and 70 MB. Memory grows with the number of distinct files, so it takes far more if a restore
-has lost the hard links. A request with 100,000 items took about 3 seconds to trace, 5 to 11 to
-erase, and 230 to 350 MB, the most when each item had been moved or edited.
+has lost the hard links. A request with 100,000 items took about 3 seconds to trace, 5 to 12 to
+erase, and 230 to 330 MB, the most when many items had been moved or edited.
