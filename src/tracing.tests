@@ -131,7 +131,8 @@ test "only files of a traced size are read" {
 type Sketched = nothing | x1 | x2 | y1 | y2 | z1 | w1
 data Name { day: Int, path: Text, file: Text }
 
-fn Name.item(self) -> Text { "{@path}={@file[..1]}" }
+fn Name.contents(self) -> Text { @file[..1] }
+fn Name.item(self) -> Text { "{@path}={@contents()}" }
 
 fn is_move(all: [Name], name: Name, other_day: Int) -> Bool {
   all.any(moved => {
@@ -340,6 +341,8 @@ type Stage =
   | erase_partly(Owner, spared: Day)      // One snapshot is left as it was.
   | erase_with_gap(Owner, unread: Known)  // Its search can't read this path.
   | expire(Day)
+  | restore(Day)  // One snapshot gets its erased names back.
+  | restore_all
   | rotate  // The first snapshot is linked again, and every other one gets a new name.
 
 type Stages = List<Stage> where 8 <= it.size <= 16
@@ -371,6 +374,8 @@ data Staged {
   has_had_gap: Bool = false,
   is_thinned: Bool = false,          // whether a snapshot has expired between two others
   edits: Set<(Text, Text)> = Set(),  // those that the backups showed at an erasure
+  moves: Set<(Text, Text)> = Set(),  // those that the backups have ever shown
+  erased: Set<Text> = Set(),         // the contents of which some name has been erased
 }
 
 fn Staged.new(history: [[Sketched; 4]]) -> Staged {
@@ -393,10 +398,20 @@ fn Staged.decide(edit self, owner: Owner, item: Size, decision: Decision) {
 
 fn Staged.erase(edit self, owner: Owner, seen: [Name]) {
   targets = begin_erasure(edit @list, Int(owner), catalog_of(seen, @days), has_gap: seen != @left)
+  decisions = @models[Int(owner)].decisions
+  expect Set.of(targets.map(target => (Int(target.snapshot), target.path))) == Set.of(
+    seen.filter(name => decisions.get(name.item()) == :erase).map(name => (name.day, name.path))
+  )
+
   if targets.is_empty() { return }
   @erasers.add(owner)
   for (from, to) in replacements(seen).edits { @edits.extend([(from, to), (to, from)]) }
-  @left.retain(name => not targets.any(it => it.snapshot == name.day and it.path == name.path))
+  for name in copy @left {
+    if targets.any(it => it.snapshot == name.day and it.path == name.path) {
+      @left.retain(other => other != name)
+      @erased.add(name.contents())
+    }
+  }
 }
 
 fn without_day(names: [Name], day: Day) -> List<Name> {
@@ -435,6 +450,8 @@ fn Staged.go_through(edit self, stage: Stage) {
       @all = without_day(@all, day)
       @left = without_day(@left, day)
     }
+    :restore(day) => for name in @all.filter(name => name.day == day) { @left.push_unique(name) }
+    :restore_all => @left = @all
     :rotate => {
       @days += 1
       @all = rotated(@all)
@@ -461,7 +478,12 @@ fn replacements(all: [Name]) -> Replacements {
 // Returns false if a real version may be flagged, because it can't be told from a move any more.
 fn Staged.is_exact(self) -> Bool {
   Replacements { moves, edits } = replacements(@all)
-  not @has_had_gap and not @is_thinned and not moves.has_any(edits)
+  is_remembered = edits.any(pair => @moves.has(pair) and @has_erased_contents(pair))
+  not @has_had_gap and not @is_thinned and not moves.has_any(edits) and not is_remembered
+}
+
+fn Staged.has_erased_contents(self, pair: (Text, Text)) -> Bool {
+  @erased.any(contents => pair.0.ends_with(contents) or pair.1.ends_with(contents))
 }
 
 // Searches as if nothing had been erased. An edit that an erasure saw stays one, even if thinning
@@ -476,6 +498,7 @@ fn Staged.searched(self, take model: Model) -> Model {
 }
 
 fn Staged.search_and_compare(edit self) {
+  @moves.add_all(replacements(@all).moves)
   for at, owner in Owner.all {
     trace_listed(edit @list, at, catalog_of(@left, @days))
     @models[at] = @searched(@models[at])
@@ -527,6 +550,7 @@ test "erasing in stages does so for every history of two names and three days" {
 
   for day in 0..3 {
     compare_stages(history, [:erase_partly(:k, day), :erase(:k), :rotate])
+    compare_stages(history, [:erase(:k), :restore(day), :erase(:k), :restore_all])
   }
 
   compare_stages(history, [:erase(:k), :expire(1)])
