@@ -7,8 +7,11 @@
 - **What if a move only shows in a snapshot that's made after the erasure?** Say that `k` is erased
   from the last snapshot, and the next backup has its contents at a name that held something else.
   That can't be told from an edit, so the two count as versions, although `k` would have shown a move.
+  The same goes for a move between such a snapshot and an erased name that a restore brings back.
+  This breaks rule 9. Keeping it would mean flagging real edits of any copy of an erased file.
 - **May an edit that an erasure saw stay an edit?** It does, even if the snapshots are then thinned
-  so that the erased name would have made it look like a move. A version that a search saw stays too.
+  so that the erased name would have made it look like a move, or if a later snapshot has the same two
+  contents by a move. A version that a search saw stays too.
 
 ## Rules that must always hold
 1. Nothing is removed until I have approved that name with those contents, not even after a restore.
@@ -57,7 +60,8 @@ Tracing and review
     the erased name could have shown that as a move
   - if an erasure's search was incomplete, and the erased contents could have moved from or to a name
     that it didn't read. Then only those edits of them that it saw are followed.
-- A name that comes into sight only after the file's other names were erased is flagged.
+- A name that comes into sight only after the file's other names were erased is flagged. So is a
+  version that's first backed up after the one before it was erased.
 - Empty files don't count as having the same contents.
 - Keeping an item, or taking back a decision to erase it, at once flags the undecided items that
   rested on it alone. A link or version that no search has followed waits for the next search.

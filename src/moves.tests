@@ -91,3 +91,23 @@ test "a sign that an older release erased counts again once it's restored" {
   _ = begin_erasure(edit list, 0, sketch(["a=x1 k/other=x3", "a=y1 k/other=x3"]))
   expect versions_of_x(list, ["a=x1 k/other=x3", "a=y1 k/other=x3 k/old=x2"]) == "x"
 }
+
+// Rule 9 isn't kept here. Both cases are under the open questions in NOTES.md.
+test "a move that only shows in a snapshot made after the erasure counts as an edit" {
+  var list = erased_from(["a=w1 k=x2"])
+  trace_listed(edit list, 0, sketch(["a=w1", "a=x1"]))
+  expect versions_of_x(list, ["a=w1", "a=x1"]) == "w x"
+}
+
+test "an edit that an erasure saw stays one, though a later snapshot repeats it as a move" {
+  list = erased_from(["a=w1 k=x2", "a=x1 k=x2"])
+  expect versions_of_x(list, ["a=w1 k=x2", "a=x1"]) == "w x"
+}
+
+test "a version that only shows after its name was erased is flagged" {
+  var list = erased_from(["a=x1 k=x1"])
+  list.requests[0].approve(2)
+  _ = begin_erasure(edit list, 0, sketch(["a=x1"]))
+  trace_listed(edit list, 0, sketch(["", "a=y1"]))
+  expect list.requests[0].items[2].clue == :same_name(1) and list.requests[0].traced()[2] is none
+}

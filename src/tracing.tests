@@ -129,6 +129,7 @@ test "only files of a traced size are read" {
 // The model works on single names, with no runs or indexes. A history says which file each of four
 // paths had on each day.
 type Sketched = nothing | x1 | x2 | y1 | y2 | z1 | w1
+const paths = ["k", "a", "b", "c"]
 data Name { day: Int, path: Text, file: Text }
 
 fn Name.contents(self) -> Text { @file[..1] }
@@ -154,7 +155,7 @@ fn leads_to(all: [Name], from: Name, to: Name) -> Bool {
 fn names_in(history: [[Sketched; 4]]) -> List<Name> {
   var all = List<Name>()
   for day, files in history {
-    for at, path in ["k", "a", "b", "c"] {
+    for at, path in paths {
       if files[at] is not :nothing { all.push(Name { day, path, file: files[at].name }) }
     }
   }
@@ -343,7 +344,11 @@ type Stage =
   | expire(Day)
   | restore(Day)  // One snapshot gets its erased names back.
   | restore_all
+  | back_up(End, [Cell; 4])  // A new snapshot, in which any name may have changed.
   | rotate  // The first snapshot is linked again, and every other one gets a new name.
+
+// Dated snapshots are added after the last, and rotated ones such as daily.0 before the first.
+type End = first | last
 
 type Stages = List<Stage> where 8 <= it.size <= 16
 
@@ -364,6 +369,9 @@ fn history_of(changes: Changes) -> List<[Sketched; 4]> {
   history
 }
 
+// A pair has two items that follow each other at one name.
+type Pair = (Text, Text)
+
 data Staged {
   days: Size,
   all: List<Name>,
@@ -372,14 +380,24 @@ data Staged {
   models: List<Model> = [],
   erasers: Set<Owner> = Set(),
   has_had_gap: Bool = false,
-  is_thinned: Bool = false,          // whether a snapshot has expired between two others
-  edits: Set<(Text, Text)> = Set(),  // those that the backups showed at an erasure
-  moves: Set<(Text, Text)> = Set(),  // those that the backups have ever shown
-  erased: Set<Text> = Set(),         // the contents of which some name has been erased
+  is_thinned: Bool = false,  // whether a snapshot has expired between two others
+  has_late_change: Bool = false,  // whether a new snapshot has had a change that's in doubt
+  edits: Set<Pair> = Set(),  // those that the backups showed at an erasure
+  moves: Set<Pair> = Set(),  // those that the backups have ever shown
+  misread: List<Pair> = [],  // the moves in new snapshots that an erasure took for edits
+  erased: Set<Text> = Set(),  // the contents of which some name has been erased
+  erased_before: List<Set<Text>>,  // for each snapshot, what `erased` was when it was made
+  followed: Set<(End, Text, Text)> = Set(),  // a path and a file there, with others toward that end
 }
 
 fn Staged.new(history: [[Sketched; 4]]) -> Staged {
-  var staged = Staged { days: history.size, all: names_in(history), left: names_in(history) }
+  var staged = Staged {
+    days: history.size,
+    all: names_in(history),
+    left: names_in(history),
+    erased_before: List.filled(history.size, Set<Text>()),
+  }
+
   for owner in Owner.all {
     var request = Request.new(owner.name)
     request.add_known_path(owner.name)
@@ -405,7 +423,14 @@ fn Staged.erase(edit self, owner: Owner, seen: [Name]) {
 
   if targets.is_empty() { return }
   @erasers.add(owner)
+  @misread.append(@late_moves())
   for (from, to) in replacements(seen).edits { @edits.extend([(from, to), (to, from)]) }
+  for name in seen {
+    for other in seen.filter(other => other.path == name.path and other.file != name.file) {
+      @followed.add((if other.day < name.day { :first } else { :last }, name.path, name.file))
+    }
+  }
+
   for name in copy @left {
     if targets.any(it => it.snapshot == name.day and it.path == name.path) {
       @left.retain(other => other != name)
@@ -420,8 +445,53 @@ fn without_day(names: [Name], day: Day) -> List<Name> {
     .map(name => if name.day > day { Name { ..name, day: name.day - 1 } } else { name })
 }
 
-fn rotated(names: [Name]) -> List<Name> {
-  names.filter(name => name.day == 0) + names.map(name => Name { ..name, day: name.day + 1 })
+fn a_day_later(names: [Name]) -> List<Name> {
+  names.map(name => Name { ..name, day: name.day + 1 })
+}
+
+fn rotated(names: [Name]) -> List<Name> { names.filter(name => name.day == 0) + a_day_later(names) }
+
+// An erased name has gone from the live system too, unless its cell brings it back.
+fn Staged.back_up(edit self, end: End, cells: [Cell; 4]) {
+  if end is :first { (@all, @left) = (a_day_later(@all), a_day_later(@left)) }
+  (day, neighbor) = if end is :first { (0, 1) } else { (@days, @days - 1) }
+  @days += 1
+  @erased_before.insert(day, @erased)
+  for at, path in paths {
+    file = match cells[at] {
+      :unchanged => file_at(@left, neighbor, path) else continue
+      :changed(:nothing) => continue
+      :changed(sketched) => sketched.name
+    }
+
+    name = Name { day, path, file }
+    if cells[at] is :changed(_) and @is_doubtful(name, neighbor, end) { @has_late_change = true }
+    @all.push(name)
+    @left.push(name)
+  }
+
+  // An edit may repeat a move that has expired, in a snapshot that has taken over its name.
+  Replacements { moves, edits } = replacements(@all)
+  if edits.has_any(@moves) { @has_late_change = true }
+
+  // A move may repeat an edit that an erasure saw, which stays one.
+  for (from, to) in moves.intersection(@edits) {
+    @misread.extend([(from, to), (to, from)])
+    @has_late_change = true
+  }
+}
+
+// Returns true if an erasure may have hidden how this new name came about: it has erased contents,
+// or it replaces an erased name, or a copy that an erasure saw with other neighbors.
+fn Staged.is_doubtful(self, name: Name, neighbor: Int, end: End) -> Bool {
+  if @erased.has(name.contents()) { return true }
+  replaced = file_at(@all, neighbor, name.path) else return false
+  file_at(@left, neighbor, name.path) is none
+    or (@erased.has(replaced[..1]) and @followed.has((end, name.path, replaced)))
+}
+
+fn file_at(names: [Name], day: Int, path: Str) -> Text? {
+  names.first_where(name => name.day == day and name.path == path)?.file
 }
 
 fn Staged.go_through(edit self, stage: Stage) {
@@ -449,22 +519,24 @@ fn Staged.go_through(edit self, stage: Stage) {
       @days -= 1
       @all = without_day(@all, day)
       @left = without_day(@left, day)
+      _ = @erased_before.remove(day)
     }
     :restore(day) => for name in @all.filter(name => name.day == day) { @left.push_unique(name) }
     :restore_all => @left = @all
+    :back_up(end, cells) => @back_up(end, cells)
     :rotate => {
       @days += 1
       @all = rotated(@all)
       @left = rotated(@left)
+      @erased_before.insert(0, @erased_before.first() else Set())
     }
   }
 }
 
-// The pairs of items that follow each other at one name.
-data Replacements { moves: Set<(Text, Text)>, edits: Set<(Text, Text)> }
+data Replacements { moves: Set<Pair>, edits: Set<Pair> }
 
 fn replacements(all: [Name]) -> Replacements {
-  var moves = Set<(Text, Text)>(), edits = Set<(Text, Text)>()
+  var moves = Set<Pair>(), edits = Set<Pair>()
   for from in all {
     for to in all.filter(name => name.path == from.path and name.day == from.day + 1) {
       edit kind = if leads_to(all, from, to) { edits } else { moves }
@@ -479,21 +551,43 @@ fn replacements(all: [Name]) -> Replacements {
 fn Staged.is_exact(self) -> Bool {
   Replacements { moves, edits } = replacements(@all)
   is_remembered = edits.any(pair => @moves.has(pair) and @has_erased_contents(pair))
-  not @has_had_gap and not @is_thinned and not moves.has_any(edits) and not is_remembered
+  not @has_had_gap
+    and not @is_thinned
+    and not @has_late_change
+    and not moves.has_any(edits)
+    and not is_remembered
 }
 
-fn Staged.has_erased_contents(self, pair: (Text, Text)) -> Bool {
+fn Staged.has_erased_contents(self, pair: Pair) -> Bool {
   @erased.any(contents => pair.0.ends_with(contents) or pair.1.ends_with(contents))
+}
+
+// The moves that only show in a snapshot which was made after some of their contents had been
+// erased. They count as edits, as an open question in NOTES.md says.
+fn Staged.late_moves(self) -> List<Pair> {
+  var pairs = List<Pair>()
+  for from in @left {
+    for to in @left.filter(name => leads_to(@left, from, name) and not leads_to(@all, from, name)) {
+      erased = @erased_before[from.day].union(@erased_before[to.day])
+      if erased.has(from.contents()) or erased.has(to.contents()) {
+        pairs.push((from.item(), to.item()))
+      }
+    }
+  }
+
+  pairs
 }
 
 // Searches as if nothing had been erased. An edit that an erasure saw stays one, even if thinning
 // makes it look like a move. The model only lists its other end at first, so it has to go on.
 fn Staged.searched(self, take model: Model) -> Model {
   if @is_thinned { model.seen.add_all(@edits) }
+  late_moves = @misread + @late_moves()
+  model.seen.extend(late_moves)
   loop {
     count = model.decisions.size
     model.search(@all)
-    if not @is_thinned or model.decisions.size == count { return model }
+    if (not @is_thinned and late_moves.is_empty()) or model.decisions.size == count { return model }
   }
 }
 
