@@ -57,7 +57,8 @@ Tracing and review
 - Where rules 9 and 10 can't both be kept, a possible version is flagged and not proposed:
   - if the same two contents follow each other at one name twice, by a move and by an edit
   - if a copy of an erased file gets a new neighbor at its name, as when snapshots are thinned, and
-    the erased name could have shown that as a move
+    the erased name could have shown that as a move. That copy is known by its contents and its time
+    to the second, so a restore has to keep the files' times.
   - if an erasure's search was incomplete, and the erased contents could have moved from or to a name
     that it didn't read. Then only those edits of them that it saw are followed.
 - A name that comes into sight only after the file's other names were erased is flagged. So is a

@@ -703,3 +703,17 @@ test "an interrupted erasure doesn't make an edit look like a move" with scenari
       == "3. mail: proposed for erasure, the version just before or after item 2"
   })
 }
+
+test "a move still counts when the snapshots are thinned and put on a new disk" with scenarios {
+  files: List<Text> = ["b/day1/scan mine", "b/day2/x", "b/day3/k mine", "b/day3/scan stranger"]
+  with_backups(files, () => {
+    run_all(["trace K k --series b", "approve K --up-to 2", "erase K --series b"])
+    time = on_disk(() => file_details.metadata("b/day1/scan", false))?.modified
+      else panic("it's only flagged")
+    restore([files[3], files[0]])  // In this order, neither gets its old inode.
+    on_disk(() => file_details.set_times("b/day1/scan", time, time))
+    run_all(["decide K erase 2", "trace K --series b"])
+    expect explained()[2]
+      == "3. scan: flagged for review, has the name of item 2, but may be another document"
+  })
+}

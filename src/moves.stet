@@ -26,6 +26,13 @@ type Side = before | after
 // move. A replacement that has it on this side counts as one, unless it was seen to be an edit.
 data Parting { side: Side, path: Text, file: FileId }
 
+// A restore gives a file another inode, so a parting is matched as rsync would, by size and time.
+data Stamp { side: Side, path: Text, size: Int, seconds: Int }
+
+fn Stamp.new(side: Side, path: Str, file: FileId) -> Stamp {
+  Stamp { side, path, size: file.size, seconds: file.modified_seconds }
+}
+
 // What the backups showed before erasures changed them. It holds for every request.
 pub type Memory {
   moves: Set<SeenMove> = Set(),
@@ -70,6 +77,8 @@ pub fn Memory.suspect(edit self, name: Target, catalog: Catalog, evidence: Evide
 pub type Detector {
   memory: Memory,
   remembered: Map<Replacement, List<Text>> = Map(),  // the other paths of each move
+  parted: Set<Stamp> = Set(),
+  erased_contents: Set<Contents> = Set(),
 
   // A group is a file with its copies, and goes by the position of the one that was asked about
   // first. Copies count because rsync stores a file that was moved as a new one.
@@ -83,9 +92,12 @@ type Edge = first(Size) | last(Size)
 pub fn Detector.new(memory: Memory, requests: [Request]) -> Detector {
   var detector = Detector { memory }, erased = Set<(Text, Contents)>()
   for move in memory.moves { detector.add(move.replacement, move.other_path) }
+  for each in memory.partings { detector.parted.add(Stamp(each.side, each.path, each.file)) }
   for request in requests {
     for item in request.items {
-      if item.erased_at is not none { erased.add((item.path, item.contents)) }
+      if item.erased_at is none { continue }
+      erased.add((item.path, item.contents))
+      detector.erased_contents.add(item.contents)
     }
   }
 
@@ -175,8 +187,12 @@ pub fn Detector.recalls(
   if @memory.edits.has(replacement) { return false }
   path = replacement.path
   @memory.has_suspect(replacement)
-    or @memory.partings.has(Parting { side: :before, path, file: catalog.files[earlier.file].id })
-    or @memory.partings.has(Parting { side: :after, path, file: catalog.files[later.file].id })
+    or @is_parted(Stamp(:before, path, catalog.files[earlier.file].id), replacement.before)
+    or @is_parted(Stamp(:after, path, catalog.files[later.file].id), replacement.after)
+}
+
+fn Detector.is_parted(self, stamp: Stamp, contents: Contents) -> Bool {
+  @parted.has(stamp) and @erased_contents.has(contents)
 }
 
 // Returns every move and edit of these files and their copies, whoever those belong to.

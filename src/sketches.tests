@@ -14,15 +14,15 @@ import ./survey
 import ./tracing
 import ./whereabouts { Coverage }
 
-// Files with the letter e are empty. All others have the same size.
+// Files with the letter e are empty. All others have the same size. Each has a time of its own.
 pub fn file_id(file: Str) -> FileId {
   inode = Int(file[0]) * 1000 + (file[1..].to_int() else panic("a file is a letter and a number"))
   size = if file[0] == 'e' { 0 } else { 5 }
-  FileId { device: 1, inode, size, modified_seconds: 0, modified_nanos: 0 }
+  FileId { device: 1, inode, size, modified_seconds: inode, modified_nanos: 0 }
 }
 
 // Each file in `outside` has a further name that's in no snapshot.
-pub fn sketch(snapshots: List<Text>, outside: List<Text> = []) -> Catalog {
+pub fn sketch(snapshots: List<Text>, outside: List<Text> = [], device: Int = 1) -> Catalog {
   var links = Map<Text, Int>()
   for file in outside { links.increment(file) }
   for snapshot in snapshots {
@@ -40,7 +40,8 @@ pub fn sketch(snapshots: List<Text>, outside: List<Text> = []) -> Catalog {
 
     entries = snapshot.words().map(word => {
       (path, some(file)) = word.cut('=') else panic("a word is PATH=FILE")
-      Entry { path, id: file_id(file), kind: :regular, links: links.get(file) else 0 }
+      id = FileId { ..file_id(file), device }
+      Entry { path, id, kind: :regular, links: links.get(file) else 0 }
     })
 
     catalog.add_snapshot(Snapshot { series, name: "day{at + 1}" }, entries)

@@ -163,10 +163,12 @@ fn names_in(history: [[Sketched; 4]]) -> List<Name> {
   all
 }
 
-fn catalog_of(all: [Name], days: Size) -> Catalog {
-  sketch(List.filled_by(days, day => {
+fn catalog_of(all: [Name], days: Size, device: Int = 1) -> Catalog {
+  snapshots = List.filled_by(days, day => {
     all.filter(name => name.day == day).map(name => "{name.path}={name.file}").join(" ")
-  }))
+  })
+
+  sketch(snapshots, device: device)
 }
 
 test "tracing matches a plain model" (history: List<[Sketched; 4]>) {
@@ -344,6 +346,7 @@ type Stage =
   | expire(Day)
   | restore(Day)  // One snapshot gets its erased names back.
   | restore_all
+  | change_disk  // The snapshots are copied as they are, so each file is another one.
   | back_up(End, [Cell; 4])  // A new snapshot, in which any name may have changed.
   | rotate  // The first snapshot is linked again, and every other one gets a new name.
 
@@ -374,6 +377,7 @@ type Pair = (Text, Text)
 
 data Staged {
   days: Size,
+  device: Int = 1,
   all: List<Name>,
   left: List<Name>,  // those that haven't been erased
   list: StandingList = StandingList {},
@@ -415,7 +419,8 @@ fn Staged.decide(edit self, owner: Owner, item: Size, decision: Decision) {
 }
 
 fn Staged.erase(edit self, owner: Owner, seen: [Name]) {
-  targets = begin_erasure(edit @list, Int(owner), catalog_of(seen, @days), has_gap: seen != @left)
+  targets =
+    begin_erasure(edit @list, Int(owner), catalog_of(seen, @days, @device), has_gap: seen != @left)
   decisions = @models[Int(owner)].decisions
   expect Set.of(targets.map(target => (Int(target.snapshot), target.path))) == Set.of(
     seen.filter(name => decisions.get(name.item()) == :erase).map(name => (name.day, name.path))
@@ -523,6 +528,7 @@ fn Staged.go_through(edit self, stage: Stage) {
     }
     :restore(day) => for name in @all.filter(name => name.day == day) { @left.push_unique(name) }
     :restore_all => @left = @all
+    :change_disk => @device += 1
     :back_up(end, cells) => @back_up(end, cells)
     :rotate => {
       @days += 1
@@ -594,7 +600,7 @@ fn Staged.searched(self, take model: Model) -> Model {
 fn Staged.search_and_compare(edit self) {
   @moves.add_all(replacements(@all).moves)
   for at, owner in Owner.all {
-    trace_listed(edit @list, at, catalog_of(@left, @days))
+    trace_listed(edit @list, at, catalog_of(@left, @days, @device))
     @models[at] = @searched(@models[at])
     shown = shown_as_traced(@list.requests[at])
     expect @models[at].traced().has_all(shown)
@@ -613,7 +619,7 @@ fn Staged.compare_request_for(self, name: Name) {
   request.decide([0], :erase)
   model.decisions[name.item()] = :erase
   var list = StandingList { ..@list, requests: @list.requests + [request] }
-  trace_listed(edit list, @models.size, catalog_of(@left, @days))
+  trace_listed(edit list, @models.size, catalog_of(@left, @days, @device))
   model = @searched(model)
   shown = shown_as_traced(list.requests[@models.size])
   expect model.traced().has_all(shown)
@@ -647,5 +653,5 @@ test "erasing in stages does so for every history of two names and three days" {
     compare_stages(history, [:erase(:k), :restore(day), :erase(:k), :restore_all])
   }
 
-  compare_stages(history, [:erase(:k), :expire(1)])
+  compare_stages(history, [:erase(:k), :expire(1), :change_disk])
 }
