@@ -84,8 +84,9 @@ Erasing
   edits. If it can't read one, its search is incomplete.
 - `erase` removes what's approved even while other items await review.
 - `repeat` covers the requests that `erase` has been run for, including what was approved since.
-- A file that has changed or gained a link since this run's search is left for the next run. A name
-  that has vanished since then counts as a name outside, unless the link count reaches zero.
+- A file that has changed since this run's search, or gained a link or the retention attribute, is left
+  for the next run. A name that has vanished since then counts as a name outside, unless the link
+  count reaches zero.
 - A name outside stays in the report until this program removes the file's last name. Deleting it by
   hand doesn't clear it, so search its folder with `--tree`.
 - An item that was last seen in folders that this run didn't search is "not confirmed gone".

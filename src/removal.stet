@@ -84,6 +84,11 @@ fn remove_name(folder: io.Folder, name: Str, file: File) -> Departure {
     fail folder.error(name, :changed)
   }
 
+  // The attribute changes neither size nor time, and may have been set since the file was read.
+  if opened is some(handle) and search.retention_of(handle) is not none {
+    fail folder.error(name, :changed)
+  }
+
   folder.remove(name, durable: false)
   :removed(
     if opened is some(handle) { file_details.metadata_of(handle).links } else { before.links - 1 }

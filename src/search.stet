@@ -171,7 +171,7 @@ fn read_file(top: io.Folder, path: Str, kind: Kind, id: FileId) -> Reading {
   }
 }
 
-fn retention_of(file: io.File) -> Text? {
+pub fn retention_of(file: io.File) -> Text? {
   match FileInfo.get_attribute(file.handle, retention_attribute) {
     :ok(value) => value.utf8_lossy()
     :failed(:missing | :unsupported) => none

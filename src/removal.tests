@@ -1,0 +1,54 @@
+import system { FakeDisk, FileTime }
+import unix { FakeProcess }
+import ./backups { make_files, picture, seal, without }
+import ./plan { Target }
+
+with Fs, Disk, FileInfo, FileControl = FakeDisk.new()
+with Process = FakeProcess.new()
+
+// What someone else may do to the file k/a, between the search and its removal.
+type Tampering = rewrite | touch | replace | replace_by_link | replace_by_folder | mark
+
+fn tamper(tampering: Tampering) {
+  Fs.ignores_modes = true
+  match tampering {
+    :rewrite => io.open_to_write("b/day1/k/a").add(" more")
+    :touch =>
+      file_details.set_times("b/day1/k/a", FileTime.from_seconds(1, 0), FileTime.from_seconds(1, 0))
+    :replace => io.save("b/day1/k/a", "new")
+    :replace_by_link => {
+      io.remove("b/day1/k/a")
+      make_files(["b/day1/k/a -> other"])
+    }
+    :replace_by_folder => {
+      io.remove("b/day1/k/a")
+      make_files(["b/day1/k/a/inside new"])
+    }
+    :mark => {
+      file = io.open_to_write("b/day1/k/a")
+      expect FileControl.set_attribute(file.handle, "user.retention", "HGB") is :done
+    }
+  }
+
+  Fs.ignores_modes = false
+}
+
+test "a file that has changed since the search is left, and the rest of its folder is erased" {
+  make_files(["b/day1/k/a one", "b/day1/k/b two", "b/day1/k/other three"])
+  seal("b")
+  io.make_folders("list")
+  areas = [Area.open("b", :series)]
+  var catalog = search.scan(areas).catalog, targets = List<Target>()
+  for path in ["k/a", "k/b"] {
+    targets.push(Target { snapshot: 0, path, file: catalog.runs_at(path)[0].file })
+  }
+
+  tamper(each(Tampering.all))
+  before = picture("b")
+  problems = remove_batch("list", areas, Batch { snapshot: 0, folder: "k", targets }, edit catalog)
+  expect picture("b") == without(before, ["day1/k/b"])
+  expect problems.size == 1 and problems[0].starts_with("/here/b/day1/k/a: ")
+
+  // So no report can call it fully removed.
+  expect targets.map(target => catalog.files[target.file].links == 0) == [false, true]
+}
