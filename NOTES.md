@@ -89,7 +89,8 @@ Erasing
   count reaches zero.
 - A name outside stays in the report until this program removes the file's last name. Deleting it by
   hand doesn't clear it, so search its folder with `--tree`.
-- An item that was last seen in folders that this run didn't search is "not confirmed gone".
+- An item that was last seen in folders that this run didn't search is "not confirmed gone". So is
+  one that an incomplete search doesn't find, even if its file is in sight under some name.
 - A folder is skipped and reported if this user couldn't restore its time or its set-group-ID bit.
 - The time that's restored is the modification time. Linux itself updates the change time of those
   folders, and may update the access time of whatever is read.

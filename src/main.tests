@@ -243,6 +243,14 @@ test "nothing is called fully removed while a snapshot can't be read" with scena
   })
 }
 
+test "a file that can't be read isn't said to have lost its name" with scenarios {
+  with_backups(three_days, () => {
+    review_three_days()
+    on_disk(() => file_details.chmod("b/day2/k/17/invoice", 0))
+    expect headings(tool("erase K --series b").stdout)[2] == "3. k/17/invoice: not confirmed gone"
+  })
+}
+
 // One file in two snapshots, and another that also has a name outside.
 const two_days: List<Text> = [
   "b/day1/k/a one",

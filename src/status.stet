@@ -37,8 +37,11 @@ fn status_of(request: Request, at: Size, is_traced: Bool) -> Status {
 
   if item.whereabouts.presence is not none { return :approved }
   if files.any(file => file.names_outside > 0) { return :name_outside }
+
+  // A file that couldn't be read is in sight, and may still have this very name.
+  if not is_search_complete(request) { return :unconfirmed }
   if files.any(file => file.is_in_sight) { return :other_name }
-  if not files.is_empty() or not is_search_complete(request) { return :unconfirmed }
+  if not files.is_empty() { return :unconfirmed }
   if item.erased_at is none { :not_found } else { :fully_removed }
 }
 
