@@ -92,6 +92,7 @@ Erasing
 - An item that was last seen in folders that this run didn't search is "not confirmed gone". So is
   one that an incomplete search doesn't find, even if its file is in sight under some name.
 - A folder is skipped and reported if this user couldn't restore its time or its set-group-ID bit.
+  Root removes names from such a set-group-ID folder without unlocking it, if it may.
 - The time that's restored is the modification time. Linux itself updates the change time of those
   folders, and may update the access time of whatever is read.
 

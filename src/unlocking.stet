@@ -74,20 +74,21 @@ fn check_restorable(folder: io.Folder, before: unix.Metadata) {
   // time.
   file_details.set_metadata(folder, modified: before.modified)
 
-  // Linux drops the set-group-ID bit when someone outside the folder's group changes the mode.
-  if is_locked(before.mode)
-      and (before.mode & set_group_id) != 0
-      and not may_act_for(before.group) {
+  if is_locked(before.mode) and could_lose_group_bit(before) and Process.user() != 0 {
     fail folder.error("", :denied)
   }
 }
 
 fn is_locked(mode: Int) -> Bool { (mode & owner_may_edit) != owner_may_edit }
 
-fn may_act_for(group: Int) -> Bool {
-  Process.user() == 0
-    or Process.group() == group
-    or (Process.groups() is :ok(groups) and groups.has(group))
+// Linux drops the set-group-ID bit when someone outside the folder's group changes the mode. That
+// includes root, if it runs without its capabilities.
+fn could_lose_group_bit(folder: unix.Metadata) -> Bool {
+  (folder.mode & set_group_id) != 0 and not is_member_of(folder.group)
+}
+
+fn is_member_of(group: Int) -> Bool {
+  Process.group() == group or (Process.groups() is :ok(groups) and groups.has(group))
 }
 
 fn edit_under_note(list: Path, folder: io.Folder, note: Note, work: fn(io.Folder)) {
@@ -109,8 +110,9 @@ fn edit_under_note(list: Path, folder: io.Folder, note: Note, work: fn(io.Folder
   if refusal is some(cause) { fail cause }
 }
 
+// Root leaves a mode that it might not get back. With its capabilities, it can remove names anyway.
 fn unlock(folder: io.Folder, note: Note) {
-  if is_locked(note.mode) {
+  if is_locked(note.mode) and not could_lose_group_bit(file_details.metadata_of(folder)) {
     file_details.set_metadata(folder, mode: note.mode | owner_may_edit)
   }
 }
