@@ -26,6 +26,10 @@ pub Refusal is Shown {
 }
 
 pub fn trace(folder: Path, name: Str, typed_paths: [Text], areas: [Area]) -> Outcome {
+  claim before standing_list.save(_, saved) {
+    every standing_list.load returned loaded { standing_list.approves_nothing(loaded, saved) }
+  }
+
   paths = typed_paths.map(typed => names.parse(typed))
   if not paths.is_empty() { standing_list.create_if_missing(folder) }
   _lock = standing_list.lock(folder)

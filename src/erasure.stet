@@ -42,6 +42,7 @@ fn carry_out(folder: Path, edit list: StandingList, chosen: [Size], areas: [Area
   claim before remove_all(_, _, _) { standing_list.save returned _ }
   claim before standing_list.save(_, _) { Findings.remember_moves returned _ }
   claim before remove_all(_, removed, _) { Findings.remember_moves(_, _, removed) returned _ }
+  claim before standing_list.save(_, saved) { standing_list.approves_nothing(old list, saved) }
 
   unlocking.recover(folder, areas)
   var findings = Findings.gather(areas, list), targets = List<Target>()

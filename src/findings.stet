@@ -34,6 +34,8 @@ pub fn Findings.gather(areas: [Area], list: StandingList) -> Findings {
 
 // Adds what's new to the request's items, and records where each of them is.
 pub fn Findings.update(edit self, edit request: Request, marks: [Mark]) {
+  claim requests.approves_nothing((old request).items, request.items)
+
   tracing.trace(
     edit request,
     @catalog,

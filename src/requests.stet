@@ -159,3 +159,24 @@ spec fn needs_own_decision(request: Request, at: Int) -> Bool {
   trail.is_lookalike(request.items, request.ties, at)
     or request.items[at].decision is not :undecided
 }
+
+// Each item has kept its number and its decision, and the new ones are undecided.
+pub spec fn keeps_decisions(before: [Item], after: [Item]) -> Bool {
+  keeps_numbers(before, after) and every at, item in after {
+    item.decision == if at < before.size { before[at].decision } else { :undecided }
+  }
+}
+
+// The same, except that an approval may have lapsed.
+pub spec fn approves_nothing(before: [Item], after: [Item]) -> Bool {
+  keeps_numbers(before, after) and every at, item in after {
+    was: Decision = if at < before.size { before[at].decision } else { :undecided }
+    item.decision == was or (was is :erase and item.decision is :undecided)
+  }
+}
+
+spec fn keeps_numbers(before: [Item], after: [Item]) -> Bool {
+  before.size <= after.size and every at, item in before {
+    after[at].path == item.path and after[at].contents == item.contents
+  }
+}

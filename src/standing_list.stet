@@ -56,3 +56,16 @@ pub fn save(folder: Path, list: StandingList) {
 pub fn StandingList.position_of(self, name: Str) -> Size {
   @requests.find_where(request => request.name == name) else fail ListError.no_such_request(name)
 }
+
+// No request has been lost, no item has another number, and nothing more is approved.
+pub spec fn approves_nothing(before: StandingList, after: StandingList) -> Bool {
+  after.marks == before.marks
+    and before.requests.size <= after.requests.size
+    and every at, request in after.requests {
+      if at < before.requests.size {
+        requests.approves_nothing(before.requests[at].items, request.items)
+      } else {
+        requests.approves_nothing([], request.items)
+      }
+    }
+}

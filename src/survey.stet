@@ -34,6 +34,8 @@ pub fn survey(
   marks: [Mark],
   coverage: Coverage,
 ) {
+  claim requests.approves_nothing((old request).items, request.items)
+
   var reasons = Map<Size, Text?>()
   for at in 0..request.items.size {
     places = places_of(request.items[at], catalog, evidence)

@@ -14,6 +14,8 @@ pub fn trace(
   edit evidence: Evidence,
   examine: fn(Size) -> Reading?,
 ) {
+  claim requests.keeps_decisions((old request).items, request.items)
+
   var tracer = Tracer { request, catalog, detector }
   for at, item in request.items { tracer.positions[(item.path, item.contents)] = at }
   for position, tie in request.ties { tracer.tie_positions[(tie.kind, tie.items)] = position }
@@ -44,6 +46,9 @@ type Tracer {
   flagged_paths: Set<Text> = Set(),
   flagged_contents: Set<Contents> = Set(),
 }
+  claim every method {
+    requests.keeps_decisions((old @request).items, @request.items)
+  }
 
 // Returns the item's position. One that's already listed keeps its clue.
 fn Tracer.add(edit self, path: Str, contents: Contents, clue: Clue) -> Size {
