@@ -37,6 +37,10 @@ pub type Catalog {
   // the snapshots and paths of names that have gone since the scan
   gone: Set<(Size, Text)> = Set(),
 }
+  // A file lists every path that it was seen at, so a mark on any of them is noticed.
+  claim every path, runs in @runs {
+    every run in runs { run.file < @files.size and @files[run.file].paths.has(path) }
+  }
 
 pub fn Catalog.new() -> Catalog { Catalog {} }
 
@@ -91,6 +95,13 @@ pub fn Catalog.stays_into(self, path: Str, snapshot: Size) -> Bool {
 }
 
 pub fn Catalog.is_gone(self, snapshot: Size, path: Str) -> Bool { @gone.has((snapshot, path)) }
+
+// Returns true if the search saw that `path` leads to this file in this snapshot, and it's not
+// gone.
+pub spec fn Catalog.has_name(self, snapshot: Size, path: Str, file: Size) -> Bool {
+  not @is_gone(snapshot, path)
+    and any run in @runs_at(path) { run.file == file and run.first <= snapshot <= run.last }
+}
 
 pub fn Catalog.record_new_link(edit self, file: Size, links: Size) {
   @files[file].links = max(@files[file].links, links)

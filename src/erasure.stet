@@ -8,8 +8,10 @@ import ./plan { Target }
 import ./removal
 import ./report
 import ./requests { Request }
+import ./retention { Mark }
 import ./standing_list { StandingList }
 import ./status
+import ./survey
 import ./unlocking
 
 pub fn erase(folder: Path, name: Str, areas: [Area]) -> Outcome {
@@ -48,7 +50,7 @@ fn carry_out(folder: Path, edit list: StandingList, chosen: [Size], areas: [Area
   var findings = Findings.gather(areas, list), targets = List<Target>()
   for at in chosen {
     findings.update(edit list.requests[at], list.marks)
-    targets.append(begin(edit list.requests[at], findings))
+    targets.append(begin(edit list.requests[at], findings, proof_only(list.marks)))
   }
 
   findings.remember_moves(edit list.memory, targets)
@@ -66,10 +68,14 @@ fn carry_out(folder: Path, edit list: StandingList, chosen: [Size], areas: [Area
   if statuses.has(:name_outside) { :names_outside } else { :done }
 }
 
-fn begin(edit request: Request, findings: Findings) -> List<Target> {
+fn begin(edit request: Request, findings: Findings, marks: ProofOnly<[Mark]>) -> List<Target> {
+  proved require every item in request.items {
+    survey.is_retention_current(item, findings.catalog, findings.evidence, marks)
+  }
+
   var targets = List<Target>()
   for at in 0..request.items.size {
-    of_item = plan.targets_of(request.items[at], findings.catalog, findings.evidence)
+    of_item = plan.targets_of(request.items[at], findings.catalog, findings.evidence, marks)
     if not of_item.is_empty() { request.begin_removal(at, Clock.now()) }
     targets.append(of_item)
   }

@@ -35,6 +35,9 @@ pub fn Findings.gather(areas: [Area], list: StandingList) -> Findings {
 // Adds what's new to the request's items, and records where each of them is.
 pub fn Findings.update(edit self, edit request: Request, marks: [Mark]) {
   claim requests.approves_nothing((old request).items, request.items)
+  claim every item in request.items {
+    survey.is_retention_current(item, @catalog, @evidence, marks)
+  }
 
   tracing.trace(
     edit request,

@@ -3,17 +3,29 @@ import ./catalog { Catalog }
 import ./evidence { Evidence }
 import ./names
 import ./requests { Item }
-import ./survey
+import ./retention { Mark }
+import ./survey { Place }
 
 // A name to remove. `snapshot` and `file` are positions in the catalog.
 pub data Target { snapshot: Size, path: Text, file: Size }
 
-// The item has to have been surveyed with this catalog, so that its retention is up to date.
-pub fn targets_of(item: Item, catalog: Catalog, evidence: Evidence) -> List<Target> {
-  claim if item.decision is not :erase or item.retention is not none { result.is_empty() }
-  claim every target in result {
-    target.path == item.path and evidence.known(target.file)?.contents == item.contents
+pub fn targets_of(
+  item: Item,
+  catalog: Catalog,
+  evidence: Evidence,
+  marks: ProofOnly<[Mark]>,
+) -> List<Target> {
+  proved require survey.is_retention_current(item, catalog, evidence, marks)
+
+  // These are all of the item's names if it's approved and not retained, and otherwise none.
+  claim every target: Target {
+    result.has(target)
+      == (item.decision is :erase
+        and item.retention is none
+        and is_name_of(item, target, catalog, evidence))
   }
+
+  claim every target in result { not survey.is_marked(target.file, catalog, evidence, marks) }
 
   if item.decision is not :erase or item.retention is not none { return [] }
   survey.places_of(item, catalog, evidence)
@@ -37,4 +49,14 @@ pub fn by_folder(targets: [Target]) -> List<Batch> {
 
   batches.sort_by(batch => batch.snapshot)
   batches
+}
+
+pub spec fn is_name_of(item: Item, target: Target, catalog: Catalog, evidence: Evidence) -> Bool {
+  target.path == item.path
+    and survey.is_at(
+      item,
+      Place { snapshot: target.snapshot, file: target.file },
+      catalog,
+      evidence,
+    )
 }

@@ -8,7 +8,8 @@ test "each approved name is planned once, with the others in its folder" {
   request.decide([2], :keep)  // the later k/b
   request.approve(request.items.size)
 
-  targets = request.items.flat_map(item => targets_of(item, catalog, evidence))
+  marks: ProofOnly<[Mark]> = proof_only([])
+  targets = request.items.flat_map(item => targets_of(item, catalog, evidence, marks))
   planned = by_folder(targets + targets)
     .map(batch => "{batch.snapshot}: {batch.targets.map(target => target.path).join(" ")}")
   expect planned == ["0: k/a k/b", "1: k/a", "1: old"]

@@ -20,14 +20,17 @@ fn comparable(path: Str) -> Text { unicode.nfc(unicode.fold_full(path)) }
 
 // Returns why a file has to be kept, given all of its paths and its attribute user.retention.
 pub fn reason_to_keep(paths: [Text], attribute: Text?, marks: [Mark]) -> Text? {
-  claim (result is none)
-    == (attribute is none and every mark in marks {
-      every path in paths { not mark.covers(path) }
-    })
+  claim (result is not none) == is_marked(paths, attribute, marks)
 
   for mark in marks {
     if paths.any(path => mark.covers(path)) { return mark.reason }
   }
 
   attribute
+}
+
+pub spec fn is_marked(paths: [Text], attribute: Text?, marks: [Mark]) -> Bool {
+  attribute is not none or any mark in marks {
+    any path in paths { mark.covers(path) }
+  }
 }

@@ -115,7 +115,7 @@ pub fn begin_erasure(
   edit request = list.requests[at]
   var evidence = trace_with(edit request, catalog, detector)
   for item in 0..request.items.size {
-    of_item = plan.targets_of(request.items[item], catalog, evidence)
+    of_item = plan.targets_of(request.items[item], catalog, evidence, proof_only([]))
     if not of_item.is_empty() { request.begin_removal(item, Clock.now()) }
     targets.append(of_item)
   }

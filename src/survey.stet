@@ -1,5 +1,5 @@
 // Works out where each item of a request is now, and whether it has to be retained.
-import ./catalog { Catalog }
+import ./catalog { Catalog, Run }
 import ./evidence { Evidence }
 import ./names
 import ./requests { Item, Request }
@@ -12,12 +12,28 @@ pub data Place { snapshot: Size, file: Size }
 // Returns the snapshots that have the item, in order. The request has to have been traced, since
 // that reads the files.
 pub fn places_of(item: Item, catalog: Catalog, evidence: Evidence) -> List<Place> {
-  claim every place in result { evidence.known(place.file)?.contents == item.contents }
+  claim every place: Place { result.has(place) == is_at(item, place, catalog, evidence) }
 
   var places = List<Place>()
-  for run in catalog.runs_at(item.path) {
+  runs = catalog.runs_at(item.path)
+  for done, run in runs {
+    invariant every place: Place {
+      if is_at(item, place, catalog, evidence)
+          and runs[..done].any(each => is_in_run(place, each)) {
+        places.has(place)
+      }
+    }
+
     if evidence.known(run.file)?.contents != item.contents { continue }
-    for snapshot in run.first..=run.last {
+    for snapshot in run.first..run.last + 1 {
+      invariant every place: Place {
+        if is_at(item, place, catalog, evidence)
+            and (runs[..done].any(each => is_in_run(place, each))
+              or (is_in_run(place, run) and place.snapshot < snapshot)) {
+          places.has(place)
+        }
+      }
+
       if not catalog.is_gone(snapshot, item.path) {
         places.push(Place { snapshot, file: run.file })
       }
@@ -35,13 +51,29 @@ pub fn survey(
   coverage: Coverage,
 ) {
   claim requests.approves_nothing((old request).items, request.items)
+  claim every item in request.items { is_retention_current(item, catalog, evidence, marks) }
 
   var reasons = Map<Size, Text?>()
   for at in 0..request.items.size {
+    invariant every done in 0..at {
+      is_retention_current(request.items[done], catalog, evidence, marks)
+    }
+
+    invariant every file, known in reasons {
+      (known is not none) == is_marked(file, catalog, evidence, marks)
+    }
+
     places = places_of(request.items[at], catalog, evidence)
     files = Set.of(places.map(place => place.file)).keys()
     var reason: Text? = none
-    for file in files {
+    for done, file in files {
+      invariant every each, known in reasons {
+        (known is not none) == is_marked(each, catalog, evidence, marks)
+      }
+
+      invariant (reason is not none)
+        == files[..done].any(each => is_marked(each, catalog, evidence, marks))
+
       of_file = reasons.get_or_insert_by(file, () => {
         retention.reason_to_keep(catalog.files[file].paths, evidence.known(file)?.retention, marks)
       })
@@ -49,6 +81,7 @@ pub fn survey(
       if reason is none { reason = of_file }
     }
 
+    prove every place in places { files.has(place.file) }
     var whereabouts = request.items[at].whereabouts
     found = files.map(file => catalog.files[file].id)
     whereabouts.update(found, presence_in(places, catalog, coverage), catalog, coverage)
@@ -66,5 +99,35 @@ fn presence_in(places: [Place], catalog: Catalog, coverage: Coverage) -> Presenc
     snapshots: places.size,
     first: names.join(coverage.areas[first.series], first.name),
     last: names.join(coverage.areas[last.series], last.name),
+  }
+}
+
+// The rest are terms for the claims.
+
+spec fn is_in_run(place: Place, run: Run) -> Bool {
+  run.file == place.file and run.first <= place.snapshot <= run.last
+}
+
+pub spec fn is_at(item: Item, place: Place, catalog: Catalog, evidence: Evidence) -> Bool {
+  catalog.has_name(place.snapshot, item.path, place.file)
+    and evidence.known(place.file)?.contents == item.contents
+}
+
+pub spec fn is_marked(file: Size, catalog: Catalog, evidence: Evidence, marks: [Mark]) -> Bool {
+  file < catalog.files.size
+    and retention.is_marked(catalog.files[file].paths, evidence.known(file)?.retention, marks)
+}
+
+// The item is retained if any of its files is marked.
+pub spec fn is_retention_current(
+  item: Item,
+  catalog: Catalog,
+  evidence: Evidence,
+  marks: [Mark],
+) -> Bool {
+  every place: Place {
+    if is_at(item, place, catalog, evidence) and is_marked(place.file, catalog, evidence, marks) {
+      item.retention is not none
+    }
   }
 }
