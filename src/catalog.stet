@@ -103,6 +103,13 @@ pub spec fn Catalog.has_name(self, snapshot: Size, path: Str, file: Size) -> Boo
     and any run in @runs_at(path) { run.file == file and run.first <= snapshot <= run.last }
 }
 
+// Returns true if each position stands for the same snapshot or file in both catalogs.
+pub spec fn Catalog.has_same_files(self, other: Catalog) -> Bool {
+  @snapshots == other.snapshots
+    and @files.size == other.files.size
+    and every at, file in @files { file.id == other.files[at].id }
+}
+
 pub fn Catalog.record_new_link(edit self, file: Size, links: Size) {
   @files[file].links = max(@files[file].links, links)
   @files[file].has_new_link = true

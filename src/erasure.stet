@@ -46,9 +46,39 @@ fn carry_out(folder: Path, edit list: StandingList, chosen: [Size], areas: [Area
   claim before remove_all(_, removed, _) { Findings.remember_moves(_, _, removed) returned _ }
   claim before standing_list.save(_, saved) { standing_list.approves_nothing(old list, saved) }
 
+  // Whatever is removed had been approved in one of the chosen requests before this run began.
+  claim before remove_all(_, removed, found) {
+    every target in removed {
+      any at in chosen {
+        at < (old list).requests.size
+          and plan.may_remove(
+            target,
+            (old list).requests[at].items,
+            (old list).marks,
+            found.catalog,
+            found.evidence,
+          )
+      }
+    }
+  }
+
   unlocking.recover(folder, areas)
   var findings = Findings.gather(areas, list), targets = List<Target>()
   for at in chosen {
+    invariant standing_list.approves_nothing(old list, list)
+    invariant every target in targets {
+      any each in chosen {
+        each < (old list).requests.size
+          and plan.may_remove(
+            target,
+            (old list).requests[each].items,
+            list.marks,
+            findings.catalog,
+            findings.evidence,
+          )
+      }
+    }
+
     findings.update(edit list.requests[at], list.marks)
     targets.append(begin(edit list.requests[at], findings, proof_only(list.marks)))
   }
@@ -73,6 +103,10 @@ fn begin(edit request: Request, findings: Findings, marks: ProofOnly<[Mark]>) ->
     survey.is_retention_current(item, findings.catalog, findings.evidence, marks)
   }
 
+  claim every target in result {
+    plan.may_remove(target, (old request).items, marks, findings.catalog, findings.evidence)
+  }
+
   var targets = List<Target>()
   for at in 0..request.items.size {
     of_item = plan.targets_of(request.items[at], findings.catalog, findings.evidence, marks)
@@ -86,6 +120,11 @@ fn begin(edit request: Request, findings: Findings, marks: ProofOnly<[Mark]>) ->
 // Returns false if any name wasn't removed. A signal stops it between two folders, so that neither
 // is left unlocked.
 fn remove_all(folder: Path, targets: [Target], edit findings: Findings) -> Bool {
+  claim before removal.remove_batch(_, _, batch, catalog) {
+    catalog.has_same_files((old findings).catalog)
+      and every target in batch.targets { targets.has(target) }
+  }
+
   sockets.receive_signals([:int, :term, :hup, :quit], signals => {
     var is_finished = true
     for batch in plan.by_folder(targets) {

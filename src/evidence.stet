@@ -14,6 +14,7 @@ pub type Evidence {
   readings: Map<Size, Reading?> = Map(),
   by_contents: Map<Contents, List<Size>> = Map(),
 }
+  claim every method { @keeps_readings(old self) }
 
 pub fn Evidence.new(catalog: Catalog) -> Evidence {
   var sorted_paths = catalog.runs.keys(), unread_by_size = Map<Int, List<Size>>()
@@ -68,4 +69,11 @@ pub fn Evidence.copies_of(edit self, file: Size, examine: fn(Size) -> Reading?) 
   }
 
   copies
+}
+
+// What has been read of a file stays as it is, so a plan that rests on it stays right.
+pub spec fn Evidence.keeps_readings(self, earlier: Evidence) -> Bool {
+  every file: Size {
+    earlier.known(file) is none or @known(file) == earlier.known(file)
+  }
 }

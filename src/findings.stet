@@ -35,6 +35,7 @@ pub fn Findings.gather(areas: [Area], list: StandingList) -> Findings {
 // Adds what's new to the request's items, and records where each of them is.
 pub fn Findings.update(edit self, edit request: Request, marks: [Mark]) {
   claim requests.approves_nothing((old request).items, request.items)
+  claim identical(@catalog, old @catalog) and @evidence.keeps_readings(old @evidence)
   claim every item in request.items {
     survey.is_retention_current(item, @catalog, @evidence, marks)
   }
@@ -55,6 +56,8 @@ pub fn Findings.update(edit self, edit request: Request, marks: [Mark]) {
 
 // Adds to `memory` the moves that removing these names could hide.
 pub fn Findings.remember_moves(edit self, edit memory: Memory, targets: [Target]) {
+  claim identical(@catalog, old @catalog) and @evidence.keeps_readings(old @evidence)
+
   var seen = @detector.observe(
     targets,
     @catalog,

@@ -129,6 +129,8 @@ pub fn Detector.sign_of_move(
   edit evidence: Evidence,
   examine: fn(Size) -> Reading?,
 ) -> Text? {
+  claim evidence.keeps_readings(old evidence)
+
   is_known_edit = @memory.edits.has(replacement)
   for (file, contents, edge) in [
     (earlier.file, replacement.before, Edge.first(later.first)),
@@ -152,6 +154,8 @@ fn Detector.group(
   edit evidence: Evidence,
   examine: fn(Size) -> Reading?,
 ) -> Size {
+  claim evidence.keeps_readings(old evidence)
+
   if @group_of.get(file) is some(group) { return group }
   copies = evidence.copies_of(file, examine)
   paths = paths_of(copies, catalog)
@@ -203,6 +207,8 @@ pub fn Detector.observe(
   edit evidence: Evidence,
   examine: fn(Size) -> Reading?,
 ) -> Memory {
+  claim evidence.keeps_readings(old evidence)
+
   var seen = Memory {}, done = Set<Size>()
   for target in targets {
     if done.has(target.file) { continue }
@@ -276,6 +282,8 @@ fn Detector.observe_pair(
   edit evidence: Evidence,
   examine: fn(Size) -> Reading?,
 ) {
+  claim evidence.keeps_readings(old evidence)
+
   if not catalog.are_neighbors(earlier, later) { return }
   before = evidence.reading(earlier.file, examine)?.contents else return
   after = evidence.reading(later.file, examine)?.contents else return

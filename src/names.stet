@@ -29,6 +29,9 @@ pub fn join(folder: Str, below: Str) -> Text {
 
 // Splits a path into its folder, which may be empty, and its last name.
 pub fn split(path: Str) -> (Text, Text) {
+  claim not result.1.has('/')
+  claim path == result.0 + "/" + result.1 or (result.0.is_empty() and path == result.1)
+
   (before, after) = path.cut_last('/')
   if after is some(name) { (before, name) } else { ("", path) }
 }

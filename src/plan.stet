@@ -33,17 +33,49 @@ pub fn targets_of(
 }
 
 // The names to remove from one folder. `folder` starts at the snapshot's top.
-pub data Batch { snapshot: Size, folder: Text, targets: List<Target> }
+pub type Batch {
+  pub readonly snapshot: Size,
+  pub readonly folder: Text,
+  pub readonly targets: List<Target>,
+}
+  claim every target in @targets {
+    target.snapshot == @snapshot and names.split(target.path).0 == @folder
+  }
 
 // Groups targets so that each folder is unlocked once. Two requests may have the same target.
 pub fn by_folder(targets: [Target]) -> List<Batch> {
+  claim every batch in result {
+    every target in batch.targets { targets.has(target) }
+  }
+
+  claim every target in targets {
+    any batch in result { batch.targets.has(target) }
+  }
+
   var folders = Map<(Size, Text), List<Target>>()
-  for target in Set.of(targets) {
+  distinct = Set.of(targets).keys()
+  for done, target in distinct {
+    invariant every _, members in folders {
+      every member in members { targets.has(member) }
+    }
+
+    invariant every each in distinct[..done] {
+      folders.get((each.snapshot, names.split(each.path).0)) is some(members) and members.has(each)
+    }
+
     folders.get_or_insert((target.snapshot, names.split(target.path).0), []).push(target)
   }
 
   var batches = List<Batch>()
   for (snapshot, folder), members in folders {
+    invariant every batch in batches {
+      every member in batch.targets { targets.has(member) }
+    }
+
+    invariant every key, listed in folders {
+      _rest.has(key) or any batch in batches { batch.targets == listed }
+    }
+
     batches.push(Batch { snapshot, folder, targets: members })
   }
 
@@ -59,4 +91,18 @@ pub spec fn is_name_of(item: Item, target: Target, catalog: Catalog, evidence: E
       catalog,
       evidence,
     )
+}
+
+// Rules 1 and 3: one of these items has that very name and those contents, and is approved, and
+// the file isn't marked for retention.
+pub spec fn may_remove(
+  target: Target,
+  items: [Item],
+  marks: [Mark],
+  catalog: Catalog,
+  evidence: Evidence,
+) -> Bool {
+  not survey.is_marked(target.file, catalog, evidence, marks) and any item in items {
+    item.decision is :erase and is_name_of(item, target, catalog, evidence)
+  }
 }

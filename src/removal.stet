@@ -11,12 +11,28 @@ import ./unlocking
 // Removes the names in one folder, and records that in the catalog. Returns a message for each
 // that couldn't be removed.
 pub fn remove_batch(list: Path, areas: [Area], batch: Batch, edit catalog: Catalog) -> List<Text> {
+  // It opens the batch's folder, and there removes only the batch's names.
+  claim before unlocking.with_unlocked(_, opened, name, below, _) {
+    planned = (old catalog).snapshots[batch.snapshot]
+    opened.real_path == areas[planned.series].real_path
+      and name == planned.name
+      and below == batch.folder
+  }
+
+  claim before remove_name(_, name, file) {
+    any target in batch.targets {
+      name == names.split(target.path).1 and file.id == (old catalog).files.get(target.file)?.id
+    }
+  }
+
   snapshot = copy catalog.snapshots[batch.snapshot]
   area = areas[snapshot.series]
   top = area.full_path(snapshot.name)
   var problems = List<Text>()
   unlocking.with_unlocked(list, area, snapshot.name, batch.folder, folder => {
     for target in batch.targets {
+      invariant catalog.has_same_files(old catalog)
+
       departure = remove_name(
         folder,
         names.split(target.path).1,
@@ -57,7 +73,7 @@ fn remove_name(folder: io.Folder, name: Str, file: File) -> Departure {
   // A name is removed only if it was just seen to lead to the file that the search read.
   claim before io.Folder.remove(_, removed, _) {
     any file_details.metadata_in(_, checked) returned some(seen) {
-      checked == removed and search.id_of(seen) == file.id
+      removed == name and checked == name and search.id_of(seen) == file.id
     }
   }
 

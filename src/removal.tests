@@ -45,7 +45,7 @@ test "a file that has changed since the search is left, and the rest of its fold
 
   tamper(each(Tampering.all))
   before = picture("b")
-  problems = remove_batch("list", areas, Batch { snapshot: 0, folder: "k", targets }, edit catalog)
+  problems = remove_batch("list", areas, plan.by_folder(targets)[0], edit catalog)
   expect picture("b") == without(before, ["day1/k/b"])
   expect problems.size == 1 and problems[0].starts_with("/here/b/day1/k/a: ")
 

@@ -15,6 +15,7 @@ pub fn trace(
   examine: fn(Size) -> Reading?,
 ) {
   claim requests.keeps_decisions((old request).items, request.items)
+  claim evidence.keeps_readings(old evidence)
 
   var tracer = Tracer { request, catalog, detector }
   for at, item in request.items { tracer.positions[(item.path, item.contents)] = at }
@@ -86,6 +87,8 @@ fn Tracer.recover_ties(edit self) {
 }
 
 fn Tracer.add_known(edit self, edit evidence: Evidence, examine: fn(Size) -> Reading?) {
+  claim evidence.keeps_readings(old evidence)
+
   tops = copy @request.known_paths
 
   // An item that's listed may be at a known path though no snapshot has it any more.
@@ -110,6 +113,8 @@ fn Tracer.add_all_at(
   edit evidence: Evidence,
   examine: fn(Size) -> Reading?,
 ) {
+  claim evidence.keeps_readings(old evidence)
+
   catalog = @catalog
   for run in catalog.runs_at(path) {
     if evidence.reading(run.file, examine) is some(reading) {
@@ -120,6 +125,8 @@ fn Tracer.add_all_at(
 
 // Follows each traced item, and whatever that leads to, by this search's ties or an earlier one's.
 fn Tracer.follow_all(edit self, edit evidence: Evidence, examine: fn(Size) -> Reading?) {
+  claim evidence.keeps_readings(old evidence)
+
   earlier_ties = trail.index(@request.items.size, @request.ties)
   for at, clue in @request.traced() {
     if clue is not none { @enqueue(at) }
@@ -146,6 +153,8 @@ fn Tracer.cross(edit self, tie: Size) {
 
 // Adds an item's hard links, and the versions just before and after it.
 fn Tracer.follow(edit self, at: Size, edit evidence: Evidence, examine: fn(Size) -> Reading?) {
+  claim evidence.keeps_readings(old evidence)
+
   catalog = @catalog
   item = copy @request.items[at]
   runs = catalog.runs_at(item.path)
@@ -175,6 +184,8 @@ fn Tracer.flag_lookalikes(
   edit evidence: Evidence,
   examine: fn(Size) -> Reading?,
 ) {
+  claim evidence.keeps_readings(old evidence)
+
   catalog = @catalog
   item = copy @request.items[at]
   if @flagged_contents.add(item.contents) {
@@ -191,6 +202,8 @@ fn Tracer.flag_lookalikes(
 // Items that aren't traced have to be located too, for the report. The hard links between them are
 // kept, since a snapshot may expire before the reviewer decides.
 fn Tracer.note_unfollowed(edit self, edit evidence: Evidence, examine: fn(Size) -> Reading?) {
+  claim evidence.keeps_readings(old evidence)
+
   catalog = @catalog
   var items_of = Map<Size, Set<Size>>()
   for at, item in @request.items {
@@ -218,6 +231,8 @@ fn Tracer.are_versions(
   edit evidence: Evidence,
   examine: fn(Size) -> Reading?,
 ) -> Bool {
+  claim evidence.keeps_readings(old evidence)
+
   catalog = @catalog
   if not catalog.are_neighbors(earlier, later) { return false }
   before = evidence.known(earlier.file)?.contents else panic("the caller has read both files")
