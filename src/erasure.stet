@@ -15,6 +15,11 @@ import ./survey
 import ./unlocking
 
 pub fn erase(folder: Path, name: Str, areas: [Area]) -> Outcome {
+  claim before carry_out(_, given, _, _) { is_as_saved(given) }
+  claim before carry_out(_, given, chosen, _) {
+    every at in chosen { given.requests.get(at)?.name == name }
+  }
+
   _lock = standing_list.lock(folder)
   var list = standing_list.load(folder)
   at = list.position_of(name)
@@ -26,6 +31,11 @@ pub fn erase(folder: Path, name: Str, areas: [Area]) -> Outcome {
 
 // Erases every standing request again, with one search.
 pub fn repeat(folder: Path, areas: [Area]) -> Outcome {
+  claim before carry_out(_, given, _, _) { is_as_saved(given) }
+  claim before carry_out(_, given, chosen, _) {
+    every at, request in given.requests { chosen.has(at) == request.is_standing }
+  }
+
   _lock = standing_list.lock(folder)
   var list = standing_list.load(folder), standing = List<Size>()
   for at, request in list.requests {
@@ -35,6 +45,11 @@ pub fn repeat(folder: Path, areas: [Area]) -> Outcome {
   outcome = carry_out(folder, edit list, standing, areas)
   io.write_stdout(report.repeated(list.requests))
   outcome
+}
+
+// An erasure goes by the decisions and marks that are saved, and by no others.
+spec fn is_as_saved(list: StandingList) -> Bool {
+  last standing_list.load returned saved and standing_list.approves_nothing(saved, list)
 }
 
 // Searches afresh, and removes what's approved in the requests at the positions `chosen`.

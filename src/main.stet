@@ -4,9 +4,29 @@ import io
 import ./areas { Area, Layout }
 import ./commands { Outcome }
 import ./erasure
+import ./removal
 import ./requests { Decision }
 import ./review
+import ./standing_list
 import ./unlocking
+
+// Each step of an erasure has claims about what it passes to the next, so no step may be skipped.
+claim never uses erasure.carry_out except [erasure.erase, erasure.repeat]
+claim never uses erasure.remove_all except [erasure.carry_out]
+claim never uses removal.remove_batch except [erasure.remove_all]
+claim never uses removal.remove_name except [removal.remove_batch]
+
+// Nothing else changes any file.
+claim never uses files except [
+  files.read,
+  Area.open,
+  removal.remove_name,
+  unlocking.with_unlocked,
+  unlocking.recover,
+  standing_list.create_if_missing,
+  standing_list.lock,
+  standing_list.save,
+]
 
 // Removes one customer's files from a series of read-only linked backups.
 data Options {
