@@ -42,6 +42,9 @@ pub type Catalog {
     every run in runs { run.file < @files.size and @files[run.file].paths.has(path) }
   }
 
+  claim every id, at in @positions { at < @files.size and @files[at].id == id }
+  claim every at, file in @files { @positions.get(file.id) == at }
+
 pub fn Catalog.new() -> Catalog { Catalog {} }
 
 // Adds a snapshot that comes after those that have been added.
@@ -75,7 +78,11 @@ pub fn Catalog.add_snapshot(edit self, take snapshot: Snapshot, entries: [Entry]
 
 pub fn Catalog.runs_at(self, path: Str) -> [Run] { @runs.get(path) else [] }
 
-pub fn Catalog.file_with(self, id: FileId) -> read File? { @files[try @positions.get(id)] }
+pub fn Catalog.file_with(self, id: FileId) -> read File? {
+  claim never panics
+
+  @files[try @positions.get(id)]
+}
 
 // Returns true if `later` begins in the very next snapshot after `earlier` ends.
 pub fn Catalog.are_neighbors(self, earlier: Run, later: Run) -> Bool {

@@ -61,6 +61,15 @@ fn carry_out(folder: Path, edit list: StandingList, chosen: [Size], areas: [Area
   claim before remove_all(_, removed, _) { Findings.remember_moves(_, _, removed) returned _ }
   claim before standing_list.save(_, saved) { standing_list.approves_nothing(old list, saved) }
 
+  // It only reports success once nothing is left open.
+  claim if succeeds and result is not :work_is_open {
+    every at in chosen {
+      list.requests.get(at) is some(request) and every each in status.statuses(request) {
+        not each.is_open and (each is not :name_outside or result is :names_outside)
+      }
+    }
+  }
+
   // Whatever is removed had been approved in one of the chosen requests before this run began.
   claim before remove_all(_, removed, found) {
     every target in removed {

@@ -38,7 +38,10 @@ pub fn Findings.update(edit self, edit request: Request, marks: [Mark]) {
   claim identical(@catalog, old @catalog) and @evidence.keeps_readings(old @evidence)
   claim every item in request.items {
     survey.is_retention_current(item, @catalog, @evidence, marks)
+      and survey.is_accounted_for(item, @catalog, @evidence)
   }
+
+  claim request.last_search is some(note) and note.gaps == @gaps
 
   tracing.trace(
     edit request,

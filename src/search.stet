@@ -136,6 +136,8 @@ pub fn id_of(metadata: unix.Metadata) -> FileId {
 
 // Reads the catalog's file at `position`. If that fails, it adds to `gaps` and returns none.
 pub fn examine(areas: [Area], catalog: Catalog, position: Size, edit gaps: List<Text>) -> Reading? {
+  claim gaps.size == (old gaps).size + if result is none { 1 } else { 0 }
+
   file = catalog.files[position]
   path = file.paths[0]
   run = catalog.runs_at(path).first_where(each => each.file == position)

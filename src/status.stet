@@ -17,15 +17,7 @@ pub table Status | label: Str                                 | is_open: Bool {
 
 fn status_of(request: Request, at: Size, is_traced: Bool) -> Status {
   require at < request.items.size
-  spec subject = request.items[at]
-  claim if result is :fully_removed {
-    subject.whereabouts.files.is_empty()
-      and subject.whereabouts.presence is none
-      and request.last_search is some(search)
-      and search.gaps.is_empty()
-  }
-
-  claim if subject.retention is not none { result is :retained | :kept }
+  claim is_truthful(result, request.items[at], request)
 
   item = request.items[at]
   files = item.whereabouts.files
@@ -50,6 +42,20 @@ pub fn is_search_complete(request: Request) -> Bool {
 }
 
 pub fn statuses(request: Request) -> List<Status> {
+  claim result.size == request.items.size
+    and every at, item in request.items { is_truthful(result[at], item, request) }
+
   traced = request.traced()
   List.filled_by(request.items.size, at => status_of(request, at, traced[at] is not none))
+}
+
+// An item isn't called gone while anything of it is on record, or after a search with gaps. One
+// that has to be retained is reported as staying.
+spec fn is_truthful(status: Status, item: Item, request: Request) -> Bool {
+  is_gone = item.whereabouts.files.is_empty()
+    and item.whereabouts.presence is none
+    and request.last_search is some(search)
+    and search.gaps.is_empty()
+  (is_gone or status is not :fully_removed | :not_found)
+    and (item.retention is none or status is :retained | :kept)
 }

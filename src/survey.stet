@@ -52,44 +52,91 @@ pub fn survey(
 ) {
   claim requests.approves_nothing((old request).items, request.items)
   claim every item in request.items { is_retention_current(item, catalog, evidence, marks) }
+  claim every item in request.items { is_accounted_for(item, catalog, evidence) }
 
   var reasons = Map<Size, Text?>()
   for at in 0..request.items.size {
+    invariant requests.approves_nothing((old request).items, request.items)
+    invariant are_right(reasons, catalog, evidence, marks)
     invariant every done in 0..at {
       is_retention_current(request.items[done], catalog, evidence, marks)
     }
 
-    invariant every file, known in reasons {
-      (known is not none) == is_marked(file, catalog, evidence, marks)
-    }
+    invariant every done in 0..at { is_accounted_for(request.items[done], catalog, evidence) }
 
-    places = places_of(request.items[at], catalog, evidence)
-    files = Set.of(places.map(place => place.file)).keys()
-    var reason: Text? = none
-    for done, file in files {
-      invariant every each, known in reasons {
-        (known is not none) == is_marked(each, catalog, evidence, marks)
-      }
-
-      invariant (reason is not none)
-        == files[..done].any(each => is_marked(each, catalog, evidence, marks))
-
-      of_file = reasons.get_or_insert_by(file, () => {
-        retention.reason_to_keep(catalog.files[file].paths, evidence.known(file)?.retention, marks)
-      })
-
-      if reason is none { reason = of_file }
-    }
-
-    prove every place in places { files.has(place.file) }
-    var whereabouts = request.items[at].whereabouts
-    found = files.map(file => catalog.files[file].id)
-    whereabouts.update(found, presence_in(places, catalog, coverage), catalog, coverage)
-
-    // A search that doesn't find the item says nothing new about its retention.
-    if places.is_empty() { reason = request.items[at].retention }
-    request.locate(at, whereabouts, reason)
+    survey_item(edit request, at, catalog, evidence, marks, coverage, edit reasons)
   }
+}
+
+fn survey_item(
+  edit request: Request,
+  at: Size,
+  catalog: Catalog,
+  evidence: Evidence,
+  marks: [Mark],
+  coverage: Coverage,
+  edit reasons: Map<Size, Text?>,
+) {
+  require at < request.items.size
+  proved require are_right(reasons, catalog, evidence, marks)
+  claim are_right(reasons, catalog, evidence, marks)
+  claim requests.approves_nothing((old request).items, request.items)
+  claim request.items.size == (old request).items.size and every other, item in request.items {
+    other == at or identical(item, (old request).items[other])
+  }
+
+  claim is_retention_current(request.items[at], catalog, evidence, marks)
+  claim is_accounted_for(request.items[at], catalog, evidence)
+
+  places = places_of(request.items[at], catalog, evidence)
+  files = Set.of(places.map(place => place.file)).keys()
+  prove every place in places { files.has(place.file) }
+  var reason = reason_to_keep_any(files, catalog, evidence, marks, edit reasons)
+  var whereabouts = request.items[at].whereabouts
+  found = files.map(file => catalog.files[file].id)
+  prove every place in places { found.has(catalog.files[place.file].id) }
+  whereabouts.update(found, presence_in(places, catalog, coverage), catalog, coverage)
+  prove places.is_empty() or whereabouts.presence is not none
+  prove every place in places {
+    catalog.file_with(catalog.files[place.file].id) == catalog.files[place.file]
+  }
+
+  prove every place in places {
+    file = catalog.files[place.file]
+    file.links <= file.names_found or whereabouts.has_name_outside(file.id)
+  }
+
+  // A search that doesn't find the item says nothing new about its retention.
+  if places.is_empty() { reason = request.items[at].retention }
+  request.locate(at, whereabouts, reason)
+}
+
+// `reasons` has the answer for each file that has been asked about, since items may share files.
+fn reason_to_keep_any(
+  files: [Size],
+  catalog: Catalog,
+  evidence: Evidence,
+  marks: [Mark],
+  edit reasons: Map<Size, Text?>,
+) -> Text? {
+  proved require are_right(reasons, catalog, evidence, marks)
+  claim are_right(reasons, catalog, evidence, marks)
+  claim (result is not none) == files.any(file => is_marked(file, catalog, evidence, marks))
+
+  var reason: Text? = none
+  for done, file in files {
+    invariant are_right(reasons, catalog, evidence, marks)
+    invariant (reason is not none)
+      == files[..done].any(each => is_marked(each, catalog, evidence, marks))
+
+    of_file = reasons.get_or_insert_by(file, () => {
+      retention.reason_to_keep(catalog.files[file].paths, evidence.known(file)?.retention, marks)
+    })
+
+    if reason is none { reason = of_file }
+  }
+
+  reason
 }
 
 fn presence_in(places: [Place], catalog: Catalog, coverage: Coverage) -> Presence? {
@@ -118,6 +165,17 @@ pub spec fn is_marked(file: Size, catalog: Catalog, evidence: Evidence, marks: [
     and retention.is_marked(catalog.files[file].paths, evidence.known(file)?.retention, marks)
 }
 
+spec fn are_right(
+  reasons: Map<Size, Text?>,
+  catalog: Catalog,
+  evidence: Evidence,
+  marks: [Mark],
+) -> Bool {
+  every file, reason in reasons {
+    (reason is not none) == is_marked(file, catalog, evidence, marks)
+  }
+}
+
 // The item is retained if any of its files is marked.
 pub spec fn is_retention_current(
   item: Item,
@@ -128,6 +186,17 @@ pub spec fn is_retention_current(
   every place: Place {
     if is_at(item, place, catalog, evidence) and is_marked(place.file, catalog, evidence, marks) {
       item.retention is not none
+    }
+  }
+}
+
+// Wherever the search found the item, it counts as present, and any name outside is on record.
+pub spec fn is_accounted_for(item: Item, catalog: Catalog, evidence: Evidence) -> Bool {
+  every place: Place {
+    if is_at(item, place, catalog, evidence) {
+      catalog.files.get(place.file) is some(file)
+        and item.whereabouts.presence is not none
+        and (file.links <= file.names_found or item.whereabouts.has_name_outside(file.id))
     }
   }
 }

@@ -66,6 +66,10 @@ pub fn Whereabouts.update(
   @presence = presence
 }
 
+pub spec fn Whereabouts.has_name_outside(self, id: FileId) -> Bool {
+  any file in @files { file.id == id and file.names_outside > 0 }
+}
+
 spec fn is_seen_gone(catalog: Catalog, id: FileId) -> Bool {
   catalog.file_with(id) is some(seen) and seen.links == 0
 }
