@@ -61,6 +61,9 @@ fn carry_out(folder: Path, edit list: StandingList, chosen: [Size], areas: [Area
   claim before remove_all(_, removed, _) { Findings.remember_moves(_, _, removed) returned _ }
   claim before standing_list.save(_, saved) { standing_list.approves_nothing(old list, saved) }
 
+  // There's only one note of an unlocked folder, so the last run's has to be dealt with first.
+  claim before remove_all(_, _, _) { unlocking.recover returned _ }
+
   // It only reports success once nothing is left open.
   claim if succeeds and result is not :work_is_open {
     every at in chosen {

@@ -16,6 +16,11 @@ claim never uses erasure.remove_all except [erasure.carry_out]
 claim never uses removal.remove_batch except [erasure.remove_all]
 claim never uses removal.remove_name except [removal.remove_batch]
 
+// A name is only removed once its folder's mode and time are noted on the disk.
+claim before removal.remove_name(_, _, _) inside unlocking.edit_under_note {
+  io.save_private returned _
+}
+
 // Nothing else changes any file.
 claim never uses files except [
   files.read,

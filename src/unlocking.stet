@@ -49,6 +49,13 @@ pub UnlockError is Shown {
 
 // Calls `work` while the folder at `path` in a snapshot is writable.
 pub fn with_unlocked(list: Path, area: Area, snapshot: Str, path: Str, work: fn(io.Folder)) {
+  // The note has the mode and time that the folder was seen with before it's unlocked.
+  claim before edit_under_note(_, _, note, _) {
+    any file_details.metadata_of returned seen {
+      seen.mode == note.mode and seen.modified == note.modified
+    }
+  }
+
   area.with_folder(names.join(snapshot, path), folder => {
     // A run with another list would otherwise take the unlocked mode for the folder's own.
     _lock = folder.lock(wait: 1m)
@@ -95,6 +102,7 @@ fn edit_under_note(list: Path, folder: io.Folder, note: Note, work: fn(io.Folder
   claim before unlock(_, _) { io.save_private returned _ }
   claim after unlock(_, _) returned _ { restore called }
   claim before io.remove(_, _) { restore returned _ }
+  claim before restore(_, restored) { restored == note }
 
   io.save_private("{list}/unlocked.json", json.encode(note)) catch e {
     fail UnlockError.note_failed(e)
@@ -119,6 +127,13 @@ fn unlock(folder: io.Folder, note: Note) {
 
 // This also makes the removals in the folder durable.
 fn restore(folder: io.Folder, note: Note) {
+  claim if succeeds {
+    io.Folder.sync returned _
+      and last file_details.metadata_of returned seen
+      and seen.mode == note.mode
+      and seen.modified == note.modified
+  }
+
   if file_details.metadata_of(folder).mode != note.mode {
     file_details.set_metadata(folder, mode: note.mode)
   }
@@ -134,6 +149,8 @@ pub fn is_interrupted(list: Path) -> Bool { io.exists("{list}/unlocked.json") }
 
 // Restores the folder that an interrupted run left unlocked, if there is one.
 pub fn recover(list: Path, areas: [Area]) {
+  claim before io.remove(_, _) { find_and_restore returned _ }
+
   saved = io.read("{list}/unlocked.json") catch io.Error { reason: :missing, .. } { return }
   note = json.decode_saved<Note>(saved) catch _ { fail UnlockError.damaged_note }
   is_restored = find_and_restore(areas, note) catch e { fail UnlockError.not_restored(e) }

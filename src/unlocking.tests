@@ -72,3 +72,29 @@ test "the note is kept until the folder's own series is searched" {
   recover("list", [Area.open("b", :series)])
   expect not is_interrupted("list")
 }
+
+test "recovery finds the folder on a disk that has another device number" {
+  before = sealed()
+  interrupt()
+  note = json.decode_saved<Note>(io.read("list/unlocked.json"))
+  io.save("list/unlocked.json", json.encode(Note { ..note, device: note.device + 1 }))
+  recover("list", [Area.open("b", :series)])
+  expect picture("b") == without(before, ["day1/k/a"]) and not is_interrupted("list")
+}
+
+test "the note is kept if it's damaged" {
+  _ = sealed()
+  interrupt()
+  io.save("list/unlocked.json", io.read("list/unlocked.json")[..20])
+  expect recover("list", [Area.open("b", :series)]) fails UnlockError.damaged_note
+  expect is_interrupted("list")
+}
+
+test "the note is kept until the folder is seen to have its time back" {
+  before = sealed()
+  interrupt()
+  FileControl.set_times_in.answer_next(each(:done, :failed(:denied)))  // Neither sets it.
+  expect recover("list", [Area.open("b", :series)]) fails UnlockError.not_restored(_)
+  recover("list", [Area.open("b", :series)])
+  expect picture("b") == without(before, ["day1/k/a"]) and not is_interrupted("list")
+}
