@@ -364,6 +364,20 @@ test "two erasures at once, from one list or two, leave each folder as it was" w
   })
 }
 
+test "a mark that's made during an erasure isn't lost" with scenarios {
+  run_as_written()  // The tests above try these commands with damaged input.
+  set_time_limit(300s)
+  with_two_days_approved(_ => {
+    _ = erase_while(each(1..=most_operations), _ => {
+      _ = start_command("--list list retain other --reason AO").wait_for_exit(10s)
+    }) else return
+
+    scenarios.wait(1m)
+    expect tool("report").stdout.lines()[1..]
+      == ["Marked for retention: other (AO)", two_days_erased]
+  })
+}
+
 // Replaces the backups with new files, as a restore from tape does.
 fn restore(files: List<Text>) {
   on_disk(() => {
@@ -723,5 +737,176 @@ test "a move still counts when the snapshots are thinned and put on a new disk" 
     run_all(["decide K erase 2", "trace K --series b"])
     expect explained()[2]
       == "3. scan: flagged for review, has the name of item 2, but may be another document"
+  })
+}
+
+// Whole commands in any order, on drawn backups. The model knows nothing of tracing. It only knows
+// what the officer has read and said, and so which names have to be gone.
+table Spot | path: Str {
+  letter   | "k/letter"
+  bill     | "k/bill"
+  mail     | "mail/letter"
+  top      | "scan"
+}
+
+// Files with the same size have the same contents.
+table Stored | size: Int {
+  x1         | 1
+  x2         | 1
+  y1         | 2
+  z1         | 3
+}
+
+type Act =
+  | trace
+  | approve(up_to: u8)
+  | decide(item: u8, Decision)
+  | retain(Spot)
+  | release
+  | erase
+  | repeat
+  | restore
+
+type Acts = List<Act> where 6 <= it.size <= 12
+data Name { path: Text, spot: Spot, file: Stored }
+
+// An item's path and size.
+type Listed = (Text, Int)
+
+fn Name.item(self) -> Listed { (@spot.path, @file.size) }
+
+data Officer {
+  all: List<Name>,
+  left: List<Name>,
+  exported: Stored,  // This file has a name outside.
+  marked: List<Spot> = [],
+  approved: Set<Listed> = Set(),
+  retained: Set<Listed> = Set(),  // as of the last search
+  has_erased: Bool = false,
+}
+
+fn Officer.new(days: [[Stored?; 4]; 3], exported: Stored) -> Officer {
+  var all: List<Name> = [Name { path: "day0/k/letter", spot: :letter, file: :x1 }]
+  for day, files in days {
+    for at, spot in Spot.all {
+      if files[at] is some(file) {
+        all.push(Name { path: "day{day + 1}/{spot.path}", spot, file })
+      }
+    }
+  }
+
+  Officer { all, left: all, exported }
+}
+
+// Returns the backups and the name outside, as `make_files` takes them.
+fn Officer.files(self) -> List<Text> {
+  var lines = List<Text>(), first_names = Map<Stored, Text>()
+  for name in @all {
+    first = first_names.get_or_insert(name.file, name.path)
+    source = if first == name.path { "x".repeat(name.file.size) } else { "= b/{first}" }
+    lines.push("b/{name.path} {source}")
+  }
+
+  if first_names.get(@exported) is some(first) { lines.push("export = b/{first}") }
+  lines
+}
+
+fn Officer.search(edit self) {
+  for item in Set.of(@left.map(name => name.item())) {
+    files = @left.filter(name => name.item() == item).map(name => name.file)
+    if @left.any(name => files.has(name.file) and @marked.has(name.spot)) {
+      @retained.add(item)
+    } else if @retained.swap_remove(item) {
+      _ = @approved.swap_remove(item)
+    }
+  }
+}
+
+fn Officer.erase(edit self) {
+  @search()
+  @left.retain(name => not @approved.has(name.item()) or @retained.has(name.item()))
+}
+
+// Returns the report's items, each with its status.
+fn listed_items() -> List<(Listed, Text)> {
+  parts = tool("report K").stdout.split_text("\n\n").list()
+  parts[1..parts.size - 1].map(part => {
+    [_, path, ..] = part.words().list() else panic("an item has a heading")
+    size = part.lines()[2].trim().cut(' ').0.to_int() else panic("its third line has its size")
+    ((copy path.trim_suffix(":"), size), copy part.lines()[0].cut_text(": ").1 else "")
+  })
+}
+
+fn Officer.act(edit self, act: Act, shown: [(Listed, Text)]) {
+  match act {
+    :trace => {
+      run_all(["trace K --series b"])
+      @search()
+    }
+    :approve(up_to) => {
+      read = shown[..shown.size - Int(up_to) % shown.size]
+      run_all(["approve K --up-to {read.size}"])
+      for (item, status) in read {
+        if status == "proposed for erasure" { @approved.add(item) }
+      }
+    }
+    :decide(item, decision) => {
+      position = Int(item) % shown.size
+      run_all(["decide K {decision.name} {position + 1}"])
+      _ = @approved.swap_remove(shown[position].0)
+      if decision is :erase { @approved.add(shown[position].0) }
+    }
+    :retain(spot) => {
+      run_all(["retain {spot.path} --reason HGB"])
+      @marked.push_unique(spot)
+    }
+    :release => if @marked.pop() is some(spot) { run_all(["release {spot.path}"]) }
+    :erase => {
+      expect tool("erase K --series b").stderr == ""
+      @has_erased = true
+      @erase()
+    }
+    :repeat => {
+      expect tool("repeat --series b").stderr == ""
+      if @has_erased { @erase() }
+    }
+    :restore => {
+      on_disk(() => io.remove("export"))
+      restore(@files())
+      @left = @all
+    }
+  }
+}
+
+fn Officer.check_report(self, shown: [(Listed, Text)]) {
+  for (item, status) in shown {
+    files = @all.filter(name => name.item() == item).map(name => name.file)
+    if status == "fully removed" {
+      expect not files.has(@exported) and not @left.any(name => files.has(name.file))
+    }
+
+    if status != "kept by the reviewer" { expect (status == "retained") == @retained.has(item) }
+  }
+}
+
+test "in any order of commands, just the approved names go, and the report is true" (
+  days: [[Stored?; 4]; 3],
+  exported: Stored,
+  acts: Acts,
+) with scenarios {
+  set_time_limit(120s)
+  var officer = Officer.new(days, exported)
+  with_backups(officer.files(), () => {
+    run_all(["trace K k --series b"])
+    officer.search()
+    var whole = backup(), shown = listed_items()
+    for act in [Act.approve(0)] + acts + [Act.erase] {
+      officer.act(act, shown)
+      if act is :restore { whole = backup() }
+      gone = officer.all.filter(name => not officer.left.has(name))
+      expect backup() == without(whole, gone.map(name => name.path))
+      shown = listed_items()
+      if act is :trace | :erase { officer.check_report(shown) }
+    }
   })
 }
