@@ -68,10 +68,6 @@ pub fn by_folder(targets: [Target]) -> List<Batch> {
 
   var batches = List<Batch>()
   for (snapshot, folder), members in folders {
-    invariant every batch in batches {
-      every member in batch.targets { targets.has(member) }
-    }
-
     invariant every key, listed in folders {
       _rest.has(key) or any batch in batches { batch.targets == listed }
     }

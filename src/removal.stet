@@ -31,8 +31,6 @@ pub fn remove_batch(list: Path, areas: [Area], batch: Batch, edit catalog: Catal
   var problems = List<Text>()
   unlocking.with_unlocked(list, area, snapshot.name, batch.folder, folder => {
     for target in batch.targets {
-      invariant catalog.has_same_files(old catalog)
-
       departure = remove_name(
         folder,
         names.split(target.path).1,

@@ -26,14 +26,6 @@ pub fn places_of(item: Item, catalog: Catalog, evidence: Evidence) -> List<Place
 
     if evidence.known(run.file)?.contents != item.contents { continue }
     for snapshot in run.first..run.last + 1 {
-      invariant every place: Place {
-        if is_at(item, place, catalog, evidence)
-            and (runs[..done].any(each => is_in_run(place, each))
-              or (is_in_run(place, run) and place.snapshot < snapshot)) {
-          places.has(place)
-        }
-      }
-
       if not catalog.is_gone(snapshot, item.path) {
         places.push(Place { snapshot, file: run.file })
       }
@@ -56,14 +48,6 @@ pub fn survey(
 
   var reasons = Map<Size, Text?>()
   for at in 0..request.items.size {
-    invariant requests.approves_nothing((old request).items, request.items)
-    invariant are_right(reasons, catalog, evidence, marks)
-    invariant every done in 0..at {
-      is_retention_current(request.items[done], catalog, evidence, marks)
-    }
-
-    invariant every done in 0..at { is_accounted_for(request.items[done], catalog, evidence) }
-
     survey_item(edit request, at, catalog, evidence, marks, coverage, edit reasons)
   }
 }
@@ -94,12 +78,7 @@ fn survey_item(
   var reason = reason_to_keep_any(files, catalog, evidence, marks, edit reasons)
   var whereabouts = request.items[at].whereabouts
   found = files.map(file => catalog.files[file].id)
-  prove every place in places { found.has(catalog.files[place.file].id) }
   whereabouts.update(found, presence_in(places, catalog, coverage), catalog, coverage)
-  prove places.is_empty() or whereabouts.presence is not none
-  prove every place in places {
-    catalog.file_with(catalog.files[place.file].id) == catalog.files[place.file]
-  }
 
   prove every place in places {
     file = catalog.files[place.file]

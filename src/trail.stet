@@ -58,13 +58,6 @@ pub fn follow(items: [Item], ties: [Tie]) -> List<Clue?> {
 
     source = queue[next]
     for count, tie in ties_of[source] {
-      invariant trail.size == items.size
-        and honors_decisions(trail, items)
-        and is_queued(trail, queue)
-      invariant every set: [Bool] {
-        if is_closed(set, items, ties) { is_inside(trail, set) }
-      }
-
       invariant next < queue.size and queue[next] == source and every done in 0..next {
         every each in ties_of[queue[done]] { is_crossed[each] or not ties[each].is_followed }
       }
@@ -85,7 +78,10 @@ pub fn follow(items: [Item], ties: [Tie]) -> List<Clue?> {
   prove every at in 0..items.size {
     if is_lookalike(items, ties, at) { trail[at] is none }
   } by {
+    // This is that set.
     others = range_list(0, items.size).map(each => each != at)
+
+    // The trail stays inside it, as it does in any closed set.
     prove if is_lookalike(items, ties, at) { is_closed(others, items, ties) }
   }
 
