@@ -76,34 +76,52 @@ Proved:
   matching contents or a reused name alone never trace one. Finding, recording and following those
   links and versions in a search, and what the report shows of them, are only tested.
 - `approve` takes exactly the traced items up to `--up-to`, and never changes a later one or one that's
-  already decided. A newly found item is undecided.
-- Names are planned for removal only for an item that's approved and not retained, and only where
-  the file that was read has that item's contents.
-- A file gets a reason for retention exactly when it has the attribute or a mark covers one of its
-  paths. Matching a pattern, and carrying the reason to the item, are only tested.
-- A name is removed only after it was looked up again, and had the inode, size and time that the
-  search saw.
-- A link that the search can't account for is recorded, and stays so until a search sees that file
-  again. An item isn't called fully removed while such a record remains, or after a search with
-  gaps. Finding an item's files, reading their link counts and printing the report are only tested.
-- The list is saved before any removal, and a note of a folder's mode and time before it's unlocked.
-  The search for the moves around the names to remove comes before that save. What it finds, and
-  that later searches heed it, are only tested.
+  already decided. Reading the numbers from the command line, and `decide`, are only tested.
+- A search approves nothing. In each list that `trace`, `erase` or `repeat` saves, every item has its
+  old number and a new one is undecided. No decision changes, except that an approval may lapse.
+- An erasure removes only names that the saved list had approved before the run, in the request that
+  you named or those that `repeat` covers, and only where the file that was read has the approved
+  contents. Just before, the name is looked up again, and has the inode, size and time that the search
+  saw. Listing the snapshots, reading a file and opening the planned folder are only tested.
+- An erasure removes no name of a file that this run's search found to be marked for retention, by its
+  attribute or by a mark on any path that it was seen at. Each item of that file counts as retained
+  or kept. Matching a pattern and reading the attribute are only tested.
+- The plan for an approved item that isn't retained has each name that the search found for it.
+  That they all get removed is only tested.
+- Nothing changes a file but that removal, the unlocking and restoring of folders, and the saving of
+  the standing list.
+- Each file that a search finds for an item is recorded if its link count shows a name outside. An
+  update of that record drops it only if the search saw the file again. An item isn't called fully
+  removed while it's present or has such a record, or after a search with gaps. `erase` and `repeat`
+  exit with 0 only if no item is open or named outside. Counting links and names, noticing gaps,
+  carrying the record from one search to the next and printing the report are only tested.
+- The list is saved before any removal, and so is a note of the folder's mode and time. The note goes
+  only after the folder is restored, or after a later erasure has looked for that folder, which it does
+  before it removes anything. Finding it is only tested.
+- The search for the moves around the names to remove comes before the list is saved. What it finds,
+  and that later searches heed it, are only tested.
 
 Tested:
 - Tracing, by examples and against a plain model on generated histories. The model also goes through
-  whole reviews in any order, while snapshots expire, and checks that no search changes a number or
-  approves anything.
+  whole reviews in any order, while snapshots expire.
 - Erasing in stages, against that model on backups from which nothing is erased. Two requests erase
-  in any order, some erasures stop halfway or miss a name, and snapshots are renamed and thinned.
+  in any order, and some erasures stop halfway or miss a name. In between, snapshots are added with
+  new changes, renamed, thinned, restored and copied to another disk. The model allows the exceptions
+  under the open questions in NOTES.md. Where a version can't be told from a move, it only checks
+  that nothing more is proposed.
 - Opening older standing lists and putting them right, from two that earlier releases wrote.
-- Whole commands on a simulated disk, comparing every file and folder before and after. An erasure is
-  tried with a kill, a power cut, a failing disk, Ctrl-C, a new link, a moved snapshot and a second
-  erasure at each of its file operations.
-- The built program on a real disk, through a restore from tar and on 365 snapshots. Those runs were
-  as root on ext4. Other users are only simulated, and network disks weren't tried.
+- Whole commands on a simulated disk, comparing every file and folder before and after, by examples
+  and in any order on generated backups. An erasure is tried with a kill, a power cut, a failing disk,
+  Ctrl-C, a new link, a moved snapshot, a new mark and a second erasure at each of its file
+  operations. A file is also changed, replaced or given the attribute between search and removal.
+- The built program on a real disk, through a restore from tar and on 365 snapshots, as root on ext4.
+  It's also run as root with no capabilities, whom Linux holds to modes and ownership like any owner.
+  That script, test/owner.py, is written for any user, but has only been run by root. Another user
+  ID is only simulated, and network disks weren't tried.
 
-Checked as it runs: each folder's mode and time are read back after they're restored.
+Checked as it runs: each folder's mode and time are read back after they're restored, and a file's
+retention attribute is read again before each removal. Linux can't look at a name and remove it in one
+step, so a change in the instant between the two goes unnoticed.
 
 By hand, with 365 snapshots of 20,000 files each (7.3 million names), a trace or an erasure took about
 13 seconds and 70 MB. Memory grows with the number of distinct files, so it takes far more if a restore

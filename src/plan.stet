@@ -9,6 +9,7 @@ import ./survey { Place }
 // A name to remove. `snapshot` and `file` are positions in the catalog.
 pub data Target { snapshot: Size, path: Text, file: Size }
 
+// `marks` are those that the item was surveyed with.
 pub fn targets_of(
   item: Item,
   catalog: Catalog,
