@@ -1,6 +1,7 @@
 // These tests run the real main on a simulated machine.
 import file_details
 import sim
+import system
 import server/scenarios {
   CommandResult, check_concurrent, main_host, read_file, run_command, start_command, write_file,
 }
@@ -190,6 +191,20 @@ test "a mark that comes after the approval still keeps the file, under each name
     expect outcome("erase K --series b")
       == (0, "K: 1 kept by the reviewer; 2 retained; 2 fully removed")
     expect backup() == without(before, proposed_names[2..])
+  })
+}
+
+test "a mark keeps a file with an ß, or with an umlaut that isn't UTF-8" with scenarios {
+  (pattern, name) = each(
+    ("*/Stra?e", "Straße"),
+    ("*/Verträge", system.decode_file_name(concat(["Vertr", [0xe4], "ge"]))),
+  )
+
+  with_backups(["b/day1/k/{name} total"], () => {
+    before = backup()
+    run_all(["retain {pattern} --reason AO", "trace K k --series b", "approve K --up-to 1"])
+    expect outcome("erase K --series b") == (0, "K: 1 retained")
+    expect backup() == before
   })
 }
 
