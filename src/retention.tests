@@ -1,3 +1,5 @@
+import system
+
 fn covers(pattern: Str, path: Str) -> Bool { Mark { pattern, reason: "§ 147 AO" }.covers(path) }
 
 test "a mark covers a file or a whole folder" {
@@ -16,4 +18,46 @@ test "case and the encoding of an umlaut don't matter" {
 
 test "any path is covered by a mark that spells it out" (path: Text, below: Text) {
   expect covers(path, path) and covers(path, "{path}/{below}")
+}
+
+// Each letter as UTF-8 has it, in either case and normal form, and then in Latin-1 and under DOS.
+table Letter | in_utf8: Str            | in_one_byte: [u8] {
+  n          | "n N"                   | []
+  ae         | "ä Ä a\u{308} A\u{308}" | [0xe4, 0xc4, 0x84, 0x8e]
+  oe         | "ö Ö o\u{308} O\u{308}" | [0xf6, 0xd6, 0x94, 0x99]
+  ue         | "ü Ü u\u{308} U\u{308}" | [0xfc, 0xdc, 0x81, 0x9a]
+  sharp_s    | "ß ẞ"                   | [0xdf, 0xe1]
+  e_acute    | "é É e\u{301}"          | [0xe9, 0xc9]
+  dotted_i   | "İ I\u{307}"            | []
+  ligature   | "ﬂ"                     | []
+}
+
+fn Letter.spelled(self, way: u8) -> Text {
+  spellings = @in_utf8.words().map(word => copy word)
+    + @in_one_byte.map(byte => system.decode_file_name([byte]))
+  spellings[Int(way) % spellings.size]
+}
+
+// One letter of a name: how the disk spells it, and what the officer types for it.
+data Written { letter: Letter, on_disk: u8, typed: Typed }
+type Typed = spelled(u8) | question_mark | star
+
+fn Written.in_pattern(self) -> Text {
+  match @typed {
+    :spelled(way) => @letter.spelled(way)
+    :question_mark => "?"
+    :star => "*"
+  }
+}
+
+test "a mark covers its name and no longer one, however each letter is spelled" (
+  letters: List<Written>,
+  extra: Letter,
+) {
+  name = letters.map(each => each.letter.spelled(each.on_disk)).join("")
+  pattern = letters.map(each => each.in_pattern()).join("")
+  expect covers("k/{pattern}.d", each("k/{name}.d", "k/{name}.d/1.pdf"))
+  if not pattern.has('*') {
+    expect not covers("k/{pattern}.d", "k/{name}{extra.spelled(0)}.d")
+  }
 }
