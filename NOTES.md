@@ -72,7 +72,9 @@ Tracing and review
 
 Retention
 - A mark has no end date, and holds until it's released.
-- In a pattern, `*` also matches slashes. Case and the encoding of an umlaut don't matter.
+- In a pattern, `*` also matches slashes, `?` matches one letter, and nothing else is special.
+- Case doesn't matter in a pattern, nor whether an umlaut or ß is in UTF-8, Latin-1 or the DOS code
+  page. ß also matches ss, unless a `?` in that pattern has to stand for another ß.
 - A mark on one name keeps the file under all of its names in that search, but doesn't keep a copy.
 - When an item's retention ends, by `release` or because a restore lost its mark, it has to be
   approved again.

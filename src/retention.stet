@@ -1,5 +1,6 @@
 // Marks for files that the law requires to be kept.
 import glob
+import system
 import unicode
 import ./names
 
@@ -9,14 +10,45 @@ pub data Mark { pattern: Text, reason: Text }
 // A mark that missed its file would lose it for good, so this errs toward keeping. It ignores case
 // and how an umlaut is encoded, and a * or ? in the pattern may also stand for itself.
 fn Mark.covers(self, path: Str) -> Bool {
-  (pattern, name) = (comparable(@pattern), comparable(path))
-  wildcard = pattern.replace(`\`, `\\`)
-  names.is_within(name, pattern)
-    or glob.matches_wildcard(wildcard, name)
-    or glob.matches_wildcard("{wildcard}/*", name)
+  (pattern, name) = (letters_of(@pattern), letters_of(path))
+
+  // Full folding lets ß match SS, but makes it two letters, which is one too many for a ?.
+  matches(pattern, name, unicode.fold_full)
+    or (pattern.has('?') and matches(pattern, name, unicode.fold_simple))
 }
 
-fn comparable(path: Str) -> Text { unicode.nfc(unicode.fold_full(path)) }
+fn matches(pattern: Str, name: Str, fold: fn(Str) -> Text) -> Bool {
+  (top, path) = (unicode.nfc(fold(pattern)), unicode.nfc(fold(name)))
+  wildcard = top.replace(`\`, `\\`)
+  names.is_within(path, top)
+    or glob.matches_wildcard(wildcard, path)
+    or glob.matches_wildcard("{wildcard}/*", path)
+}
+
+// Returns a name with one character for each letter, even where its bytes aren't UTF-8.
+fn letters_of(name: Str) -> Text {
+  if name.is_ascii() { return name }
+  var letters = ""
+  for char in name.chars {
+    letters.push_char(
+      if system.raw_name_bytes("{char}") is [byte] { letter_for(byte) } else { char }
+    )
+  }
+
+  unicode.nfc(letters)
+}
+
+// DOS and early Samba servers wrote German letters as these bytes. Any other is read as Latin-1.
+table letter_for(byte: u8) -> Char {
+  0x84 => 'ä'
+  0x94 => 'ö'
+  0x81 => 'ü'
+  0x8e => 'Ä'
+  0x99 => 'Ö'
+  0x9a => 'Ü'
+  0xe1 => 'ß'
+  else => Char(byte)
+}
 
 // Returns why a file has to be kept, given all of its paths and its attribute user.retention.
 pub fn reason_to_keep(paths: [Text], attribute: Text?, marks: [Mark]) -> Text? {
