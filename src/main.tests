@@ -227,6 +227,18 @@ test "a file with a name outside isn't called fully removed until that's gone to
   })
 }
 
+test "a search of a series doesn't confirm that a name beside its snapshots is gone"
+    with scenarios {
+  with_backups(["b/day1/k one", "b/stray = b/day1/k"], () => {
+    run_all(["trace K k --series b", "approve K --up-to 1"])
+    expect tool("erase K --series b").exit_code == 3
+    run_all(["trace K --tree b", "decide K erase 2"])
+    expect outcome("erase K --series b") == (1, "K: 2 not confirmed gone")
+    expect tool("report K").stdout.contains("last seen in a search of /here/b, as a single tree\n")
+    expect outcome("erase K --tree b") == (0, "K: 2 fully removed")
+  })
+}
+
 test "a file that's kept under one name isn't called fully removed under another" with scenarios {
   with_backups(three_days, () => {
     review_three_days()
