@@ -937,3 +937,60 @@ test "in any order of commands, just the approved names go, and the report is tr
     }
   })
 }
+
+// Erasures that each search other folders, and remove all that they find for the request.
+table Scope | options: Str            | tops: Str {
+  series    | "--series b"            | "b/day1 b/day2"
+  whole     | "--tree b"              | "b"
+  one_day   | "--tree b/day2"         | "b/day2"
+  monthly   | "--series m"            | "m/jan"
+  both      | "--series b --series m" | "b/day1 b/day2 m/jan"
+  mixed     | "--tree b --series m"   | "b m/jan"
+}
+
+type Scopes = List<Scope> where 3 <= it.size <= 6
+const scattered = ["b/day2/k", "b/day2/scan", "b/stray", "b/lost+found/7", "m/jan/k"]
+
+// Returns the inodes of the files that a search of this scope finds for an item.
+fn Scope.files_of(self, item: Listed) -> List<Int> {
+  @tops.words().filter_map(top => {
+    metadata = try on_disk(() => file_details.metadata(at("{top}/{item.0}"), false))
+    if metadata.size == item.1 { metadata.inode } else { none }
+  })
+}
+
+fn has_a_name(inode: Int) -> Bool {
+  on_disk(() => io
+    .walk(".", _ => true)
+    .any(entry => { file_details.metadata(entry.path, false)?.inode == inode }))
+}
+
+test "whichever folders are searched, no file that has a name is called gone" (
+  files: [Stored; 5],
+  scopes: Scopes,
+) with scenarios {
+  set_time_limit(120s)
+  var lines: List<Text> = ["b/day1/k x"], first_names = Map<Stored, Text>()
+  first_names[:x1] = "b/day1/k"
+  for position, path in scattered {
+    first = first_names.get_or_insert(files[position], path)
+    lines.push(
+      "{path} {if first == path { "x".repeat(files[position].size) } else { "= {first}" }}"
+    )
+  }
+
+  with_backups(lines, () => {
+    run_all(["trace K k --series b"])
+    var found = Map.of(listed_items(), ((item, _)) => (item, Scope.series.files_of(item)))
+    for scope in scopes {
+      run_all(["decide K erase 1-{found.size}", "trace K {scope.options}"])
+      for (item, _) in listed_items() { found.get_or_insert(item, []).append(scope.files_of(item)) }
+      expect tool("erase K {scope.options}").stderr == ""
+      for (item, status) in listed_items() {
+        if status is "fully removed" | "no longer found" {
+          expect not (found.get(item) else []).any(inode => has_a_name(inode))
+        }
+      }
+    }
+  })
+}
