@@ -51,8 +51,7 @@ pub fn Findings.update(edit self, edit request: Request, marks: [Mark]) {
     file => search.examine(@areas, @catalog, file, edit @gaps),
   )
 
-  coverage = Coverage { areas: @areas.map(area => area.real_path), is_complete: @gaps.is_empty() }
-  survey.survey(edit request, @catalog, @evidence, marks, coverage)
+  survey.survey(edit request, @catalog, @evidence, marks, @coverage())
   areas = List.filled_by(@areas.size, series => @describe_area(series))
   request.last_search = SearchNote { at: @at, areas, gaps: @gaps }
 }
@@ -73,6 +72,14 @@ pub fn Findings.remember_moves(edit self, edit memory: Memory, targets: [Target]
   }
 
   memory.add(seen)
+}
+
+fn Findings.coverage(self) -> Coverage {
+  Coverage {
+    areas: @areas.map(area => area.real_path),
+    trees: @areas.filter_map(area => if area.layout is :tree { area.real_path } else { none }),
+    is_complete: @gaps.is_empty(),
+  }
 }
 
 fn Findings.describe_area(self, series: Size) -> Text {

@@ -3,6 +3,7 @@ import ./names { show }
 import ./requests { Clue, Item, Request }
 import ./retention { Mark }
 import ./status { Status }
+import ./whereabouts { StoredFile }
 
 pub fn full(request: Request) -> Text {
   var report = "Request {show(request.name)}\n"
@@ -89,12 +90,16 @@ fn details(item: Item, traced_by: Clue?, status: Status) -> List<Text> {
 
   if status is :unconfirmed | :retained {
     out_of_sight = item.whereabouts.files.filter(file => not file.is_in_sight)
-    for area in Set.of(out_of_sight.flat_map(file => file.areas)) {
-      lines.push("last seen in a search of {show(area)}")
+    for area in Set.of(out_of_sight.flat_map(describe_areas)) {
+      lines.push("last seen in a search of {area}")
     }
   }
 
   lines
+}
+
+fn describe_areas(file: StoredFile) -> List<Text> {
+  file.areas.map(area => show(area) + if file.trees.has(area) { ", as a single tree" } else { "" })
 }
 
 fn describe(clue: Clue) -> Text {

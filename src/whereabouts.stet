@@ -8,6 +8,7 @@ import ./catalog { Catalog, FileId }
 pub data StoredFile {
   id: FileId,
   areas: List<Text>,         // the folders that were searched when it was last seen
+  trees: List<Text> = [],    // those of them that were searched as single trees
   names_outside: Size = 0,   // how many names it then had elsewhere
   is_in_sight: Bool = true,  // whether the last search saw it
 }
@@ -22,8 +23,16 @@ pub type Whereabouts {
 
 pub Whereabouts is Json
 
-// The folders of one search, and whether it could read all that's in them.
-pub data Coverage { areas: List<Text>, is_complete: Bool }
+// The folders of one search, which of them were single trees, and whether it could read them all.
+pub data Coverage { areas: List<Text>, trees: List<Text> = [], is_complete: Bool }
+
+// Returns true if the search looked wherever the one that last saw the file did. A series leaves
+// out what's beside its snapshots, so it doesn't cover that folder as a tree.
+fn Coverage.covers(self, file: StoredFile) -> Bool {
+  @is_complete
+    and file.areas.all(area => @areas.has(area))
+    and file.trees.all(tree => @trees.has(tree))
+}
 
 pub fn Whereabouts.new() -> Whereabouts { Whereabouts {} }
 
@@ -58,7 +67,7 @@ pub fn Whereabouts.update(
 
   for id in found {
     if not @files.any(file => file.id == id) {
-      @files.push(StoredFile { id, areas: coverage.areas })
+      @files.push(StoredFile { id, areas: coverage.areas, trees: coverage.trees })
     }
   }
 
@@ -81,9 +90,9 @@ fn StoredFile.after_search(self, catalog: Catalog, coverage: Coverage) -> Stored
 
     // More names than links are found if some are removed during the search.
     names_outside = max(seen.links - seen.names_found, 0)
-    return StoredFile { id: @id, areas: coverage.areas, names_outside }
+    return StoredFile { id: @id, areas: coverage.areas, trees: coverage.trees, names_outside }
   }
 
-  is_covered = coverage.is_complete and @areas.all(area => coverage.areas.has(area))
-  if is_covered and @names_outside == 0 { none } else { StoredFile { ..self, is_in_sight: false } }
+  if coverage.covers(self) and @names_outside == 0 { return none }
+  StoredFile { ..self, is_in_sight: false }
 }
