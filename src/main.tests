@@ -248,6 +248,15 @@ test "a file that's kept under one name isn't called fully removed under another
   })
 }
 
+test "another name doesn't hide a copy in a series that wasn't searched" with scenarios {
+  with_backups(["b/day1/k one", "b/day1/z = b/day1/k", "m/jan/k one"], () => {
+    run_all(["trace K k --series b --series m", "decide K keep 2", "approve K --up-to 2"])
+    if each(false, true) { on_disk(() => make_files(["export = b/day1/k"])) }
+    expect outcome("erase K --series b") == (1, "K: 1 kept by the reviewer; 1 not confirmed gone")
+    expect tool("report K").stdout.contains("last seen in a search of /here/m\n")
+  })
+}
+
 test "a symbolic link is removed itself, and what it leads to stays" with scenarios {
   with_backups(
     ["b/day1/other/a one", "b/day1/k/link -> ../other", "b/day2/k -> ../day1/other"],
