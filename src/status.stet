@@ -49,13 +49,22 @@ pub fn statuses(request: Request) -> List<Status> {
   List.filled_by(request.items.size, at => status_of(request, at, traced[at] is not none))
 }
 
-// An item isn't called gone while anything of it is on record, or after a search with gaps. One
-// that has to be retained is reported as staying.
+// What has to be on record for each status that closes an item. One that has to be retained is
+// reported as staying.
 spec fn is_truthful(status: Status, item: Item, request: Request) -> Bool {
-  is_gone = item.whereabouts.files.is_empty()
-    and item.whereabouts.presence is none
-    and request.last_search is some(search)
-    and search.gaps.is_empty()
-  (is_gone or status is not :fully_removed | :not_found)
-    and (item.retention is none or status is :retained | :kept)
+  files = item.whereabouts.files
+  is_absent = item.decision is :erase and item.whereabouts.presence is none
+  is_confirmed = is_absent and request.last_search is some(search) and search.gaps.is_empty()
+  (item.retention is none or status is :retained | :kept) and match status {
+    :proposed | :flagged | :approved | :unconfirmed => status.is_open
+    :kept => item.decision is :keep
+    :retained => item.retention is not none
+    :name_outside => is_absent
+      and (any file in files { file.names_outside > 0 })
+      and every file in files { file.is_in_sight or file.names_outside > 0 }
+    :other_name => is_confirmed
+      and not files.is_empty()
+      and every file in files { file.is_in_sight and file.names_outside == 0 }
+    :not_found | :fully_removed => is_confirmed and files.is_empty()
+  }
 }
