@@ -91,8 +91,9 @@ Erasing
   count reaches zero.
 - A name outside stays in the report until this program removes the file's last name. Deleting it by
   hand doesn't clear it, so search its folder with `--tree`.
-- An item that was last seen in folders that this run didn't search is "not confirmed gone". So is
-  one that an incomplete search doesn't find, even if its file is in sight under some name.
+- An item is "not confirmed gone" if any of its files was last seen in folders that this run didn't
+  search, unless that file is already reported for a name outside. So is one that an incomplete search
+  doesn't find, even if its file is in sight under some name.
 - Searching a folder with `--series` doesn't confirm what was last seen there with `--tree`.
 - A folder is skipped and reported if this user couldn't restore its time or its set-group-ID bit.
   Root removes names from such a set-group-ID folder without unlocking it, if it may.

@@ -28,12 +28,14 @@ fn status_of(request: Request, at: Size, is_traced: Bool) -> Status {
   }
 
   if item.whereabouts.presence is not none { return :approved }
+
+  // Each file has to be accounted for, whatever is known of the item's other files.
+  if files.any(file => not file.is_in_sight and file.names_outside == 0) { return :unconfirmed }
   if files.any(file => file.names_outside > 0) { return :name_outside }
 
   // A file that couldn't be read is in sight, and may still have this very name.
   if not is_search_complete(request) { return :unconfirmed }
-  if files.any(file => file.is_in_sight) { return :other_name }
-  if not files.is_empty() { return :unconfirmed }
+  if not files.is_empty() { return :other_name }
   if item.erased_at is none { :not_found } else { :fully_removed }
 }
 
