@@ -444,6 +444,27 @@ test "after a restore, the same files are erased again and the same are kept" wi
   })
 }
 
+test "a file that outlasted its erasure and was moved away isn't called removed" with scenarios {
+  with_backups(["b/day1/k one", "b/day2/other two"], () => {
+    run_all(["trace K k --series b", "approve K --up-to 1"])
+    if each(false, true) {
+      run_all(["erase K --series b"])
+      restore(["b/day1/k one", "b/day2/other two"])
+      expect outcome("trace K --series b") == (0, "K: 1 approved, not yet removed")
+    } else {
+      on_disk(
+        () => file_details.set_metadata(io.Folder.open_to_edit("b/day1"), mode: 0o2555, group: 7)
+      )
+      expect outcome("erase K --series b") == (1, "K: 1 approved, not yet removed")
+    }
+
+    main_host().edit_disk(disk => { disk.ignores_modes = true })
+    on_disk(() => io.rename("b/day1", "archive"))
+    expect outcome("erase K --series b") == (0, "K: 1 no longer found")
+    expect tool("report K").stdout.contains("in none of the searched snapshots\n")
+  })
+}
+
 test "a repeat needs no hard links, and leaves anything new for review" with scenarios {
   with_backups(three_days, () => {
     review_three_days()
