@@ -73,7 +73,7 @@ fn details(item: Item, traced_by: Clue?, status: Status) -> List<Text> {
         "in {presence.snapshots} snapshots, from {show(presence.first)} to {show(presence.last)}"
       }
     )
-  } else if item.erased_at is some(time) {
+  } else if item.removed_at() is some(time) {
     lines.push("removed from the searched folders at {time}")
   } else {
     lines.push("in none of the searched snapshots")

@@ -63,6 +63,9 @@ pub fn Clue.is_from_before(self, position: Int) -> Bool {
   }
 }
 
+// Returns when the item's removal was last begun, unless a search has found it since.
+pub fn Item.removed_at(self) -> Moment? { @erased_at }
+
 pub fn Request.new(name: Str) -> Request { Request { name } }
 
 pub fn Request.add_known_path(edit self, path: Str) { @known_paths.push_unique(path) }
@@ -103,6 +106,10 @@ pub fn Request.locate(edit self, at: Size, take whereabouts: Whereabouts, take r
   claim if (old @items)[at].retention is not none and old retention is none {
     @items[at].decision is not :erase
   }
+
+  // If it's still there, it doesn't count as removed when it later goes in some other way.
+  claim @items[at].removed_at()
+    == if (old whereabouts).presence is none { (old @items)[at].removed_at() } else { none }
 
   if @items[at].retention is not none and retention is none and @items[at].decision is :erase {
     @items[at].decision = :undecided
