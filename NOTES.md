@@ -94,6 +94,7 @@ Erasing
 - An item is "not confirmed gone" if any of its files was last seen in folders that this run didn't
   search, unless that file is already reported for a name outside. So is one that an incomplete search
   doesn't find, even if its file is in sight under some name.
+- An item that's still found after an erasure, and then goes in some other way, is "no longer found".
 - Searching a folder with `--series` doesn't confirm what was last seen there with `--tree`.
 - A folder is skipped and reported if this user couldn't restore its time or its set-group-ID bit.
   Root removes names from such a set-group-ID folder without unlocking it, if it may.

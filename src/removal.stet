@@ -104,7 +104,9 @@ fn remove_name(folder: io.Folder, name: Str, file: File) -> Departure {
   }
 
   folder.remove(name, durable: false)
-  :removed(
-    if opened is some(handle) { file_details.metadata_of(handle).links } else { before.links - 1 }
-  )
+
+  // The name is gone even if the count can't be read again.
+  handle = opened else return :removed(before.links - 1)
+  after = file_details.metadata_of(handle) catch _ { return :removed(before.links - 1) }
+  :removed(after.links)
 }

@@ -25,8 +25,9 @@ pub data Item {
   decision: Decision = :undecided,
   traced_by: Clue? = none,  // how it was traced when it was decided, if not by `clue`
   whereabouts: Whereabouts = Whereabouts.new(),
-  retention: Text? = none,    // why it has to be kept, as of the last search
-  erased_at: Moment? = none,  // when its removal was last begun
+  retention: Text? = none,        // why it has to be kept, as of the last search
+  erased_at: Moment? = none,      // when its removal was last begun
+  was_found_since: Bool = false,  // whether a search has found it after that
 }
 
 // A path whose contents were replaced in the snapshot that has this name.
@@ -64,7 +65,9 @@ pub fn Clue.is_from_before(self, position: Int) -> Bool {
 }
 
 // Returns when the item's removal was last begun, unless a search has found it since.
-pub fn Item.removed_at(self) -> Moment? { @erased_at }
+pub fn Item.removed_at(self) -> Moment? {
+  if @was_found_since { none } else { @erased_at }
+}
 
 pub fn Request.new(name: Str) -> Request { Request { name } }
 
@@ -115,6 +118,7 @@ pub fn Request.locate(edit self, at: Size, take whereabouts: Whereabouts, take r
     @items[at].decision = :undecided
   }
 
+  if whereabouts.presence is not none { @items[at].was_found_since = true }
   @items[at].whereabouts = whereabouts
   @items[at].retention = retention
 }
@@ -123,6 +127,7 @@ pub fn Request.begin_removal(edit self, at: Size, now: Moment) {
   require at < @items.size
 
   @items[at].erased_at = now
+  @items[at].was_found_since = false
 }
 
 // Returns for each item the clue by which it counts as the customer's, or none if it doesn't.
