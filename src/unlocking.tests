@@ -1,5 +1,5 @@
 import system { FakeDisk }
-import unix { FakeProcess }
+import unix { FakeProcess, FileIdentity }
 import ./backups { make_files, picture, seal, without }
 
 with Fs, Disk, FileInfo, FileControl = FakeDisk.new()
@@ -80,6 +80,19 @@ test "recovery finds the folder on a disk that has another device number" {
   io.save("list/unlocked.json", json.encode(Note { ..note, device: note.device + 1 }))
   recover("list", [Area.open("b", :series)])
   expect picture("b") == without(before, ["day1/k/a"]) and not is_interrupted("list")
+}
+
+test "recovery leaves a later folder that has the unlocked one's inode" {
+  _ = sealed()
+  FileInfo.id_of.answer_next(:ok(FileIdentity { mount: 1, created: 1 }))
+  interrupt()
+
+  // From here on, it stands for that later folder.
+  io.rename("b/day1", "b/day0")
+  FileInfo.id_of.answer_next(:ok(FileIdentity { mount: 1, created: 2 }))
+  before = picture("b")
+  recover("list", [Area.open("b", :series)])
+  expect picture("b") == before and not is_interrupted("list")
 }
 
 test "the note is kept if it's damaged" {
