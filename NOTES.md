@@ -98,6 +98,8 @@ Erasing
 - Searching a folder with `--series` doesn't confirm what was last seen there with `--tree`.
 - A folder is skipped and reported if this user couldn't restore its time or its set-group-ID bit.
   Root removes names from such a set-group-ID folder without unlocking it, if it may.
+- After a crash, the unlocked folder is known by its inode and its birth time. On a disk that keeps no
+  birth times, a later folder with that inode and path is taken for it.
 - The time that's restored is the modification time. Linux itself updates the change time of those
   folders, and may update the access time of whatever is read.
 

@@ -6,7 +6,7 @@ import file_details
 import io
 import json { Json }
 import system { FileTime }
-import unix { Process }
+import unix { FileInfo, Process }
 import ./areas { Area }
 import ./names
 
@@ -20,6 +20,7 @@ data Note {
   path: Text,
   device: Int,
   inode: Int,
+  created: Int? = none,
   mode: Mode,
   modified: FileTime,
 }
@@ -67,12 +68,22 @@ pub fn with_unlocked(list: Path, area: Area, snapshot: Str, path: Str, work: fn(
       path,
       device: before.device,
       inode: before.inode,
+      created: birth_time(folder),
       mode: before.mode,
       modified: before.modified,
     }
 
     edit_under_note(list, folder, note, work)
   })
+}
+
+// Returns nanoseconds since 1970, or none if the disk doesn't say.
+fn birth_time(folder: io.Folder) -> Int? {
+  match FileInfo.id_of(folder.handle) {
+    :ok(identity) => identity.created
+    :unsupported => none
+    :failed(reason) => fail folder.error("", reason)
+  }
 }
 
 // Fails if this user could change the folder, but not change it back.
@@ -172,11 +183,7 @@ fn find_and_restore(areas: [Area], note: Note) -> Bool {
     for (snapshot, _) in area.snapshots().sorted_by(each => each.0 != note.snapshot) {
       is_restored = area.with_folder(names.join(snapshot, note.path), folder => {
         _lock = folder.lock(wait: 1m)
-        found = file_details.metadata_of(folder)
-
-        // A disk may have another device number after a restart.
-        is_same =
-          found.inode == note.inode and (found.device == note.device or area.real_path == note.area)
+        is_same = note.is_about(folder, area)
         if is_same { restore(folder, note) }
         is_same
       }) catch io.Error { reason: :missing | :not_folder | :link, .. } {
@@ -188,4 +195,16 @@ fn find_and_restore(areas: [Area], note: Note) -> Bool {
   }
 
   false
+}
+
+fn Note.is_about(self, folder: io.Folder, area: Area) -> Bool {
+  found = file_details.metadata_of(folder)
+
+  // A disk may have another device number after a restart.
+  is_same_disk = found.device == @device or area.real_path == @area
+  if not is_same_disk or found.inode != @inode { return false }
+
+  // Once a snapshot has expired, the next backup may get its inodes.
+  created = birth_time(folder)
+  created is none or @created is none or created == @created
 }
