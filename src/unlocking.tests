@@ -62,6 +62,13 @@ test "recovery finds the folder after its snapshot was renamed" {
   expect picture("b") == without(before, ["day1/k/a"]) and not is_interrupted("list")
 }
 
+test "recovery finds the folder when its series is searched as a tree" {
+  before = sealed()
+  interrupt()
+  recover("list", [Area.open("b", :tree)])
+  expect picture("b") == without(before, ["day1/k/a"]) and not is_interrupted("list")
+}
+
 test "the note is kept until the folder's own series is searched" {
   _ = sealed()
   interrupt()
