@@ -1,5 +1,6 @@
 import system { FakeDisk }
 import unix { FakeProcess, FileIdentity }
+import ./areas { Layout }
 import ./backups { make_files, picture, seal, without }
 
 with Fs, Disk, FileInfo, FileControl = FakeDisk.new()
@@ -19,9 +20,10 @@ fn remove_from_day1() {
 }
 
 // Leaves b/day1/k as a run does that's killed just after a removal.
-fn interrupt() {
+fn interrupt(layout: Layout = :series) {
   var note = List<u8>()
-  with_unlocked("list", Area.open("b", :series), "day1", "k", _ => {
+  (snapshot, path) = if layout is :series { ("day1", "k") } else { ("", "day1/k") }
+  with_unlocked("list", Area.open("b", layout), snapshot, path, _ => {
     note = io.read("list/unlocked.json") catch e { panic("{e}") }
   })
 
@@ -62,10 +64,13 @@ test "recovery finds the folder after its snapshot was renamed" {
   expect picture("b") == without(before, ["day1/k/a"]) and not is_interrupted("list")
 }
 
-test "recovery finds the folder when its series is searched as a tree" {
+test "recovery finds the folder in a series or a tree, whichever the interrupted run searched" {
   before = sealed()
-  interrupt()
-  recover("list", [Area.open("b", :tree)])
+  interrupt(each(Layout.all))
+  name = each("day1", "renamed")
+  io.rename("b/day1", "b/{name}")
+  recover("list", [Area.open("other", each(Layout.all)), Area.open("b", each(Layout.all))])
+  io.rename("b/{name}", "b/day1")
   expect picture("b") == without(before, ["day1/k/a"]) and not is_interrupted("list")
 }
 
