@@ -27,6 +27,11 @@ pub fn Area.open(path: Path, layout: Layout) -> Area {
 // Returns the name and inode of each snapshot, in order. A link such as `latest` isn't one.
 pub fn Area.snapshots(self) -> List<(Text, Int)> {
   if @layout is :tree { return [("", file_details.metadata_of(@folder).inode)] }
+  @subfolders()
+}
+
+// Returns the snapshots that it has as a series.
+pub fn Area.subfolders(self) -> List<(Text, Int)> {
   var found = List<(Text, Int)>()
   for name in names.in_series_order(@folder.list_names()) {
     metadata = file_details.metadata_in(@folder, name) else continue

@@ -179,9 +179,11 @@ pub fn recover(list: Path, areas: [Area]) {
 
 // A rotation may have renamed the snapshot since, so the folder is known by its inode.
 fn find_and_restore(areas: [Area], note: Note) -> Bool {
-  for area in areas {
-    for (snapshot, _) in area.snapshots().sorted_by(each => each.0 != note.snapshot) {
-      is_restored = area.with_folder(names.join(snapshot, note.path), folder => {
+  // Its own area comes first, so that an unreadable folder in another is no obstacle.
+  for at in List.filled_by(areas.size, at => at).sorted_by(at => areas[at].real_path != note.area) {
+    area = areas[at]
+    for path in note.possible_paths(area) {
+      is_restored = area.with_folder(path, folder => {
         _lock = folder.lock(wait: 1m)
         is_same = note.is_about(folder, area)
         if is_same { restore(folder, note) }
@@ -195,6 +197,18 @@ fn find_and_restore(areas: [Area], note: Note) -> Bool {
   }
 
   false
+}
+
+// These don't depend on whether either run searched a series or a tree. Its old path comes first.
+fn Note.possible_paths(self, area: Area) -> List<Text> {
+  in_area = names.join(@snapshot, @path)
+  in_subfolder = in_area.cut('/').1 else ""
+  var paths: List<Text> = [in_area, in_subfolder]
+  for (name, _) in area.subfolders() {
+    paths.extend([names.join(name, in_subfolder), names.join(name, in_area)])
+  }
+
+  paths
 }
 
 fn Note.is_about(self, folder: io.Folder, area: Area) -> Bool {

@@ -74,6 +74,14 @@ test "recovery finds the folder in a series or a tree, whichever the interrupted
   expect picture("b") == without(before, ["day1/k/a"]) and not is_interrupted("list")
 }
 
+test "an unreadable folder in another area doesn't hold up the recovery" {
+  before = sealed()
+  interrupt()
+  file_details.chmod("other/day1", 0)
+  recover("list", [Area.open("other", each(Layout.all)), Area.open("b", :series)])
+  expect picture("b") == without(before, ["day1/k/a"]) and not is_interrupted("list")
+}
+
 test "the note is kept until the folder's own series is searched" {
   _ = sealed()
   interrupt()
