@@ -26,3 +26,7 @@ test "snapshots are ordered by the numbers and dates in their names" {
   expect_order(["daily.0", "daily.2", "daily.10", "weekly.0"])
   expect_order(["Stand 30.11.2026", "Stand 1.12.2026", "Stand 02.01.2027"])
 }
+
+test "a date may have leading zeros on some days and not on others" {
+  expect_order(["01.12.2026", "2.12.2026", "03.12.2026"])
+}
