@@ -30,3 +30,11 @@ test "snapshots are ordered by the numbers and dates in their names" {
 test "a date may have leading zeros on some days and not on others" {
   expect_order(["01.12.2026", "2.12.2026", "03.12.2026"])
 }
+
+type Width = Int where 1 <= it <= 6
+
+test "numbers count by value, however they're padded" (numbers: List<(u16, Width)>) {
+  ordered = in_series_order(numbers.map(((value, width)) => "daily.{Int(value).zero_pad(width)}"))
+  expect ordered.filter_map(name => name.trim_prefix("daily.").to_int())
+    == numbers.map(number => Int(number.0)).sorted()
+}
