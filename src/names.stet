@@ -66,7 +66,11 @@ fn order_key(name: Str) -> List<(Int, List<u8>)> {
     if is_german_date(runs[at..at + 5]) { runs.swap(at, at + 4) }
   }
 
-  runs.map(run => (if is_number(run) { run.size } else { 0 }, run))
+  runs.map(run => {
+    if not is_number(run) { return (-1, run) }
+    digits = run[run.skip(0, "0")..]
+    (digits.size, digits)
+  })
 }
 
 fn is_number(run: [u8]) -> Bool { run.all(byte => byte.is_digit()) }
