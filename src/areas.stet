@@ -19,6 +19,8 @@ pub NoSnapshots is Shown {
 }
 
 pub fn Area.open(path: Path, layout: Layout) -> Area {
+  claim never uses files except [files.read, io.Folder.open_to_edit]
+
   area = Area { folder: io.Folder.open_to_edit(path), real_path: io.real_path(path), layout }
   if area.snapshots().is_empty() { fail NoSnapshots { series: area.real_path } }
   area

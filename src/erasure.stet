@@ -15,6 +15,7 @@ import ./survey
 import ./unlocking
 
 pub fn erase(folder: Path, name: Str, areas: [Area]) -> Outcome {
+  claim if succeeds { last carry_out returned found and result == found }
   claim before carry_out(_, given, _, _) { is_as_saved(given) }
   claim before carry_out(_, given, chosen, _) {
     every at in chosen { given.requests.get(at)?.name == name }
@@ -31,6 +32,7 @@ pub fn erase(folder: Path, name: Str, areas: [Area]) -> Outcome {
 
 // Erases every standing request again, with one search.
 pub fn repeat(folder: Path, areas: [Area]) -> Outcome {
+  claim if succeeds { last carry_out returned found and result == found }
   claim before carry_out(_, given, _, _) { is_as_saved(given) }
   claim before carry_out(_, given, chosen, _) {
     every at, request in given.requests { chosen.has(at) == request.is_standing }

@@ -68,6 +68,8 @@ pub fn remove_batch(list: Path, areas: [Area], batch: Batch, edit catalog: Catal
 data NewLink { links: Size }
 
 fn remove_name(folder: io.Folder, name: Str, file: File) -> Departure {
+  claim never uses files except [files.read, io.Folder.remove]
+
   // A name is removed only if it was just seen to lead to the file that the search read.
   claim before io.Folder.remove(_, removed, _) {
     any file_details.metadata_in(_, checked) returned some(seen) {

@@ -50,6 +50,8 @@ pub fn load(folder: Path) -> StandingList {
 }
 
 pub fn save(folder: Path, list: StandingList) {
+  claim if succeeds { io.save_private returned _ }
+
   io.save_private("{folder}/list.json", "{json.encode(list)}\n")
 }
 

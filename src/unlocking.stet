@@ -50,6 +50,16 @@ pub UnlockError is Shown {
 
 // Calls `work` while the folder at `path` in a snapshot is writable.
 pub fn with_unlocked(list: Path, area: Area, snapshot: Str, path: Str, work: fn(io.Folder)) {
+  claim never uses files except [
+    files.read,
+    work,
+    io.Folder.lock,
+    io.Folder.sync,
+    file_details.set_metadata,
+    io.save_private,
+    io.remove,
+  ]
+
   // The note has the mode and time that the folder was seen with before it's unlocked.
   claim before edit_under_note(_, _, note, _) {
     any file_details.metadata_of returned seen {
@@ -160,6 +170,13 @@ pub fn is_interrupted(list: Path) -> Bool { io.exists("{list}/unlocked.json") }
 
 // Restores the folder that an interrupted run left unlocked, if there is one.
 pub fn recover(list: Path, areas: [Area]) {
+  claim never uses files except [
+    files.read,
+    io.Folder.lock,
+    io.Folder.sync,
+    file_details.set_metadata,
+    io.remove,
+  ]
   claim before io.remove(_, _) { find_and_restore returned _ }
 
   saved = io.read("{list}/unlocked.json") catch io.Error { reason: :missing, .. } { return }
