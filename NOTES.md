@@ -12,6 +12,24 @@
 - **May an edit that an erasure saw stay an edit?** It does, even if the snapshots are then thinned
   so that the erased name would have made it look like a move, or if a later snapshot has the same two
   contents by a move. A version that a search saw stays too.
+- **Should a version still count if only an incomplete search saw it?** It does. If the sign of a move
+  was in a folder that couldn't be read, a stranger's scan and its hard links stay proposed, even
+  after a complete search. That strains rules 7 and 8. The alternative is to flag all new versions
+  while a search has gaps.
+- **May `approve` take an item that was flagged in the report that I read?** It does, if another
+  search has proposed it since, because `--up-to` only shuts out new numbers. The alternative is a
+  code in each report that `approve` has to be given.
+- **Should a mark that covers no file be reported?** It's accepted silently, so a typing mistake or a
+  `[0-9]` keeps nothing. Nor does `user.retention` on a folder. Only "retained" in a report shows that
+  a mark works. A search could list the unused marks, and honor a folder's attribute.
+- **Is a file gone if a complete search of its folders misses it?** It's "no longer found", with exit
+  code 0, as after an expiry. But its snapshot may have been moved, a `--tree` not mounted, or another
+  disk mounted there. If that happens between a killed erasure and the next, the file is even "fully
+  removed", and a folder that was left unlocked stays so, with a warning. The alternative is that the
+  officer confirms each file that the program didn't see go.
+- **Should `weekly.0` come before `monthly.0`?** Words are ordered by the alphabet, so in rsnapshot's
+  layout the monthly snapshots are taken to lie between the daily and the weekly ones. Versions are
+  then judged between the wrong neighbors. The alternative is a fixed order for those words.
 
 ## Rules that must always hold
 1. Nothing is removed until I have approved that name with those contents, not even after a restore.
@@ -78,7 +96,8 @@ Retention
 - A mark on one name keeps the file under all of its names in that search, but doesn't keep a copy.
 - When an item's retention ends, by `release` or because a restore lost its mark, it has to be
   approved again.
-- `report` shows the last search, so a new or released mark changes an item only at the next one.
+- `report` shows the last search, so a new or released mark changes an item only at the next one
+  that finds the item. So a retained item whose snapshots have expired stays "retained".
 
 Erasing
 - Emptied folders stay, so one that's named after the customer still shows that name.

@@ -52,7 +52,7 @@ After a restore, repeat every erasure. Anything that nobody has reviewed is only
     erase-snapshots --list erasures report K-17
 
 - `--series` can be given several times. `--tree FOLDER` searches a folder as a single snapshot, such
-  as a restored file server.
+  as a restored file server. Give `erase` the same folders as `trace`.
 - A file is retained if a `retain` pattern covers one of its names, or if it has the extended
   attribute `user.retention`. `release PATTERN` takes a mark away, and `report` alone lists the marks
   and the requests.
@@ -82,19 +82,22 @@ Proved:
 - An erasure removes only names that the saved list had approved before the run, in the request that
   you named or those that `repeat` covers, and only where the file that was read has the approved
   contents. Just before, the name is looked up again, and has the inode, size and time that the search
-  saw. Listing the snapshots, reading a file and opening the planned folder are only tested.
+  saw. Loading the list, listing the snapshots, reading a file and opening the planned folder are only
+  tested.
 - An erasure removes no name of a file that this run's search found to be marked for retention, by its
   attribute or by a mark on any path that it was seen at. Each item of that file counts as retained
   or kept. Matching a pattern and reading the attribute are only tested.
 - The plan for an approved item that isn't retained has each name that the search found for it.
   That they all get removed is only tested.
 - Nothing changes a file but that removal, the unlocking and restoring of folders, and the saving of
-  the standing list.
+  the standing list. Which paths those last two write to is only tested.
 - Each file that a search finds for an item is recorded if its link count shows a name outside. An
   update of that record drops it only if the search saw the file again. An item isn't called fully
   removed while it's present or has such a record, or after a search with gaps. `erase` and `repeat`
-  exit with 0 only if no item is open or named outside. Counting links and names, noticing gaps,
-  carrying the record from one search to the next and printing the report are only tested.
+  count as done only if each item is kept, retained, or approved and no longer at its name, with no
+  file on record that's named outside or wasn't seen. Counting links and names, noticing gaps, judging
+  whether a search covered a file's folders, carrying the record from one search to the next, printing
+  the report and turning the outcome into an exit code are only tested.
 - The list is saved before any removal, and so is a note of the folder's mode and time. The note goes
   only after the folder is restored, or after a later erasure has looked for that folder, which it does
   before it removes anything. Finding it is only tested.
@@ -109,11 +112,14 @@ Tested:
   new changes, renamed, thinned, restored and copied to another disk. The model allows the exceptions
   under the open questions in NOTES.md. Where a version can't be told from a move, it only checks
   that nothing more is proposed.
+- Marks, on generated names in mixed cases and encodings.
 - Opening older standing lists and putting them right, from two that earlier releases wrote.
 - Whole commands on a simulated disk, comparing every file and folder before and after, by examples
   and in any order on generated backups. An erasure is tried with a kill, a power cut, a failing disk,
   Ctrl-C, a new link, a moved snapshot, a new mark and a second erasure at each of its file
   operations. A file is also changed, replaced or given the attribute between search and removal.
+- The report against that disk, while each erasure searches other series and trees.
+- Recovery after a kill on a real disk, when the snapshot has been renamed or replaced.
 - The built program on a real disk, through a restore from tar and on 365 snapshots, as root on ext4.
   It's also run as root with no capabilities, whom Linux holds to modes and ownership like any owner.
   That script, test/owner.py, is written for any user, but has only been run by root. Another user
