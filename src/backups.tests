@@ -2,6 +2,7 @@
 import file_details
 import io
 import system { FileTime }
+import unix { FileControl }
 import ./names
 
 pub fn at(path: Str) -> Path { system.any_path(path) }
@@ -32,6 +33,15 @@ pub fn seal(top: Str) {
   }
 
   io.sync_tree(".")
+}
+
+// Sets user.retention, which takes a writable folder.
+pub fn mark_folder(path: Str, reason: Str) {
+  folder = io.Folder.open_to_edit(at(path))
+  mode = file_details.metadata_of(folder).mode
+  file_details.set_metadata(folder, mode: 0o755)
+  expect FileControl.set_attribute(folder.handle, "user.retention", reason) is :done
+  file_details.set_metadata(folder, mode: mode)
 }
 
 // Describes every name below `top`, with its mode and time, and a file's inode and contents.

@@ -5,7 +5,7 @@ import system
 import server/scenarios {
   CommandResult, check_concurrent, main_host, read_file, run_command, start_command, write_file,
 }
-import ./backups { at, make_files, picture, seal, without }
+import ./backups { at, make_files, mark_folder, picture, seal, without }
 
 // The contract began as a scan, was renamed and then changed. The mail has a copy of it.
 const three_days: List<Text> = [
@@ -205,6 +205,22 @@ test "a mark keeps a file with an ß, or with an umlaut that isn't UTF-8" with s
     run_all(["retain {pattern} --reason AO", "trace K k --series b", "approve K --up-to 1"])
     expect outcome("erase K --series b") == (0, "K: 1 retained")
     expect backup() == before
+  })
+}
+
+const linked_invoice: List<Text> = [
+  "b/day1/kunden/17/belege/2025/r.pdf total",
+  "b/day1/kunden/17/brief.pdf letter",
+  "b/day2/kunden/17/r.pdf = b/day1/kunden/17/belege/2025/r.pdf",
+]
+
+test "a folder's attribute keeps the invoice below it, under each name" with scenarios {
+  with_backups(linked_invoice, () => {
+    on_disk(() => mark_folder("b/day1/kunden/17/belege", "AO"))
+    before = backup()
+    run_all(["trace K kunden/17 --series b", "decide K erase 1-3"])
+    expect outcome("erase K --series b") == (0, "K: 2 retained; 1 fully removed")
+    expect backup() == without(before, ["day1/kunden/17/brief.pdf"])
   })
 }
 
