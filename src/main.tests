@@ -1040,3 +1040,71 @@ test "whichever folders are searched, no file that has a name is called gone" (
     }
   })
 }
+
+// The series' own folder is above the snapshots' tops, so it only counts when it's a tree.
+table Shelf | path: Str {
+  series    | "b"
+  day1      | "b/day1"
+  customer  | "b/day1/k"
+  bills     | "b/day1/k/bills"
+  year      | "b/day1/k/bills/2025"
+  next_day  | "b/day2/k/bills"
+  archive   | "b/day2/archive"
+}
+
+type Shelves = List<Shelf> where 1 <= it.size <= 2
+
+const shelved = [
+  "b/day1/k/bills/2025/a",
+  "b/day1/k/bills/b",
+  "b/day1/k/bills.old/c",
+  "b/day2/k/bills/d",
+  "b/day2/archive/e",
+  "b/day2/f",
+]
+
+fn shelved_files(files: [Stored; 6]) -> List<Text> {
+  List.filled_by(shelved.size, position => {
+    first = files.find(files[position]) else panic("it's one of them")
+    source = if first == position { "x".repeat(files[first].size) } else { "= {shelved[first]}" }
+    "{shelved[position]} {source}"
+  })
+}
+
+// Returns every name of the files that have one below these folders.
+fn names_kept_by(marked: [Shelf], files: [Stored; 6]) -> List<Text> {
+  positions = List.filled_by(shelved.size, position => position)
+  below = positions.filter(it => marked.any(shelf => shelved[it].starts_with("{shelf.path}/")))
+  positions.filter(it => below.any(other => files[other] == files[it])).map(it => copy shelved[it])
+}
+
+fn shelved_on_disk() -> List<Text> { shelved.filter(path => is_on_disk(path)).map(it => copy it) }
+
+test "just the files below marked folders outlast an erasure, under all of their names" (
+  files: [Stored; 6],
+  marked: Shelves,
+  is_tree: Bool,
+) with scenarios {
+  set_time_limit(120s)
+  with_backups(shelved_files(files), () => {
+    (known, area) = if is_tree { ("day1 day2", "--tree b") } else { ("k archive f", "--series b") }
+    run_all(["trace K {known} {area}", "approve K --up-to 6"])
+    for shelf in marked { on_disk(() => mark_folder(shelf.path, "AO")) }
+    kept = names_kept_by(marked.filter(shelf => is_tree or shelf is not :series), files)
+    expect tool("erase K {area}").exit_code == 0
+    expect shelved_on_disk() == kept
+    expect listed_items().count(item => item.1 == "retained") == kept.size
+  })
+}
+
+test "that holds if a part of the marked folder can't be read" (files: [Stored; 6]) with scenarios {
+  set_time_limit(120s)
+  with_backups(shelved_files(files), () => {
+    run_all(["trace K k archive f --series b", "approve K --up-to 6"])
+    on_disk(() => mark_folder(Shelf.bills.path, "AO"))
+    on_disk(() => file_details.chmod(at(Shelf.year.path), 0))
+    expect tool("erase K --series b").exit_code == 1
+    on_disk(() => file_details.chmod(at(Shelf.year.path), 0o555))
+    expect shelved_on_disk() == names_kept_by([:bills], files)
+  })
+}

@@ -1,6 +1,6 @@
 import system { FakeDisk, FileTime }
 import unix { FakeProcess }
-import ./backups { make_files, picture, seal, without }
+import ./backups { make_files, mark_folder, picture, seal, without }
 import ./plan { Target }
 
 with Fs, Disk, FileInfo, FileControl = FakeDisk.new()
@@ -51,4 +51,20 @@ test "a file that has changed since the search is left, and the rest of its fold
 
   // So no report can call it fully removed.
   expect targets.map(target => catalog.files[target.file].links == 0) == [false, true]
+}
+
+test "a file is left if any folder above it has been marked since the search" {
+  make_files(["b/day1/k/bills/a one", "b/day2/a = b/day1/k/bills/a"])
+  seal("b")
+  io.make_folders("list")
+  areas = [Area.open("b", :series)]
+  var catalog = search.scan(areas).catalog
+  mark_folder(each("b/day1", "b/day1/k", "b/day1/k/bills"), "HGB")
+  before = picture("b")
+  for snapshot, path in ["k/bills/a", "a"] {
+    batch = plan.by_folder([Target { snapshot, path, file: 0 }])[0]
+    expect remove_batch("list", areas, batch, edit catalog).size == 1
+  }
+
+  expect picture("b") == before
 }
