@@ -20,8 +20,7 @@
   search has proposed it since, because `--up-to` only shuts out new numbers. The alternative is a
   code in each report that `approve` has to be given.
 - **Should a mark that covers no file be reported?** It's accepted silently, so a typing mistake or a
-  `[0-9]` keeps nothing. Nor does `user.retention` on a folder. Only "retained" in a report shows that
-  a mark works. A search could list the unused marks, and honor a folder's attribute.
+  `[0-9]` keeps nothing.
 - **Is a file gone if a complete search of its folders misses it?** It's "no longer found", with exit
   code 0, as after an expiry. But its snapshot may have been moved, a `--tree` not mounted, or another
   disk mounted there. If that happens between a killed erasure and the next, the file is even "fully
@@ -34,7 +33,8 @@
 ## Rules that must always hold
 1. Nothing is removed until I have approved that name with those contents, not even after a restore.
 2. A file that only has the same contents is flagged. It's never approved along with the traced files.
-3. A file that's marked for retention is kept and reported, whatever else has been decided.
+3. A file that's marked for retention is kept and reported, whatever else has been decided. One
+   below a marked folder is never removed, under any of its names in that search.
 4. A file is never called fully removed if its link count shows a name outside the searched folders.
 5. Everything else stays as it was. Each folder gets its mode and time back, and after a crash the
    next erasure sees to that.
@@ -94,6 +94,10 @@ Retention
 - Case doesn't matter in a pattern, nor whether an umlaut or ß is in UTF-8, Latin-1 or the DOS code
   page. ß also matches ss, unless a `?` in that pattern has to stand for another ß.
 - A mark on one name keeps the file under all of its names in that search, but doesn't keep a copy.
+- The reason that's shown is a pattern's, or else the file's own attribute, or else that of the nearest
+  folder above any of its names. The attribute of a series' own folder doesn't count.
+- If a part of a marked folder can't be listed, each file whose link count shows a name that wasn't
+  found is left for the next run.
 - When an item's retention ends, by `release` or because a restore lost its mark, it has to be
   approved again.
 - `report` shows the last search, so a new or released mark changes an item only at the next one
@@ -106,8 +110,8 @@ Erasing
 - `erase` removes what's approved even while other items await review.
 - `repeat` covers the requests that `erase` has been run for, including what was approved since.
 - A file that has changed since this run's search, or gained a link or the retention attribute, is left
-  for the next run. A name that has vanished since then counts as a name outside, unless the link
-  count reaches zero.
+  for the next run. If its folder has gained the attribute, it's left from when the erasure gets there.
+  A name that has vanished since the search counts as a name outside, unless the link count reaches zero.
 - A name outside stays in the report until this program removes the file's last name. Deleting it by
   hand doesn't clear it, so search its folder with `--tree`.
 - An item is "not confirmed gone" if any of its files was last seen in folders that this run didn't

@@ -54,8 +54,8 @@ After a restore, repeat every erasure. Anything that nobody has reviewed is only
 - `--series` can be given several times. `--tree FOLDER` searches a folder as a single snapshot, such
   as a restored file server. Give `erase` the same folders as `trace`.
 - A file is retained if a `retain` pattern covers one of its names, or if it has the extended
-  attribute `user.retention`. `release PATTERN` takes a mark away, and `report` alone lists the marks
-  and the requests.
+  attribute `user.retention`, or a folder above it has, from the snapshot's or tree's top down.
+  `release PATTERN` takes a mark away, and `report` alone lists the marks and the requests.
 - If an erasure was interrupted, run it again. It first restores any folder that was left unlocked.
 
 | Exit code | Meaning |

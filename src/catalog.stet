@@ -3,6 +3,7 @@
 // Most names lead to the same file in hundreds of snapshots, so the catalog keeps one run for each
 // such stretch. Its size follows the number of distinct files, and not the number of names.
 import json { Json }
+import ./retention { FolderMark }
 
 // One file, whatever its names. The size and time tell it from a later file that reuses its inode.
 pub data FileId { device: Int, inode: Int, size: Int, modified_seconds: Int, modified_nanos: Int }
@@ -12,7 +13,7 @@ pub FileId is Json
 pub type Kind = regular | symlink | special
 
 // One name in one snapshot. `path` starts at the snapshot's top.
-pub data Entry { path: Text, id: FileId, kind: Kind, links: Size }
+pub data Entry { path: Text, id: FileId, kind: Kind, links: Size, folder_mark: FolderMark? = none }
 
 // `series` is a position among the searched folders. `name` is empty if that's a single tree.
 pub data Snapshot { series: Size, name: Text }
@@ -23,7 +24,8 @@ pub data File {
   links: Size,            // the link count, which counts its names anywhere on the disk
   names_found: Size = 0,  // its names in the searched folders
   paths: List<Text> = [],
-  has_new_link: Bool = false,  // whether its link count has risen since the scan
+  has_new_link: Bool = false,       // whether its link count has risen since the scan
+  folder_mark: FolderMark? = none,  // the nearest above any of its names
 }
 
 // A stretch of neighboring snapshots in one series, in which one path leads to one file.
@@ -33,6 +35,7 @@ pub type Catalog {
   pub readonly snapshots: List<Snapshot> = [],
   pub readonly files: List<File> = [],
   pub readonly runs: Map<Text, List<Run>> = Map(),  // by path, in the order of the snapshots
+  pub has_marked_gap: Bool = false,  // whether something in a marked folder couldn't be listed
   positions: Map<FileId, Size> = Map(),
   // the snapshots and paths of names that have gone since the scan
   gone: Set<(Size, Text)> = Set(),
@@ -63,6 +66,7 @@ pub fn Catalog.add_snapshot(edit self, take snapshot: Snapshot, entries: [Entry]
     edit runs = @runs.get_or_insert(entry.path, [])
     file.links = max(file.links, entry.links)  // A backup may add links during the search.
     file.names_found += 1
+    if entry.folder_mark is some(mark) { file.add_mark(mark) }
     if follows and runs.last() is some(run) and run.file == position and run.last == now - 1 {
       runs[runs.size - 1].last = now
       continue
@@ -74,6 +78,11 @@ pub fn Catalog.add_snapshot(edit self, take snapshot: Snapshot, entries: [Entry]
 
     runs.push(Run { file: position, first: now, last: now })
   }
+}
+
+fn File.add_mark(edit self, mark: FolderMark) {
+  if @folder_mark is some(known) and known.levels_up <= mark.levels_up { return }
+  @folder_mark = mark
 }
 
 pub fn Catalog.runs_at(self, path: Str) -> [Run] { @runs.get(path) else [] }
@@ -120,6 +129,16 @@ pub spec fn Catalog.has_same_files(self, other: Catalog) -> Bool {
 pub fn Catalog.record_new_link(edit self, file: Size, links: Size) {
   @files[file].links = max(@files[file].links, links)
   @files[file].has_new_link = true
+}
+
+pub fn Catalog.record_new_mark(edit self, file: Size, mark: FolderMark) {
+  @files[file].add_mark(mark)
+}
+
+// A name that wasn't found could be in the part of a marked folder that couldn't be listed.
+pub fn Catalog.may_be_in_marked_folder(self, position: Size) -> Bool {
+  file = @files[position]
+  file.folder_mark is not none or (@has_marked_gap and file.links > file.names_found)
 }
 
 // What became of a name that was to be removed. `removed` has the link count just afterward.

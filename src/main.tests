@@ -2,6 +2,7 @@
 import file_details
 import sim
 import system
+import unix { FileControl }
 import server/scenarios {
   CommandResult, check_concurrent, main_host, read_file, run_command, start_command, write_file,
 }
@@ -221,6 +222,29 @@ test "a folder's attribute keeps the invoice below it, under each name" with sce
     run_all(["trace K kunden/17 --series b", "decide K erase 1-3"])
     expect outcome("erase K --series b") == (0, "K: 2 retained; 1 fully removed")
     expect backup() == without(before, ["day1/kunden/17/brief.pdf"])
+  })
+}
+
+test "a file's own reason comes first, and then the nearest folder's" with scenarios {
+  files: List<Text> = [
+    "b/day1/k/a one",
+    "b/day1/k/bills/b two",
+    "b/day1/k/bills/c three",
+    "b/day1/k/bills/d -> b",
+    "b/day1/k/e four",
+    "b/day2/k/e = b/day1/k/e",
+  ]
+
+  with_backups(files, () => {
+    on_disk(() => {
+      for folder in ["b/day1", "b/day1/k/bills", "b/day2/k"] { mark_folder(folder, folder) }
+      file = io.open_to_write("b/day1/k/bills/c")
+      expect FileControl.set_attribute(file.handle, "user.retention", "own") is :done
+    })
+
+    lines = tool("trace K k --series b").stdout.lines()
+    expect lines.filter_map(line => line.strip_prefix("   marked for retention: "))
+      == ["b/day1", "b/day1/k/bills", "own", "b/day1/k/bills", "b/day2/k"]
   })
 }
 

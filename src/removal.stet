@@ -30,7 +30,20 @@ pub fn remove_batch(list: Path, areas: [Area], batch: Batch, edit catalog: Catal
   top = area.full_path(snapshot.name)
   var problems = List<Text>()
   unlocking.with_unlocked(list, area, snapshot.name, batch.folder, folder => {
+    // A folder may have been marked since the search.
+    new_mark = search.current_mark(area, snapshot.name, batch.folder) catch e {
+      problems.push(search.problem(names.join(top, batch.folder), e))
+      return
+    }
+
     for target in batch.targets {
+      if new_mark is some(mark) { catalog.record_new_mark(target.file, mark) }
+      if catalog.may_be_in_marked_folder(target.file) {
+        path = names.show(names.join(top, target.path))
+        problems.push("{path}: it may have a name in a folder that's marked for retention")
+        continue
+      }
+
       departure = remove_name(
         folder,
         names.split(target.path).1,

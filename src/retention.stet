@@ -50,7 +50,22 @@ table letter_for(byte: u8) -> Char {
   else => Char(byte)
 }
 
-// Returns why a file has to be kept, given all of its paths and its attribute user.retention.
+// The attribute user.retention of a folder, which is `levels_up` above the one that holds a file.
+pub data FolderMark { reason: Text, levels_up: Int }
+
+// Returns the mark on `folder`, or else the nearest above it. A snapshot's top is the empty path.
+pub fn nearest_mark<E>(folder: Str, attribute_of: fn(Str) -> Text? fails E) -> FolderMark? {
+  var path = copy folder, levels_up = 0
+  loop {
+    if attribute_of(path) is some(reason) { return FolderMark { reason, levels_up } }
+    if path.is_empty() { return none }
+    path = names.split(path).0
+    levels_up += 1
+  }
+}
+
+// Returns why a file has to be kept, given all of its paths and the attribute user.retention, which
+// is its own or a folder's.
 pub fn reason_to_keep(paths: [Text], attribute: Text?, marks: [Mark]) -> Text? {
   claim (result is not none) == is_marked(paths, attribute, marks)
 

@@ -12,6 +12,7 @@ import ./catalog { Catalog, Entry, FileId, Kind, Snapshot }
 import ./evidence { Reading }
 import ./names
 import ./requests { Contents }
+import ./retention { FolderMark, nearest_mark }
 
 const retention_attribute = "user.retention"
 
@@ -33,7 +34,9 @@ data Listing {
   snapshot: Snapshot,
   entries: List<Entry> = [],
   folders: List<FolderSeen> = [],
+  marked: Map<Text, Text> = Map(),  // the retention attribute of each folder that has one
   gaps: List<Text> = [],
+  has_marked_gap: Bool = false,
 }
 
 data Progress { scan: Scan, folders: Set<(Int, Int)> = Set() }
@@ -72,13 +75,14 @@ fn Progress.add(edit self, listing: Listing) {
 
   @scan.catalog.add_snapshot(listing.snapshot, listing.entries)
   @scan.gaps.extend(listing.gaps)
+  if listing.has_marked_gap { @scan.catalog.has_marked_gap = true }
 }
 
 fn list_snapshot(area: Area, snapshot: Snapshot) -> Listing {
   var listing = Listing { snapshot }
   top = area.full_path(snapshot.name)
   area.with_folder(snapshot.name, folder => listing.walk(top, folder)) catch e {
-    listing.gaps.push(problem(top, e))
+    listing.add_gap(top, "", e)
   }
 
   listing
@@ -86,17 +90,35 @@ fn list_snapshot(area: Area, snapshot: Snapshot) -> Listing {
 
 fn Listing.walk(edit self, top: Str, folder: io.Folder) {
   @add(top, "", file_details.metadata_of(folder))
+  @read_mark("", folder)
   file_trees.walk_in(folder, entry => {
     if entry.event is :leaving(..) { return :enter }
     path = system.decode_file_name(entry.relative_path)
-    metadata = metadata_of_entry(entry) catch e {
-      @gaps.push(problem(names.join(top, path), e))
+    metadata = {
+      if entry.event is :found(:folder) { @read_mark(path, folder.subfolder(path)) }
+      metadata_of_entry(entry)
+    } catch e {
+      @add_gap(top, path, e)
       return :skip
     }
 
     if metadata is some(found) { @add(top, path, found) }
     :enter
   })
+}
+
+fn Listing.read_mark(edit self, path: Str, folder: io.Folder) {
+  if retention_of_folder(folder) is some(reason) { @marked[path] = reason }
+}
+
+fn Listing.mark_on(self, folder: Str) -> FolderMark? {
+  if @marked.is_empty() { return none }
+  nearest_mark(folder, path => @marked.get(path))
+}
+
+fn Listing.add_gap(edit self, top: Str, path: Str, failure: io.Error) {
+  @gaps.push(problem(names.join(top, path), failure))
+  if @mark_on(path) is not none { @has_marked_gap = true }
 }
 
 fn metadata_of_entry(entry: file_trees.WalkEntry) -> unix.Metadata? {
@@ -121,7 +143,8 @@ fn Listing.add(edit self, top: Str, take path: Text, metadata: unix.Metadata) {
     else => :special
   }
 
-  @entries.push(Entry { path, id: id_of(metadata), kind, links: metadata.links })
+  folder_mark = @mark_on(path[..path.find_last('/') else 0])
+  @entries.push(Entry { path, id: id_of(metadata), kind, links: metadata.links, folder_mark })
 }
 
 pub fn id_of(metadata: unix.Metadata) -> FileId {
@@ -173,11 +196,24 @@ fn read_file(top: io.Folder, path: Str, kind: Kind, id: FileId) -> Reading {
   }
 }
 
+// Reads the mark that a snapshot's folder is under now.
+pub fn current_mark(area: Area, snapshot: Str, folder: Str) -> FolderMark? {
+  nearest_mark(folder, path => area.with_folder(names.join(snapshot, path), retention_of_folder))
+}
+
 pub fn retention_of(file: io.File) -> Text? {
-  match FileInfo.get_attribute(file.handle, retention_attribute) {
+  attribute_of(file.handle) catch reason { fail file.error(reason) }
+}
+
+fn retention_of_folder(folder: io.Folder) -> Text? {
+  attribute_of(folder.handle) catch reason { fail folder.error("", reason) }
+}
+
+fn attribute_of(handle: system.OpenFile) -> Text? {
+  match FileInfo.get_attribute(handle, retention_attribute) {
     :ok(value) => value.utf8_lossy()
     :failed(:missing | :unsupported) => none
-    :failed(reason) => fail file.error(reason)
+    :failed(reason) => fail reason
   }
 }
 

@@ -109,7 +109,8 @@ fn reason_to_keep_any(
       == files[..done].any(each => is_marked(each, catalog, evidence, marks))
 
     of_file = reasons.get_or_insert_by(file, () => {
-      retention.reason_to_keep(catalog.files[file].paths, evidence.known(file)?.retention, marks)
+      attribute = evidence.known(file)?.retention else catalog.files[file].folder_mark?.reason
+      retention.reason_to_keep(catalog.files[file].paths, attribute, marks)
     })
 
     if reason is none { reason = of_file }
@@ -141,7 +142,8 @@ pub spec fn is_at(item: Item, place: Place, catalog: Catalog, evidence: Evidence
 
 pub spec fn is_marked(file: Size, catalog: Catalog, evidence: Evidence, marks: [Mark]) -> Bool {
   file < catalog.files.size
-    and retention.is_marked(catalog.files[file].paths, evidence.known(file)?.retention, marks)
+    and (catalog.files[file].folder_mark is not none
+      or retention.is_marked(catalog.files[file].paths, evidence.known(file)?.retention, marks))
 }
 
 spec fn are_right(

@@ -94,16 +94,17 @@ def what_cannot_be_read_keeps_the_search_incomplete():
 
 
 def a_file_with_the_attribute_is_retained():
-    make(["k/a", "k/bill"])
-    approve(2)
-    os.chmod("backup/day1/k/bill", 0o644)
+    make(["k/a", "k/bill", "k/bills/2025/b"])
+    approve(3)
     try:
-        os.setxattr("backup/day1/k/bill", "user.retention", b"HGB")
+        for path in ["backup/day1/k/bill", "backup/day2/k/bills"]:
+            os.chmod(path, 0o755)
+            os.setxattr(path, "user.retention", b"HGB")
     except OSError:
         print("this disk has no extended attributes")
         return
     expected = picture(without="/a")
-    erase(0, "K: 1 retained; 1 fully removed")
+    erase(0, "K: 2 retained; 1 fully removed")
     assert picture() == expected
 
 
