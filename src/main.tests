@@ -139,6 +139,14 @@ test "a mark holds until it's released" with scenarios {
   })
 }
 
+test "a mistyped mark is reported" with scenarios {
+  with_backups(["b/day1/k/rechnungen/1.pdf total"], () => {
+    run_all(["retain */rechungen --reason AO"])
+    traced = tool("trace K k --series b")
+    expect (traced.exit_code, traced.stderr) == (0, "mark covers no file: */rechungen\n")
+  })
+}
+
 test "two reviewers at once lose no decision or mark" with scenarios {
   with_backups(three_days, () => {
     expect tool("trace K k/17 --series b").exit_code == 0
