@@ -556,6 +556,23 @@ test "a repeat in a single tree honors a new mark, and two requests for one file
   })
 }
 
+test "each search reports just the marks that cover no file, once" with scenarios {
+  with_backups(["b/day1/k one", "b/day1/l two", "b/day1/other/bill three"], () => {
+    for name in ["k", "l"] {
+      run_all(["trace {name} {name} --series b", "approve {name} --up-to 1"])
+      run_all(["erase {name} --series b"])
+    }
+
+    for pattern in ["typo", "OTHER", "*/bill", "[0-9]"] {
+      run_all(["retain {pattern} --reason AO"])
+    }
+
+    searched = tool("{each("trace k", "erase k", "repeat")} --series b")
+    expect (searched.exit_code, searched.stderr)
+      == (0, "mark covers no file: typo\nmark covers no file: [0-9]\n")
+  })
+}
+
 // The contract is a copy of a scan, which has a draft before it and a hard link after it.
 const copied_scan: List<Text> = [
   "b/2026-01-01/inbox/scan.pdf draft",
@@ -943,9 +960,12 @@ fn listed_items() -> List<(Listed, Text)> {
 }
 
 fn Officer.act(edit self, act: Act, shown: [(Listed, Text)]) {
+  unused = @marked.filter(spot => not @left.any(name => name.spot == spot))
+  warnings = unused.map(spot => "mark covers no file: {spot.path}\n").join("")
   match act {
     :trace => {
-      run_all(["trace K --series b"])
+      traced = tool("trace K --series b")
+      expect (traced.exit_code, traced.stderr) == (0, warnings)
       @search()
     }
     :approve(up_to) => {
@@ -967,12 +987,12 @@ fn Officer.act(edit self, act: Act, shown: [(Listed, Text)]) {
     }
     :release => if @marked.pop() is some(spot) { run_all(["release {spot.path}"]) }
     :erase => {
-      expect tool("erase K --series b").stderr == ""
+      expect tool("erase K --series b").stderr == warnings
       @has_erased = true
       @erase()
     }
     :repeat => {
-      expect tool("repeat --series b").stderr == ""
+      expect tool("repeat --series b").stderr == warnings
       if @has_erased { @erase() }
     }
     :restore => {
