@@ -19,8 +19,6 @@
 - **May `approve` take an item that was flagged in the report that I read?** It does, if another
   search has proposed it since, because `--up-to` only shuts out new numbers. The alternative is a
   code in each report that `approve` has to be given.
-- **Should a mark that covers no file be reported?** It's accepted silently, so a typing mistake or a
-  `[0-9]` keeps nothing.
 - **Is a file gone if a complete search of its folders misses it?** It's "no longer found", with exit
   code 0, as after an expiry. But its snapshot may have been moved, a `--tree` not mounted, or another
   disk mounted there. If that happens between a killed erasure and the next, the file is even "fully

@@ -56,6 +56,8 @@ After a restore, repeat every erasure. Anything that nobody has reviewed is only
 - A file is retained if a `retain` pattern covers one of its names, or if it has the extended
   attribute `user.retention`, or a folder above it has, from the snapshot's or tree's top down.
   `release PATTERN` takes a mark away, and `report` alone lists the marks and the requests.
+- `trace`, `erase` and `repeat` print `mark covers no file: PATTERN` on standard error for each mark
+  that covers nothing in their search. That changes no exit code.
 - If an erasure was interrupted, run it again. It first restores any folder that was left unlocked.
 
 | Exit code | Meaning |

@@ -52,6 +52,7 @@ pub fn trace(folder: Path, name: Str, typed_paths: [Text], areas: [Area]) -> Out
     list.requests[at].add_known_path(path)
   }
 
+  findings.warn_of_unused(list.marks)
   findings.update(edit list.requests[at], list.marks)
   standing_list.save(folder, list)
   io.write_stdout(report.full(list.requests[at]))

@@ -93,6 +93,7 @@ fn carry_out(folder: Path, edit list: StandingList, chosen: [Size], areas: [Area
 
   unlocking.recover(folder, areas)
   var findings = Findings.gather(areas, list), targets = List<Target>()
+  findings.warn_of_unused(list.marks)
   for at in chosen {
     invariant standing_list.approves_nothing(old list, list)
     invariant every target in targets {

@@ -1,4 +1,5 @@
 // One search of the backups, which any number of requests can then be brought up to date with.
+import io
 import ./areas { Area }
 import ./catalog { Catalog }
 import ./evidence { Evidence }
@@ -72,6 +73,15 @@ pub fn Findings.remember_moves(edit self, edit memory: Memory, targets: [Target]
   }
 
   memory.add(seen)
+}
+
+// A mistyped mark keeps nothing, and nothing else would show that.
+pub fn Findings.warn_of_unused(self, marks: [Mark]) {
+  for mark in marks {
+    if not @catalog.runs.any((path, _) => mark.covers(path)) {
+      io.print_error("mark covers no file: {show(mark.pattern)}")
+    }
+  }
 }
 
 fn Findings.coverage(self) -> Coverage {

@@ -9,7 +9,7 @@ pub data Mark { pattern: Text, reason: Text }
 
 // A mark that missed its file would lose it for good, so this errs toward keeping. It ignores case
 // and how an umlaut is encoded, and a * or ? in the pattern may also stand for itself.
-fn Mark.covers(self, path: Str) -> Bool {
+pub fn Mark.covers(self, path: Str) -> Bool {
   (pattern, name) = (letters_of(@pattern), letters_of(path))
 
   // Full folding lets ß match SS, but makes it two letters, which is one too many for a ?.
