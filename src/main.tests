@@ -862,6 +862,29 @@ test "a move still counts when the snapshots are thinned and put on a new disk" 
   })
 }
 
+const filed_scan: List<Text> = [
+  "b/day1/inbox/scan.pdf mine",
+  "b/day1/kunden/17/a.pdf = b/day1/inbox/scan.pdf",
+  "b/day2/ablage/a.pdf = b/day1/inbox/scan.pdf",
+  "b/day2/inbox/scan.pdf stranger",
+]
+
+// Runs a command while `path` can't be read.
+fn outcome_without(path: Str, arguments: Str) -> (Int, Text) {
+  on_disk(() => file_details.chmod(at(path), 0))
+  result = outcome(arguments)
+  on_disk(() => file_details.chmod(at(path), 0o555))
+  result
+}
+
+test "a stranger's scan isn't proposed while the sign of the move can't be read" with scenarios {
+  with_backups(filed_scan, () => {
+    expect outcome_without("b/day2/ablage", "trace K kunden/17 --series b")
+      == (1, "K: 2 proposed for erasure; 1 flagged for review; the search was incomplete")
+    expect outcome("trace K --series b") == (0, "K: 3 proposed for erasure; 1 flagged for review")
+  })
+}
+
 // Whole commands in any order, on drawn backups. The model knows nothing of tracing. It only knows
 // what the officer has read and said, and so which names have to be gone.
 table Spot | path: Str {
