@@ -885,6 +885,62 @@ test "a stranger's scan isn't proposed while the sign of the move can't be read"
   })
 }
 
+// Once the copies at `mail` and `post` are to be erased, each has a new version.
+const edited_copies: List<Text> = [
+  "b/day1/k signed",
+  "b/day1/mail signed",
+  "b/day2/k = b/day1/k",
+  "b/day2/mail amended",
+  "b/day1/l the order",
+  "b/day1/post the order",
+  "b/day1/scan the order",
+  "b/day2/l = b/day1/l",
+  "b/day2/post the new order",
+  "b/day2/scan that of a stranger",
+  "b/day2/other/same-size 7 bytes",
+]
+
+test "a search follows no new version, however late it meets a gap" with scenarios {
+  (command, unread) = each(
+    ("trace K", "other"),            // while listing
+    ("trace K", "other/same-size"),  // while judging the version
+    ("trace K", "other/later"),      // after following it
+    ("erase K", "other/later"),
+    ("repeat", "post"),   // in the next request
+    ("erase L", "scan"),  // while looking for the moves to remember
+    ("repeat", "scan"),
+  )
+
+  later: List<Text> = ["b/day3/mail last", "b/day2/other/later 4 by"]
+  with_backups(edited_copies + later, () => {
+    run_all(["trace K k --series b", "trace L l --series b"])
+    for name in ["K", "L"] {
+      run_all(["erase {name} --series b", "decide {name} erase 2"])
+    }
+
+    expect outcome_without("b/day2/{unread}", "{command} --series b").1.ends_with("incomplete")
+    for name in ["K", "L"] {
+      expect not tool("report {name}").stdout.contains("the version just before or after")
+    }
+  })
+}
+
+test "the next complete search follows the version, and it counts from then on" with scenarios {
+  with_backups(edited_copies, () => {
+    run_all(["trace K k --series b", "decide K erase 2"])
+    expect outcome_without("b/day2/other", "trace K --series b").0 == 1
+    expect explained()[2]
+      == "3. mail: flagged for review, has the name of item 2, but may be another document"
+    run_all(["trace K --series b"])
+    if each(false, true) {
+      expect outcome_without("b/day2/other", "trace K --series b").0 == 1
+    }
+
+    expect explained()[2]
+      == "3. mail: proposed for erasure, the version just before or after item 2"
+  })
+}
+
 // Whole commands in any order, on drawn backups. The model knows nothing of tracing. It only knows
 // what the officer has read and said, and so which names have to be gone.
 table Spot | path: Str {

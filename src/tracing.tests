@@ -515,7 +515,6 @@ fn Staged.go_through(edit self, stage: Stage) {
       for name in of_day { @left.push_unique(name) }
     }
     :erase_with_gap(owner, unread) => {
-      @models[Int(owner)].search(@all.filter(name => name.path != unread.name))
       @erase(owner, @left.filter(name => name.path != unread.name))
       @has_had_gap = true
     }
@@ -654,4 +653,19 @@ test "erasing in stages does so for every history of two names and three days" {
   }
 
   compare_stages(history, [:erase(:k), :expire(1), :change_disk])
+}
+
+test "whichever name an erasure couldn't read, the next search proposes no more for it" {
+  history = List.filled_by(3, _ => {
+    [each(Sketched.nothing, :x1), each(Sketched.nothing, :x2, :y2), :nothing, :nothing]
+  })
+
+  for unread in names_in(history) {
+    var staged = Staged.new(history)
+    staged.search_and_compare()
+    staged.go_through(:approve(:k))
+    staged.erase(:k, staged.left.filter(name => name != unread))
+    staged.has_had_gap = true
+    for name in staged.left { staged.compare_request_for(name) }
+  }
 }
