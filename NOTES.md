@@ -12,10 +12,6 @@
 - **May an edit that an erasure saw stay an edit?** It does, even if the snapshots are then thinned
   so that the erased name would have made it look like a move, or if a later snapshot has the same two
   contents by a move. A version that a search saw stays too.
-- **Should a version still count if only an incomplete search saw it?** It does. If the sign of a move
-  was in a folder that couldn't be read, a stranger's scan and its hard links stay proposed, even
-  after a complete search. That strains rules 7 and 8. The alternative is to flag all new versions
-  while a search has gaps.
 - **May `approve` take an item that was flagged in the report that I read?** It does, if another
   search has proposed it since, because `--up-to` only shuts out new numbers. The alternative is a
   code in each report that `approve` has to be given.
@@ -44,6 +40,7 @@
 9. An erasure never makes a search propose an item that it wouldn't propose if the erased names were
    still there.
 10. Erasing in stages still finds every hard link and version that erasing at the end would.
+11. A search that couldn't read everything never gets a new version proposed.
 
 ## Other rules
 Searching
@@ -67,6 +64,8 @@ Tracing and review
 - Two files are successive versions if they have one name in neighboring snapshots, unless the
   earlier one's contents moved to another name just then, or the later one's came from another. Any
   other file that had a traced name is flagged.
+- An incomplete search flags a new version, wherever its gap is, and the next complete one judges it
+  as usual. Hard links count in any search, and so do versions that an earlier one followed.
 - A move that the backups showed when one of its names was erased still counts, for every request in
   the list, and however the snapshots are renamed, provided their order stays. If its sign goes in
   some other way, it counts for a request whose search saw it, while the snapshots keep their names.
@@ -76,9 +75,10 @@ Tracing and review
     the erased name could have shown that as a move. That copy is known by its contents and its time
     to the second, so a restore has to keep the files' times.
   - if an erasure's search was incomplete, and the erased contents could have moved from or to a name
-    that it didn't read. Then only those edits of them that it saw are followed.
+    that it didn't read. A later search follows only those edits of them that it saw, and only if no
+    name that it missed shows a move.
 - A name that comes into sight only after the file's other names were erased is flagged. So is a
-  version that's first backed up after the one before it was erased.
+  version that no complete search saw until the one beside it was erased.
 - Empty files don't count as having the same contents.
 - Keeping an item, or taking back a decision to erase it, at once flags the undecided items that
   rested on it alone. A link or version that no search has followed waits for the next search.

@@ -53,7 +53,10 @@ pub fn trace(folder: Path, name: Str, typed_paths: [Text], areas: [Area]) -> Out
   }
 
   findings.warn_of_unused(list.marks)
-  findings.update(edit list.requests[at], list.marks)
+  findings.apply_to(edit list, (found, updated) => {
+    found.update(edit updated.requests[at], updated.marks)
+  })
+
   standing_list.save(folder, list)
   io.write_stdout(report.full(list.requests[at]))
   if status.is_search_complete(list.requests[at]) { :done } else { :work_is_open }

@@ -76,44 +76,13 @@ fn carry_out(folder: Path, edit list: StandingList, chosen: [Size], areas: [Area
   }
 
   // Whatever is removed had been approved in one of the chosen requests before this run began.
-  claim before remove_all(_, removed, found) {
-    every target in removed {
-      any at in chosen {
-        at < (old list).requests.size
-          and plan.may_remove(
-            target,
-            (old list).requests[at].items,
-            (old list).marks,
-            found.catalog,
-            found.evidence,
-          )
-      }
-    }
-  }
+  claim before remove_all(_, removed, found) { are_approved(removed, old list, chosen, found) }
 
   unlocking.recover(folder, areas)
-  var findings = Findings.gather(areas, list), targets = List<Target>()
+  var findings = Findings.gather(areas, list)
   findings.warn_of_unused(list.marks)
-  for at in chosen {
-    invariant standing_list.approves_nothing(old list, list)
-    invariant every target in targets {
-      any each in chosen {
-        each < (old list).requests.size
-          and plan.may_remove(
-            target,
-            (old list).requests[each].items,
-            list.marks,
-            findings.catalog,
-            findings.evidence,
-          )
-      }
-    }
-
-    findings.update(edit list.requests[at], list.marks)
-    targets.append(begin(edit list.requests[at], findings, proof_only(list.marks)))
-  }
-
-  findings.remember_moves(edit list.memory, targets)
+  targets =
+    findings.apply_to(edit list, (found, updated) => prepare(edit updated, chosen, edit found))
   for gap in findings.gaps { io.print_error("not searched: {gap}") }
   standing_list.save(folder, list)
   is_finished = remove_all(folder, targets, edit findings)
@@ -126,6 +95,44 @@ fn carry_out(folder: Path, edit list: StandingList, chosen: [Size], areas: [Area
   }
 
   if statuses.has(:name_outside) { :names_outside } else { :done }
+}
+
+// Brings the chosen requests up to date, and returns the names to remove.
+fn prepare(edit list: StandingList, chosen: [Size], edit findings: Findings) -> List<Target> {
+  claim standing_list.approves_nothing(old list, list)
+  claim are_approved(result, old list, chosen, findings)
+
+  var targets = List<Target>()
+  for at in chosen {
+    invariant standing_list.approves_nothing(old list, list)
+    invariant are_approved(targets, old list, chosen, findings)
+
+    findings.update(edit list.requests[at], list.marks)
+    targets.append(begin(edit list.requests[at], findings, proof_only(list.marks)))
+  }
+
+  findings.remember_moves(edit list.memory, targets)
+  targets
+}
+
+spec fn are_approved(
+  targets: [Target],
+  list: StandingList,
+  chosen: [Size],
+  found: Findings,
+) -> Bool {
+  every target in targets {
+    any at in chosen {
+      at < list.requests.size
+        and plan.may_remove(
+          target,
+          list.requests[at].items,
+          list.marks,
+          found.catalog,
+          found.evidence,
+        )
+    }
+  }
 }
 
 fn begin(edit request: Request, findings: Findings, marks: ProofOnly<[Mark]>) -> List<Target> {

@@ -33,6 +33,26 @@ pub fn Findings.gather(areas: [Area], list: StandingList) -> Findings {
   Findings { areas, catalog, evidence, detector, gaps, at }
 }
 
+// Files are read as they're needed, so this may still turn false.
+fn Findings.is_complete(self) -> Bool { @gaps.is_empty() }
+
+// Has `work` bring the list up to date. If it meets the search's first gap, it may have followed
+// versions as only a complete search may, so it's undone and run again.
+pub fn Findings.apply_to<T: Owned>(
+  edit self,
+  edit list: StandingList,
+  work: fn(edit Findings, edit StandingList) -> T,
+) -> T {
+  if @is_complete() {
+    before = copy list
+    result = work(edit self, edit list)
+    if @is_complete() { return result }
+    list = before
+  }
+
+  work(edit self, edit list)
+}
+
 // Adds what's new to the request's items, and records where each of them is.
 pub fn Findings.update(edit self, edit request: Request, marks: [Mark]) {
   claim requests.approves_nothing((old request).items, request.items)
@@ -44,9 +64,11 @@ pub fn Findings.update(edit self, edit request: Request, marks: [Mark]) {
 
   claim request.last_search is some(note) and note.gaps == @gaps
 
+  is_complete = @is_complete()
   tracing.trace(
     edit request,
     @catalog,
+    is_complete,
     edit @detector,
     edit @evidence,
     file => search.examine(@areas, @catalog, file, edit @gaps),
@@ -61,14 +83,16 @@ pub fn Findings.update(edit self, edit request: Request, marks: [Mark]) {
 pub fn Findings.remember_moves(edit self, edit memory: Memory, targets: [Target]) {
   claim identical(@catalog, old @catalog) and @evidence.keeps_readings(old @evidence)
 
+  is_complete = @is_complete()
   var seen = @detector.observe(
     targets,
     @catalog,
+    is_complete,
     edit @evidence,
     file => search.examine(@areas, @catalog, file, edit @gaps),
   )
 
-  if not @gaps.is_empty() {
+  if not @is_complete() {
     for target in targets { seen.suspect(target, @catalog, @evidence) }
   }
 
@@ -88,7 +112,7 @@ fn Findings.coverage(self) -> Coverage {
   Coverage {
     areas: @areas.map(area => area.real_path),
     trees: @areas.filter_map(area => if area.layout is :tree { area.real_path } else { none }),
-    is_complete: @gaps.is_empty(),
+    is_complete: @is_complete(),
   }
 }
 

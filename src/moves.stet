@@ -204,12 +204,14 @@ pub fn Detector.observe(
   edit self,
   targets: [Target],
   catalog: Catalog,
+  is_complete: Bool,
   edit evidence: Evidence,
   examine: fn(Size) -> Reading?,
 ) -> Memory {
   claim evidence.keeps_readings(old evidence)
 
   var seen = Memory {}, done = Set<Size>()
+  var edited = Map<Contents, Set<Size>>()  // the snapshots that have them on one side of an edit
   for target in targets {
     if done.has(target.file) { continue }
     copies = evidence.copies_of(target.file, examine)
@@ -221,16 +223,31 @@ pub fn Detector.observe(
       runs = catalog.runs_at(path)
       for at in 1..runs.size {
         if copies.has(runs[at - 1].file) != copies.has(runs[at].file) {
-          @observe_pair(edit seen, path, runs[at - 1], runs[at], catalog, edit evidence, examine)
+          @observe_pair(
+            edit seen,
+            edit edited,
+            path,
+            runs[at - 1],
+            runs[at],
+            catalog,
+            edit evidence,
+            examine,
+          )
         }
       }
     }
   }
 
-  edited = Set.of(seen.edits.keys().flat_map(each => [each.before, each.after]))
   for target in targets {
     contents = contents_of(target, evidence)
-    if edited.has(contents) {
+    snapshots = edited.get(contents) else continue
+
+    // A name that an incomplete search didn't see beside an edit may yet show it to be a move.
+    runs = catalog.runs_at(target.path)
+    if is_complete
+        or snapshots.all(
+          at => runs.any(run => run.file == target.file and run.first <= at <= run.last)
+        ) {
       seen.bystanders.add(Bystander { path: target.path, contents })
     }
   }
@@ -275,6 +292,7 @@ fn Memory.add_partings(edit self, copies: Set<Size>, paths: Set<Text>, catalog: 
 fn Detector.observe_pair(
   edit self,
   edit seen: Memory,
+  edit edited: Map<Contents, Set<Size>>,
   path: Str,
   earlier: Run,
   later: Run,
@@ -293,5 +311,7 @@ fn Detector.observe_pair(
     seen.moves.add(SeenMove { replacement, other_path })
   } else if not @recalls(catalog, replacement, earlier, later) {
     seen.edits.add(replacement)
+    edited.get_or_insert(before, Set()).add(earlier.last)
+    edited.get_or_insert(after, Set()).add(later.first)
   }
 }

@@ -59,11 +59,17 @@ pub fn read_sketched(catalog: Catalog, file: Size) -> Reading? {
 }
 
 // Returns what the search has read.
-pub fn trace_with(edit request: Request, catalog: Catalog, take detector: Detector) -> Evidence {
+pub fn trace_with(
+  edit request: Request,
+  catalog: Catalog,
+  take detector: Detector,
+  has_gap: Bool = false,
+) -> Evidence {
   var evidence = Evidence.new(catalog)
   tracing.trace(
     edit request,
     catalog,
+    not has_gap,
     edit detector,
     edit evidence,
     file => read_sketched(catalog, file),
@@ -113,14 +119,20 @@ pub fn begin_erasure(
 ) -> List<Target> {
   var detector = Detector.new(list.memory, list.requests), targets = List<Target>()
   edit request = list.requests[at]
-  var evidence = trace_with(edit request, catalog, detector)
+  var evidence = trace_with(edit request, catalog, detector, has_gap)
   for item in 0..request.items.size {
     of_item = plan.targets_of(request.items[item], catalog, evidence, proof_only([]))
     if not of_item.is_empty() { request.begin_removal(item, Clock.now()) }
     targets.append(of_item)
   }
 
-  var seen = detector.observe(targets, catalog, edit evidence, file => read_sketched(catalog, file))
+  var seen = detector.observe(
+    targets,
+    catalog,
+    not has_gap,
+    edit evidence,
+    file => read_sketched(catalog, file),
+  )
   if has_gap {
     for target in targets { seen.suspect(target, catalog, evidence) }
   }

@@ -7,9 +7,11 @@ import ./requests { Change, Clue, Contents, Move, Request }
 import ./trail { Tie, TieKind }
 
 // Adds what the catalog has for a request to its items and ties. No decision is made or changed.
+// A search that isn't complete follows no new version, since it may have missed the sign of a move.
 pub fn trace(
   edit request: Request,
   catalog: Catalog,
+  is_complete: Bool,
   edit detector: Detector,
   edit evidence: Evidence,
   examine: fn(Size) -> Reading?,
@@ -17,7 +19,7 @@ pub fn trace(
   claim requests.keeps_decisions((old request).items, request.items)
   claim evidence.keeps_readings(old evidence)
 
-  var tracer = Tracer { request, catalog, detector }
+  var tracer = Tracer { request, catalog, is_complete, detector }
   for at, item in request.items { tracer.positions[(item.path, item.contents)] = at }
   for position, tie in request.ties { tracer.tie_positions[(tie.kind, tie.items)] = position }
   for move in request.moves { tracer.earlier_moves[move.change] = move.other_path }
@@ -36,6 +38,7 @@ pub fn trace(
 type Tracer {
   request: Request,
   catalog: read Catalog,
+  is_complete: Bool,
   detector: Detector,
   positions: Map<(Text, Contents), Size> = Map(),  // of the request's items
   tie_positions: Map<(TieKind, List<Size>), Size> = Map(),
@@ -170,7 +173,9 @@ fn Tracer.follow(edit self, at: Size, edit evidence: Evidence, examine: fn(Size)
       reading = evidence.reading(neighbor.file, examine) else continue
       if reading.contents == item.contents { continue }
       (earlier, later) = if other < position { (neighbor, run) } else { (run, neighbor) }
-      if @are_versions(item.path, earlier, later, edit evidence, examine) {
+
+      // An incomplete search asks too, so that it records the moves that it does see.
+      if @are_versions(item.path, earlier, later, edit evidence, examine) and @is_complete {
         version = @add(item.path, reading.contents, :version(at))
         @cross(@add_tie(:versions, [at, version]))
       }

@@ -118,7 +118,7 @@ test "only files of a traced size are read" {
   var request = Request.new("K-17"), evidence = Evidence.new(catalog), files_read = List<Size>()
   request.add_known_path("k")
   var detector = before_any_erasure()
-  trace(edit request, catalog, edit detector, edit evidence, file => {
+  trace(edit request, catalog, true, edit detector, edit evidence, file => {
     files_read.push(file)
     read_sketched(catalog, file)
   })
