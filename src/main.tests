@@ -434,6 +434,31 @@ test "a snapshot that's moved away during the erasure keeps its file from being 
   })
 }
 
+// Kills an erasure once it has removed the name `last`.
+fn erase_until(last: Str) {
+  process = start_command("--list list erase K --series b")
+  while is_on_disk(last) and process.exit_code() is none { scenarios.wait(1ms) }
+  process.signal(:kill)
+  _ = process.wait_for_exit(1m)
+}
+
+fn move_away(path: Str, to: Str = "archive") {
+  main_host().edit_disk(disk => { disk.ignores_modes = true })
+  on_disk(() => io.rename(at(path), at(to)))
+}
+
+test "a snapshot that's moved after a killed erasure has its files no longer found" with scenarios {
+  with_backups(["b/day1/kunden/17/a one", "b/day2/kunden/17/b two"], () => {
+    run_all(["trace K kunden/17 --series b", "approve K --up-to 2"])
+    erase_until("b/day1/kunden/17/a")
+    move_away("b/day2")
+    erased = tool("erase K --series b")
+    expect erased.exit_code == 0 and is_on_disk("archive/kunden/17/b")
+    expect headings(erased.stdout)[1] == "2. kunden/17/b: no longer found"
+    expect not erased.stdout.contains("removed")
+  })
+}
+
 test "two erasures at once, from one list or two, leave each folder as it was" with scenarios {
   set_time_limit(300s)
   with_two_days_approved(expected => {
