@@ -459,6 +459,20 @@ test "a snapshot that's moved after a killed erasure has its files no longer fou
   })
 }
 
+test "wherever an erasure is killed, a file that's then moved away isn't called removed"
+    with scenarios {
+  run_as_written()  // The tests above try these commands with damaged input.
+  set_time_limit(300s)
+  with_backups(["b/day1/k/a one", "b/day2/k/a one", "b/day2/k/b two"], () => {
+    run_all(["trace K k --series b", "approve K --up-to 2"])
+    _ = erase_while(each(1..=most_operations), process => process.signal(:kill)) else return
+    move_away("b/day2")
+    shown = headings(tool("erase K --series b").stdout)
+    if is_on_disk("archive/k/a") { expect shown[0] == "1. k/a: no longer found" }
+    if is_on_disk("archive/k/b") { expect shown[1] == "2. k/b: no longer found" }
+  })
+}
+
 test "two erasures at once, from one list or two, leave each folder as it was" with scenarios {
   set_time_limit(300s)
   with_two_days_approved(expected => {
@@ -535,6 +549,19 @@ test "a file that outlasted its erasure and was moved away isn't called removed"
     on_disk(() => io.rename("b/day1", "archive"))
     expect outcome("erase K --series b") == (0, "K: 1 no longer found")
     expect tool("report K").stdout.contains("in none of the searched snapshots\n")
+  })
+}
+
+test "a file that's restored before its erasure is still called fully removed" with scenarios {
+  with_backups(three_days, () => {
+    review_three_days()
+    if each(false, true) {
+      restore(["b/day1/other two"])
+      expect outcome("erase K --series b") == (0, "K: 1 kept by the reviewer; 4 no longer found")
+    }
+
+    restore(three_days)
+    expect outcome("erase K --series b") == (0, "K: 1 kept by the reviewer; 4 fully removed")
   })
 }
 
@@ -1197,6 +1224,63 @@ test "whichever folders are searched, no file that has a name is called gone" (
   })
 }
 
+// Each of three snapshots has k/0 and k/1. A snapshot that's moved twice is back in the series.
+type Event = erase(item: u8) | move(Day) | expire(Day)
+type Day = Int where 0 <= it <= 2
+type Events = List<Event> where 4 <= it.size <= 8
+
+fn name_at(position: Int) -> Text { "day{position / 2}/k/{position % 2}" }
+
+fn files_left(files: [Stored; 6]) -> Set<Stored> {
+  var left = Set<Stored>()
+  for position, file in files {
+    if is_on_disk("b/{name_at(position)}") or is_on_disk(name_at(position)) { left.add(file) }
+  }
+
+  left
+}
+
+test "an item is fully removed just if erasures took the last name of each of its files" (
+  files: [Stored; 6],
+  events: Events,
+) with scenarios {
+  set_time_limit(120s)
+  paths = List.filled_by(6, position => "b/{name_at(position)}")
+  with_backups(files_at(paths, files) + ["b/day3/other"], () => {
+    run_all(["trace K k --series b"])
+    main_host().edit_disk(disk => { disk.ignores_modes = true })
+    var files_of = Map<Listed, Set<Stored>>(), erased = Set<Stored>(), has_expired = false
+    for position, file in files {
+      files_of.get_or_insert(("k/{position % 2}", file.size), Set()).add(file)
+    }
+
+    for event in events + [Event.erase(0)] {
+      match event {
+        :erase(item) => {
+          before = files_left(files)
+          run_all(["decide K erase {Int(item) % files_of.size + 1}", "erase K --series b"])
+          erased.add_all(before.difference(files_left(files)))
+        }
+        :move(day) => if is_on_disk("day{day}") {
+          move_away("day{day}", "b/day{day}")
+        } else if is_on_disk("b/day{day}") {
+          move_away("b/day{day}", "day{day}")
+        }
+        :expire(day) => {
+          on_disk(() => io.remove_tree(at("b/day{day}")))
+          has_expired = true
+        }
+      }
+
+      for (item, status) in listed_items() {
+        is_erased = erased.has_all(files_of.get(item) else panic("no other item is traced"))
+        if status == "fully removed" { expect is_erased }
+        if is_erased and not has_expired { expect status == "fully removed" }
+      }
+    }
+  })
+}
+
 // The series' own folder is above the snapshots' tops, so it only counts when it's a tree.
 table Shelf | path: Str {
   series    | "b"
@@ -1210,7 +1294,7 @@ table Shelf | path: Str {
 
 type Shelves = List<Shelf> where 1 <= it.size <= 2
 
-const shelved = [
+const shelved: List<Text> = [
   "b/day1/k/bills/2025/a",
   "b/day1/k/bills/b",
   "b/day1/k/bills.old/c",
@@ -1219,11 +1303,12 @@ const shelved = [
   "b/day2/f",
 ]
 
-fn shelved_files(files: [Stored; 6]) -> List<Text> {
-  List.filled_by(shelved.size, position => {
+// Returns these files at these paths, as `make_files` takes them.
+fn files_at(paths: [Text], files: [Stored]) -> List<Text> {
+  List.filled_by(paths.size, position => {
     first = files.find(files[position]) else panic("it's one of them")
-    source = if first == position { "x".repeat(files[first].size) } else { "= {shelved[first]}" }
-    "{shelved[position]} {source}"
+    source = if first == position { "x".repeat(files[first].size) } else { "= {paths[first]}" }
+    "{paths[position]} {source}"
   })
 }
 
@@ -1234,7 +1319,7 @@ fn names_kept_by(marked: [Shelf], files: [Stored; 6]) -> List<Text> {
   positions.filter(it => below.any(other => files[other] == files[it])).map(it => copy shelved[it])
 }
 
-fn shelved_on_disk() -> List<Text> { shelved.filter(path => is_on_disk(path)).map(it => copy it) }
+fn shelved_on_disk() -> List<Text> { shelved.filter(path => is_on_disk(path)) }
 
 test "just the files below marked folders outlast an erasure, under all of their names" (
   files: [Stored; 6],
@@ -1242,7 +1327,7 @@ test "just the files below marked folders outlast an erasure, under all of their
   is_tree: Bool,
 ) with scenarios {
   set_time_limit(120s)
-  with_backups(shelved_files(files), () => {
+  with_backups(files_at(shelved, files), () => {
     (known, area) = if is_tree { ("day1 day2", "--tree b") } else { ("k archive f", "--series b") }
     run_all(["trace K {known} {area}", "approve K --up-to 6"])
     for shelf in marked { on_disk(() => mark_folder(shelf.path, "AO")) }
@@ -1255,7 +1340,7 @@ test "just the files below marked folders outlast an erasure, under all of their
 
 test "that holds if a part of the marked folder can't be read" (files: [Stored; 6]) with scenarios {
   set_time_limit(120s)
-  with_backups(shelved_files(files), () => {
+  with_backups(files_at(shelved, files), () => {
     run_all(["trace K k archive f --series b", "approve K --up-to 6"])
     on_disk(() => mark_folder(Shelf.bills.path, "AO"))
     on_disk(() => file_details.chmod(at(Shelf.year.path), 0))
