@@ -15,11 +15,10 @@
 - **May `approve` take an item that was flagged in the report that I read?** It does, if another
   search has proposed it since, because `--up-to` only shuts out new numbers. The alternative is a
   code in each report that `approve` has to be given.
-- **Is a file gone if a complete search of its folders misses it?** It's "no longer found", with exit
-  code 0, as after an expiry. But its snapshot may have been moved, a `--tree` not mounted, or another
-  disk mounted there. If that happens between a killed erasure and the next, the file is even "fully
-  removed", and a folder that was left unlocked stays so, with a warning. The alternative is that the
-  officer confirms each file that the program didn't see go.
+- **Does a restored file take the place of one that went missing?** It does if a search finds the item
+  in new files only, in as many snapshots as before, with the same first and last. Erasing those is
+  then "fully removed", though the old files may have been moved and not destroyed. Otherwise a
+  restore, or a new device number, between trace and erasure would leave every item "no longer found".
 - **Should `weekly.0` come before `monthly.0`?** Words are ordered by the alphabet, so in rsnapshot's
   layout the monthly snapshots are taken to lie between the daily and the weekly ones. Versions are
   then judged between the wrong neighbors. The alternative is a fixed order for those words.
@@ -30,6 +29,7 @@
 3. A file that's marked for retention is kept and reported, whatever else has been decided. One
    below a marked folder is never removed, under any of its names in that search.
 4. A file is never called fully removed if its link count shows a name outside the searched folders.
+   An item is called that only if this program removed its file's last name.
 5. Everything else stays as it was. Each folder gets its mode and time back, and after a crash the
    next erasure sees to that.
 6. Every hard link and successive version of the customer's files is found, or else the report says
@@ -116,11 +116,15 @@ Erasing
   search, unless that file is already reported for a name outside. So is one that an incomplete search
   doesn't find, even if its file is in sight under some name.
 - An item that's still found after an erasure, and then goes in some other way, is "no longer found".
+- So is an item of which any one file went missing, even if the erasure removed its other copies. That
+  includes a file whose last name went in a killed erasure, or in another request's `erase`. If the
+  file turns up again and is erased, the item is "fully removed".
 - Searching a folder with `--series` doesn't confirm what was last seen there with `--tree`.
 - A folder is skipped and reported if this user couldn't restore its time or its set-group-ID bit.
   Root removes names from such a set-group-ID folder without unlocking it, if it may.
 - After a crash, the unlocked folder is known by its inode and its birth time. On a disk that keeps no
-  birth times, a later folder with that inode and path is taken for it.
+  birth times, a later folder with that inode and path is taken for it. If its snapshot has left the
+  searched folders, it stays unlocked, with a warning.
 - The time that's restored is the modification time. Linux itself updates the change time of those
   folders, and may update the access time of whatever is read.
 

@@ -7,6 +7,7 @@ import server/scenarios {
   CommandResult, check_concurrent, main_host, read_file, run_command, start_command, write_file,
 }
 import ./backups { at, make_files, mark_folder, picture, seal, without }
+import ./standing_list
 
 // The contract began as a scan, was renamed and then changed. The mail has a copy of it.
 const three_days: List<Text> = [
@@ -360,6 +361,17 @@ fn with_two_days_approved(scene: fn([Text])) {
 
 fn is_on_disk(path: Str) -> Bool { on_disk(() => io.exists(at(path))) }
 
+// If the last erasure removed k/a but couldn't save that, the next can't tell where it went.
+fn expect_erasure_finishes() {
+  is_gone = not is_on_disk("b/day1/k/a") and not is_on_disk("b/day2/k/a")
+
+  // This runs no command, since a simulation may cut the power after one and so undo the last save.
+  saved = on_disk(() => standing_list.load("list") catch e { panic("{e}") })
+  is_unsaved = is_gone and saved.requests[0].items[0].whereabouts.presence is not none
+  status = if is_unsaved { "no longer found" } else { "fully removed" }
+  expect outcome("erase K --series b") == (3, two_days_erased.replace("fully removed", status))
+}
+
 test "after a kill, a power cut or a failing disk, erasing again finishes the job" with scenarios {
   set_time_limit(300s)
   with_two_days_approved(expected => {
@@ -370,7 +382,7 @@ test "after a kill, a power cut or a failing disk, erasing again finishes the jo
     }
 
     expect not report.contains("k/b: fully removed")
-    expect outcome("erase K --series b") == (3, two_days_erased)
+    expect_erasure_finishes()
     main_host().power_loss()
     main_host().start()
     expect backup() == expected
@@ -398,7 +410,7 @@ test "Ctrl-C leaves no folder unlocked" with scenarios {
   with_two_days_approved(expected => {
     _ = erase_while(each(1..=most_operations), process => process.signal(:int))
     expect without(backup(), ["day1/k/a", "day1/k/b", "day2/k/a"]) == expected
-    expect outcome("erase K --series b") == (3, two_days_erased)
+    expect_erasure_finishes()
   })
 }
 
@@ -549,6 +561,18 @@ test "a file that outlasted its erasure and was moved away isn't called removed"
     on_disk(() => io.rename("b/day1", "archive"))
     expect outcome("erase K --series b") == (0, "K: 1 no longer found")
     expect tool("report K").stdout.contains("in none of the searched snapshots\n")
+  })
+}
+
+test "a new backup doesn't stand in for a copy that was moved away" with scenarios {
+  with_backups(["b/day1/k one", "b/day2/k one"], () => {
+    run_all(["trace K k --series b", "approve K --up-to 1"])
+    move_away("b/day2")
+    on_disk(() => make_files(["b/{each("day2", "day3")}/k one"]))
+    expect outcome("erase K --series b") == (0, "K: 1 no longer found")
+    report = tool("report K").stdout
+    expect report.contains("removed from the searched folders at ")
+    expect report.count(" went missing, and may still exist elsewhere\n") == 1
   })
 }
 

@@ -1,4 +1,5 @@
 // The report on a request, for the review and for the record. It numbers items from 1.
+import ./catalog { FileId }
 import ./names { show }
 import ./requests { Clue, Item, Request }
 import ./retention { Mark }
@@ -75,13 +76,16 @@ fn details(item: Item, traced_by: Clue?, status: Status) -> List<Text> {
     )
   } else if item.removed_at() is some(time) {
     lines.push("removed from the searched folders at {time}")
+    for file in item.whereabouts.lost {
+      lines.push("{describe_file(file.id)} went missing, and may still exist elsewhere")
+    }
   } else {
     lines.push("in none of the searched snapshots")
   }
 
   if item.retention is some(reason) { lines.push("marked for retention: {show(reason)}") }
   for file in item.whereabouts.files {
-    inode = "inode {file.id.inode} of device {file.id.device}"
+    inode = describe_file(file.id)
     if file.names_outside > 0 {
       count = file.names_outside.with_noun("name", "names")
       lines.push("the link count of {inode} showed {count} outside the searched folders")
@@ -97,6 +101,8 @@ fn details(item: Item, traced_by: Clue?, status: Status) -> List<Text> {
 
   lines
 }
+
+fn describe_file(id: FileId) -> Text { "inode {id.inode} of device {id.device}" }
 
 fn describe_areas(file: StoredFile) -> List<Text> {
   file.areas.map(area => show(area) + if file.trees.has(area) { ", as a single tree" } else { "" })

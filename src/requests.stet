@@ -130,6 +130,14 @@ pub fn Request.begin_removal(edit self, at: Size, now: Moment) {
   @items[at].was_found_since = false
 }
 
+// An erasure that ends saves what it has removed. If an item was last saved as present, any erasure
+// of it was cut short, and may never have reached it.
+pub fn Request.forget_unfinished_removals(edit self) {
+  for edit item in @items {
+    if item.whereabouts.presence is not none { item.was_found_since = true }
+  }
+}
+
 // Returns for each item the clue by which it counts as the customer's, or none if it doesn't.
 pub fn Request.traced(self) -> List<Clue?> { trail.follow(@items, @ties) }
 

@@ -46,7 +46,9 @@ pub fn load(folder: Path) -> StandingList {
     fail ListError.missing
   }
 
-  json.decode_saved<StandingList>(saved) catch e { fail ListError.damaged("{e}") }
+  var list = json.decode_saved<StandingList>(saved) catch e { fail ListError.damaged("{e}") }
+  for edit request in list.requests { request.forget_unfinished_removals() }
+  list
 }
 
 pub fn save(folder: Path, list: StandingList) {

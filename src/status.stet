@@ -36,7 +36,11 @@ fn status_of(request: Request, at: Size, is_traced: Bool) -> Status {
   // A file that couldn't be read is in sight, and may still have this very name.
   if not is_search_complete(request) { return :unconfirmed }
   if not files.is_empty() { return :other_name }
-  if item.removed_at() is none { :not_found } else { :fully_removed }
+  if item.removed_at() is none or not item.whereabouts.lost.is_empty() {
+    :not_found
+  } else {
+    :fully_removed
+  }
 }
 
 pub fn is_search_complete(request: Request) -> Bool {
@@ -68,6 +72,9 @@ spec fn is_truthful(status: Status, item: Item, request: Request) -> Bool {
       and not files.is_empty()
       and every file in files { file.is_in_sight and file.names_outside == 0 }
     :not_found => is_confirmed and files.is_empty()
-    :fully_removed => is_confirmed and files.is_empty() and item.removed_at() is not none
+    :fully_removed => is_confirmed
+      and files.is_empty()
+      and item.whereabouts.lost.is_empty()
+      and item.removed_at() is not none
   }
 }

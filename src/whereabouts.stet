@@ -16,8 +16,13 @@ pub data StoredFile {
 // How many snapshots have an item, and the full paths of the first and last of them.
 pub data Presence { snapshots: Int, first: Text, last: Text }
 
+// A file that a complete search has missed, though no erasure saw its last name go. It may only
+// have been moved. `presence` is where the item was just before, if that search saw the file.
+pub data LostFile { id: FileId, presence: Presence? }
+
 pub type Whereabouts {
   pub readonly files: List<StoredFile> = [],
+  pub readonly lost: List<LostFile> = [],
   pub readonly presence: Presence? = none,
 }
 
@@ -65,25 +70,62 @@ pub fn Whereabouts.update(
     }
   }
 
+  // Any file stays on record until its link count has been seen at zero, or a restore replaces it.
+  claim every id: FileId {
+    if (old self).knows(id) and not @knows(id) {
+      is_seen_gone(catalog, id) or (old self).is_replaced(id, found, old presence)
+    }
+  }
+
+  may_be_restored = presence is not none and not found.any(id => @knows(id))
   for id in found {
     if not @files.any(file => file.id == id) {
       @files.push(StoredFile { id, areas: coverage.areas, trees: coverage.trees })
     }
   }
 
+  for file in @files {
+    if file.is_lost(catalog, coverage) {
+      @lost.push(LostFile {
+        id: file.id,
+        presence: if file.is_in_sight { @presence } else { none },
+      })
+    }
+  }
+
+  @lost.retain(file => {
+    is_replaced = may_be_restored and file.presence == presence
+    not (found.has(file.id) or is_seen_gone(catalog, file.id) or is_replaced)
+  })
+
   @files = @files.filter_map(file => file.after_search(catalog, coverage))
   @presence = presence
+}
+
+fn Whereabouts.knows(self, id: FileId) -> Bool {
+  @files.any(file => file.id == id) or @lost.any(file => file.id == id)
+}
+
+// The item is where it was when it had this file, and all of its files are new.
+spec fn Whereabouts.is_replaced(self, id: FileId, found: [FileId], presence: Presence?) -> Bool {
+  presence is not none
+    and (every each in found { not @knows(each) })
+    and (presence == @presence or any file in @lost { file.id == id and file.presence == presence })
 }
 
 pub spec fn Whereabouts.has_name_outside(self, id: FileId) -> Bool {
   any file in @files { file.id == id and file.names_outside > 0 }
 }
 
-spec fn is_seen_gone(catalog: Catalog, id: FileId) -> Bool {
+fn is_seen_gone(catalog: Catalog, id: FileId) -> Bool {
   catalog.file_with(id) is some(seen) and seen.links == 0
 }
 
-// Returns none if the file has no name left anywhere.
+fn StoredFile.is_lost(self, catalog: Catalog, coverage: Coverage) -> Bool {
+  catalog.file_with(@id) is none and coverage.covers(self) and @names_outside == 0
+}
+
+// Returns none if the file has no name left anywhere, or is lost.
 fn StoredFile.after_search(self, catalog: Catalog, coverage: Coverage) -> StoredFile? {
   if catalog.file_with(@id) is some(seen) {
     if seen.links == 0 { return none }
@@ -93,6 +135,6 @@ fn StoredFile.after_search(self, catalog: Catalog, coverage: Coverage) -> Stored
     return StoredFile { id: @id, areas: coverage.areas, trees: coverage.trees, names_outside }
   }
 
-  if coverage.covers(self) and @names_outside == 0 { return none }
+  if @is_lost(catalog, coverage) { return none }
   StoredFile { ..self, is_in_sight: false }
 }

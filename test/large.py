@@ -67,15 +67,23 @@ def kill_an_erasure():
 build()
 set_folder_modes(0o555)
 try:
+    before = picture()
     expected = {
         path: seen
-        for path, seen in picture().items()
+        for path, seen in before.items()
         if os.path.isdir(path) or not ("/kunden/17/" in path or "/ablage/" in path)
     }
     assert run("trace", "K", "kunden/17", "--series", "backup") == "K: 45 proposed for erasure"
     run("approve", "K", "--up-to", "45")
+    items = {(path.split("/", 2)[2], seen[0]) for path, seen in before.items() if path not in expected}
     kill_an_erasure()
-    assert run("erase", "K", "--series", "backup") == "K: 45 fully removed"
+
+    # If the kill came late, the files that were gone by then aren't on record as removed.
+    left = {seen[0] for seen in picture().values()}
+    lost = sum(inode not in left for _, inode in items) if "approved" in run("report") else 0
+    counts = {"no longer found": lost, "fully removed": 45 - lost}
+    summary = "; ".join(f"{count} {status}" for status, count in counts.items() if count)
+    assert run("erase", "K", "--series", "backup") == f"K: {summary}"
     assert picture() == expected
 finally:
     set_folder_modes(0o755)
