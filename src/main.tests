@@ -1017,6 +1017,50 @@ test "the next complete search follows the version, and it counts from then on" 
   })
 }
 
+// Item 4 is flagged, until a search follows it as a version of item 3.
+fn with_reply_flagged(scene: fn()) {
+  files: List<Text> = [
+    "b/2026-01-01/mail/a.pdf offer",
+    "b/2026-01-02/mail/a.pdf reply",
+    "b/2026-01-03/kunden/17/a.pdf offer",
+    "b/2026-01-03/kunden/17/b.pdf reply",
+  ]
+
+  with_backups(files, () => {
+    expect tool("trace K kunden/17 --series b").exit_code == 0
+    expect tool("erase K --series b").exit_code == 1
+    expect outcome("decide K erase 3")
+      == (0, "K: 2 proposed for erasure; 1 flagged for review; 1 approved, not yet removed")
+    scene()
+  })
+}
+
+fn refused_as_unread(items: Str) -> CommandResult {
+  refused(
+    "nothing was approved. Run `trace` and read what has been proposed since the last report: {items}"
+  )
+}
+
+test "an item that a repeat has proposed isn't approved until its report is printed"
+    with scenarios {
+  with_reply_flagged(() => {
+    expect tool("retain */rechungen --reason AO") == CommandResult {}
+    expect tool("repeat --series b") == CommandResult {
+      exit_code: 1,
+      stdout: "K: 3 proposed for erasure; 1 fully removed\n",
+      stderr: "mark covers no file: */rechungen\n",
+    }
+
+    saved = read_file("list/list.json")
+    expect tool("approve K --up-to 4") == refused_as_unread("item 4 (mail/a.pdf)")
+    expect read_file("list/list.json") == saved
+    traced = tool("trace K --series b")
+    expect (traced.exit_code, traced.stderr) == (0, "mark covers no file: */rechungen\n")
+    expect tool("approve K --up-to 4")
+      == CommandResult { stdout: "K: 3 approved, not yet removed; 1 fully removed\n" }
+  })
+}
+
 // Whole commands in any order, on drawn backups. The model knows nothing of tracing. It only knows
 // what the officer has read and said, and so which names have to be gone.
 table Spot | path: Str {
