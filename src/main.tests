@@ -361,13 +361,16 @@ fn with_two_days_approved(scene: fn([Text])) {
 
 fn is_on_disk(path: Str) -> Bool { on_disk(() => io.exists(at(path))) }
 
+fn saved_request() -> requests.Request {
+  on_disk(() => standing_list.load("list") catch e { panic("{e}") }).requests[0]
+}
+
 // If the last erasure removed k/a but couldn't save that, the next can't tell where it went.
 fn expect_erasure_finishes() {
   is_gone = not is_on_disk("b/day1/k/a") and not is_on_disk("b/day2/k/a")
 
   // This runs no command, since a simulation may cut the power after one and so undo the last save.
-  saved = on_disk(() => standing_list.load("list") catch e { panic("{e}") })
-  is_unsaved = is_gone and saved.requests[0].items[0].whereabouts.presence is not none
+  is_unsaved = is_gone and saved_request().items[0].whereabouts.presence is not none
   status = if is_unsaved { "no longer found" } else { "fully removed" }
   expect outcome("erase K --series b") == (3, two_days_erased.replace("fully removed", status))
 }
@@ -1061,6 +1064,49 @@ test "an item that a repeat has proposed isn't approved until its report is prin
   })
 }
 
+test "only that request's report from a search, or a decision, ends the refusal" with scenarios {
+  (commands, exit_code) = each(
+    ("report K", 2),
+    ("repeat --series b", 2),
+    ("trace L mail --series b", 2),
+    ("trace K mistyped --series b", 2),
+    ("decide K keep 4,decide K undecided 4", 2),
+    ("erase K --series b", 0),
+    ("decide K erase 4", 0),
+    ("decide K keep 4", 0),
+    ("decide K undecided 3", 0),  // Item 4 is then flagged again.
+  )
+
+  with_reply_flagged(() => {
+    run_all(["repeat --series b", "approve K --up-to 3"])
+    for command in commands.split(',') { _ = tool(command) }
+    expect tool("approve K --up-to 4").exit_code == exit_code
+  })
+}
+
+test "an item that was last read as retained isn't approved unseen either" with scenarios {
+  with_backups(["b/day1/k/a one", "b/day1/k/b two"], () => {
+    run_all(["retain k --reason AO", "trace K k --series b", "erase K --series b"])
+    run_all(["release k", "repeat --series b"])
+    expect tool("approve K --up-to 2") == refused_as_unread("item 1 (k/a), item 2 (k/b)")
+  })
+}
+
+test "whatever cuts a search short, no item is approved that its report didn't show"
+    with scenarios {
+  run_as_written()  // The tests above try these commands with damaged input.
+  set_time_limit(300s)
+  with_reply_flagged(() => {
+    if each(false, true) { run_all(["repeat --series b"]) }
+    command = each("trace K", "erase K", "repeat")
+    printed = simulate(() => tool("{command} --series b")).stdout
+    _ = tool("approve K --up-to 4")
+    if explained()[3].starts_with("4. mail/a.pdf: approved") {
+      expect printed.contains("4. mail/a.pdf: proposed for erasure")
+    }
+  })
+}
+
 // Whole commands in any order, on drawn backups. The model knows nothing of tracing. It only knows
 // what the officer has read and said, and so which names have to be gone.
 table Spot | path: Str {
@@ -1104,6 +1150,7 @@ data Officer {
   approved: Set<Listed> = Set(),
   retained: Set<Listed> = Set(),  // as of the last search
   has_erased: Bool = false,
+  unread: Set<Listed> = Set(),  // what a repeat has proposed since a search printed the report
 }
 
 fn Officer.new(days: [[Stored?; 4]; 3], exported: Stored) -> Officer {
@@ -1158,9 +1205,18 @@ fn listed_items() -> List<(Listed, Text)> {
   })
 }
 
+// Returns true if the item is traced and undecided, which a report doesn't say of a retained one.
+fn is_open_to_approval(listed: Listed) -> Bool {
+  request = saved_request()
+  position = request.items.find_where(item => (item.path, item.contents.size) == listed)
+    else panic("it's in the report")
+  request.items[position].decision is :undecided and request.traced()[position] is not none
+}
+
 fn Officer.act(edit self, act: Act, shown: [(Listed, Text)]) {
   unused = @marked.filter(spot => not @left.any(name => name.spot == spot))
   warnings = unused.map(spot => "mark covers no file: {spot.path}\n").join("")
+  if act is :trace | :erase { @unread = Set() }
   match act {
     :trace => {
       traced = tool("trace K --series b")
@@ -1169,7 +1225,9 @@ fn Officer.act(edit self, act: Act, shown: [(Listed, Text)]) {
     }
     :approve(up_to) => {
       read = shown[..shown.size - Int(up_to) % shown.size]
-      run_all(["approve K --up-to {read.size}"])
+      is_refused = read.any(((item, _)) => @unread.has(item) and is_open_to_approval(item))
+      expect tool("approve K --up-to {read.size}").exit_code == if is_refused { 2 } else { 0 }
+      if is_refused { return }
       for (item, status) in read {
         if status == "proposed for erasure" { @approved.add(item) }
       }
@@ -1193,6 +1251,9 @@ fn Officer.act(edit self, act: Act, shown: [(Listed, Text)]) {
     :repeat => {
       expect tool("repeat --series b").stderr == warnings
       if @has_erased { @erase() }
+      for position, (item, status) in listed_items()[..shown.size] {
+        if status == "proposed for erasure" and shown[position].1 != status { @unread.add(item) }
+      }
     }
     :restore => {
       on_disk(() => io.remove("export"))
