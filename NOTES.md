@@ -12,9 +12,6 @@
 - **May an edit that an erasure saw stay an edit?** It does, even if the snapshots are then thinned
   so that the erased name would have made it look like a move, or if a later snapshot has the same two
   contents by a move. A version that a search saw stays too.
-- **May `approve` take an item that was flagged in the report that I read?** It does, if another
-  search has proposed it since, because `--up-to` only shuts out new numbers. The alternative is a
-  code in each report that `approve` has to be given.
 - **Does a restored file take the place of one that went missing?** It does if a search finds the item
   in new files only, in as many snapshots as before, with the same first and last. Erasing those is
   then "fully removed", though the old files may have been moved and not destroyed. Otherwise a
@@ -84,6 +81,9 @@ Tracing and review
   rested on it alone. A link or version that no search has followed waits for the next search.
 - A search changes no item's number. A decided item keeps the line that it had when it was decided,
   unless it turns out to be at a known path.
+- `approve` refuses an item that a `repeat` has turned into a proposed one, whether it was flagged or
+  retained. The same goes for a `trace` or an `erase` that ended before it had printed its report.
+  `report` doesn't end the refusal.
 - Hard links are separate items, so one name can be erased and another kept.
 
 Retention

@@ -51,6 +51,9 @@ After a restore, repeat every erasure. Anything that nobody has reviewed is only
     erase-snapshots --list erasures repeat --series backup
     erase-snapshots --list erasures report K-17
 
+`repeat` prints only totals. If it has turned an existing item into a proposed one, an `approve` that
+would take that item is refused until `trace` or `erase` has printed the request's report.
+
 - `--series` can be given several times. `--tree FOLDER` searches a folder as a single snapshot, such
   as a restored file server. Give `erase` the same folders as `trace`.
 - A file is retained if a `retain` pattern covers one of its names, or if it has the extended

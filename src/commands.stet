@@ -5,7 +5,7 @@ import ./findings { Findings }
 import ./names
 import ./report
 import ./requests { Request }
-import ./standing_list
+import ./standing_list { StandingList }
 import ./status
 
 pub table Outcome | exit_code: u8 {
@@ -58,8 +58,21 @@ pub fn trace(folder: Path, name: Str, typed_paths: [Text], areas: [Area]) -> Out
   })
 
   standing_list.save(folder, list)
-  io.write_stdout(report.full(list.requests[at]))
+  print_for_review(folder, edit list, at)
   if status.is_search_complete(list.requests[at]) { :done } else { :work_is_open }
+}
+
+// Prints the report on the request at `at`, after a search has been saved. Its items only count as
+// read once that has succeeded.
+pub fn print_for_review(folder: Path, edit list: StandingList, at: Size) {
+  claim before standing_list.save(_, saved) {
+    io.write_stdout returned _ and standing_list.approves_nothing(old list, saved)
+  }
+
+  io.write_stdout(report.full(list.requests[at]))
+  if list.requests[at].unread.is_empty() { return }
+  list.requests[at].unread = Set()
+  standing_list.save(folder, list)
 }
 
 pub fn show_report(folder: Path, name: Text?) {

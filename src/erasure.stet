@@ -26,7 +26,7 @@ pub fn erase(folder: Path, name: Str, areas: [Area]) -> Outcome {
   at = list.position_of(name)
   list.requests[at].is_standing = true
   outcome = carry_out(folder, edit list, [at], areas)
-  io.write_stdout(report.full(list.requests[at]))
+  commands.print_for_review(folder, edit list, at)
   outcome
 }
 

@@ -10,6 +10,7 @@ import ./requests { Request, SearchNote }
 import ./retention { Mark }
 import ./search
 import ./standing_list { StandingList }
+import ./status
 import ./survey
 import ./tracing
 import ./whereabouts { Coverage }
@@ -64,6 +65,7 @@ pub fn Findings.update(edit self, edit request: Request, marks: [Mark]) {
 
   claim request.last_search is some(note) and note.gaps == @gaps
 
+  before = status.statuses(request)
   is_complete = @is_complete()
   tracing.trace(
     edit request,
@@ -77,6 +79,11 @@ pub fn Findings.update(edit self, edit request: Request, marks: [Mark]) {
   survey.survey(edit request, @catalog, @evidence, marks, @coverage())
   areas = List.filled_by(@areas.size, series => @describe_area(series))
   request.last_search = SearchNote { at: @at, areas, gaps: @gaps }
+
+  now = status.statuses(request)
+  for at, was in before {
+    if now[at] is :proposed and was is not :proposed { request.unread.add(at) }
+  }
 }
 
 // Adds to `memory` the moves that removing these names could hide.

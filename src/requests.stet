@@ -48,6 +48,9 @@ pub type Request {
   pub moves: Set<Move> = Set(),
   pub is_standing: Bool = false,  // whether it has been erased once, so that `repeat` covers it
   pub last_search: SearchNote? = none,
+
+  // The items that a search has turned into proposed ones, since one last printed the report.
+  pub unread: Set<Size> = Set(),
 }
   claim every at in 0..@items.size { @items[at].clue.is_from_before(at) }
   claim every tie in @ties {
@@ -154,6 +157,22 @@ fn Item.decide(edit self, decision: Decision, traced_by: Clue?) {
   }
 
   @decision = decision
+}
+
+// Returns the unread items that `approve` would take.
+pub fn Request.unread_among(self, reviewed: Size) -> List<Size> {
+  require reviewed <= @items.size
+  claim every at: Size {
+    result.has(at)
+      == (at < reviewed
+        and @unread.has(at)
+        and @items[at].decision is :undecided
+        and @traced()[at] is not none)
+  }
+
+  traced = @traced()
+  @unread.keys()
+    .filter(at => at < reviewed and @items[at].decision is :undecided and traced[at] is not none)
 }
 
 // Approves the traced items among the first `reviewed`. Later ones are left out, since another run

@@ -1,5 +1,6 @@
 // The commands that record a decision or a mark. They touch only the standing list in `folder`.
 import io
+import system
 import ./names
 import ./report
 import ./requests { Decision, Request }
@@ -20,13 +21,14 @@ pub Numbers is Shown, FromText {
   }
 }
 
-pub type ReviewError = no_such_item(Int) | no_such_mark(Text)
+pub type ReviewError = no_such_item(Int) | no_such_mark(Text) | unread(items: Text)
 
 pub ReviewError is Shown {
   fn text(self) -> LogLine {
     match self {
       :no_such_item(number) => "the request has no item {number}"
       :no_such_mark(pattern) => "there is no mark for {pattern}"
+      :unread(items) => "nothing was approved. Run `trace` and read what has been proposed since the last report: {system.unquoted_line(items)}"
     }
   }
 }
@@ -46,7 +48,18 @@ fn change_request(folder: Path, name: Str, change: fn(edit Request) fails Review
 }
 
 pub fn approve(folder: Path, name: Str, up_to: Int) {
-  change_request(folder, name, request => request.approve(position_of(request, up_to) + 1))
+  claim before Request.approve(request, reviewed) { request.unread_among(reviewed).is_empty() }
+
+  change_request(folder, name, request => {
+    reviewed = position_of(request, up_to) + 1
+    unread = request.unread_among(reviewed)
+    if not unread.is_empty() {
+      items = unread.sorted().map(at => "item {at + 1} ({names.show(request.items[at].path)})")
+      fail ReviewError.unread(items.join(", "))
+    }
+
+    request.approve(reviewed)
+  })
 }
 
 pub fn decide(folder: Path, name: Str, decision: Decision, items: [Numbers]) {
