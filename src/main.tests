@@ -1107,6 +1107,22 @@ test "whatever cuts a search short, no item is approved that its report didn't s
   })
 }
 
+test "a scan from a month ago isn't taken for a version of today's" with scenarios {
+  files: List<Text> = [
+    "b/daily.0/kunden/17/a.pdf mine",
+    "b/daily.0/inbox/scan.pdf mine",
+    "b/weekly.0/other.txt other",
+    "b/monthly.0/inbox/scan.pdf stranger",
+  ]
+
+  with_backups(files, () => {
+    run_all(["trace K kunden/17 --series b", "decide K erase 2"])
+    expect outcome("trace K --series b")
+      == (0, "K: 1 proposed for erasure; 1 flagged for review; 1 approved, not yet removed")
+    expect tool("report K").stdout.contains("with 3 snapshots from daily.0 to monthly.0\n")
+  })
+}
+
 // Whole commands in any order, on drawn backups. The model knows nothing of tracing. It only knows
 // what the officer has read and said, and so which names have to be gone.
 table Spot | path: Str {
