@@ -38,3 +38,13 @@ test "numbers count by value, however they're padded" (numbers: List<(u16, Width
   expect ordered.filter_map(name => name.trim_prefix("daily.").to_int())
     == numbers.map(number => Int(number.0)).sorted()
 }
+
+type Level = hourly | daily | weekly | monthly | yearly | alpha | beta | gamma | delta
+
+test "rsnapshot's names go by level and number, after all others" (drawn: List<(Level, u16)>) {
+  others: List<Text> = [
+    "Daily.0", "daily", "daily.", "daily.0.old", "daily.1x", "daily.x", "zeta.0", "2027-01-01",
+  ]
+  rotated = drawn.sorted_by(((level, number)) => (Int(level), number))
+  expect_order(others + rotated.map(((level, number)) => "{level.name}.{number}"))
+}
