@@ -16,9 +16,6 @@
   in new files only, in as many snapshots as before, with the same first and last. Erasing those is
   then "fully removed", though the old files may have been moved and not destroyed. Otherwise a
   restore, or a new device number, between trace and erasure would leave every item "no longer found".
-- **Should `weekly.0` come before `monthly.0`?** Words are ordered by the alphabet, so in rsnapshot's
-  layout the monthly snapshots are taken to lie between the daily and the weekly ones. Versions are
-  then judged between the wrong neighbors. The alternative is a fixed order for those words.
 
 ## Rules that must always hold
 1. Nothing is removed until I have approved that name with those contents, not even after a restore.
@@ -43,6 +40,8 @@
 Searching
 - A series' snapshots are its subfolders, apart from lost+found. A file beside them counts as outside.
 - Snapshots are ordered by name. Numbers count by value, and 31.12.2026 counts as 2026.12.31.
+  rsnapshot's WORD.N come after all other names, in the order hourly, daily, weekly, monthly, yearly,
+  alpha, beta, gamma, delta, and then by N.
 - A symbolic link is never followed. It's traced and removed like a file, as a pipe or a device is.
 - A search is refused if a series has no snapshots, if it would reach a folder twice, or if the
   standing list is inside it.

@@ -56,7 +56,18 @@ pub fn show(name: Str) -> Text {
 // Sorts the names of snapshots so that neighbors in time are next to each other. Numbers count by
 // their value, so daily.2 comes before daily.10, and a German date counts as year, month and day.
 pub fn in_series_order(snapshots: [Text]) -> List<Text> {
-  snapshots.sorted_by(name => (order_key(name), copy name))
+  snapshots.sorted_by(name => (rotation_rank(name), order_key(name), copy name))
+}
+
+const rotation_levels = [
+  "hourly", "daily", "weekly", "monthly", "yearly", "alpha", "beta", "gamma", "delta",
+]
+
+// Ranks one of rsnapshot's names, such as weekly.3, by its level. Any other name comes first.
+fn rotation_rank(name: Str) -> Int {
+  (word, some(number)) = name.cut('.') else return -1
+  if number.is_empty() or not is_number(number) { return -1 }
+  rotation_levels.find(word) else -1
 }
 
 // Splits a name into runs of digits and runs of other bytes. A number's length is compared first.
