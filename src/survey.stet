@@ -87,7 +87,11 @@ fn survey_item(
 
   // A search that doesn't find the item says nothing new about its retention.
   if places.is_empty() { reason = request.items[at].retention }
+  prove places.is_empty() or whereabouts.presence is not none
   request.locate(at, whereabouts, reason)
+  prove every place: Place {
+    if is_at(request.items[at], place, catalog, evidence) { places.has(place) }
+  }
 }
 
 // `reasons` has the answer for each file that has been asked about, since items may share files.
@@ -120,6 +124,8 @@ fn reason_to_keep_any(
 }
 
 fn presence_in(places: [Place], catalog: Catalog, coverage: Coverage) -> Presence? {
+  claim (result is none) == places.is_empty()
+
   first = catalog.snapshots[(try places.first()).snapshot]
   last = catalog.snapshots[(try places.last()).snapshot]
   Presence {

@@ -49,6 +49,8 @@ pub fn Whereabouts.update(
   catalog: Catalog,
   coverage: Coverage,
 ) {
+  claim @presence == old presence
+
   // A file with a name outside is only forgotten once its link count has been seen at zero.
   claim every file in old @files {
     if file.names_outside > 0 and not is_seen_gone(catalog, file.id) {
@@ -77,33 +79,73 @@ pub fn Whereabouts.update(
     }
   }
 
-  may_be_restored = presence is not none and not found.any(id => @knows(id))
+  lost = @lost_after(found, presence, catalog, coverage)
   for id in found {
     if not @files.any(file => file.id == id) {
       @files.push(StoredFile { id, areas: coverage.areas, trees: coverage.trees })
     }
   }
 
-  for file in @files {
+  @files = @files.filter_map(file => file.after_search(catalog, coverage))
+  prove every file in old @files {
+    file.is_lost(catalog, coverage)
+      or is_seen_gone(catalog, file.id)
+      or @files.any(kept => kept.id == file.id)
+  }
+
+  prove every id in found {
+    catalog.file_with(id) is none or is_seen_gone(catalog, id) or @files.any(kept => kept.id == id)
+  }
+
+  @lost = lost
+  @presence = presence
+}
+
+// Returns the files that this search or an earlier one has lost, and that it doesn't account for.
+fn Whereabouts.lost_after(
+  self,
+  found: [FileId],
+  presence: Presence?,
+  catalog: Catalog,
+  coverage: Coverage,
+) -> List<LostFile> {
+  claim every file in @lost {
+    result.any(kept => kept.id == file.id) or @is_explained(file.id, found, presence, catalog)
+  }
+
+  claim every file in @files {
     if file.is_lost(catalog, coverage) {
-      @lost.push(LostFile {
-        id: file.id,
-        presence: if file.is_in_sight { @presence } else { none },
-      })
+      result.any(kept => kept.id == file.id) or @is_explained(file.id, found, presence, catalog)
     }
   }
 
-  @lost.retain(file => {
-    is_replaced = may_be_restored and file.presence == presence
-    not (found.has(file.id) or is_seen_gone(catalog, file.id) or is_replaced)
+  lost = @lost + @files.filter_map(file => {
+    if not file.is_lost(catalog, coverage) { return none }
+    LostFile { id: file.id, presence: if file.is_in_sight { @presence } else { none } }
   })
 
-  @files = @files.filter_map(file => file.after_search(catalog, coverage))
-  @presence = presence
+  has_only_new_files = presence is not none and not found.any(id => @knows(id))
+  lost.filter(file => {
+    is_back = catalog.file_with(file.id) is some(seen) and (seen.links == 0 or found.has(file.id))
+    is_replaced = has_only_new_files and file.presence == presence
+    not is_back and not is_replaced
+  })
 }
 
 fn Whereabouts.knows(self, id: FileId) -> Bool {
   @files.any(file => file.id == id) or @lost.any(file => file.id == id)
+}
+
+spec fn Whereabouts.is_explained(
+  self,
+  id: FileId,
+  found: [FileId],
+  presence: Presence?,
+  catalog: Catalog,
+) -> Bool {
+  is_seen_gone(catalog, id)
+    or (found.has(id) and catalog.file_with(id) is not none)
+    or @is_replaced(id, found, presence)
 }
 
 // The item is where it was when it had this file, and all of its files are new.
@@ -117,7 +159,7 @@ pub spec fn Whereabouts.has_name_outside(self, id: FileId) -> Bool {
   any file in @files { file.id == id and file.names_outside > 0 }
 }
 
-fn is_seen_gone(catalog: Catalog, id: FileId) -> Bool {
+spec fn is_seen_gone(catalog: Catalog, id: FileId) -> Bool {
   catalog.file_with(id) is some(seen) and seen.links == 0
 }
 
