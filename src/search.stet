@@ -91,11 +91,24 @@ fn list_snapshot(area: Area, snapshot: Snapshot) -> Listing {
 fn Listing.walk(edit self, top: Str, folder: io.Folder) {
   @add(top, "", file_details.metadata_of(folder))
   @read_mark("", folder)
+  var above = List<io.Folder>()  // Opening each folder from the top would be slow in a deep tree.
   file_trees.walk_in(folder, entry => {
     if entry.event is :leaving(..) { return :enter }
     path = system.decode_file_name(entry.relative_path)
     metadata = {
-      if entry.event is :found(:folder) { @read_mark(path, folder.subfolder(path)) }
+      if entry.event is :found(:folder) {
+        above.truncate(path.count("/"))
+        name = names.split(path).1
+        opened = if above.last() is some(parent) {
+          parent.subfolder(name)
+        } else {
+          folder.subfolder(name)
+        }
+
+        @read_mark(path, opened)
+        above.push(opened)
+      }
+
       metadata_of_entry(entry)
     } catch e {
       @add_gap(top, path, e)
