@@ -1,21 +1,13 @@
 # Notes
 
 ## Open questions
-- **Should a request follow links and versions through a file that another request has erased?** It
-  doesn't, unless one of its own searches had seen them. The request that erased the file lists
-  them, and any other flags them at most.
-- **What if a move only shows in a snapshot that's made after the erasure?** Say that `k` is erased
-  from the last snapshot, and the next backup has its contents at a name that held something else.
-  That can't be told from an edit, so the two count as versions, although `k` would have shown a move.
-  The same goes for a move between such a snapshot and an erased name that a restore brings back.
-  This breaks rule 9. Keeping it would mean flagging real edits of any copy of an erased file.
-- **May an edit that an erasure saw stay an edit?** It does, even if the snapshots are then thinned
-  so that the erased name would have made it look like a move, or if a later snapshot has the same two
-  contents by a move. A version that a search saw stays too.
 - **Does a restored file take the place of one that went missing?** It does if a search finds the item
   in new files only, in as many snapshots as before, with the same first and last. Erasing those is
   then "fully removed", though the old files may have been moved and not destroyed. Otherwise a
   restore, or a new device number, between trace and erasure would leave every item "no longer found".
+- **Should an erasure go on while a folder can't be opened at all?** It does. That folder's attribute
+  can't be read, so if it's marked, its files may lose their approved names elsewhere. They keep the
+  name in that folder. The alternative is that any gap holds back every file with a name outside.
 
 ## Rules that must always hold
 1. Nothing is removed until I have approved that name with those contents, not even after a restore.
@@ -32,8 +24,12 @@
    which I gave them.
 8. A search approves nothing, and matching contents or a reused name alone never get an item proposed.
 9. An erasure never makes a search propose an item that it wouldn't propose if the erased names were
-   still there.
-10. Erasing in stages still finds every hard link and version that erasing at the end would.
+   still there, with two exceptions. A move that only shows in a snapshot made after the erasure counts
+   as an edit. And an edit that an erasure saw stays an edit.
+10. Erasing in stages still finds every hard link and version that erasing at the end would, with two
+    exceptions. A request doesn't follow them through a file that another request erased, unless its
+    own search had seen them. And those that can no longer be told for sure are only flagged, as
+    "Tracing and review" says below.
 11. A search that couldn't read everything never gets a new version proposed.
 
 ## Other rules
@@ -71,8 +67,8 @@ Tracing and review
     the erased name could have shown that as a move. That copy is known by its contents and its time
     to the second, so a restore has to keep the files' times.
   - if an erasure's search was incomplete, and the erased contents could have moved from or to a name
-    that it didn't read. A later search follows only those edits of them that it saw, and only if no
-    name that it missed shows a move.
+    that it didn't read. A later search follows only the edits of them that the erasure saw, and only
+    if no name that it missed shows a move.
 - A name that comes into sight only after the file's other names were erased is flagged. So is a
   version that no complete search saw until the one beside it was erased.
 - Empty files don't count as having the same contents.
@@ -114,10 +110,9 @@ Erasing
 - An item is "not confirmed gone" if any of its files was last seen in folders that this run didn't
   search, unless that file is already reported for a name outside. So is one that an incomplete search
   doesn't find, even if its file is in sight under some name.
-- An item that's still found after an erasure, and then goes in some other way, is "no longer found".
-- So is an item of which any one file went missing, even if the erasure removed its other copies. That
-  includes a file whose last name went in a killed erasure, or in another request's `erase`. If the
-  file turns up again and is erased, the item is "fully removed".
+- An item is "no longer found" if any one of its files went missing, even if the erasure removed its
+  other copies. That includes a file whose last name went in a killed erasure, or in another request's
+  `erase`. If the file turns up again and is erased, the item is "fully removed".
 - Searching a folder with `--series` doesn't confirm what was last seen there with `--tree`.
 - A folder is skipped and reported if this user couldn't restore its time or its set-group-ID bit.
   Root removes names from such a set-group-ID folder without unlocking it, if it may.

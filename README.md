@@ -44,7 +44,7 @@ can no longer tell a move from an edit, as after an incomplete search, the file 
 
 Earlier releases only remembered the moves of items that were already traced. **Any other move whose
 only sign they erased stays lost,** so the next file at that name may be proposed as a version. Check
-such items before you approve them. NOTES.md has the other limits, under its open questions.
+such items before you approve them.
 
 After a restore, repeat every erasure. Anything that nobody has reviewed is only added to the report.
 
@@ -61,7 +61,9 @@ would take that item is refused until `trace` or `erase` has printed the request
   `release PATTERN` takes a mark away, and `report` alone lists the marks and the requests.
 - `trace`, `erase` and `repeat` print `mark covers no file: PATTERN` on standard error for each mark
   that covers nothing in their search. That changes no exit code.
+- A search that couldn't read everything flags new versions, and the next complete one judges them.
 - If an erasure was interrupted, run it again. It first restores any folder that was left unlocked.
+  What a killed run had already removed is then "no longer found".
 
 | Exit code | Meaning |
 |-|-|
@@ -70,8 +72,21 @@ would take that item is refused until `trace` or `erase` has printed the request
 | 2 | The command was refused, or stopped at an error. |
 | 3 | The erasure is done, but a file had a name outside the searched folders. |
 
-"Fully removed" means that the file has no name left. Its blocks aren't overwritten, and the program
-knows nothing of copies in folders that it didn't search, or inside archives.
+## Limits
+
+- "Fully removed" means that this program removed the file's last name. Its blocks aren't overwritten,
+  and the program knows nothing of copies in folders that it didn't search, or inside archives, or of
+  what became of the files that a restore replaced.
+- A file that a complete search misses is "no longer found", with exit code 0, even if its snapshot was
+  only moved or isn't mounted.
+- A request doesn't follow links and versions through a file that another request erased, unless one
+  of its own searches had seen them. The request that erased the file lists them.
+- A move that only shows in a snapshot made after the erasure counts as an edit. So if the next backup
+  has the erased contents at a name that held something else, the two count as versions.
+- An edit that an erasure saw stays an edit, even if thinning or a later snapshot would have made it
+  look like a move.
+- A folder that can't be opened doesn't show its `user.retention`, so that doesn't keep its files'
+  names in other folders. The search is then reported as incomplete.
 
 ## How it's checked
 
@@ -79,9 +94,11 @@ Proved:
 - An undecided item is traced when it's at a known path, or followed links and versions lead to it
   from one or from an item decided `erase`, without passing through a kept item. No other is, so
   matching contents or a reused name alone never trace one. Finding, recording and following those
-  links and versions in a search, and what the report shows of them, are only tested.
+  links and versions in a search, and what the report shows of them, are only tested. So is the rule
+  that an incomplete search follows no new version.
 - `approve` takes exactly the traced items up to `--up-to`, and never changes a later one or one that's
-  already decided. Reading the numbers from the command line, and `decide`, are only tested.
+  already decided. It does nothing if it would take an item that's on record as unread. Keeping that
+  record, reading the numbers from the command line, and `decide`, are only tested.
 - A search approves nothing. In each list that `trace`, `erase` or `repeat` saves, every item has its
   old number and a new one is undecided. No decision changes, except that an approval may lapse.
 - An erasure removes only names that the saved list had approved before the run, in the request that
@@ -90,8 +107,9 @@ Proved:
   saw. Loading the list, listing the snapshots, reading a file and opening the planned folder are only
   tested.
 - An erasure removes no name of a file that this run's search found to be marked for retention, by its
-  attribute or by a mark on any path that it was seen at. Each item of that file counts as retained
-  or kept. Matching a pattern and reading the attribute are only tested.
+  attribute, by a folder's, or by a mark on any path that it was seen at. Each item of that file counts
+  as retained or kept. Matching a pattern, reading the attributes and working out which files are below
+  a marked folder are only tested.
 - The plan for an approved item that isn't retained has each name that the search found for it.
   That they all get removed is only tested.
 - Nothing changes a file but that removal, the unlocking and restoring of folders, and the saving of
@@ -103,6 +121,9 @@ Proved:
   file on record that's named outside or wasn't seen. Counting links and names, noticing gaps, judging
   whether a search covered a file's folders, carrying the record from one search to the next, printing
   the report and turning the outcome into an exit code are only tested.
+- An update drops no file from an item's record until its link count is seen at zero, or the item is
+  found where it was in new files only, as after a restore. An item with any file on record isn't called
+  fully removed. Reading the link count after a removal is only tested.
 - The list is saved before any removal, and so is a note of the folder's mode and time. The note goes
   only after the folder is restored, or after a later erasure has looked for that folder, which it does
   before it removes anything. Finding it is only tested.
@@ -114,16 +135,17 @@ Tested:
   whole reviews in any order, while snapshots expire.
 - Erasing in stages, against that model on backups from which nothing is erased. Two requests erase
   in any order, and some erasures stop halfway or miss a name. In between, snapshots are added with
-  new changes, renamed, thinned, restored and copied to another disk. The model allows the exceptions
-  under the open questions in NOTES.md. Where a version can't be told from a move, it only checks
-  that nothing more is proposed.
-- Marks, on generated names in mixed cases and encodings.
+  new changes, renamed, thinned, restored and copied to another disk. The model allows for the limits
+  above. Where a version can't be told from a move, it only checks that nothing more is proposed.
+- A gap at each stage of a search, and an approval after a search that was cut short.
+- Marks, on generated names in mixed cases and encodings, and on generated folders.
 - Opening older standing lists and putting them right, from two that earlier releases wrote.
 - Whole commands on a simulated disk, comparing every file and folder before and after, by examples
   and in any order on generated backups. An erasure is tried with a kill, a power cut, a failing disk,
   Ctrl-C, a new link, a moved snapshot, a new mark and a second erasure at each of its file
   operations. A file is also changed, replaced or given the attribute between search and removal.
-- The report against that disk, while each erasure searches other series and trees.
+- The report against that disk, while each erasure searches other series and trees, and while
+  snapshots expire, are moved away and come back.
 - Recovery after a kill on a real disk, when the snapshot has been renamed or replaced.
 - The built program on a real disk, through a restore from tar and on 365 snapshots, as root on ext4.
   It's also run as root with no capabilities, whom Linux holds to modes and ownership like any owner.

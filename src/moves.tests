@@ -92,7 +92,7 @@ test "a sign that an older release erased counts again once it's restored" {
   expect versions_of_x(list, ["a=x1 k/other=x3", "a=y1 k/other=x3 k/old=x2"]) == "x"
 }
 
-// Rule 9 isn't kept here. Both cases are under the open questions in NOTES.md.
+// These two are the exceptions to rule 9.
 test "a move that only shows in a snapshot made after the erasure counts as an edit" {
   var list = erased_from(["a=w1 k=x2"])
   trace_listed(edit list, 0, sketch(["a=w1", "a=x1"]))

@@ -568,7 +568,7 @@ fn Staged.has_erased_contents(self, pair: Pair) -> Bool {
 }
 
 // The moves that only show in a snapshot which was made after some of their contents had been
-// erased. They count as edits, as an open question in NOTES.md says.
+// erased. They count as edits, as rule 9 in NOTES.md says.
 fn Staged.late_moves(self) -> List<Pair> {
   var pairs = List<Pair>()
   for from in @left {
