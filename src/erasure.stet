@@ -86,7 +86,13 @@ fn carry_out(folder: Path, edit list: StandingList, chosen: [Size], areas: [Area
   for gap in findings.gaps { io.print_error("not searched: {gap}") }
   standing_list.save(folder, list)
   is_finished = remove_all(folder, targets, edit findings)
-  for at in chosen { findings.update(edit list.requests[at], list.marks) }
+  for at in chosen {
+    // The prover can find this by itself, but only by a long search.
+    invariant standing_list.approves_nothing(old list, list)
+
+    findings.update(edit list.requests[at], list.marks)
+  }
+
   standing_list.save(folder, list)
 
   statuses = chosen.flat_map(at => status.statuses(list.requests[at]))

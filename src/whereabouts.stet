@@ -87,11 +87,6 @@ pub fn Whereabouts.update(
   }
 
   @files = @files.filter_map(file => file.after_search(catalog, coverage))
-  prove every file in old @files {
-    file.is_lost(catalog, coverage)
-      or is_seen_gone(catalog, file.id)
-      or @files.any(kept => kept.id == file.id)
-  }
 
   prove every id in found {
     catalog.file_with(id) is none or is_seen_gone(catalog, id) or @files.any(kept => kept.id == id)
