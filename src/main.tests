@@ -1256,7 +1256,8 @@ fn Officer.act(edit self, act: Act, shown: [(Listed, Text)]) {
     }
     :retain(spot) => {
       run_all(["retain {spot.path} --reason HGB"])
-      @marked.push_unique(spot)
+      @marked.retain(other => other != spot)
+      @marked.push(spot)
     }
     :release => if @marked.pop() is some(spot) { run_all(["release {spot.path}"]) }
     :erase => {
@@ -1403,7 +1404,10 @@ test "an item is fully removed just if erasures took the last name of each of it
       match event {
         :erase(item) => {
           before = files_left(files)
-          run_all(["decide K erase {Int(item) % files_of.size + 1}", "erase K --series b"])
+          run_all(["decide K erase {Int(item) % files_of.size + 1}"])
+          (exit_code, summary) = outcome("erase K --series b")
+          is_open = summary.contains("proposed")
+          expect exit_code == if is_open { 1 } else if summary.contains("outside") { 3 } else { 0 }
           erased.add_all(before.difference(files_left(files)))
         }
         :move(day) => if is_on_disk("day{day}") {
