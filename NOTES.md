@@ -1,19 +1,18 @@
 # Notes
 
 ## Open questions
-- **Does a restored file take the place of one that went missing?** It does if a search finds the item
-  in new files only, in as many snapshots as before, with the same first and last. Erasing those is
-  then "fully removed", though the old files may have been moved and not destroyed. Otherwise a
-  restore, or a new device number, between trace and erasure would leave every item "no longer found".
-- **Should an erasure go on while a folder can't be opened at all?** It does. That folder's attribute
-  can't be read, so if it's marked, its files may lose their approved names elsewhere. They keep the
-  name in that folder. The alternative is that any gap holds back every file with a name outside.
+- **Should a mark that's past its last day be reported if its pattern matches nothing?** It is, like
+  any other, since a mistyped one would keep its invoices out of `due`. One that matches a file isn't.
+- **Should an incomplete search shorten the last day on record?** It does, since `due` goes by the last
+  search. The item stays retained, but `due` may list it early, and a complete search that doesn't find
+  it goes by that day. No file goes while a search finds the longer mark.
 
 ## Rules that must always hold
 1. Nothing is removed until I have approved that name with those contents, not even after a restore.
 2. A file that only has the same contents is flagged. It's never approved along with the traced files.
-3. A file that's marked for retention is kept and reported, whatever else has been decided. One
-   below a marked folder is never removed, under any of its names in that search.
+3. A file that's marked for retention is kept and reported, whatever else has been decided. No file
+   is removed, under any of its names, on or before the last day of any mark that the search found on
+   it, or on a folder above it.
 4. A file is never called fully removed if its link count shows a name outside the searched folders.
    An item is called that only if this program removed its file's last name.
 5. Everything else stays as it was. Each folder gets its mode and time back, and after a crash the
@@ -31,6 +30,8 @@
     own search had seen them. And those that can no longer be told for sure are only flagged, as
     "Tracing and review" says below.
 11. A search that couldn't read everything never gets a new version proposed.
+12. The passing of time removes nothing. An item that was retained goes only if I approve it after its
+    retention has ended.
 
 ## Other rules
 Searching
@@ -82,19 +83,32 @@ Tracing and review
 - Hard links are separate items, so one name can be erased and another kept.
 
 Retention
-- A mark has no end date, and holds until it's released.
-- In a pattern, `*` also matches slashes, `?` matches one letter, and nothing else is special.
+- A mark holds through its last day, or without one until it's released. Days go by UTC+1, and a run
+  goes by the day on which its search began.
+- `--years` gives no end to a file whose last day would be after the year 9999.
+- An attribute has a last day only if it's exactly `REASON until YYYY-MM-DD`, with a reason that isn't
+  blank and nothing after the date.
+- In a pattern, `*` also matches slashes, `?` matches one letter, and nothing else is special. Each
+  `*/` at its start may also stand for nothing, so `*/*/a` covers `a` at a snapshot's top.
 - Case doesn't matter in a pattern, nor whether an umlaut or ß is in UTF-8, Latin-1 or the DOS code
   page. ß also matches ss, unless a `?` in that pattern has to stand for another ß.
 - A mark on one name keeps the file under all of its names in that search, but doesn't keep a copy.
-- The reason that's shown is a pattern's, or else the file's own attribute, or else that of the nearest
-  folder above any of its names. The attribute of a series' own folder doesn't count.
+- The reason that's shown is that of the mark that ends last. In a tie it's a pattern's, or else the
+  file's own attribute, or else that of the nearest folder above any of its names. The attribute of a
+  series' own folder doesn't count.
 - If a part of a marked folder can't be listed, each file whose link count shows a name that wasn't
-  found is left for the next run.
-- When an item's retention ends, by `release` or because a restore lost its mark, it has to be
-  approved again.
+  found is left for the next run, unless that mark is past its last day.
+- When an item's retention ends, by its date, by `release` or because a restore lost its mark, it has
+  to be approved again. So does one whose mark no search saw in time, if its last day is that of the
+  request's previous search or later. A mark that had ended before that search leaves an approval alone.
+- An incomplete search ends no retained item's retention by date. It doesn't retain any other item for
+  a mark that's past its last day.
 - `report` shows the last search, so a new or released mark changes an item only at the next one
-  that finds the item. So a retained item whose snapshots have expired stays "retained".
+  that finds the item. So a retained item whose snapshots have expired stays "retained", until a
+  complete search after the last day on record.
+- An item that's found with no mark loses its line `retention ended on`, and its place in `due`, unless
+  its erasure has already begun.
+- `due` leaves out an approved item that the last search didn't find, even if it's "not confirmed gone".
 
 Erasing
 - Emptied folders stay, so one that's named after the customer still shows that name.
@@ -104,6 +118,7 @@ Erasing
 - `repeat` covers the requests that `erase` has been run for, including what was approved since.
 - A file that has changed since this run's search, or gained a link or the retention attribute, is left
   for the next run. If its folder has gained the attribute, it's left from when the erasure gets there.
+  An attribute that's past its last day counts for neither.
   A name that has vanished since the search counts as a name outside, unless the link count reaches zero.
 - A name outside stays in the report until this program removes the file's last name. Deleting it by
   hand doesn't clear it, so search its folder with `--tree`.

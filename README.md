@@ -85,8 +85,12 @@ would take that item is refused until `trace` or `erase` has printed the request
   has the erased contents at a name that held something else, the two count as versions.
 - An edit that an erasure saw stays an edit, even if thinning or a later snapshot would have made it
   look like a move.
-- A folder that can't be opened doesn't show its `user.retention`, so that doesn't keep its files'
-  names in other folders. The search is then reported as incomplete.
+- A restored file takes the place of one that went missing, if a search finds the item in new files
+  only, in as many snapshots as before, with the same first and last. Erasing those is "fully removed",
+  though the old files may have been moved and not destroyed.
+- An erasure goes on while a folder can't be opened. That folder doesn't show its `user.retention`, so
+  its files may lose their approved names in other folders. They keep the name in that folder, and the
+  search is reported as incomplete.
 
 ## How it's checked
 
