@@ -18,7 +18,17 @@ pub fn Mark.covers(self, path: Str) -> Bool {
 }
 
 fn matches(pattern: Str, name: Str, fold: fn(Str) -> Text) -> Bool {
-  (top, path) = (unicode.nfc(fold(pattern)), unicode.nfc(fold(name)))
+  (whole, path) = (unicode.nfc(fold(pattern)), unicode.nfc(fold(name)))
+  var top = whole[..]
+  while not reaches(top, path) {
+    // A */ at the start may also stand for the snapshot's top.
+    top = top.strip_prefix("*/") else return false
+  }
+
+  true
+}
+
+fn reaches(top: Str, path: Str) -> Bool {
   wildcard = top.replace(`\`, `\\`)
   names.is_within(path, top)
     or glob.matches_wildcard(wildcard, path)

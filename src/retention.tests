@@ -12,6 +12,12 @@ test "a star stands for any text" {
   expect not covers("*.xml", "k/1.xml.txt")
 }
 
+test "a star and a slash at the start also stand for the snapshot's top" {
+  expect covers(each("*/rechnungen", "*/*/rechn?ngen"), each("rechnungen", "Rechnungen/1.pdf"))
+  expect not covers("*/rechnungen", each("vorrechnungen/1.pdf", "rechnungen-alt/1.pdf"))
+  expect not covers("k/*/rechnungen", "k/rechnungen")
+}
+
 test "case and the encoding of an umlaut don't matter" {
   expect covers("k/verträge", "K/VERTRA\u{308}GE/1.pdf")
 }
