@@ -1,11 +1,13 @@
 // The command line.
 import cli
 import io
+import time { Date }
 import ./areas { Area, Layout }
 import ./commands { Outcome }
 import ./erasure
 import ./removal
 import ./requests { Decision }
+import ./retention { Period, Years }
 import ./review
 import ./standing_list
 import ./unlocking
@@ -63,7 +65,9 @@ data Approve {
 
 data Retain {
   reason: Words,  // why it has to be kept
-}
+  until: Date?,   // the last day of retention
+  years: Years?,  // keep each file for N years after the end of the year in which it was modified
+} where until is none or years is none, "give --until or --years, but not both"
 
 data Where {
   series: List<cli.File>,  // a folder of snapshots
@@ -75,7 +79,11 @@ type SomeNumbers = List<review.Numbers> where it.size > 0
 
 Options is cli.Cli { list as "--list FOLDER", command as "COMMAND" }
 Approve is cli.Cli { up_to as "--up-to NUMBER" }
-Retain is cli.Cli { reason as "--reason TEXT" }
+
+Retain is cli.Cli {
+  reason as "--reason TEXT", until as "--until YYYY-MM-DD", years as "--years N"
+}
+
 Where is cli.Cli { series as "--series FOLDER", tree as "--tree FOLDER" }
 
 data ListInBackups {}
@@ -98,6 +106,11 @@ fn Where.open(self, list: Path) -> List<Area> {
   opened
 }
 
+fn Retain.period(self) -> Period {
+  if @until is some(last_day) { return :until(last_day) }
+  if @years is some(years) { :years(years) } else { :endless }
+}
+
 fn run(options: Options) -> Outcome {
   list = options.list.path()
   if options.command is :trace(_, _, _) | :report(_) and unlocking.is_interrupted(list) {
@@ -112,7 +125,7 @@ fn run(options: Options) -> Outcome {
     :approve(request, approve) => review.approve(list, request, approve.up_to)
     :erase(request, folders) => return erasure.erase(list, request, folders.open(list))
     :repeat(folders) => return erasure.repeat(list, folders.open(list))
-    :retain(pattern, retain) => review.retain(list, pattern, retain.reason)
+    :retain(pattern, retain) => review.retain(list, pattern, retain.reason, retain.period())
     :release(pattern) => review.release(list, pattern)
   }
 

@@ -1498,3 +1498,39 @@ test "that holds if a part of the marked folder can't be read" (files: [Stored; 
     expect shelved_on_disk() == names_kept_by([:bills], files)
   })
 }
+
+test "a mark is listed with its period, and giving it again replaces all of it" with scenarios {
+  with_backups(three_days, () => {
+    for (options, shown) in [
+      ("--reason AO --until 2032-12-31", "(AO), until 2032-12-31"),
+      ("--reason HGB --years 100", "(HGB), for 100 years"),
+      ("--reason AO --years 1", "(AO), for 1 year"),
+      ("--reason AO --until 2020-02-29", "(AO), until 2020-02-29"),
+      ("--reason AO", "(AO)"),
+    ] {
+      run_all(["retain k {options}"])
+      expect tool("report").stdout == "Marked for retention: k {shown}\n"
+    }
+  })
+}
+
+test "a bad period is refused, and changes nothing" with scenarios {
+  with_backups(three_days, () => {
+    if each(false, true) { run_all(["retain k --reason AO"]) }
+    saved = read_file("list/list.json")
+    for period in [
+      "--until 2032-12-31 --years 8",
+      "--until 2021-02-29",
+      "--until 2032-1-1",
+      "--until 31.12.2032",
+      "--until 2032-12-31T00:00:00Z",
+      "--years 0",
+      "--years 101",
+      "--years -1",
+      "--years 1.5",
+    ] {
+      expect tool("retain k --reason HGB {period}").exit_code == 2
+      expect read_file("list/list.json") == saved
+    }
+  })
+}

@@ -2,7 +2,7 @@
 import ./catalog { FileId }
 import ./names { show }
 import ./requests { Clue, Item, Request }
-import ./retention { Mark }
+import ./retention { Mark, Period }
 import ./status { Status }
 import ./whereabouts { StoredFile }
 
@@ -28,7 +28,8 @@ pub fn full(request: Request) -> Text {
 pub fn overview(requests: [Request], marks: [Mark]) -> Text {
   var report = ""
   for mark in marks {
-    report.add("Marked for retention: {show(mark.pattern)} ({show(mark.reason)})\n")
+    period = describe_period(mark.period)
+    report.add("Marked for retention: {show(mark.pattern)} ({show(mark.reason)}){period}\n")
   }
 
   for request in requests { report.add(summary(request)) }
@@ -100,6 +101,14 @@ fn details(item: Item, traced_by: Clue?, status: Status) -> List<Text> {
   }
 
   lines
+}
+
+fn describe_period(period: Period) -> Text {
+  match period {
+    :endless => ""
+    :until(last_day) => ", until {last_day}"
+    :years(years) => ", for {years.with_noun("year", "years")}"
+  }
 }
 
 fn describe_file(id: FileId) -> Text { "inode {id.inode} of device {id.device}" }

@@ -1,11 +1,18 @@
 // Marks for files that the law requires to be kept.
 import glob
 import system
+import time { Date }
 import unicode
 import ./names
 
+pub type Years = Int where 1 <= it <= 100
+
+// `until` has the last day of retention. `years` count from the end of the year in which a file was
+// modified.
+pub type Period = endless | until(Date) | years(Years)
+
 // `pattern` is a file or a folder below each snapshot's top. It may have * and ? in it.
-pub data Mark { pattern: Text, reason: Text }
+pub data Mark { pattern: Text, reason: Text, period: Period = :endless }
 
 // A mark that missed its file would lose it for good, so this errs toward keeping. It ignores case
 // and how an umlaut is encoded, and a * or ? in the pattern may also stand for itself.

@@ -4,7 +4,7 @@ import system
 import ./names
 import ./report
 import ./requests { Decision, Request }
-import ./retention { Mark }
+import ./retention { Mark, Period }
 import ./standing_list
 
 // The numbers of some items in a report, written as 7 or 7-12.
@@ -73,13 +73,13 @@ pub fn decide(folder: Path, name: Str, decision: Decision, items: [Numbers]) {
   })
 }
 
-pub fn retain(folder: Path, typed: Str, reason: Str) {
+pub fn retain(folder: Path, typed: Str, reason: Str, period: Period) {
   pattern = names.parse(typed)
   standing_list.create_if_missing(folder)
   _lock = standing_list.lock(folder)
   var list = standing_list.load(folder)
   list.marks.retain(mark => mark.pattern != pattern)
-  list.marks.push(Mark { pattern, reason })
+  list.marks.push(Mark { pattern, reason, period })
   standing_list.save(folder, list)
 }
 
