@@ -2,6 +2,7 @@
 import file_details
 import io
 import system { FileTime }
+import time
 import unix { FileControl }
 import ./names
 
@@ -27,9 +28,9 @@ pub fn make_files(lines: List<Text>) {
 pub fn seal(top: Str) {
   for position, entry in io.walk(at(top), _ => true) {
     if entry.stat.kind is not :folder { continue }
-    time = FileTime.from_seconds(1_700_000_000 + position, 123_456_789)
+    modified = FileTime.from_seconds(1_700_000_000 + position, 123_456_789)
     file_details.chmod(entry.path, if position % 2 == 0 { 0o555 } else { 0o2550 })
-    file_details.set_times(entry.path, time, time)
+    file_details.set_times(entry.path, modified, modified)
   }
 
   io.sync_tree(".")
@@ -42,6 +43,17 @@ pub fn mark_folder(path: Str, reason: Str) {
   file_details.set_metadata(folder, mode: 0o755)
   expect FileControl.set_attribute(folder.handle, "user.retention", reason) is :done
   file_details.set_metadata(folder, mode: mode)
+}
+
+pub fn mark_file(path: Str, value: Str) {
+  file = io.open_to_write(at(path))
+  expect FileControl.set_attribute(file.handle, "user.retention", value) is :done
+}
+
+pub fn set_modified(path: Str, timestamp: Str) {
+  moment = time.parse(timestamp) else panic("it's in RFC 3339")
+  modified = FileTime.from_seconds(moment.seconds(), 0)
+  file_details.set_times(at(path), modified, modified)
 }
 
 // Describes every name below `top`, with its mode and time, and a file's inode and contents.

@@ -25,7 +25,7 @@ pub data File {
   names_found: Size = 0,  // its names in the searched folders
   paths: List<Text> = [],
   has_new_link: Bool = false,       // whether its link count has risen since the scan
-  folder_mark: FolderMark? = none,  // the nearest above any of its names
+  folder_mark: FolderMark? = none,  // the longest above any of its names
 }
 
 // A stretch of neighboring snapshots in one series, in which one path leads to one file.
@@ -81,8 +81,7 @@ pub fn Catalog.add_snapshot(edit self, take snapshot: Snapshot, entries: [Entry]
 }
 
 fn File.add_mark(edit self, mark: FolderMark) {
-  if @folder_mark is some(known) and known.levels_up <= mark.levels_up { return }
-  @folder_mark = mark
+  if mark.outranks(@folder_mark) { @folder_mark = mark }
 }
 
 pub fn Catalog.runs_at(self, path: Str) -> [Run] { @runs.get(path) else [] }

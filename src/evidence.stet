@@ -2,9 +2,10 @@
 // has the size of one that is, and then only once.
 import ./catalog { Catalog }
 import ./requests { Contents }
+import ./retention { Hold }
 
-// What reading a file shows. `retention` is the value of its attribute user.retention.
-pub data Reading { contents: Contents, retention: Text? = none }
+// What reading a file shows. `retention` is from its attribute user.retention.
+pub data Reading { contents: Contents, retention: Hold? = none }
 
 // Functions here take `examine`, which reads the catalog's file at a position. It returns none if
 // the file can't be read, and sees to it that the report says so.

@@ -6,7 +6,7 @@ import unix { FileControl }
 import server/scenarios {
   CommandResult, check_concurrent, main_host, read_file, run_command, start_command, write_file,
 }
-import ./backups { at, make_files, mark_folder, picture, seal, without }
+import ./backups { at, make_files, mark_file, mark_folder, picture, seal, set_modified, without }
 import ./standing_list
 
 // The contract began as a scan, was renamed and then changed. The mail has a copy of it.
@@ -1532,5 +1532,84 @@ test "a bad period is refused, and changes nothing" with scenarios {
       expect tool("retain k --reason HGB {period}").exit_code == 2
       expect read_file("list/list.json") == saved
     }
+  })
+}
+
+// Returns the report's lines about retention.
+fn retention_lines() -> List<Text> {
+  tool("report K").stdout
+    .lines()
+    .filter(line => line.contains("retention"))
+    .map(line => copy line.trim())
+}
+
+const old_invoice = "b/day1/kunden/17/rechnungen/a.pdf"
+
+test "a folder far above another name can outlast a pattern and a nearer folder" with scenarios {
+  with_backups(["{old_invoice} total", "b/day1/recht/alt/a.pdf = {old_invoice}"], () => {
+    on_disk(() => {
+      set_modified(old_invoice, "2015-06-01T12:00:00Z")
+      mark_folder("b/day1/recht", "Klage until 2040-06-30")
+      mark_folder("b/day1/recht/alt", "HGB until 2020-12-31")
+    })
+
+    run_all(["retain */rechnungen --reason AO --years 8"])
+    expect outcome("trace K kunden/17 --series b") == (0, "K: 2 retained")
+    expect retention_lines() == List.filled(2, "marked for retention until 2040-06-30: Klage")
+  })
+}
+
+// The places where one file can be marked, in the order in which they win a tie.
+table Holder     | path: Str {
+  first_pattern  | "other"
+  second_pattern | "k/bills"
+  own            | "b/day1/k/bills/a"
+  near_folder    | "b/day2/other"
+  far_folder     | "b/day1/k"
+  top_folder     | "b/day1"
+}
+
+table End  | last_day: Str {
+  soon     | "2040-06-30"
+  next_day | "2040-07-01"
+  late     | "2999-01-01"
+  endless  | ""
+}
+
+test "the report gives the mark that ends last" (ends: [End?; 6]) with scenarios {
+  set_time_limit(120s)
+  with_backups(["b/day1/k/bills/a total", "b/day2/other/a = b/day1/k/bills/a"], () => {
+    var expected = List<Text>(), latest = -1
+    for position, holder in Holder.all {
+      end = ends[position] else continue
+      until = if end is :endless { "" } else { " until {end.last_day}" }
+      match holder {
+        :first_pattern | :second_pattern => run_all([
+          "retain {holder.path} --reason {holder.name}{until.replace("until", "--until")}",
+        ])
+        :own => on_disk(() => mark_file(holder.path, "{holder.name}{until}"))
+        else => on_disk(() => mark_folder(holder.path, "{holder.name}{until}"))
+      }
+
+      if Int(end) > latest {
+        latest = Int(end)
+        expected = List.filled(2, "marked for retention{until}: {holder.name}")
+      }
+    }
+
+    run_all(["trace K k --series b"])
+    expect retention_lines() == expected
+  })
+}
+
+test "an item has the latest last day of its files" with scenarios {
+  with_backups(["b/day1/k total", "b/day2/k total", "b/day3/k total"], () => {
+    for day in 1..=3 {
+      on_disk(() => set_modified("b/day{day}/k", "2015-06-01T12:00:00Z"))
+    }
+
+    on_disk(() => set_modified("b/day{each(1..=3)}/k", "2025-06-01T12:00:00Z"))
+    run_all(["retain k --reason AO --years 8", "trace K k --series b"])
+    expect retention_lines() == ["marked for retention until 2033-12-31: AO"]
   })
 }

@@ -2,7 +2,7 @@
 import ./catalog { FileId }
 import ./names { show }
 import ./requests { Clue, Item, Request }
-import ./retention { Mark, Period }
+import ./retention { Hold, Mark, Period }
 import ./status { Status }
 import ./whereabouts { StoredFile }
 
@@ -84,7 +84,7 @@ fn details(item: Item, traced_by: Clue?, status: Status) -> List<Text> {
     lines.push("in none of the searched snapshots")
   }
 
-  if item.retention is some(reason) { lines.push("marked for retention: {show(reason)}") }
+  if item.hold() is some(hold) { lines.push(describe_hold(hold)) }
   for file in item.whereabouts.files {
     inode = describe_file(file.id)
     if file.names_outside > 0 {
@@ -109,6 +109,11 @@ fn describe_period(period: Period) -> Text {
     :until(last_day) => ", until {last_day}"
     :years(years) => ", for {years.with_noun("year", "years")}"
   }
+}
+
+fn describe_hold(hold: Hold) -> Text {
+  last_day = hold.last_day else return "marked for retention: {show(hold.reason)}"
+  "marked for retention until {last_day}: {show(hold.reason)}"
 }
 
 fn describe_file(id: FileId) -> Text { "inode {id.inode} of device {id.device}" }

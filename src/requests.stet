@@ -1,5 +1,7 @@
 // An erasure request: the items that were found for it, and what the reviewer decided about each.
 import json { Json }
+import time { Date }
+import ./retention { Hold }
 import ./trail { Tie }
 import ./whereabouts { Whereabouts }
 
@@ -26,6 +28,7 @@ pub data Item {
   traced_by: Clue? = none,  // how it was traced when it was decided, if not by `clue`
   whereabouts: Whereabouts = Whereabouts.new(),
   retention: Text? = none,        // why it has to be kept, as of the last search
+  last_day: Date? = none,         // of that retention, unless it has no end
   erased_at: Moment? = none,      // when its removal was last begun
   was_found_since: Bool = false,  // whether a search has found it after that
 }
@@ -72,6 +75,9 @@ pub fn Item.removed_at(self) -> Moment? {
   if @was_found_since { none } else { @erased_at }
 }
 
+// Returns the longest hold on the item's files, as of the last search that found it.
+pub fn Item.hold(self) -> Hold? { Hold { reason: try @retention, last_day: @last_day } }
+
 pub fn Request.new(name: Str) -> Request { Request { name } }
 
 pub fn Request.add_known_path(edit self, path: Str) { @known_paths.push_unique(path) }
@@ -106,10 +112,10 @@ pub fn Request.mark_known(edit self, at: Size) {
 
 // Records what a search has shown of an item. If its retention has ended, it has to be approved
 // again, since a restore may just have lost the attribute or the hard link that marked it.
-pub fn Request.locate(edit self, at: Size, take whereabouts: Whereabouts, take retention: Text?) {
+pub fn Request.locate(edit self, at: Size, take whereabouts: Whereabouts, hold: Hold?) {
   require at < @items.size
-  claim @items[at].retention == old retention
-  claim if (old @items)[at].retention is not none and old retention is none {
+  claim @items[at].hold() == hold
+  claim if (old @items)[at].retention is not none and hold is none {
     @items[at].decision is not :erase
   }
 
@@ -117,13 +123,14 @@ pub fn Request.locate(edit self, at: Size, take whereabouts: Whereabouts, take r
   claim @items[at].removed_at()
     == if (old whereabouts).presence is none { (old @items)[at].removed_at() } else { none }
 
-  if @items[at].retention is not none and retention is none and @items[at].decision is :erase {
+  if @items[at].retention is not none and hold is none and @items[at].decision is :erase {
     @items[at].decision = :undecided
   }
 
   if whereabouts.presence is not none { @items[at].was_found_since = true }
   @items[at].whereabouts = whereabouts
-  @items[at].retention = retention
+  @items[at].retention = hold?.reason
+  @items[at].last_day = hold?.last_day
 }
 
 pub fn Request.begin_removal(edit self, at: Size, now: Moment) {

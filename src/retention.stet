@@ -3,6 +3,7 @@ import glob
 import system
 import time { Date }
 import unicode
+import ./calendar
 import ./names
 
 pub type Years = Int where 1 <= it <= 100
@@ -67,33 +68,89 @@ table letter_for(byte: u8) -> Char {
   else => Char(byte)
 }
 
-// The attribute user.retention of a folder, which is `levels_up` above the one that holds a file.
-pub data FolderMark { reason: Text, levels_up: Int }
+// What one mark asks for one file. Without a last day, it has no end.
+pub data Hold { reason: Text, last_day: Date? = none }
 
-// Returns the mark on `folder`, or else the nearest above it. A snapshot's top is the empty path.
-pub fn nearest_mark<E>(folder: Str, attribute_of: fn(Str) -> Text? fails E) -> FolderMark? {
-  var path = copy folder, levels_up = 0
+// Reads a value of the attribute user.retention.
+pub fn Hold.from_attribute(value: Str) -> Hold {
+  if value.cut_last(' ') is (rest, some(date))
+      and rest.strip_suffix(" until") is some(reason)
+      and not reason.is_blank()
+      and Date.parse(date) is some(last_day) {
+    return Hold { reason, last_day }
+  }
+
+  Hold { reason: value }
+}
+
+fn Hold.outlasts(self, other: Hold) -> Bool {
+  other_day = other.last_day else return false
+  last_day = @last_day else return true
+  last_day > other_day
+}
+
+// Returns the one that ends last, or in a tie the first.
+pub fn longer(take first: Hold?, take second: Hold?) -> Hold? {
+  if first is none { return second }
+  if first is some(one) and second is some(other) and other.outlasts(one) { second } else { first }
+}
+
+// `modified` is the file's time, in seconds.
+fn Mark.hold_for(self, modified: Int) -> Hold {
+  last_day: Date? = match @period {
+    :endless => none
+    :until(day) => day
+    :years(years) => calendar.year_end_after(modified, years)
+  }
+
+  Hold { reason: @reason, last_day }
+}
+
+// The attribute user.retention of a folder, which is `levels_up` above the one that holds a file.
+pub data FolderMark { hold: Hold, levels_up: Int }
+
+// Returns true if this one ends later, or on the same day and is nearer to the file.
+pub fn FolderMark.outranks(self, other: FolderMark?) -> Bool {
+  known = other else return true
+  @hold.outlasts(known.hold)
+    or (@hold.last_day == known.hold.last_day and @levels_up < known.levels_up)
+}
+
+// Returns the mark that outranks all others on `folder` and above it. A snapshot's top is the empty
+// path.
+pub fn longest_mark<E>(folder: Str, attribute_of: fn(Str) -> Hold? fails E) -> FolderMark? {
+  var path = copy folder, levels_up = 0, longest: FolderMark? = none
   loop {
-    if attribute_of(path) is some(reason) { return FolderMark { reason, levels_up } }
-    if path.is_empty() { return none }
+    if attribute_of(path) is some(hold) {
+      mark = FolderMark { hold, levels_up }
+      if hold.last_day is none { return mark }
+      if mark.outranks(longest) { longest = mark }
+    }
+
+    if path.is_empty() { return longest }
     path = names.split(path).0
     levels_up += 1
   }
 }
 
-// Returns why a file has to be kept, given all of its paths and the attribute user.retention, which
-// is its own or a folder's.
-pub fn reason_to_keep(paths: [Text], attribute: Text?, marks: [Mark]) -> Text? {
+// Returns the hold on a file that ends last, given all of its paths, its time and the attribute
+// user.retention, which is its own or a folder's.
+pub fn longest_hold(paths: [Text], modified: Int, attribute: Hold?, marks: [Mark]) -> Hold? {
   claim (result is not none) == is_marked(paths, attribute, marks)
 
+  var longest: Hold? = none
   for mark in marks {
-    if paths.any(path => mark.covers(path)) { return mark.reason }
+    if paths.any(path => mark.covers(path)) {
+      hold = mark.hold_for(modified)
+      if hold.last_day is none { return hold }
+      longest = longer(longest, hold)
+    }
   }
 
-  attribute
+  longer(longest, attribute)
 }
 
-pub spec fn is_marked(paths: [Text], attribute: Text?, marks: [Mark]) -> Bool {
+pub spec fn is_marked(paths: [Text], attribute: Hold?, marks: [Mark]) -> Bool {
   attribute is not none or any mark in marks {
     any path in paths { mark.covers(path) }
   }

@@ -67,3 +67,26 @@ test "a mark covers its name and no longer one, however each letter is spelled" 
     expect not covers("k/{pattern}.d", "k/{name}{extra.spelled(0)}.d")
   }
 }
+
+test "an attribute has a last day if it ends with one" {
+  reason = each("AO", "§ 147 AO", "kept until 2040-01-01")
+  expect Hold.from_attribute("{reason} until 2020-02-29")
+    == Hold { reason, last_day: Date { year: 2020, month: 2, day: 29 } }
+}
+
+test "any other attribute has no end" {
+  value = each(
+    "",
+    "AO",
+    "AO until 2020-02-30",
+    "AO until 2020-1-1",
+    "AO until 2020-12-31 or longer",
+    "AO until 2020-12-31\n",
+    "AO Until 2020-12-31",
+    "AO bis 2020-12-31",
+    "until 2020-12-31",
+    " until 2020-12-31",
+  )
+
+  expect Hold.from_attribute(value) == Hold { reason: value }
+}

@@ -12,7 +12,7 @@ import ./catalog { Catalog, Entry, FileId, Kind, Snapshot }
 import ./evidence { Reading }
 import ./names
 import ./requests { Contents }
-import ./retention { FolderMark, nearest_mark }
+import ./retention { FolderMark, Hold, longest_mark }
 
 const retention_attribute = "user.retention"
 
@@ -34,7 +34,7 @@ data Listing {
   snapshot: Snapshot,
   entries: List<Entry> = [],
   folders: List<FolderSeen> = [],
-  marked: Map<Text, Text> = Map(),  // the retention attribute of each folder that has one
+  marked: Map<Text, Hold> = Map(),  // the retention attribute of each folder that has one
   gaps: List<Text> = [],
   has_marked_gap: Bool = false,
 }
@@ -121,12 +121,12 @@ fn Listing.walk(edit self, top: Str, folder: io.Folder) {
 }
 
 fn Listing.read_mark(edit self, path: Str, folder: io.Folder) {
-  if retention_of_folder(folder) is some(reason) { @marked[path] = reason }
+  if retention_of_folder(folder) is some(hold) { @marked[path] = hold }
 }
 
 fn Listing.mark_on(self, folder: Str) -> FolderMark? {
   if @marked.is_empty() { return none }
-  nearest_mark(folder, path => @marked.get(path))
+  longest_mark(folder, path => @marked.get(path))
 }
 
 fn Listing.add_gap(edit self, top: Str, path: Str, failure: io.Error) {
@@ -188,7 +188,7 @@ pub fn examine(areas: [Area], catalog: Catalog, position: Size, edit gaps: List<
 }
 
 fn read_file(top: io.Folder, path: Str, kind: Kind, id: FileId) -> Reading {
-  var hash = sha256.Sha256.new(), retention: Text? = none
+  var hash = sha256.Sha256.new(), retention: Hold? = none
   metadata = if kind is :regular {
     file = top.open(path)
     file.read_with(chunk => hash.add(chunk))
@@ -211,20 +211,20 @@ fn read_file(top: io.Folder, path: Str, kind: Kind, id: FileId) -> Reading {
 
 // Reads the mark that a snapshot's folder is under now.
 pub fn current_mark(area: Area, snapshot: Str, folder: Str) -> FolderMark? {
-  nearest_mark(folder, path => area.with_folder(names.join(snapshot, path), retention_of_folder))
+  longest_mark(folder, path => area.with_folder(names.join(snapshot, path), retention_of_folder))
 }
 
-pub fn retention_of(file: io.File) -> Text? {
+pub fn retention_of(file: io.File) -> Hold? {
   attribute_of(file.handle) catch reason { fail file.error(reason) }
 }
 
-fn retention_of_folder(folder: io.Folder) -> Text? {
+fn retention_of_folder(folder: io.Folder) -> Hold? {
   attribute_of(folder.handle) catch reason { fail folder.error("", reason) }
 }
 
-fn attribute_of(handle: system.OpenFile) -> Text? {
+fn attribute_of(handle: system.OpenFile) -> Hold? {
   match FileInfo.get_attribute(handle, retention_attribute) {
-    :ok(value) => value.utf8_lossy()
+    :ok(value) => Hold.from_attribute(value.utf8_lossy())
     :failed(:missing | :unsupported) => none
     :failed(reason) => fail reason
   }

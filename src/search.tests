@@ -62,7 +62,7 @@ test "a file is read for its digest and its retention attribute" {
 
   file = io.open_to_write("backup/day1/a")
   expect FileControl.set_attribute(file.handle, "user.retention", "§ 147 AO") is :done
-  expect reading_at("a")?.retention == "§ 147 AO"
+  expect reading_at("a")?.retention == Hold { reason: "§ 147 AO" }
 }
 
 test "a file that has changed since the scan is a gap" {

@@ -8,7 +8,7 @@ import ./evidence { Evidence, Reading }
 import ./moves { Detector, Memory }
 import ./plan { Target }
 import ./requests { Contents, Request }
-import ./retention { Mark }
+import ./retention { Hold, Mark }
 import ./standing_list { StandingList }
 import ./survey
 import ./tracing
@@ -54,7 +54,7 @@ pub fn sketch(snapshots: List<Text>, outside: List<Text> = [], device: Int = 1) 
 pub fn read_sketched(catalog: Catalog, file: Size) -> Reading? {
   id = catalog.files[file].id
   letter = u8(id.inode / 1000)
-  retention: Text? = if id.inode % 1000 == 9 { "attribute" } else { none }
+  retention: Hold? = if id.inode % 1000 == 9 { Hold { reason: "attribute" } } else { none }
   Reading { contents: Contents { size: id.size, digest: "{Char(letter)}" }, retention }
 }
 

@@ -3,7 +3,7 @@ import ./catalog { Catalog, Run }
 import ./evidence { Evidence }
 import ./names
 import ./requests { Item, Request }
-import ./retention { Mark }
+import ./retention { Hold, Mark }
 import ./whereabouts { Coverage, Presence }
 
 // An item's name in one snapshot. Both are positions in the catalog.
@@ -46,9 +46,9 @@ pub fn survey(
   claim every item in request.items { is_retention_current(item, catalog, evidence, marks) }
   claim every item in request.items { is_accounted_for(item, catalog, evidence) }
 
-  var reasons = Map<Size, Text?>()
+  var holds = Map<Size, Hold?>()
   for at in 0..request.items.size {
-    survey_item(edit request, at, catalog, evidence, marks, coverage, edit reasons)
+    survey_item(edit request, at, catalog, evidence, marks, coverage, edit holds)
   }
 }
 
@@ -59,11 +59,11 @@ fn survey_item(
   evidence: Evidence,
   marks: [Mark],
   coverage: Coverage,
-  edit reasons: Map<Size, Text?>,
+  edit holds: Map<Size, Hold?>,
 ) {
   require at < request.items.size
-  proved require are_right(reasons, catalog, evidence, marks)
-  claim are_right(reasons, catalog, evidence, marks)
+  proved require are_right(holds, catalog, evidence, marks)
+  claim are_right(holds, catalog, evidence, marks)
   claim requests.approves_nothing((old request).items, request.items)
   claim request.items.size == (old request).items.size and every other, item in request.items {
     other == at or identical(item, (old request).items[other])
@@ -75,7 +75,7 @@ fn survey_item(
   places = places_of(request.items[at], catalog, evidence)
   files = Set.of(places.map(place => place.file)).keys()
   prove every place in places { files.has(place.file) }
-  var reason = reason_to_keep_any(files, catalog, evidence, marks, edit reasons)
+  var hold = longest_hold_on(files, catalog, evidence, marks, edit holds)
   var whereabouts = request.items[at].whereabouts
   found = files.map(file => catalog.files[file].id)
   whereabouts.update(found, presence_in(places, catalog, coverage), catalog, coverage)
@@ -86,41 +86,42 @@ fn survey_item(
   }
 
   // A search that doesn't find the item says nothing new about its retention.
-  if places.is_empty() { reason = request.items[at].retention }
+  if places.is_empty() { hold = request.items[at].hold() }
   prove places.is_empty() or whereabouts.presence is not none
-  request.locate(at, whereabouts, reason)
+  request.locate(at, whereabouts, hold)
   prove every place: Place {
     if is_at(request.items[at], place, catalog, evidence) { places.has(place) }
   }
 }
 
-// `reasons` has the answer for each file that has been asked about, since items may share files.
-fn reason_to_keep_any(
+// `holds` has the answer for each file that has been asked about, since items may share files.
+fn longest_hold_on(
   files: [Size],
   catalog: Catalog,
   evidence: Evidence,
   marks: [Mark],
-  edit reasons: Map<Size, Text?>,
-) -> Text? {
-  proved require are_right(reasons, catalog, evidence, marks)
-  claim are_right(reasons, catalog, evidence, marks)
+  edit holds: Map<Size, Hold?>,
+) -> Hold? {
+  proved require are_right(holds, catalog, evidence, marks)
+  claim are_right(holds, catalog, evidence, marks)
   claim (result is not none) == files.any(file => is_marked(file, catalog, evidence, marks))
 
-  var reason: Text? = none
+  var hold: Hold? = none
   for done, file in files {
-    invariant are_right(reasons, catalog, evidence, marks)
-    invariant (reason is not none)
+    invariant are_right(holds, catalog, evidence, marks)
+    invariant (hold is not none)
       == files[..done].any(each => is_marked(each, catalog, evidence, marks))
 
-    of_file = reasons.get_or_insert_by(file, () => {
-      attribute = evidence.known(file)?.retention else catalog.files[file].folder_mark?.reason
-      retention.reason_to_keep(catalog.files[file].paths, attribute, marks)
+    of_file = holds.get_or_insert_by(file, () => {
+      seen = catalog.files[file]
+      attribute = retention.longer(evidence.known(file)?.retention, seen.folder_mark?.hold)
+      retention.longest_hold(seen.paths, seen.id.modified_seconds, attribute, marks)
     })
 
-    if reason is none { reason = of_file }
+    hold = retention.longer(hold, of_file)
   }
 
-  reason
+  hold
 }
 
 fn presence_in(places: [Place], catalog: Catalog, coverage: Coverage) -> Presence? {
@@ -153,13 +154,13 @@ pub spec fn is_marked(file: Size, catalog: Catalog, evidence: Evidence, marks: [
 }
 
 spec fn are_right(
-  reasons: Map<Size, Text?>,
+  holds: Map<Size, Hold?>,
   catalog: Catalog,
   evidence: Evidence,
   marks: [Mark],
 ) -> Bool {
-  every file, reason in reasons {
-    (reason is not none) == is_marked(file, catalog, evidence, marks)
+  every file, hold in holds {
+    (hold is not none) == is_marked(file, catalog, evidence, marks)
   }
 }
 
