@@ -3,7 +3,8 @@
 // Most names lead to the same file in hundreds of snapshots, so the catalog keeps one run for each
 // such stretch. Its size follows the number of distinct files, and not the number of names.
 import json { Json }
-import ./retention { FolderMark }
+import time { Date }
+import ./retention { FolderMark, Hold, is_in_force }
 
 // One file, whatever its names. The size and time tell it from a later file that reuses its inode.
 pub data FileId { device: Int, inode: Int, size: Int, modified_seconds: Int, modified_nanos: Int }
@@ -35,7 +36,7 @@ pub type Catalog {
   pub readonly snapshots: List<Snapshot> = [],
   pub readonly files: List<File> = [],
   pub readonly runs: Map<Text, List<Run>> = Map(),  // by path, in the order of the snapshots
-  pub has_marked_gap: Bool = false,  // whether something in a marked folder couldn't be listed
+  pub hold_on_gaps: Hold? = none,  // the longest on a folder in which something couldn't be listed
   positions: Map<FileId, Size> = Map(),
   // the snapshots and paths of names that have gone since the scan
   gone: Set<(Size, Text)> = Set(),
@@ -135,9 +136,10 @@ pub fn Catalog.record_new_mark(edit self, file: Size, mark: FolderMark) {
 }
 
 // A name that wasn't found could be in the part of a marked folder that couldn't be listed.
-pub fn Catalog.may_be_in_marked_folder(self, position: Size) -> Bool {
+pub fn Catalog.may_be_in_marked_folder(self, position: Size, today: Date) -> Bool {
   file = @files[position]
-  file.folder_mark is not none or (@has_marked_gap and file.links > file.names_found)
+  is_in_force(file.folder_mark?.hold, today)
+    or (is_in_force(@hold_on_gaps, today) and file.links > file.names_found)
 }
 
 // What became of a name that was to be removed. `removed` has the link count just afterward.

@@ -136,6 +136,7 @@ spec fn are_approved(
           list.marks,
           found.catalog,
           found.evidence,
+          found.today(),
         )
     }
   }
@@ -143,16 +144,29 @@ spec fn are_approved(
 
 fn begin(edit request: Request, findings: Findings, marks: ProofOnly<[Mark]>) -> List<Target> {
   proved require every item in request.items {
-    survey.is_retention_current(item, findings.catalog, findings.evidence, marks)
+    survey.is_retention_current(item, findings.catalog, findings.evidence, marks, findings.today())
   }
 
   claim every target in result {
-    plan.may_remove(target, (old request).items, marks, findings.catalog, findings.evidence)
+    plan.may_remove(
+      target,
+      (old request).items,
+      marks,
+      findings.catalog,
+      findings.evidence,
+      findings.today(),
+    )
   }
 
   var targets = List<Target>()
   for at in 0..request.items.size {
-    of_item = plan.targets_of(request.items[at], findings.catalog, findings.evidence, marks)
+    of_item = plan.targets_of(
+      request.items[at],
+      findings.catalog,
+      findings.evidence,
+      marks,
+      proof_only(findings.today()),
+    )
     if not of_item.is_empty() { request.begin_removal(at, Clock.now()) }
     targets.append(of_item)
   }
@@ -163,11 +177,12 @@ fn begin(edit request: Request, findings: Findings, marks: ProofOnly<[Mark]>) ->
 // Returns false if any name wasn't removed. A signal stops it between two folders, so that neither
 // is left unlocked.
 fn remove_all(folder: Path, targets: [Target], edit findings: Findings) -> Bool {
-  claim before removal.remove_batch(_, _, batch, catalog) {
+  claim before removal.remove_batch(_, _, batch, catalog, _) {
     catalog.has_same_files((old findings).catalog)
       and every target in batch.targets { targets.has(target) }
   }
 
+  today = findings.today()
   sockets.receive_signals([:int, :term, :hup, :quit], signals => {
     var is_finished = true
     for batch in plan.by_folder(targets) {
@@ -176,7 +191,13 @@ fn remove_all(folder: Path, targets: [Target], edit findings: Findings) -> Bool 
         return false
       }
 
-      for problem in removal.remove_batch(folder, findings.areas, batch, edit findings.catalog) {
+      for problem in removal.remove_batch(
+        folder,
+        findings.areas,
+        batch,
+        edit findings.catalog,
+        today,
+      ) {
         io.print_error("not removed: {problem}")
         is_finished = false
       }

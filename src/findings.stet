@@ -1,6 +1,8 @@
 // One search of the backups, which any number of requests can then be brought up to date with.
 import io
+import time { Date }
 import ./areas { Area }
+import ./calendar
 import ./catalog { Catalog }
 import ./evidence { Evidence }
 import ./moves { Detector, Memory }
@@ -34,6 +36,9 @@ pub fn Findings.gather(areas: [Area], list: StandingList) -> Findings {
   Findings { areas, catalog, evidence, detector, gaps, at }
 }
 
+// A run that passes midnight goes by the day on which its search began.
+pub fn Findings.today(self) -> Date { calendar.day_of(@at) }
+
 // Files are read as they're needed, so this may still turn false.
 fn Findings.is_complete(self) -> Bool { @gaps.is_empty() }
 
@@ -59,7 +64,7 @@ pub fn Findings.update(edit self, edit request: Request, marks: [Mark]) {
   claim requests.approves_nothing((old request).items, request.items)
   claim identical(@catalog, old @catalog) and @evidence.keeps_readings(old @evidence)
   claim every item in request.items {
-    survey.is_retention_current(item, @catalog, @evidence, marks)
+    survey.is_retention_current(item, @catalog, @evidence, marks, @today())
       and survey.is_accounted_for(item, @catalog, @evidence)
   }
 
@@ -76,7 +81,7 @@ pub fn Findings.update(edit self, edit request: Request, marks: [Mark]) {
     file => search.examine(@areas, @catalog, file, edit @gaps),
   )
 
-  survey.survey(edit request, @catalog, @evidence, marks, @coverage())
+  survey.survey(edit request, @catalog, @evidence, marks, @coverage(), @today())
   areas = List.filled_by(@areas.size, series => @describe_area(series))
   request.last_search = SearchNote { at: @at, areas, gaps: @gaps }
 

@@ -19,7 +19,7 @@ claim never uses removal.remove_batch except [erasure.remove_all]
 claim never uses removal.remove_name except [removal.remove_batch]
 
 // A name is only removed once its folder's mode and time are noted on the disk.
-claim before removal.remove_name(_, _, _) inside unlocking.edit_under_note {
+claim before removal.remove_name(_, _, _, _) inside unlocking.edit_under_note {
   io.save_private returned _
 }
 

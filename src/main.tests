@@ -2,6 +2,7 @@
 import file_details
 import sim
 import system
+import time
 import unix { FileControl }
 import server/scenarios {
   CommandResult, check_concurrent, main_host, read_file, run_command, start_command, write_file,
@@ -931,10 +932,10 @@ test "a move still counts when the snapshots are thinned and put on a new disk" 
   files: List<Text> = ["b/day1/scan mine", "b/day2/x", "b/day3/k mine", "b/day3/scan stranger"]
   with_backups(files, () => {
     run_all(["trace K k --series b", "approve K --up-to 2", "erase K --series b"])
-    time = on_disk(() => file_details.metadata("b/day1/scan", false))?.modified
+    modified = on_disk(() => file_details.metadata("b/day1/scan", false))?.modified
       else panic("it's only flagged")
     restore([files[3], files[0]])  // In this order, neither gets its old inode.
-    on_disk(() => file_details.set_times("b/day1/scan", time, time))
+    on_disk(() => file_details.set_times("b/day1/scan", modified, modified))
     run_all(["decide K erase 2", "trace K --series b"])
     expect explained()[2]
       == "3. scan: flagged for review, has the name of item 2, but may be another document"
@@ -1611,5 +1612,125 @@ test "an item has the latest last day of its files" with scenarios {
     on_disk(() => set_modified("b/day{each(1..=3)}/k", "2025-06-01T12:00:00Z"))
     run_all(["retain k --reason AO --years 8", "trace K k --series b"])
     expect retention_lines() == ["marked for retention until 2033-12-31: AO"]
+  })
+}
+
+fn set_clock(timestamp: Str) {
+  scenarios.move_clock((time.parse(timestamp) else panic("it's in RFC 3339")) - Clock.now())
+}
+
+fn with_backups_in_2027(files: List<Text>, scene: fn()) {
+  with_backups(files, () => {
+    set_clock("2027-01-07T12:00:00Z")
+    scene()
+  })
+}
+
+test "an attribute that's past its last day keeps nothing, unless that's no date" with scenarios {
+  with_backups_in_2027(["b/day1/kunden/17/a.pdf one", "b/day1/kunden/17/b.pdf two"], () => {
+    on_disk(() => {
+      mark_file("b/day1/kunden/17/a.pdf", "AO until 2020-12-31")
+      mark_file("b/day1/kunden/17/b.pdf", "AO until 2020-02-30")
+    })
+
+    before = backup()
+    run_all(["trace K kunden/17 --series b", "decide K erase 1-2"])
+    expect outcome("erase K --series b") == (0, "K: 1 retained; 1 fully removed")
+    expect backup() == without(before, ["day1/kunden/17/a.pdf"])
+    lines: List<Text> = [
+      "retention ended on 2020-12-31: AO",
+      "marked for retention: AO until 2020-02-30",
+    ]
+    expect retention_lines() == lines
+
+    // The line outlasts a restore that loses the attribute.
+    restore(["b/day1/kunden/17/a.pdf one"])
+    expect outcome("repeat --series b") == (0, "K: 1 retained; 1 fully removed")
+    expect retention_lines() == lines
+  })
+}
+
+test "a file is kept until midnight in UTC+1, and then has to be approved again" with scenarios {
+  with_backups_in_2027(["b/day1/k one", "b/day1/copy one", "b/day1/kept one"], () => {
+    before = backup()
+    run_all(["retain * --reason AO --until 2027-06-30", "trace K k --series b"])
+    run_all(["decide K erase 1-2", "decide K keep 3"])
+    set_clock("2027-06-30T22:59:00Z")
+    expect outcome("erase K --series b") == (0, "K: 1 kept by the reviewer; 2 retained")
+
+    set_clock("2027-06-30T23:00:00Z")
+    run_all(["approve K --up-to 3"])  // No search has ended the retention yet.
+    expect tool("repeat --series b") == CommandResult {
+      exit_code: 1,
+      stdout: "K: 1 proposed for erasure; 1 flagged for review; 1 kept by the reviewer\n",
+    }
+
+    expect backup() == before
+    expect retention_lines() == List.filled(3, "retention ended on 2027-06-30: AO")
+    expect tool("approve K --up-to 3") == refused_as_unread("item 1 (k)")
+    run_all(["trace K --series b", "approve K --up-to 3", "erase K --series b"])
+    expect backup() == without(before, ["day1/k"])
+  })
+}
+
+test "a mark that came after the approval takes it back, unless it had already ended"
+    with scenarios {
+  (last_day, status) = each(("2027-01-06", "fully removed"), ("2027-01-07", "proposed for erasure"))
+  with_backups_in_2027(["b/day1/k one"], () => {
+    run_all([
+      "trace K k --series b",
+      "approve K --up-to 1",
+      "retain k --reason AO --until {last_day}",
+    ])
+    set_clock("2027-02-01T12:00:00Z")
+    expect outcome("erase K --series b").1 == "K: 1 {status}"
+  })
+}
+
+test "an incomplete search ends no retention by date" with scenarios {
+  with_backups_in_2027(["b/day1/kunden/17/a.pdf one", "b/day1/other/b other"], () => {
+    run_all(["retain kunden --reason AO --until 2999-12-31", "trace K kunden/17 --series b"])
+    run_all(["retain kunden --reason AO --until 2020-12-31", "decide K erase 1"])
+    expect outcome_without("b/day1/other", "{each("trace", "erase")} K --series b")
+      == (1, "K: 1 retained; the search was incomplete")
+    expect outcome("trace K --series b") == (0, "K: 1 proposed for erasure")
+  })
+}
+
+test "nor does one that meets its gap in a later request" with scenarios {
+  with_backups_in_2027(["b/day1/k one", "b/day1/l other"], () => {
+    run_all(["retain k --reason AO --until 2027-06-30"])
+    for name in ["k", "l"] {
+      run_all(["trace {name} {name} --series b", "erase {name} --series b"])
+    }
+
+    set_clock("2027-07-01T12:00:00Z")
+    expect outcome_without("b/day1/l", "repeat --series b").0 == 1
+    expect outcome("report k") == (0, "k: 1 retained; the search was incomplete")
+  })
+}
+
+test "an item that isn't found goes by the last day on record" with scenarios {
+  with_backups_in_2027(["b/day1/k one", "b/day2/other two"], () => {
+    run_all(["retain k --reason AO --until 2027-06-30", "trace K k --series b", "decide K erase 1"])
+    move_away("b/day1")
+    main_host().edit_disk(disk => { disk.ignores_modes = false })
+    run_all(["retain k --reason AO --until 2020-12-31"])
+    expect outcome("trace K --series b") == (0, "K: 1 retained")
+    set_clock("2027-07-01T12:00:00Z")
+    expect outcome_without("b/day2", "trace K --series b")
+      == (1, "K: 1 retained; the search was incomplete")
+    expect outcome("trace K --series b") == (0, "K: 1 proposed for erasure")
+    expect retention_lines() == ["retention ended on 2027-06-30: AO"]
+  })
+}
+
+test "a gap in a marked folder holds files back only through its last day" with scenarios {
+  (last_day, is_kept) = each(("2027-01-06", false), ("2027-01-07", true))
+  with_backups_in_2027(["b/day1/k one", "b/day1/bills/2025/a = b/day1/k"], () => {
+    run_all(["trace K k --series b", "approve K --up-to 1"])
+    on_disk(() => mark_folder("b/day1/bills", "AO until {last_day}"))
+    expect outcome_without("b/day1/bills/2025", "erase K --series b").0 == 1
+    expect is_on_disk("b/day1/k") == is_kept
   })
 }

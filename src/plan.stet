@@ -1,4 +1,5 @@
 // Chooses the names to remove.
+import time { Date }
 import ./catalog { Catalog }
 import ./evidence { Evidence }
 import ./names
@@ -9,26 +10,29 @@ import ./survey { Place }
 // A name to remove. `snapshot` and `file` are positions in the catalog.
 pub data Target { snapshot: Size, path: Text, file: Size }
 
-// `marks` are those that the item was surveyed with.
+// `marks` and `today` are those that the item was surveyed with.
 pub fn targets_of(
   item: Item,
   catalog: Catalog,
   evidence: Evidence,
   marks: ProofOnly<[Mark]>,
+  today: ProofOnly<Date>,
 ) -> List<Target> {
-  proved require survey.is_retention_current(item, catalog, evidence, marks)
+  proved require survey.is_retention_current(item, catalog, evidence, marks, today)
 
   // These are all of the item's names if it's approved and not retained, and otherwise none.
   claim every target: Target {
     result.has(target)
       == (item.decision is :erase
-        and item.retention is none
+        and not item.is_retained()
         and is_name_of(item, target, catalog, evidence))
   }
 
-  claim every target in result { not survey.is_marked(target.file, catalog, evidence, marks) }
+  claim every target in result {
+    not survey.is_marked(target.file, catalog, evidence, marks, today)
+  }
 
-  if item.decision is not :erase or item.retention is not none { return [] }
+  if item.decision is not :erase or item.is_retained() { return [] }
   survey.places_of(item, catalog, evidence)
     .map(place => Target { snapshot: place.snapshot, path: item.path, file: place.file })
 }
@@ -91,15 +95,16 @@ pub spec fn is_name_of(item: Item, target: Target, catalog: Catalog, evidence: E
 }
 
 // Rules 1 and 3: one of these items has that very name and those contents, and is approved, and
-// the file isn't marked for retention.
+// each mark on the file is past its last day.
 pub spec fn may_remove(
   target: Target,
   items: [Item],
   marks: [Mark],
   catalog: Catalog,
   evidence: Evidence,
+  today: Date,
 ) -> Bool {
-  not survey.is_marked(target.file, catalog, evidence, marks) and any item in items {
+  not survey.is_marked(target.file, catalog, evidence, marks, today) and any item in items {
     item.decision is :erase and is_name_of(item, target, catalog, evidence)
   }
 }

@@ -1,4 +1,4 @@
-import ./sketches { before_any_erasure, search_again, sketch, trace_with, traced_from }
+import ./sketches { before_any_erasure, search_again, sketch, today, trace_with, traced_from }
 
 test "each approved name is planned once, with the others in its folder" {
   catalog = sketch(["k/a=x1 k/b=y1 k/bill=z1 copy=x2", "k/a=x1 k/b=w1 old=x1"])
@@ -9,7 +9,8 @@ test "each approved name is planned once, with the others in its folder" {
   request.approve(request.items.size)
 
   marks: ProofOnly<[Mark]> = proof_only([])
-  targets = request.items.flat_map(item => targets_of(item, catalog, evidence, marks))
+  day: ProofOnly<Date> = proof_only(today)
+  targets = request.items.flat_map(item => targets_of(item, catalog, evidence, marks, day))
   planned = by_folder(targets + targets)
     .map(batch => "{batch.snapshot}: {batch.targets.map(target => target.path).join(" ")}")
   expect planned == ["0: k/a k/b", "1: k/a", "1: old"]

@@ -1,16 +1,24 @@
 // The only code that removes anything from a backup.
 import file_details
 import io
+import time { Date }
 import ./areas { Area }
 import ./catalog { Catalog, Departure, File }
 import ./names
 import ./plan { Batch }
+import ./retention
 import ./search
 import ./unlocking
 
 // Removes the names in one folder, and records that in the catalog. Returns a message for each
 // that couldn't be removed.
-pub fn remove_batch(list: Path, areas: [Area], batch: Batch, edit catalog: Catalog) -> List<Text> {
+pub fn remove_batch(
+  list: Path,
+  areas: [Area],
+  batch: Batch,
+  edit catalog: Catalog,
+  today: Date,
+) -> List<Text> {
   // It opens the batch's folder, and there removes only the batch's names.
   claim before unlocking.with_unlocked(_, opened, name, below, _) {
     planned = (old catalog).snapshots[batch.snapshot]
@@ -19,7 +27,7 @@ pub fn remove_batch(list: Path, areas: [Area], batch: Batch, edit catalog: Catal
       and below == batch.folder
   }
 
-  claim before remove_name(_, name, file) {
+  claim before remove_name(_, name, file, _) {
     any target in batch.targets {
       name == names.split(target.path).1 and file.id == (old catalog).files.get(target.file)?.id
     }
@@ -38,7 +46,7 @@ pub fn remove_batch(list: Path, areas: [Area], batch: Batch, edit catalog: Catal
 
     for target in batch.targets {
       if new_mark is some(mark) { catalog.record_new_mark(target.file, mark) }
-      if catalog.may_be_in_marked_folder(target.file) {
+      if catalog.may_be_in_marked_folder(target.file, today) {
         path = names.show(names.join(top, target.path))
         problems.push("{path}: it may have a name in a folder that's marked for retention")
         continue
@@ -48,6 +56,7 @@ pub fn remove_batch(list: Path, areas: [Area], batch: Batch, edit catalog: Catal
         folder,
         names.split(target.path).1,
         catalog.files[target.file],
+        today,
       ) catch e {
         cause = match e {
           io.Error(error) => error
@@ -80,7 +89,7 @@ pub fn remove_batch(list: Path, areas: [Area], batch: Batch, edit catalog: Catal
 
 data NewLink { links: Size }
 
-fn remove_name(folder: io.Folder, name: Str, file: File) -> Departure {
+fn remove_name(folder: io.Folder, name: Str, file: File, today: Date) -> Departure {
   claim never uses files except [files.read, io.Folder.remove]
 
   // A name is removed only if it was just seen to lead to the file that the search read.
@@ -114,7 +123,7 @@ fn remove_name(folder: io.Folder, name: Str, file: File) -> Departure {
   }
 
   // The attribute changes neither size nor time, and may have been set since the file was read.
-  if opened is some(handle) and search.retention_of(handle) is not none {
+  if opened is some(handle) and retention.is_in_force(search.retention_of(handle), today) {
     fail folder.error(name, :changed)
   }
 

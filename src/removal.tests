@@ -1,7 +1,8 @@
 import system { FakeDisk, FileTime }
 import unix { FakeProcess }
-import ./backups { make_files, mark_folder, picture, seal, without }
+import ./backups { make_files, mark_file, mark_folder, picture, seal, without }
 import ./plan { Target }
+import ./sketches { today }
 
 with Fs, Disk, FileInfo, FileControl = FakeDisk.new()
 with Process = FakeProcess.new()
@@ -45,7 +46,7 @@ test "a file that has changed since the search is left, and the rest of its fold
 
   tamper(each(Tampering.all))
   before = picture("b")
-  problems = remove_batch("list", areas, plan.by_folder(targets)[0], edit catalog)
+  problems = remove_batch("list", areas, plan.by_folder(targets)[0], edit catalog, today)
   expect picture("b") == without(before, ["day1/k/b"])
   expect problems.size == 1 and problems[0].starts_with("/here/b/day1/k/a: ")
 
@@ -63,8 +64,27 @@ test "a file is left if any folder above it has been marked since the search" {
   before = picture("b")
   for snapshot, path in ["k/bills/a", "a"] {
     batch = plan.by_folder([Target { snapshot, path, file: 0 }])[0]
-    expect remove_batch("list", areas, batch, edit catalog).size == 1
+    expect remove_batch("list", areas, batch, edit catalog, today).size == 1
   }
 
   expect picture("b") == before
+}
+
+test "an attribute that's set after the search keeps the file through its last day" {
+  make_files(["b/day1/k/a one"])
+  seal("b")
+  io.make_folders("list")
+  areas = [Area.open("b", :series)]
+  var catalog = search.scan(areas).catalog
+  (last_day, is_kept) = each(("2027-01-06", false), ("2027-01-07", true))
+  mark_folder("b/day1/k", "HGB until 2020-12-31")
+  if each(false, true) {
+    mark_file("b/day1/k/a", "AO until {last_day}")
+  } else {
+    mark_folder("b/day1", "AO until {last_day}")
+  }
+
+  batch = plan.by_folder([Target { snapshot: 0, path: "k/a", file: 0 }])[0]
+  expect remove_batch("list", areas, batch, edit catalog, today).is_empty() == not is_kept
+  expect io.exists("b/day1/k/a") == is_kept
 }

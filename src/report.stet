@@ -84,7 +84,7 @@ fn details(item: Item, traced_by: Clue?, status: Status) -> List<Text> {
     lines.push("in none of the searched snapshots")
   }
 
-  if item.hold() is some(hold) { lines.push(describe_hold(hold)) }
+  if item.hold() is some(hold) { lines.push(describe_hold(hold, item.is_retained())) }
   for file in item.whereabouts.files {
     inode = describe_file(file.id)
     if file.names_outside > 0 {
@@ -111,9 +111,10 @@ fn describe_period(period: Period) -> Text {
   }
 }
 
-fn describe_hold(hold: Hold) -> Text {
+fn describe_hold(hold: Hold, is_retained: Bool) -> Text {
   last_day = hold.last_day else return "marked for retention: {show(hold.reason)}"
-  "marked for retention until {last_day}: {show(hold.reason)}"
+  lead = if is_retained { "marked for retention until" } else { "retention ended on" }
+  "{lead} {last_day}: {show(hold.reason)}"
 }
 
 fn describe_file(id: FileId) -> Text { "inode {id.inode} of device {id.device}" }

@@ -1,7 +1,8 @@
 // An erasure request: the items that were found for it, and what the reviewer decided about each.
 import json { Json }
 import time { Date }
-import ./retention { Hold }
+import ./calendar
+import ./retention { Hold, is_in_force }
 import ./trail { Tie }
 import ./whereabouts { Whereabouts }
 
@@ -27,10 +28,11 @@ pub data Item {
   decision: Decision = :undecided,
   traced_by: Clue? = none,  // how it was traced when it was decided, if not by `clue`
   whereabouts: Whereabouts = Whereabouts.new(),
-  retention: Text? = none,        // why it has to be kept, as of the last search
-  last_day: Date? = none,         // of that retention, unless it has no end
-  erased_at: Moment? = none,      // when its removal was last begun
-  was_found_since: Bool = false,  // whether a search has found it after that
+  retention: Text? = none,            // why it has or had to be kept, as of the last search
+  last_day: Date? = none,             // of that retention, unless it has no end
+  has_retention_ended: Bool = false,  // whether a search has ended it by that date
+  erased_at: Moment? = none,          // when its removal was last begun
+  was_found_since: Bool = false,      // whether a search has found it after that
 }
 
 // A path whose contents were replaced in the snapshot that has this name.
@@ -78,6 +80,8 @@ pub fn Item.removed_at(self) -> Moment? {
 // Returns the longest hold on the item's files, as of the last search that found it.
 pub fn Item.hold(self) -> Hold? { Hold { reason: try @retention, last_day: @last_day } }
 
+pub fn Item.is_retained(self) -> Bool { @retention is not none and not @has_retention_ended }
+
 pub fn Request.new(name: Str) -> Request { Request { name } }
 
 pub fn Request.add_known_path(edit self, path: Str) { @known_paths.push_unique(path) }
@@ -110,27 +114,45 @@ pub fn Request.mark_known(edit self, at: Size) {
   @items[at].traced_by = none
 }
 
-// Records what a search has shown of an item. If its retention has ended, it has to be approved
-// again, since a restore may just have lost the attribute or the hard link that marked it.
-pub fn Request.locate(edit self, at: Size, take whereabouts: Whereabouts, hold: Hold?) {
+// Records where a search has found an item.
+pub fn Request.locate(edit self, at: Size, take whereabouts: Whereabouts) {
   require at < @items.size
-  claim @items[at].hold() == hold
-  claim if (old @items)[at].retention is not none and hold is none {
-    @items[at].decision is not :erase
-  }
 
   // If it's still there, it doesn't count as removed when it later goes in some other way.
   claim @items[at].removed_at()
     == if (old whereabouts).presence is none { (old @items)[at].removed_at() } else { none }
 
-  if @items[at].retention is not none and hold is none and @items[at].decision is :erase {
-    @items[at].decision = :undecided
-  }
-
   if whereabouts.presence is not none { @items[at].was_found_since = true }
   @items[at].whereabouts = whereabouts
-  @items[at].retention = hold?.reason
-  @items[at].last_day = hold?.last_day
+}
+
+// Records the longest hold on an item. If its retention has ended, it has to be approved again,
+// since time alone mustn't remove it, and a restore may just have lost the attribute or the hard
+// link that marked it. `last_search` still has to be the search before this one.
+pub fn Request.update_retention(edit self, at: Size, hold: Hold?, today: Date, is_complete: Bool) {
+  require at < @items.size
+  claim @items[at].hold() == hold
+
+  // An incomplete search may have missed a longer mark.
+  claim @items[at].is_retained()
+    == (is_in_force(hold, today)
+      or (hold is not none and (old @items)[at].is_retained() and not is_complete))
+
+  claim if (old @items)[at].is_retained() and not @items[at].is_retained() {
+    @items[at].decision is not :erase
+  }
+
+  // A mark may have been made, and have ended, between two searches.
+  was_in_force = @last_search is some(search) and is_in_force(hold, calendar.day_of(search.at))
+  edit item = @items[at]
+  was_retained = item.is_retained()
+  item.retention = hold?.reason
+  item.last_day = hold?.last_day
+  item.has_retention_ended =
+    hold is not none and not is_in_force(hold, today) and (is_complete or not was_retained)
+  if (was_retained or was_in_force) and not item.is_retained() and item.decision is :erase {
+    item.decision = :undecided
+  }
 }
 
 pub fn Request.begin_removal(edit self, at: Size, now: Moment) {

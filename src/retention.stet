@@ -83,6 +83,13 @@ pub fn Hold.from_attribute(value: Str) -> Hold {
   Hold { reason: value }
 }
 
+// Returns true if there's a hold, and `day` isn't after its last day.
+pub fn is_in_force(hold: Hold?, day: Date) -> Bool {
+  known = hold else return false
+  last_day = known.last_day else return true
+  day <= last_day
+}
+
 fn Hold.outlasts(self, other: Hold) -> Bool {
   other_day = other.last_day else return false
   last_day = @last_day else return true
@@ -90,7 +97,11 @@ fn Hold.outlasts(self, other: Hold) -> Bool {
 }
 
 // Returns the one that ends last, or in a tie the first.
-pub fn longer(take first: Hold?, take second: Hold?) -> Hold? {
+pub fn longer(first: Hold?, second: Hold?) -> Hold? {
+  claim every day: Date {
+    is_in_force(result, day) == (is_in_force(first, day) or is_in_force(second, day))
+  }
+
   if first is none { return second }
   if first is some(one) and second is some(other) and other.outlasts(one) { second } else { first }
 }
@@ -136,7 +147,9 @@ pub fn longest_mark<E>(folder: Str, attribute_of: fn(Str) -> Hold? fails E) -> F
 // Returns the hold on a file that ends last, given all of its paths, its time and the attribute
 // user.retention, which is its own or a folder's.
 pub fn longest_hold(paths: [Text], modified: Int, attribute: Hold?, marks: [Mark]) -> Hold? {
-  claim (result is not none) == is_marked(paths, attribute, marks)
+  claim every day: Date {
+    is_in_force(result, day) == is_marked(paths, modified, attribute, marks, day)
+  }
 
   var longest: Hold? = none
   for mark in marks {
@@ -150,8 +163,14 @@ pub fn longest_hold(paths: [Text], modified: Int, attribute: Hold?, marks: [Mark
   longer(longest, attribute)
 }
 
-pub spec fn is_marked(paths: [Text], attribute: Hold?, marks: [Mark]) -> Bool {
-  attribute is not none or any mark in marks {
-    any path in paths { mark.covers(path) }
+pub spec fn is_marked(
+  paths: [Text],
+  modified: Int,
+  attribute: Hold?,
+  marks: [Mark],
+  day: Date,
+) -> Bool {
+  is_in_force(attribute, day) or any mark in marks {
+    is_in_force(mark.hold_for(modified), day) and any path in paths { mark.covers(path) }
   }
 }

@@ -12,7 +12,7 @@ import ./catalog { Catalog, Entry, FileId, Kind, Snapshot }
 import ./evidence { Reading }
 import ./names
 import ./requests { Contents }
-import ./retention { FolderMark, Hold, longest_mark }
+import ./retention { FolderMark, Hold, longer, longest_mark }
 
 const retention_attribute = "user.retention"
 
@@ -36,7 +36,7 @@ data Listing {
   folders: List<FolderSeen> = [],
   marked: Map<Text, Hold> = Map(),  // the retention attribute of each folder that has one
   gaps: List<Text> = [],
-  has_marked_gap: Bool = false,
+  hold_on_gaps: Hold? = none,
 }
 
 data Progress { scan: Scan, folders: Set<(Int, Int)> = Set() }
@@ -75,7 +75,7 @@ fn Progress.add(edit self, listing: Listing) {
 
   @scan.catalog.add_snapshot(listing.snapshot, listing.entries)
   @scan.gaps.extend(listing.gaps)
-  if listing.has_marked_gap { @scan.catalog.has_marked_gap = true }
+  @scan.catalog.hold_on_gaps = longer(@scan.catalog.hold_on_gaps, listing.hold_on_gaps)
 }
 
 fn list_snapshot(area: Area, snapshot: Snapshot) -> Listing {
@@ -131,7 +131,7 @@ fn Listing.mark_on(self, folder: Str) -> FolderMark? {
 
 fn Listing.add_gap(edit self, top: Str, path: Str, failure: io.Error) {
   @gaps.push(problem(names.join(top, path), failure))
-  if @mark_on(path) is not none { @has_marked_gap = true }
+  @hold_on_gaps = longer(@hold_on_gaps, @mark_on(path)?.hold)
 }
 
 fn metadata_of_entry(entry: file_trees.WalkEntry) -> unix.Metadata? {

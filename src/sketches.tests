@@ -3,6 +3,7 @@
 // A snapshot is sketched as "a=x1 b=x1 c=x2 d=y1". Each word is a path and a file, and a file's
 // letter stands for its contents. So a and b are hard links, c is a copy, and d is something else.
 // A snapshot that's just "|" starts another series.
+import time { Date }
 import ./catalog { Catalog, Entry, FileId, Snapshot }
 import ./evidence { Evidence, Reading }
 import ./moves { Detector, Memory }
@@ -13,6 +14,8 @@ import ./standing_list { StandingList }
 import ./survey
 import ./tracing
 import ./whereabouts { Coverage }
+
+pub const today = Date { year: 2027, month: 1, day: 7 }
 
 // Files with the letter e are empty. All others have the same size. Each has a time of its own.
 pub fn file_id(file: Str) -> FileId {
@@ -99,10 +102,14 @@ pub fn search_again(
 ) {
   evidence = trace_with(edit request, catalog, before_any_erasure())
   marks = [Mark { pattern: marked, reason: "mark" }]
-  survey.survey(edit request, catalog, evidence, marks, Coverage {
-    areas: [area],
-    is_complete: true,
-  })
+  survey.survey(
+    edit request,
+    catalog,
+    evidence,
+    marks,
+    Coverage { areas: [area], is_complete: true },
+    today,
+  )
 }
 
 pub fn trace_listed(edit list: StandingList, at: Size, catalog: Catalog) {
@@ -121,7 +128,8 @@ pub fn begin_erasure(
   edit request = list.requests[at]
   var evidence = trace_with(edit request, catalog, detector, has_gap)
   for item in 0..request.items.size {
-    of_item = plan.targets_of(request.items[item], catalog, evidence, proof_only([]))
+    of_item =
+      plan.targets_of(request.items[item], catalog, evidence, proof_only([]), proof_only(today))
     if not of_item.is_empty() { request.begin_removal(item, Clock.now()) }
     targets.append(of_item)
   }

@@ -22,7 +22,7 @@ fn status_of(request: Request, at: Size, is_traced: Bool) -> Status {
   item = request.items[at]
   files = item.whereabouts.files
   if item.decision is :keep { return :kept }
-  if item.retention is not none { return :retained }
+  if item.is_retained() { return :retained }
   if item.decision is :undecided {
     return if is_traced { :proposed } else { :flagged }
   }
@@ -61,10 +61,10 @@ spec fn is_truthful(status: Status, item: Item, request: Request) -> Bool {
   files = item.whereabouts.files
   is_absent = item.decision is :erase and item.whereabouts.presence is none
   is_confirmed = is_absent and request.last_search is some(search) and search.gaps.is_empty()
-  (item.retention is none or status is :retained | :kept) and match status {
+  (not item.is_retained() or status is :retained | :kept) and match status {
     :proposed | :flagged | :approved | :unconfirmed => status.is_open
     :kept => item.decision is :keep
-    :retained => item.retention is not none
+    :retained => item.is_retained()
     :name_outside => is_absent
       and (any file in files { file.names_outside > 0 })
       and every file in files { file.is_in_sight or file.names_outside > 0 }

@@ -1,9 +1,10 @@
 // Works out where each item of a request is now, and whether it has to be retained.
+import time { Date }
 import ./catalog { Catalog, Run }
 import ./evidence { Evidence }
 import ./names
 import ./requests { Item, Request }
-import ./retention { Hold, Mark }
+import ./retention { Hold, Mark, is_in_force }
 import ./whereabouts { Coverage, Presence }
 
 // An item's name in one snapshot. Both are positions in the catalog.
@@ -41,14 +42,15 @@ pub fn survey(
   evidence: Evidence,
   marks: [Mark],
   coverage: Coverage,
+  today: Date,
 ) {
   claim requests.approves_nothing((old request).items, request.items)
-  claim every item in request.items { is_retention_current(item, catalog, evidence, marks) }
+  claim every item in request.items { is_retention_current(item, catalog, evidence, marks, today) }
   claim every item in request.items { is_accounted_for(item, catalog, evidence) }
 
   var holds = Map<Size, Hold?>()
   for at in 0..request.items.size {
-    survey_item(edit request, at, catalog, evidence, marks, coverage, edit holds)
+    survey_item(edit request, at, catalog, evidence, marks, coverage, today, edit holds)
   }
 }
 
@@ -59,6 +61,7 @@ fn survey_item(
   evidence: Evidence,
   marks: [Mark],
   coverage: Coverage,
+  today: Date,
   edit holds: Map<Size, Hold?>,
 ) {
   require at < request.items.size
@@ -69,7 +72,7 @@ fn survey_item(
     other == at or identical(item, (old request).items[other])
   }
 
-  claim is_retention_current(request.items[at], catalog, evidence, marks)
+  claim is_retention_current(request.items[at], catalog, evidence, marks, today)
   claim is_accounted_for(request.items[at], catalog, evidence)
 
   places = places_of(request.items[at], catalog, evidence)
@@ -87,8 +90,17 @@ fn survey_item(
 
   // A search that doesn't find the item says nothing new about its retention.
   if places.is_empty() { hold = request.items[at].hold() }
+
+  // The record says why it was erased, even if what's left of it, or was restored, has no mark.
+  if hold is none
+      and request.items[at].has_retention_ended
+      and request.items[at].erased_at is not none {
+    hold = request.items[at].hold()
+  }
+
   prove places.is_empty() or whereabouts.presence is not none
-  request.locate(at, whereabouts, hold)
+  request.locate(at, whereabouts)
+  request.update_retention(at, hold, today, coverage.is_complete)
   prove every place: Place {
     if is_at(request.items[at], place, catalog, evidence) { places.has(place) }
   }
@@ -104,13 +116,17 @@ fn longest_hold_on(
 ) -> Hold? {
   proved require are_right(holds, catalog, evidence, marks)
   claim are_right(holds, catalog, evidence, marks)
-  claim (result is not none) == files.any(file => is_marked(file, catalog, evidence, marks))
+  claim every day: Date {
+    is_in_force(result, day) == files.any(file => is_marked(file, catalog, evidence, marks, day))
+  }
 
   var hold: Hold? = none
   for done, file in files {
     invariant are_right(holds, catalog, evidence, marks)
-    invariant (hold is not none)
-      == files[..done].any(each => is_marked(each, catalog, evidence, marks))
+    invariant every day: Date {
+      is_in_force(hold, day)
+        == files[..done].any(each => is_marked(each, catalog, evidence, marks, day))
+    }
 
     of_file = holds.get_or_insert_by(file, () => {
       seen = catalog.files[file]
@@ -147,10 +163,22 @@ pub spec fn is_at(item: Item, place: Place, catalog: Catalog, evidence: Evidence
     and evidence.known(place.file)?.contents == item.contents
 }
 
-pub spec fn is_marked(file: Size, catalog: Catalog, evidence: Evidence, marks: [Mark]) -> Bool {
-  file < catalog.files.size
-    and (catalog.files[file].folder_mark is not none
-      or retention.is_marked(catalog.files[file].paths, evidence.known(file)?.retention, marks))
+pub spec fn is_marked(
+  file: Size,
+  catalog: Catalog,
+  evidence: Evidence,
+  marks: [Mark],
+  day: Date,
+) -> Bool {
+  catalog.files.get(file) is some(seen)
+    and (is_in_force(seen.folder_mark?.hold, day)
+      or retention.is_marked(
+        seen.paths,
+        seen.id.modified_seconds,
+        evidence.known(file)?.retention,
+        marks,
+        day,
+      ))
 }
 
 spec fn are_right(
@@ -160,20 +188,24 @@ spec fn are_right(
   marks: [Mark],
 ) -> Bool {
   every file, hold in holds {
-    (hold is not none) == is_marked(file, catalog, evidence, marks)
+    every day: Date {
+      is_in_force(hold, day) == is_marked(file, catalog, evidence, marks, day)
+    }
   }
 }
 
-// The item is retained if any of its files is marked.
+// The item is retained if any of its files has a mark that isn't past its last day.
 pub spec fn is_retention_current(
   item: Item,
   catalog: Catalog,
   evidence: Evidence,
   marks: [Mark],
+  today: Date,
 ) -> Bool {
   every place: Place {
-    if is_at(item, place, catalog, evidence) and is_marked(place.file, catalog, evidence, marks) {
-      item.retention is not none
+    if is_at(item, place, catalog, evidence)
+        and is_marked(place.file, catalog, evidence, marks, today) {
+      item.is_retained()
     }
   }
 }
