@@ -1,6 +1,8 @@
 // The commands that search or report. `folder` is the standing list's.
 import io
+import time { Date }
 import ./areas { Area }
+import ./calendar
 import ./findings { Findings }
 import ./names
 import ./report
@@ -82,4 +84,14 @@ pub fn show_report(folder: Path, name: Text?) {
   }
 
   io.write_stdout(report.overview(list.requests, list.marks))
+}
+
+// `day` is today unless it's given.
+pub fn show_due(folder: Path, day: Date?) -> Outcome {
+  claim never uses files except [standing_list.load]
+
+  list = standing_list.load(folder)
+  due = status.due_on(day else calendar.day_of(Clock.now()), list.requests)
+  io.write_stdout(report.due(list.requests, due))
+  if due.is_empty() { :done } else { :work_is_open }
 }

@@ -58,6 +58,8 @@ type Command =
   | retain(pattern: Text, Retain)
   // take such a mark away
   | release(pattern: Text)
+  // list the items whose retention has passed its last day, and that are still there
+  | due(Due)
 
 data Approve {
   up_to: Int,  // the last item in the report that you reviewed
@@ -68,6 +70,10 @@ data Retain {
   until: Date?,   // the last day of retention
   years: Years?,  // keep each file for N years after the end of the year in which it was modified
 } where until is none or years is none, "give --until or --years, but not both"
+
+data Due {
+  on: Date?,  // the day to ask about, in place of today
+}
 
 data Where {
   series: List<cli.File>,  // a folder of snapshots
@@ -84,6 +90,7 @@ Retain is cli.Cli {
   reason as "--reason TEXT", until as "--until YYYY-MM-DD", years as "--years N"
 }
 
+Due is cli.Cli { on as "--on YYYY-MM-DD" }
 Where is cli.Cli { series as "--series FOLDER", tree as "--tree FOLDER" }
 
 data ListInBackups {}
@@ -127,6 +134,7 @@ fn run(options: Options) -> Outcome {
     :repeat(folders) => return erasure.repeat(list, folders.open(list))
     :retain(pattern, retain) => review.retain(list, pattern, retain.reason, retain.period())
     :release(pattern) => review.release(list, pattern)
+    :due(due) => return commands.show_due(list, due.on)
   }
 
   :done

@@ -1734,3 +1734,109 @@ test "a gap in a marked folder holds files back only through its last day" with 
     expect is_on_disk("b/day1/k") == is_kept
   })
 }
+
+fn due(lines: List<Text>) -> CommandResult {
+  CommandResult { exit_code: 1, stdout: "{lines.join("\n")}\n" }
+}
+
+test "one request is followed to the end of its period" with scenarios {
+  files: List<Text> = [
+    "b/2026-01-01/kunden/17/brief.pdf letter",
+    "b/2026-01-01/kunden/17/rechnungen/a.pdf invoice",
+    "b/2026-01-01/rechnungen/a.pdf invoice",
+  ]
+
+  with_backups_in_2027(files, () => {
+    expect tool("retain */rechnungen --reason AO --until 2999-12-31")
+      == CommandResult { stderr: new_list }
+    expect tool("trace K kunden/17 --series b").exit_code == 0
+    expect tool("decide K erase 1-2")
+      == CommandResult { stdout: "K: 1 approved, not yet removed; 2 retained\n" }
+    expect tool("due --on 3000-01-01") == due([
+      "2999-12-31 K 2. kunden/17/rechnungen/a.pdf: retained",
+      "2999-12-31 K 3. rechnungen/a.pdf: retained",
+    ])
+
+    expect tool("retain */rechnungen --reason AO --until 2020-12-31") == CommandResult {}
+    expect tool("due") == CommandResult {}  // It goes by the last search.
+    erased = tool("erase K --series b")
+    expect (erased.exit_code, erased.stderr) == (1, "")  // The mark still covers its files.
+    expect tool("due") == due([
+      "2020-12-31 K 2. kunden/17/rechnungen/a.pdf: proposed for erasure",
+      "2020-12-31 K 3. rechnungen/a.pdf: flagged for review",
+    ])
+
+    expect tool("report") == CommandResult {
+      stdout: "Marked for retention: */rechnungen (AO), until 2020-12-31\nK: 1 proposed for erasure; 1 flagged for review; 1 fully removed\n",
+    }
+  })
+}
+
+test "each invoice is due some years after its own year" with scenarios {
+  new_invoice = "b/day1/kunden/17/rechnungen/b.pdf"
+  with_backups_in_2027(["{old_invoice} one", "{new_invoice} two"], () => {
+    on_disk(() => {
+      set_modified(old_invoice, "2015-06-01T12:00:00Z")
+      set_modified(new_invoice, "2024-12-31T23:30:00Z")
+    })
+
+    run_all(["retain */rechnungen --reason AO --years 8"])
+    expect outcome("trace K kunden/17 --series b") == (0, "K: 1 proposed for erasure; 1 retained")
+    expect retention_lines()
+      == ["retention ended on 2023-12-31: AO", "marked for retention until 2033-12-31: AO"]
+    first = "2023-12-31 K 1. kunden/17/rechnungen/a.pdf: proposed for erasure"
+    expect tool("due --on 2033-12-31") == due([first])
+    expect tool("due --on 2034-01-01")
+      == due([first, "2033-12-31 K 2. kunden/17/rechnungen/b.pdf: retained"])
+
+    run_all(["approve K --up-to 2"])
+    expect outcome("erase K --series b") == (0, "K: 1 retained; 1 fully removed")
+    expect tool("due") == CommandResult {}
+  })
+}
+
+test "what's due goes by last day, request and number, from midnight in UTC+1" with scenarios {
+  files = ["a", "b", "c", "endless", "kept", "unmarked"].map(name => "b/day1/k/{name} {name}")
+  with_backups_in_2027(files, () => {
+    run_all(["retain k/? --reason AO --until 2027-06-30", "retain k/endless --reason AO"])
+    run_all([
+      "retain k/kept --reason AO --until 2020-12-31",
+      "retain k/b --reason AO --until 2027-07-01",
+    ])
+    run_all(["trace L k --series b", "decide L keep 5", "trace K k/a k/b --series b"])
+    saved = read_file("list/list.json")
+    set_clock("2027-06-30T22:59:00Z")
+    expect tool("due") == CommandResult {}
+
+    set_clock("2027-06-30T23:00:00Z")
+    first: List<Text> = [
+      "2027-06-30 L 1. k/a: retained",
+      "2027-06-30 L 3. k/c: retained",
+      "2027-06-30 K 1. k/a: retained",
+    ]
+
+    expect tool("due") == due(first)
+    expect tool("due --on 2027-07-02")
+      == due(first + ["2027-07-01 L 2. k/b: retained", "2027-07-01 K 2. k/b: retained"])
+    expect read_file("list/list.json") == saved
+
+    run_all(["trace K --series b", "approve K --up-to 2"])
+    expect outcome("due") == (1, "2027-06-30 K 1. k/a: approved, not yet removed")
+  })
+}
+
+test "due refuses a missing list and a bad date, and no other command takes a day" with scenarios {
+  with_backups(three_days, () => {
+    expect tool("due")
+      == refused("--list names no standing list. The first `trace` or `retain` starts one")
+    expect not is_on_disk("list")
+    review_three_days()
+    for day in ["2027-02-29", "2027-1-7", "tomorrow"] {
+      expect tool("due --on {day}").exit_code == 2
+    }
+
+    for command in ["report", "erase K --series b", "repeat --series b", "trace K --series b"] {
+      expect tool("{command} --on 2040-01-01").exit_code == 2
+    }
+  })
+}

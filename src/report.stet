@@ -3,7 +3,7 @@ import ./catalog { FileId }
 import ./names { show }
 import ./requests { Clue, Item, Request }
 import ./retention { Hold, Mark, Period }
-import ./status { Status }
+import ./status { Due, Status }
 import ./whereabouts { StoredFile }
 
 pub fn full(request: Request) -> Text {
@@ -44,6 +44,19 @@ pub fn repeated(requests: [Request]) -> Text {
       "{show(request.name)}: skipped, since it has never been erased\n"
     })
     .join("")
+}
+
+pub fn due(requests: [Request], items: [Due]) -> Text {
+  var report = ""
+  for each in items {
+    request = requests[each.request]
+    path = show(request.items[each.item].path)
+    report.add(
+      "{each.last_day} {show(request.name)} {each.item + 1}. {path}: {each.status.label}\n"
+    )
+  }
+
+  report
 }
 
 // Counts the items of each status, in one line.

@@ -1,4 +1,5 @@
 // What a report may say of each item.
+import time { Date }
 import ./requests { Item, Request }
 
 // An open item still needs someone to do something.
@@ -53,6 +54,24 @@ pub fn statuses(request: Request) -> List<Status> {
 
   traced = request.traced()
   List.filled_by(request.items.size, at => status_of(request, at, traced[at] is not none))
+}
+
+// An item whose erasure is due. `request` and `item` are positions.
+pub data Due { last_day: Date, request: Size, item: Size, status: Status }
+
+// Returns the items whose last day is before `day`, and that are neither kept nor gone.
+pub fn due_on(day: Date, requests: [Request]) -> List<Due> {
+  var due = List<Due>()
+  for position, request in requests {
+    for at, status in statuses(request) {
+      last_day = request.items[at].last_day else continue
+      if last_day < day and status is :retained | :proposed | :flagged | :approved {
+        due.push(Due { last_day, request: position, item: at, status })
+      }
+    }
+  }
+
+  due.sorted_by(each => each.last_day)  // The sort is stable.
 }
 
 // What has to be on record for each status that closes an item. One that has to be retained is
