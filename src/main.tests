@@ -1146,11 +1146,14 @@ type Act =
   | approve(up_to: u8)
   | decide(item: u8, Decision)
   | retain(Spot)
+  | retain_until(Spot, days_ahead: DaysAhead)
+  | next_day
   | release
   | erase
   | repeat
   | restore
 
+type DaysAhead = Int where -1 <= it <= 1
 type Acts = List<Act> where 6 <= it.size <= 12
 data Name { path: Text, spot: Spot, file: Stored }
 
@@ -1159,11 +1162,18 @@ type Listed = (Text, Int)
 
 fn Name.item(self) -> Listed { (@spot.path, @file.size) }
 
+// The model's days are those of January 2027.
+const no_end = 99
+
 data Officer {
   all: List<Name>,
   left: List<Name>,
-  exported: Stored,  // This file has a name outside.
-  marked: List<Spot> = [],
+  exported: Stored,                // This file has a name outside.
+  marked: List<(Spot, Int)> = [],  // each with its last day
+  today: Int = 7,
+  searched_on: Int = 7,
+  last_days: Map<Listed, Int> = Map(),  // as of the last search
+  erased: Set<Listed> = Set(),
   approved: Set<Listed> = Set(),
   retained: Set<Listed> = Set(),  // as of the last search
   has_erased: Bool = false,
@@ -1199,17 +1209,36 @@ fn Officer.files(self) -> List<Text> {
 fn Officer.search(edit self) {
   for item in Set.of(@left.map(name => name.item())) {
     files = @left.filter(name => name.item() == item).map(name => name.file)
-    if @left.any(name => files.has(name.file) and @marked.has(name.spot)) {
+    spots = @left.filter(name => files.has(name.file)).map(name => name.spot)
+    found = @marked.filter(mark => spots.has(mark.0)).map(mark => mark.1).max()
+    if found is some(last_day) {
+      @last_days[item] = last_day
+    } else if @retained.has(item) or not @erased.has(item) {
+      _ = @last_days.swap_remove(item)
+    }
+
+    if found is some(last_day) and @today <= last_day {
       @retained.add(item)
-    } else if @retained.swap_remove(item) {
+    } else if @retained.swap_remove(item) or (found is some(day) and @searched_on <= day) {
       _ = @approved.swap_remove(item)
     }
   }
+
+  @searched_on = @today
 }
 
 fn Officer.erase(edit self) {
   @search()
-  @left.retain(name => not @approved.has(name.item()) or @retained.has(name.item()))
+  going = @approved.difference(@retained)
+  @erased.extend(@left.map(name => name.item()).filter(item => going.has(item)))
+  @left.retain(name => not going.has(name.item()))
+}
+
+fn Officer.retain(edit self, spot: Spot, last_day: Int) {
+  until = if last_day == no_end { "" } else { " --until 2027-01-{last_day.zero_pad(2)}" }
+  run_all(["retain {spot.path} --reason HGB{until}"])
+  @marked.retain(mark => mark.0 != spot)
+  @marked.push((spot, last_day))
 }
 
 // Returns the report's items, each with its status.
@@ -1231,7 +1260,7 @@ fn is_open_to_approval(listed: Listed) -> Bool {
 }
 
 fn Officer.act(edit self, act: Act, shown: [(Listed, Text)]) {
-  unused = @marked.filter(spot => not @left.any(name => name.spot == spot))
+  unused = @marked.map(mark => mark.0).filter(spot => not @left.any(name => name.spot == spot))
   warnings = unused.map(spot => "mark covers no file: {spot.path}\n").join("")
   if act is :trace | :erase { @unread = Set() }
   match act {
@@ -1255,12 +1284,13 @@ fn Officer.act(edit self, act: Act, shown: [(Listed, Text)]) {
       _ = @approved.swap_remove(shown[position].0)
       if decision is :erase { @approved.add(shown[position].0) }
     }
-    :retain(spot) => {
-      run_all(["retain {spot.path} --reason HGB"])
-      @marked.retain(other => other != spot)
-      @marked.push(spot)
+    :retain(spot) => @retain(spot, no_end)
+    :retain_until(spot, days_ahead) => @retain(spot, @today + days_ahead)
+    :next_day => {
+      scenarios.move_clock(24h)
+      @today += 1
     }
-    :release => if @marked.pop() is some(spot) { run_all(["release {spot.path}"]) }
+    :release => if @marked.pop() is some((spot, _)) { run_all(["release {spot.path}"]) }
     :erase => {
       expect tool("erase K --series b").stderr == warnings
       @has_erased = true
@@ -1292,14 +1322,40 @@ fn Officer.check_report(self, shown: [(Listed, Text)]) {
   }
 }
 
+fn Officer.check_due(self, shown: [(Listed, Text)]) {
+  var lines = List<Text>()
+  for day in 1..@today {
+    for position, (item, status) in shown {
+      if @last_days.get(item) == day
+          and status is "retained" | "proposed for erasure" | "flagged for review"
+            | "approved, not yet removed" {
+        lines.push("2027-01-{day.zero_pad(2)} K {position + 1}. {item.0}: {status}")
+      }
+    }
+  }
+
+  expect tool("due") == if lines.is_empty() { CommandResult {} } else { due(lines) }
+}
+
 test "in any order of commands, just the approved names go, and the report is true" (
   days: [[Stored?; 4]; 3],
   exported: Stored,
   acts: Acts,
 ) with scenarios {
   set_time_limit(120s)
-  var officer = Officer.new(days, exported)
-  with_backups(officer.files(), () => {
+  check_acts(Officer.new(days, exported), acts)
+}
+
+// Drawn acts seldom retain an item and then wait, so these begin that way.
+test "that holds while a period ends" (days: [[Stored?; 4]; 3], spot: Spot, acts: Acts)
+    with scenarios {
+  set_time_limit(120s)
+  start: List<Act> = [:retain_until(spot, 0), :erase, :next_day]
+  check_acts(Officer.new(days, :z1), start + acts)
+}
+
+fn check_acts(take officer: Officer, acts: [Act]) {
+  with_backups_in_2027(officer.files(), () => {
     run_all(["trace K k --series b"])
     officer.search()
     var whole = backup(), shown = listed_items()
@@ -1310,6 +1366,7 @@ test "in any order of commands, just the approved names go, and the report is tr
       expect backup() == without(whole, gone.map(name => name.path))
       shown = listed_items()
       if act is :trace | :erase { officer.check_report(shown) }
+      if act is :trace | :erase | :next_day { officer.check_due(shown) }
     }
   })
 }
