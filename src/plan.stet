@@ -94,8 +94,8 @@ pub spec fn is_name_of(item: Item, target: Target, catalog: Catalog, evidence: E
     )
 }
 
-// Rules 1 and 3: one of these items has that very name and those contents, and is approved, and
-// each mark on the file is past its last day.
+// Rules 1, 3 and 12: one of these items has that very name and those contents, and is approved and
+// not retained, and each mark on the file is past its last day.
 pub spec fn may_remove(
   target: Target,
   items: [Item],
@@ -105,6 +105,6 @@ pub spec fn may_remove(
   today: Date,
 ) -> Bool {
   not survey.is_marked(target.file, catalog, evidence, marks, today) and any item in items {
-    item.decision is :erase and is_name_of(item, target, catalog, evidence)
+    requests.may_go(item) and is_name_of(item, target, catalog, evidence)
   }
 }

@@ -228,20 +228,25 @@ spec fn needs_own_decision(request: Request, at: Int) -> Bool {
     or request.items[at].decision is not :undecided
 }
 
-// Each item has kept its number and its decision, and the new ones are undecided.
+// Each item has kept its number, its decision and its retention, and the new ones are undecided.
 pub spec fn keeps_decisions(before: [Item], after: [Item]) -> Bool {
   keeps_numbers(before, after) and every at, item in after {
-    item.decision == if at < before.size { before[at].decision } else { :undecided }
+    item.decision == (if at < before.size { before[at].decision } else { :undecided })
+      and (at >= before.size or item.is_retained() == before[at].is_retained())
   }
 }
 
-// The same, except that an approval may have lapsed.
+// The same, except that retention may have changed, and an approval may have lapsed. None outlasts
+// the item's retention.
 pub spec fn approves_nothing(before: [Item], after: [Item]) -> Bool {
   keeps_numbers(before, after) and every at, item in after {
     was: Decision = if at < before.size { before[at].decision } else { :undecided }
-    item.decision == was or (was is :erase and item.decision is :undecided)
+    (item.decision == was or (was is :erase and item.decision is :undecided))
+      and (not may_go(item) or (at < before.size and may_go(before[at])))
   }
 }
+
+pub spec fn may_go(item: Item) -> Bool { item.decision is :erase and not item.is_retained() }
 
 spec fn keeps_numbers(before: [Item], after: [Item]) -> Bool {
   before.size <= after.size and every at, item in before {

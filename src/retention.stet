@@ -85,6 +85,13 @@ pub fn Hold.from_attribute(value: Str) -> Hold {
 
 // Returns true if there's a hold, and `day` isn't after its last day.
 pub fn is_in_force(hold: Hold?, day: Date) -> Bool {
+  // No mark lets go on or before its last day, and none keeps anything after it.
+  claim if hold?.last_day is some(last) {
+    result == ((day.year, day.month, day.day) <= (last.year, last.month, last.day))
+  } else {
+    result == (hold is not none)
+  }
+
   known = hold else return false
   last_day = known.last_day else return true
   day <= last_day

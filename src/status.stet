@@ -61,6 +61,9 @@ pub data Due { last_day: Date, request: Size, item: Size, status: Status }
 
 // Returns the items whose last day is before `day`, and that are neither kept nor gone.
 pub fn due_on(day: Date, requests: [Request]) -> List<Due> {
+  claim every each: Due { result.has(each) == is_due(each, day, requests) }
+  claim every at in 1..result.size { result[at - 1].last_day <= result[at].last_day }
+
   var due = List<Due>()
   for position, request in requests {
     for at, status in statuses(request) {
@@ -72,6 +75,14 @@ pub fn due_on(day: Date, requests: [Request]) -> List<Due> {
   }
 
   due.sorted_by(each => each.last_day)  // The sort is stable.
+}
+
+spec fn is_due(due: Due, day: Date, requests: [Request]) -> Bool {
+  requests.get(due.request) is some(request)
+    and request.items.get(due.item)?.last_day == due.last_day
+    and due.last_day < day
+    and statuses(request).get(due.item) == due.status
+    and due.status is :retained | :proposed | :flagged | :approved
 }
 
 // What has to be on record for each status that closes an item. One that has to be retained is
