@@ -1897,3 +1897,22 @@ test "due refuses a missing list and a bad date, and no other command takes a da
     }
   })
 }
+
+// The release before periods wrote this, after `retain k/a`, `trace K k` and `approve K`.
+const list_without_periods: [u8] = embed "golden/list-without-periods.json"
+
+test "an older list's marks have no end, and a search gives an attribute its last day"
+    with scenarios {
+  with_backups_in_2027(["b/day1/k/a one", "b/day1/k/b two"], () => {
+    on_disk(() => {
+      mark_file("b/day1/k/b", "HGB until 2020-12-31")
+      io.make_folders("list")
+    })
+
+    write_file("list/list.json", list_without_periods)
+    expect tool("report").stdout == "Marked for retention: k/a (AO)\nK: 2 retained\n"
+    expect tool("due --on 9999-12-31") == CommandResult {}
+    expect outcome("erase K --series b") == (1, "K: 1 proposed for erasure; 1 retained")
+    expect retention_lines() == ["marked for retention: AO", "retention ended on 2020-12-31: HGB"]
+  })
+}

@@ -55,3 +55,18 @@ expect_line "$erased"
 picture | diff -a expected -
 [ "$(stat -c %a list)" = 700 ]
 [ "$(stat -c %a list/list.json)" = 600 ]
+
+# A period ends by the file's real time, in UTC+1, where this zone still has the year before.
+export TZ=HST10
+touch -d 2015-12-31T23:30:00Z backup/2026-01-02/kunden/17/rechnung.pdf
+expect_exit 0 retain '*/rechnung.pdf' --reason '§ 147 AO' --years 8
+expect_exit 1 erase K-17 --series backup
+expect_line '   retention ended on 2024-12-31: § 147 AO'
+expect_exit 0 due --on 2024-12-31
+expect_exit 1 due
+expect_line '2024-12-31 K-17 4. kunden/17/rechnung.pdf: proposed for erasure'
+expect_exit 0 approve K-17 --up-to 7
+expect_exit 3 erase K-17 --series backup
+expect_exit 0 due
+grep -av rechnung.pdf expected > left
+picture | diff -a left -
