@@ -118,8 +118,8 @@ Erasing
 - `repeat` covers the requests that `erase` has been run for, including what was approved since.
 - A file that has changed since this run's search, or gained a link or the retention attribute, is left
   for the next run. If its folder has gained the attribute, it's left from when the erasure gets there.
-  An attribute that's past its last day counts for neither.
-  A name that has vanished since the search counts as a name outside, unless the link count reaches zero.
+  An attribute that's past its last day counts for neither. A name that has vanished since the search
+  counts as a name outside, unless the link count reaches zero.
 - A name outside stays in the report until this program removes the file's last name. Deleting it by
   hand doesn't clear it, so search its folder with `--tree`.
 - An item is "not confirmed gone" if any of its files was last seen in folders that this run didn't

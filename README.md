@@ -12,7 +12,7 @@ at a time when no backup is being made.
 Here `backup` holds the dated folders, and paths start at the top of a snapshot. `erasures` is the
 standing list. Keep it where a restore won't replace it, and protect it: it holds file names.
 
-    erase-snapshots --list erasures retain '*/rechnungen' --reason '§ 147 AO'
+    erase-snapshots --list erasures retain '*/rechnungen' --reason '§ 147 AO' --years 8
     erase-snapshots --list erasures trace K-17 kunden/17 --series backup
 
 `trace` removes nothing. It prints numbered *items*, each of which is one name with one contents:
@@ -58,6 +58,7 @@ would take that item is refused until `trace` or `erase` has printed the request
   as a restored file server. Give `erase` the same folders as `trace`.
 - A file is retained if a `retain` pattern covers one of its names, or if it has the extended
   attribute `user.retention`, or a folder above it has, from the snapshot's or tree's top down.
+  A pattern such as `*/rechnungen` also covers `rechnungen` at a snapshot's top.
   `release PATTERN` takes a mark away, and `report` alone lists the marks and the requests.
 - `trace`, `erase` and `repeat` print `mark covers no file: PATTERN` on standard error for each mark
   that covers nothing in their search. That changes no exit code.
@@ -68,12 +69,37 @@ would take that item is refused until `trace` or `erase` has printed the request
 | Exit code | Meaning |
 |-|-|
 | 0 | Done. |
-| 1 | The search was incomplete. After `erase` or `repeat`, also: an item awaits review, or isn't confirmed gone. |
+| 1 | The search was incomplete. After `erase` or `repeat`, also: an item awaits review, or isn't confirmed gone. After `due`: an item is due. |
 | 2 | The command was refused, or stopped at an error. |
 | 3 | The erasure is done, but a file had a name outside the searched folders. |
 
+## Retention periods
+
+A mark has no end unless you give it one. All dates go by UTC+1, whatever the machine's time zone.
+
+| Mark | Last day of retention |
+|-|-|
+| `retain … --until 2032-12-31` | That day, which may be in the past. |
+| `retain … --years 8`, from 1 to 100 | 31 December, 8 years after the year of each file's modification time. |
+| `user.retention` is `REASON until 2032-12-31` | That day. Any other value has no end. |
+
+Giving a pattern again replaces its whole mark. Of all the marks on an item's files, under any of
+their names, the one that ends last counts, and the report gives its reason.
+
+Time alone removes nothing. The first complete search after an item's last day proposes or flags it,
+with a line such as `retention ended on 2023-12-31: § 147 AO`, and you have to approve it again. An
+item that you kept stays kept. To see which requests need that search, ask what's due:
+
+    erase-snapshots --list erasures due
+    2023-12-31 K-17 4. kunden/17/rechnungen/a.pdf: retained
+
+`due` reads only the standing list, so it goes by each request's last search. It lists the items that
+are past their last day, and are retained, proposed, flagged, or approved and not yet removed.
+`--on YYYY-MM-DD` asks about another day. Marks in a list from an earlier release have no end.
+
 ## Limits
 
+- `--years` goes by a file's modification time, so a restore that resets the times lengthens the period.
 - "Fully removed" means that this program removed the file's last name. Its blocks aren't overwritten,
   and the program knows nothing of copies in folders that it didn't search, or inside archives, or of
   what became of the files that a restore replaced.
@@ -105,15 +131,24 @@ Proved:
   record, reading the numbers from the command line, and `decide`, are only tested.
 - A search approves nothing. In each list that `trace`, `erase` or `repeat` saves, every item has its
   old number and a new one is undecided. No decision changes, except that an approval may lapse.
+- Time alone removes nothing. An erasure removes no item that the saved list had as retained, and no
+  search ends an item's retention and leaves it approved.
 - An erasure removes only names that the saved list had approved before the run, in the request that
   you named or those that `repeat` covers, and only where the file that was read has the approved
   contents. Just before, the name is looked up again, and has the inode, size and time that the search
   saw. Loading the list, listing the snapshots, reading a file and opening the planned folder are only
   tested.
-- An erasure removes no name of a file that this run's search found to be marked for retention, by its
-  attribute, by a folder's, or by a mark on any path that it was seen at. Each item of that file counts
-  as retained or kept. Matching a pattern, reading the attributes and working out which files are below
-  a marked folder are only tested.
+- An erasure removes no name of a file on or before the last day of a mark that this run's search found
+  on it: its attribute, the longest of its folders', or a mark on any path that it was seen at. Each
+  item of that file counts as retained or kept. Matching a pattern, reading the attributes, finding
+  the longest folder mark above a file, and working out today's date and the last day from `--years`
+  are only tested.
+- Given an item's longest mark, it's retained through that mark's last day. After that it stays retained
+  only if it was before, and the search is incomplete. Noticing gaps, the last day on record for an item
+  that isn't found, and the reason that's shown are only tested.
+- `due` picks exactly the items whose last day on record is before the day asked about, and that are
+  retained, proposed, flagged or approved, in the order of their last days. The order within a day, the
+  lines and the exit code are only tested.
 - The plan for an approved item that isn't retained has each name that the search found for it.
   That they all get removed is only tested.
 - Nothing changes a file but that removal, the unlocking and restoring of folders, and the saving of
@@ -143,7 +178,9 @@ Tested:
   above. Where a version can't be told from a move, it only checks that nothing more is proposed.
 - A gap at each stage of a search, and an approval after a search that was cut short.
 - Marks, on generated names in mixed cases and encodings, and on generated folders.
-- Opening older standing lists and putting them right, from two that earlier releases wrote.
+- Periods, with generated ends on each kind of mark, on both sides of midnight, and against a model
+  of the review while days pass.
+- Opening older standing lists and putting them right, from three that earlier releases wrote.
 - Whole commands on a simulated disk, comparing every file and folder before and after, by examples
   and in any order on generated backups. An erasure is tried with a kill, a power cut, a failing disk,
   Ctrl-C, a new link, a moved snapshot, a new mark and a second erasure at each of its file
