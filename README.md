@@ -131,8 +131,9 @@ Proved:
   record, reading the numbers from the command line, and `decide`, are only tested.
 - A search approves nothing. In each list that `trace`, `erase` or `repeat` saves, every item has its
   old number and a new one is undecided. No decision changes, except that an approval may lapse.
-- Time alone removes nothing. An erasure removes no item that the saved list had as retained, and no
-  search ends an item's retention and leaves it approved.
+- An approval counts for nothing while its item is on record as retained, and no search ends an item's
+  retention and leaves it approved. That a mark which began and ended between two searches also takes
+  an approval back is only tested.
 - An erasure removes only names that the saved list had approved before the run, in the request that
   you named or those that `repeat` covers, and only where the file that was read has the approved
   contents. Just before, the name is looked up again, and has the inode, size and time that the search
