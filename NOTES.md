@@ -1,22 +1,20 @@
 # Notes
 
 ## Open questions
-- **Should a mark that's past its last day be reported if its pattern matches nothing?** It is, like
-  any other, since a mistyped one would keep its invoices out of `due`. One that matches a file isn't.
-- **Should an incomplete search shorten the last day on record?** It does, since `due` goes by the last
-  search. The item stays retained, but `due` may list it early, and a complete search that doesn't find
-  it goes by that day. No file goes while a search finds the longer mark.
+- **Should `--remove-empty-folders` leave an empty folder that's marked for retention?** It doesn't,
+  since a mark keeps files, and the ticket makes no exception. The folder's `user.retention` goes with
+  it, so a file that's restored there later is only retained if the restore brings the attribute back.
 
 ## Rules that must always hold
-1. Nothing is removed until I have approved that name with those contents, not even after a restore.
+1. No file is removed until I have approved that name with those contents, not even after a restore.
 2. A file that only has the same contents is flagged. It's never approved along with the traced files.
 3. A file that's marked for retention is kept and reported, whatever else has been decided. No file
    is removed, under any of its names, on or before the last day of any mark that the search found on
    it, or on a folder above it.
 4. A file is never called fully removed if its link count shows a name outside the searched folders.
    An item is called that only if this program removed its file's last name.
-5. Everything else stays as it was. Each folder gets its mode and time back, and after a crash the
-   next erasure sees to that.
+5. Everything else stays as it was, apart from the empty folders that I ask to have removed. Each
+   folder that stays gets its mode and time back, and after a crash the next erasure sees to that.
 6. Every hard link and successive version of the customer's files is found, or else the report says
    that the search was incomplete.
 7. What's proposed depends on the backups, the known paths and my decisions, never on the order in
@@ -32,6 +30,9 @@
 11. A search that couldn't read everything never gets a new version proposed.
 12. The passing of time removes nothing. An item that was retained goes only if I approve it after its
     retention has ended.
+13. `--remove-empty-folders` changes nothing about which files are removed, or about any item's status.
+14. No folder is removed unless I give that option, and the folder is empty and at or below a known path
+    of a request that the run covers.
 
 ## Other rules
 Searching
@@ -85,6 +86,7 @@ Tracing and review
 Retention
 - A mark holds through its last day, or without one until it's released. Days go by UTC+1, and a run
   goes by the day on which its search began.
+- A mark whose pattern matches no file is reported even if it's past its last day.
 - `--years` gives no end to a file whose last day would be after the year 9999.
 - An attribute has a last day only if it's exactly `REASON until YYYY-MM-DD`, with a reason that isn't
   blank and nothing after the date.
@@ -111,7 +113,6 @@ Retention
 - `due` leaves out an approved item that the last search didn't find, even if it's "not confirmed gone".
 
 Erasing
-- Emptied folders stay, so one that's named after the customer still shows that name.
 - `erase` also reads the files just before and after each copy of what it removes, to tell moves from
   edits. If it can't read one, its search is incomplete.
 - `erase` removes what's approved even while other items await review.
@@ -136,6 +137,14 @@ Erasing
   searched folders, it stays unlocked, with a warning.
 - The time that's restored is the modification time. Linux itself updates the change time of those
   folders, and may update the access time of whatever is read.
+
+Empty folders
+- They go even while items await review, or the search is incomplete. One that can't be read stays.
+- A folder that's no longer there, or no longer empty, when its turn comes is neither counted nor an
+  error. Nor is one that stays because it holds a folder that couldn't be removed.
+- An empty folder can't be removed if the folder above it is one that an erasure has to skip.
+- After a signal no more folders go, the count is printed, and the exit code is 1.
+- The count has no thousands separator, like the other totals.
 
 The standing list
 - It has the customer's paths in plain text, with a SHA-256 of each file, and only its owner can read

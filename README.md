@@ -100,6 +100,8 @@ are past their last day, and are retained, proposed, flagged, or approved and no
 ## Limits
 
 - `--years` goes by a file's modification time, so a restore that resets the times lengthens the period.
+- `due` may list an item early after an incomplete search, which records the last day that it found and
+  may have missed a longer mark. No file goes while a search finds that mark.
 - "Fully removed" means that this program removed the file's last name. Its blocks aren't overwritten,
   and the program knows nothing of copies in folders that it didn't search, or inside archives, or of
   what became of the files that a restore replaced.
