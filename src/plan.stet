@@ -84,6 +84,28 @@ pub fn by_folder(targets: [Target]) -> List<Batch> {
   batches
 }
 
+// A folder to remove if it's empty. `snapshot` is a position in the catalog.
+pub data Folder { snapshot: Size, path: Text }
+
+// The folders to remove from one folder, if they're empty. Each path starts at the snapshot's top.
+pub data Siblings { snapshot: Size, parent: Text, paths: List<Text> }
+
+// Groups folders so that each parent is unlocked once, and only after those below it. Known paths
+// may overlap, so a folder may be given twice.
+pub fn deepest_first(folders: [Folder]) -> List<Siblings> {
+  var parents = Map<(Size, Text), List<Text>>()
+  for folder in Set.of(folders).keys() {
+    parents.get_or_insert((folder.snapshot, names.split(folder.path).0), []).push(folder.path)
+  }
+
+  var groups = List<Siblings>()
+  for (snapshot, parent), paths in parents { groups.push(Siblings { snapshot, parent, paths }) }
+
+  // A folder's path is longer than that of any above it.
+  groups.sort_by(group => (group.snapshot, -group.parent.size))
+  groups
+}
+
 pub spec fn is_name_of(item: Item, target: Target, catalog: Catalog, evidence: Evidence) -> Bool {
   target.path == item.path
     and survey.is_at(

@@ -15,3 +15,13 @@ test "each approved name is planned once, with the others in its folder" {
     .map(batch => "{batch.snapshot}: {batch.targets.map(target => target.path).join(" ")}")
   expect planned == ["0: k/a k/b", "1: k/a", "1: old"]
 }
+
+test "each folder comes once, and before the one that holds it" {
+  given = [(0, "k"), (1, "k"), (0, "k/a"), (0, "k/long name"), (0, "k/a/b"), (0, "k/a")]
+  expect deepest_first(given.map(((snapshot, path)) => Folder { snapshot, path })) == [
+    Siblings { snapshot: 0, parent: "k/a", paths: ["k/a/b"] },
+    Siblings { snapshot: 0, parent: "k", paths: ["k/a", "k/long name"] },
+    Siblings { snapshot: 0, parent: "", paths: ["k"] },
+    Siblings { snapshot: 1, parent: "", paths: ["k"] },
+  ]
+}

@@ -77,7 +77,7 @@ pub fn remove_batch(
     }
   }) catch io.Error(e) {
     problems.push(search.problem(names.join(top, batch.folder), e))
-    if e.reason is :missing | :not_folder | :link {
+    if search.is_absent(e) {
       for target in batch.targets {
         catalog.record(batch.snapshot, target.path, target.file, :already_missing)
       }

@@ -209,6 +209,30 @@ fn read_file(top: io.Folder, path: Str, kind: Kind, id: FileId) -> Reading {
   }
 }
 
+// Returns the folders that a snapshot now has at or below `top`. One that can't be listed is left
+// out, and added to `gaps`.
+pub fn folders_within(area: Area, snapshot: Str, top: Str, edit gaps: List<Text>) -> List<Text> {
+  var found = List<Text>(), pending: List<Text> = [top]
+  while pending.pop() is some(path) {
+    below = names.join(snapshot, path)
+    entries = area.folder.list(below) catch e {
+      if not is_absent(e) { gaps.push(problem(area.full_path(below), e)) }
+      continue
+    }
+
+    for entry in entries {
+      if entry.stat.kind is :folder { pending.push("{path}/{entry.name}") }
+    }
+
+    found.push(path)
+  }
+
+  found
+}
+
+// Returns true if a call failed because its path leads to no folder, unless by a symbolic link.
+pub fn is_absent(failure: io.Error) -> Bool { failure.reason is :missing | :not_folder | :link }
+
 // Reads the mark that a snapshot's folder is under now.
 pub fn current_mark(area: Area, snapshot: Str, folder: Str) -> FolderMark? {
   longest_mark(folder, path => area.with_folder(names.join(snapshot, path), retention_of_folder))

@@ -72,3 +72,29 @@ test "a file that has changed since the scan is a gap" {
   expect examine(series(), found.catalog, 0, edit found.gaps) is none
   expect found.gaps.size == 1 and found.gaps[0].starts_with("/here/backup/day1/a: ")
 }
+
+test "the folders at or below a path are found, and none through a symbolic link" {
+  make_files([
+    "backup/day1/k/17/a/b/file one",
+    "backup/day1/k/17/link -> ../170",
+    "backup/day1/k/170/c/file two",
+    "backup/day1/l -> k",
+  ])
+
+  var gaps = List<Text>()
+  area = Area.open("backup", :series)
+  expect folders_within(area, "day1", "k/17", edit gaps) == ["k/17", "k/17/a", "k/17/a/b"]
+  for top in ["k/1", "k/17/a/b/file", "k/17/a/b/file/x", "k/17/link", "k/17/link/c", "l/17"] {
+    expect folders_within(area, "day1", top, edit gaps).is_empty()
+  }
+
+  expect gaps.is_empty()
+}
+
+test "a folder that can't be listed is left out of those" {
+  make_files(["backup/day1/k/closed/a/file one", "backup/day1/k/open/file two"])
+  file_details.chmod("backup/day1/k/closed", 0)
+  var gaps = List<Text>()
+  expect folders_within(Area.open("backup", :series), "day1", "k", edit gaps) == ["k", "k/open"]
+  expect gaps == ["/here/backup/day1/k/closed: access is denied"]
+}
