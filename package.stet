@@ -4,4 +4,5 @@ stet 55 sha384:26ddffcae810c9e652173bd82c143449b901fbec22662ef3d37be99e9c436ea6b
 limits src/main.stet
   may edit $--list, each $--series, each $--tree
   only src/removal may use io.Folder.remove
+  only src/removal may use io.Folder.remove_folder_if_empty
   only src/unlocking may use file_details.set_metadata

@@ -9,7 +9,7 @@ import ./names
 pub fn at(path: Str) -> Path { system.any_path(path) }
 
 // Each line makes one name, with the folders above it: "PATH CONTENTS" is a new file,
-// "PATH = OTHER" a hard link, and "PATH -> TARGET" a symbolic link.
+// "PATH = OTHER" a hard link, "PATH -> TARGET" a symbolic link, and "PATH/" a folder.
 pub fn make_files(lines: List<Text>) {
   for line in lines {
     words = line.words().list()
@@ -17,6 +17,7 @@ pub fn make_files(lines: List<Text>) {
     folder = names.split(words[0]).0
     if folder != "" { io.make_folders(at(folder)) }
     match words {
+      [only] if only.ends_with("/") => {}
       [_, "=", other] => file_details.make_hard_link(at(other), path)
       [_, "->", target] => file_details.make_symlink(at(target), path)
       else => io.save(path, words[1..].join(" "))

@@ -1,23 +1,27 @@
 // Carries out what the reviewers have approved. `folder` is the standing list's.
 import io
 import sockets
+import unix { SignalKind }
 import ./areas { Area }
+import ./catalog { Snapshot }
 import ./commands { Outcome }
 import ./findings { Findings }
-import ./plan { Target }
+import ./plan { Folder, Target }
 import ./removal
 import ./report
 import ./requests { Request }
 import ./retention { Mark }
+import ./search
 import ./standing_list { StandingList }
 import ./status
 import ./survey
 import ./unlocking
 
-pub fn erase(folder: Path, name: Str, areas: [Area]) -> Outcome {
-  claim if succeeds { last carry_out returned found and result == found }
-  claim before carry_out(_, given, _, _) { is_as_saved(given) }
-  claim before carry_out(_, given, chosen, _) {
+// `with_folders` is the option --remove-empty-folders.
+pub fn erase(folder: Path, name: Str, areas: [Area], with_folders: Bool) -> Outcome {
+  claim if succeeds { last carry_out returned found and result == found.outcome }
+  claim before carry_out(_, given, _, _, _) { is_as_saved(given) }
+  claim before carry_out(_, given, chosen, _, _) {
     every at in chosen { given.requests.get(at)?.name == name }
   }
 
@@ -25,16 +29,17 @@ pub fn erase(folder: Path, name: Str, areas: [Area]) -> Outcome {
   var list = standing_list.load(folder)
   at = list.position_of(name)
   list.requests[at].is_standing = true
-  outcome = carry_out(folder, edit list, [at], areas)
+  erased = carry_out(folder, edit list, [at], areas, with_folders)
   commands.print_for_review(folder, edit list, at)
-  outcome
+  if with_folders { io.write_stdout(report.folders_removed(erased.folders)) }
+  erased.outcome
 }
 
 // Erases every standing request again, with one search.
-pub fn repeat(folder: Path, areas: [Area]) -> Outcome {
-  claim if succeeds { last carry_out returned found and result == found }
-  claim before carry_out(_, given, _, _) { is_as_saved(given) }
-  claim before carry_out(_, given, chosen, _) {
+pub fn repeat(folder: Path, areas: [Area], with_folders: Bool) -> Outcome {
+  claim if succeeds { last carry_out returned found and result == found.outcome }
+  claim before carry_out(_, given, _, _, _) { is_as_saved(given) }
+  claim before carry_out(_, given, chosen, _, _) {
     every at, request in given.requests { chosen.has(at) == request.is_standing }
   }
 
@@ -44,9 +49,10 @@ pub fn repeat(folder: Path, areas: [Area]) -> Outcome {
     if request.is_standing { standing.push(at) }
   }
 
-  outcome = carry_out(folder, edit list, standing, areas)
+  erased = carry_out(folder, edit list, standing, areas, with_folders)
   io.write_stdout(report.repeated(list.requests))
-  outcome
+  if with_folders { io.write_stdout(report.folders_removed(erased.folders)) }
+  erased.outcome
 }
 
 // An erasure goes by the decisions and marks that are saved, and by no others.
@@ -54,8 +60,17 @@ spec fn is_as_saved(list: StandingList) -> Bool {
   last standing_list.load returned saved and standing_list.approves_nothing(saved, list)
 }
 
+// `folders` counts the empty folders that were removed.
+data Erased { outcome: Outcome, folders: Size }
+
 // Searches afresh, and removes what's approved in the requests at the positions `chosen`.
-fn carry_out(folder: Path, edit list: StandingList, chosen: [Size], areas: [Area]) -> Outcome {
+fn carry_out(
+  folder: Path,
+  edit list: StandingList,
+  chosen: [Size],
+  areas: [Area],
+  with_folders: Bool,
+) -> Erased {
   // The link counts and the moves are saved first, since removing the names destroys the only sign
   // of them.
   claim before remove_all(_, _, _) { standing_list.save returned _ }
@@ -67,10 +82,10 @@ fn carry_out(folder: Path, edit list: StandingList, chosen: [Size], areas: [Area
   claim before remove_all(_, _, _) { unlocking.recover returned _ }
 
   // It only reports success once nothing is left open.
-  claim if succeeds and result is not :work_is_open {
+  claim if succeeds and result.outcome is not :work_is_open {
     every at in chosen {
       list.requests.get(at) is some(request) and every each in status.statuses(request) {
-        not each.is_open and (each is not :name_outside or result is :names_outside)
+        not each.is_open and (each is not :name_outside or result.outcome is :names_outside)
       }
     }
   }
@@ -78,6 +93,7 @@ fn carry_out(folder: Path, edit list: StandingList, chosen: [Size], areas: [Area
   // Whatever is removed had been approved in one of the chosen requests before this run began.
   claim before remove_all(_, removed, found) { are_approved(removed, old list, chosen, found) }
 
+  known_paths = chosen.flat_map(at => copy list.requests[at].known_paths)
   unlocking.recover(folder, areas)
   var findings = Findings.gather(areas, list)
   findings.warn_of_unused(list.marks)
@@ -85,7 +101,7 @@ fn carry_out(folder: Path, edit list: StandingList, chosen: [Size], areas: [Area
     findings.apply_to(edit list, (found, updated) => prepare(edit updated, chosen, edit found))
   for gap in findings.gaps { io.print_error("not searched: {gap}") }
   standing_list.save(folder, list)
-  is_finished = remove_all(folder, targets, edit findings)
+  var is_finished = remove_all(folder, targets, edit findings)
   for at in chosen {
     // The prover can find this by itself, but only by a long search.
     invariant standing_list.approves_nothing(old list, list)
@@ -95,12 +111,25 @@ fn carry_out(folder: Path, edit list: StandingList, chosen: [Size], areas: [Area
 
   standing_list.save(folder, list)
 
-  statuses = chosen.flat_map(at => status.statuses(list.requests[at]))
-  if not is_finished or not findings.gaps.is_empty() or statuses.any(each => each.is_open) {
-    return :work_is_open
+  // The removed files are on record by now, so nothing that happens here can change a status.
+  var folders: Size = 0
+  if with_folders
+      and not remove_empty_folders(
+        folder,
+        areas,
+        findings.catalog.snapshots,
+        known_paths,
+        edit folders,
+      ) {
+    is_finished = false
   }
 
-  if statuses.has(:name_outside) { :names_outside } else { :done }
+  statuses = chosen.flat_map(at => status.statuses(list.requests[at]))
+  if not is_finished or not findings.gaps.is_empty() or statuses.any(each => each.is_open) {
+    return Erased { outcome: :work_is_open, folders }
+  }
+
+  Erased { outcome: if statuses.has(:name_outside) { :names_outside } else { :done }, folders }
 }
 
 // Brings the chosen requests up to date, and returns the names to remove.
@@ -183,14 +212,10 @@ fn remove_all(folder: Path, targets: [Target], edit findings: Findings) -> Bool 
   }
 
   today = findings.today()
-  sockets.receive_signals([:int, :term, :hup, :quit], signals => {
+  sockets.receive_signals(stop_signals, signals => {
     var is_finished = true
     for batch in plan.by_folder(targets) {
-      if signals.next(wait: 0s) is not none {
-        io.print_error("stopped by a signal. Run the command again to finish")
-        return false
-      }
-
+      if is_stopped(signals) { return false }
       for problem in removal.remove_batch(
         folder,
         findings.areas,
@@ -205,4 +230,48 @@ fn remove_all(folder: Path, targets: [Target], edit findings: Findings) -> Bool 
 
     is_finished
   })
+}
+
+// Removes the empty folders at or below the known paths, and adds them to `count`. Returns false if
+// any may be left. A signal stops it as it does `remove_all`.
+fn remove_empty_folders(
+  folder: Path,
+  areas: [Area],
+  snapshots: [Snapshot],
+  known_paths: [Text],
+  edit count: Size,
+) -> Bool {
+  var found = List<Folder>(), gaps = List<Text>()
+  for at, snapshot in snapshots {
+    for known in known_paths {
+      for path in search.folders_within(areas[snapshot.series], snapshot.name, known, edit gaps) {
+        found.push(Folder { snapshot: at, path })
+      }
+    }
+  }
+
+  for gap in Set.of(gaps) { io.print_error("not searched for empty folders: {gap}") }
+  sockets.receive_signals(stop_signals, signals => {
+    var is_finished = gaps.is_empty()
+    for siblings in plan.deepest_first(found) {
+      if is_stopped(signals) { return false }
+      snapshot = snapshots[siblings.snapshot]
+      area = areas[snapshot.series]
+      for problem in removal.remove_empty(folder, area, snapshot.name, siblings, edit count) {
+        io.print_error("folder not removed: {problem}")
+        is_finished = false
+      }
+    }
+
+    is_finished
+  })
+}
+
+const stop_signals: List<SignalKind> = [:int, :term, :hup, :quit]
+
+// Returns true, and says so, if a signal has come.
+fn is_stopped(signals: sockets.SignalQueue) -> Bool {
+  if signals.next(wait: 0s) is none { return false }
+  io.print_error("stopped by a signal. Run the command again to finish")
+  true
 }

@@ -17,9 +17,16 @@ claim never uses erasure.carry_out except [erasure.erase, erasure.repeat]
 claim never uses erasure.remove_all except [erasure.carry_out]
 claim never uses removal.remove_batch except [erasure.remove_all]
 claim never uses removal.remove_name except [removal.remove_batch]
+claim never uses erasure.remove_empty_folders except [erasure.carry_out]
+claim never uses removal.remove_empty except [erasure.remove_empty_folders]
+claim never uses removal.remove_folder except [removal.remove_empty]
 
 // A name is only removed once its folder's mode and time are noted on the disk.
 claim before removal.remove_name(_, _, _, _) inside unlocking.edit_under_note {
+  io.save_private returned _
+}
+
+claim before removal.remove_folder(_, _) inside unlocking.edit_under_note {
   io.save_private returned _
 }
 
@@ -28,6 +35,7 @@ claim never uses files except [
   files.read,
   Area.open,
   removal.remove_name,
+  removal.remove_folder,
   unlocking.with_unlocked,
   unlocking.recover,
   standing_list.create_if_missing,
@@ -51,9 +59,9 @@ type Command =
   // approve the items that are proposed, but none that's flagged
   | approve(request: Text, Approve)
   // remove what's approved, and restore each folder's mode and time
-  | erase(request: Text, Where)
+  | erase(request: Text, Erase)
   // erase again after a restore, for every request that has been erased before
-  | repeat(Where)
+  | repeat(Erase)
   // mark a file, a folder or a pattern for retention, in every request
   | retain(pattern: Text, Retain)
   // take such a mark away
@@ -80,6 +88,12 @@ data Where {
   tree: List<cli.File>,    // a folder to search as one snapshot, such as a restore
 } where series.size + tree.size > 0, "name the folders to search, with --series or --tree"
 
+data Erase {
+  series: List<cli.File>,      // a folder of snapshots
+  tree: List<cli.File>,        // a folder to search as one snapshot, such as a restore
+  remove_empty_folders: Bool,  // afterward, remove the empty folders at or below the known paths
+} where series.size + tree.size > 0, "name the folders to search, with --series or --tree"
+
 type Words = Text where not it.is_blank(), "can't be blank"
 type SomeNumbers = List<review.Numbers> where it.size > 0
 
@@ -92,6 +106,7 @@ Retain is cli.Cli {
 
 Due is cli.Cli { on as "--on YYYY-MM-DD" }
 Where is cli.Cli { series as "--series FOLDER", tree as "--tree FOLDER" }
+Erase is cli.Cli { series as "--series FOLDER", tree as "--tree FOLDER" }
 
 data ListInBackups {}
 
@@ -113,6 +128,8 @@ fn Where.open(self, list: Path) -> List<Area> {
   opened
 }
 
+fn Erase.open(self, list: Path) -> List<Area> { Where { series: @series, tree: @tree }.open(list) }
+
 fn Retain.period(self) -> Period {
   if @until is some(last_day) { return :until(last_day) }
   if @years is some(years) { :years(years) } else { :endless }
@@ -130,8 +147,9 @@ fn run(options: Options) -> Outcome {
     :report(request) => commands.show_report(list, request)
     :decide(request, decision, items) => review.decide(list, request, decision, items)
     :approve(request, approve) => review.approve(list, request, approve.up_to)
-    :erase(request, folders) => return erasure.erase(list, request, folders.open(list))
-    :repeat(folders) => return erasure.repeat(list, folders.open(list))
+    :erase(request, erase) =>
+      return erasure.erase(list, request, erase.open(list), erase.remove_empty_folders)
+    :repeat(erase) => return erasure.repeat(list, erase.open(list), erase.remove_empty_folders)
     :retain(pattern, retain) => review.retain(list, pattern, retain.reason, retain.period())
     :release(pattern) => review.release(list, pattern)
     :due(due) => return commands.show_due(list, due.on)

@@ -1916,3 +1916,169 @@ test "an older list's marks have no end, and a search gives an attribute its las
     expect retention_lines() == ["marked for retention: AO", "retention ended on 2020-12-31: HGB"]
   })
 }
+
+const with_folders = "--remove-empty-folders"
+
+// Returns the exit code and the last two lines of a command that's given the option.
+fn swept(arguments: Str) -> (Int, Text) {
+  result = tool("{arguments} {with_folders}")
+  (result.exit_code, result.stdout.lines().last_items(2).join("\n"))
+}
+
+fn names_in_backup() -> List<Text> { backup().map(line => copy line.cut(' ').0) }
+
+test "one request is followed until its folders are gone" with scenarios {
+  photo = "b/d1/kunden/Meier/fotos/2025/b.jpg photo"
+  files: List<Text> = [
+    "b/d1/kunden/Meier/briefe/a.pdf letter",
+    photo,
+    "b/d1/inbox/scan.pdf letter",
+    "b/d2/kunden/Meier/briefe/a.pdf letter",
+    "b/d2/kunden/Meier/notiz.txt note",
+    "b/d2/kunden/Meier2/x.pdf a stranger",
+  ]
+
+  with_backups(files, () => {
+    before = backup()
+    expect tool("trace K kunden/Meier --series b").exit_code == 0
+    expect tool("decide K erase 1-2 4")
+      == CommandResult { stdout: "K: 1 proposed for erasure; 3 approved, not yet removed\n" }
+    expect outcome("erase K --series b") == (1, "K: 1 proposed for erasure; 3 fully removed")
+    expect tool("repeat --series b {with_folders}") == CommandResult {
+      exit_code: 1,
+      stdout: "K: 1 proposed for erasure; 3 fully removed\n5 empty folders removed\n",
+    }
+
+    expect tool("approve K --up-to 4")
+      == CommandResult { stdout: "K: 1 approved, not yet removed; 3 fully removed\n" }
+    expect tool("repeat --series b {with_folders}")
+      == CommandResult { stdout: "K: 4 fully removed\n1 empty folder removed\n" }
+    left: List<Text> = [
+      "d1", "d1/inbox", "d1/kunden", "d2", "d2/kunden", "d2/kunden/Meier2",
+      "d2/kunden/Meier2/x.pdf",
+    ]
+    expect names_in_backup() == left
+    expect backup().all(line => before.has(line))
+    expect not tool("report K").stdout.contains("empty folder")
+
+    on_disk(() => {
+      file_details.chmod("b/d1/kunden", 0o755)
+      make_files([photo])
+    })
+
+    expect tool("repeat --series b {with_folders}")
+      == CommandResult { stdout: "K: 4 fully removed\n3 empty folders removed\n" }
+    expect names_in_backup() == left
+  })
+}
+
+test "a folder that was already empty goes too, and a neighbor with a longer name stays"
+    with scenarios {
+  files: List<Text> = ["b/d/kunden/17/briefe/a.pdf one", "b/d/kunden/17/alt/", "b/d/kunden/170/"]
+  with_backups(files, () => {
+    run_all(["trace K kunden/17 --series b", "approve K --up-to 1"])
+    expect swept("erase K --series b") == (0, "K: 1 fully removed\n3 empty folders removed")
+    expect names_in_backup() == ["d", "d/kunden", "d/kunden/170"]
+    expect swept("repeat --series b") == (0, "K: 1 fully removed\n0 empty folders removed")
+  })
+}
+
+test "a symbolic link keeps its folder, and the empty folder that it leads to stays"
+    with scenarios {
+  files: List<Text> = [
+    "b/kunden/17/briefe/a.pdf one",
+    "b/kunden/17/verweis/leer -> ../../../../outside",
+    "outside/",
+  ]
+
+  with_backups(files, () => {
+    before = backup()
+    run_all(["trace K kunden/17 --tree b", "decide K erase 1", "decide K keep 2"])
+    expect swept("erase K --tree b")
+      == (0, "K: 1 kept by the reviewer; 1 fully removed\n1 empty folder removed")
+    expect backup() == without(before, ["kunden/17/briefe", "kunden/17/briefe/a.pdf"])
+    expect is_on_disk("outside")
+  })
+}
+
+test "no other command takes the option, and the list doesn't remember it" with scenarios {
+  with_backups(["b/day1/k/a one"], () => {
+    run_all(["trace K k --series b", "approve K --up-to 1"])
+    for command in [
+      "trace K --series b",
+      "report",
+      "decide K keep 1",
+      "approve K --up-to 1",
+      "retain k --reason AO",
+      "release k",
+      "due",
+    ] {
+      refusal = tool("{command} {with_folders}")
+      expect refusal.exit_code == 2 and refusal.stderr.contains(with_folders)
+    }
+
+    expect tool("erase K {with_folders}").stderr.contains("name the folders to search")
+    expect swept("erase K --series b") == (0, "K: 1 fully removed\n1 empty folder removed")
+    restore(["b/day1/k/a one"])
+    expect tool("repeat --series b") == CommandResult { stdout: "K: 1 fully removed\n" }
+    expect names_in_backup() == ["day1", "day1/k"]
+  })
+}
+
+test "an empty folder that can't be removed is named, and the run goes on" with scenarios {
+  files: List<Text> = ["b/day1/k/a/x/", "b/day1/k/a/y/", "b/day1/k/b/", "b/day2/k/file one"]
+  with_backups(files + ["export = b/day2/k/file"], () => {
+    on_disk(() => give_away("b/day1/k/a"))
+    before = backup()
+    run_all(["trace K k --series b", "approve K --up-to 1"])
+    expect tool("erase K --series b").exit_code == 3
+    expect tool("repeat --series b {with_folders}") == CommandResult {
+      exit_code: 1,
+      stdout: "K: 1 still named outside the searched folders\n2 empty folders removed\n",
+      stderr: ["x", "y"]
+        .map(name => "folder not removed: /here/b/day1/k/a/{name}: access is denied\n")
+        .join(""),
+    }
+
+    expect backup() == without(before, ["day1/k/b", "day2/k", "day2/k/file"])
+  })
+}
+
+// Gives a folder a group that would cost it its set-group-ID bit, so that it can't be unlocked.
+fn give_away(path: Str) {
+  file_details.set_metadata(io.Folder.open_to_edit(at(path)), mode: 0o2555, group: 7)
+}
+
+test "a folder that can't be unlocked changes no exit code while nothing in it is empty"
+    with scenarios {
+  with_backups(["b/day1/k/bills/a one", "b/day2/k/b two", "export = b/day2/k/b"], () => {
+    on_disk(() => give_away("b/day1/k"))
+    run_all(["retain k/bills --reason AO", "trace K k --series b", "approve K --up-to 2"])
+    expect swept("erase K --series b")
+      == (3, "K: 1 retained; 1 still named outside the searched folders\n1 empty folder removed")
+  })
+}
+
+test "a folder that can't be read stays, and an incomplete search still removes the others"
+    with scenarios {
+  with_backups(["b/day1/k/closed/", "b/day1/k/open/a one"], () => {
+    run_all(["trace K k --series b", "approve K --up-to 1"])
+    on_disk(() => file_details.chmod("b/day1/k/closed", 0))
+    erased = tool("erase K --series b {with_folders}")
+    gap = "/here/b/day1/k/closed: access is denied\n"
+    expect erased.stderr == "not searched: {gap}not searched for empty folders: {gap}"
+    expect erased.exit_code == 1 and erased.stdout.ends_with("\n1 empty folder removed\n")
+    on_disk(() => file_details.chmod("b/day1/k/closed", 0o555))
+    expect names_in_backup() == ["day1", "day1/k", "day1/k/closed"]
+  })
+}
+
+test "a mark keeps the folders above its files, but not an empty one" with scenarios {
+  with_backups(["b/day1/k/bills/2025/a one", "b/day1/k/bills/2026/", "b/day1/k/court/"], () => {
+    on_disk(() => mark_folder("b/day1/k/court", "Klage"))
+    before = backup()
+    run_all(["retain k/bills --reason AO", "trace K k --series b", "approve K --up-to 1"])
+    expect swept("erase K --series b") == (0, "K: 1 retained\n2 empty folders removed")
+    expect backup() == without(before, ["day1/k/bills/2026", "day1/k/court"])
+  })
+}

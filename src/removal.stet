@@ -5,7 +5,7 @@ import time { Date }
 import ./areas { Area }
 import ./catalog { Catalog, Departure, File }
 import ./names
-import ./plan { Batch }
+import ./plan { Batch, Siblings }
 import ./retention
 import ./search
 import ./unlocking
@@ -133,4 +133,52 @@ fn remove_name(folder: io.Folder, name: Str, file: File, today: Date) -> Departu
   handle = opened else return :removed(before.links - 1)
   after = file_details.metadata_of(handle) catch _ { return :removed(before.links - 1) }
   :removed(after.links)
+}
+
+// Removes those of the folders that are empty, and adds them to `count`. Returns a message for each
+// empty one that couldn't be removed.
+pub fn remove_empty(
+  list: Path,
+  area: Area,
+  snapshot: Str,
+  siblings: Siblings,
+  edit count: Size,
+) -> List<Text> {
+  top = area.full_path(snapshot)
+  var problems = List<Text>(), empty = List<Text>()
+  for path in siblings.paths {
+    inside = area.folder.list_names(names.join(snapshot, path)) catch e {
+      if not search.is_absent(e) { problems.push(search.problem(names.join(top, path), e)) }
+      continue
+    }
+
+    if inside.is_empty() { empty.push(path) }
+  }
+
+  // A parent that has nothing to lose isn't touched, so it can't fail the run either.
+  if empty.is_empty() { return problems }
+
+  unlocking.with_unlocked(list, area, snapshot, siblings.parent, parent => {
+    for path in empty {
+      is_removed = remove_folder(parent, names.split(path).1) catch e {
+        problems.push(search.problem(names.join(top, path), e))
+        continue
+      }
+
+      if is_removed { count += 1 }
+    }
+  }) catch io.Error(e) {
+    if not search.is_absent(e) {
+      problems.append(empty.map(path => search.problem(names.join(top, path), e)))
+    }
+  }
+
+  problems
+}
+
+// Linux checks that it's an empty folder in the same step, so whatever came meanwhile is safe.
+fn remove_folder(parent: io.Folder, name: Str) -> Bool {
+  claim never uses files except [io.Folder.remove_folder_if_empty]
+
+  parent.remove_folder_if_empty(name, durable: false)
 }

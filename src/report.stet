@@ -46,6 +46,10 @@ pub fn repeated(requests: [Request]) -> Text {
     .join("")
 }
 
+pub fn folders_removed(count: Size) -> Text {
+  "{count} empty {if count == 1 { "folder" } else { "folders" }} removed\n"
+}
+
 pub fn due(requests: [Request], items: [Due]) -> Text {
   var report = ""
   for each in items {

@@ -209,8 +209,8 @@ fn read_file(top: io.Folder, path: Str, kind: Kind, id: FileId) -> Reading {
   }
 }
 
-// Returns the folders that a snapshot now has at or below `top`. One that can't be listed is left
-// out, and added to `gaps`.
+// Returns the folders that a snapshot now has at or below `top`, in the order of their names. One
+// that can't be listed is left out, and added to `gaps`.
 pub fn folders_within(area: Area, snapshot: Str, top: Str, edit gaps: List<Text>) -> List<Text> {
   var found = List<Text>(), pending: List<Text> = [top]
   while pending.pop() is some(path) {
@@ -220,7 +220,7 @@ pub fn folders_within(area: Area, snapshot: Str, top: Str, edit gaps: List<Text>
       continue
     }
 
-    for entry in entries {
+    for _, entry in reverse entries {
       if entry.stat.kind is :folder { pending.push("{path}/{entry.name}") }
     }
 
