@@ -143,7 +143,7 @@ Empty folders
 - A folder that's no longer there, or no longer empty, when its turn comes is neither counted nor an
   error. Nor is one that stays because it holds a folder that couldn't be removed.
 - An empty folder can't be removed if the folder above it is one that an erasure has to skip.
-- After a signal no more folders go, the count is printed, and the exit code is 1.
+- A signal lets the folder that's unlocked be finished, and after that no more folders go.
 - The count has no thousands separator, like the other totals.
 
 The standing list

@@ -73,13 +73,13 @@ fn carry_out(
 ) -> Erased {
   // The link counts and the moves are saved first, since removing the names destroys the only sign
   // of them.
-  claim before remove_all(_, _, _) { standing_list.save returned _ }
+  claim before remove_all(_, _, _, _) { standing_list.save returned _ }
   claim before standing_list.save(_, _) { Findings.remember_moves returned _ }
-  claim before remove_all(_, removed, _) { Findings.remember_moves(_, _, removed) returned _ }
+  claim before remove_all(_, removed, _, _) { Findings.remember_moves(_, _, removed) returned _ }
   claim before standing_list.save(_, saved) { standing_list.approves_nothing(old list, saved) }
 
   // There's only one note of an unlocked folder, so the last run's has to be dealt with first.
-  claim before remove_all(_, _, _) { unlocking.recover returned _ }
+  claim before remove_all(_, _, _, _) { unlocking.recover returned _ }
 
   // It only reports success once nothing is left open.
   claim if succeeds and result.outcome is not :work_is_open {
@@ -91,7 +91,7 @@ fn carry_out(
   }
 
   // Whatever is removed had been approved in one of the chosen requests before this run began.
-  claim before remove_all(_, removed, found) { are_approved(removed, old list, chosen, found) }
+  claim before remove_all(_, removed, found, _) { are_approved(removed, old list, chosen, found) }
 
   known_paths = chosen.flat_map(at => copy list.requests[at].known_paths)
   unlocking.recover(folder, areas)
@@ -101,7 +101,7 @@ fn carry_out(
     findings.apply_to(edit list, (found, updated) => prepare(edit updated, chosen, edit found))
   for gap in findings.gaps { io.print_error("not searched: {gap}") }
   standing_list.save(folder, list)
-  var is_finished = remove_all(folder, targets, edit findings)
+  of_files = remove_all(folder, targets, edit findings, with_folders)
   for at in chosen {
     // The prover can find this by itself, but only by a long search.
     invariant standing_list.approves_nothing(old list, list)
@@ -112,16 +112,11 @@ fn carry_out(
   standing_list.save(folder, list)
 
   // The removed files are on record by now, so nothing that happens here can change a status.
-  var folders: Size = 0
-  if with_folders
-      and not remove_empty_folders(
-        folder,
-        areas,
-        findings.catalog.snapshots,
-        known_paths,
-        edit folders,
-      ) {
-    is_finished = false
+  var is_finished = of_files is :finished, folders: Size = 0
+  if with_folders and of_files is not :stopped {
+    snapshots = findings.catalog.snapshots
+    are_all_gone = remove_empty_folders(folder, areas, snapshots, known_paths, edit folders)
+    is_finished = is_finished and are_all_gone
   }
 
   statuses = chosen.flat_map(at => status.statuses(list.requests[at]))
@@ -203,9 +198,16 @@ fn begin(edit request: Request, findings: Findings, marks: ProofOnly<[Mark]>) ->
   targets
 }
 
-// Returns false if any name wasn't removed. A signal stops it between two folders, so that neither
-// is left unlocked.
-fn remove_all(folder: Path, targets: [Target], edit findings: Findings) -> Bool {
+type Ending = finished | left_some | stopped
+
+// A signal stops it between two folders, so that neither is left unlocked. If `has_more_to_do`, so
+// does one that comes during the last folder, which would otherwise be lost.
+fn remove_all(
+  folder: Path,
+  targets: [Target],
+  edit findings: Findings,
+  has_more_to_do: Bool,
+) -> Ending {
   claim before removal.remove_batch(_, _, batch, catalog, _) {
     catalog.has_same_files((old findings).catalog)
       and every target in batch.targets { targets.has(target) }
@@ -213,9 +215,9 @@ fn remove_all(folder: Path, targets: [Target], edit findings: Findings) -> Bool 
 
   today = findings.today()
   sockets.receive_signals(stop_signals, signals => {
-    var is_finished = true
+    var ending = Ending.finished
     for batch in plan.by_folder(targets) {
-      if is_stopped(signals) { return false }
+      if is_stopped(signals) { return Ending.stopped }
       for problem in removal.remove_batch(
         folder,
         findings.areas,
@@ -224,11 +226,11 @@ fn remove_all(folder: Path, targets: [Target], edit findings: Findings) -> Bool 
         today,
       ) {
         io.print_error("not removed: {problem}")
-        is_finished = false
+        ending = :left_some
       }
     }
 
-    is_finished
+    if has_more_to_do and is_stopped(signals) { Ending.stopped } else { ending }
   })
 }
 

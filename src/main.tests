@@ -398,7 +398,16 @@ const most_operations = 200
 // Erases, and calls `meanwhile` just before one of the erasure's file operations. Returns none if
 // the erasure ended before that one.
 fn erase_while(operation: Int, meanwhile: concurrent fn(scenarios.HostProcess)) -> Int? {
-  process = start_command("--list list erase K --series b")
+  (try run_while("erase K --series b", operation, meanwhile)).0
+}
+
+// The same for any command, with `meanwhile`'s result beside the exit code.
+fn run_while<R: Owned>(
+  arguments: Str,
+  operation: Int,
+  meanwhile: concurrent fn(scenarios.HostProcess) -> R,
+) -> (Int, R)? {
+  process = start_command("--list list {arguments}")
   (exit_code, met) = sim.pause_at_file_operation(
     operation,
     1m,
@@ -406,7 +415,7 @@ fn erase_while(operation: Int, meanwhile: concurrent fn(scenarios.HostProcess)) 
     _ => meanwhile(process),
   )
   if operation == most_operations { expect met is none }  // So no operation was left out.
-  if met is none { none } else { exit_code }
+  (try exit_code, try met)
 }
 
 test "Ctrl-C leaves no folder unlocked" with scenarios {
@@ -2080,5 +2089,90 @@ test "a mark keeps the folders above its files, but not an empty one" with scena
     run_all(["retain k/bills --reason AO", "trace K k --series b", "approve K --up-to 1"])
     expect swept("erase K --series b") == (0, "K: 1 retained\n2 empty folders removed")
     expect backup() == without(before, ["day1/k/bills/2026", "day1/k/court"])
+  })
+}
+
+const erase_with_folders = "erase K --series b {with_folders}"
+const customers_names: List<Text> = ["day1/k", "day1/k/a", "day1/k/a/file"]
+
+// Calls `scene` with the backup as it should be in the end.
+fn with_one_file_approved(scene: fn([Text])) {
+  with_backups(["b/day1/k/a/file one", "b/day1/other/"], () => {
+    run_all(["trace K k --series b", "approve K --up-to 1"])
+    scene(without(backup(), customers_names))
+  })
+}
+
+fn customers_names_left() -> Size { customers_names.count(path => is_on_disk("b/{path}")) }
+
+test "after Ctrl-C, nothing goes but what's in the folder at hand" with scenarios {
+  run_as_written()  // The tests above try these commands with damaged input.
+  set_time_limit(300s)
+  with_one_file_approved(expected => {
+    (exit_code, left_then) = run_while(erase_with_folders, each(1..=most_operations), process => {
+      left = customers_names_left()
+      process.signal(:int)
+      left
+    }) else return
+
+    expect without(backup(), customers_names) == expected and not is_on_disk("list/unlocked.json")
+    expect customers_names_left() >= left_then - 1
+    if left_then == 3 { expect is_on_disk("b/day1/k/a") }
+    if exit_code == 0 { expect customers_names_left() == 0 }
+    expect tool(erase_with_folders).exit_code == 0 and backup() == expected
+  })
+}
+
+test "after a kill, a power cut or a failing disk, erasing again takes the folders too"
+    with scenarios {
+  set_time_limit(300s)
+  with_one_file_approved(expected => {
+    erased = simulate(() => tool(erase_with_folders))
+    if erased.exit_code == 0 { expect customers_names_left() == 0 }
+
+    // The file's removal is on record before any folder goes.
+    if not is_on_disk("b/day1/k/a") { expect saved_request().items[0].removed_at() is not none }
+    expect tool(erase_with_folders).exit_code == 0
+    main_host().power_loss()
+    main_host().start()
+    expect backup() == expected
+  })
+}
+
+test "a file or a link that's put in a folder's way during the erasure stays" with scenarios {
+  run_as_written()  // The tests above try these commands with damaged input.
+  set_time_limit(300s)
+  with_backups(["b/day1/k/file one", "b/day1/k/a/", "b/day1/other/empty/"], () => {
+    run_all(["trace K k --series b"])
+    late = each("b/day1/k/a/late new", "b/day1/k/a new", "b/day1/k/a -> ../other")
+    path = late.cut(' ').0
+    _ = run_while(erase_with_folders, each(1..=most_operations), _ => on_disk(() => {
+      main_host().edit_disk(disk => { disk.ignores_modes = true })
+      if path == "b/day1/k/a" { io.remove("b/day1/k/a") }
+      make_files([late])
+    })) else return
+
+    expect on_disk(() => file_details.metadata(at(path), false)) is some(seen)
+      and seen.kind is not :folder
+    expect is_on_disk("b/day1/other/empty")
+  })
+}
+
+test "two erasures at once, from two lists, remove the folders and restore the rest"
+    with scenarios {
+  run_as_written()  // The tests above try these commands with damaged input.
+  set_time_limit(300s)
+  with_one_file_approved(expected => {
+    expect run_command("--list second trace L k --series b").exit_code == 0
+    run_all(["erase K --series b"])
+    (exit_code, _) = run_while(erase_with_folders, each(1..=most_operations), _ => {
+      _ = start_command("--list second erase L --series b {with_folders}").wait_for_exit(10s)
+    }) else return
+
+    // A folder that vanishes under a search is a gap in it, but one that goes later is no error.
+    is_complete = saved_request().last_search is some(search) and search.gaps.is_empty()
+    expect exit_code == if is_complete { 0 } else { 1 }
+    scenarios.wait(1m)
+    expect backup() == expected
   })
 }
