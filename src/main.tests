@@ -2176,3 +2176,107 @@ test "two erasures at once, from two lists, remove the folders and restore the r
     expect backup() == expected
   })
 }
+
+// Drawn trees, for three requests. Each place has one of these, unless it's below a file or a link.
+type Filling = nothing | folder | file | link
+
+const places: List<Text> = [
+  "b/series/day1/k/17/a",
+  "b/series/day1/k/17/a/deep/er",
+  "b/series/day1/k/17/b",
+  "b/series/day1/k/170/a",
+  "b/series/day1/k/18/a",
+  "b/series/day1/x/k/17",
+  "b/series/day2/k",
+  "b/series/day2/k/17",
+  "b/series/day2/k/17/a/deep",
+  "b/series/day2/k/18",
+  "b/tree/k/17/b",
+  "b/tree/k/18/a",
+]
+
+// Each request has a file in day0, so that its known paths are accepted.
+fn drawn_tree(fillings: [Filling; 12]) -> List<Text> {
+  var lines: List<Text> = [
+    "b/series/day0/k/17/a/first one",
+    "b/series/day0/k/18/first two",
+    "b/tree/",
+  ]
+  var ends = List<Text>()
+  for position, place in places {
+    if ends.any(end => place.starts_with("{end}/")) { continue }
+    match fillings[position] {
+      :nothing => {}
+      :folder => lines.push("{place}/")
+      :file => lines.push("{place} {position % 3}")
+      :link => lines.push("{place} -> {"../".repeat(place.count("/") - 1)}series/day1/x")
+    }
+
+    if fillings[position] is :file | :link { ends.push(place) }
+  }
+
+  lines
+}
+
+// Returns the names below `top`, each with whether it's a folder.
+fn names_below(top: Str) -> List<(Text, Bool)> {
+  on_disk(() => io.walk(at(top), _ => true).map(entry => {
+    (copy entry.name, file_details.metadata(entry.path, false)?.kind == :folder)
+  }))
+}
+
+// The ticket's rule: a folder goes if it's at or below a known path, and holds nothing but folders.
+fn folders_to_go(left: [(Text, Bool)], known: [Text]) -> List<Text> {
+  left.filter_map(((name, is_folder)) => {
+    parts = name.split('/').list()
+    in_snapshot = parts[min(if parts[0] == "tree" { 1 } else { 2 }, parts.size)..].join("/")
+    is_known = known.any(path => "{in_snapshot}/".starts_with("{path}/"))
+    holds_more = left.any(other => other.0.starts_with("{name}/") and not other.1)
+    if is_folder and is_known and not holds_more { copy name } else { none }
+  })
+}
+
+// b is erased with the option, and its twin c without.
+test "the option takes just the empty folders of the run's requests, and changes nothing else" (
+  fillings: [Filling; 12],
+  approved: u8,
+  is_repeat: Bool,
+  is_l_standing: Bool,
+) with scenarios {
+  set_time_limit(120s)
+  files = drawn_tree(fillings)
+  with_backups(files + files.map(line => "c{line[1..]}"), () => {
+    var results = List<CommandResult>(), reports = List<List<Text>>()
+    before = backup()
+    for (top, option) in [("b", " {with_folders}"), ("c", "")] {
+      (list, areas) = ("--list {top}-list", "--series {top}/series --tree {top}/tree")
+      traced = run_command("{list} trace K k/17 k/17/a {areas}")
+      for command in [
+        "approve K --up-to {Int(approved) % headings(traced.stdout).size + 1}",
+        "trace L k/18 {areas}",
+        "approve L --up-to 1",
+        "{if is_l_standing { "erase" } else { "trace" }} L {areas}",
+        "erase K --tree {top}/tree",
+      ] {
+        expect run_command("{list} {command}").exit_code < 2
+      }
+
+      results.push(
+        run_command("{list} {if is_repeat { "repeat" } else { "erase K" }} {areas}{option}")
+      )
+      reports.push(
+        ["K", "L"].flat_map(name => headings(run_command("{list} report {name}").stdout))
+      )
+    }
+
+    left = names_below("c")
+    gone =
+      folders_to_go(left, if is_repeat and is_l_standing { ["k/17", "k/18"] } else { ["k/17"] })
+    expect names_below("b") == left.filter(name => not gone.has(name.0))
+    expect backup().all(line => before.has(line))
+    expect reports[0] == reports[1]
+    expect (results[0].exit_code, results[0].stderr) == (results[1].exit_code, "")
+    expect results[0].stdout.lines().last_items(2)
+      == [results[1].stdout.lines().last() else "", "{gone.size.with_noun("empty folder")} removed"]
+  })
+}
