@@ -6,6 +6,7 @@ import ./areas { Area }
 import ./catalog { Snapshot }
 import ./commands { Outcome }
 import ./findings { Findings }
+import ./names
 import ./plan { Folder, Target }
 import ./removal
 import ./report
@@ -20,7 +21,7 @@ import ./unlocking
 // `with_folders` is the option --remove-empty-folders.
 pub fn erase(folder: Path, name: Str, areas: [Area], with_folders: Bool) -> Outcome {
   claim if succeeds { last carry_out returned found and result == found.outcome }
-  claim before carry_out(_, given, _, _, _) { is_as_saved(given) }
+  claim before carry_out(_, given, _, _, option) { is_as_saved(given) and option == with_folders }
   claim before carry_out(_, given, chosen, _, _) {
     every at in chosen { given.requests.get(at)?.name == name }
   }
@@ -38,7 +39,7 @@ pub fn erase(folder: Path, name: Str, areas: [Area], with_folders: Bool) -> Outc
 // Erases every standing request again, with one search.
 pub fn repeat(folder: Path, areas: [Area], with_folders: Bool) -> Outcome {
   claim if succeeds { last carry_out returned found and result == found.outcome }
-  claim before carry_out(_, given, _, _, _) { is_as_saved(given) }
+  claim before carry_out(_, given, _, _, option) { is_as_saved(given) and option == with_folders }
   claim before carry_out(_, given, chosen, _, _) {
     every at, request in given.requests { chosen.has(at) == request.is_standing }
   }
@@ -55,9 +56,12 @@ pub fn repeat(folder: Path, areas: [Area], with_folders: Bool) -> Outcome {
   erased.outcome
 }
 
-// An erasure goes by the decisions and marks that are saved, and by no others.
+// An erasure goes by the decisions, marks and known paths that are saved, and by no others.
 spec fn is_as_saved(list: StandingList) -> Bool {
-  last standing_list.load returned saved and standing_list.approves_nothing(saved, list)
+  last standing_list.load returned saved
+    and standing_list.approves_nothing(saved, list)
+    and list.requests.size == saved.requests.size
+    and every at, request in list.requests { request.known_paths == saved.requests[at].known_paths }
 }
 
 // `folders` counts the empty folders that were removed.
@@ -92,6 +96,23 @@ fn carry_out(
 
   // Whatever is removed had been approved in one of the chosen requests before this run began.
   claim before remove_all(_, removed, found, _) { are_approved(removed, old list, chosen, found) }
+
+  // Folders only go if that's asked for, and only by the known paths of the chosen requests.
+  claim before remove_empty_folders(_, _, _, known, _) {
+    with_folders and every path in known {
+      any at in chosen {
+        (old list).requests.get(at) is some(request) and request.known_paths.has(path)
+      }
+    }
+  }
+
+  // They go last, once the files have been removed and that's on record.
+  claim before remove_all(_, _, _, _) { remove_empty_folders never called }
+  claim before remove_empty_folders(_, _, _, _, _) {
+    after remove_all returned _ { standing_list.save returned _ }
+  }
+
+  claim before standing_list.save(_, _) { remove_empty_folders never called }
 
   known_paths = chosen.flat_map(at => copy list.requests[at].known_paths)
   unlocking.recover(folder, areas)
@@ -243,6 +264,12 @@ fn remove_empty_folders(
   known_paths: [Text],
   edit count: Size,
 ) -> Bool {
+  claim before removal.remove_empty(_, _, _, siblings, _) {
+    every path in siblings.paths {
+      any known in known_paths { names.is_at_or_below(path, known) }
+    }
+  }
+
   var found = List<Folder>(), gaps = List<Text>()
   for at, snapshot in snapshots {
     for known in known_paths {

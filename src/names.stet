@@ -22,6 +22,11 @@ pub fn is_within(path: Str, top: Str) -> Bool {
   rest.is_empty() or rest.starts_with("/")
 }
 
+// What `is_within` means, for claims.
+pub spec fn is_at_or_below(path: Str, top: Str) -> Bool {
+  path == top or path.bytes.starts_with(top.bytes + ['/'])
+}
+
 // Joins two paths, of which either may be empty.
 pub fn join(folder: Str, below: Str) -> Text {
   if folder.is_empty() or below.is_empty() { "{folder}{below}" } else { "{folder}/{below}" }

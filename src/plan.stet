@@ -88,13 +88,26 @@ pub fn by_folder(targets: [Target]) -> List<Batch> {
 pub data Folder { snapshot: Size, path: Text }
 
 // The folders to remove from one folder, if they're empty. Each path starts at the snapshot's top.
-pub data Siblings { snapshot: Size, parent: Text, paths: List<Text> }
+pub type Siblings {
+  pub readonly snapshot: Size,
+  pub readonly parent: Text,
+  pub readonly paths: List<Text>,
+}
+  claim every path in @paths { names.split(path).0 == @parent }
 
 // Groups folders so that each parent is unlocked once, and only after those below it. Known paths
 // may overlap, so a folder may be given twice.
 pub fn deepest_first(folders: [Folder]) -> List<Siblings> {
+  claim every group in result {
+    every path in group.paths { folders.has(Folder { snapshot: group.snapshot, path }) }
+  }
+
   var parents = Map<(Size, Text), List<Text>>()
   for folder in Set.of(folders).keys() {
+    invariant every key, paths in parents {
+      every path in paths { folders.has(Folder { snapshot: key.0, path }) }
+    }
+
     parents.get_or_insert((folder.snapshot, names.split(folder.path).0), []).push(folder.path)
   }
 

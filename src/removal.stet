@@ -144,9 +144,20 @@ pub fn remove_empty(
   siblings: Siblings,
   edit count: Size,
 ) -> List<Text> {
+  // It opens their parent, and there removes only these folders.
+  claim before unlocking.with_unlocked(_, opened, name, below, _) {
+    opened.real_path == area.real_path and name == snapshot and below == siblings.parent
+  }
+
+  claim before remove_folder(_, name) {
+    any path in siblings.paths { name == names.split(path).1 }
+  }
+
   top = area.full_path(snapshot)
   var problems = List<Text>(), empty = List<Text>()
   for path in siblings.paths {
+    invariant every each in empty { siblings.paths.has(each) }
+
     inside = area.folder.list_names(names.join(snapshot, path)) catch e {
       if not search.is_absent(e) { problems.push(search.problem(names.join(top, path), e)) }
       continue
@@ -179,6 +190,7 @@ pub fn remove_empty(
 // Linux checks that it's an empty folder in the same step, so whatever came meanwhile is safe.
 fn remove_folder(parent: io.Folder, name: Str) -> Bool {
   claim never uses files except [io.Folder.remove_folder_if_empty]
+  claim before io.Folder.remove_folder_if_empty(_, removed, _) { removed == name }
 
   parent.remove_folder_if_empty(name, durable: false)
 }

@@ -212,6 +212,8 @@ fn read_file(top: io.Folder, path: Str, kind: Kind, id: FileId) -> Reading {
 // Returns the folders that a snapshot now has at or below `top`, in the order of their names. One
 // that can't be listed is left out, and added to `gaps`.
 pub fn folders_within(area: Area, snapshot: Str, top: Str, edit gaps: List<Text>) -> List<Text> {
+  claim every path in result { names.is_at_or_below(path, top) }
+
   var found = List<Text>(), pending: List<Text> = [top]
   while pending.pop() is some(path) {
     below = names.join(snapshot, path)
