@@ -1,5 +1,6 @@
 #!/usr/bin/env python3
-"""Erases from a year of daily snapshots, and kills the first run while a folder is unlocked.
+"""Erases from a year of daily snapshots, and kills the first run while a folder is unlocked. Then
+takes the customer's empty folders away.
 
 FILES sets how many other customers' files each snapshot has.
 """
@@ -85,5 +86,9 @@ try:
     summary = "; ".join(f"{count} {status}" for status, count in counts.items() if count)
     assert run("erase", "K", "--series", "backup") == f"K: {summary}"
     assert picture() == expected
+
+    removed = run("repeat", "--series", "backup", "--remove-empty-folders")
+    assert removed == f"{5 * DAYS} empty folders removed"
+    assert picture() == {path: seen for path, seen in expected.items() if "/kunden/17/" not in path + "/"}
 finally:
     set_folder_modes(0o755)

@@ -25,8 +25,8 @@ def make(paths):
     for path in paths:
         for day in ["day1", "day2"]:
             os.makedirs(os.path.dirname(f"backup/{day}/{path}"), exist_ok=True)
-        with open(f"backup/day1/{path}", "w") as file:
-            file.write(path)
+        with open(f"backup/day1/{path}", "wb") as file:
+            file.write(os.fsencode(path))
         os.chmod(f"backup/day1/{path}", 0o444)
         os.link(f"backup/day1/{path}", f"backup/day2/{path}")
     set_folder_modes("backup", 0o555)
@@ -131,6 +131,32 @@ def a_folder_of_another_group_keeps_its_set_group_id_bit():
     assert picture() == in_the_end
 
 
+def empty_folders_go_and_their_parents_get_their_modes_back():
+    make(["k/kept/a", "k/kept/M\udcfcller/b", "k/old/deep/c"])
+    os.chmod("backup/day2/k/kept", 0o2500)
+    expected = picture(without=("ller", "/b", "/old", "/deep", "/c"))
+    run("trace K k --series backup", 0, "K: 3 proposed for erasure")
+    run("decide K keep 2", 0, "K: 2 proposed for erasure; 1 kept by the reviewer")
+    run("decide K erase 1 3", 0, "K: 2 approved, not yet removed; 1 kept by the reviewer")
+    assert run("erase K --series backup --remove-empty-folders", 0, "6 empty folders removed") == ""
+    assert picture() == expected
+
+
+def a_strangers_folder_only_matters_if_it_holds_an_empty_one():
+    make(["k/a/a", "k/theirs/bills/b"])
+    os.chown("backup/day2/k/theirs", STRANGER, STRANGER)
+    os.chmod("backup/day2/k/theirs", 0o777)
+    expected = picture(without=("/a", "day1/k", "day1/k/theirs", "day1/k/theirs/bills", "/b"))
+    approve(2)
+    run("decide K keep 2", 0, "K: 1 approved, not yet removed; 1 kept by the reviewer")
+    assert run("erase K --series backup --remove-empty-folders", 0, "2 empty folders removed") == ""
+    run("decide K erase 2", 0, "K: 1 approved, not yet removed; 1 fully removed")
+    errors = run("repeat --series backup --remove-empty-folders", 1, "3 empty folders removed")
+    bills = os.path.realpath("backup/day2/k/theirs/bills")
+    assert errors == f"folder not removed: {bills}: access is denied\n"
+    assert picture() == expected
+
+
 os.mkdir("locked", 0o555)
 if IS_ROOT and not (shutil.which("setpriv") and subprocess.call(AS_OWNER + ["true"]) == 0):
     skip("root can't give up its capabilities here")
@@ -141,10 +167,12 @@ cases = [
     read_only_folders_get_their_modes_back,
     what_cannot_be_read_keeps_the_search_incomplete,
     a_file_with_the_attribute_is_retained,
+    empty_folders_go_and_their_parents_get_their_modes_back,
 ]
 if IS_ROOT:
     cases.append(a_strangers_folder_is_left_though_it_is_writable)
     cases.append(a_folder_of_another_group_keeps_its_set_group_id_bit)
+    cases.append(a_strangers_folder_only_matters_if_it_holds_an_empty_one)
 
 for case in cases:
     print(case.__name__)
