@@ -69,9 +69,23 @@ would take that item is refused until `trace` or `erase` has printed the request
 | Exit code | Meaning |
 |-|-|
 | 0 | Done. |
-| 1 | The search was incomplete. After `erase` or `repeat`, also: an item awaits review, or isn't confirmed gone. After `due`: an item is due. |
+| 1 | The search was incomplete. After `erase` or `repeat`, also: an item awaits review, or isn't confirmed gone, or an empty folder couldn't be removed. After `due`: an item is due. |
 | 2 | The command was refused, or stopped at an error. |
 | 3 | The erasure is done, but a file had a name outside the searched folders. |
+
+## Empty folders
+
+An erasure leaves its emptied folders, and a name such as `kunden/Meier/Inkasso` still says a lot. To
+take them away too, give `erase` or `repeat` this option each time. The list doesn't remember it.
+
+    erase-snapshots --list erasures repeat --series backup --remove-empty-folders
+    K-17: 1 kept by the reviewer; 4 fully removed
+    5 empty folders removed
+
+Once the files are removed, it removes the empty folders at or below the known paths of the run's
+requests, in every snapshot and tree that it searched. That includes a folder that was already empty,
+and one that held only such folders. A folder that holds a symbolic link isn't empty. One that can't be
+removed is named on standard error, and the run goes on. `report` doesn't list folders.
 
 ## Retention periods
 
@@ -102,6 +116,9 @@ are past their last day, and are retained, proposed, flagged, or approved and no
 - `--years` goes by a file's modification time, so a restore that resets the times lengthens the period.
 - `due` may list an item early after an incomplete search, which records the last day that it found and
   may have missed a longer mark. No file goes while a search finds that mark.
+- `--remove-empty-folders` leaves a folder that isn't at or below a known path, even if the erasure
+  emptied it, as with the customer's earlier folder name. Add that path with `trace` while it has files.
+- A mark keeps files, so it doesn't keep an empty folder, whose `user.retention` goes with it.
 - "Fully removed" means that this program removed the file's last name. Its blocks aren't overwritten,
   and the program knows nothing of copies in folders that it didn't search, or inside archives, or of
   what became of the files that a restore replaced.
@@ -136,8 +153,8 @@ Proved:
 - An approval counts for nothing while its item is on record as retained, and no search ends an item's
   retention and leaves it approved. That a mark which began and ended between two searches also takes
   an approval back is only tested.
-- An erasure removes only names that the saved list had approved before the run, in the request that
-  you named or those that `repeat` covers, and only where the file that was read has the approved
+- An erasure removes only file names that the saved list had approved before the run, in the request
+  that you named or those that `repeat` covers, and only where the file that was read has the approved
   contents. Just before, the name is looked up again, and has the inode, size and time that the search
   saw. Loading the list, listing the snapshots, reading a file and opening the planned folder are only
   tested.
@@ -154,8 +171,13 @@ Proved:
   lines and the exit code are only tested.
 - The plan for an approved item that isn't retained has each name that the search found for it.
   That they all get removed is only tested.
-- Nothing changes a file but that removal, the unlocking and restoring of folders, and the saving of
-  the standing list. Which paths those last two write to is only tested.
+- The removal of empty folders runs only with its option, and is given only folders at or below a saved
+  known path of a request that the run covers. It uses only the call that removes a folder if it's
+  empty. It begins after the files have been removed and the list has been saved, and neither happens
+  again in that run. Reading the option, opening the planned folder, following no link, finding every
+  empty folder, the count, and that the same files go without the option, are only tested.
+- Nothing changes a file or a folder but those two removals, the unlocking and restoring of folders, and
+  the saving of the standing list. Which paths those last two write to is only tested.
 - Each file that a search finds for an item is recorded if its link count shows a name outside. An
   update of that record drops it only if the search saw the file again. An item isn't called fully
   removed while it's present or has such a record, or after a search with gaps. `erase` and `repeat`
@@ -188,6 +210,9 @@ Tested:
   and in any order on generated backups. An erasure is tried with a kill, a power cut, a failing disk,
   Ctrl-C, a new link, a moved snapshot, a new mark and a second erasure at each of its file
   operations. A file is also changed, replaced or given the attribute between search and removal.
+- Empty folders, against a plain model on generated trees, beside the same run without the option. Their
+  removal is tried with a kill, a power cut, a failing disk, Ctrl-C, a new file or link in the way, and
+  a second erasure.
 - The report against that disk, while each erasure searches other series and trees, and while
   snapshots expire, are moved away and come back.
 - Recovery after a kill on a real disk, when the snapshot has been renamed or replaced.
@@ -204,3 +229,6 @@ By hand, with 365 snapshots of 20,000 files each (7.3 million names), a trace or
 13 seconds and 70 MB. Memory grows with the number of distinct files, so it takes far more if a restore
 has lost the hard links. A request with 100,000 items took about 3 seconds to trace, 5 to 12 to
 erase, and 230 to 330 MB, the most when many items had been moved or edited.
+
+Removing 7,665 empty folders from 365 snapshots added under a second, and 100,000 from one tree about 3
+seconds. Each folder is opened from the top, so a chain of 2,000 nested ones took 50 seconds.
