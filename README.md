@@ -173,9 +173,9 @@ Proved:
   That they all get removed is only tested.
 - The removal of empty folders runs only with its option, and is given only folders at or below a saved
   known path of a request that the run covers. It uses only the call that removes a folder if it's
-  empty. It begins after the files have been removed and the list has been saved, and neither happens
-  again in that run. Reading the option, opening the planned folder, following no link, finding every
-  empty folder, the count, and that the same files go without the option, are only tested.
+  empty. No file is removed once it has begun, and the list is saved between the two. Reading the option,
+  opening the planned folder, following no link, finding every empty folder, the count, and that the
+  files and statuses are the same as without the option, are only tested.
 - Nothing changes a file or a folder but those two removals, the unlocking and restoring of folders, and
   the saving of the standing list. Which paths those last two write to is only tested.
 - Each file that a search finds for an item is recorded if its link count shows a name outside. An
