@@ -139,60 +139,68 @@ are past their last day, and are retained, proposed, flagged, or approved and no
 
 ## How it's checked
 
-Proved:
-- An undecided item is traced when it's at a known path, or followed links and versions lead to it
-  from one or from an item decided `erase`, without passing through a kept item. No other is, so
-  matching contents or a reused name alone never trace one. Finding, recording and following those
-  links and versions in a search, and what the report shows of them, are only tested. So is the rule
-  that an incomplete search follows no new version.
-- `approve` takes exactly the traced items up to `--up-to`, and never changes a later one or one that's
-  already decided. It does nothing if it would take an item that's on record as unread. Keeping that
-  record, reading the numbers from the command line, and `decide`, are only tested.
-- A search approves nothing. In each list that `trace`, `erase` or `repeat` saves, every item has its
-  old number and a new one is undecided. No decision changes, except that an approval may lapse.
-- An approval counts for nothing while its item is on record as retained, and no search ends an item's
-  retention and leaves it approved. That a mark which began and ended between two searches also takes
-  an approval back is only tested.
-- An erasure removes only file names that the saved list had approved before the run, in the request
-  that you named or those that `repeat` covers, and only where the file that was read has the approved
-  contents. Just before, the name is looked up again, and has the inode, size and time that the search
-  saw. Loading the list, listing the snapshots, reading a file and opening the planned folder are only
-  tested.
+The proofs start from what a search has seen, and what the standing list has on record. For all of the
+rules below, these jobs are only tested:
+- reading the command line, and recording what you give to `decide`, `retain` and `release`
+- listing the snapshots, reading files, attributes and link counts, and noticing what couldn't be read
+- opening the right folder for a removal, and following no symbolic link
+- that the standing list and the note of an unlocked folder are written and read back correctly
+- whether an open item is called proposed, flagged, approved or "not confirmed gone"
+- the printed lines and the exit code
+
+Proved about the review:
+- An undecided item counts as the customer's, or is *traced*, exactly when it's at a known path, or
+  recorded hard links and versions lead to it from one or from an item decided `erase`, without passing
+  through a kept item. Finding and recording those links and versions is only tested. So is telling a
+  version from a copy or a reused name, and following no new version in an incomplete search.
+  **A name that's reused in the very next snapshot counts as a version unless a move shows,** so another
+  customer's file can be proposed.
+- `approve` takes exactly the traced items up to `--up-to`, and changes no item that's already decided.
+  It does nothing if it would take one that's on record as proposed since the last printed report.
+  Keeping that record is only tested.
+- A search approves nothing and changes no item's number. New items are undecided, and no decision
+  changes, except that an approval may lapse.
+
+Proved about retention:
 - An erasure removes no name of a file on or before the last day of a mark that this run's search found
-  on it: its attribute, the longest of its folders', or a mark on any path that it was seen at. Each
-  item of that file counts as retained or kept. Matching a pattern, reading the attributes, finding
-  the longest folder mark above a file, and working out today's date and the last day from `--years`
-  are only tested.
-- Given an item's longest mark, it's retained through that mark's last day. After that it stays retained
-  only if it was before, and the search is incomplete. Noticing gaps, the last day on record for an item
-  that isn't found, and the reason that's shown are only tested.
-- `due` picks exactly the items whose last day on record is before the day asked about, and that are
-  retained, proposed, flagged or approved, in the order of their last days. The order within a day, the
-  lines and the exit code are only tested.
-- The plan for an approved item that isn't retained has each name that the search found for it.
-  That they all get removed is only tested.
-- The removal of empty folders runs only with its option, and is given only folders at or below a saved
-  known path of a request that the run covers. It uses only the call that removes a folder if it's
-  empty. No file is removed once it has begun, and the list is saved between the two. Reading the option,
-  opening the planned folder, following no link, finding every empty folder, the count, and that the
-  files and statuses are the same as without the option, are only tested.
+  on it, or on a folder above it. Matching a pattern, finding the folders' marks, and working out today's
+  date and each mark's last day are only tested.
+- An item is retained through the last day of its longest mark. After that it stays retained only if it
+  was before, and the search is incomplete. The reason that's shown, and the last day of an item that
+  isn't found, are only tested.
+- An approval counts for nothing while its item is retained, and lapses when a search ends the retention.
+  That it also lapses for a mark which began and ended between two searches is only tested.
+- `due` picks exactly the retained, proposed, flagged and approved items whose last day on record is before
+  the day asked about, in the order of those days. The order within a day is only tested.
+
+Proved about erasing:
+- An erasure removes only names that were approved before the run, with the contents that its search read,
+  in the request that you named or those that `repeat` covers. Just before a name goes, it's looked up
+  again, and has the inode, size and time that the search saw.
+- The plan for an approved item that isn't retained has each name that the search found for it. That
+  they all get removed is only tested.
+- A folder is removed only with `--remove-empty-folders`, only if it's empty, and only at or below a known
+  path of a request that the run covers. Folders go last, after the files' removal has been saved. Finding
+  every empty folder, the count, and that the files and statuses are the same as without the option, are
+  only tested.
 - Nothing changes a file or a folder but those two removals, the unlocking and restoring of folders, and
   the saving of the standing list. Which paths those last two write to is only tested.
-- Each file that a search finds for an item is recorded if its link count shows a name outside. An
-  update of that record drops it only if the search saw the file again. An item isn't called fully
-  removed while it's present or has such a record, or after a search with gaps. `erase` and `repeat`
-  count as done only if each item is kept, retained, or approved and no longer at its name, with no
-  file on record that's named outside or wasn't seen. Counting links and names, noticing gaps, judging
-  whether a search covered a file's folders, carrying the record from one search to the next, printing
-  the report and turning the outcome into an exit code are only tested.
-- An update drops no file from an item's record until its link count is seen at zero, or the item is
-  found where it was in new files only, as after a restore. An item with any file on record isn't called
-  fully removed. Reading the link count after a removal is only tested.
-- The list is saved before any removal, and so is a note of the folder's mode and time. The note goes
-  only after the folder is restored, or after a later erasure has looked for that folder, which it does
-  before it removes anything. Finding it is only tested.
-- The search for the moves around the names to remove comes before the list is saved. What it finds,
-  and that later searches heed it, are only tested.
+- Before an erasure removes any name, it looks for the moves that those names show, and then saves the
+  list. What it finds, and that later searches heed it, are only tested.
+- A note of a folder's mode and time is saved before anything in it is removed. The note stays until the
+  folder is restored, or a later erasure has looked for that folder, which it does before it removes
+  anything. Finding the folder again is only tested.
+
+Proved about the result:
+- An item isn't called fully removed while a search still finds it, after an incomplete search, or while
+  any of its files is on record.
+- A file is put on record if its link count shows a name outside. A file stays on record until its link
+  count is seen at zero. One with no name outside also leaves the record if new files take its place, as
+  after a restore. Carrying the record from one search to the next is only tested.
+- `erase` and `repeat` count as done only if each item is kept, retained, or approved and no longer found
+  at its name. If such an approved item has a name outside on record, the outcome says so. Done doesn't
+  mean destroyed: the file may be "still there under another name", or "no longer found". Judging whether
+  a search looked everywhere that a missing file was last seen is only tested.
 
 Tested:
 - Tracing, by examples and against a plain model on generated histories. The model also goes through
