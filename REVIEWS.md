@@ -59,3 +59,95 @@ Each of these was seen and could hurt, but is within the written rules.
 
 Two limits in README.md behave as it says. A snapshot that was moved away gives "no longer found", and a
 series that was replaced by a copy gives "fully removed". Both exit with 0 while the old files exist.
+
+## 2027-01-08, at bb48938
+
+Three bugs. The first two propose another customer's files, which `approve` and `erase` then remove.
+The code hasn't changed since the review above, so its bug is still open too.
+
+Tried by hand where that review didn't look, as root on ext4 and tmpfs. These held up:
+- Odd item numbers and dates, arguments that aren't UTF-8, overlapping folders, and patterns with `[` or `\`.
+- A folder with ACLs and all of its special bits, 64-bit times, a file of 5 GiB, a socket, and a pipe and
+  a symbolic link with names outside.
+- Running out of open files, a list that can't be saved, a full or closed output, a hangup under `nohup`,
+  a rotation in the middle of an erasure, and a series that's renamed after a kill.
+- 50 files that change in each of 730 snapshots, and 20,000 known paths. Each command took under 7 seconds.
+
+Mount points, network disks and other user IDs still haven't been tried.
+
+### Bug 1: two empty files with one name lead from one customer's letter to another's
+
+- **Input:** a clerk starts each letter as an empty `Neu.txt`, writes it, and files it. Run
+  `trace K kunden/17 --series backup`, `approve K --up-to 5` and `erase K --series backup` on this series,
+  in which each `brief.txt` is a hard link of the `Neu.txt` with its text:
+
+  | Snapshot | `Neu.txt` | `kunden/17/brief.txt` | `kunden/18/brief.txt` |
+  |-|-|-|-|
+  | d1 | empty | | |
+  | d2 | "Dear 17" | | |
+  | d3 | | "Dear 17" | |
+  | d4 | a new, empty file | "Dear 17" | |
+  | d5 | "Dear 18" | "Dear 17" | |
+  | d6 | | "Dear 17" | "Dear 18" |
+
+- **Right:** "Dear 18" is at most flagged, and stays. 17's letter is seen to move away, d3 has no `Neu.txt`,
+  and no link or version leads to the file in d4. By rule 8, a reused name or matching contents never get
+  an item proposed, and NOTES.md says that empty files don't even count as matching.
+- **Seen:** `K: 5 proposed for erasure`, with nothing flagged. The two empty files are item 3, and "Dear 18"
+  is "the version just before or after item 3". The erasure ends `K: 5 fully removed`, exit 0, and 18's
+  letter is gone under both names. The same happens if both letters start from one template. If d4's file
+  holds `x`, 18's letter is flagged and stays.
+
+### Bug 2: snapshots named like `2026.01.02.0200` are put out of order
+
+- **Input:** the snapshots are named by `date +%Y.%m.%d.%H%M`: `2026.01.01.0200`, `2026.01.02.0200` and
+  `2026.02.01.0200`. All three have `kunden/17/a.pdf`, one file holding "mine". The first also has it as
+  `inbox/scan.pdf`. The last has `inbox/scan.pdf` holding "stranger", and its hard link `kunden/18/a.pdf`.
+  Trace `kunden/17`, approve up to the last item, and erase.
+- **Right:** `K: 2 proposed for erasure; 1 flagged for review`, and 18's files stay. NOTES.md orders snapshots
+  by name, with numbers by value, so the two scans aren't neighbors. That's the answer with `-0200` in
+  place of `.0200`.
+- **Seen:** "3 snapshots from 2026.01.01.0200 to 2026.01.02.0200", with February in the middle, and
+  `K: 4 proposed for erasure`. The erasure ends `K: 4 fully removed`, exit 0, and 18's scan is gone. Nightly
+  backups within one month go wrong as well, if some start at `0200` and some at `0201`.
+
+### Bug 3: an outside name is still reported after the program has removed it
+
+- **Input:** `backup/d1/kunden/17/a` has one other name, `live/kunden/17/a`. Trace `kunden/17`, approve and
+  erase with `--series backup`, which rightly exits with 3. Then run `touch live/kunden/17/a`, and
+  `erase K --series backup --tree live`.
+- **Right:** `K: 1 fully removed`, exit 0, as without the `touch`. NOTES.md says that a name outside is reported
+  "until this program removes the file's last name", and to search its folder with `--tree`.
+- **Seen:** that run removes the last name, and ends `K: 1 still named outside the searched folders`, exit 3.
+  So does a later `repeat`, though no file is left. It's the same if the outside file was appended to, and
+  its new item is approved and erased. Likewise, a file that's only touched between `trace` and `erase` is
+  removed, and then called "no longer found", with "went missing, and may still exist elsewhere".
+
+### For the owner to decide
+
+Each of these was seen and could hurt, but an owner could have wanted it.
+
+1. **A retained invoice is proposed once its marked name is out of sight.** `kunden/17/r.pdf` is retained until
+   2032 through its hard link in `rechnungen`. If the only snapshot with that link expires, or the folder
+   can't be read, the next trace proposes the invoice, and its entry shows no sign of the retention. So does
+   a search of just one of two series, where only the other's copy has `user.retention`. In that case
+   I approved it, and the unmarked copy was erased.
+2. **A mark on a folder of symbolic links keeps only the links.** `rechnungen/r.pdf` points to
+   `../kunden/17/r.pdf`, and `rechnungen` is marked. The invoice is proposed and erased, with no warning,
+   since the mark does cover a file.
+3. **`repeat` succeeds on a restore that it searched at the wrong level.** `restore/kunden/17/alt` is a file that
+   no search has seen. `repeat --tree restore` proposes it and exits with 1. `repeat --series restore` says
+   `1 fully removed`, exit 0, and so does `--tree` if the files are in `restore/srv`. Only contents that are
+   already listed get flagged there.
+4. **A document that every customer has makes the list grow with each request.** With `AGB.pdf` in 20,000
+   customers' folders, 50 requests made a list of 540 MB, and needed up to 1.7 GB of memory. With 1,000
+   customers in 365 snapshots without hard links, each request added 68 MB to the list and 200 MB of memory.
+   No command drops a request. One new customer's copy then had to be reviewed in all 50 requests.
+5. **A known path misses its other Unicode spelling.** `d1` has `kunden/Müller/alt` with the umlaut as two code
+   points, as a Mac may write it, and `d2` has `kunden/Müller/a` with one. The erasure ends
+   `1 fully removed`, exit 0, and never lists `alt`. Marks do match both spellings.
+6. **Some marks miss a name that they seem to cover.** `k/Sánchez` doesn't cover that name in Latin-1, and
+   gives no warning if it covers the UTF-8 one. `k/YILMAZ` doesn't cover `k/Yılmaz`, nor `k/**/rechnungen`
+   cover `k/rechnungen`. Those files were proposed.
+7. **Recovery undoes a mode that was set since the crash.** I killed an erasure, and locked its open folder by
+   hand to 0500. The next erasure put it back to 0555 without a word.
