@@ -2280,3 +2280,46 @@ test "the option takes just the empty folders of the run's requests, and changes
       == [results[1].stdout.lines().last() else "", "{gone.size.with_noun("empty folder")} removed"]
   })
 }
+
+test "a scan from another day isn't taken for a version when the names end in a time"
+    with scenarios {
+  (first, second, third) = each(
+    ("2026.01.01.0200", "2026.01.02.0200", "2026.02.01.0200"),
+    ("2026.01.01.2030", "2026.01.02.2031", "2026.01.03.2030"),
+    ("01.01.2026.0200", "02.01.2026.0200", "01.02.2026.0200"),
+  )
+
+  mine = "b/{first}/kunden/17/a.pdf"
+  files: List<Text> = [
+    "{mine} mine",
+    "b/{first}/inbox/scan.pdf = {mine}",
+    "b/{second}/kunden/17/a.pdf = {mine}",
+    "b/{third}/kunden/17/a.pdf = {mine}",
+    "b/{third}/inbox/scan.pdf stranger",
+    "b/{third}/kunden/18/a.pdf = b/{third}/inbox/scan.pdf",
+  ]
+
+  with_backups(files, () => {
+    expect outcome("trace K kunden/17 --series b")
+      == (0, "K: 2 proposed for erasure; 1 flagged for review")
+    expect tool("report K").stdout.contains("with 3 snapshots from {first} to {third}\n")
+  })
+}
+
+test "nor is a copy of it, once the customer's scan is to be erased" with scenarios {
+  files: List<Text> = [
+    "b/2026.01.01.0200/kunden/17/a.pdf mine",
+    "b/2026.01.01.0200/inbox/scan.pdf mine",
+    "b/2026.01.02.0200/other.txt other",
+    "b/2026.02.01.0200/inbox/scan.pdf stranger",
+  ]
+
+  with_backups(files, () => {
+    run_all(["trace K kunden/17 --series b"])
+    expect outcome("decide K erase 2")
+      == (0, "K: 1 proposed for erasure; 1 approved, not yet removed")
+    run_all(["trace K --series b"])
+    expect outcome("approve K --up-to 3")
+      == (0, "K: 1 flagged for review; 2 approved, not yet removed")
+  })
+}
