@@ -1,3 +1,5 @@
+import time
+
 test "a typed path is tidied, and has to stay below a snapshot's top" {
   expect parse("./kunden//Müller/") == "kunden/Müller"
   expect parse(each("", ".", "./", "/kunden", "..", "kunden/../x")) fails BadPath { .. }
@@ -47,4 +49,55 @@ test "rsnapshot's names go by level and number, after all others" (drawn: List<(
   ]
   rotated = drawn.sorted_by(((level, number)) => (Int(level), number))
   expect_order(others + rotated.map(((level, number)) => "{level.name}.{number}"))
+}
+
+// The ways to write a snapshot's day and time, and what may stand before them.
+type DayStyle = dashes | dots | german | german_unpadded
+type TimeStyle = left_out | one_number | each_part | hour_and_rest
+type Joint = dot | dash | underscore
+
+table Lead  | words: Str {
+  nothing   | ""
+  word      | "Stand "
+  level     | "daily."
+  number    | "srv.7."
+  long      | "srv.1234."
+  product   | "sql2019-"
+  fixed_day | "31.12.2025."
+}
+
+type Minute = Int where 0 <= it < 60 * 24
+type DayNumber = Int where 0 <= it < 800
+
+fn written(day: DayNumber, style: DayStyle) -> Text {
+  date = time.Date { year: 2026, month: 1, day: 1 }.plus_days(day) else panic("it's by 2028")
+  match style {
+    :dashes => "{date}"
+    :dots => "{date}".replace("-", ".")
+    :german => "{Int(date.day).zero_pad(2)}.{Int(date.month).zero_pad(2)}.{date.year}"
+    :german_unpadded => "{date.day}.{date.month}.{date.year}"
+  }
+}
+
+fn written_time(minute: Minute, style: TimeStyle, joint: Joint) -> Text {
+  (hours, minutes) = ((minute / 60).zero_pad(2), (minute % 60).zero_pad(2))
+  sign = [".", "-", "_"][Int(joint)]
+  match style {
+    :left_out => ""
+    :one_number => "{sign}{hours}{minutes}"
+    :each_part => "{sign}{hours}.{minutes}.00"
+    :hour_and_rest => "{sign}{hours}.{minutes}00"
+  }
+}
+
+test "snapshots are in the order of time, however their day and time are written" (
+  times: List<(DayNumber, Minute)>,
+  lead: Lead,
+  day_style: DayStyle,
+  time_style: TimeStyle,
+  joint: Joint,
+) {
+  expect_order(times.sorted().map(((day, minute)) => {
+    "{lead.words}{written(day, day_style)}{written_time(minute, time_style, joint)}"
+  }))
 }
