@@ -40,6 +40,9 @@ Searching
 - Snapshots are ordered by name. Numbers count by value, and 31.12.2026 counts as 2026.12.31.
   rsnapshot's WORD.N come after all other names, in the order hourly, daily, weekly, monthly, yearly,
   alpha, beta, gamma, delta, and then by N.
+- A name is read from the left, and no number counts toward two dates, so 2026.01.02.0200 and
+  02.01.2026.0200 are both 2 January. A date that begins with its year has two dots or two dashes, a
+  year from 1970 on, a month up to 12 and a day up to 31.
 - A symbolic link is never followed. It's traced and removed like a file, as a pipe or a device is.
 - A search is refused if a series has no snapshots, if it would reach a folder twice, or if the
   standing list is inside it.

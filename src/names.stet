@@ -78,8 +78,18 @@ fn rotation_rank(name: Str) -> Int {
 // Splits a name into runs of digits and runs of other bytes. A number's length is compared first.
 fn order_key(name: Str) -> List<(Int, List<u8>)> {
   var runs = name.bytes.chunks_by(byte => byte.is_digit()).map(run => copy run)
-  for at in 0..runs.size - 4 {
-    if is_german_date(runs[at..at + 5]) { runs.swap(at, at + 4) }
+
+  // Dates are read from the left, and no number counts toward two of them.
+  var at = 0
+  while at + 5 <= runs.size {
+    if is_year_first_date(runs[at..at + 5]) {
+      at += 5
+    } else if is_german_date(runs[at..at + 5]) {
+      runs.swap(at, at + 4)
+      at += 5
+    } else {
+      at += 1
+    }
   }
 
   runs.map(run => {
@@ -90,6 +100,17 @@ fn order_key(name: Str) -> List<(Int, List<u8>)> {
 }
 
 fn is_number(run: [u8]) -> Bool { run.all(byte => byte.is_digit()) }
+
+// No snapshot is from before 1970, so the 0200 in 0200.01.02.2026 takes nothing from the date.
+fn is_year_first_date(runs: [List<u8>]) -> Bool {
+  [year, sign, month, second_sign, day] = runs else return false
+  year.parse_digits(10) is some(1970..=9999)
+    and month.parse_digits(10) is some(1..=12)
+    and day.parse_digits(10) is some(1..=31)
+    and day.size <= 2
+    and sign == second_sign
+    and sign[..] is ['.' | '-']
+}
 
 fn is_german_date(runs: [List<u8>]) -> Bool {
   [day, dot, month, second_dot, year] = runs else return false
