@@ -2323,3 +2323,36 @@ test "nor is a copy of it, once the customer's scan is to be erased" with scenar
       == (0, "K: 1 flagged for review; 2 approved, not yet removed")
   })
 }
+
+test "an empty folder stays while user.retention holds on it or above it" with scenarios {
+  customer = "b/d1/kunden/17"
+  inside = ["a.pdf one", "akte/belege/", "alt/", "rechnungen/"]
+  with_backups_in_2027(inside.map(line => "{customer}/{line}"), () => {
+    on_disk(() => {
+      mark_folder("{customer}/akte", "Klage")
+      mark_folder("{customer}/alt", "AO until 2020-12-31")
+    })
+
+    before = backup()
+    run_all(["retain */rechnungen --reason AO", "trace K kunden/17 --series b"])
+    run_all(["approve K --up-to 1"])
+    erased = tool(erase_with_folders)
+    expect erased.stdout.ends_with("K: 1 fully removed\n2 empty folders removed\n")
+    expect (erased.exit_code, erased.stderr)
+      == (0, "mark covers no file: */rechnungen\n{kept_line("{customer}/akte/belege")}\n")
+    expect backup()
+      == without(before, ["a.pdf", "alt", "rechnungen"].map(name => "d1/kunden/17/{name}"))
+  })
+}
+
+fn kept_line(folder: Str) -> Text { "empty folder kept for retention: /here/{folder}" }
+
+test "so a file that's restored to such a folder is retained" with scenarios {
+  with_backups(["b/d1/k/a one", "b/d1/k/akte/"], () => {
+    on_disk(() => mark_folder("b/d1/k/akte", "Klage"))
+    run_all(["trace K k --series b", "approve K --up-to 1", erase_with_folders])
+    main_host().edit_disk(disk => { disk.ignores_modes = true })
+    on_disk(() => make_files(["b/d1/k/akte/b restored"]))
+    expect outcome("repeat --series b") == (0, "K: 1 retained; 1 fully removed")
+  })
+}
