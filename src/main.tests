@@ -2356,3 +2356,79 @@ test "so a file that's restored to such a folder is retained" with scenarios {
     expect outcome("repeat --series b") == (0, "K: 1 retained; 1 fully removed")
   })
 }
+
+// Folders that hold no file. The first is above the snapshots' tops, unless it's searched as a
+// tree.
+const bare_folders: List<Text> = [
+  "b", "b/d1", "b/d1/k", "b/d1/k/17", "b/d1/k/17/a", "b/d1/k/17/a/deep", "b/d1/k/17/ab",
+  "b/d2/k/17",
+]
+
+table Attribute | value: Str            | holds: Bool {
+  endless       | "Klage"               | true
+  last_day      | "AO until 2027-01-07" | true
+  ended         | "AO until 2027-01-06" | false
+}
+
+type BareFolder = Int where 0 <= it < 8
+type Attributes = List<(BareFolder, Attribute)> where 1 <= it.size <= 3
+
+fn is_in(folder: Str, top: Str) -> Bool { "{folder}/".starts_with("{top}/") }
+
+test "just the folders under an attribute that holds, and those above them, outlast an erasure" (
+  drawn: Attributes,
+  is_tree: Bool,
+) with scenarios {
+  set_time_limit(120s)
+  files: List<Text> = ["b/d1/k/17/file one", "b/d2/k/17/file one"]
+  with_backups_in_2027(bare_folders.map(path => "{path}/") + files, () => {
+    (known, area) = if is_tree { ("d1/k/17 d2/k/17", "--tree b") } else { ("k/17", "--series b") }
+    run_all(["trace K {known} {area}", "approve K --up-to {known.words().count()}"])
+    run_all(["erase K {area}"])
+    attributes = Map.of(drawn, ((position, attribute)) => (copy bare_folders[position], attribute))
+    for path, attribute in attributes { on_disk(() => mark_folder(path, attribute.value)) }
+
+    candidates = bare_folders[3..]
+    held = candidates.filter(folder => attributes.any((path, attribute) => {
+      attribute.holds and is_in(folder, path) and (is_tree or path != "b")
+    }))
+
+    gone = candidates.filter(folder => not held.any(other => is_in(other, folder)))
+    empty = held.filter(folder => held.count(other => is_in(other, folder)) == 1)
+    before = backup()
+    repeated = tool("repeat {area} {with_folders}")
+    expect backup() == without(before, gone.map(folder => copy folder[2..]))
+    expect repeated.exit_code == 0
+    expect repeated.stdout.ends_with("\n{gone.size.with_noun("empty folder")} removed\n")
+    expect repeated.stderr.lines().map(line => copy line).sorted()
+      == empty.map(folder => kept_line(folder)).sorted()
+  })
+}
+
+test "a folder stays if it gets the attribute before it's unlocked" with scenarios {
+  run_as_written()  // The tests above try these commands with damaged input.
+  set_time_limit(300s)
+  with_backups(["b/day1/k/file one", "b/day1/k/a/"], () => {
+    run_all(["trace K k --series b"])
+    marked = each("b/day1", "b/day1/k/a")
+    (_, is_in_time) = run_while(erase_with_folders, each(1..=most_operations), _ => {
+      if is_on_disk("list/unlocked.json") or not is_on_disk("b/day1/k/a") { return false }
+      on_disk(() => mark_folder(marked, "Klage"))
+      true
+    }) else return
+
+    if is_in_time { expect is_on_disk("b/day1/k/a") }
+  })
+}
+
+test "a kept folder changes no exit code, even where it couldn't have been removed" with scenarios {
+  with_backups(["b/day1/k/a/held/", "b/day1/k/file one"], () => {
+    on_disk(() => {
+      mark_folder("b/day1/k/a/held", "Klage")
+      give_away("b/day1/k/a")
+    })
+
+    run_all(["trace K k --series b", "approve K --up-to 1"])
+    expect swept("erase K --series b") == (0, "K: 1 fully removed\n0 empty folders removed")
+  })
+}
