@@ -1,9 +1,7 @@
 # Notes
 
 ## Open questions
-- **Should `--remove-empty-folders` leave an empty folder that's marked for retention?** It doesn't,
-  since a mark keeps files, and the ticket makes no exception. The folder's `user.retention` goes with
-  it, so a file that's restored there later is only retained if the restore brings the attribute back.
+None.
 
 ## Rules that must always hold
 1. No file is removed until I have approved that name with those contents, not even after a restore.
@@ -33,6 +31,8 @@
 13. `--remove-empty-folders` changes nothing about which files are removed, or about any item's status.
 14. No folder is removed unless I give that option, and the folder is empty and at or below a known path
     of a request that the run covers.
+15. No folder is removed while `user.retention` holds on it, or on a folder above it, from the
+    snapshot's or tree's top down.
 
 ## Other rules
 Searching
@@ -145,6 +145,9 @@ Empty folders
 - They go even while items await review, or the search is incomplete. One that can't be read stays.
 - A folder that's no longer there, or no longer empty, when its turn comes is neither counted nor an
   error. Nor is one that stays because it holds a folder that couldn't be removed.
+- Standard error names each empty folder that's kept for retention, but not the folders that hold it.
+  One that gains the attribute during the run stays. If a folder above it gains it, it stays from when
+  the erasure unlocks its parent.
 - An empty folder can't be removed if the folder above it is one that an erasure has to skip.
 - A signal lets the folder that's unlocked be finished, and after that no more folders go.
 - The count has no thousands separator, like the other totals.

@@ -87,6 +87,10 @@ requests, in every snapshot and tree that it searched. That includes a folder th
 and one that held only such folders. A folder that holds a symbolic link isn't empty. One that can't be
 removed is named on standard error, and the run goes on. `report` doesn't list folders.
 
+An empty folder stays while `user.retention` holds on it, or on a folder above it, from the snapshot's
+or tree's top down. Standard error says `empty folder kept for retention: PATH`. It isn't counted, and
+changes no exit code. An attribute that's past its last day keeps no folder, and nor does a pattern.
+
 ## Retention periods
 
 A mark has no end unless you give it one. All dates go by UTC+1, whatever the machine's time zone.
@@ -118,7 +122,6 @@ are past their last day, and are retained, proposed, flagged, or approved and no
   may have missed a longer mark. No file goes while a search finds that mark.
 - `--remove-empty-folders` leaves a folder that isn't at or below a known path, even if the erasure
   emptied it, as with the customer's earlier folder name. Add that path with `trace` while it has files.
-- A mark keeps files, so it doesn't keep an empty folder, whose `user.retention` goes with it.
 - "Fully removed" means that this program removed the file's last name. Its blocks aren't overwritten,
   and the program knows nothing of copies in folders that it didn't search, or inside archives, or of
   what became of the files that a restore replaced.

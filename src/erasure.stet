@@ -1,6 +1,7 @@
 // Carries out what the reviewers have approved. `folder` is the standing list's.
 import io
 import sockets
+import time { Date }
 import unix { SignalKind }
 import ./areas { Area }
 import ./catalog { Snapshot }
@@ -98,7 +99,7 @@ fn carry_out(
   claim before remove_all(_, removed, found, _) { are_approved(removed, old list, chosen, found) }
 
   // Folders only go if that's asked for, and only by the known paths of the chosen requests.
-  claim before remove_empty_folders(_, _, _, known, _) {
+  claim before remove_empty_folders(_, _, _, known, _, _) {
     with_folders and every path in known {
       any at in chosen {
         (old list).requests.get(at) is some(request) and request.known_paths.has(path)
@@ -108,7 +109,7 @@ fn carry_out(
 
   // They go last, once the files have been removed and that's on record.
   claim before remove_all(_, _, _, _) { remove_empty_folders never called }
-  claim before remove_empty_folders(_, _, _, _, _) {
+  claim before remove_empty_folders(_, _, _, _, _, _) {
     after remove_all returned _ { standing_list.save returned _ }
   }
 
@@ -136,7 +137,8 @@ fn carry_out(
   var is_finished = of_files is :finished, folders: Size = 0
   if with_folders and of_files is not :stopped {
     snapshots = findings.catalog.snapshots
-    are_all_gone = remove_empty_folders(folder, areas, snapshots, known_paths, edit folders)
+    are_all_gone =
+      remove_empty_folders(folder, areas, snapshots, known_paths, findings.today(), edit folders)
     is_finished = is_finished and are_all_gone
   }
 
@@ -256,12 +258,13 @@ fn remove_all(
 }
 
 // Removes the empty folders at or below the known paths, and adds them to `count`. Returns false if
-// any may be left. A signal stops it as it does `remove_all`.
+// any may be left that isn't kept for retention. A signal stops it as it does `remove_all`.
 fn remove_empty_folders(
   folder: Path,
   areas: [Area],
   snapshots: [Snapshot],
   known_paths: [Text],
+  today: Date,
   edit count: Size,
 ) -> Bool {
   claim before removal.remove_empty(_, _, _, siblings, _) {
@@ -286,7 +289,13 @@ fn remove_empty_folders(
       if is_stopped(signals) { return false }
       snapshot = snapshots[siblings.snapshot]
       area = areas[snapshot.series]
-      for problem in removal.remove_empty(folder, area, snapshot.name, siblings, edit count) {
+      sweep = removal.remove_empty(folder, area, snapshot.name, siblings, today)
+      count += sweep.removed
+      for path in sweep.retained {
+        io.print_error("empty folder kept for retention: {names.show(path)}")
+      }
+
+      for problem in sweep.problems {
         io.print_error("folder not removed: {problem}")
         is_finished = false
       }

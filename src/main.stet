@@ -26,7 +26,7 @@ claim before removal.remove_name(_, _, _, _) inside unlocking.edit_under_note {
   io.save_private returned _
 }
 
-claim before removal.remove_folder(_, _) inside unlocking.edit_under_note {
+claim before removal.remove_folder(_, _, _, _) inside unlocking.edit_under_note {
   io.save_private returned _
 }
 

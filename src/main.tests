@@ -2082,13 +2082,13 @@ test "a folder that can't be read stays, and an incomplete search still removes 
   })
 }
 
-test "a mark keeps the folders above its files, but not an empty one" with scenarios {
+test "a pattern keeps the folders above its files, but not an empty one" with scenarios {
   with_backups(["b/day1/k/bills/2025/a one", "b/day1/k/bills/2026/", "b/day1/k/court/"], () => {
     on_disk(() => mark_folder("b/day1/k/court", "Klage"))
     before = backup()
     run_all(["retain k/bills --reason AO", "trace K k --series b", "approve K --up-to 1"])
-    expect swept("erase K --series b") == (0, "K: 1 retained\n2 empty folders removed")
-    expect backup() == without(before, ["day1/k/bills/2026", "day1/k/court"])
+    expect swept("erase K --series b") == (0, "K: 1 retained\n1 empty folder removed")
+    expect backup() == without(before, ["day1/k/bills/2026"])
   })
 }
 

@@ -6,7 +6,7 @@ import ./areas { Area }
 import ./catalog { Catalog, Departure, File }
 import ./names
 import ./plan { Batch, Siblings }
-import ./retention
+import ./retention { Hold }
 import ./search
 import ./unlocking
 
@@ -135,62 +135,109 @@ fn remove_name(folder: io.Folder, name: Str, file: File, today: Date) -> Departu
   :removed(after.links)
 }
 
-// Removes those of the folders that are empty, and adds them to `count`. Returns a message for each
-// empty one that couldn't be removed.
+// What became of some empty folders. `retained` has the full path of each that's kept for
+// retention, and `problems` a message for each other that couldn't be removed.
+pub data Sweep { removed: Size = 0, retained: List<Text> = [], problems: List<Text> = [] }
+
+// Removes those of the folders that are empty, unless user.retention holds on them.
 pub fn remove_empty(
   list: Path,
   area: Area,
   snapshot: Str,
   siblings: Siblings,
-  edit count: Size,
-) -> List<Text> {
+  today: Date,
+) -> Sweep {
   // It opens their parent, and there removes only these folders.
   claim before unlocking.with_unlocked(_, opened, name, below, _) {
     opened.real_path == area.real_path and name == snapshot and below == siblings.parent
   }
 
-  claim before remove_folder(_, name) {
+  claim before remove_folder(_, name, _, _) {
     any path in siblings.paths { name == names.split(path).1 }
   }
 
+  // It goes by the mark that the parent is under, as read while the parent is unlocked.
+  claim before remove_folder(_, _, above, day) {
+    day == today
+      and last search.current_mark(_, in_snapshot, below) returned mark
+      and in_snapshot == snapshot
+      and below == siblings.parent
+      and above == mark?.hold
+  }
+
   top = area.full_path(snapshot)
-  var problems = List<Text>(), empty = List<Text>()
+  var sweep = Sweep {}, empty = List<Text>()
   for path in siblings.paths {
     invariant every each in empty { siblings.paths.has(each) }
 
-    inside = area.folder.list_names(names.join(snapshot, path)) catch e {
-      if not search.is_absent(e) { problems.push(search.problem(names.join(top, path), e)) }
+    mark = {
+      if not area.folder.list_names(names.join(snapshot, path)).is_empty() { continue }
+      search.current_mark(area, snapshot, path)
+    } catch e {
+      if not search.is_absent(e) {
+        sweep.problems.push(search.problem(names.join(top, path), e))
+      }
+
       continue
     }
 
-    if inside.is_empty() { empty.push(path) }
+    if retention.is_in_force(mark?.hold, today) {
+      sweep.retained.push(names.join(top, path))
+    } else {
+      empty.push(path)
+    }
   }
 
   // A parent that has nothing to lose isn't touched, so it can't fail the run either.
-  if empty.is_empty() { return problems }
+  if empty.is_empty() { return sweep }
 
+  var failure: io.Error? = none
   unlocking.with_unlocked(list, area, snapshot, siblings.parent, parent => {
+    // A folder may have been marked while this one was being unlocked.
+    above = search.current_mark(area, snapshot, siblings.parent) catch e {
+      failure = e
+      return
+    }
+
     for path in empty {
-      is_removed = remove_folder(parent, names.split(path).1) catch e {
-        problems.push(search.problem(names.join(top, path), e))
+      fate = remove_folder(parent, names.split(path).1, above?.hold, today) catch e {
+        if not search.is_absent(e) {
+          sweep.problems.push(search.problem(names.join(top, path), e))
+        }
+
         continue
       }
 
-      if is_removed { count += 1 }
+      if fate is :removed { sweep.removed += 1 }
+      if fate is :retained { sweep.retained.push(names.join(top, path)) }
     }
   }) catch io.Error(e) {
-    if not search.is_absent(e) {
-      problems.append(empty.map(path => search.problem(names.join(top, path), e)))
-    }
+    failure = e
   }
 
-  problems
+  if failure is some(e) and not search.is_absent(e) {
+    sweep.problems.append(empty.map(path => search.problem(names.join(top, path), e)))
+  }
+
+  sweep
 }
 
+type Fate = removed | retained | no_longer_empty
+
 // Linux checks that it's an empty folder in the same step, so whatever came meanwhile is safe.
-fn remove_folder(parent: io.Folder, name: Str) -> Bool {
-  claim never uses files except [io.Folder.remove_folder_if_empty]
+// `above` is the longest hold on `parent` and the folders above it.
+fn remove_folder(parent: io.Folder, name: Str, above: Hold?, today: Date) -> Fate {
+  claim never uses files except [files.read, io.Folder.remove_folder_if_empty]
   claim before io.Folder.remove_folder_if_empty(_, removed, _) { removed == name }
 
-  parent.remove_folder_if_empty(name, durable: false)
+  // No folder goes while user.retention holds on it.
+  claim before io.Folder.remove_folder_if_empty(_, _, _) {
+    last search.retention_of_folder returned own
+      and not retention.is_in_force(own, today)
+      and not retention.is_in_force(above, today)
+  }
+
+  hold = retention.longer(search.retention_of_folder(parent.subfolder(name)), above)
+  if retention.is_in_force(hold, today) { return :retained }
+  if parent.remove_folder_if_empty(name, durable: false) { :removed } else { :no_longer_empty }
 }

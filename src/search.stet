@@ -237,14 +237,29 @@ pub fn is_absent(failure: io.Error) -> Bool { failure.reason is :missing | :not_
 
 // Reads the mark that a snapshot's folder is under now.
 pub fn current_mark(area: Area, snapshot: Str, folder: Str) -> FolderMark? {
-  longest_mark(folder, path => area.with_folder(names.join(snapshot, path), retention_of_folder))
+  below = folder.split('/').filter(name => name != "")
+  area.with_folder(snapshot, top => {
+    var longest = retention_of_folder(top).map(hold => FolderMark { hold, levels_up: below.size })
+    var above: io.Folder? = none  // Opening each folder from the top would be slow in a deep tree.
+    for at, name in below {
+      opened = if above is some(parent) { parent.subfolder(name) } else { top.subfolder(name) }
+      if retention_of_folder(opened) is some(hold) {
+        mark = FolderMark { hold, levels_up: below.size - 1 - at }
+        if mark.outranks(longest) { longest = mark }
+      }
+
+      above = opened
+    }
+
+    longest
+  })
 }
 
 pub fn retention_of(file: io.File) -> Hold? {
   attribute_of(file.handle) catch reason { fail file.error(reason) }
 }
 
-fn retention_of_folder(folder: io.Folder) -> Hold? {
+pub fn retention_of_folder(folder: io.Folder) -> Hold? {
   attribute_of(folder.handle) catch reason { fail folder.error("", reason) }
 }
 
