@@ -90,3 +90,46 @@ test "any other attribute has no end" {
 
   expect Hold.from_attribute(value) == Hold { reason: value }
 }
+
+// What a pattern covers, by the words in NOTES.md, for names whose only cases are those of ASCII.
+fn plainly_covers(pattern: [u8], path: [u8]) -> Bool {
+  plainly_matches(pattern, path)
+    or (pattern.strip_prefix("*/") is some(rest) and plainly_covers(rest, path))
+}
+
+fn plainly_matches(pattern: [u8], path: [u8]) -> Bool {
+  sign = pattern.first() else return path.is_empty() or path[0] == '/'
+  if sign == '*' and plainly_matches(pattern[1..], path) { return true }
+  letter = path.first() else return false
+  if sign == '*' { return plainly_matches(pattern, path[1..]) }
+  (sign == '?' or sign.lower_ascii() == letter.lower_ascii())
+    and plainly_matches(pattern[1..], path[1..])
+}
+
+table Piece | text: Str {
+  slash     | "/"
+  word      | "akte"
+  capitals  | "AKTE"
+  number    | "17"
+  letter    | "e"
+  star      | "*"
+  any_top   | "*/"
+  any_one   | "?"
+  backslash | `\`
+}
+
+// A piece of a path, and what the pattern has in its place if that's something else.
+type Pieces = List<(Piece, Piece?)> where it.size <= 7
+
+test "a mark covers just what a plain matcher does" (pieces: Pieces, top: Piece?, below: Piece?) {
+  path = pieces.map(piece => piece.0.text).join("")
+  pattern = pieces.map(piece => (piece.1 else piece.0).text).join("")
+  for longer in ["", top?.text else ""] {
+    for deeper in ["", "/a", below?.text else ""] {
+      expect covers("{longer}{pattern}", "{path}{deeper}")
+        == plainly_covers("{longer}{pattern}", "{path}{deeper}")
+      expect covers("*/{pattern}", "{longer}{path}{deeper}")
+        == plainly_covers("*/{pattern}", "{longer}{path}{deeper}")
+    }
+  }
+}

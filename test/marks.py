@@ -1,5 +1,6 @@
 #!/usr/bin/env python3
-"""Traces ten items among 50,000 customers' files, with a mark for every 50th customer.
+"""Searches 50,000 customers' files, with a mark for every 50th customer. Whatever the marks look like,
+and however many items the request has, that mustn't take much longer than with none.
 
 CUSTOMERS sets another number of them.
 """
@@ -34,9 +35,24 @@ def trace(patterns, known_paths):
     return seconds, done.stdout.splitlines()[-1], done.stderr.splitlines()
 
 
+def check(shapes, covers_files, known_paths, unmarked, totals):
+    patterns = [shapes[at % len(shapes)].format(customer) for at, customer in enumerate(MARKED)]
+    warnings = [] if covers_files else [f"mark covers no file: {each}" for each in patterns]
+    seconds, *printed = trace(patterns, known_paths)
+    assert printed == [totals, warnings], printed[0]
+    assert seconds < 5 * unmarked + 3
+
+
 build()
-os.mkdir("list")
-unmarked, totals, warnings = trace([], ["kunden/17"])
-seconds, *printed = trace([f"kunden/{n}/rechnungen" for n in MARKED], ["kunden/17"])
-assert printed == [totals, warnings] == ["K: 10 proposed for erasure", []]
-assert seconds < 5 * unmarked + 3
+os.mkdir("list", 0o700)
+one, ten_items = ["kunden/17"], "K: 10 proposed for erasure"
+unmarked = trace([], one)[0]
+check(["kunden/{}/rechnungen"], True, one, unmarked, ten_items)
+check(["*/{}/rechnungen"], True, one, unmarked, ten_items)
+check(["*/*/{}/*/BESTÄTIGUNG-?.pdf", "*den/{}/br*", "kunden/{}/*.pdf"], True, one, unmarked, ten_items)
+check(["kunden/{}/belege", "*/rechnungen/*{}.xml", "*/{}/stra?e"], False, one, unmarked, ten_items)
+
+many = [f"kunden/{customer}" for customer in range(CUSTOMERS // 10)]
+retained = 5 * len(MARKED) // 10
+totals = f"K: {10 * len(many) - retained} proposed for erasure; {retained} retained"
+check(["*/{}/rechnungen"], True, many, trace([], many)[0], totals)
