@@ -7,6 +7,7 @@ import ./findings { Findings }
 import ./names
 import ./report
 import ./requests { Request }
+import ./retention { Marks }
 import ./standing_list { StandingList }
 import ./status
 
@@ -54,10 +55,9 @@ pub fn trace(folder: Path, name: Str, typed_paths: [Text], areas: [Area]) -> Out
     list.requests[at].add_known_path(path)
   }
 
-  findings.warn_of_unused(list.marks)
-  findings.apply_to(edit list, (found, updated) => {
-    found.update(edit updated.requests[at], updated.marks)
-  })
+  marks = Marks.new(list.marks)
+  findings.warn_of_unused(marks)
+  findings.apply_to(edit list, (found, updated) => found.update(edit updated.requests[at], marks))
 
   standing_list.save(folder, list)
   print_for_review(folder, edit list, at)

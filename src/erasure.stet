@@ -12,7 +12,7 @@ import ./plan { Folder, Target }
 import ./removal
 import ./report
 import ./requests { Request }
-import ./retention { Mark }
+import ./retention { Mark, Marks }
 import ./search
 import ./standing_list { StandingList }
 import ./status
@@ -118,7 +118,8 @@ fn carry_out(
   known_paths = chosen.flat_map(at => copy list.requests[at].known_paths)
   unlocking.recover(folder, areas)
   var findings = Findings.gather(areas, list)
-  findings.warn_of_unused(list.marks)
+  marks = Marks.new(list.marks)
+  findings.warn_of_unused(marks)
   targets =
     findings.apply_to(edit list, (found, updated) => prepare(edit updated, chosen, edit found))
   for gap in findings.gaps { io.print_error("not searched: {gap}") }
@@ -128,7 +129,7 @@ fn carry_out(
     // The prover can find this by itself, but only by a long search.
     invariant standing_list.approves_nothing(old list, list)
 
-    findings.update(edit list.requests[at], list.marks)
+    findings.update(edit list.requests[at], marks)
   }
 
   standing_list.save(folder, list)
@@ -155,13 +156,14 @@ fn prepare(edit list: StandingList, chosen: [Size], edit findings: Findings) -> 
   claim standing_list.approves_nothing(old list, list)
   claim are_approved(result, old list, chosen, findings)
 
+  marks = Marks.new(list.marks)
   var targets = List<Target>()
   for at in chosen {
     invariant standing_list.approves_nothing(old list, list)
     invariant are_approved(targets, old list, chosen, findings)
 
-    findings.update(edit list.requests[at], list.marks)
-    targets.append(begin(edit list.requests[at], findings, proof_only(list.marks)))
+    findings.update(edit list.requests[at], marks)
+    targets.append(begin(edit list.requests[at], findings, proof_only(marks.all)))
   }
 
   findings.remember_moves(edit list.memory, targets)

@@ -10,7 +10,7 @@ pub data Reading { contents: Contents, retention: Hold? = none }
 // Functions here take `examine`, which reads the catalog's file at a position. It returns none if
 // the file can't be read, and sees to it that the report says so.
 pub type Evidence {
-  sorted_paths: List<Text>,
+  pub readonly sorted_paths: List<Text>,
   unread_by_size: Map<Int, List<Size>>,
   readings: Map<Size, Reading?> = Map(),
   by_contents: Map<Contents, List<Size>> = Map(),

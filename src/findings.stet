@@ -9,7 +9,7 @@ import ./moves { Detector, Memory }
 import ./names { show }
 import ./plan { Target }
 import ./requests { Request, SearchNote }
-import ./retention { Mark }
+import ./retention { Marks }
 import ./search
 import ./standing_list { StandingList }
 import ./status
@@ -60,11 +60,11 @@ pub fn Findings.apply_to<T: Owned>(
 }
 
 // Adds what's new to the request's items, and records where each of them is.
-pub fn Findings.update(edit self, edit request: Request, marks: [Mark]) {
+pub fn Findings.update(edit self, edit request: Request, marks: Marks) {
   claim requests.approves_nothing((old request).items, request.items)
   claim identical(@catalog, old @catalog) and @evidence.keeps_readings(old @evidence)
   claim every item in request.items {
-    survey.is_retention_current(item, @catalog, @evidence, marks, @today())
+    survey.is_retention_current(item, @catalog, @evidence, marks.all, @today())
       and survey.is_accounted_for(item, @catalog, @evidence)
   }
 
@@ -112,11 +112,9 @@ pub fn Findings.remember_moves(edit self, edit memory: Memory, targets: [Target]
 }
 
 // A mistyped mark keeps nothing, and nothing else would show that.
-pub fn Findings.warn_of_unused(self, marks: [Mark]) {
-  for mark in marks {
-    if not @catalog.runs.any((path, _) => mark.covers(path)) {
-      io.print_error("mark covers no file: {show(mark.pattern)}")
-    }
+pub fn Findings.warn_of_unused(self, marks: Marks) {
+  for mark in marks.unused_in(@evidence.sorted_paths) {
+    io.print_error("mark covers no file: {show(mark.pattern)}")
   }
 }
 

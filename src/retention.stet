@@ -1,10 +1,8 @@
 // Marks for files that the law requires to be kept.
-import glob
-import system
 import time { Date }
-import unicode
 import ./calendar
 import ./names
+import ./patterns { Name, Pattern }
 
 pub type Years = Int where 1 <= it <= 100
 
@@ -15,57 +13,49 @@ pub type Period = endless | until(Date) | years(Years)
 // `pattern` is a file or a folder below each snapshot's top. It may have * and ? in it.
 pub data Mark { pattern: Text, reason: Text, period: Period = :endless }
 
-// A mark that missed its file would lose it for good, so this errs toward keeping. It ignores case
-// and how an umlaut is encoded, and a * or ? in the pattern may also stand for itself.
-pub fn Mark.covers(self, path: Str) -> Bool {
-  (pattern, name) = (letters_of(@pattern), letters_of(path))
+// It's optional so that a claim can tell that the call has returned.
+fn Mark.folded(self) -> Pattern? { Pattern.new(@pattern) }
 
-  // Full folding lets ß match SS, but makes it two letters, which is one too many for a ?.
-  matches(pattern, name, unicode.fold_full)
-    or (pattern.has('?') and matches(pattern, name, unicode.fold_simple))
+// The list's marks, with their patterns ready for a search.
+pub type Marks { pub readonly all: List<Mark>, patterns: List<Pattern> }
+  claim @patterns.size == @all.size and every at, mark in @all { mark.folded() == @patterns[at] }
+
+pub fn Marks.new(all: [Mark]) -> Marks {
+  claim identical(result.all, all)
+
+  Marks { all, patterns: all.map(mark => Pattern.new(mark.pattern)) }
 }
 
-fn matches(pattern: Str, name: Str, fold: fn(Str) -> Text) -> Bool {
-  (whole, path) = (unicode.nfc(fold(pattern)), unicode.nfc(fold(name)))
-  var top = whole[..]
-  while not reaches(top, path) {
-    // A */ at the start may also stand for the snapshot's top.
-    top = top.strip_prefix("*/") else return false
+// Returns the marks that cover any of the paths, in their order.
+fn Marks.covering(self, paths: [Text]) -> List<Mark> {
+  claim every mark in result { @all.has(mark) and mark.covers_any(paths) }
+  claim every mark in @all { result.has(mark) or not mark.covers_any(paths) }
+
+  if @all.is_empty() { return [] }
+  folded = paths.map(path => Name.new(path))
+  prove every at, path in paths { Name.new(path) returns _ and folded[at] == Name.new(path) }
+  var covering = List<Mark>()
+  for at, pattern in @patterns {
+    invariant every mark in @all[..at] { covering.has(mark) or not mark.covers_any(paths) }
+
+    is_covering = folded.any(name => pattern.covers(name))
+    prove is_covering == @all[at].covers_any(paths)
+    if is_covering { covering.push(@all[at]) }
   }
 
-  true
+  covering
 }
 
-fn reaches(top: Str, path: Str) -> Bool {
-  wildcard = top.replace(`\`, `\\`)
-  names.is_within(path, top)
-    or glob.matches_wildcard(wildcard, path)
-    or glob.matches_wildcard("{wildcard}/*", path)
-}
-
-// Returns a name with one character for each letter, even where its bytes aren't UTF-8.
-fn letters_of(name: Str) -> Text {
-  if name.is_ascii() { return name }
-  var letters = ""
-  for char in name.chars {
-    letters.push_char(
-      if system.raw_name_bytes("{char}") is [byte] { letter_for(byte) } else { char }
-    )
+// Returns the marks that cover none of the paths, in their order.
+pub fn Marks.unused_in(self, paths: [Text]) -> List<Mark> {
+  var unused = List.filled_by(@all.size, at => at)
+  for path in paths {
+    if unused.is_empty() { break }
+    name = Name.new(path)
+    unused.retain(at => not @patterns[at].covers(name))
   }
 
-  unicode.nfc(letters)
-}
-
-// DOS and early Samba servers wrote German letters as these bytes. Any other is read as Latin-1.
-table letter_for(byte: u8) -> Char {
-  0x84 => 'ä'
-  0x94 => 'ö'
-  0x81 => 'ü'
-  0x8e => 'Ä'
-  0x99 => 'Ö'
-  0x9a => 'Ü'
-  0xe1 => 'ß'
-  else => Char(byte)
+  unused.map(at => @all[at])
 }
 
 // What one mark asks for one file. Without a last day, it has no end.
@@ -153,18 +143,16 @@ pub fn longest_mark<E>(folder: Str, attribute_of: fn(Str) -> Hold? fails E) -> F
 
 // Returns the hold on a file that ends last, given all of its paths, its time and the attribute
 // user.retention, which is its own or a folder's.
-pub fn longest_hold(paths: [Text], modified: Int, attribute: Hold?, marks: [Mark]) -> Hold? {
+pub fn longest_hold(paths: [Text], modified: Int, attribute: Hold?, marks: Marks) -> Hold? {
   claim every day: Date {
-    is_in_force(result, day) == is_marked(paths, modified, attribute, marks, day)
+    is_in_force(result, day) == is_marked(paths, modified, attribute, marks.all, day)
   }
 
   var longest: Hold? = none
-  for mark in marks {
-    if paths.any(path => mark.covers(path)) {
-      hold = mark.hold_for(modified)
-      if hold.last_day is none { return hold }
-      longest = longer(longest, hold)
-    }
+  for mark in marks.covering(paths) {
+    hold = mark.hold_for(modified)
+    if hold.last_day is none { return hold }
+    longest = longer(longest, hold)
   }
 
   longer(longest, attribute)
@@ -178,6 +166,11 @@ pub spec fn is_marked(
   day: Date,
 ) -> Bool {
   is_in_force(attribute, day) or any mark in marks {
-    is_in_force(mark.hold_for(modified), day) and any path in paths { mark.covers(path) }
+    is_in_force(mark.hold_for(modified), day) and mark.covers_any(paths)
   }
+}
+
+spec fn Mark.covers_any(self, paths: [Text]) -> Bool {
+  opaque
+  @folded() is some(pattern) and any path in paths { pattern.covers(Name.new(path)) }
 }

@@ -1,6 +1,8 @@
 import system
 
-fn covers(pattern: Str, path: Str) -> Bool { Mark { pattern, reason: "§ 147 AO" }.covers(path) }
+fn covers(pattern: Str, path: Str) -> Bool {
+  Marks.new([Mark { pattern, reason: "§ 147 AO" }]).unused_in([path]).is_empty()
+}
 
 test "a mark covers a file or a whole folder" {
   expect covers("k/rechnungen", each("k/rechnungen", "k/rechnungen/2026/1.pdf"))

@@ -9,7 +9,7 @@ import ./evidence { Evidence, Reading }
 import ./moves { Detector, Memory }
 import ./plan { Target }
 import ./requests { Contents, Request }
-import ./retention { Hold, Mark }
+import ./retention { Hold, Mark, Marks }
 import ./standing_list { StandingList }
 import ./survey
 import ./tracing
@@ -101,7 +101,7 @@ pub fn search_again(
   area: Str = "/b",
 ) {
   evidence = trace_with(edit request, catalog, before_any_erasure())
-  marks = [Mark { pattern: marked, reason: "mark" }]
+  marks = Marks.new([Mark { pattern: marked, reason: "mark" }])
   survey.survey(
     edit request,
     catalog,

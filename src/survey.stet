@@ -4,7 +4,7 @@ import ./catalog { Catalog, Run }
 import ./evidence { Evidence }
 import ./names
 import ./requests { Item, Request }
-import ./retention { Hold, Mark, is_in_force }
+import ./retention { Hold, Mark, Marks, is_in_force }
 import ./whereabouts { Coverage, Presence }
 
 // An item's name in one snapshot. Both are positions in the catalog.
@@ -40,12 +40,15 @@ pub fn survey(
   edit request: Request,
   catalog: Catalog,
   evidence: Evidence,
-  marks: [Mark],
+  marks: Marks,
   coverage: Coverage,
   today: Date,
 ) {
   claim requests.approves_nothing((old request).items, request.items)
-  claim every item in request.items { is_retention_current(item, catalog, evidence, marks, today) }
+  claim every item in request.items {
+    is_retention_current(item, catalog, evidence, marks.all, today)
+  }
+
   claim every item in request.items { is_accounted_for(item, catalog, evidence) }
 
   var holds = Map<Size, Hold?>()
@@ -59,20 +62,20 @@ fn survey_item(
   at: Size,
   catalog: Catalog,
   evidence: Evidence,
-  marks: [Mark],
+  marks: Marks,
   coverage: Coverage,
   today: Date,
   edit holds: Map<Size, Hold?>,
 ) {
   require at < request.items.size
-  proved require are_right(holds, catalog, evidence, marks)
-  claim are_right(holds, catalog, evidence, marks)
+  proved require are_right(holds, catalog, evidence, marks.all)
+  claim are_right(holds, catalog, evidence, marks.all)
   claim requests.approves_nothing((old request).items, request.items)
   claim request.items.size == (old request).items.size and every other, item in request.items {
     other == at or identical(item, (old request).items[other])
   }
 
-  claim is_retention_current(request.items[at], catalog, evidence, marks, today)
+  claim is_retention_current(request.items[at], catalog, evidence, marks.all, today)
   claim is_accounted_for(request.items[at], catalog, evidence)
 
   places = places_of(request.items[at], catalog, evidence)
@@ -111,21 +114,22 @@ fn longest_hold_on(
   files: [Size],
   catalog: Catalog,
   evidence: Evidence,
-  marks: [Mark],
+  marks: Marks,
   edit holds: Map<Size, Hold?>,
 ) -> Hold? {
-  proved require are_right(holds, catalog, evidence, marks)
-  claim are_right(holds, catalog, evidence, marks)
+  proved require are_right(holds, catalog, evidence, marks.all)
+  claim are_right(holds, catalog, evidence, marks.all)
   claim every day: Date {
-    is_in_force(result, day) == files.any(file => is_marked(file, catalog, evidence, marks, day))
+    is_in_force(result, day)
+      == files.any(file => is_marked(file, catalog, evidence, marks.all, day))
   }
 
   var hold: Hold? = none
   for done, file in files {
-    invariant are_right(holds, catalog, evidence, marks)
+    invariant are_right(holds, catalog, evidence, marks.all)
     invariant every day: Date {
       is_in_force(hold, day)
-        == files[..done].any(each => is_marked(each, catalog, evidence, marks, day))
+        == files[..done].any(each => is_marked(each, catalog, evidence, marks.all, day))
     }
 
     of_file = holds.get_or_insert_by(file, () => {
