@@ -1,12 +1,15 @@
 #!/usr/bin/env python3
-"""Changes a file's time or size between searches. It's still the same file, by its birth time.
+"""Changes and replaces files between searches. A new time or size doesn't make another file, and an
+old inode doesn't make the same one.
 
 The simulated disk keeps no birth times, so this needs a real one.
 """
+import itertools
 import os
 import shutil
 import subprocess
 import sys
+import time
 
 COMMAND = [os.environ["PROGRAM"], "--list", "list"]
 SERIES = "--series backup"
@@ -76,9 +79,66 @@ def check_examples():
     expect(f"erase K {SERIES}", 0, "1 fully removed")
 
 
+def rewrite(path):
+    with open(path, "r+") as file:
+        file.write("M")
+    touch(path)
+
+
+def replace(path):
+    """Deletes the file by hand, and makes one just like it. If it can, that has the same inode."""
+    before = os.stat(path)
+    with open(path) as file:
+        text = file.read()
+    os.remove(path)
+    time.sleep(0.02)  # Birth times go by the kernel's tick.
+    tries = []
+    while len(tries) < 200 and (not tries or os.stat(tries[-1]).st_ino != before.st_ino):
+        tries.append(f"{path}.{len(tries)}")
+        append(tries[-1], text)
+    os.rename(tries.pop(), path)
+    for spare in tries:
+        os.remove(spare)
+    os.utime(path, ns=(0, before.st_mtime_ns))
+
+
+def search(_):
+    run(f"trace K {BOTH}")
+
+
+def erase_all():
+    """Erases whatever the searches list, and returns the first item's status."""
+    for _ in range(2):
+        totals = run(f"trace K {BOTH}")[1]
+        count = sum(int(part.split()[0]) for part in totals.removeprefix("K: ").split("; "))
+        run(f"decide K erase 1-{count}")
+        run(f"erase K {BOTH}")
+    report = subprocess.check_output(COMMAND + ["report", "K"], text=True)
+    return report.split("\n\n")[1].splitlines()[0].split(": ")[1]
+
+
+def check_changes(outside, changes):
+    """The item is fully removed just if the program took its own file's last name."""
+    erase_with_name_outside(outside)
+    for change in changes:
+        change(outside)
+    status = erase_all()
+    case = (outside, [change.__name__ for change in changes], status)
+    if replace not in changes:
+        assert status == "fully removed" and not os.path.exists(outside), case
+    elif search not in changes[:changes.index(replace)]:
+        assert status == "still named outside the searched folders", case
+    else:
+        assert status == "no longer found", case
+
+
 if subprocess.check_output(["stat", "-c", "%W", "."]).strip() == b"0":
     with open(os.environ["SKIP_FILE"], "w") as file:
         file.write("this disk doesn't say when a file was made")
     sys.exit(0)
 
 check_examples()
+for outside in ["live/kunden/17/a", "live/export/a"]:
+    for count in range(3):
+        for changes in itertools.product([replace, touch, append, rewrite, search], repeat=count):
+            check_changes(outside, changes)
