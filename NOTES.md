@@ -132,6 +132,9 @@ Erasing
 - An item is "no longer found" if any one of its files went missing, even if the erasure removed its
   other copies. That includes a file whose last name went in a killed erasure, or in another request's
   `erase`. If the file turns up again and is erased, the item is "fully removed".
+- From one search to the next, a file is known by its device, inode and birth time. If it has been
+  written to since, its names are flagged once they come into sight, unless they're traced anyway.
+  Erasing it with its new contents also counts for the request's approved item that it was before.
 - Searching a folder with `--series` doesn't confirm what was last seen there with `--tree`.
 - A folder is skipped and reported if this user couldn't restore its time or its set-group-ID bit.
   Root removes names from such a set-group-ID folder without unlocking it, if it may.

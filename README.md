@@ -125,6 +125,10 @@ are past their last day, and are retained, proposed, flagged, or approved and no
 - "Fully removed" means that this program removed the file's last name. Its blocks aren't overwritten,
   and the program knows nothing of copies in folders that it didn't search, or inside archives, or of
   what became of the files that a restore replaced.
+- Only a birth time tells a file that was touched or written to from a later one with its inode. There's
+  none for a symbolic link, a pipe or a device, on a disk that keeps none, or in an older list until a
+  search finds the file unchanged. Then a new time or size makes another file, so the item stays "still
+  named outside" or "no longer found". And a later file with the same inode, size and time is taken for it.
 - A file that a complete search misses is "no longer found", with exit code 0, even if its snapshot was
   only moved or isn't mounted.
 - A request doesn't follow links and versions through a file that another request erased, unless one

@@ -6,7 +6,8 @@ import json { Json }
 import time { Date }
 import ./retention { FolderMark, Hold, is_in_force }
 
-// One file, whatever its names. The size and time tell it from a later file that reuses its inode.
+// One file, whatever its names. During one run, the size and time tell it from a later file that
+// reuses its inode.
 pub data FileId { device: Int, inode: Int, size: Int, modified_seconds: Int, modified_nanos: Int }
 pub FileId is Json
 
@@ -87,11 +88,7 @@ fn File.add_mark(edit self, mark: FolderMark) {
 
 pub fn Catalog.runs_at(self, path: Str) -> [Run] { @runs.get(path) else [] }
 
-pub fn Catalog.file_with(self, id: FileId) -> read File? {
-  claim never panics
-
-  @files[try @positions.get(id)]
-}
+pub fn Catalog.position_of(self, id: FileId) -> Size? { @positions.get(id) }
 
 // Returns true if `later` begins in the very next snapshot after `earlier` ends.
 pub fn Catalog.are_neighbors(self, earlier: Run, later: Run) -> Bool {

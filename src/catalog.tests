@@ -16,9 +16,9 @@ test "a run ends at a new file, at a gap and at the end of a series" {
 
 test "a file has each of its paths once, and counts all of its names" {
   catalog = sketch(["a=x1", "b=x1 c=x2", "a=x1 b=x1"], outside: ["x1"])
-  expect catalog.file_with(file_id("x1")) is some(File { links: 5, names_found: 4, .. })
-  expect catalog.file_with(file_id("x1"))?.paths == ["a", "b"]
-  expect catalog.file_with(file_id("y1")) is none
+  file = catalog.files[catalog.position_of(file_id("x1")) else panic("it was sketched")]
+  expect file is File { links: 5, names_found: 4, .. } and file.paths == ["a", "b"]
+  expect catalog.position_of(file_id("y1")) is none
 }
 
 fn links_after(departures: List<Departure>) -> (Int, Int) {

@@ -7,6 +7,7 @@ import ./areas { Area }
 import ./catalog { Snapshot }
 import ./commands { Outcome }
 import ./findings { Findings }
+import ./identity { Sight }
 import ./names
 import ./plan { Folder, Target }
 import ./removal
@@ -218,6 +219,18 @@ fn begin(edit request: Request, findings: Findings, marks: ProofOnly<[Mark]>) ->
     )
     if not of_item.is_empty() { request.begin_removal(at, Clock.now()) }
     targets.append(of_item)
+  }
+
+  // A file that has been written to goes as another item, which also removes the one that it was.
+  going = Set.of(targets.map(target => target.file))
+  sight = Sight { catalog: findings.catalog, evidence: findings.evidence }
+  for at in 0..request.items.size {
+    item = request.items[at]
+    if item.decision is :erase
+        and not item.is_retained()
+        and sight.rewritten(item).any(file => going.has(file)) {
+      request.begin_removal(at, Clock.now())
+    }
   }
 
   targets

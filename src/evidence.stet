@@ -1,11 +1,12 @@
 // Looks up a catalog's files by folder and by contents. A file is read only if it's asked about, or
 // has the size of one that is, and then only once.
-import ./catalog { Catalog }
+import ./catalog { Catalog, FileId }
 import ./requests { Contents }
 import ./retention { Hold }
 
-// What reading a file shows. `retention` is from its attribute user.retention.
-pub data Reading { contents: Contents, retention: Hold? = none }
+// What reading a file shows. `retention` is from its attribute user.retention, and `created` is its
+// birth time.
+pub data Reading { contents: Contents, retention: Hold? = none, created: Int? = none }
 
 // Functions here take `examine`, which reads the catalog's file at a position. It returns none if
 // the file can't be read, and sees to it that the report says so.
@@ -14,6 +15,10 @@ pub type Evidence {
   unread_by_size: Map<Int, List<Size>>,
   readings: Map<Size, Reading?> = Map(),
   by_contents: Map<Contents, List<Size>> = Map(),
+
+  // The files that have the device and inode of one on record, but another size or time.
+  changed: Map<(Int, Int), Size> = Map(),
+  birth_times: Map<Size, Int> = Map(),  // of those files
 }
   claim every method { @keeps_readings(old self) }
 
@@ -49,6 +54,19 @@ pub fn Evidence.reading(edit self, file: Size, examine: fn(Size) -> Reading?) ->
 
 // Returns what's been read of a file, if anything has.
 pub fn Evidence.known(self, file: Size) -> Reading? { try @readings.get(file) }
+
+pub fn Evidence.add_changed(edit self, file: Size, id: FileId, created: Int) {
+  @changed[(id.device, id.inode)] = file
+  @birth_times[file] = created
+}
+
+pub fn Evidence.changed_file(self, device: Int, inode: Int) -> Size? {
+  @changed.get((device, inode))
+}
+
+pub fn Evidence.birth_time(self, file: Size) -> Int? {
+  @birth_times.get(file) else (try (try @readings.get(file))).created
+}
 
 // Returns the files that have these contents. Being empty tells nothing, so it matches no file.
 pub fn Evidence.files_with(

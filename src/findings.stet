@@ -31,9 +31,32 @@ pub fn Findings.gather(areas: [Area], list: StandingList) -> Findings {
 
   at = Clock.now()
   search.Scan { catalog, gaps } = take search.scan(areas)
-  evidence = Evidence.new(catalog)
+  var evidence = Evidence.new(catalog)
+  look_for_changed(list.requests, areas, catalog, edit evidence)
   detector = Detector.new(list.memory, list.requests)
   Findings { areas, catalog, evidence, detector, gaps, at }
+}
+
+// A file on record may have another size or time by now. Only a birth time tells it from a later
+// file with its inode, and a scan opens no file to ask for that.
+fn look_for_changed(requests: [Request], areas: [Area], catalog: Catalog, edit evidence: Evidence) {
+  var missed = Set<(Int, Int)>()
+  for request in requests {
+    for item in request.items {
+      for id in item.whereabouts.on_record() {
+        if id.created is not none and catalog.position_of(id.file_id()) is none {
+          missed.add((id.device, id.inode))
+        }
+      }
+    }
+  }
+
+  for position, file in catalog.files {
+    if missed.has((file.id.device, file.id.inode))
+        and search.look_up_birth_time(areas, catalog, position) is some(created) {
+      evidence.add_changed(position, file.id, created)
+    }
+  }
 }
 
 // A run that passes midnight goes by the day on which its search began.

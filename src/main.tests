@@ -2432,3 +2432,14 @@ test "a kept folder changes no exit code, even where it couldn't have been remov
     expect swept("erase K --series b") == (0, "K: 1 fully removed\n0 empty folders removed")
   })
 }
+
+// test/identity.py has the cases for a disk that does.
+test "on a disk that keeps no birth times, a touched file confirms nothing" with scenarios {
+  with_backups(["b/d1/k one", "live/k = b/d1/k"], () => {
+    run_all(["trace K k --series b", "approve K --up-to 1"])
+    expect tool("erase K --series b").exit_code == 3
+    on_disk(() => set_modified("live/k", "2015-06-01T12:00:00Z"))
+    expect outcome("erase K --series b --tree live")
+      == (3, "K: 1 still named outside the searched folders")
+  })
+}

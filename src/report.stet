@@ -1,5 +1,5 @@
 // The report on a request, for the review and for the record. It numbers items from 1.
-import ./catalog { FileId }
+import ./identity { Identity }
 import ./names { show }
 import ./requests { Clue, Item, Request }
 import ./retention { Hold, Mark, Period }
@@ -134,7 +134,7 @@ fn describe_hold(hold: Hold, is_retained: Bool) -> Text {
   "{lead} {last_day}: {show(hold.reason)}"
 }
 
-fn describe_file(id: FileId) -> Text { "inode {id.inode} of device {id.device}" }
+fn describe_file(id: Identity) -> Text { "inode {id.inode} of device {id.device}" }
 
 fn describe_areas(file: StoredFile) -> List<Text> {
   file.areas.map(area => show(area) + if file.trees.has(area) { ", as a single tree" } else { "" })
@@ -145,6 +145,7 @@ fn describe(clue: Clue) -> Text {
     :known_path => "at a known path"
     :hard_link(source) => "a hard link of item {source + 1}"
     :version(source) => "the version just before or after item {source + 1}"
+    :same_file(source) => "shares a file with item {source + 1}, but may be another document"
     :same_name(source) => "has the name of item {source + 1}, but may be another document"
     :same_contents(source) => "only its contents match item {source + 1}"
   }

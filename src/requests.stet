@@ -16,6 +16,7 @@ pub type Clue =
   | version(Size)    // It had that item's name in the snapshot just before or after.
   | same_name(Size)  // It had that item's name, which may have been reused.
   | same_contents(Size)
+  | same_file(Size)  // It's a name of that item's file, which has had other contents since.
 
 pub type Decision = undecided | erase | keep
 
@@ -67,8 +68,11 @@ pub Request is Json
 pub fn Clue.is_from_before(self, position: Int) -> Bool {
   match self {
     :known_path => true
-    :hard_link(source) | :version(source) | :same_name(source) | :same_contents(source) =>
-      source < position
+    :hard_link(source)
+      | :version(source)
+      | :same_name(source)
+      | :same_contents(source)
+      | :same_file(source) => source < position
   }
 }
 

@@ -175,24 +175,53 @@ pub fn examine(areas: [Area], catalog: Catalog, position: Size, edit gaps: List<
   claim gaps.size == (old gaps).size + if result is none { 1 } else { 0 }
 
   file = catalog.files[position]
-  path = file.paths[0]
-  run = catalog.runs_at(path).first_where(each => each.file == position)
-    else panic("a file has a run at each of its paths")
-  snapshot = catalog.snapshots[run.first]
-  area = areas[snapshot.series]
-  below = names.join(snapshot.name, path)
+  (series, below) = first_name_of(catalog, position)
+  area = areas[series]
   read_file(area.folder, below, file.kind, file.id) catch e {
     gaps.push(problem(area.full_path(below), e))
     none
   }
 }
 
+// Returns the birth time of the catalog's file at `position`, without reading the file. It may be
+// anyone's, so it's no gap if it can't be opened.
+pub fn look_up_birth_time(areas: [Area], catalog: Catalog, position: Size) -> Int? {
+  seen = catalog.files[position]
+  if seen.kind is not :regular { return none }
+  (series, below) = first_name_of(catalog, position)
+  {
+    file = areas[series].folder.open(below)
+    if id_of(file_details.metadata_of(file)) == seen.id { birth_time(file.handle) } else { none }
+  } catch _ {
+    none
+  }
+}
+
+// Returns the position of a searched folder, and a path to the file from there.
+fn first_name_of(catalog: Catalog, position: Size) -> (Size, Text) {
+  path = catalog.files[position].paths[0]
+  run = catalog.runs_at(path).first_where(each => each.file == position)
+    else panic("a file has a run at each of its paths")
+  snapshot = catalog.snapshots[run.first]
+  (snapshot.series, names.join(snapshot.name, path))
+}
+
+// Returns nanoseconds since 1970, or none if the disk doesn't say. Some give 0 for every file.
+pub fn birth_time(handle: system.OpenFile) -> Int? {
+  match FileInfo.id_of(handle) {
+    :ok(identity) => if identity.created == 0 { none } else { identity.created }
+    :unsupported => none
+    :failed(reason) => fail reason
+  }
+}
+
 fn read_file(top: io.Folder, path: Str, kind: Kind, id: FileId) -> Reading {
-  var hash = sha256.Sha256.new(), retention: Hold? = none
+  var hash = sha256.Sha256.new(), retention: Hold? = none, created: Int? = none
   metadata = if kind is :regular {
     file = top.open(path)
     file.read_with(chunk => hash.add(chunk))
     retention = retention_of(file)
+    created = birth_time(file.handle) catch reason { fail file.error(reason) }
     some(file_details.metadata_of(file))
   } else {
     if kind is :symlink { hash.add(file_details.link_target_in(top, path)) }
@@ -206,6 +235,7 @@ fn read_file(top: io.Folder, path: Str, kind: Kind, id: FileId) -> Reading {
   Reading {
     contents: Contents { size: id.size, digest: "{prefix}{codec.hex(hash.digest())}" },
     retention,
+    created,
   }
 }
 

@@ -2,6 +2,7 @@
 import time { Date }
 import ./catalog { Catalog, Run }
 import ./evidence { Evidence }
+import ./identity { Sight }
 import ./names
 import ./requests { Item, Request }
 import ./retention { Hold, Mark, Marks, is_in_force }
@@ -83,8 +84,10 @@ fn survey_item(
   prove every place in places { files.has(place.file) }
   var hold = longest_hold_on(files, catalog, evidence, marks, edit holds)
   var whereabouts = request.items[at].whereabouts
-  found = files.map(file => catalog.files[file].id)
-  whereabouts.update(found, presence_in(places, catalog, coverage), catalog, coverage)
+  sight = Sight { catalog, evidence }
+  found = files.map(file => sight.identity_at(file))
+  whereabouts.recognize(sight)
+  whereabouts.update(found, presence_in(places, catalog, coverage), sight, coverage)
 
   prove every place in places {
     file = catalog.files[place.file]

@@ -1,6 +1,7 @@
 // Finds a customer's documents under all of their names, starting from the known paths.
-import ./catalog { Catalog, FileId, Run }
+import ./catalog { Catalog, Run }
 import ./evidence { Evidence, Reading }
+import ./identity { Identity, Sight }
 import ./moves { Detector, Replacement }
 import ./names
 import ./requests { Change, Clue, Contents, Move, Request }
@@ -28,7 +29,9 @@ pub fn trace(
 
   // Links and versions come before any flags, so that an item gets the strongest clue that it has.
   tracer.follow_all(edit evidence, examine)
-  for at in tracer.queue.sorted() { tracer.flag_lookalikes(at, edit evidence, examine) }
+  traced = tracer.queue.sorted()
+  for at in traced { tracer.flag_lookalikes(at, edit evidence, examine) }
+  for at in traced { tracer.flag_changed(at, edit evidence, examine) }
 
   tracer.note_unfollowed(edit evidence, examine)
   request = take tracer.request
@@ -73,7 +76,7 @@ fn Tracer.add_tie(edit self, kind: TieKind, items: [Size]) -> Size {
 
 // An older list shows what its searches saw in its clues, and in the files that its items share.
 fn Tracer.recover_ties(edit self) {
-  var items_of = Map<(FileId, Contents), List<Size>>()
+  var items_of = Map<(Identity, Contents), List<Size>>()
   for at, item in copy @request.items {
     if item.clue is :hard_link(source) { _ = @add_tie(:hard_links, [source, at]) }
     if item.clue is :version(source) { _ = @add_tie(:versions, [source, at]) }
@@ -201,6 +204,25 @@ fn Tracer.flag_lookalikes(
 
   if @flagged_paths.add(item.path) {
     @add_all_at(item.path, :same_name(at), edit evidence, examine)
+  }
+}
+
+// A file on record that has been written to matches nothing, but the reviewer has to see its names.
+fn Tracer.flag_changed(
+  edit self,
+  at: Size,
+  edit evidence: Evidence,
+  examine: fn(Size) -> Reading?,
+) {
+  claim evidence.keeps_readings(old evidence)
+
+  catalog = @catalog
+  contents = copy @request.items[at].contents
+  files = Sight { catalog, evidence }.files_of(@request.items[at])
+  for file in files {
+    reading = evidence.reading(file, examine) else continue
+    if reading.contents == contents { continue }
+    for path in catalog.files[file].paths { _ = @add(path, reading.contents, :same_file(at)) }
   }
 }
 

@@ -121,7 +121,7 @@ fn along_clues(items: [Item]) -> List<Clue?> {
     is_on_trail = match item.clue {
       :known_path => true
       :hard_link(source) | :version(source) => trail[source] is not none
-      :same_name(_) | :same_contents(_) => false
+      :same_name(_) | :same_contents(_) | :same_file(_) => false
     }
 
     is_traced = item.decision is :erase or (item.decision is :undecided and is_on_trail)
@@ -204,6 +204,6 @@ spec fn is_closed(set: [Bool], items: [Item], ties: [Tie]) -> Bool {
 pub spec fn is_lookalike(items: [Item], ties: [Tie], at: Int) -> Bool {
   0 <= at < items.size
     and items[at].decision is :undecided
-    and items[at].clue is :same_contents(_) | :same_name(_)
+    and items[at].clue is :same_contents(_) | :same_name(_) | :same_file(_)
     and not ties.any(tie => tie.is_followed and tie.items.has(at))
 }

@@ -6,9 +6,10 @@ import file_details
 import io
 import json { Json }
 import system { FileTime }
-import unix { FileInfo, Process }
+import unix { Process }
 import ./areas { Area }
 import ./names
+import ./search
 
 const owner_may_edit = 0o300
 const set_group_id = 0o2000
@@ -87,13 +88,8 @@ pub fn with_unlocked(list: Path, area: Area, snapshot: Str, path: Str, work: fn(
   })
 }
 
-// Returns nanoseconds since 1970, or none if the disk doesn't say.
 fn birth_time(folder: io.Folder) -> Int? {
-  match FileInfo.id_of(folder.handle) {
-    :ok(identity) => identity.created
-    :unsupported => none
-    :failed(reason) => fail folder.error("", reason)
-  }
+  search.birth_time(folder.handle) catch reason { fail folder.error("", reason) }
 }
 
 // Fails if this user could change the folder, but not change it back.

@@ -1,5 +1,5 @@
 import system { FakeDisk }
-import unix { FakeProcess, FileIdentity }
+import unix { FakeProcess, FileIdentity, FileInfo }
 import ./areas { Layout }
 import ./backups { make_files, picture, seal, without }
 

@@ -1,10 +1,21 @@
+import ./catalog { Catalog }
+import ./evidence { Evidence }
 import ./sketches { file_id, sketch }
 
 const whole = Coverage { areas: ["/backup"], is_complete: true }
 
+fn Whereabouts.take_in(edit self, found: [Identity], catalog: Catalog, coverage: Coverage) {
+  evidence = Evidence.new(catalog)
+  @update(found, none, Sight { catalog, evidence }, coverage)
+}
+
 fn seen_with(outside: List<Text>) -> Whereabouts {
   var whereabouts = Whereabouts.new()
-  whereabouts.update([file_id("x1")], none, sketch(["k=x1", "k=x1 a=x1"], outside), whole)
+  whereabouts.take_in(
+    [Identity(file_id("x1"), none)],
+    sketch(["k=x1", "k=x1 a=x1"], outside),
+    whole,
+  )
   whereabouts
 }
 
@@ -17,22 +28,22 @@ test "links beyond the names that were found are outside" {
 
 test "a file with a name outside is remembered when it's out of sight" {
   var whereabouts = seen_with(["x1"])
-  whereabouts.update([], none, sketch([""]), whole)
+  whereabouts.take_in([], sketch([""]), whole)
   expect whereabouts.outside() == [1] and not whereabouts.files[0].is_in_sight
 }
 
 test "a wider search can account for the name outside" {
   var whereabouts = seen_with(["x1"])
   wider = Coverage { areas: ["/backup", "/export"], is_complete: true }
-  whereabouts.update([], none, sketch(["", "|", "stray=x1"]), wider)
+  whereabouts.take_in([], sketch(["", "|", "stray=x1"]), wider)
   expect whereabouts.outside() == [0] and whereabouts.files[0].is_in_sight
 }
 
 test "a file is gone only if a complete search of its folders misses it" {
   var whereabouts = seen_with([])
-  whereabouts.update([], none, sketch([""]), Coverage { ..whole, is_complete: false })
-  whereabouts.update([], none, sketch([""]), Coverage { ..whole, areas: ["/other"] })
+  whereabouts.take_in([], sketch([""]), Coverage { ..whole, is_complete: false })
+  whereabouts.take_in([], sketch([""]), Coverage { ..whole, areas: ["/other"] })
   expect whereabouts.files.size == 1
-  whereabouts.update([], none, sketch([""]), whole)
+  whereabouts.take_in([], sketch([""]), whole)
   expect whereabouts.files.is_empty()
 }

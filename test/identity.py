@@ -6,6 +6,7 @@ The simulated disk keeps no birth times, so this needs a real one.
 """
 import itertools
 import os
+import re
 import shutil
 import subprocess
 import sys
@@ -70,6 +71,27 @@ def check_examples():
     run("approve K --up-to 2")
     expect(f"erase K {BOTH}", 0, "2 fully removed")
 
+    erase_with_name_outside("live/export/a")
+    append("live/export/a")
+    expect(f"erase K {BOTH}", 1, "1 flagged for review; 1 still there under another name")
+
+    start()
+    append("backup/d1/kunden/17/a", "mine")
+    run(f"trace K kunden/17 {SERIES}")
+    append("backup/d1/kunden/17/a")
+    run(f"trace K {SERIES}")
+    run("approve K --up-to 2")
+    expect(f"erase K {SERIES}", 0, "2 fully removed")
+
+    # An older list has no birth times.
+    erase_with_name_outside("live/kunden/17/a")
+    with open("list/list.json") as file:
+        older = re.sub(r',"created":\d+', "", file.read())
+    with open("list/list.json", "w") as file:
+        file.write(older)
+    touch("live/kunden/17/a")
+    expect(f"erase K {BOTH}", 3, "1 still named outside the searched folders")
+
     start()
     for day in ["d1", "d2"]:
         append(f"backup/{day}/kunden/17/a", "mine")
@@ -128,6 +150,8 @@ def check_changes(outside, changes):
         assert status == "fully removed" and not os.path.exists(outside), case
     elif search not in changes[:changes.index(replace)]:
         assert status == "still named outside the searched folders", case
+    elif outside == "live/kunden/17/a":
+        assert status == "fully removed", case  # That's a restore, which takes the file's place.
     else:
         assert status == "no longer found", case
 
