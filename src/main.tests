@@ -2443,3 +2443,86 @@ test "on a disk that keeps no birth times, a touched file confirms nothing" with
       == (3, "K: 1 still named outside the searched folders")
   })
 }
+
+// The clerk starts each letter as Neu.txt, and files it once it's written.
+fn letters(template: Str) -> List<Text> {
+  [
+    "b/d1/Neu.txt {template}",
+    "b/d2/Neu.txt Dear 17",
+    "b/d3/kunden/17/brief.txt = b/d2/Neu.txt",
+    "b/d4/Neu.txt {template}",
+    "b/d5/Neu.txt Dear 18",
+    "b/d6/kunden/18/brief.txt = b/d5/Neu.txt",
+  ]
+}
+
+const filed_letter: List<Text> = [
+  "b/d4/kunden/17/brief.txt = b/d2/Neu.txt",
+  "b/d5/kunden/17/brief.txt = b/d2/Neu.txt",
+  "b/d6/kunden/17/brief.txt = b/d2/Neu.txt",
+]
+
+const letter_flagged = "K: 3 proposed for erasure; 1 flagged for review"
+
+fn add_to_backup(files: List<Text>) {
+  main_host().edit_disk(disk => { disk.ignores_modes = true })
+  on_disk(() => make_files(files))
+}
+
+test "a template doesn't lead to the next customer's letter" with scenarios {
+  with_backups(letters(each("", "Dear")) + filed_letter, () => {
+    expect outcome("trace K kunden/17 --series b") == (0, letter_flagged)
+    expect explained()[3]
+      == "4. Neu.txt: flagged for review, has the name of item 2, but may be another document"
+    if each(false, true) {
+      move_away("b/d1")
+      expect outcome("trace K --series b") == (0, letter_flagged)
+    } else {
+      run_all(["approve K --up-to 4"])
+      expect outcome("erase K --series b") == (1, "K: 1 flagged for review; 3 fully removed")
+      expect is_on_disk("b/d5/Neu.txt") and is_on_disk("b/d6/kunden/18/brief.txt")
+    }
+  })
+}
+
+test "nor does it if the letters are copies" with scenarios {
+  files = letters("Dear").map(line => {
+    line.replace("= b/d2/Neu.txt", "Dear 17").replace("= b/d5/Neu.txt", "Dear 18")
+  })
+
+  with_backups(files, () => {
+    run_all(["trace K kunden/17 --series b"])
+    expect outcome("decide K erase 2")
+      == (0, "K: 1 proposed for erasure; 1 approved, not yet removed")
+    run_all(["trace K --series b"])
+    expect outcome("approve K --up-to 4")
+      == (0, "K: 1 flagged for review; 3 approved, not yet removed")
+  })
+}
+
+test "nor does one that comes back after its erasure" with scenarios {
+  files = letters(each("", "Dear"))
+  with_backups(files[..3], () => {
+    run_all(["trace K kunden/17 --series b", "approve K --up-to 3", "erase K --series b"])
+    add_to_backup(files[3..])
+    expect outcome("repeat --series b") == (1, "K: 1 flagged for review; 3 fully removed")
+  })
+}
+
+test "a form that has come back doesn't lead to the next customer's link of it" with scenarios {
+  form = each("form", "")
+  files: List<Text> = [
+    "b/d1/Neu.txt {form}",
+    "b/d1/kunden/17/agb.txt = b/d1/Neu.txt",
+    "b/d2/kunden/17/agb.txt = b/d1/Neu.txt",
+    "b/d3/Neu.txt {form}",
+    "b/d3/kunden/18/agb.txt = b/d3/Neu.txt",
+  ]
+
+  with_backups(files, () => {
+    expect outcome("trace K kunden/17 --series b")
+      == (0, "K: 2 proposed for erasure; 1 flagged for review")
+    expect explained()[2]
+      == "3. kunden/18/agb.txt: flagged for review, shares a file with item 2, but may be another document"
+  })
+}
