@@ -152,6 +152,16 @@ fn leads_to(all: [Name], from: Name, to: Name) -> Bool {
       and not is_move(all, to, from.day))
 }
 
+// The items that return in a new file, after a day without them.
+fn returns_in(all: [Name]) -> Set<Text> {
+  Set.of(all.filter_map(name => {
+    earlier = all.filter(other => other.item() == name.item() and other.day < name.day)
+    is_back = not earlier.is_empty()
+      and earlier.all(other => other.day < name.day - 1 and other.file != name.file)
+    if is_back { name.item() } else { none }
+  }))
+}
+
 fn names_in(history: [[Sketched; 4]]) -> List<Name> {
   var all = List<Name>()
   for day, files in history {
@@ -174,8 +184,12 @@ fn catalog_of(all: [Name], days: Size, device: Int = 1) -> Catalog {
 test "tracing matches a plain model" (history: List<[Sketched; 4]>) {
   all = names_in(history)
   var traced = all.filter(name => name.path == "k")
-  while all.first_where(to => not traced.has(to) and traced.any(from => leads_to(all, from, to)))
-      is some(next) {
+  returned = returns_in(all.filter(name => name.path != "k"))
+  while all.first_where(
+    to => not traced.has(to) and traced.any(from => {
+      leads_to(all, from, to) and (from.item() == to.item() or not returned.has(from.item()))
+    })
+  ) is some(next) {
     traced.push(next)
   }
 
@@ -208,21 +222,29 @@ type Known = a | b | c
 type History = List<[Sketched; 4]> where 3 <= it.size <= 6
 type Steps = List<Step> where 8 <= it.size <= 24
 
-// `seen` has each pair of items that a search has seen as hard links or versions.
+// `seen` has each pair of items that a search has followed as hard links or versions, and
+// `too_late` those of them whose first item had come back by then.
 data Model {
   known_paths: List<Text> = ["k"],
   decisions: Map<Text, Decision> = Map(),  // of each item that has been listed
+  links: Set<List<Text>> = Set(),          // the listed items that have been seen to share a file
   seen: Set<(Text, Text)> = Set(),
+  too_late: Set<(Text, Text)> = Set(),
+  returned: Set<Text> = Set(),
 }
 
-fn Model.is_start(self, item: Str) -> Bool {
-  @decisions.get(item) == :erase or @known_paths.has(item.cut('=').0)
+fn Model.is_known(self, item: Str) -> Bool { @known_paths.has(item.cut('=').0) }
+
+fn Model.is_start(self, item: Str) -> Bool { @decisions.get(item) == :erase or @is_known(item) }
+
+fn Model.leads(self, from: Str, to: Str) -> Bool {
+  @seen.has((from, to)) and (@is_known(from) or not @too_late.has((from, to)))
 }
 
 fn Model.traced(self) -> Set<Text> {
   open = @decisions.keys().filter(item => @decisions.get(item) != :keep)
   var traced = Set.of(open.filter(item => @is_start(item)))
-  while open.first_where(to => not traced.has(to) and traced.any(from => @seen.has((from, to))))
+  while open.first_where(to => not traced.has(to) and traced.any(from => @leads(from, to)))
       is some(next) {
     traced.add(next)
   }
@@ -232,16 +254,36 @@ fn Model.traced(self) -> Set<Text> {
 
 fn Model.list(edit self, name: Name) { _ = @decisions.get_or_insert(name.item(), :undecided) }
 
-fn Model.search(edit self, all: [Name]) {
+fn Model.follow(edit self, items: [Text]) {
+  for from in items {
+    for to in items {
+      if @seen.add((from, to)) and @returned.has(from) { @too_late.add((from, to)) }
+    }
+  }
+}
+
+fn items_with(file: Str, names: [Name]) -> List<Text> {
+  distinct_items(names.filter(name => name.file == file))
+}
+
+// `returns` has the items that this search would see to have come back.
+fn Model.search(edit self, all: [Name], returns: Set<Text>) {
   for name in all.filter(name => @known_paths.has(name.path)) { @list(name) }
+  @returned.add_all(returns)
   var traced = Set<Text>()
   while traced != @traced() {
     traced = @traced()
-    for from in all.filter(name => traced.has(name.item())) {
+    leading = traced.filter(item => @is_known(item) or not @returned.has(item))
+    for from in all.filter(name => leading.has(name.item())) {
+      @follow(items_with(from.file, all))
       for to in all.filter(name => leads_to(all, from, name)) {
         @list(to)
-        @seen.extend([(from.item(), to.item()), (to.item(), from.item())])
+        @follow([from.item(), to.item()])
       }
+    }
+
+    for items in copy @links {
+      if items.any(item => leading.has(item)) { @follow(items) }
     }
   }
 
@@ -252,9 +294,10 @@ fn Model.search(edit self, all: [Name]) {
   }
 
   listed = all.filter(name => @decisions.has(name.item()))
-  for from in listed {
-    for to in listed.filter(name => name.file == from.file) { @seen.add((from.item(), to.item())) }
-  }
+  for name in listed { @links.add(items_with(name.file, listed)) }
+
+  // A search doesn't look at what it hasn't listed.
+  @returned = @returned.filter(item => @decisions.has(item))
 }
 
 fn item_names(request: Request) -> List<Text> {
@@ -285,7 +328,7 @@ fn expect_lines_lead_back(request: Request, model: Model) {
       is_link = request.items[at].contents == request.items[source].contents
       expect words
         == if is_link { "a hard link of item" } else { "the version just before or after item" }
-      expect model.seen.has((names[source], names[at])) and traced.has(names[source])
+      expect model.leads(names[source], names[at]) and traced.has(names[source])
       expect passed.add(source)
       at = source
     }
@@ -318,7 +361,7 @@ test "a review in any order matches a plain model" (history: History, steps: Ste
 
     if step is :search(_) | :add_known_path(_) {
       trace_again(edit request, catalog_of(visible, history.size))
-      model.search(visible)
+      model.search(visible, returns_in(visible))
       followed = model.traced()
     }
 
@@ -591,7 +634,7 @@ fn Staged.searched(self, take model: Model) -> Model {
   model.seen.extend(late_moves)
   loop {
     count = model.decisions.size
-    model.search(@all)
+    model.search(@all, returns_in(@all))
     if (not @is_thinned and late_moves.is_empty()) or model.decisions.size == count { return model }
   }
 }
