@@ -17,10 +17,12 @@ None.
    that the search was incomplete.
 7. What's proposed depends on the backups, the known paths and my decisions, never on the order in
    which I gave them.
-8. A search approves nothing, and matching contents or a reused name alone never get an item proposed.
+8. A search approves nothing, and matching contents alone never get an item proposed. Nor does a reused
+   name, unless it's reused in the very next snapshot with no move showing, which counts as a version.
 9. An erasure never makes a search propose an item that it wouldn't propose if the erased names were
    still there, with two exceptions. A move that only shows in a snapshot made after the erasure counts
-   as an edit. And an edit that an erasure saw stays an edit.
+   as an edit. And what an erasure saw stays so: an edit stays an edit, and an expiry doesn't make an
+   erased item look as if it had come back.
 10. Erasing in stages still finds every hard link and version that erasing at the end would, with two
     exceptions. A request doesn't follow them through a file that another request erased, unless its
     own search had seen them. And those that can no longer be told for sure are only flagged, as
@@ -33,6 +35,7 @@ None.
     of a request that the run covers.
 15. No folder is removed while `user.retention` holds on it, or on a folder above it, from the
     snapshot's or tree's top down.
+16. An item that has come back never gets anything new proposed.
 
 ## Other rules
 Searching
@@ -62,7 +65,8 @@ Tracing and review
   earlier one's contents moved to another name just then, or the later one's came from another. Any
   other file that had a traced name is flagged.
 - An incomplete search flags a new version, wherever its gap is, and the next complete one judges it
-  as usual. Hard links count in any search, and so do versions that an earlier one followed.
+  as usual. Hard links count in any search, but for a return that it leaves open, and
+  so do versions that an earlier one followed.
 - A move that the backups showed when one of its names was erased still counts, for every request in
   the list, and however the snapshots are renamed, provided their order stays. If its sign goes in
   some other way, it counts for a request whose search saw it, while the snapshots keep their names.
@@ -71,9 +75,19 @@ Tracing and review
   - if a copy of an erased file gets a new neighbor at its name, as when snapshots are thinned, and
     the erased name could have shown that as a move. That copy is known by its contents and its time
     to the second, so a restore has to keep the files' times.
+  - if an erasure has left a gap between two copies of an item, which then counts as having come back
   - if an erasure's search was incomplete, and the erased contents could have moved from or to a name
     that it didn't read. A later search follows only the edits of them that the erasure saw, and only
     if no name that it missed shows a move.
+- An item's file is new if the item had it in no older snapshot of that series. After an erasure, it's
+  new if that request's searches hadn't found the item in it, so a restore counts as coming back, and so
+  does a copy in a folder that wasn't searched before. With rsnapshot's names, the last is the oldest.
+- A return also shows if the snapshot in which the request last found the item has expired, and a later
+  one is without it.
+- A return counts for every request in the list, whichever saw it or erased the item. It makes no
+  difference to a request in which the item is at a known path, even if that path is added later.
+- A snapshot that couldn't be read at that name doesn't count as being without the item. Until a search
+  can tell, the item's new links and versions are only flagged.
 - A name that comes into sight only after the file's other names were erased is flagged. So is a
   version that no complete search saw until the one beside it was erased.
 - Empty files don't count as having the same contents.

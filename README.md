@@ -37,6 +37,12 @@ erase a flagged item, run `trace K-17 --series backup` again, to follow its link
 That search may add items, and may propose ones that were flagged, so read its report before you
 approve. If you take the decision back, the undecided items that rested on it alone are flagged again.
 
+Outside the known paths, an item has *come back* if it returns in a new file, after a snapshot of that
+series without it or after its erasure. A `Neu.txt` that each letter starts from does that, and may be
+another customer's by then. Once a search has seen that, it holds for good. The item is proposed as
+before, but its hard links and versions are only flagged, even if you approve it or decide `erase`.
+Those that were followed earlier, or that another trail reaches, count as usual.
+
 You can erase in stages. A name such as `inbox/scan.pdf` is reused, and the only sign that the next
 scan is another document may be the name that yours moved to. So an erasure remembers such moves, for
 every request in the list and however the snapshots are renamed, provided their order stays. Where it
@@ -133,6 +139,8 @@ are past their last day, and are retained, proposed, flagged, or approved and no
   only moved or isn't mounted.
 - A request doesn't follow links and versions through a file that another request erased, unless one
   of its own searches had seen them. The request that erased the file lists them.
+- A return that no search saw goes unnoticed, as when the snapshots that showed it expired first, or
+  the item wasn't listed yet. Its links and versions are then proposed.
 - A move that only shows in a snapshot made after the erasure counts as an edit. So if the next backup
   has the erased contents at a name that held something else, the two count as versions.
 - An edit that an erasure saw stays an edit, even if thinning or a later snapshot would have made it

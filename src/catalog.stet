@@ -4,6 +4,7 @@
 // such stretch. Its size follows the number of distinct files, and not the number of names.
 import json { Json }
 import time { Date }
+import ./names
 import ./retention { FolderMark, Hold, is_in_force }
 
 // One file, whatever its names. During one run, the size and time tell it from a later file that
@@ -39,6 +40,7 @@ pub type Catalog {
   pub readonly runs: Map<Text, List<Run>> = Map(),  // by path, in the order of the snapshots
   pub hold_on_gaps: Hold? = none,  // the longest on a folder in which something couldn't be listed
   positions: Map<FileId, Size> = Map(),
+  unlisted: Map<Size, List<Text>> = Map(),  // the paths that couldn't be listed, by snapshot
   // the snapshots and paths of names that have gone since the scan
   gone: Set<(Size, Text)> = Set(),
 }
@@ -52,9 +54,16 @@ pub type Catalog {
 
 pub fn Catalog.new() -> Catalog { Catalog {} }
 
-// Adds a snapshot that comes after those that have been added.
-pub fn Catalog.add_snapshot(edit self, take snapshot: Snapshot, entries: [Entry]) {
+// Adds a snapshot that comes after those that have been added. `unlisted` has the paths in it that
+// couldn't be listed, where its top is the empty one.
+pub fn Catalog.add_snapshot(
+  edit self,
+  take snapshot: Snapshot,
+  entries: [Entry],
+  unlisted: [Text] = [],
+) {
   now = @snapshots.size
+  @unlisted[now] = unlisted
   follows = @snapshots.last()?.series == snapshot.series
   @snapshots.push(snapshot)
 
@@ -105,6 +114,10 @@ pub fn Catalog.is_before(self, earlier: Int, later: Int) -> Bool {
 // moved to it or from it, though a search that missed one of the two names may have thought so.
 pub fn Catalog.stays_into(self, path: Str, snapshot: Size) -> Bool {
   @runs_at(path).any(run => run.first < snapshot <= run.last)
+}
+
+pub fn Catalog.may_have_missed(self, snapshot: Size, path: Str) -> Bool {
+  (@unlisted.get(snapshot) else []).any(top => top.is_empty() or names.is_within(path, top))
 }
 
 pub fn Catalog.is_gone(self, snapshot: Size, path: Str) -> Bool { @gone.has((snapshot, path)) }

@@ -10,6 +10,7 @@ import ./names { show }
 import ./plan { Target }
 import ./requests { Request, SearchNote }
 import ./retention { Marks }
+import ./returns { Past }
 import ./search
 import ./standing_list { StandingList }
 import ./status
@@ -22,6 +23,7 @@ pub data Findings {
   catalog: Catalog,
   evidence: Evidence,
   detector: Detector,
+  past: Past,
   gaps: List<Text>,
   at: Moment,
 }
@@ -34,7 +36,8 @@ pub fn Findings.gather(areas: [Area], list: StandingList) -> Findings {
   var evidence = Evidence.new(catalog)
   look_for_changed(list.requests, areas, catalog, edit evidence)
   detector = Detector.new(list.memory, list.requests)
-  Findings { areas, catalog, evidence, detector, gaps, at }
+  past = Past.new(list.requests, catalog, areas.map(area => area.real_path))
+  Findings { areas, catalog, evidence, detector, past, gaps, at }
 }
 
 // A file on record may have another size or time by now. Only a birth time tells it from a later
@@ -99,6 +102,7 @@ pub fn Findings.update(edit self, edit request: Request, marks: Marks) {
     edit request,
     @catalog,
     is_complete,
+    @past,
     edit @detector,
     edit @evidence,
     file => search.examine(@areas, @catalog, file, edit @gaps),

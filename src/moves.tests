@@ -41,9 +41,10 @@ test "a move away and a move in both outlast their signs, and the real versions 
     == "x y"
 }
 
-test "a document that comes back after its move is followed to its next version" {
+test "a document that has moved is followed to a later version, unless it has come back" {
   list = erased_from(["a=x1", "a=y1 k=x2"])
-  expect versions_of_x(list, ["a=x1", "a=y1", "", "a=x3", "a=z1"]) == "x z"
+  expect versions_of_x(list, ["a=x1", "a=y1", "", "a=x3", "a=z1"]) == "x"
+  expect versions_of_x(list, ["a=x1", "a=y1", "|", "a=x3", "a=z1"]) == "x z"
 }
 
 test "a copy that's edited after the erasure is followed" {

@@ -64,6 +64,13 @@ pub fn in_series_order(snapshots: [Text]) -> List<Text> {
   snapshots.sorted_by(name => (rotation_rank(name), order_key(name), copy name))
 }
 
+pub fn comes_before(snapshot: Str, other: Str) -> Bool {
+  in_series_order([other, snapshot])[0] != other
+}
+
+// rsnapshot's names go from the newest snapshot to the oldest.
+pub fn is_rotated(snapshot: Str) -> Bool { rotation_rank(snapshot) >= 0 }
+
 const rotation_levels = [
   "hourly", "daily", "weekly", "monthly", "yearly", "alpha", "beta", "gamma", "delta",
 ]

@@ -16,7 +16,7 @@ pub type Clue =
   | version(Size)    // It had that item's name in the snapshot just before or after.
   | same_name(Size)  // It had that item's name, which may have been reused.
   | same_contents(Size)
-  | same_file(Size)  // It's a name of that item's file, which has had other contents since.
+  | same_file(Size)  // It shares a file with that item, which has come back or been written to.
 
 pub type Decision = undecided | erase | keep
 
@@ -34,6 +34,9 @@ pub data Item {
   has_retention_ended: Bool = false,  // whether a search has ended it by that date
   erased_at: Moment? = none,          // when its removal was last begun
   was_found_since: Bool = false,      // whether a search has found it after that
+
+  // Once a search has seen it come back, the positions of its ties that had been followed by then.
+  earlier_ties: Set<Size>? = none,
 }
 
 // A path whose contents were replaced in the snapshot that has this name.
@@ -86,6 +89,14 @@ pub fn Item.hold(self) -> Hold? { Hold { reason: try @retention, last_day: @last
 
 pub fn Item.is_retained(self) -> Bool { @retention is not none and not @has_retention_ended }
 
+// At a known path, it doesn't matter whether an item is one document or two.
+pub fn Item.has_come_back(self) -> Bool { @earlier_ties is not none and @clue is not :known_path }
+
+// Returns true if the trail may go on from this item by the tie at this position.
+pub fn Item.leads_by(self, tie: Size) -> Bool {
+  @clue is :known_path or (@earlier_ties?.has(tie) else true)
+}
+
 pub fn Request.new(name: Str) -> Request { Request { name } }
 
 pub fn Request.add_known_path(edit self, path: Str) { @known_paths.push_unique(path) }
@@ -116,6 +127,13 @@ pub fn Request.mark_known(edit self, at: Size) {
 
   @items[at].clue = :known_path
   @items[at].traced_by = none
+}
+
+// Records that an item has come back. That holds for good.
+pub fn Request.mark_returned(edit self, at: Size, take earlier_ties: Set<Size>) {
+  require at < @items.size
+
+  if @items[at].earlier_ties is none { @items[at].earlier_ties = earlier_ties }
 }
 
 // Records where a search has found an item.

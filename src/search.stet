@@ -36,6 +36,7 @@ data Listing {
   folders: List<FolderSeen> = [],
   marked: Map<Text, Hold> = Map(),  // the retention attribute of each folder that has one
   gaps: List<Text> = [],
+  unlisted: List<Text> = [],  // the path of each gap
   hold_on_gaps: Hold? = none,
 }
 
@@ -73,7 +74,7 @@ fn Progress.add(edit self, listing: Listing) {
     if not @folders.add((folder.device, folder.inode)) { fail ReachedTwice { folder: folder.path } }
   }
 
-  @scan.catalog.add_snapshot(listing.snapshot, listing.entries)
+  @scan.catalog.add_snapshot(listing.snapshot, listing.entries, listing.unlisted)
   @scan.gaps.extend(listing.gaps)
   @scan.catalog.hold_on_gaps = longer(@scan.catalog.hold_on_gaps, listing.hold_on_gaps)
 }
@@ -131,6 +132,7 @@ fn Listing.mark_on(self, folder: Str) -> FolderMark? {
 
 fn Listing.add_gap(edit self, top: Str, path: Str, failure: io.Error) {
   @gaps.push(problem(names.join(top, path), failure))
+  @unlisted.push(path)
   @hold_on_gaps = longer(@hold_on_gaps, @mark_on(path)?.hold)
 }
 

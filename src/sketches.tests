@@ -10,6 +10,7 @@ import ./moves { Detector, Memory }
 import ./plan { Target }
 import ./requests { Contents, Request }
 import ./retention { Hold, Mark, Marks }
+import ./returns { Past }
 import ./standing_list { StandingList }
 import ./survey
 import ./tracing
@@ -67,17 +68,23 @@ pub fn trace_with(
   catalog: Catalog,
   take detector: Detector,
   has_gap: Bool = false,
+  listed: [Request] = [],
 ) -> Evidence {
   var evidence = Evidence.new(catalog)
   tracing.trace(
     edit request,
     catalog,
     not has_gap,
+    past_for(listed, catalog),
     edit detector,
     edit evidence,
     file => read_sketched(catalog, file),
   )
   evidence
+}
+
+pub fn past_for(requests: [Request], catalog: Catalog) -> Past {
+  Past.new(requests, catalog, catalog.snapshots.map(_ => "/b"))
 }
 
 pub fn before_any_erasure() -> Detector { Detector.new(Memory.new(), []) }
@@ -114,7 +121,7 @@ pub fn search_again(
 
 pub fn trace_listed(edit list: StandingList, at: Size, catalog: Catalog) {
   detector = Detector.new(list.memory, list.requests)
-  _ = trace_with(edit list.requests[at], catalog, detector)
+  _ = trace_with(edit list.requests[at], catalog, detector, listed: copy list.requests)
 }
 
 // Does to the list what `erase` does before it removes anything. Returns the names to remove.
@@ -125,8 +132,11 @@ pub fn begin_erasure(
   has_gap: Bool = false,
 ) -> List<Target> {
   var detector = Detector.new(list.memory, list.requests), targets = List<Target>()
+  listed = copy list.requests
   edit request = list.requests[at]
-  var evidence = trace_with(edit request, catalog, detector, has_gap)
+  var evidence = trace_with(edit request, catalog, detector, has_gap, listed)
+  coverage = Coverage { areas: ["/b"], is_complete: not has_gap }
+  survey.survey(edit request, catalog, evidence, Marks.new([]), coverage, today)
   for item in 0..request.items.size {
     of_item =
       plan.targets_of(request.items[item], catalog, evidence, proof_only([]), proof_only(today))

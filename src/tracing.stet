@@ -5,6 +5,7 @@ import ./identity { Identity, Sight }
 import ./moves { Detector, Replacement }
 import ./names
 import ./requests { Change, Clue, Contents, Move, Request }
+import ./returns { Past }
 import ./trail { Tie, TieKind }
 
 // Adds what the catalog has for a request to its items and ties. No decision is made or changed.
@@ -13,6 +14,7 @@ pub fn trace(
   edit request: Request,
   catalog: Catalog,
   is_complete: Bool,
+  past: Past,
   edit detector: Detector,
   edit evidence: Evidence,
   examine: fn(Size) -> Reading?,
@@ -20,7 +22,7 @@ pub fn trace(
   claim requests.keeps_decisions((old request).items, request.items)
   claim evidence.keeps_readings(old evidence)
 
-  var tracer = Tracer { request, catalog, is_complete, detector }
+  var tracer = Tracer { request, catalog, is_complete, past, detector }
   for at, item in request.items { tracer.positions[(item.path, item.contents)] = at }
   for position, tie in request.ties { tracer.tie_positions[(tie.kind, tie.items)] = position }
   for move in request.moves { tracer.earlier_moves[move.change] = move.other_path }
@@ -29,6 +31,7 @@ pub fn trace(
 
   // Links and versions come before any flags, so that an item gets the strongest clue that it has.
   tracer.follow_all(edit evidence, examine)
+  tracer.flag_unfollowed()
   traced = tracer.queue.sorted()
   for at in traced { tracer.flag_lookalikes(at, edit evidence, examine) }
   for at in traced { tracer.flag_changed(at, edit evidence, examine) }
@@ -42,6 +45,7 @@ type Tracer {
   request: Request,
   catalog: read Catalog,
   is_complete: Bool,
+  past: read Past,
   detector: Detector,
   positions: Map<(Text, Contents), Size> = Map(),  // of the request's items
   tie_positions: Map<(TieKind, List<Size>), Size> = Map(),
@@ -50,6 +54,8 @@ type Tracer {
   queued: Set<Size> = Set(),
   crossed_ties: Set<Size> = Set(),
   followed_files: Set<Size> = Set(),
+  followed_before: List<List<Size>> = [],  // for each item, its ties that earlier searches followed
+  unfollowed_files: List<(Size, Size)> = [],  // each with the traced item that may have come back
   flagged_paths: Set<Text> = Set(),
   flagged_contents: Set<Contents> = Set(),
 }
@@ -133,7 +139,8 @@ fn Tracer.add_all_at(
 fn Tracer.follow_all(edit self, edit evidence: Evidence, examine: fn(Size) -> Reading?) {
   claim evidence.keeps_readings(old evidence)
 
-  earlier_ties = trail.index(@request.items.size, @request.ties)
+  ties_of = trail.index(@request.items.size, @request.ties)
+  @followed_before = ties_of.map(ties => ties.filter(tie => @request.ties[tie].is_followed))
   for at, clue in @request.traced() {
     if clue is not none { @enqueue(at) }
   }
@@ -141,10 +148,55 @@ fn Tracer.follow_all(edit self, edit evidence: Evidence, examine: fn(Size) -> Re
   var next = 0
   while next < @queue.size {
     at = @queue[next]
-    @follow(at, edit evidence, examine)
-    for tie in earlier_ties.get(at) else [] { @cross(tie) }
+    positions = @runs_of(at, edit evidence, examine)
+    may_be_back = @look_for_return(at, positions, evidence)
+    @follow(at, positions, may_be_back, edit evidence, examine)
+    for tie in ties_of.get(at) else [] {
+      if not may_be_back or (@request.ties[tie].is_followed and @request.items[at].leads_by(tie)) {
+        @cross(tie)
+      }
+    }
+
     next += 1
   }
+}
+
+// Returns the positions of the runs that have the item, among those at its path.
+fn Tracer.runs_of(
+  self,
+  at: Size,
+  edit evidence: Evidence,
+  examine: fn(Size) -> Reading?,
+) -> List<Size> {
+  claim evidence.keeps_readings(old evidence)
+
+  item = @request.items[at]
+  var positions = List<Size>()
+  for position, run in @catalog.runs_at(item.path) {
+    if @catalog.files[run.file].id.size == item.contents.size
+        and evidence.reading(run.file, examine)?.contents == item.contents {
+      positions.push(position)
+    }
+  }
+
+  positions
+}
+
+// Records a return that this search shows. Returns true if the item has come back, or if only a gap
+// in the search leaves that open.
+fn Tracer.look_for_return(edit self, at: Size, positions: [Size], evidence: Evidence) -> Bool {
+  claim result or not @request.items[at].has_come_back()
+
+  catalog = @catalog
+  runs = catalog.runs_at(@request.items[at].path)
+  verdict =
+    @past.judge(@request.items[at], positions.map(each => runs[each]), Sight { catalog, evidence })
+  if verdict is :seen {
+    @request.mark_returned(at, Set.of(@followed_before.get(at) else []))
+  }
+
+  item = @request.items[at]
+  item.has_come_back() or (verdict is :possible and item.clue is not :known_path)
 }
 
 fn Tracer.enqueue(edit self, at: Size) {
@@ -157,16 +209,26 @@ fn Tracer.cross(edit self, tie: Size) {
   for at in copy @request.ties[tie].items { @enqueue(at) }
 }
 
-// Adds an item's hard links, and the versions just before and after it.
-fn Tracer.follow(edit self, at: Size, edit evidence: Evidence, examine: fn(Size) -> Reading?) {
+// Adds an item's hard links, and the versions just before and after it. If it `may_be_back`,
+// they're left to be flagged.
+fn Tracer.follow(
+  edit self,
+  at: Size,
+  positions: [Size],
+  may_be_back: Bool,
+  edit evidence: Evidence,
+  examine: fn(Size) -> Reading?,
+) {
   claim evidence.keeps_readings(old evidence)
 
   catalog = @catalog
   item = copy @request.items[at]
   runs = catalog.runs_at(item.path)
-  for position, run in runs {
-    if evidence.reading(run.file, examine)?.contents != item.contents { continue }
-    if @followed_files.add(run.file) {
+  for position in positions {
+    run = runs[position]
+    if may_be_back {
+      @unfollowed_files.push((run.file, at))
+    } else if @followed_files.add(run.file) {
       links = catalog.files[run.file].paths.map(path => @add(path, item.contents, :hard_link(at)))
       if links.size > 1 { @cross(@add_tie(:hard_links, links)) }
     }
@@ -178,11 +240,23 @@ fn Tracer.follow(edit self, at: Size, edit evidence: Evidence, examine: fn(Size)
       (earlier, later) = if other < position { (neighbor, run) } else { (run, neighbor) }
 
       // An incomplete search asks too, so that it records the moves that it does see.
-      if @are_versions(item.path, earlier, later, edit evidence, examine) and @is_complete {
+      if @are_versions(item.path, earlier, later, edit evidence, examine)
+          and @is_complete
+          and not may_be_back {
         version = @add(item.path, reading.contents, :version(at))
         @cross(@add_tie(:versions, [at, version]))
       }
     }
+  }
+}
+
+fn Tracer.flag_unfollowed(edit self) {
+  catalog = @catalog
+  var done = copy @followed_files
+  for (file, at) in copy @unfollowed_files {
+    if not done.add(file) { continue }
+    contents = copy @request.items[at].contents
+    for path in catalog.files[file].paths { _ = @add(path, contents, :same_file(at)) }
   }
 }
 
@@ -226,20 +300,20 @@ fn Tracer.flag_changed(
   }
 }
 
-// Items that aren't traced have to be located too, for the report. The hard links between them are
-// kept, since a snapshot may expire before the reviewer decides.
+// Items that aren't traced have to be located too, for the report. Their returns and the hard links
+// between them are kept, since a snapshot may expire before the reviewer decides.
 fn Tracer.note_unfollowed(edit self, edit evidence: Evidence, examine: fn(Size) -> Reading?) {
   claim evidence.keeps_readings(old evidence)
 
   catalog = @catalog
   var items_of = Map<Size, Set<Size>>()
-  for at, item in @request.items {
-    for run in catalog.runs_at(item.path) {
-      if catalog.files[run.file].id.size == item.contents.size
-          and evidence.reading(run.file, examine)?.contents == item.contents
-          and not @followed_files.has(run.file) {
-        items_of.get_or_insert(run.file, Set()).add(at)
-      }
+  for at in 0..@request.items.size {
+    positions = @runs_of(at, edit evidence, examine)
+    if not @queued.has(at) { _ = @look_for_return(at, positions, evidence) }
+    runs = catalog.runs_at(@request.items[at].path)
+    for position in positions {
+      file = runs[position].file
+      if not @followed_files.has(file) { items_of.get_or_insert(file, Set()).add(at) }
     }
   }
 

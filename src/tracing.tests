@@ -2,7 +2,8 @@ import ./report
 import ./requests { Decision }
 import ./status
 import ./sketches {
-  before_any_erasure, begin_erasure, read_sketched, sketch, trace_again, trace_listed, traced_from,
+  before_any_erasure, begin_erasure, past_for, read_sketched, sketch, trace_again, trace_listed,
+  traced_from,
 }
 import ./standing_list { StandingList }
 
@@ -118,7 +119,7 @@ test "only files of a traced size are read" {
   var request = Request.new("K-17"), evidence = Evidence.new(catalog), files_read = List<Size>()
   request.add_known_path("k")
   var detector = before_any_erasure()
-  trace(edit request, catalog, true, edit detector, edit evidence, file => {
+  trace(edit request, catalog, true, past_for([], catalog), edit detector, edit evidence, file => {
     files_read.push(file)
     read_sketched(catalog, file)
   })
@@ -427,6 +428,8 @@ data Staged {
   models: List<Model> = [],
   erasers: Set<Owner> = Set(),
   has_had_gap: Bool = false,
+  has_expired: Bool = false,
+  has_grown_backward: Bool = false,  // whether a new snapshot has come before the first
   is_thinned: Bool = false,  // whether a snapshot has expired between two others
   has_late_change: Bool = false,  // whether a new snapshot has had a change that's in doubt
   edits: Set<Pair> = Set(),  // those that the backups showed at an erasure
@@ -435,6 +438,8 @@ data Staged {
   erased: Set<Text> = Set(),  // the contents of which some name has been erased
   erased_before: List<Set<Text>>,  // for each snapshot, what `erased` was when it was made
   followed: Set<(End, Text, Text)> = Set(),  // a path and a file there, with others toward that end
+  erased_items: Set<(Owner, Text)> = Set(),
+  recorded: Set<(Owner, Text, Int, Text)> = Set(),  // each file that an erasure saw an item in
 }
 
 fn Staged.new(history: [[Sketched; 4]]) -> Staged {
@@ -469,6 +474,11 @@ fn Staged.erase(edit self, owner: Owner, seen: [Name]) {
     seen.filter(name => decisions.get(name.item()) == :erase).map(name => (name.day, name.path))
   )
 
+  for name in seen.filter(name => decisions.has(name.item())) {
+    @recorded.add((owner, name.item(), @device, name.file))
+    if decisions.get(name.item()) == :erase { @erased_items.add((owner, name.item())) }
+  }
+
   if targets.is_empty() { return }
   @erasers.add(owner)
   @misread.append(@late_moves())
@@ -501,7 +511,11 @@ fn rotated(names: [Name]) -> List<Name> { names.filter(name => name.day == 0) + 
 
 // An erased name has gone from the live system too, unless its cell brings it back.
 fn Staged.back_up(edit self, end: End, cells: [Cell; 4]) {
-  if end is :first { (@all, @left) = (a_day_later(@all), a_day_later(@left)) }
+  if end is :first {
+    (@all, @left) = (a_day_later(@all), a_day_later(@left))
+    @has_grown_backward = true
+  }
+
   (day, neighbor) = if end is :first { (0, 1) } else { (@days, @days - 1) }
   @days += 1
   @erased_before.insert(day, @erased)
@@ -562,6 +576,7 @@ fn Staged.go_through(edit self, stage: Stage) {
       @has_had_gap = true
     }
     :expire(day) => if day < @days {
+      @has_expired = true
       if 0 < day < @days - 1 { @is_thinned = true }
       @days -= 1
       @all = without_day(@all, day)
@@ -626,15 +641,44 @@ fn Staged.late_moves(self) -> List<Pair> {
   pairs
 }
 
+// The items that have come back: with or without the erased names, after an erasure, or as an
+// earlier search has seen for any request.
+fn Staged.returns(self) -> Set<Text> {
+  var returns = returns_in(@all)
+
+  // The sketched names don't say which way time runs, so such a return has to show both ways.
+  if @has_grown_backward {
+    backward = @all.map(name => Name { ..name, day: -name.day })
+    returns = returns.intersection(returns_in(backward))
+  }
+
+  // An old file may look new once a snapshot has expired, but not by a name that was erased.
+  if @has_expired {
+    returns = returns.difference(Set.of(@erased_items.map(each => each.1)))
+  }
+
+  returns.add_all(returns_in(@left))
+  for model in @models { returns.add_all(model.returned) }
+  for (owner, item) in @erased_items {
+    names = @left.filter(name => name.item() == item)
+    for name in names.filter(name => not names.any(other => other.day == name.day - 1)) {
+      if not @recorded.has((owner, item, @device, name.file)) { returns.add(item) }
+    }
+  }
+
+  returns
+}
+
 // Searches as if nothing had been erased. An edit that an erasure saw stays one, even if thinning
 // makes it look like a move. The model only lists its other end at first, so it has to go on.
 fn Staged.searched(self, take model: Model) -> Model {
   if @is_thinned { model.seen.add_all(@edits) }
   late_moves = @misread + @late_moves()
   model.seen.extend(late_moves)
+  returns = @returns()
   loop {
     count = model.decisions.size
-    model.search(@all, returns_in(@all))
+    model.search(@all, returns)
     if (not @is_thinned and late_moves.is_empty()) or model.decisions.size == count { return model }
   }
 }
@@ -657,8 +701,11 @@ fn Staged.search_and_compare(edit self) {
 // A later request may come to any name that's left, and decide to erase it.
 fn Staged.compare_request_for(self, name: Name) {
   var request = Request.new("later"), model = Model { known_paths: [] }
-  request.add_item(name.path, Contents { size: 5, digest: name.file[..1] }, :known_path)
-  request.decide([0], :erase)
+  contents = Contents { size: 5, digest: name.contents() }
+  request.add_item("elsewhere", contents, :known_path)
+  request.add_item(name.path, contents, :same_contents(0))
+  request.decide([0], :keep)
+  request.decide([1], :erase)
   model.decisions[name.item()] = :erase
   var list = StandingList { ..@list, requests: @list.requests + [request] }
   trace_listed(edit list, @models.size, catalog_of(@left, @days, @device))

@@ -10,7 +10,8 @@ pub data Tie { kind: TieKind, items: List<Size>, is_followed: Bool = false }
 
 // Returns for each item the clue by which it's traced, or none if it isn't. It's traced if the
 // reviewer has said to erase it, or if hard links and versions lead to it from such an item or from
-// a known path. Keeping an item cuts the trail there.
+// a known path. Keeping an item cuts the trail there. From one that has come back, it only goes on
+// by the ties that had been followed before.
 pub fn follow(items: [Item], ties: [Tie]) -> List<Clue?> {
   require every tie in ties {
     every at in tie.items { at < items.size }
@@ -18,9 +19,10 @@ pub fn follow(items: [Item], ties: [Tie]) -> List<Clue?> {
 
   claim result.size == items.size and honors_decisions(result, items)
 
-  // A tie that touches the trail brings in all of its items, but for those that are kept.
-  claim every tie in ties {
-    if tie.is_followed and (any at in tie.items { result[at] is not none }) {
+  // A tie that leads on from the trail brings in all of its items, but for those that are kept.
+  claim every position, tie in ties {
+    if tie.is_followed
+        and (any at in tie.items { result[at] is not none and items[at].leads_by(position) }) {
       is_taken_in(tie, result, items)
     }
   }
@@ -59,14 +61,19 @@ pub fn follow(items: [Item], ties: [Tie]) -> List<Clue?> {
     source = queue[next]
     for count, tie in ties_of[source] {
       invariant next < queue.size and queue[next] == source and every done in 0..next {
-        every each in ties_of[queue[done]] { is_crossed[each] or not ties[each].is_followed }
+        every each in ties_of[queue[done]] {
+          is_crossed[each] or not ties[each].is_followed or not items[queue[done]].leads_by(each)
+        }
       }
 
       invariant every each in ties_of[source][..count] {
-        is_crossed[each] or not ties[each].is_followed
+        is_crossed[each] or not ties[each].is_followed or not items[source].leads_by(each)
       }
 
-      if is_crossed[tie] or not ties[tie].is_followed { continue }
+      if is_crossed[tie] or not ties[tie].is_followed or not items[source].leads_by(tie) {
+        continue
+      }
+
       is_crossed[tie] = true
       cross(ties[tie], source, items, edit trail, edit queue)
     }
@@ -192,8 +199,11 @@ spec fn is_closed_by_clues(set: [Bool], items: [Item]) -> Bool {
 }
 
 spec fn is_closed(set: [Bool], items: [Item], ties: [Tie]) -> Bool {
-  is_closed_by_clues(set, items) and every tie in ties {
-    if tie.is_followed and (any at in tie.items { set.get(at) == true }) {
+  is_closed_by_clues(set, items) and every position, tie in ties {
+    if tie.is_followed
+        and (any at in tie.items {
+          set.get(at) == true and at < items.size and items[at].leads_by(position)
+        }) {
       every at in tie.items {
         at < items.size and (set.get(at) == true or items[at].decision is :keep)
       }

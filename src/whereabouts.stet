@@ -46,6 +46,11 @@ pub fn Whereabouts.on_record(self) -> List<Identity> {
   @files.map(file => file.id) + @lost.map(file => file.id)
 }
 
+// Returns the full path of the last snapshot that had the item, as of each search that's on record.
+pub fn Whereabouts.last_snapshots(self) -> List<Text> {
+  Set.of(([@presence] + @lost.map(file => file.presence)).filter_map(each => each?.last)).keys()
+}
+
 // Gives each file on record the size and time that it has now, so that it equals what a search
 // finds.
 pub fn Whereabouts.recognize(edit self, sight: Sight) {
