@@ -270,6 +270,22 @@ pub spec fn approves_nothing(before: [Item], after: [Item]) -> Bool {
 
 pub spec fn may_go(item: Item) -> Bool { item.decision is :erase and not item.is_retained() }
 
+// Rule 16: an item that had come back has no more ties to lead by, and no new item's clue leads
+// from it. A known path is all that changes that.
+pub spec fn keeps_returns(before: [Item], after: [Item]) -> Bool {
+  before.size <= after.size and every at, item in after {
+    if at < before.size {
+      (item.clue == before[at].clue or item.clue is :known_path)
+        and (before[at].earlier_ties is none
+          or identical(item.earlier_ties, before[at].earlier_ties))
+    } else if item.clue is :hard_link(source) | :version(source) and source < before.size {
+      before[source].earlier_ties is none or after[source].clue is :known_path
+    } else {
+      true
+    }
+  }
+}
+
 spec fn keeps_numbers(before: [Item], after: [Item]) -> Bool {
   before.size <= after.size and every at, item in before {
     after[at].path == item.path and after[at].contents == item.contents

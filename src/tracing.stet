@@ -20,6 +20,7 @@ pub fn trace(
   examine: fn(Size) -> Reading?,
 ) {
   claim requests.keeps_decisions((old request).items, request.items)
+  claim requests.keeps_returns((old request).items, request.items)
   claim evidence.keeps_readings(old evidence)
 
   var tracer = Tracer { request, catalog, is_complete, past, detector }
@@ -27,14 +28,26 @@ pub fn trace(
   for position, tie in request.ties { tracer.tie_positions[(tie.kind, tie.items)] = position }
   for move in request.moves { tracer.earlier_moves[move.change] = move.other_path }
   if not request.has_ties { tracer.recover_ties() }
+  prove requests.keeps_returns((old request).items, tracer.request.items)
   tracer.add_known(edit evidence, examine)
+  prove requests.keeps_returns((old request).items, tracer.request.items)
 
   // Links and versions come before any flags, so that an item gets the strongest clue that it has.
   tracer.follow_all(edit evidence, examine)
+  prove requests.keeps_returns((old request).items, tracer.request.items)
   tracer.flag_unfollowed()
   traced = tracer.queue.sorted()
-  for at in traced { tracer.flag_lookalikes(at, edit evidence, examine) }
-  for at in traced { tracer.flag_changed(at, edit evidence, examine) }
+  for at in traced {
+    invariant requests.keeps_returns((old request).items, tracer.request.items)
+
+    tracer.flag_lookalikes(at, edit evidence, examine)
+  }
+
+  for at in traced {
+    invariant requests.keeps_returns((old request).items, tracer.request.items)
+
+    tracer.flag_changed(at, edit evidence, examine)
+  }
 
   tracer.note_unfollowed(edit evidence, examine)
   request = take tracer.request
@@ -61,10 +74,15 @@ type Tracer {
 }
   claim every method {
     requests.keeps_decisions((old @request).items, @request.items)
+      and requests.keeps_returns((old @request).items, @request.items)
   }
 
 // Returns the item's position. One that's already listed keeps its clue.
 fn Tracer.add(edit self, path: Str, contents: Contents, clue: Clue) -> Size {
+  require if clue is :hard_link(source) | :version(source) {
+    not @request.items[source].has_come_back()
+  }
+
   at = @positions.get_or_insert((path, contents), @request.items.size)
   if at == @request.items.size { @request.add_item(path, contents, clue) }
   at
