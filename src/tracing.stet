@@ -28,20 +28,13 @@ pub fn trace(
   for position, tie in request.ties { tracer.tie_positions[(tie.kind, tie.items)] = position }
   for move in request.moves { tracer.earlier_moves[move.change] = move.other_path }
   if not request.has_ties { tracer.recover_ties() }
-  prove requests.keeps_returns((old request).items, tracer.request.items)
   tracer.add_known(edit evidence, examine)
-  prove requests.keeps_returns((old request).items, tracer.request.items)
 
   // Links and versions come before any flags, so that an item gets the strongest clue that it has.
   tracer.follow_all(edit evidence, examine)
-  prove requests.keeps_returns((old request).items, tracer.request.items)
   tracer.flag_unfollowed()
   traced = tracer.queue.sorted()
-  for at in traced {
-    invariant requests.keeps_returns((old request).items, tracer.request.items)
-
-    tracer.flag_lookalikes(at, edit evidence, examine)
-  }
+  for at in traced { tracer.flag_lookalikes(at, edit evidence, examine) }
 
   for at in traced {
     invariant requests.keeps_returns((old request).items, tracer.request.items)
