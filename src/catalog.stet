@@ -97,7 +97,12 @@ fn File.add_mark(edit self, mark: FolderMark) {
 
 pub fn Catalog.runs_at(self, path: Str) -> [Run] { @runs.get(path) else [] }
 
-pub fn Catalog.position_of(self, id: FileId) -> Size? { @positions.get(id) }
+pub fn Catalog.position_of(self, id: FileId) -> Size? {
+  claim never panics
+  claim if result is some(at) { at < @files.size and @files[at].id == id }
+
+  @positions.get(id)
+}
 
 // Returns true if `later` begins in the very next snapshot after `earlier` ends.
 pub fn Catalog.are_neighbors(self, earlier: Run, later: Run) -> Bool {
