@@ -1,7 +1,9 @@
 # Notes
 
 ## Open questions
-None.
+- **Should a restored file still stand in for one that went missing?** It does, as README.md's limits
+  say, so erasing it is "fully removed" though this program never saw the old file's last name go. Read
+  strictly, rule 4 would make that "no longer found".
 
 ## Rules that must always hold
 1. No file is removed until I have approved that name with those contents, not even after a restore.
@@ -26,7 +28,7 @@ None.
 10. Erasing in stages still finds every hard link and version that erasing at the end would, with two
     exceptions. A request doesn't follow them through a file that another request erased, unless its
     own search had seen them. And those that can no longer be told for sure are only flagged, as
-    "Tracing and review" says below.
+    "Tracing and review" says below. So are those of an item that has come back after its erasure.
 11. A search that couldn't read everything never gets a new version proposed.
 12. The passing of time removes nothing. An item that was retained goes only if I approve it after its
     retention has ended.
@@ -56,7 +58,8 @@ Searching
 Tracing and review
 - After a search, an undecided item is proposed exactly when it's at a known path, or hard links and
   versions lead to it from one, or from an item decided `erase`, without passing through a kept item.
-  Those that an earlier search saw still count. Its line names that link or version.
+  Those that an earlier search saw still count. Its line names that link or version. From an item that
+  has come back, only those count that a search had followed before.
 - A search sees the hard links between all of the items that it finds, but only the versions of those
   that are traced.
 - Every file that was ever at a known path is proposed, even after a gap. So is a hard link that a

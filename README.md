@@ -150,7 +150,34 @@ are past their last day, and are retained, proposed, flagged, or approved and no
   though the old files may have been moved and not destroyed.
 - An erasure goes on while a folder can't be opened. That folder doesn't show its `user.retention`, so
   its files may lose their approved names in other folders. They keep the name in that folder, and the
-  search is reported as incomplete.
+  search is reported as incomplete. Such a folder hides a pattern's mark in the same way.
+- An older list keeps the versions that it has followed, even by way of a template or of snapshots that
+  were out of order. Check what it proposes before you approve it.
+
+What's proposed:
+- A name that's reused in the very next snapshot counts as a version unless a move shows. So if each
+  day's scan is filed as a hard link and left in place, other customers' scans are proposed.
+- A snapshot that's a symbolic link is left out without a word. If a known path is one, only the link goes.
+- A file that was only ever in the customer's earlier folder isn't listed, unless you add that path.
+- A known path misses its other Unicode spelling, such as a Mac's `Müller`. Give both.
+- `repeat` can succeed on a restore that it searched at the wrong level, since no known path is there.
+  Only contents that are already listed get flagged.
+- Keeping an item doesn't protect it from another request, and the report still calls it kept.
+
+What's retained:
+- `user.retention` on a series' own folder is ignored without a warning.
+- A file is only retained while the search sees its marked name or copy. If that has expired, can't be
+  read or is in another series, the file is proposed.
+- A mark on a folder of symbolic links keeps the links, and not the files that they point to.
+- A wrong, early modification time ends `--years` at once.
+- A pattern can miss a name that it seems to cover: `Sánchez` in Latin-1, `Yılmaz` for `YILMAZ`, or
+  `k/rechnungen` for `k/**/rechnungen`.
+
+Running it:
+- Two lists that erase at once can report an outside name that never existed.
+- Recovery after a crash undoes a mode that you've set on the unlocked folder since.
+- A document that every customer has adds all of its copies to each request, and no command drops a
+  request. With 20,000 customers, 50 requests made a list of 540 MB.
 
 ## How it's checked
 
@@ -166,10 +193,14 @@ rules below, these jobs are only tested:
 Proved about the review:
 - An undecided item counts as the customer's, or is *traced*, exactly when it's at a known path, or
   recorded hard links and versions lead to it from one or from an item decided `erase`, without passing
-  through a kept item. Finding and recording those links and versions is only tested. So is telling a
+  through a kept item. From an item that's on record as having come back, only those count that had been
+  followed by then. Finding and recording those links and versions is only tested. So is telling a
   version from a copy or a reused name, and following no new version in an incomplete search.
   **A name that's reused in the very next snapshot counts as a version unless a move shows,** so another
   customer's file can be proposed.
+- Tracing never takes that record away or adds to it, though a known path overrides it. That no new item
+  is listed as such an item's link or version is checked on every call. Noticing a return, and which
+  links and versions had been followed by then, are only tested.
 - `approve` takes exactly the traced items up to `--up-to`, and changes no item that's already decided.
   It does nothing if it would take one that's on record as proposed since the last printed report.
   Keeping that record is only tested.
@@ -198,6 +229,9 @@ Proved about erasing:
   path of a request that the run covers. Folders go last, after the files' removal has been saved. Finding
   every empty folder, the count, and that the files and statuses are the same as without the option, are
   only tested.
+- A folder isn't removed if `user.retention` holds on it, as read just before, or on a folder above it, as
+  read once its parent is unlocked. Finding those folders' attributes, passing on today's date, and
+  naming the folders that stay are only tested.
 - Nothing changes a file or a folder but those two removals, the unlocking and restoring of folders, and
   the saving of the standing list. Which paths those last two write to is only tested.
 - Before an erasure removes any name, it looks for the moves that those names show, and then saves the
@@ -212,6 +246,8 @@ Proved about the result:
 - A file is put on record if its link count shows a name outside. A file stays on record until its link
   count is seen at zero. One with no name outside also leaves the record if new files take its place, as
   after a restore. Carrying the record from one search to the next is only tested.
+- A file that a search finds is taken for one on record only if it has the same device, inode and birth
+  time, or without both birth times the same size and time. That a changed file is found is only tested.
 - `erase` and `repeat` count as done only if each item is kept, retained, or approved and no longer found
   at its name. If such an approved item has a name outside on record, the outcome says so. Done doesn't
   mean destroyed: the file may be "still there under another name", or "no longer found". Judging whether
@@ -225,7 +261,10 @@ Tested:
   new changes, renamed, thinned, restored and copied to another disk. The model allows for the limits
   above. Where a version can't be told from a move, it only checks that nothing more is proposed.
 - A gap at each stage of a search, and an approval after a search that was cut short.
-- Marks, on generated names in mixed cases and encodings, and on generated folders.
+- Items that come back, in those models, and by examples with gaps, expiries and other requests.
+- The order of snapshots, on generated days and times in several styles.
+- Marks, on generated names in mixed cases and encodings, against a plain matcher, and on generated
+  folders. A script times 1,000 marks of several shapes on 500,000 files.
 - Periods, with generated ends on each kind of mark, on both sides of midnight, and against a model
   of the review while days pass.
 - Opening older standing lists and putting them right, from three that earlier releases wrote.
@@ -235,7 +274,8 @@ Tested:
   operations. A file is also changed, replaced or given the attribute between search and removal.
 - Empty folders, against a plain model on generated trees, beside the same run without the option. Their
   removal is tried with a kill, a power cut, a failing disk, Ctrl-C, a new file or link in the way, and
-  a second erasure.
+  a second erasure. Attributes are generated on them, and set at each of an erasure's file operations.
+- Files that are touched, written to or replaced between searches, on a real disk with birth times.
 - The report against that disk, while each erasure searches other series and trees, and while
   snapshots expire, are moved away and come back.
 - Recovery after a kill on a real disk, when the snapshot has been renamed or replaced.
@@ -253,5 +293,8 @@ By hand, with 365 snapshots of 20,000 files each (7.3 million names), a trace or
 has lost the hard links. A request with 100,000 items took about 3 seconds to trace, 5 to 12 to
 erase, and 230 to 330 MB, the most when many items had been moved or edited.
 
-Removing 7,665 empty folders from 365 snapshots added under a second, and 100,000 from one tree about 3
-seconds. Each folder is opened from the top, so a chain of 2,000 nested ones took 50 seconds.
+With 1,000 marks, a trace of 500,000 files took 2 to 3 seconds, against 1 with none. That extra time
+grows with the number of marks times the number of names.
+
+Removing 7,665 empty folders from 365 snapshots added under a second, and 100,000 from one tree about 5
+seconds. The attributes above each folder are read, so a chain of 2,000 nested ones took 40 seconds.
