@@ -4,6 +4,8 @@
 - **Should a restored file still stand in for one that went missing?** It does, as README.md's limits
   say, so erasing it is "fully removed" though this program never saw the old file's last name go. Read
   strictly, rule 4 would make that "no longer found".
+- **Is rule 9's second exception right for returns too?** An expiry can make an old file look new. If the
+  name that would show this was erased, the item is taken not to have come back, as the erasure saw it.
 
 ## Rules that must always hold
 1. No file is removed until I have approved that name with those contents, not even after a restore.
@@ -68,8 +70,8 @@ Tracing and review
   earlier one's contents moved to another name just then, or the later one's came from another. Any
   other file that had a traced name is flagged.
 - An incomplete search flags a new version, wherever its gap is, and the next complete one judges it
-  as usual. Hard links count in any search, but for a return that it leaves open, and
-  so do versions that an earlier one followed.
+  as usual. Versions that an earlier one followed count in any search. So do hard links, unless the gap
+  leaves open whether their item has come back.
 - A move that the backups showed when one of its names was erased still counts, for every request in
   the list, and however the snapshots are renamed, provided their order stays. If its sign goes in
   some other way, it counts for a request whose search saw it, while the snapshots keep their names.
