@@ -198,9 +198,9 @@ Proved about the review:
   version from a copy or a reused name, and following no new version in an incomplete search.
   **A name that's reused in the very next snapshot counts as a version unless a move shows,** so another
   customer's file can be proposed.
-- Tracing never takes that record away or adds to it, though a known path overrides it. That no new item
-  is listed as such an item's link or version is checked on every call. Noticing a return, and which
-  links and versions had been followed by then, are only tested.
+- Once an item's return is on record, tracing doesn't change which of its links and versions count, unless
+  a known path covers it. That no new item is proposed as its link or version is checked on every call.
+  Noticing a return, and which links and versions had been followed by then, are only tested.
 - `approve` takes exactly the traced items up to `--up-to`, and changes no item that's already decided.
   It does nothing if it would take one that's on record as proposed since the last printed report.
   Keeping that record is only tested.
