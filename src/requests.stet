@@ -270,7 +270,7 @@ pub spec fn approves_nothing(before: [Item], after: [Item]) -> Bool {
 
 pub spec fn may_go(item: Item) -> Bool { item.decision is :erase and not item.is_retained() }
 
-// Rule 16: an item that had come back has no more ties to lead by, and no new item's clue leads
+// Rule 11: an item that had come back has no more ties to lead by, and no new item's clue leads
 // from it. A known path is all that changes that.
 pub spec fn keeps_returns(before: [Item], after: [Item]) -> Bool {
   before.size <= after.size and every at, item in after {
