@@ -51,6 +51,11 @@ pub fn mark_file(path: Str, value: Str) {
   expect FileControl.set_attribute(file.handle, "user.retention", value) is :done
 }
 
+// Gives a folder a group that would cost it its set-group-ID bit, so that it can't be unlocked.
+pub fn give_away(path: Str) {
+  file_details.set_metadata(io.Folder.open_to_edit(at(path)), mode: 0o2555, group: 7)
+}
+
 pub fn set_modified(path: Str, timestamp: Str) {
   moment = time.parse(timestamp) else panic("it's in RFC 3339")
   modified = FileTime.from_seconds(moment.seconds(), 0)

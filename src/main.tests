@@ -3,11 +3,12 @@ import file_details
 import sim
 import system
 import time
-import unix { FileControl }
 import server/scenarios {
   CommandResult, check_concurrent, main_host, read_file, run_command, start_command, write_file,
 }
-import ./backups { at, make_files, mark_file, mark_folder, picture, seal, set_modified, without }
+import ./backups {
+  at, give_away, make_files, mark_file, mark_folder, picture, seal, set_modified, without,
+}
 import ./standing_list
 
 // The contract began as a scan, was renamed and then changed. The mail has a copy of it.
@@ -248,8 +249,7 @@ test "a file's own reason comes first, and then the nearest folder's" with scena
   with_backups(files, () => {
     on_disk(() => {
       for folder in ["b/day1", "b/day1/k/bills", "b/day2/k"] { mark_folder(folder, folder) }
-      file = io.open_to_write("b/day1/k/bills/c")
-      expect FileControl.set_attribute(file.handle, "user.retention", "own") is :done
+      mark_file("b/day1/k/bills/c", "own")
     })
 
     lines = tool("trace K k --series b").stdout.lines()
@@ -436,7 +436,7 @@ test "a link that's made during the erasure is noticed" with scenarios {
 
     // The link has to be remembered even if the snapshot then expires.
     if each(false, true) {
-      main_host().edit_disk(disk => { disk.ignores_modes = true })
+      ignore_modes()
       on_disk(() => io.remove_tree("b/day2"))
     }
 
@@ -449,10 +449,7 @@ test "a snapshot that's moved away during the erasure keeps its file from being 
     with scenarios {
   set_time_limit(300s)
   with_two_days_approved(_ => {
-    _ = erase_while(each(1..=most_operations), _ => on_disk(() => {
-      main_host().edit_disk(disk => { disk.ignores_modes = true })
-      io.rename("b/day2", "archive")
-    }))
+    _ = erase_while(each(1..=most_operations), _ => move_away("b/day2"))
 
     expect tool("erase K --series b").stdout.contains("k/a: fully removed")
       == not is_on_disk("archive/k/a")
@@ -467,8 +464,13 @@ fn erase_until(last: Str) {
   _ = process.wait_for_exit(1m)
 }
 
+// Lets the test change read-only folders, as root could. That holds for the tool too.
+fn ignore_modes(is_on: Bool = true) {
+  main_host().edit_disk(disk => { disk.ignores_modes = is_on })
+}
+
 fn move_away(path: Str, to: Str = "archive") {
-  main_host().edit_disk(disk => { disk.ignores_modes = true })
+  ignore_modes()
   on_disk(() => io.rename(at(path), at(to)))
 }
 
@@ -564,14 +566,11 @@ test "a file that outlasted its erasure and was moved away isn't called removed"
       restore(["b/day1/k one", "b/day2/other two"])
       expect outcome("trace K --series b") == (0, "K: 1 approved, not yet removed")
     } else {
-      on_disk(
-        () => file_details.set_metadata(io.Folder.open_to_edit("b/day1"), mode: 0o2555, group: 7)
-      )
+      on_disk(() => give_away("b/day1"))
       expect outcome("erase K --series b") == (1, "K: 1 approved, not yet removed")
     }
 
-    main_host().edit_disk(disk => { disk.ignores_modes = true })
-    on_disk(() => io.rename("b/day1", "archive"))
+    move_away("b/day1")
     expect outcome("erase K --series b") == (0, "K: 1 no longer found")
     expect tool("report K").stdout.contains("in none of the searched snapshots\n")
   })
@@ -628,15 +627,8 @@ test "a repeat needs no hard links, and leaves anything new for review" with sce
 test "a repeat in a single tree honors a new mark, and two requests for one file" with scenarios {
   with_backups(three_days, () => {
     review_three_days()
-    for command in [
-      "trace L mail --series b",
-      "decide L erase 1-2",
-      "erase L --series b",
-      "erase K --series b",
-    ] {
-      expect tool(command).exit_code < 2
-    }
-
+    run_all(["trace L mail --series b", "decide L erase 1-2"])
+    run_all(["erase L --series b", "erase K --series b"])
     restore(three_days)
     before = backup()
     expect tool("retain k/17/invoice --reason HGB").exit_code == 0
@@ -678,11 +670,14 @@ fn with_copied_scan_traced(scene: fn()) {
   })
 }
 
-// Returns each item's heading in the report, with the line that says how it was found.
-fn explained() -> List<Text> {
+// Returns the lines of each item in K's report.
+fn report_entries() -> List<List<Text>> {
   parts = tool("report K").stdout.split_text("\n\n").list()
-  parts[1..parts.size - 1].map(part => "{part.lines()[0]}, {part.lines()[1].trim()}")
+  parts[1..parts.size - 1].map(part => part.lines().map(line => copy line.trim()))
 }
+
+// Returns each item's heading in the report, with the line that says how it was found.
+fn explained() -> List<Text> { report_entries().map(lines => "{lines[0]}, {lines[1]}") }
 
 test "a flagged hard link is followed from an item that's to be erased" with scenarios {
   with_copied_scan_traced(() => {
@@ -793,13 +788,17 @@ test "erasing the sign of a move doesn't turn the next scan into a version" with
   })
 }
 
+fn put_list(saved: [u8]) {
+  on_disk(() => io.make_folders("list"))
+  write_file("list/list.json", saved)
+}
+
 // The release before ties wrote this for `copied_scan`, after `decide K erase 3` and `erase K`.
 const list_without_ties: [u8] = embed "golden/list-without-ties.json"
 
 test "an older list is put right at its next search, though the link is gone" with scenarios {
   with_backups(copied_scan.filter(line => not line.contains("anhang")), () => {
-    on_disk(() => io.make_folders("list"))
-    write_file("list/list.json", list_without_ties)
+    put_list(list_without_ties)
     expect outcome("report K")
       == (0, "K: 1 proposed for erasure; 1 flagged for review; 1 still there under another name")
     expect tool("trace K --series b").exit_code == 0
@@ -857,10 +856,8 @@ test "a move still counts after a kill, a power cut or a failing disk" with scen
 test "a move still counts if the erasure couldn't read the scans" with scenarios {
   with_backups(moved_scan, () => {
     run_all(["trace K kunden/17 --series b", "approve K --up-to 2"])
-    unread = at("b/2026-01-{each("02", "03")}{each("", "/inbox", "/inbox/scan.pdf")}")
-    on_disk(() => file_details.chmod(unread, 0))
-    expect tool("erase K --series b").exit_code == 1
-    on_disk(() => file_details.chmod(unread, 0o555))
+    unread = "b/2026-01-{each("02", "03")}{each("", "/inbox", "/inbox/scan.pdf")}"
+    expect outcome_without(unread, "erase K --series b").0 == 1
     run_all(["decide K erase 2", "trace K --series b"])
     expect explained()[2..] == draft_and_stranger
   })
@@ -906,8 +903,7 @@ const list_with_a_move: [u8] = embed "golden/list-with-a-move.json"
 
 test "an older list's move counts for every request, and under new names" with scenarios {
   with_backups([rotating[0], rotating[2], "b/weekly.0/kunden/18/b.pdf mine"], () => {
-    on_disk(() => io.make_folders("list"))
-    write_file("list/list.json", list_with_a_move)
+    put_list(list_with_a_move)
     if each(false, true) { rotate() }
     expect tool("trace K --series b").exit_code == 0
     expect explained()[2]
@@ -1204,15 +1200,9 @@ fn Officer.new(days: [[Stored?; 4]; 3], exported: Stored) -> Officer {
 
 // Returns the backups and the name outside, as `make_files` takes them.
 fn Officer.files(self) -> List<Text> {
-  var lines = List<Text>(), first_names = Map<Stored, Text>()
-  for name in @all {
-    first = first_names.get_or_insert(name.file, name.path)
-    source = if first == name.path { "x".repeat(name.file.size) } else { "= b/{first}" }
-    lines.push("b/{name.path} {source}")
-  }
-
-  if first_names.get(@exported) is some(first) { lines.push("export = b/{first}") }
-  lines
+  lines = files_at(@all.map(name => "b/{name.path}"), @all.map(name => name.file))
+  first = @all.first_where(name => name.file == @exported) else return lines
+  lines + ["export = b/{first.path}"]
 }
 
 fn Officer.search(edit self) {
@@ -1252,11 +1242,10 @@ fn Officer.retain(edit self, spot: Spot, last_day: Int) {
 
 // Returns the report's items, each with its status.
 fn listed_items() -> List<(Listed, Text)> {
-  parts = tool("report K").stdout.split_text("\n\n").list()
-  parts[1..parts.size - 1].map(part => {
-    [_, path, ..] = part.words().list() else panic("an item has a heading")
-    size = part.lines()[2].trim().cut(' ').0.to_int() else panic("its third line has its size")
-    ((copy path.trim_suffix(":"), size), copy part.lines()[0].cut_text(": ").1 else "")
+  report_entries().map(lines => {
+    [_, path, ..] = lines[0].words().list() else panic("an item has a heading")
+    size = lines[2].cut(' ').0.to_int() else panic("its third line has its size")
+    ((copy path.trim_suffix(":"), size), copy lines[0].cut_text(": ").1 else "")
   })
 }
 
@@ -1391,7 +1380,10 @@ table Scope | options: Str            | tops: Str {
 }
 
 type Scopes = List<Scope> where 3 <= it.size <= 6
-const scattered = ["b/day2/k", "b/day2/scan", "b/stray", "b/lost+found/7", "m/jan/k"]
+
+const scattered: List<Text> = [
+  "b/day1/k", "b/day2/k", "b/day2/scan", "b/stray", "b/lost+found/7", "m/jan/k",
+]
 
 // Returns the inodes of the files that a search of this scope finds for an item.
 fn Scope.files_of(self, item: Listed) -> List<Int> {
@@ -1412,16 +1404,7 @@ test "whichever folders are searched, no file that has a name is called gone" (
   scopes: Scopes,
 ) with scenarios {
   set_time_limit(120s)
-  var lines: List<Text> = ["b/day1/k x"], first_names = Map<Stored, Text>()
-  first_names[:x1] = "b/day1/k"
-  for position, path in scattered {
-    first = first_names.get_or_insert(files[position], path)
-    lines.push(
-      "{path} {if first == path { "x".repeat(files[position].size) } else { "= {first}" }}"
-    )
-  }
-
-  with_backups(lines, () => {
+  with_backups(files_at(scattered, [Stored.x1] + files[..]), () => {
     run_all(["trace K k --series b"])
     var found = Map.of(listed_items(), ((item, _)) => (item, Scope.series.files_of(item)))
     for scope in scopes {
@@ -1461,7 +1444,7 @@ test "an item is fully removed just if erasures took the last name of each of it
   paths = List.filled_by(6, position => "b/{name_at(position)}")
   with_backups(files_at(paths, files) + ["b/day3/other"], () => {
     run_all(["trace K k --series b"])
-    main_host().edit_disk(disk => { disk.ignores_modes = true })
+    ignore_modes()
     var files_of = Map<Listed, Set<Stored>>(), erased = Set<Stored>(), has_expired = false
     for position, file in files {
       files_of.get_or_insert(("k/{position % 2}", file.size), Set()).add(file)
@@ -1559,9 +1542,7 @@ test "that holds if a part of the marked folder can't be read" (files: [Stored; 
   with_backups(files_at(shelved, files), () => {
     run_all(["trace K k archive f --series b", "approve K --up-to 6"])
     on_disk(() => mark_folder(Shelf.bills.path, "AO"))
-    on_disk(() => file_details.chmod(at(Shelf.year.path), 0))
-    expect tool("erase K --series b").exit_code == 1
-    on_disk(() => file_details.chmod(at(Shelf.year.path), 0o555))
+    expect outcome_without(Shelf.year.path, "erase K --series b").0 == 1
     expect shelved_on_disk() == names_kept_by([:bills], files)
   })
 }
@@ -1780,7 +1761,7 @@ test "an item that isn't found goes by the last day on record" with scenarios {
   with_backups_in_2027(["b/day1/k one", "b/day2/other two"], () => {
     run_all(["retain k --reason AO --until 2027-06-30", "trace K k --series b", "decide K erase 1"])
     move_away("b/day1")
-    main_host().edit_disk(disk => { disk.ignores_modes = false })
+    ignore_modes(false)
     run_all(["retain k --reason AO --until 2020-12-31"])
     expect outcome("trace K --series b") == (0, "K: 1 retained")
     set_clock("2027-07-01T12:00:00Z")
@@ -1913,12 +1894,8 @@ const list_without_periods: [u8] = embed "golden/list-without-periods.json"
 test "an older list's marks have no end, and a search gives an attribute its last day"
     with scenarios {
   with_backups_in_2027(["b/day1/k/a one", "b/day1/k/b two"], () => {
-    on_disk(() => {
-      mark_file("b/day1/k/b", "HGB until 2020-12-31")
-      io.make_folders("list")
-    })
-
-    write_file("list/list.json", list_without_periods)
+    on_disk(() => mark_file("b/day1/k/b", "HGB until 2020-12-31"))
+    put_list(list_without_periods)
     expect tool("report").stdout == "Marked for retention: k/a (AO)\nK: 2 retained\n"
     expect tool("due --on 9999-12-31") == CommandResult {}
     expect outcome("erase K --series b") == (1, "K: 1 proposed for erasure; 1 retained")
@@ -2053,11 +2030,6 @@ test "an empty folder that can't be removed is named, and the run goes on" with 
   })
 }
 
-// Gives a folder a group that would cost it its set-group-ID bit, so that it can't be unlocked.
-fn give_away(path: Str) {
-  file_details.set_metadata(io.Folder.open_to_edit(at(path)), mode: 0o2555, group: 7)
-}
-
 test "a folder that can't be unlocked changes no exit code while nothing in it is empty"
     with scenarios {
   with_backups(["b/day1/k/bills/a one", "b/day2/k/b two", "export = b/day2/k/b"], () => {
@@ -2147,7 +2119,7 @@ test "a file or a link that's put in a folder's way during the erasure stays" wi
     late = each("b/day1/k/a/late new", "b/day1/k/a new", "b/day1/k/a -> ../other")
     path = late.cut(' ').0
     _ = run_while(erase_with_folders, each(1..=most_operations), _ => on_disk(() => {
-      main_host().edit_disk(disk => { disk.ignores_modes = true })
+      ignore_modes()
       if path == "b/day1/k/a" { io.remove("b/day1/k/a") }
       make_files([late])
     })) else return
@@ -2351,8 +2323,7 @@ test "so a file that's restored to such a folder is retained" with scenarios {
   with_backups(["b/d1/k/a one", "b/d1/k/akte/"], () => {
     on_disk(() => mark_folder("b/d1/k/akte", "Klage"))
     run_all(["trace K k --series b", "approve K --up-to 1", erase_with_folders])
-    main_host().edit_disk(disk => { disk.ignores_modes = true })
-    on_disk(() => make_files(["b/d1/k/akte/b restored"]))
+    add_to_backup(["b/d1/k/akte/b restored"])
     expect outcome("repeat --series b") == (0, "K: 1 retained; 1 fully removed")
   })
 }
@@ -2465,7 +2436,7 @@ const filed_letter: List<Text> = [
 const letter_flagged = "K: 3 proposed for erasure; 1 flagged for review"
 
 fn add_to_backup(files: List<Text>) {
-  main_host().edit_disk(disk => { disk.ignores_modes = true })
+  ignore_modes()
   on_disk(() => make_files(files))
 }
 
@@ -2563,7 +2534,7 @@ const next_version: List<Text> = ["b/d5/scan edited", "b/d5/k = b/d4/k"]
 test "a restore, an expiry or the same file's return isn't a return in a new file" with scenarios {
   with_backups(edited_scan, () => {
     expect outcome("trace K k --series b") == (0, "K: 2 proposed for erasure")
-    main_host().edit_disk(disk => { disk.ignores_modes = true })
+    ignore_modes()
     match each(1..=3) {
       1 => restore(edited_scan)
       2 => on_disk(() => io.remove_tree("b/d2"))

@@ -25,10 +25,7 @@ fn tamper(tampering: Tampering) {
       io.remove("b/day1/k/a")
       make_files(["b/day1/k/a/inside new"])
     }
-    :mark => {
-      file = io.open_to_write("b/day1/k/a")
-      expect FileControl.set_attribute(file.handle, "user.retention", "HGB") is :done
-    }
+    :mark => mark_file("b/day1/k/a", "HGB")
   }
 
   Fs.ignores_modes = false

@@ -1,6 +1,6 @@
 import system { FakeDisk }
 import ./areas { NoSnapshots }
-import ./backups { at, make_files, seal }
+import ./backups { at, make_files, mark_file, seal }
 
 with Fs, Disk, FileInfo, FileControl = FakeDisk.new()
 
@@ -60,8 +60,7 @@ test "a file is read for its digest and its retention attribute" {
   expect reading_at("link")
     == Reading { contents: Contents { size: 3, digest: "symlink:{digest}" } }
 
-  file = io.open_to_write("backup/day1/a")
-  expect FileControl.set_attribute(file.handle, "user.retention", "§ 147 AO") is :done
+  mark_file("backup/day1/a", "§ 147 AO")
   expect reading_at("a")?.retention == Hold { reason: "§ 147 AO" }
 }
 
