@@ -488,7 +488,7 @@ test "a snapshot that's moved after a killed erasure has its files no longer fou
 
 test "wherever an erasure is killed, a file that's then moved away isn't called removed"
     with scenarios {
-  run_as_written()  // The tests above try these commands with damaged input.
+  run_as_written()  // Other tests try these commands with damaged input.
   set_time_limit(300s)
   with_backups(["b/day1/k/a one", "b/day2/k/a one", "b/day2/k/b two"], () => {
     run_all(["trace K k --series b", "approve K --up-to 2"])
@@ -515,7 +515,7 @@ test "two erasures at once, from one list or two, leave each folder as it was" w
 }
 
 test "a mark that's made during an erasure isn't lost" with scenarios {
-  run_as_written()  // The tests above try these commands with damaged input.
+  run_as_written()  // Other tests try these commands with damaged input.
   set_time_limit(300s)
   with_two_days_approved(_ => {
     _ = erase_while(each(1..=most_operations), _ => {
@@ -1010,7 +1010,8 @@ test "a search follows no new version, however late it meets a gap" with scenari
   })
 }
 
-test "the next complete search follows the version, and it counts from then on" with scenarios {
+test "a version that an incomplete search flagged is followed by the next, and counts for good"
+    with scenarios {
   with_backups(edited_copies, () => {
     run_all(["trace K k --series b", "decide K erase 2"])
     expect outcome_without("b/day2/other", "trace K --series b").0 == 1
@@ -1070,7 +1071,8 @@ test "an item that a repeat has proposed isn't approved until its report is prin
   })
 }
 
-test "only that request's report from a search, or a decision, ends the refusal" with scenarios {
+test "approve refuses an unread item until a search prints its report, or it's decided"
+    with scenarios {
   (commands, exit_code) = each(
     ("report K", 2),
     ("repeat --series b", 2),
@@ -1090,7 +1092,7 @@ test "only that request's report from a search, or a decision, ends the refusal"
   })
 }
 
-test "an item that was last read as retained isn't approved unseen either" with scenarios {
+test "an item that was last read as retained isn't approved unseen" with scenarios {
   with_backups(["b/day1/k/a one", "b/day1/k/b two"], () => {
     run_all(["retain k --reason AO", "trace K k --series b", "erase K --series b"])
     run_all(["release k", "repeat --series b"])
@@ -1100,7 +1102,7 @@ test "an item that was last read as retained isn't approved unseen either" with 
 
 test "whatever cuts a search short, no item is approved that its report didn't show"
     with scenarios {
-  run_as_written()  // The tests above try these commands with damaged input.
+  run_as_written()  // Other tests try these commands with damaged input.
   set_time_limit(300s)
   with_reply_flagged(() => {
     if each(false, true) { run_all(["repeat --series b"]) }
@@ -1345,8 +1347,11 @@ test "in any order of commands, just the approved names go, and the report is tr
 }
 
 // Drawn acts seldom retain an item and then wait, so these begin that way.
-test "that holds while a period ends" (days: [[Stored?; 4]; 3], spot: Spot, acts: Acts)
-    with scenarios {
+test "while a period ends, just the approved names go, and the report is true" (
+  days: [[Stored?; 4]; 3],
+  spot: Spot,
+  acts: Acts,
+) with scenarios {
   set_time_limit(120s)
   start: List<Act> = [:retain_until(spot, 0), :erase, :next_day]
   check_acts(Officer.new(days, :z1), start + acts)
@@ -1537,7 +1542,9 @@ test "just the files below marked folders outlast an erasure, under all of their
   })
 }
 
-test "that holds if a part of the marked folder can't be read" (files: [Stored; 6]) with scenarios {
+test "a marked folder keeps its files under all of their names, though a part can't be read" (
+  files: [Stored; 6],
+) with scenarios {
   set_time_limit(120s)
   with_backups(files_at(shelved, files), () => {
     run_all(["trace K k archive f --series b", "approve K --up-to 6"])
@@ -1744,7 +1751,7 @@ test "an incomplete search ends no retention by date" with scenarios {
   })
 }
 
-test "nor does one that meets its gap in a later request" with scenarios {
+test "a repeat ends no retention by date if it meets a gap in a later request" with scenarios {
   with_backups_in_2027(["b/day1/k one", "b/day1/l other"], () => {
     run_all(["retain k --reason AO --until 2027-06-30"])
     for name in ["k", "l"] {
@@ -1905,7 +1912,7 @@ test "an older list's marks have no end, and a search gives an attribute its las
 
 const with_folders = "--remove-empty-folders"
 
-// Returns the exit code and the last two lines of a command that's given the option.
+// Returns the exit code and the last two lines of a command with --remove-empty-folders.
 fn swept(arguments: Str) -> (Int, Text) {
   result = tool("{arguments} {with_folders}")
   (result.exit_code, result.stdout.lines().last_items(2).join("\n"))
@@ -1987,7 +1994,8 @@ test "a symbolic link keeps its folder, and the empty folder that it leads to st
   })
 }
 
-test "no other command takes the option, and the list doesn't remember it" with scenarios {
+test "only erase and repeat take --remove-empty-folders, and the list doesn't remember it"
+    with scenarios {
   with_backups(["b/day1/k/a one"], () => {
     run_all(["trace K k --series b", "approve K --up-to 1"])
     for command in [
@@ -2078,7 +2086,7 @@ fn with_one_file_approved(scene: fn([Text])) {
 fn customers_names_left() -> Size { customers_names.count(path => is_on_disk("b/{path}")) }
 
 test "after Ctrl-C, nothing goes but what's in the folder at hand" with scenarios {
-  run_as_written()  // The tests above try these commands with damaged input.
+  run_as_written()  // Other tests try these commands with damaged input.
   set_time_limit(300s)
   with_one_file_approved(expected => {
     (exit_code, left_then) = run_while(erase_with_folders, each(1..=most_operations), process => {
@@ -2112,7 +2120,7 @@ test "after a kill, a power cut or a failing disk, erasing again takes the folde
 }
 
 test "a file or a link that's put in a folder's way during the erasure stays" with scenarios {
-  run_as_written()  // The tests above try these commands with damaged input.
+  run_as_written()  // Other tests try these commands with damaged input.
   set_time_limit(300s)
   with_backups(["b/day1/k/file one", "b/day1/k/a/", "b/day1/other/empty/"], () => {
     run_all(["trace K k --series b"])
@@ -2132,7 +2140,7 @@ test "a file or a link that's put in a folder's way during the erasure stays" wi
 
 test "two erasures at once, from two lists, remove the folders and restore the rest"
     with scenarios {
-  run_as_written()  // The tests above try these commands with damaged input.
+  run_as_written()  // Other tests try these commands with damaged input.
   set_time_limit(300s)
   with_one_file_approved(expected => {
     expect run_command("--list second trace L k --series b").exit_code == 0
@@ -2197,7 +2205,7 @@ fn names_below(top: Str) -> List<(Text, Bool)> {
   }))
 }
 
-// The ticket's rule: a folder goes if it's at or below a known path, and holds nothing but folders.
+// A folder goes if it's at or below a known path, and holds nothing but folders.
 fn folders_to_go(left: [(Text, Bool)], known: [Text]) -> List<Text> {
   left.filter_map(((name, is_folder)) => {
     parts = name.split('/').list()
@@ -2209,7 +2217,7 @@ fn folders_to_go(left: [(Text, Bool)], known: [Text]) -> List<Text> {
 }
 
 // b is erased with the option, and its twin c without.
-test "the option takes just the empty folders of the run's requests, and changes nothing else" (
+test "--remove-empty-folders takes just those of the run's requests, and changes nothing else" (
   fillings: [Filling; 12],
   approved: u8,
   is_repeat: Bool,
@@ -2278,7 +2286,8 @@ test "a scan from another day isn't taken for a version when the names end in a 
   })
 }
 
-test "nor is a copy of it, once the customer's scan is to be erased" with scenarios {
+test "deciding to erase a copy doesn't propose another day's scan when the names end in a time"
+    with scenarios {
   files: List<Text> = [
     "b/2026.01.01.0200/kunden/17/a.pdf mine",
     "b/2026.01.01.0200/inbox/scan.pdf mine",
@@ -2319,7 +2328,7 @@ test "an empty folder stays while user.retention holds on it or above it" with s
 
 fn kept_line(folder: Str) -> Text { "empty folder kept for retention: /here/{folder}" }
 
-test "so a file that's restored to such a folder is retained" with scenarios {
+test "a file that's restored to an empty folder with user.retention is retained" with scenarios {
   with_backups(["b/d1/k/a one", "b/d1/k/akte/"], () => {
     on_disk(() => mark_folder("b/d1/k/akte", "Klage"))
     run_all(["trace K k --series b", "approve K --up-to 1", erase_with_folders])
@@ -2376,8 +2385,9 @@ test "just the folders under an attribute that holds, and those above them, outl
   })
 }
 
-test "a folder stays if it gets the attribute before it's unlocked" with scenarios {
-  run_as_written()  // The tests above try these commands with damaged input.
+test "an empty folder stays if it gets user.retention before its parent is unlocked"
+    with scenarios {
+  run_as_written()  // Other tests try these commands with damaged input.
   set_time_limit(300s)
   with_backups(["b/day1/k/file one", "b/day1/k/a/"], () => {
     run_all(["trace K k --series b"])
@@ -2404,7 +2414,7 @@ test "a kept folder changes no exit code, even where it couldn't have been remov
   })
 }
 
-// test/identity.py has the cases for a disk that does.
+// test/identity.py has the cases for a disk that keeps birth times.
 test "on a disk that keeps no birth times, a touched file confirms nothing" with scenarios {
   with_backups(["b/d1/k one", "live/k = b/d1/k"], () => {
     run_all(["trace K k --series b", "approve K --up-to 1"])
@@ -2456,7 +2466,8 @@ test "a template doesn't lead to the next customer's letter" with scenarios {
   })
 }
 
-test "nor does it if the letters are copies" with scenarios {
+test "a template doesn't lead to the next customer's letter if the letters are copies"
+    with scenarios {
   files = letters("Dear").map(line => {
     line.replace("= b/d2/Neu.txt", "Dear 17").replace("= b/d5/Neu.txt", "Dear 18")
   })
@@ -2471,7 +2482,8 @@ test "nor does it if the letters are copies" with scenarios {
   })
 }
 
-test "nor does one that comes back after its erasure" with scenarios {
+test "a template that comes back after its erasure doesn't lead to the next customer's letter"
+    with scenarios {
   files = letters(each("", "Dear"))
   with_backups(files[..3], () => {
     run_all(["trace K kunden/17 --series b", "approve K --up-to 3", "erase K --series b"])
@@ -2549,7 +2561,7 @@ test "a restore, an expiry or the same file's return isn't a return in a new fil
   })
 }
 
-test "nor is a copy after a snapshot that can't be read, though its links have to wait"
+test "a copy after a snapshot that can't be read isn't a return, but its links have to wait"
     with scenarios {
   with_backups(edited_scan + next_version + ["b/d4/link = b/d4/scan"], () => {
     expect outcome_without(each("b/d3", "b/d3/scan"), "trace K k --series b")

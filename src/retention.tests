@@ -76,7 +76,7 @@ test "an attribute has a last day if it ends with one" {
     == Hold { reason, last_day: Date { year: 2020, month: 2, day: 29 } }
 }
 
-test "any other attribute has no end" {
+test "an attribute that doesn't end with a last day has no end" {
   value = each(
     "",
     "AO",

@@ -90,7 +90,7 @@ test "the folders at or below a path are found, and none through a symbolic link
   expect gaps.is_empty()
 }
 
-test "a folder that can't be listed is left out of those" {
+test "a folder that can't be listed is left out of the folders below a path" {
   make_files(["backup/day1/k/closed/a/file one", "backup/day1/k/open/file two"])
   file_details.chmod("backup/day1/k/closed", 0)
   var gaps = List<Text>()

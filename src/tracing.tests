@@ -732,7 +732,7 @@ test "erasing in stages proposes what erasing at the end would" (changes: Change
 }
 
 // Drawn histories seldom have a move with just one sign.
-test "erasing in stages does so for every history of two names and three days" {
+test "erasing in stages matches its model for every history of two names and three days" {
   history = List.filled_by(3, _ => {
     [each(Sketched.nothing, :x1, :y1), each(Sketched.nothing, :x2, :y2, :z1), :nothing, :nothing]
   })
