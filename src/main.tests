@@ -1,4 +1,5 @@
-// These tests run the real main on a simulated machine.
+// Helpers that run the real main on a simulated machine. The tests that use them are in scenes/,
+// with a file for each subject.
 import file_details
 import sim
 import system
@@ -10,25 +11,18 @@ import ./backups {
   at, give_away, make_files, mark_file, mark_folder, picture, seal, set_modified, without,
 }
 import ./standing_list
+import ./scenes/samples {
+  Stored, copied_scan, files_at, old_invoice, proposed_names, review_three_days, rotate, rotating,
+  three_days,
+}
 
-// The contract began as a scan, was renamed and then changed. The mail has a copy of it.
-const three_days: List<Text> = [
-  "b/day1/inbox/scan.pdf draft",
-  "b/day1/k/18/letter other",
-  "b/day2/k/17/contract = b/day1/inbox/scan.pdf",
-  "b/day2/k/17/invoice total",
-  "b/day2/k/18/letter = b/day1/k/18/letter",
-  "b/day3/k/17/contract signed",
-  "b/day3/k/17/invoice = b/day2/k/17/invoice",
-  "b/day3/k/18/letter = b/day1/k/18/letter",
-  "b/day3/mail signed",
-]
+// Setting the scene
 
-fn on_disk<R>(f: fn() -> R fails io.Error) -> R {
+pub fn on_disk<R>(f: fn() -> R fails io.Error) -> R {
   main_host().run_function(() => f() catch e { panic("{e}") })
 }
 
-fn with_backups(files: List<Text>, scene: fn()) {
+pub fn with_backups(files: List<Text>, scene: fn()) {
   scenarios.run(main, autostart: false, () => {
     on_disk(() => {
       make_files(files)
@@ -39,23 +33,166 @@ fn with_backups(files: List<Text>, scene: fn()) {
   })
 }
 
-fn tool(arguments: Str) -> CommandResult { run_command("--list list {arguments}") }
+pub fn set_clock(timestamp: Str) {
+  scenarios.move_clock((time.parse(timestamp) else panic("it's in RFC 3339")) - Clock.now())
+}
+
+pub fn with_backups_in_2027(files: List<Text>, scene: fn()) {
+  with_backups(files, () => {
+    set_clock("2027-01-07T12:00:00Z")
+    scene()
+  })
+}
+
+// Running the tool
+
+pub fn tool(arguments: Str) -> CommandResult { run_command("--list list {arguments}") }
 
 // Returns the exit code and the report's last line.
-fn outcome(arguments: Str) -> (Int, Text) {
+pub fn outcome(arguments: Str) -> (Int, Text) {
   result = tool(arguments)
   (result.exit_code, result.stdout.lines().last() else result.stderr)
 }
 
-fn headings(report: Str) -> List<Text> {
+// Runs a command while `path` can't be read.
+pub fn outcome_without(path: Str, arguments: Str) -> (Int, Text) {
+  on_disk(() => file_details.chmod(at(path), 0))
+  result = outcome(arguments)
+  on_disk(() => file_details.chmod(at(path), 0o555))
+  result
+}
+
+pub fn run_all(commands: List<Text>) {
+  for command in commands { expect tool(command).exit_code < 2 }
+}
+
+pub const new_list = "started a new standing list, with no earlier requests or marks\n"
+
+pub fn refused(message: Str) -> CommandResult {
+  CommandResult { exit_code: 2, stderr: "erase-snapshots: {message}\n" }
+}
+
+pub fn refused_as_unread(items: Str) -> CommandResult {
+  refused(
+    "nothing was approved. Run `trace` and read what has been proposed since the last report: {items}"
+  )
+}
+
+pub fn due(lines: List<Text>) -> CommandResult {
+  CommandResult { exit_code: 1, stdout: "{lines.join("\n")}\n" }
+}
+
+// Interrupting it
+
+pub const most_operations = 200
+
+// Erases, and calls `meanwhile` just before one of the erasure's file operations. Returns none if
+// the erasure ended before that one.
+pub fn erase_while(operation: Int, meanwhile: concurrent fn(scenarios.HostProcess)) -> Int? {
+  (try run_while("erase K --series b", operation, meanwhile)).0
+}
+
+// The same for any command, with `meanwhile`'s result beside the exit code.
+pub fn run_while<R: Owned>(
+  arguments: Str,
+  operation: Int,
+  meanwhile: concurrent fn(scenarios.HostProcess) -> R,
+) -> (Int, R)? {
+  process = start_command("--list list {arguments}")
+  (exit_code, met) = sim.pause_at_file_operation(
+    operation,
+    1m,
+    () => process.wait_for_exit(1h),
+    _ => meanwhile(process),
+  )
+  if operation == most_operations { expect met is none }  // So no operation was left out.
+  (try exit_code, try met)
+}
+
+// Kills an erasure once it has removed the name `last`.
+pub fn erase_until(last: Str) {
+  process = start_command("--list list erase K --series b")
+  while is_on_disk(last) and process.exit_code() is none { scenarios.wait(1ms) }
+  process.signal(:kill)
+  _ = process.wait_for_exit(1m)
+}
+
+// Reading a report
+
+pub fn headings(report: Str) -> List<Text> {
   report.lines().filter(line => line.get(0) is some('1'..='9')).map(line => copy line)
 }
 
-const new_list = "started a new standing list, with no earlier requests or marks\n"
-
-fn refused(message: Str) -> CommandResult {
-  CommandResult { exit_code: 2, stderr: "erase-snapshots: {message}\n" }
+// Returns the lines of each item in K's report.
+pub fn report_entries() -> List<List<Text>> {
+  parts = tool("report K").stdout.split_text("\n\n").list()
+  parts[1..parts.size - 1].map(part => part.lines().map(line => copy line.trim()))
 }
+
+// Returns each item's heading in the report, with the line that says how it was found.
+pub fn explained() -> List<Text> { report_entries().map(lines => "{lines[0]}, {lines[1]}") }
+
+// An item's path and size.
+pub type Listed = (Text, Int)
+
+// Returns the report's items, each with its status.
+pub fn listed_items() -> List<(Listed, Text)> {
+  report_entries().map(lines => {
+    [_, path, ..] = lines[0].words().list() else panic("an item has a heading")
+    size = lines[2].cut(' ').0.to_int() else panic("its third line has its size")
+    ((copy path.trim_suffix(":"), size), copy lines[0].cut_text(": ").1 else "")
+  })
+}
+
+// Returns the report's lines about retention.
+pub fn retention_lines() -> List<Text> {
+  tool("report K").stdout
+    .lines()
+    .filter(line => line.contains("retention"))
+    .map(line => copy line.trim())
+}
+
+// Looking at the disk
+
+pub fn backup() -> List<Text> { on_disk(() => picture("b")) }
+
+pub fn is_on_disk(path: Str) -> Bool { on_disk(() => io.exists(at(path))) }
+
+pub fn saved_request() -> requests.Request {
+  on_disk(() => standing_list.load("list") catch e { panic("{e}") }).requests[0]
+}
+
+// Changing the backups
+
+// Lets the test change read-only folders, as root could. That holds for the tool too.
+pub fn ignore_modes(is_on: Bool = true) {
+  main_host().edit_disk(disk => { disk.ignores_modes = is_on })
+}
+
+pub fn add_to_backup(files: List<Text>) {
+  ignore_modes()
+  on_disk(() => make_files(files))
+}
+
+pub fn move_away(path: Str, to: Str = "archive") {
+  ignore_modes()
+  on_disk(() => io.rename(at(path), at(to)))
+}
+
+// Replaces the backups with new files, as a restore from tape does.
+pub fn restore(files: List<Text>) {
+  on_disk(() => {
+    for entry in io.walk("b", _ => true) {
+      if entry.stat.kind is :folder { file_details.chmod(entry.path, 0o755) }
+    }
+
+    io.remove_tree("b")
+    make_files(files)
+    seal("b")
+  })
+}
+
+// Tests
 
 test "a trace lists the files for review, and the report repeats it" with scenarios {
   with_backups(three_days, () => {
@@ -159,23 +296,6 @@ test "two reviewers at once lose no decision or mark" with scenarios {
       reads: ["--list list report"],
     )
   })
-}
-
-const proposed_names: List<Text> = [
-  "day1/inbox/scan.pdf",
-  "day2/k/17/contract",
-  "day2/k/17/invoice",
-  "day3/k/17/contract",
-  "day3/k/17/invoice",
-]
-
-fn backup() -> List<Text> { on_disk(() => picture("b")) }
-
-// Approves items 1 to 4, and keeps the copy in the mail.
-fn review_three_days() {
-  for command in ["trace K k/17 --series b", "approve K --up-to 5", "decide K keep 5"] {
-    expect tool(command).exit_code == 0
-  }
 }
 
 test "only what's approved is removed, and all else is as it was" with scenarios {
@@ -360,12 +480,6 @@ fn with_two_days_approved(scene: fn([Text])) {
   })
 }
 
-fn is_on_disk(path: Str) -> Bool { on_disk(() => io.exists(at(path))) }
-
-fn saved_request() -> requests.Request {
-  on_disk(() => standing_list.load("list") catch e { panic("{e}") }).requests[0]
-}
-
 // If the last erasure removed k/a but couldn't save that, the next can't tell where it went.
 fn expect_erasure_finishes() {
   is_gone = not is_on_disk("b/day1/k/a") and not is_on_disk("b/day2/k/a")
@@ -391,31 +505,6 @@ test "after a kill, a power cut or a failing disk, erasing again finishes the jo
     main_host().start()
     expect backup() == expected
   })
-}
-
-const most_operations = 200
-
-// Erases, and calls `meanwhile` just before one of the erasure's file operations. Returns none if
-// the erasure ended before that one.
-fn erase_while(operation: Int, meanwhile: concurrent fn(scenarios.HostProcess)) -> Int? {
-  (try run_while("erase K --series b", operation, meanwhile)).0
-}
-
-// The same for any command, with `meanwhile`'s result beside the exit code.
-fn run_while<R: Owned>(
-  arguments: Str,
-  operation: Int,
-  meanwhile: concurrent fn(scenarios.HostProcess) -> R,
-) -> (Int, R)? {
-  process = start_command("--list list {arguments}")
-  (exit_code, met) = sim.pause_at_file_operation(
-    operation,
-    1m,
-    () => process.wait_for_exit(1h),
-    _ => meanwhile(process),
-  )
-  if operation == most_operations { expect met is none }  // So no operation was left out.
-  (try exit_code, try met)
 }
 
 test "Ctrl-C leaves no folder unlocked" with scenarios {
@@ -454,24 +543,6 @@ test "a snapshot that's moved away during the erasure keeps its file from being 
     expect tool("erase K --series b").stdout.contains("k/a: fully removed")
       == not is_on_disk("archive/k/a")
   })
-}
-
-// Kills an erasure once it has removed the name `last`.
-fn erase_until(last: Str) {
-  process = start_command("--list list erase K --series b")
-  while is_on_disk(last) and process.exit_code() is none { scenarios.wait(1ms) }
-  process.signal(:kill)
-  _ = process.wait_for_exit(1m)
-}
-
-// Lets the test change read-only folders, as root could. That holds for the tool too.
-fn ignore_modes(is_on: Bool = true) {
-  main_host().edit_disk(disk => { disk.ignores_modes = is_on })
-}
-
-fn move_away(path: Str, to: Str = "archive") {
-  ignore_modes()
-  on_disk(() => io.rename(at(path), at(to)))
 }
 
 test "a snapshot that's moved after a killed erasure has its files no longer found" with scenarios {
@@ -525,19 +596,6 @@ test "a mark that's made during an erasure isn't lost" with scenarios {
     scenarios.wait(1m)
     expect tool("report").stdout.lines()[1..]
       == ["Marked for retention: other (AO)", two_days_erased]
-  })
-}
-
-// Replaces the backups with new files, as a restore from tape does.
-fn restore(files: List<Text>) {
-  on_disk(() => {
-    for entry in io.walk("b", _ => true) {
-      if entry.stat.kind is :folder { file_details.chmod(entry.path, 0o755) }
-    }
-
-    io.remove_tree("b")
-    make_files(files)
-    seal("b")
   })
 }
 
@@ -654,14 +712,6 @@ test "each search reports just the marks that cover no file, once" with scenario
   })
 }
 
-// The contract is a copy of a scan, which has a draft before it and a hard link after it.
-const copied_scan: List<Text> = [
-  "b/2026-01-01/inbox/scan.pdf draft",
-  "b/2026-01-02/inbox/scan.pdf signed",
-  "b/2026-01-03/mail/anhang.pdf = b/2026-01-02/inbox/scan.pdf",
-  "b/2026-01-04/kunden/17/vertrag.pdf signed",
-]
-
 fn with_copied_scan_traced(scene: fn()) {
   with_backups(copied_scan, () => {
     expect outcome("trace K kunden/17 --series b")
@@ -669,15 +719,6 @@ fn with_copied_scan_traced(scene: fn()) {
     scene()
   })
 }
-
-// Returns the lines of each item in K's report.
-fn report_entries() -> List<List<Text>> {
-  parts = tool("report K").stdout.split_text("\n\n").list()
-  parts[1..parts.size - 1].map(part => part.lines().map(line => copy line.trim()))
-}
-
-// Returns each item's heading in the report, with the line that says how it was found.
-fn explained() -> List<Text> { report_entries().map(lines => "{lines[0]}, {lines[1]}") }
 
 test "a flagged hard link is followed from an item that's to be erased" with scenarios {
   with_copied_scan_traced(() => {
@@ -808,10 +849,6 @@ test "an older list is put right at its next search, though the link is gone" wi
   })
 }
 
-fn run_all(commands: List<Text>) {
-  for command in commands { expect tool(command).exit_code < 2 }
-}
-
 // The backups store a move as a copy. The signed scan became the contract, and the next customer's
 // scan took its name.
 const moved_scan: List<Text> = [
@@ -870,21 +907,6 @@ test "a move still counts after another request has erased its sign" with scenar
     run_all(["trace L kunden/18 --series b", "decide L erase 2"])
     expect outcome("trace L --series b")
       == (0, "L: 1 proposed for erasure; 2 flagged for review; 1 approved, not yet removed")
-  })
-}
-
-const rotating: List<Text> = [
-  "b/daily.1/inbox/scan.pdf mine",
-  "b/daily.0/kunden/17/a.pdf = b/daily.1/inbox/scan.pdf",
-  "b/daily.0/inbox/scan.pdf stranger",
-]
-
-// The nightly rotation, once a.pdf has been erased.
-fn rotate() {
-  on_disk(() => {
-    io.rename("b/daily.1", "b/daily.2")
-    io.rename("b/daily.0", "b/daily.1")
-    make_files(["b/daily.0/inbox/scan.pdf = b/daily.1/inbox/scan.pdf"])
   })
 }
 
@@ -953,14 +975,6 @@ const filed_scan: List<Text> = [
   "b/day2/ablage/a.pdf = b/day1/inbox/scan.pdf",
   "b/day2/inbox/scan.pdf stranger",
 ]
-
-// Runs a command while `path` can't be read.
-fn outcome_without(path: Str, arguments: Str) -> (Int, Text) {
-  on_disk(() => file_details.chmod(at(path), 0))
-  result = outcome(arguments)
-  on_disk(() => file_details.chmod(at(path), 0o555))
-  result
-}
 
 test "a stranger's scan isn't proposed while the sign of the move can't be read" with scenarios {
   with_backups(filed_scan, () => {
@@ -1043,12 +1057,6 @@ fn with_reply_flagged(scene: fn()) {
       == (0, "K: 2 proposed for erasure; 1 flagged for review; 1 approved, not yet removed")
     scene()
   })
-}
-
-fn refused_as_unread(items: Str) -> CommandResult {
-  refused(
-    "nothing was approved. Run `trace` and read what has been proposed since the last report: {items}"
-  )
 }
 
 test "an item that a repeat has proposed isn't approved until its report is printed"
@@ -1140,14 +1148,6 @@ table Spot | path: Str {
   top      | "scan"
 }
 
-// Files with the same size have the same contents.
-table Stored | size: Int {
-  x1         | 1
-  x2         | 1
-  y1         | 2
-  z1         | 3
-}
-
 type Act =
   | trace
   | approve(up_to: u8)
@@ -1163,9 +1163,6 @@ type Act =
 type DaysAhead = Int where -1 <= it <= 1
 type Acts = List<Act> where 6 <= it.size <= 12
 data Name { path: Text, spot: Spot, file: Stored }
-
-// An item's path and size.
-type Listed = (Text, Int)
 
 fn Name.item(self) -> Listed { (@spot.path, @file.size) }
 
@@ -1240,15 +1237,6 @@ fn Officer.retain(edit self, spot: Spot, last_day: Int) {
   run_all(["retain {spot.path} --reason HGB{until}"])
   @marked.retain(mark => mark.0 != spot)
   @marked.push((spot, last_day))
-}
-
-// Returns the report's items, each with its status.
-fn listed_items() -> List<(Listed, Text)> {
-  report_entries().map(lines => {
-    [_, path, ..] = lines[0].words().list() else panic("an item has a heading")
-    size = lines[2].cut(' ').0.to_int() else panic("its third line has its size")
-    ((copy path.trim_suffix(":"), size), copy lines[0].cut_text(": ").1 else "")
-  })
 }
 
 // Returns true if the item is traced and undecided, which a report doesn't say of a retained one.
@@ -1507,15 +1495,6 @@ const shelved: List<Text> = [
   "b/day2/f",
 ]
 
-// Returns these files at these paths, as `make_files` takes them.
-fn files_at(paths: [Text], files: [Stored]) -> List<Text> {
-  List.filled_by(paths.size, position => {
-    first = files.find(files[position]) else panic("it's one of them")
-    source = if first == position { "x".repeat(files[first].size) } else { "= {paths[first]}" }
-    "{paths[position]} {source}"
-  })
-}
-
 // Returns every name of the files that have one below these folders.
 fn names_kept_by(marked: [Shelf], files: [Stored; 6]) -> List<Text> {
   positions = List.filled_by(shelved.size, position => position)
@@ -1590,16 +1569,6 @@ test "a bad period is refused, and changes nothing" with scenarios {
   })
 }
 
-// Returns the report's lines about retention.
-fn retention_lines() -> List<Text> {
-  tool("report K").stdout
-    .lines()
-    .filter(line => line.contains("retention"))
-    .map(line => copy line.trim())
-}
-
-const old_invoice = "b/day1/kunden/17/rechnungen/a.pdf"
-
 test "a folder far above another name can outlast a pattern and a nearer folder" with scenarios {
   with_backups(["{old_invoice} total", "b/day1/recht/alt/a.pdf = {old_invoice}"], () => {
     on_disk(() => {
@@ -1666,17 +1635,6 @@ test "an item has the latest last day of its files" with scenarios {
     on_disk(() => set_modified("b/day{each(1..=3)}/k", "2025-06-01T12:00:00Z"))
     run_all(["retain k --reason AO --years 8", "trace K k --series b"])
     expect retention_lines() == ["marked for retention until 2033-12-31: AO"]
-  })
-}
-
-fn set_clock(timestamp: Str) {
-  scenarios.move_clock((time.parse(timestamp) else panic("it's in RFC 3339")) - Clock.now())
-}
-
-fn with_backups_in_2027(files: List<Text>, scene: fn()) {
-  with_backups(files, () => {
-    set_clock("2027-01-07T12:00:00Z")
-    scene()
   })
 }
 
@@ -1787,10 +1745,6 @@ test "a gap in a marked folder holds files back only through its last day" with 
     expect outcome_without("b/day1/bills/2025", "erase K --series b").0 == 1
     expect is_on_disk("b/day1/k") == is_kept
   })
-}
-
-fn due(lines: List<Text>) -> CommandResult {
-  CommandResult { exit_code: 1, stdout: "{lines.join("\n")}\n" }
 }
 
 test "one request is followed to the end of its period" with scenarios {
@@ -2444,11 +2398,6 @@ const filed_letter: List<Text> = [
 ]
 
 const letter_flagged = "K: 3 proposed for erasure; 1 flagged for review"
-
-fn add_to_backup(files: List<Text>) {
-  ignore_modes()
-  on_disk(() => make_files(files))
-}
 
 test "a template doesn't lead to the next customer's letter" with scenarios {
   with_backups(letters(each("", "Dear")) + filed_letter, () => {
