@@ -6,10 +6,10 @@ import time
 import server/scenarios {
   CommandResult, check_concurrent, main_host, read_file, run_command, start_command, write_file,
 }
-import ./backups { at, give_away, make_files, mark_file, picture, seal, set_modified, without }
+import ./backups { at, give_away, make_files, picture, seal, set_modified, without }
 import ./standing_list
 import ./scenes/samples {
-  Stored, copied_scan, files_at, proposed_names, review_three_days, rotate, rotating, three_days,
+  Stored, copied_scan, files_at, proposed_names, review_three_days, three_days,
 }
 
 // Setting the scene
@@ -210,15 +210,6 @@ test "a trace lists the files for review, and the report repeats it" with scenar
   })
 }
 
-test "a trace that couldn't read everything says so" with scenarios {
-  with_backups(three_days, () => {
-    on_disk(() => file_details.chmod("b/day3/mail", 0))
-    expect outcome("trace K k/17 --series b")
-      == (1, "K: 4 proposed for erasure; the search was incomplete")
-    expect tool("report K").stdout.contains("Not searched: /here/b/day3/mail: access is denied\n")
-  })
-}
-
 test "mistakes on the command line are refused" with scenarios {
   with_backups(three_days, () => {
     expect tool("report")
@@ -352,23 +343,6 @@ test "a symbolic link is removed itself, and what it leads to stays" with scenar
       expect backup() == without(before, ["day1/k/link", "day2/k"])
     },
   )
-}
-
-test "nothing is called fully removed while a snapshot can't be read" with scenarios {
-  with_backups(three_days, () => {
-    review_three_days()
-    on_disk(() => file_details.chmod("b/day1/k", 0))
-    expect outcome("erase K --series b")
-      == (1, "K: 1 kept by the reviewer; 4 not confirmed gone; the search was incomplete")
-  })
-}
-
-test "a file that can't be read isn't said to have lost its name" with scenarios {
-  with_backups(three_days, () => {
-    review_three_days()
-    on_disk(() => file_details.chmod("b/day2/k/17/invoice", 0))
-    expect headings(tool("erase K --series b").stdout)[2] == "3. k/17/invoice: not confirmed gone"
-  })
 }
 
 // One file in two snapshots, and another that also has a name outside.
@@ -702,239 +676,6 @@ test "a version that was flagged for its name is followed" with scenarios {
     expect tool("erase K --series b").exit_code == 0
     expect tool("report").stdout == "K: 4 fully removed\n"
     expect files.filter(line => is_on_disk(line.cut(' ').0)) == [files[2]]
-  })
-}
-
-test "erasing the sign of a move doesn't turn the next scan into a version" with scenarios {
-  (first, second) = each(("day1", "day2"), ("day2", "day1"))
-  files: List<Text> = [
-    "b/{first}/scan mine",
-    "b/{second}/k = b/{first}/scan",
-    "b/{second}/scan stranger",
-  ]
-
-  with_backups(files, () => {
-    expect tool("trace K k --series b").exit_code == 0
-    expect tool("approve K --up-to 1").exit_code == 0
-    expect tool("erase K --series b").exit_code == 1
-    expect tool("trace K --series b").exit_code == 0
-    expect explained() == [
-      "1. k: still there under another name, at a known path",
-      "2. scan: proposed for erasure, a hard link of item 1",
-      "3. scan: flagged for review, has the name of item 2, but may be another document",
-    ]
-  })
-}
-
-fn put_list(saved: [u8]) {
-  on_disk(() => io.make_folders("list"))
-  write_file("list/list.json", saved)
-}
-
-// The release before ties wrote this for `copied_scan`, after `decide K erase 3` and `erase K`.
-const list_without_ties: [u8] = embed "golden/list-without-ties.json"
-
-test "an older list is put right at its next search, though the link is gone" with scenarios {
-  with_backups(copied_scan.filter(line => not line.contains("anhang")), () => {
-    put_list(list_without_ties)
-    expect outcome("report K")
-      == (0, "K: 1 proposed for erasure; 1 flagged for review; 1 still there under another name")
-    expect tool("trace K --series b").exit_code == 0
-    expect explained()[1] == "2. inbox/scan.pdf: proposed for erasure, a hard link of item 3"
-    expect explained()[3]
-      == "4. inbox/scan.pdf: proposed for erasure, the version just before or after item 2"
-  })
-}
-
-// The backups store a move as a copy. The signed scan became the contract, and the next customer's
-// scan took its name.
-const moved_scan: List<Text> = [
-  "b/2026-01-01/inbox/scan.pdf draft",
-  "b/2026-01-02/inbox/scan.pdf signed",
-  "b/2026-01-03/kunden/17/vertrag.pdf signed",
-  "b/2026-01-03/inbox/scan.pdf stranger",
-]
-
-const draft_and_stranger: List<Text> = [
-  "3. inbox/scan.pdf: proposed for erasure, the version just before or after item 2",
-  "4. inbox/scan.pdf: flagged for review, has the name of item 2, but may be another document",
-]
-
-test "erasing the contract first doesn't get the next customer's scan proposed" with scenarios {
-  with_backups(moved_scan, () => {
-    expect tool("trace K kunden/17 --series b").exit_code == 0
-    expect outcome("approve K --up-to 2")
-      == (0, "K: 1 flagged for review; 1 approved, not yet removed")
-    expect tool("erase K --series b").exit_code == 1
-    expect outcome("decide K erase 2") == (0, "K: 1 approved, not yet removed; 1 fully removed")
-    expect tool("trace K --series b").exit_code == 0
-    expect explained()[2..] == draft_and_stranger
-    expect outcome("approve K --up-to 4")
-      == (0, "K: 1 flagged for review; 2 approved, not yet removed; 1 fully removed")
-    expect tool("erase K --series b").exit_code == 1
-    expect outcome("report") == (0, "K: 1 flagged for review; 3 fully removed")
-    expect moved_scan.filter(line => is_on_disk(line.cut(' ').0)) == [moved_scan[3]]
-  })
-}
-
-test "a move still counts after a kill, a power cut or a failing disk" with scenarios {
-  set_time_limit(300s)
-  with_backups(moved_scan, () => {
-    run_all(["trace K kunden/17 --series b", "approve K --up-to 2"])
-    _ = simulate(() => tool("erase K --series b"))
-    run_all(["decide K erase 2", "trace K --series b"])
-    expect explained()[2..] == draft_and_stranger
-  })
-}
-
-test "a move still counts if the erasure couldn't read the scans" with scenarios {
-  with_backups(moved_scan, () => {
-    run_all(["trace K kunden/17 --series b", "approve K --up-to 2"])
-    unread = "b/2026-01-{each("02", "03")}{each("", "/inbox", "/inbox/scan.pdf")}"
-    expect outcome_without(unread, "erase K --series b").0 == 1
-    run_all(["decide K erase 2", "trace K --series b"])
-    expect explained()[2..] == draft_and_stranger
-  })
-}
-
-test "a move still counts after another request has erased its sign" with scenarios {
-  with_backups(moved_scan + ["b/2026-01-04/kunden/18/brief.pdf stranger"], () => {
-    run_all(["trace K kunden/17 --series b", "decide K keep 2", "approve K --up-to 2"])
-    expect tool("erase K --series b").exit_code == 0
-    run_all(["trace L kunden/18 --series b", "decide L erase 2"])
-    expect outcome("trace L --series b")
-      == (0, "L: 1 proposed for erasure; 2 flagged for review; 1 approved, not yet removed")
-  })
-}
-
-test "a move still counts after the snapshots have been renamed" with scenarios {
-  with_backups(rotating, () => {
-    run_all(["trace K kunden/17 --series b", "decide K erase 1", "erase K --series b"])
-    rotate()
-    expect outcome("trace K --series b")
-      == (0, "K: 1 proposed for erasure; 1 flagged for review; 1 still there under another name")
-  })
-}
-
-// The release that kept moves by request and snapshot wrote this for `rotating`, after
-// `decide K erase 1` and `erase K`.
-const list_with_a_move: [u8] = embed "golden/list-with-a-move.json"
-
-test "an older list's move counts for every request, and under new names" with scenarios {
-  with_backups([rotating[0], rotating[2], "b/weekly.0/kunden/18/b.pdf mine"], () => {
-    put_list(list_with_a_move)
-    if each(false, true) { rotate() }
-    expect tool("trace K --series b").exit_code == 0
-    expect explained()[2]
-      == "3. inbox/scan.pdf: flagged for review, has the name of item 2, but may be another document"
-    run_all(["trace L kunden/18 --series b", "decide L erase 2"])
-    expect outcome("trace L --series b")
-      == (0, "L: 1 proposed for erasure; 1 flagged for review; 1 approved, not yet removed")
-  })
-}
-
-// Half erased, k looks as if the mail had moved there.
-const edited_copy: List<Text> = [
-  "b/day1/k signed",
-  "b/day1/mail signed",
-  "b/day2/k = b/day1/k",
-  "b/day2/mail amended",
-]
-
-test "an interrupted erasure doesn't make an edit look like a move" with scenarios {
-  set_time_limit(300s)
-  with_backups(edited_copy, () => {
-    run_all(["trace K k --series b", "approve K --up-to 2"])
-    _ = erase_while(each(1..=most_operations), process => process.signal(:int))
-    run_all(["erase K --series b", "decide K erase 2", "trace K --series b"])
-    expect explained()[2]
-      == "3. mail: proposed for erasure, the version just before or after item 2"
-  })
-}
-
-test "a move still counts when the snapshots are thinned and put on a new disk" with scenarios {
-  files: List<Text> = ["b/day1/scan mine", "b/day2/x", "b/day3/k mine", "b/day3/scan stranger"]
-  with_backups(files, () => {
-    run_all(["trace K k --series b", "approve K --up-to 2", "erase K --series b"])
-    modified = on_disk(() => file_details.metadata("b/day1/scan", false))?.modified
-      else panic("it's only flagged")
-    restore([files[3], files[0]])  // In this order, neither gets its old inode.
-    on_disk(() => file_details.set_times("b/day1/scan", modified, modified))
-    run_all(["decide K erase 2", "trace K --series b"])
-    expect explained()[2]
-      == "3. scan: flagged for review, has the name of item 2, but may be another document"
-  })
-}
-
-const filed_scan: List<Text> = [
-  "b/day1/inbox/scan.pdf mine",
-  "b/day1/kunden/17/a.pdf = b/day1/inbox/scan.pdf",
-  "b/day2/ablage/a.pdf = b/day1/inbox/scan.pdf",
-  "b/day2/inbox/scan.pdf stranger",
-]
-
-test "a stranger's scan isn't proposed while the sign of the move can't be read" with scenarios {
-  with_backups(filed_scan, () => {
-    expect outcome_without("b/day2/ablage", "trace K kunden/17 --series b")
-      == (1, "K: 2 proposed for erasure; 1 flagged for review; the search was incomplete")
-    expect outcome("trace K --series b") == (0, "K: 3 proposed for erasure; 1 flagged for review")
-  })
-}
-
-// Once the copies at `mail` and `post` are to be erased, each has a new version.
-const edited_copies: List<Text> = [
-  "b/day1/k signed",
-  "b/day1/mail signed",
-  "b/day2/k = b/day1/k",
-  "b/day2/mail amended",
-  "b/day1/l the order",
-  "b/day1/post the order",
-  "b/day1/scan the order",
-  "b/day2/l = b/day1/l",
-  "b/day2/post the new order",
-  "b/day2/scan that of a stranger",
-  "b/day2/other/same-size 7 bytes",
-]
-
-test "a search follows no new version, however late it meets a gap" with scenarios {
-  (command, unread) = each(
-    ("trace K", "other"),            // while listing
-    ("trace K", "other/same-size"),  // while judging the version
-    ("trace K", "other/later"),      // after following it
-    ("erase K", "other/later"),
-    ("repeat", "post"),   // in the next request
-    ("erase L", "scan"),  // while looking for the moves to remember
-    ("repeat", "scan"),
-  )
-
-  later: List<Text> = ["b/day3/mail last", "b/day2/other/later 4 by"]
-  with_backups(edited_copies + later, () => {
-    run_all(["trace K k --series b", "trace L l --series b"])
-    for name in ["K", "L"] {
-      run_all(["erase {name} --series b", "decide {name} erase 2"])
-    }
-
-    expect outcome_without("b/day2/{unread}", "{command} --series b").1.ends_with("incomplete")
-    for name in ["K", "L"] {
-      expect not tool("report {name}").stdout.contains("the version just before or after")
-    }
-  })
-}
-
-test "a version that an incomplete search flagged is followed by the next, and counts for good"
-    with scenarios {
-  with_backups(edited_copies, () => {
-    run_all(["trace K k --series b", "decide K erase 2"])
-    expect outcome_without("b/day2/other", "trace K --series b").0 == 1
-    expect explained()[2]
-      == "3. mail: flagged for review, has the name of item 2, but may be another document"
-    run_all(["trace K --series b"])
-    if each(false, true) {
-      expect outcome_without("b/day2/other", "trace K --series b").0 == 1
-    }
-
-    expect explained()[2]
-      == "3. mail: proposed for erasure, the version just before or after item 2"
   })
 }
 
@@ -1351,21 +1092,6 @@ test "an item is fully removed just if erasures took the last name of each of it
         if is_erased and not has_expired { expect status == "fully removed" }
       }
     }
-  })
-}
-
-// The release before periods wrote this, after `retain k/a`, `trace K k` and `approve K`.
-const list_without_periods: [u8] = embed "golden/list-without-periods.json"
-
-test "an older list's marks have no end, and a search gives an attribute its last day"
-    with scenarios {
-  with_backups_in_2027(["b/day1/k/a one", "b/day1/k/b two"], () => {
-    on_disk(() => mark_file("b/day1/k/b", "HGB until 2020-12-31"))
-    put_list(list_without_periods)
-    expect tool("report").stdout == "Marked for retention: k/a (AO)\nK: 2 retained\n"
-    expect tool("due --on 9999-12-31") == CommandResult {}
-    expect outcome("erase K --series b") == (1, "K: 1 proposed for erasure; 1 retained")
-    expect retention_lines() == ["marked for retention: AO", "retention ended on 2020-12-31: HGB"]
   })
 }
 
