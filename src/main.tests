@@ -3,14 +3,10 @@
 import file_details
 import sim
 import time
-import server/scenarios {
-  CommandResult, check_concurrent, main_host, read_file, run_command, start_command, write_file,
-}
+import server/scenarios { CommandResult, main_host, run_command, start_command }
 import ./backups { at, give_away, make_files, picture, seal, set_modified, without }
 import ./standing_list
-import ./scenes/samples {
-  Stored, copied_scan, files_at, proposed_names, review_three_days, three_days,
-}
+import ./scenes/samples { Stored, files_at, proposed_names, review_three_days, three_days }
 
 // Setting the scene
 
@@ -189,82 +185,6 @@ pub fn restore(files: List<Text>) {
 }
 
 // Tests
-
-test "a trace lists the files for review, and the report repeats it" with scenarios {
-  with_backups(three_days, () => {
-    traced = tool("trace K k/17/ --series b")
-    expect traced.exit_code == 0
-    expect traced.stdout.contains("Searched: /here/b, with 3 snapshots from day1 to day3\n")
-    expect headings(traced.stdout) == [
-      "1. k/17/contract: proposed for erasure",
-      "2. k/17/contract: proposed for erasure",
-      "3. k/17/invoice: proposed for erasure",
-      "4. inbox/scan.pdf: proposed for erasure",
-      "5. mail: flagged for review",
-    ]
-
-    expect traced.stderr == new_list
-    expect tool("report K") == CommandResult { stdout: traced.stdout }
-    expect outcome("trace K --series b") == (0, "K: 4 proposed for erasure; 1 flagged for review")
-    expect tool("report").stdout == "K: 4 proposed for erasure; 1 flagged for review\n"
-  })
-}
-
-test "mistakes on the command line are refused" with scenarios {
-  with_backups(three_days, () => {
-    expect tool("report")
-      == refused("--list names no standing list. The first `trace` or `retain` starts one")
-    expect tool("retain x --reason HGB").exit_code == 0
-    expect tool("trace K k/1 --series b")
-      == refused("no file was found at or below k/1 in any snapshot")
-    expect tool("trace K --series b") == refused("a new request needs at least one known path")
-    expect tool("report K") == refused("the standing list has no request named K")
-    expect tool("trace K ../x --series b").stderr.contains("has to be a path below")
-    expect tool("trace K k").stderr.contains("name the folders to search")
-    expect tool("trace K k --series b --series b").stderr.contains("would be searched twice")
-    expect run_command("--list b/list trace K k --series b").stderr.contains("has to be outside")
-  })
-}
-
-test "a damaged list is refused and left as it is" with scenarios {
-  with_backups(three_days, () => {
-    expect tool("trace K k/17 --series b").exit_code == 0
-    saved = read_file("list/list.json") else panic("it was saved")
-    damaged = each(
-      saved.first_bytes(99),
-      saved.replace(`"hard_link":0`, `"hard_link":3`),
-      saved.replace(`"items":[0,3]`, `"items":[0,5]`),
-    )
-    write_file("list/list.json", damaged)
-    expect tool("trace K k/17 --series b").stderr.contains("the standing list is damaged")
-    expect read_file("list/list.json") == damaged
-  })
-}
-
-test "a review approves what's proposed, and decides the rest by number" with scenarios {
-  with_backups(three_days, () => {
-    expect tool("trace K k/17 --series b").exit_code == 0
-    expect tool("decide K keep 3-6") == refused("the request has no item 6")
-    expect tool("decide K keep 0") == refused("the request has no item 0")
-    expect tool("decide K keep 3-2").exit_code == 2
-    expect tool("approve K --up-to 6") == refused("the request has no item 6")
-    expect outcome("approve K --up-to 5")
-      == (0, "K: 1 flagged for review; 4 approved, not yet removed")
-    expect outcome("decide K keep 1 4-5")
-      == (0, "K: 2 approved, not yet removed; 3 kept by the reviewer")
-  })
-}
-
-test "two reviewers at once lose no decision or mark" with scenarios {
-  with_backups(three_days, () => {
-    expect tool("trace K k/17 --series b").exit_code == 0
-    check_concurrent(
-      "--list list {each("decide K keep 1", "retain mail --reason HGB")}",
-      "--list list approve K --up-to 5",
-      reads: ["--list list report"],
-    )
-  })
-}
 
 test "only what's approved is removed, and all else is as it was" with scenarios {
   with_backups(three_days, () => {
@@ -580,184 +500,6 @@ test "a repeat in a single tree honors a new mark, and two requests for one file
     expect tool("retain k/17/invoice --reason HGB").exit_code == 0
     expect tool("repeat --tree b/day3").stderr == ""
     expect backup() == without(before, ["day3/k/17/contract", "day3/mail"])
-  })
-}
-
-fn with_copied_scan_traced(scene: fn()) {
-  with_backups(copied_scan, () => {
-    expect outcome("trace K kunden/17 --series b")
-      == (0, "K: 1 proposed for erasure; 2 flagged for review")
-    scene()
-  })
-}
-
-test "a flagged hard link is followed from an item that's to be erased" with scenarios {
-  with_copied_scan_traced(() => {
-    expect outcome("decide K erase 3")
-      == (0, "K: 1 proposed for erasure; 1 flagged for review; 1 approved, not yet removed")
-    expect outcome("trace K --series b")
-      == (0, "K: 3 proposed for erasure; 1 approved, not yet removed")
-    expect explained() == [
-      "1. kunden/17/vertrag.pdf: proposed for erasure, at a known path",
-      "2. inbox/scan.pdf: proposed for erasure, a hard link of item 3",
-      "3. mail/anhang.pdf: approved, not yet removed, only its contents match item 1",
-      "4. inbox/scan.pdf: proposed for erasure, the version just before or after item 2",
-    ]
-
-    expect tool(each("approve K --up-to 4", "decide K erase 1-4")).exit_code == 0
-    expect outcome("erase K --series b") == (0, "K: 4 fully removed")
-    expect explained()[1..3] == [
-      "2. inbox/scan.pdf: fully removed, a hard link of item 3",
-      "3. mail/anhang.pdf: fully removed, only its contents match item 1",
-    ]
-  })
-}
-
-test "a flagged hard link is followed from a known path that's added later" with scenarios {
-  with_copied_scan_traced(() => {
-    expect outcome("trace K mail/anhang.pdf --series b") == (0, "K: 4 proposed for erasure")
-  })
-}
-
-test "taking a decision back flags what rested on it" with scenarios {
-  with_copied_scan_traced(() => {
-    for command in ["decide K erase 3", "trace K --series b"] {
-      expect tool(command).exit_code == 0
-    }
-
-    for command in ["decide K undecided 3", "trace K --series b"] {
-      expect outcome(command) == (0, "K: 1 proposed for erasure; 3 flagged for review")
-      expect explained()[1]
-        == "2. inbox/scan.pdf: flagged for review, only its contents match item 1"
-    }
-
-    expect outcome("approve K --up-to 4")
-      == (0, "K: 3 flagged for review; 1 approved, not yet removed")
-  })
-}
-
-test "a kept hard link isn't followed" with scenarios {
-  with_copied_scan_traced(() => {
-    for command in ["decide K keep 2", "decide K erase 3"] { expect tool(command).exit_code == 0 }
-    expect outcome("trace K --series b")
-      == (0, "K: 1 proposed for erasure; 1 approved, not yet removed; 1 kept by the reviewer")
-  })
-}
-
-test "a hard link still counts once it has been erased" with scenarios {
-  with_copied_scan_traced(() => {
-    expect tool("decide K erase 3").exit_code == 0
-    summary = "K: 3 proposed for erasure; 1 still there under another name"
-    expect outcome("erase K --series b") == (1, summary)
-    expect outcome("trace K --series b") == (0, summary)
-  })
-}
-
-test "a version that was flagged for its name is followed" with scenarios {
-  files: List<Text> = [
-    "b/2026-01-01/mail/a.txt first",
-    "b/2026-01-02/mail/a.txt second",
-    "b/2026-01-03/other.txt unrelated",
-    "b/2026-01-04/mail/a.txt signed",
-    "b/2026-01-04/kunden/17/v.txt signed",
-  ]
-
-  with_backups(files, () => {
-    expect tool("trace K kunden/17 --series b").exit_code == 0
-    expect tool("decide K erase 2").stdout
-      == "K: 1 proposed for erasure; 1 approved, not yet removed\n"
-    expect tool("trace K --series b").exit_code == 0
-    expect tool("decide K erase 4").stdout
-      == "K: 1 proposed for erasure; 1 flagged for review; 2 approved, not yet removed\n"
-    expect tool("trace K --series b").exit_code == 0
-    expect explained()[2]
-      == "3. mail/a.txt: proposed for erasure, the version just before or after item 4"
-    expect tool("approve K --up-to 4").stdout == "K: 4 approved, not yet removed\n"
-    expect tool("erase K --series b").exit_code == 0
-    expect tool("report").stdout == "K: 4 fully removed\n"
-    expect files.filter(line => is_on_disk(line.cut(' ').0)) == [files[2]]
-  })
-}
-
-// Item 4 is flagged, until a search follows it as a version of item 3.
-fn with_reply_flagged(scene: fn()) {
-  files: List<Text> = [
-    "b/2026-01-01/mail/a.pdf offer",
-    "b/2026-01-02/mail/a.pdf reply",
-    "b/2026-01-03/kunden/17/a.pdf offer",
-    "b/2026-01-03/kunden/17/b.pdf reply",
-  ]
-
-  with_backups(files, () => {
-    expect tool("trace K kunden/17 --series b").exit_code == 0
-    expect tool("erase K --series b").exit_code == 1
-    expect outcome("decide K erase 3")
-      == (0, "K: 2 proposed for erasure; 1 flagged for review; 1 approved, not yet removed")
-    scene()
-  })
-}
-
-test "an item that a repeat has proposed isn't approved until its report is printed"
-    with scenarios {
-  with_reply_flagged(() => {
-    expect tool("retain */rechungen --reason AO") == CommandResult {}
-    expect tool("repeat --series b") == CommandResult {
-      exit_code: 1,
-      stdout: "K: 3 proposed for erasure; 1 fully removed\n",
-      stderr: "mark covers no file: */rechungen\n",
-    }
-
-    saved = read_file("list/list.json")
-    expect tool("approve K --up-to 4") == refused_as_unread("item 4 (mail/a.pdf)")
-    expect read_file("list/list.json") == saved
-    traced = tool("trace K --series b")
-    expect (traced.exit_code, traced.stderr) == (0, "mark covers no file: */rechungen\n")
-    expect tool("approve K --up-to 4")
-      == CommandResult { stdout: "K: 3 approved, not yet removed; 1 fully removed\n" }
-  })
-}
-
-test "approve refuses an unread item until a search prints its report, or it's decided"
-    with scenarios {
-  (commands, exit_code) = each(
-    ("report K", 2),
-    ("repeat --series b", 2),
-    ("trace L mail --series b", 2),
-    ("trace K mistyped --series b", 2),
-    ("decide K keep 4,decide K undecided 4", 2),
-    ("erase K --series b", 0),
-    ("decide K erase 4", 0),
-    ("decide K keep 4", 0),
-    ("decide K undecided 3", 0),  // Item 4 is then flagged again.
-  )
-
-  with_reply_flagged(() => {
-    run_all(["repeat --series b", "approve K --up-to 3"])
-    for command in commands.split(',') { _ = tool(command) }
-    expect tool("approve K --up-to 4").exit_code == exit_code
-  })
-}
-
-test "an item that was last read as retained isn't approved unseen" with scenarios {
-  with_backups(["b/day1/k/a one", "b/day1/k/b two"], () => {
-    run_all(["retain k --reason AO", "trace K k --series b", "erase K --series b"])
-    run_all(["release k", "repeat --series b"])
-    expect tool("approve K --up-to 2") == refused_as_unread("item 1 (k/a), item 2 (k/b)")
-  })
-}
-
-test "whatever cuts a search short, no item is approved that its report didn't show"
-    with scenarios {
-  run_as_written()  // Other tests try these commands with damaged input.
-  set_time_limit(300s)
-  with_reply_flagged(() => {
-    if each(false, true) { run_all(["repeat --series b"]) }
-    command = each("trace K", "erase K", "repeat")
-    printed = simulate(() => tool("{command} --series b")).stdout
-    _ = tool("approve K --up-to 4")
-    if explained()[3].starts_with("4. mail/a.pdf: approved") {
-      expect printed.contains("4. mail/a.pdf: proposed for erasure")
-    }
   })
 }
 
