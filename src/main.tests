@@ -53,6 +53,7 @@ pub fn outcome_without(path: Str, arguments: Str) -> (Int, Text) {
   result
 }
 
+// Runs commands that may leave work open, but mustn't be refused.
 pub fn run_all(commands: List<Text>) {
   for command in commands { expect tool(command).exit_code < 2 }
 }
@@ -69,6 +70,7 @@ pub fn refused_as_unread(items: Str) -> CommandResult {
   )
 }
 
+// What `due` answers when these items are due.
 pub fn due(lines: List<Text>) -> CommandResult {
   CommandResult { exit_code: 1, stdout: "{lines.join("\n")}\n" }
 }
@@ -115,7 +117,7 @@ pub fn headings(report: Str) -> List<Text> {
 }
 
 // Returns the lines of each item in K's report.
-pub fn report_entries() -> List<List<Text>> {
+fn report_entries() -> List<List<Text>> {
   parts = tool("report K").stdout.split_text("\n\n").list()
   parts[1..parts.size - 1].map(part => part.lines().map(line => copy line.trim()))
 }

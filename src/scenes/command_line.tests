@@ -1,6 +1,8 @@
-// Each command once, and the command lines and lists that are refused.
+// What the commands print, and the command lines and lists that are refused.
 import server/scenarios { CommandResult, read_file, run_command, write_file }
-import ../main { headings, new_list, outcome, refused, tool, with_backups }
+import ../main {
+  backup, headings, new_list, outcome, refused, tool, with_backups, with_backups_in_2027,
+}
 import ./samples { three_days }
 
 test "a trace lists the files for review, and the report repeats it" with scenarios {
@@ -20,6 +22,35 @@ test "a trace lists the files for review, and the report repeats it" with scenar
     expect tool("report K") == CommandResult { stdout: traced.stdout }
     expect outcome("trace K --series b") == (0, "K: 4 proposed for erasure; 1 flagged for review")
     expect tool("report").stdout == "K: 4 proposed for erasure; 1 flagged for review\n"
+  })
+}
+
+test "a tree is marked, traced and reviewed, and a repeat skips it, with no file removed"
+    with scenarios {
+  files: List<Text> = [
+    "b/kunden/17/brief.pdf letter",
+    "b/kunden/17/rechnungen/a.pdf invoice",
+    "b/mail/anhang.pdf letter",
+  ]
+
+  with_backups_in_2027(files, () => {
+    before = backup()
+    expect tool("retain */rechnungen --reason HGB --years 10") == CommandResult { stderr: new_list }
+    expect tool("trace K kunden/71 --tree b")
+      == refused("no file was found at or below kunden/71 in any snapshot")
+    expect tool("trace K kunden/17 --tree b").exit_code == 0
+    totals = "K: 1 proposed for erasure; 1 kept by the reviewer; 1 retained\n"
+    for (command, stdout) in [
+      ("decide K keep 1 3", "K: 2 kept by the reviewer; 1 retained\n"),
+      ("decide K undecided 1", totals[..]),
+      ("repeat --tree b", "K: skipped, since it has never been erased\n"),
+      ("release */rechnungen", ""),
+      ("report", totals[..]),
+    ] {
+      expect tool(command) == CommandResult { stdout }
+    }
+
+    expect backup() == before
   })
 }
 

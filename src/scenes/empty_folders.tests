@@ -9,7 +9,6 @@ import ../main {
 }
 
 const with_folders = "--remove-empty-folders"
-
 const erase_with_folders = "erase K --series b {with_folders}"
 
 // Returns the exit code and the last two lines of a command with --remove-empty-folders.
