@@ -1,4 +1,4 @@
-// The commands that search or report. `folder` is the standing list's.
+// The commands that search or report. `list_folder` holds the standing list.
 import io
 import time { Date }
 import ./areas { Area }
@@ -28,15 +28,15 @@ pub Refusal is Shown {
   }
 }
 
-pub fn trace(folder: Path, name: Str, typed_paths: [Text], areas: [Area]) -> Outcome {
+pub fn trace(list_folder: Path, name: Str, typed_paths: [Text], areas: [Area]) -> Outcome {
   claim before standing_list.save(_, saved) {
     every standing_list.load returned loaded { standing_list.approves_nothing(loaded, saved) }
   }
 
   paths = typed_paths.map(typed => names.parse(typed))
-  if not paths.is_empty() { standing_list.create_if_missing(folder) }
-  _lock = standing_list.lock(folder)
-  var list = standing_list.load(folder)
+  if not paths.is_empty() { standing_list.create_if_missing(list_folder) }
+  _lock = standing_list.lock(list_folder)
+  var list = standing_list.load(list_folder)
   if not list.requests.any(request => request.name == name) {
     if paths.is_empty() { fail Refusal.no_known_path }
     list.requests.push(Request.new(name))
@@ -59,14 +59,14 @@ pub fn trace(folder: Path, name: Str, typed_paths: [Text], areas: [Area]) -> Out
   findings.warn_of_unused(marks)
   findings.apply_to(edit list, (found, updated) => found.update(edit updated.requests[at], marks))
 
-  standing_list.save(folder, list)
-  print_for_review(folder, edit list, at)
+  standing_list.save(list_folder, list)
+  print_for_review(list_folder, edit list, at)
   if status.is_search_complete(list.requests[at]) { :done } else { :work_is_open }
 }
 
 // Prints the report on the request at `at`, after a search has been saved. Its items only count as
 // read once that has succeeded.
-pub fn print_for_review(folder: Path, edit list: StandingList, at: Size) {
+pub fn print_for_review(list_folder: Path, edit list: StandingList, at: Size) {
   claim before standing_list.save(_, saved) {
     io.write_stdout returned _ and standing_list.approves_nothing(old list, saved)
   }
@@ -74,11 +74,11 @@ pub fn print_for_review(folder: Path, edit list: StandingList, at: Size) {
   io.write_stdout(report.full(list.requests[at]))
   if list.requests[at].unread.is_empty() { return }
   list.requests[at].unread = Set()
-  standing_list.save(folder, list)
+  standing_list.save(list_folder, list)
 }
 
-pub fn show_report(folder: Path, name: Text?) {
-  list = standing_list.load(folder)
+pub fn show_report(list_folder: Path, name: Text?) {
+  list = standing_list.load(list_folder)
   if name is some(given) {
     return io.write_stdout(report.full(list.requests[list.position_of(given)]))
   }
@@ -87,10 +87,10 @@ pub fn show_report(folder: Path, name: Text?) {
 }
 
 // `day` is today unless it's given.
-pub fn show_due(folder: Path, day: Date?) -> Outcome {
+pub fn show_due(list_folder: Path, day: Date?) -> Outcome {
   claim never uses files except [standing_list.load]
 
-  list = standing_list.load(folder)
+  list = standing_list.load(list_folder)
   due = status.due_on(day else calendar.day_of(Clock.now()), list.requests)
   io.write_stdout(report.due(list.requests, due))
   if due.is_empty() { :done } else { :work_is_open }

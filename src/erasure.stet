@@ -1,4 +1,4 @@
-// Carries out what the reviewers have approved. `folder` is the standing list's.
+// Carries out what the reviewers have approved. `list_folder` holds the standing list.
 import io
 import sockets
 import time { Date }
@@ -21,38 +21,38 @@ import ./survey
 import ./unlocking
 
 // `with_folders` is the option --remove-empty-folders.
-pub fn erase(folder: Path, name: Str, areas: [Area], with_folders: Bool) -> Outcome {
+pub fn erase(list_folder: Path, name: Str, areas: [Area], with_folders: Bool) -> Outcome {
   claim if succeeds { last carry_out returned found and result == found.outcome }
   claim before carry_out(_, given, _, _, option) { is_as_saved(given) and option == with_folders }
   claim before carry_out(_, given, chosen, _, _) {
     every at in chosen { given.requests.get(at)?.name == name }
   }
 
-  _lock = standing_list.lock(folder)
-  var list = standing_list.load(folder)
+  _lock = standing_list.lock(list_folder)
+  var list = standing_list.load(list_folder)
   at = list.position_of(name)
   list.requests[at].is_standing = true
-  erased = carry_out(folder, edit list, [at], areas, with_folders)
-  commands.print_for_review(folder, edit list, at)
+  erased = carry_out(list_folder, edit list, [at], areas, with_folders)
+  commands.print_for_review(list_folder, edit list, at)
   if with_folders { io.write_stdout(report.folders_removed(erased.folders)) }
   erased.outcome
 }
 
 // Erases every standing request again, with one search.
-pub fn repeat(folder: Path, areas: [Area], with_folders: Bool) -> Outcome {
+pub fn repeat(list_folder: Path, areas: [Area], with_folders: Bool) -> Outcome {
   claim if succeeds { last carry_out returned found and result == found.outcome }
   claim before carry_out(_, given, _, _, option) { is_as_saved(given) and option == with_folders }
   claim before carry_out(_, given, chosen, _, _) {
     every at, request in given.requests { chosen.has(at) == request.is_standing }
   }
 
-  _lock = standing_list.lock(folder)
-  var list = standing_list.load(folder), standing = List<Size>()
+  _lock = standing_list.lock(list_folder)
+  var list = standing_list.load(list_folder), standing = List<Size>()
   for at, request in list.requests {
     if request.is_standing { standing.push(at) }
   }
 
-  erased = carry_out(folder, edit list, standing, areas, with_folders)
+  erased = carry_out(list_folder, edit list, standing, areas, with_folders)
   io.write_stdout(report.repeated(list.requests))
   if with_folders { io.write_stdout(report.folders_removed(erased.folders)) }
   erased.outcome
@@ -71,7 +71,7 @@ data Erased { outcome: Outcome, folders: Size }
 
 // Searches afresh, and removes what's approved in the requests at the positions `chosen`.
 fn carry_out(
-  folder: Path,
+  list_folder: Path,
   edit list: StandingList,
   chosen: [Size],
   areas: [Area],
@@ -117,15 +117,15 @@ fn carry_out(
   claim before standing_list.save(_, _) { remove_empty_folders never called }
 
   known_paths = chosen.flat_map(at => copy list.requests[at].known_paths)
-  unlocking.recover(folder, areas)
+  unlocking.recover(list_folder, areas)
   var findings = Findings.gather(areas, list)
   marks = Marks.new(list.marks)
   findings.warn_of_unused(marks)
   targets =
     findings.apply_to(edit list, (found, updated) => prepare(edit updated, chosen, edit found))
   for gap in findings.gaps { io.print_error("not searched: {gap}") }
-  standing_list.save(folder, list)
-  of_files = remove_all(folder, targets, edit findings, with_folders)
+  standing_list.save(list_folder, list)
+  of_files = remove_all(list_folder, targets, edit findings, with_folders)
   for at in chosen {
     // The prover can find this by itself, but only by a long search.
     invariant standing_list.approves_nothing(old list, list)
@@ -133,14 +133,20 @@ fn carry_out(
     findings.update(edit list.requests[at], marks)
   }
 
-  standing_list.save(folder, list)
+  standing_list.save(list_folder, list)
 
   // The removed files are on record by now, so nothing that happens here can change a status.
   var is_finished = of_files is :finished, folders: Size = 0
   if with_folders and of_files is not :stopped {
     snapshots = findings.catalog.snapshots
-    are_all_gone =
-      remove_empty_folders(folder, areas, snapshots, known_paths, findings.today(), edit folders)
+    are_all_gone = remove_empty_folders(
+      list_folder,
+      areas,
+      snapshots,
+      known_paths,
+      findings.today(),
+      edit folders,
+    )
     is_finished = is_finished and are_all_gone
   }
 
@@ -241,7 +247,7 @@ type Ending = finished | left_some | stopped
 // A signal stops it between two folders, so that neither is left unlocked. If `has_more_to_do`, so
 // does one that comes during the last folder, which would otherwise be lost.
 fn remove_all(
-  folder: Path,
+  list_folder: Path,
   targets: [Target],
   edit findings: Findings,
   has_more_to_do: Bool,
@@ -257,7 +263,7 @@ fn remove_all(
     for batch in plan.by_folder(targets) {
       if is_stopped(signals) { return Ending.stopped }
       for problem in removal.remove_batch(
-        folder,
+        list_folder,
         findings.areas,
         batch,
         edit findings.catalog,
@@ -275,7 +281,7 @@ fn remove_all(
 // Removes the empty folders at or below the known paths, and adds them to `count`. Returns false if
 // any may be left that isn't kept for retention. A signal stops it as it does `remove_all`.
 fn remove_empty_folders(
-  folder: Path,
+  list_folder: Path,
   areas: [Area],
   snapshots: [Snapshot],
   known_paths: [Text],
@@ -304,7 +310,7 @@ fn remove_empty_folders(
       if is_stopped(signals) { return false }
       snapshot = snapshots[siblings.snapshot]
       area = areas[snapshot.series]
-      sweep = removal.remove_empty(folder, area, snapshot.name, siblings, today)
+      sweep = removal.remove_empty(list_folder, area, snapshot.name, siblings, today)
       count += sweep.removed
       for path in sweep.retained {
         io.print_error("empty folder kept for retention: {names.show(path)}")

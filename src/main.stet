@@ -116,19 +116,21 @@ ListInBackups is Shown {
   }
 }
 
-fn open_area(path: Path, layout: Layout, list: Path) -> Area {
-  if io.is_within(list, path) { fail ListInBackups {} }
+fn open_area(path: Path, layout: Layout, list_folder: Path) -> Area {
+  if io.is_within(list_folder, path) { fail ListInBackups {} }
   Area.open(path, layout)
 }
 
-fn Where.open(self, list: Path) -> List<Area> {
+fn Where.open(self, list_folder: Path) -> List<Area> {
   var opened = List<Area>()
-  for folder in @series { opened.push(open_area(folder.path(), :series, list)) }
-  for folder in @tree { opened.push(open_area(folder.path(), :tree, list)) }
+  for folder in @series { opened.push(open_area(folder.path(), :series, list_folder)) }
+  for folder in @tree { opened.push(open_area(folder.path(), :tree, list_folder)) }
   opened
 }
 
-fn Erase.open(self, list: Path) -> List<Area> { Where { series: @series, tree: @tree }.open(list) }
+fn Erase.open(self, list_folder: Path) -> List<Area> {
+  Where { series: @series, tree: @tree }.open(list_folder)
+}
 
 fn Retain.period(self) -> Period {
   if @until is some(last_day) { return :until(last_day) }
@@ -136,23 +138,28 @@ fn Retain.period(self) -> Period {
 }
 
 fn run(options: Options) -> Outcome {
-  list = options.list.path()
-  if options.command is :trace(_, _, _) | :report(_) and unlocking.is_interrupted(list) {
+  list_folder = options.list.path()
+  if options.command is :trace(_, _, _) | :report(_) and unlocking.is_interrupted(list_folder) {
     io.print_error("a folder may be unlocked: an erasure is running, or has to be run again")
   }
 
   match options.command {
     :trace(request, paths, folders) =>
-      return commands.trace(list, request, paths, folders.open(list))
-    :report(request) => commands.show_report(list, request)
-    :decide(request, decision, items) => review.decide(list, request, decision, items)
-    :approve(request, approve) => review.approve(list, request, approve.up_to)
-    :erase(request, erase) =>
-      return erasure.erase(list, request, erase.open(list), erase.remove_empty_folders)
-    :repeat(erase) => return erasure.repeat(list, erase.open(list), erase.remove_empty_folders)
-    :retain(pattern, retain) => review.retain(list, pattern, retain.reason, retain.period())
-    :release(pattern) => review.release(list, pattern)
-    :due(due) => return commands.show_due(list, due.on)
+      return commands.trace(list_folder, request, paths, folders.open(list_folder))
+    :report(request) => commands.show_report(list_folder, request)
+    :decide(request, decision, items) => review.decide(list_folder, request, decision, items)
+    :approve(request, approve) => review.approve(list_folder, request, approve.up_to)
+    :erase(request, erase) => return erasure.erase(
+      list_folder,
+      request,
+      erase.open(list_folder),
+      erase.remove_empty_folders,
+    )
+    :repeat(erase) =>
+      return erasure.repeat(list_folder, erase.open(list_folder), erase.remove_empty_folders)
+    :retain(pattern, retain) => review.retain(list_folder, pattern, retain.reason, retain.period())
+    :release(pattern) => review.release(list_folder, pattern)
+    :due(due) => return commands.show_due(list_folder, due.on)
   }
 
   :done

@@ -13,7 +13,7 @@ import ./unlocking
 // Removes the names in one folder, and records that in the catalog. Returns a message for each
 // that couldn't be removed.
 pub fn remove_batch(
-  list: Path,
+  list_folder: Path,
   areas: [Area],
   batch: Batch,
   edit catalog: Catalog,
@@ -37,7 +37,7 @@ pub fn remove_batch(
   area = areas[snapshot.series]
   top = area.full_path(snapshot.name)
   var problems = List<Text>()
-  unlocking.with_unlocked(list, area, snapshot.name, batch.folder, folder => {
+  unlocking.with_unlocked(list_folder, area, snapshot.name, batch.folder, folder => {
     // A folder may have been marked since the search.
     new_mark = search.current_mark(area, snapshot.name, batch.folder) catch e {
       problems.push(search.problem(names.join(top, batch.folder), e))
@@ -141,7 +141,7 @@ pub data Sweep { removed: Size = 0, retained: List<Text> = [], problems: List<Te
 
 // Removes those of the folders that are empty, unless user.retention holds on them.
 pub fn remove_empty(
-  list: Path,
+  list_folder: Path,
   area: Area,
   snapshot: Str,
   siblings: Siblings,
@@ -192,7 +192,7 @@ pub fn remove_empty(
   if empty.is_empty() { return sweep }
 
   var failure: io.Error? = none
-  unlocking.with_unlocked(list, area, snapshot, siblings.parent, parent => {
+  unlocking.with_unlocked(list_folder, area, snapshot, siblings.parent, parent => {
     // A folder may have been marked while this one was being unlocked.
     above = search.current_mark(area, snapshot, siblings.parent) catch e {
       failure = e

@@ -1,4 +1,5 @@
-// The commands that record a decision or a mark. They touch only the standing list in `folder`.
+// The commands that record a decision or a mark. They touch only the standing list in
+// `list_folder`.
 import io
 import system
 import ./names
@@ -38,19 +39,19 @@ fn position_of(request: Request, number: Int) -> Size {
   number - 1
 }
 
-fn change_request(folder: Path, name: Str, change: fn(edit Request) fails ReviewError) {
-  _lock = standing_list.lock(folder)
-  var list = standing_list.load(folder)
+fn change_request(list_folder: Path, name: Str, change: fn(edit Request) fails ReviewError) {
+  _lock = standing_list.lock(list_folder)
+  var list = standing_list.load(list_folder)
   at = list.position_of(name)
   change(edit list.requests[at])
-  standing_list.save(folder, list)
+  standing_list.save(list_folder, list)
   io.write_stdout(report.summary(list.requests[at]))
 }
 
-pub fn approve(folder: Path, name: Str, up_to: Int) {
+pub fn approve(list_folder: Path, name: Str, up_to: Int) {
   claim before Request.approve(request, reviewed) { request.unread_among(reviewed).is_empty() }
 
-  change_request(folder, name, request => {
+  change_request(list_folder, name, request => {
     reviewed = position_of(request, up_to) + 1
     unread = request.unread_among(reviewed)
     if not unread.is_empty() {
@@ -62,8 +63,8 @@ pub fn approve(folder: Path, name: Str, up_to: Int) {
   })
 }
 
-pub fn decide(folder: Path, name: Str, decision: Decision, items: [Numbers]) {
-  change_request(folder, name, request => {
+pub fn decide(list_folder: Path, name: Str, decision: Decision, items: [Numbers]) {
+  change_request(list_folder, name, request => {
     var positions = List<Size>()
     for numbers in items {
       for number in numbers.first..=numbers.last { positions.push(position_of(request, number)) }
@@ -73,21 +74,21 @@ pub fn decide(folder: Path, name: Str, decision: Decision, items: [Numbers]) {
   })
 }
 
-pub fn retain(folder: Path, typed: Str, reason: Str, period: Period) {
+pub fn retain(list_folder: Path, typed: Str, reason: Str, period: Period) {
   pattern = names.parse(typed)
-  standing_list.create_if_missing(folder)
-  _lock = standing_list.lock(folder)
-  var list = standing_list.load(folder)
+  standing_list.create_if_missing(list_folder)
+  _lock = standing_list.lock(list_folder)
+  var list = standing_list.load(list_folder)
   list.marks.retain(mark => mark.pattern != pattern)
   list.marks.push(Mark { pattern, reason, period })
-  standing_list.save(folder, list)
+  standing_list.save(list_folder, list)
 }
 
-pub fn release(folder: Path, typed: Str) {
+pub fn release(list_folder: Path, typed: Str) {
   pattern = names.parse(typed)
-  _lock = standing_list.lock(folder)
-  var list = standing_list.load(folder)
+  _lock = standing_list.lock(list_folder)
+  var list = standing_list.load(list_folder)
   if not list.marks.any(mark => mark.pattern == pattern) { fail ReviewError.no_such_mark(pattern) }
   list.marks.retain(mark => mark.pattern != pattern)
-  standing_list.save(folder, list)
+  standing_list.save(list_folder, list)
 }

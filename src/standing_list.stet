@@ -28,21 +28,21 @@ pub ListError is Shown {
 
 // Only a command that adds to the list may start one. For any other, a mistyped folder would look
 // like a list with nothing to do.
-pub fn create_if_missing(folder: Path) {
-  io.make_private_folders(folder)
-  _lock = lock(folder)
-  if io.exists("{folder}/list.json") { return }
-  save(folder, StandingList {})
+pub fn create_if_missing(list_folder: Path) {
+  io.make_private_folders(list_folder)
+  _lock = lock(list_folder)
+  if io.exists("{list_folder}/list.json") { return }
+  save(list_folder, StandingList {})
   io.print_error("started a new standing list, with no earlier requests or marks")
 }
 
 // Waits for other runs. A command that changes the list holds this from before it loads it.
-pub fn lock(folder: Path) -> io.Lock {
-  io.lock("{folder}/") catch io.Error { reason: :missing, .. } { fail ListError.missing }
+pub fn lock(list_folder: Path) -> io.Lock {
+  io.lock("{list_folder}/") catch io.Error { reason: :missing, .. } { fail ListError.missing }
 }
 
-pub fn load(folder: Path) -> StandingList {
-  saved = io.read("{folder}/list.json") catch io.Error { reason: :missing, .. } {
+pub fn load(list_folder: Path) -> StandingList {
+  saved = io.read("{list_folder}/list.json") catch io.Error { reason: :missing, .. } {
     fail ListError.missing
   }
 
@@ -51,10 +51,10 @@ pub fn load(folder: Path) -> StandingList {
   list
 }
 
-pub fn save(folder: Path, list: StandingList) {
+pub fn save(list_folder: Path, list: StandingList) {
   claim if succeeds { io.save_private returned _ }
 
-  io.save_private("{folder}/list.json", "{json.encode(list)}\n")
+  io.save_private("{list_folder}/list.json", "{json.encode(list)}\n")
 }
 
 pub fn StandingList.position_of(self, name: Str) -> Size {

@@ -50,7 +50,7 @@ pub UnlockError is Shown {
 }
 
 // Calls `work` while the folder at `path` in a snapshot is writable.
-pub fn with_unlocked(list: Path, area: Area, snapshot: Str, path: Str, work: fn(io.Folder)) {
+pub fn with_unlocked(list_folder: Path, area: Area, snapshot: Str, path: Str, work: fn(io.Folder)) {
   claim never uses files except [
     files.read,
     work,
@@ -84,7 +84,7 @@ pub fn with_unlocked(list: Path, area: Area, snapshot: Str, path: Str, work: fn(
       modified: before.modified,
     }
 
-    edit_under_note(list, folder, note, work)
+    edit_under_note(list_folder, folder, note, work)
   })
 }
 
@@ -115,13 +115,13 @@ fn is_member_of(group: Int) -> Bool {
   Process.group() == group or (Process.groups() is :ok(groups) and groups.has(group))
 }
 
-fn edit_under_note(list: Path, folder: io.Folder, note: Note, work: fn(io.Folder)) {
+fn edit_under_note(list_folder: Path, folder: io.Folder, note: Note, work: fn(io.Folder)) {
   claim before unlock(_, _) { io.save_private returned _ }
   claim after unlock(_, _) returned _ { restore called }
   claim before io.remove(_, _) { restore returned _ }
   claim before restore(_, restored) { restored == note }
 
-  io.save_private("{list}/unlocked.json", json.encode(note)) catch e {
+  io.save_private("{list_folder}/unlocked.json", json.encode(note)) catch e {
     fail UnlockError.note_failed(e)
   }
 
@@ -131,7 +131,10 @@ fn edit_under_note(list: Path, folder: io.Folder, note: Note, work: fn(io.Folder
   restore(folder, note) catch e { fail UnlockError.not_restored(e) }
 
   // If a power cut brings the note back, the folder is just restored again.
-  io.remove("{list}/unlocked.json", durable: false) catch e { fail UnlockError.note_failed(e) }
+  io.remove("{list_folder}/unlocked.json", durable: false) catch e {
+    fail UnlockError.note_failed(e)
+  }
+
   if refusal is some(cause) { fail cause }
 }
 
@@ -162,10 +165,10 @@ fn restore(folder: io.Folder, note: Note) {
   if now.mode != note.mode or now.modified != note.modified { fail folder.error("", :changed) }
 }
 
-pub fn is_interrupted(list: Path) -> Bool { io.exists("{list}/unlocked.json") }
+pub fn is_interrupted(list_folder: Path) -> Bool { io.exists("{list_folder}/unlocked.json") }
 
 // Restores the folder that an interrupted run left unlocked, if there is one.
-pub fn recover(list: Path, areas: [Area]) {
+pub fn recover(list_folder: Path, areas: [Area]) {
   claim never uses files except [
     files.read,
     io.Folder.lock,
@@ -175,7 +178,7 @@ pub fn recover(list: Path, areas: [Area]) {
   ]
   claim before io.remove(_, _) { find_and_restore returned _ }
 
-  saved = io.read("{list}/unlocked.json") catch io.Error { reason: :missing, .. } { return }
+  saved = io.read("{list_folder}/unlocked.json") catch io.Error { reason: :missing, .. } { return }
   note = json.decode_saved<Note>(saved) catch _ { fail UnlockError.damaged_note }
   is_restored = find_and_restore(areas, note) catch e { fail UnlockError.not_restored(e) }
   if not is_restored {
@@ -187,7 +190,7 @@ pub fn recover(list: Path, areas: [Area]) {
     io.print_error("{folder} was left unlocked, and has since been removed or replaced")
   }
 
-  io.remove("{list}/unlocked.json")
+  io.remove("{list_folder}/unlocked.json")
 }
 
 // A rotation may have renamed the snapshot since, so the folder is known by its inode.
