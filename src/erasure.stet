@@ -121,8 +121,10 @@ fn carry_out(
   var findings = Findings.gather(areas, list)
   marks = Marks.new(list.marks)
   findings.warn_of_unused(marks)
-  targets =
-    findings.apply_to(edit list, (found, updated) => prepare(edit updated, chosen, edit found))
+  targets = findings.apply_to(
+    edit list,
+    (found, updated) => prepare(edit updated, chosen, marks, edit found),
+  )
   for gap in findings.gaps { io.print_error("not searched: {gap}") }
   standing_list.save(list_folder, list)
   of_files = remove_all(list_folder, targets, edit findings, with_folders)
@@ -158,19 +160,27 @@ fn carry_out(
   Erased { outcome: if statuses.has(:name_outside) { :names_outside } else { :done }, folders }
 }
 
-// Brings the chosen requests up to date, and returns the names to remove.
-fn prepare(edit list: StandingList, chosen: [Size], edit findings: Findings) -> List<Target> {
+// Brings the chosen requests up to date, and returns the names to remove. The list then has all
+// that their removal would hide.
+fn prepare(
+  edit list: StandingList,
+  chosen: [Size],
+  marks: Marks,
+  edit findings: Findings,
+) -> List<Target> {
+  proved require identical(marks.all, list.marks)
   claim standing_list.approves_nothing(old list, list)
   claim are_approved(result, old list, chosen, findings)
 
-  marks = Marks.new(list.marks)
   var targets = List<Target>()
   for at in chosen {
     invariant standing_list.approves_nothing(old list, list)
     invariant are_approved(targets, old list, chosen, findings)
 
     findings.update(edit list.requests[at], marks)
-    targets.append(begin(edit list.requests[at], findings, proof_only(marks.all)))
+    of_request = begin_removals(edit list.requests[at], findings, proof_only(marks.all))
+    begin_removals_of_rewritten(edit list.requests[at], of_request, findings)
+    targets.append(of_request)
   }
 
   findings.remember_moves(edit list.memory, targets)
@@ -198,7 +208,12 @@ spec fn are_approved(
   }
 }
 
-fn begin(edit request: Request, findings: Findings, marks: ProofOnly<[Mark]>) -> List<Target> {
+// Returns the names to remove for one request, and records that their items' removal has begun.
+fn begin_removals(
+  edit request: Request,
+  findings: Findings,
+  marks: ProofOnly<[Mark]>,
+) -> List<Target> {
   proved require every item in request.items {
     survey.is_retention_current(item, findings.catalog, findings.evidence, marks, findings.today())
   }
@@ -227,7 +242,11 @@ fn begin(edit request: Request, findings: Findings, marks: ProofOnly<[Mark]>) ->
     targets.append(of_item)
   }
 
-  // A file that has been written to goes as another item, which also removes the one that it was.
+  targets
+}
+
+// A file that has been written to goes as another item, which also removes the one that it was.
+fn begin_removals_of_rewritten(edit request: Request, targets: [Target], findings: Findings) {
   going = Set.of(targets.map(target => target.file))
   sight = Sight { catalog: findings.catalog, evidence: findings.evidence }
   for at in 0..request.items.size {
@@ -238,8 +257,6 @@ fn begin(edit request: Request, findings: Findings, marks: ProofOnly<[Mark]>) ->
       request.begin_removal(at, Clock.now())
     }
   }
-
-  targets
 }
 
 type Ending = finished | left_some | stopped
