@@ -1,10 +1,8 @@
 // Carries out what the reviewers have approved. `list_folder` holds the standing list.
 import io
 import sockets
-import time { Date }
 import unix { SignalKind }
 import ./areas { Area }
-import ./catalog { Snapshot }
 import ./commands { Outcome }
 import ./findings { Findings }
 import ./identity { Sight }
@@ -79,13 +77,13 @@ fn carry_out(
 ) -> Erased {
   // The link counts and the moves are saved first, since removing the names destroys the only sign
   // of them.
-  claim before remove_all(_, _, _, _) { standing_list.save returned _ }
+  claim before remove_files(_, _, _, _) { standing_list.save returned _ }
   claim before standing_list.save(_, _) { Findings.remember_moves returned _ }
-  claim before remove_all(_, removed, _, _) { Findings.remember_moves(_, _, removed) returned _ }
+  claim before remove_files(_, removed, _, _) { Findings.remember_moves(_, _, removed) returned _ }
   claim before standing_list.save(_, saved) { standing_list.approves_nothing(old list, saved) }
 
   // There's only one note of an unlocked folder, so the last run's has to be dealt with first.
-  claim before remove_all(_, _, _, _) { unlocking.recover returned _ }
+  claim before remove_files(_, _, _, _) { unlocking.recover returned _ }
 
   // It only reports success once nothing is left open.
   claim if succeeds and result.outcome is not :work_is_open {
@@ -97,10 +95,10 @@ fn carry_out(
   }
 
   // Whatever is removed had been approved in one of the chosen requests before this run began.
-  claim before remove_all(_, removed, found, _) { are_approved(removed, old list, chosen, found) }
+  claim before remove_files(_, removed, found, _) { are_approved(removed, old list, chosen, found) }
 
   // Folders only go if that's asked for, and only by the known paths of the chosen requests.
-  claim before remove_empty_folders(_, _, _, known, _, _) {
+  claim before remove_empty_folders(_, known, _, _) {
     with_folders and every path in known {
       any at in chosen {
         (old list).requests.get(at) is some(request) and request.known_paths.has(path)
@@ -109,9 +107,9 @@ fn carry_out(
   }
 
   // They go last, once the files have been removed and that's on record.
-  claim before remove_all(_, _, _, _) { remove_empty_folders never called }
-  claim before remove_empty_folders(_, _, _, _, _, _) {
-    after remove_all returned _ { standing_list.save returned _ }
+  claim before remove_files(_, _, _, _) { remove_empty_folders never called }
+  claim before remove_empty_folders(_, _, _, _) {
+    after remove_files returned _ { standing_list.save returned _ }
   }
 
   claim before standing_list.save(_, _) { remove_empty_folders never called }
@@ -127,7 +125,8 @@ fn carry_out(
   )
   for gap in findings.gaps { io.print_error("not searched: {gap}") }
   standing_list.save(list_folder, list)
-  of_files = remove_all(list_folder, targets, edit findings, with_folders)
+  var progress = Progress { with_folders }
+  remove_files(list_folder, targets, edit findings, edit progress)
   for at in chosen {
     // The prover can find this by itself, but only by a long search.
     invariant standing_list.approves_nothing(old list, list)
@@ -138,20 +137,12 @@ fn carry_out(
   standing_list.save(list_folder, list)
 
   // The removed files are on record by now, so nothing that happens here can change a status.
-  var is_finished = of_files is :finished, folders: Size = 0
-  if with_folders and of_files is not :stopped {
-    snapshots = findings.catalog.snapshots
-    are_all_gone = remove_empty_folders(
-      list_folder,
-      areas,
-      snapshots,
-      known_paths,
-      findings.today(),
-      edit folders,
-    )
-    is_finished = is_finished and are_all_gone
+  if with_folders and progress.ending is not :stopped {
+    remove_empty_folders(list_folder, known_paths, findings, edit progress)
   }
 
+  is_finished = progress.ending is :finished
+  folders = progress.folders_removed
   statuses = chosen.flat_map(at => status.statuses(list.requests[at]))
   if not is_finished or not findings.gaps.is_empty() or statuses.any(each => each.is_open) {
     return Erased { outcome: :work_is_open, folders }
@@ -259,16 +250,32 @@ fn begin_removals_of_rewritten(edit request: Request, targets: [Target], finding
   }
 }
 
+// How the removals are going: first those of the files, and then any of the empty folders.
+type Progress { with_folders: Bool, ending: Ending = :finished, folders_removed: Size = 0 }
 type Ending = finished | left_some | stopped
 
-// A signal stops it between two folders, so that neither is left unlocked. If `has_more_to_do`, so
-// does one that comes during the last folder, which would otherwise be lost.
-fn remove_all(
+// Reports something that should have gone, and may be left.
+fn Progress.leave(edit self, message: Str) {
+  io.print_error(message)
+  @ending = :left_some
+}
+
+const stop_signals: List<SignalKind> = [:int, :term, :hup, :quit]
+
+// Stops the removals, and says so, if a signal has come. It's only called between two folders, so
+// that neither is left unlocked.
+fn Progress.heed(edit self, signals: sockets.SignalQueue) {
+  if signals.next(wait: 0s) is none { return }
+  io.print_error("stopped by a signal. Run the command again to finish")
+  @ending = :stopped
+}
+
+fn remove_files(
   list_folder: Path,
   targets: [Target],
   edit findings: Findings,
-  has_more_to_do: Bool,
-) -> Ending {
+  edit progress: Progress,
+) {
   claim before removal.remove_batch(_, _, batch, catalog, _) {
     catalog.has_same_files((old findings).catalog)
       and every target in batch.targets { targets.has(target) }
@@ -276,78 +283,68 @@ fn remove_all(
 
   today = findings.today()
   sockets.receive_signals(stop_signals, signals => {
-    var ending = Ending.finished
     for batch in plan.by_folder(targets) {
-      if is_stopped(signals) { return Ending.stopped }
-      for problem in removal.remove_batch(
-        list_folder,
-        findings.areas,
-        batch,
-        edit findings.catalog,
-        today,
-      ) {
-        io.print_error("not removed: {problem}")
-        ending = :left_some
-      }
+      progress.heed(signals)
+      if progress.ending is :stopped { return }
+      problems =
+        removal.remove_batch(list_folder, findings.areas, batch, edit findings.catalog, today)
+      for problem in problems { progress.leave("not removed: {problem}") }
     }
 
-    if has_more_to_do and is_stopped(signals) { Ending.stopped } else { ending }
+    // A signal that came during the last batch has to stop the empty folders' removal too.
+    if progress.with_folders { progress.heed(signals) }
   })
 }
 
-// Removes the empty folders at or below the known paths, and adds them to `count`. Returns false if
-// any may be left that isn't kept for retention. A signal stops it as it does `remove_all`.
+// Removes the empty folders at or below the known paths, apart from those kept for retention.
 fn remove_empty_folders(
   list_folder: Path,
-  areas: [Area],
-  snapshots: [Snapshot],
   known_paths: [Text],
-  today: Date,
-  edit count: Size,
-) -> Bool {
+  findings: Findings,
+  edit progress: Progress,
+) {
   claim before removal.remove_empty(_, _, _, siblings, _) {
     every path in siblings.paths {
       any known in known_paths { names.is_at_or_below(path, known) }
     }
   }
 
-  var found = List<Folder>(), gaps = List<Text>()
-  for at, snapshot in snapshots {
-    for known in known_paths {
-      for path in search.folders_within(areas[snapshot.series], snapshot.name, known, edit gaps) {
-        found.push(Folder { snapshot: at, path })
-      }
-    }
-  }
-
-  for gap in Set.of(gaps) { io.print_error("not searched for empty folders: {gap}") }
+  var gaps = List<Text>()
+  folders = folders_within(known_paths, findings, edit gaps)
+  for gap in Set.of(gaps) { progress.leave("not searched for empty folders: {gap}") }
+  today = findings.today()
   sockets.receive_signals(stop_signals, signals => {
-    var is_finished = gaps.is_empty()
-    for siblings in plan.deepest_first(found) {
-      if is_stopped(signals) { return false }
-      snapshot = snapshots[siblings.snapshot]
-      area = areas[snapshot.series]
+    for siblings in plan.deepest_first(folders) {
+      progress.heed(signals)
+      if progress.ending is :stopped { return }
+      snapshot = findings.catalog.snapshots[siblings.snapshot]
+      area = findings.areas[snapshot.series]
       sweep = removal.remove_empty(list_folder, area, snapshot.name, siblings, today)
-      count += sweep.removed
+      progress.folders_removed += sweep.removed
       for path in sweep.retained {
         io.print_error("empty folder kept for retention: {names.show(path)}")
       }
 
-      for problem in sweep.problems {
-        io.print_error("folder not removed: {problem}")
-        is_finished = false
-      }
+      for problem in sweep.problems { progress.leave("folder not removed: {problem}") }
     }
-
-    is_finished
   })
 }
 
-const stop_signals: List<SignalKind> = [:int, :term, :hup, :quit]
+// Returns the folders that the searched snapshots now have at or below the known paths.
+fn folders_within(known_paths: [Text], findings: Findings, edit gaps: List<Text>) -> List<Folder> {
+  claim every folder in result {
+    any known in known_paths { names.is_at_or_below(folder.path, known) }
+  }
 
-// Returns true, and says so, if a signal has come.
-fn is_stopped(signals: sockets.SignalQueue) -> Bool {
-  if signals.next(wait: 0s) is none { return false }
-  io.print_error("stopped by a signal. Run the command again to finish")
-  true
+  var folders = List<Folder>()
+  for at, snapshot in findings.catalog.snapshots {
+    area = findings.areas[snapshot.series]
+    for known in known_paths {
+      for path in search.folders_within(area, snapshot.name, known, edit gaps) {
+        folders.push(Folder { snapshot: at, path })
+      }
+    }
+  }
+
+  folders
 }

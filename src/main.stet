@@ -14,8 +14,8 @@ import ./unlocking
 
 // Each step of an erasure has claims about what it passes to the next, so no step may be skipped.
 claim never uses erasure.carry_out except [erasure.erase, erasure.repeat]
-claim never uses erasure.remove_all except [erasure.carry_out]
-claim never uses removal.remove_batch except [erasure.remove_all]
+claim never uses erasure.remove_files except [erasure.carry_out]
+claim never uses removal.remove_batch except [erasure.remove_files]
 claim never uses removal.remove_name except [removal.remove_batch]
 claim never uses erasure.remove_empty_folders except [erasure.carry_out]
 claim never uses removal.remove_empty except [erasure.remove_empty_folders]
