@@ -115,9 +115,34 @@ fn carry_out(
   claim before standing_list.save(_, _) { remove_empty_folders never called }
 
   known_paths = chosen.flat_map(at => copy list.requests[at].known_paths)
-  unlocking.recover(list_folder, areas)
-  var findings = Findings.gather(areas, list)
   marks = Marks.new(list.marks)
+  unlocking.recover(list_folder, areas)
+  var findings = Findings.gather(areas, list), progress = Progress { with_folders }
+  targets = plan_and_save(list_folder, edit list, chosen, marks, edit findings)
+  remove_files(list_folder, targets, edit findings, edit progress)
+  save_removals(list_folder, edit list, chosen, marks, edit findings)
+
+  // The removed files are on record by now, so nothing that happens here can change a status.
+  if with_folders and progress.ending is not :stopped {
+    remove_empty_folders(list_folder, known_paths, findings, edit progress)
+  }
+
+  outcome = outcome_of(list, chosen, findings, progress.ending)
+  Erased { outcome, folders: progress.folders_removed }
+}
+
+// Returns the names to remove, once the list has been saved with all that their removal would hide.
+fn plan_and_save(
+  list_folder: Path,
+  edit list: StandingList,
+  chosen: [Size],
+  marks: Marks,
+  edit findings: Findings,
+) -> List<Target> {
+  proved require identical(marks.all, list.marks)
+  claim standing_list.approves_nothing(old list, list)
+  claim if succeeds { are_approved(result, old list, chosen, findings) }
+
   findings.warn_of_unused(marks)
   targets = findings.apply_to(
     edit list,
@@ -125,8 +150,17 @@ fn carry_out(
   )
   for gap in findings.gaps { io.print_error("not searched: {gap}") }
   standing_list.save(list_folder, list)
-  var progress = Progress { with_folders }
-  remove_files(list_folder, targets, edit findings, edit progress)
+  targets
+}
+
+// Saves where the chosen requests' items are, now that the catalog shows which names have gone.
+fn save_removals(
+  list_folder: Path,
+  edit list: StandingList,
+  chosen: [Size],
+  marks: Marks,
+  edit findings: Findings,
+) {
   for at in chosen {
     // The prover can find this by itself, but only by a long search.
     invariant standing_list.approves_nothing(old list, list)
@@ -135,24 +169,19 @@ fn carry_out(
   }
 
   standing_list.save(list_folder, list)
-
-  // The removed files are on record by now, so nothing that happens here can change a status.
-  if with_folders and progress.ending is not :stopped {
-    remove_empty_folders(list_folder, known_paths, findings, edit progress)
-  }
-
-  is_finished = progress.ending is :finished
-  folders = progress.folders_removed
-  statuses = chosen.flat_map(at => status.statuses(list.requests[at]))
-  if not is_finished or not findings.gaps.is_empty() or statuses.any(each => each.is_open) {
-    return Erased { outcome: :work_is_open, folders }
-  }
-
-  Erased { outcome: if statuses.has(:name_outside) { :names_outside } else { :done }, folders }
 }
 
-// Brings the chosen requests up to date, and returns the names to remove. The list then has all
-// that their removal would hide.
+fn outcome_of(list: StandingList, chosen: [Size], findings: Findings, ending: Ending) -> Outcome {
+  statuses = chosen.flat_map(at => status.statuses(list.requests[at]))
+  if ending is not :finished or not findings.gaps.is_empty() or statuses.any(each => each.is_open) {
+    return :work_is_open
+  }
+
+  if statuses.has(:name_outside) { :names_outside } else { :done }
+}
+
+// Brings the chosen requests up to date, and returns the names to remove. It changes nothing on the
+// disk, so it can be undone and run again.
 fn prepare(
   edit list: StandingList,
   chosen: [Size],
