@@ -1,12 +1,13 @@
 // Finds a customer's documents under all of their names, starting from the known paths.
 import ./catalog { Catalog, Run }
 import ./evidence { Evidence, Reading }
-import ./identity { Identity, Sight }
+import ./identity { Sight }
 import ./moves { Detector, Replacement }
 import ./names
-import ./requests { Change, Clue, Contents, Move, Request }
+import ./register { Register }
+import ./requests { Change, Contents, Move, Request }
 import ./returns { Past }
-import ./trail { Tie, TieKind }
+import ./trail
 
 // Adds what the catalog has for a request to its items and ties. No decision is made or changed.
 // A search that isn't complete follows no new version, since it may have missed the sign of a move.
@@ -23,12 +24,11 @@ pub fn trace(
   claim requests.keeps_returns((old request).items, request.items)
   claim evidence.keeps_readings(old evidence)
 
-  var tracer = Tracer { request, catalog, is_complete, past, detector }
-  for at, item in request.items { tracer.positions[(item.path, item.contents)] = at }
-  for position, tie in request.ties { tracer.tie_positions[(tie.kind, tie.items)] = position }
-  for move in request.moves { tracer.earlier_moves[move.change] = move.other_path }
-  if not request.has_ties { tracer.recover_ties() }
-  tracer.add_known(edit evidence, examine)
+  var register = Register.new(request, catalog)
+  if not register.request.has_ties { register.recover_ties() }
+  add_known(edit register, edit evidence, examine)
+  var tracer = Tracer { register, is_complete, past, detector }
+  for move in tracer.register.request.moves { tracer.earlier_moves[move.change] = move.other_path }
 
   // Links and versions come before any flags, so that an item gets the strongest clue that it has.
   tracer.follow_all(edit evidence, examine)
@@ -37,24 +37,21 @@ pub fn trace(
   for at in traced { tracer.flag_lookalikes(at, edit evidence, examine) }
 
   for at in traced {
-    invariant requests.keeps_returns((old request).items, tracer.request.items)
+    invariant requests.keeps_returns((old request).items, tracer.register.request.items)
 
     tracer.flag_changed(at, edit evidence, examine)
   }
 
   tracer.note_unfollowed(edit evidence, examine)
-  request = take tracer.request
+  request = (take tracer.register).finish()
   detector = take tracer.detector
 }
 
 type Tracer {
-  request: Request,
-  catalog: read Catalog,
+  register: Register,
   is_complete: Bool,
   past: read Past,
   detector: Detector,
-  positions: Map<(Text, Contents), Size> = Map(),  // of the request's items
-  tie_positions: Map<(TieKind, List<Size>), Size> = Map(),
   earlier_moves: Map<Change, Text> = Map(),
   queue: List<Size> = [],  // the traced items, in the order in which they're followed
   queued: Set<Size> = Set(),
@@ -65,83 +62,24 @@ type Tracer {
   flagged_paths: Set<Text> = Set(),
   flagged_contents: Set<Contents> = Set(),
 }
-  claim every method {
-    requests.keeps_decisions((old @request).items, @request.items)
-      and requests.keeps_returns((old @request).items, @request.items)
-  }
+  claim every method { @register.keeps_record(old @register) }
 
-// Returns the item's position. One that's already listed keeps its clue.
-fn Tracer.add(edit self, path: Str, contents: Contents, clue: Clue) -> Size {
-  require if clue is :hard_link(source) | :version(source) {
-    not @request.items[source].has_come_back()
-  }
+fn add_known(edit register: Register, edit evidence: Evidence, examine: fn(Size) -> Reading?) {
+  claim register.keeps_record(old register) and evidence.keeps_readings(old evidence)
 
-  at = @positions.get_or_insert((path, contents), @request.items.size)
-  if at == @request.items.size { @request.add_item(path, contents, clue) }
-  at
-}
-
-// Returns the tie's position.
-fn Tracer.add_tie(edit self, kind: TieKind, items: [Size]) -> Size {
-  tie = Tie { kind, items: items.sorted() }
-  position = @tie_positions.get_or_insert((kind, tie.items), @request.ties.size)
-
-  // allow(slow-guard): it looks at each new tie's items once.
-  if position == @request.ties.size { @request.add_tie(tie) }
-  position
-}
-
-// An older list shows what its searches saw in its clues, and in the files that its items share.
-fn Tracer.recover_ties(edit self) {
-  var items_of = Map<(Identity, Contents), List<Size>>()
-  for at, item in copy @request.items {
-    if item.clue is :hard_link(source) { _ = @add_tie(:hard_links, [source, at]) }
-    if item.clue is :version(source) { _ = @add_tie(:versions, [source, at]) }
-    for file in item.whereabouts.files {
-      items_of.get_or_insert((file.id, item.contents), []).push(at)
-    }
-  }
-
-  for _, links in items_of {
-    if links.size > 1 { _ = @add_tie(:hard_links, links) }
-  }
-
-  @request.has_ties = true
-}
-
-fn Tracer.add_known(edit self, edit evidence: Evidence, examine: fn(Size) -> Reading?) {
-  claim evidence.keeps_readings(old evidence)
-
-  tops = copy @request.known_paths
+  tops = copy register.request.known_paths
 
   // An item that's listed may be at a known path though no snapshot has it any more.
-  for at in 0..@request.items.size {
-    item = @request.items[at]
+  for at in 0..register.request.items.size {
+    item = register.request.items[at]
     if item.clue is not :known_path and tops.any(top => names.is_within(item.path, top)) {
-      @request.mark_known(at)
+      register.mark_known(at)
     }
   }
 
   for top in tops {
     for path in evidence.paths_within(top) {
-      @add_all_at(path, :known_path, edit evidence, examine)
-    }
-  }
-}
-
-fn Tracer.add_all_at(
-  edit self,
-  path: Str,
-  clue: Clue,
-  edit evidence: Evidence,
-  examine: fn(Size) -> Reading?,
-) {
-  claim evidence.keeps_readings(old evidence)
-
-  catalog = @catalog
-  for run in catalog.runs_at(path) {
-    if evidence.reading(run.file, examine) is some(reading) {
-      _ = @add(path, reading.contents, clue)
+      register.add_all_at(path, :known_path, edit evidence, examine)
     }
   }
 }
@@ -150,9 +88,10 @@ fn Tracer.add_all_at(
 fn Tracer.follow_all(edit self, edit evidence: Evidence, examine: fn(Size) -> Reading?) {
   claim evidence.keeps_readings(old evidence)
 
-  ties_of = trail.index(@request.items.size, @request.ties)
-  @followed_before = ties_of.map(ties => ties.filter(tie => @request.ties[tie].is_followed))
-  for at, clue in @request.traced() {
+  ties_of = trail.index(@register.request.items.size, @register.request.ties)
+  @followed_before =
+    ties_of.map(ties => ties.filter(tie => @register.request.ties[tie].is_followed))
+  for at, clue in @register.request.traced() {
     if clue is not none { @enqueue(at) }
   }
 
@@ -163,7 +102,9 @@ fn Tracer.follow_all(edit self, edit evidence: Evidence, examine: fn(Size) -> Re
     may_be_back = @look_for_return(at, positions, evidence)
     @follow(at, positions, may_be_back, edit evidence, examine)
     for tie in ties_of.get(at) else [] {
-      if not may_be_back or (@request.ties[tie].is_followed and @request.items[at].leads_by(tie)) {
+      if not may_be_back
+          or (@register.request.ties[tie].is_followed
+            and @register.request.items[at].leads_by(tie)) {
         @cross(tie)
       }
     }
@@ -181,10 +122,10 @@ fn Tracer.runs_of(
 ) -> List<Size> {
   claim evidence.keeps_readings(old evidence)
 
-  item = @request.items[at]
+  item = @register.request.items[at]
   var positions = List<Size>()
-  for position, run in @catalog.runs_at(item.path) {
-    if @catalog.files[run.file].id.size == item.contents.size
+  for position, run in @register.catalog.runs_at(item.path) {
+    if @register.catalog.files[run.file].id.size == item.contents.size
         and evidence.reading(run.file, examine)?.contents == item.contents {
       positions.push(position)
     }
@@ -196,28 +137,31 @@ fn Tracer.runs_of(
 // Records a return that this search shows. Returns true if the item has come back, or if only a gap
 // in the search leaves that open.
 fn Tracer.look_for_return(edit self, at: Size, positions: [Size], evidence: Evidence) -> Bool {
-  claim result or not @request.items[at].has_come_back()
+  claim result or not @register.request.items[at].has_come_back()
 
-  catalog = @catalog
-  runs = catalog.runs_at(@request.items[at].path)
-  verdict =
-    @past.judge(@request.items[at], positions.map(each => runs[each]), Sight { catalog, evidence })
+  catalog = @register.catalog
+  runs = catalog.runs_at(@register.request.items[at].path)
+  verdict = @past.judge(@register.request.items[at], positions.map(each => runs[each]), Sight {
+    catalog,
+    evidence,
+  })
+
   if verdict is :seen {
-    @request.mark_returned(at, Set.of(@followed_before.get(at) else []))
+    @register.mark_returned(at, Set.of(@followed_before.get(at) else []))
   }
 
-  item = @request.items[at]
+  item = @register.request.items[at]
   item.has_come_back() or (verdict is :possible and item.clue is not :known_path)
 }
 
 fn Tracer.enqueue(edit self, at: Size) {
-  if @request.items[at].decision is not :keep and @queued.add(at) { @queue.push(at) }
+  if @register.request.items[at].decision is not :keep and @queued.add(at) { @queue.push(at) }
 }
 
 fn Tracer.cross(edit self, tie: Size) {
   if not @crossed_ties.add(tie) { return }
-  @request.mark_followed(tie)
-  for at in copy @request.ties[tie].items { @enqueue(at) }
+  @register.mark_followed(tie)
+  for at in copy @register.request.ties[tie].items { @enqueue(at) }
 }
 
 // Adds an item's hard links, and the versions just before and after it. If it `may_be_back`,
@@ -232,16 +176,16 @@ fn Tracer.follow(
 ) {
   claim evidence.keeps_readings(old evidence)
 
-  catalog = @catalog
-  item = copy @request.items[at]
+  catalog = @register.catalog
+  item = copy @register.request.items[at]
   runs = catalog.runs_at(item.path)
   for position in positions {
     run = runs[position]
     if may_be_back {
       @unfollowed_files.push((run.file, at))
     } else if @followed_files.add(run.file) {
-      links = catalog.files[run.file].paths.map(path => @add(path, item.contents, :hard_link(at)))
-      if links.size > 1 { @cross(@add_tie(:hard_links, links)) }
+      links = @register.add_names_of(run.file, item.contents, :hard_link(at))
+      if links.size > 1 { @cross(@register.add_tie(:hard_links, links)) }
     }
 
     for other in [position - 1, position + 1] {
@@ -254,20 +198,19 @@ fn Tracer.follow(
       if @are_versions(item.path, earlier, later, edit evidence, examine)
           and @is_complete
           and not may_be_back {
-        version = @add(item.path, reading.contents, :version(at))
-        @cross(@add_tie(:versions, [at, version]))
+        version = @register.add(item.path, reading.contents, :version(at))
+        @cross(@register.add_tie(:versions, [at, version]))
       }
     }
   }
 }
 
 fn Tracer.flag_unfollowed(edit self) {
-  catalog = @catalog
   var done = copy @followed_files
   for (file, at) in copy @unfollowed_files {
     if not done.add(file) { continue }
-    contents = copy @request.items[at].contents
-    for path in catalog.files[file].paths { _ = @add(path, contents, :same_file(at)) }
+    contents = copy @register.request.items[at].contents
+    _ = @register.add_names_of(file, contents, :same_file(at))
   }
 }
 
@@ -279,16 +222,15 @@ fn Tracer.flag_lookalikes(
 ) {
   claim evidence.keeps_readings(old evidence)
 
-  catalog = @catalog
-  item = copy @request.items[at]
+  item = copy @register.request.items[at]
   if @flagged_contents.add(item.contents) {
     for file in evidence.files_with(item.contents, examine) {
-      for path in catalog.files[file].paths { _ = @add(path, item.contents, :same_contents(at)) }
+      _ = @register.add_names_of(file, item.contents, :same_contents(at))
     }
   }
 
   if @flagged_paths.add(item.path) {
-    @add_all_at(item.path, :same_name(at), edit evidence, examine)
+    @register.add_all_at(item.path, :same_name(at), edit evidence, examine)
   }
 }
 
@@ -301,13 +243,13 @@ fn Tracer.flag_changed(
 ) {
   claim evidence.keeps_readings(old evidence)
 
-  catalog = @catalog
-  contents = copy @request.items[at].contents
-  files = Sight { catalog, evidence }.files_of(@request.items[at])
+  catalog = @register.catalog
+  contents = copy @register.request.items[at].contents
+  files = Sight { catalog, evidence }.files_of(@register.request.items[at])
   for file in files {
     reading = evidence.reading(file, examine) else continue
     if reading.contents == contents { continue }
-    for path in catalog.files[file].paths { _ = @add(path, reading.contents, :same_file(at)) }
+    _ = @register.add_names_of(file, reading.contents, :same_file(at))
   }
 }
 
@@ -316,12 +258,12 @@ fn Tracer.flag_changed(
 fn Tracer.note_unfollowed(edit self, edit evidence: Evidence, examine: fn(Size) -> Reading?) {
   claim evidence.keeps_readings(old evidence)
 
-  catalog = @catalog
+  catalog = @register.catalog
   var items_of = Map<Size, Set<Size>>()
-  for at in 0..@request.items.size {
+  for at in 0..@register.request.items.size {
     positions = @runs_of(at, edit evidence, examine)
     if not @queued.has(at) { _ = @look_for_return(at, positions, evidence) }
-    runs = catalog.runs_at(@request.items[at].path)
+    runs = catalog.runs_at(@register.request.items[at].path)
     for position in positions {
       file = runs[position].file
       if not @followed_files.has(file) { items_of.get_or_insert(file, Set()).add(at) }
@@ -329,7 +271,7 @@ fn Tracer.note_unfollowed(edit self, edit evidence: Evidence, examine: fn(Size) 
   }
 
   for _, links in items_of {
-    if links.size > 1 { _ = @add_tie(:hard_links, links.keys()) }
+    if links.size > 1 { _ = @register.add_tie(:hard_links, links.keys()) }
   }
 }
 
@@ -345,7 +287,7 @@ fn Tracer.are_versions(
 ) -> Bool {
   claim evidence.keeps_readings(old evidence)
 
-  catalog = @catalog
+  catalog = @register.catalog
   if not catalog.are_neighbors(earlier, later) { return false }
   before = evidence.known(earlier.file)?.contents else panic("the caller has read both files")
   after = evidence.known(later.file)?.contents else panic("the caller has read both files")
@@ -353,7 +295,7 @@ fn Tracer.are_versions(
   replacement = Replacement { path, before, after }
   if @detector.sign_of_move(catalog, replacement, earlier, later, edit evidence, examine)
       is some(other_path) {
-    @request.moves.add(Move { change, other_path })
+    @register.add_move(Move { change, other_path })
     return false
   }
 
