@@ -1,11 +1,12 @@
 // Finds a customer's documents under all of their names, starting from the known paths.
 import ./catalog { Catalog, Run }
 import ./evidence { Evidence, Reading }
+import ./flagging
 import ./identity { Sight }
 import ./moves { Detector, Replacement }
 import ./names
 import ./register { Register }
-import ./requests { Change, Contents, Move, Request }
+import ./requests { Change, Move, Request }
 import ./returns { Past }
 import ./trail
 
@@ -32,19 +33,18 @@ pub fn trace(
 
   // Links and versions come before any flags, so that an item gets the strongest clue that it has.
   tracer.follow_all(edit evidence, examine)
-  tracer.flag_unfollowed()
-  traced = tracer.queue.sorted()
-  for at in traced { tracer.flag_lookalikes(at, edit evidence, examine) }
-
-  for at in traced {
-    invariant requests.keeps_returns((old request).items, tracer.register.request.items)
-
-    tracer.flag_changed(at, edit evidence, examine)
-  }
-
-  tracer.note_unfollowed(edit evidence, examine)
+  flagging.flag(edit tracer.register, tracer.followed, edit evidence, examine)
+  tracer.note_untraced(edit evidence, examine)
   request = (take tracer.register).finish()
   detector = take tracer.detector
+}
+
+// Where the trail has led in one search.
+pub data Followed {
+  items: List<Size> = [],    // the traced items, in the order in which they're followed
+  files: Set<Size> = Set(),  // those whose hard links were followed
+  // each file of a traced item that may have come back, with that item
+  held_back: List<(Size, Size)> = [],
 }
 
 type Tracer {
@@ -53,14 +53,10 @@ type Tracer {
   past: read Past,
   detector: Detector,
   earlier_moves: Map<Change, Text> = Map(),
-  queue: List<Size> = [],  // the traced items, in the order in which they're followed
+  followed: Followed = Followed {},
   queued: Set<Size> = Set(),
   crossed_ties: Set<Size> = Set(),
-  followed_files: Set<Size> = Set(),
   followed_before: List<List<Size>> = [],  // for each item, its ties that earlier searches followed
-  unfollowed_files: List<(Size, Size)> = [],  // each with the traced item that may have come back
-  flagged_paths: Set<Text> = Set(),
-  flagged_contents: Set<Contents> = Set(),
 }
   claim every method { @register.keeps_record(old @register) }
 
@@ -96,8 +92,8 @@ fn Tracer.follow_all(edit self, edit evidence: Evidence, examine: fn(Size) -> Re
   }
 
   var next = 0
-  while next < @queue.size {
-    at = @queue[next]
+  while next < @followed.items.size {
+    at = @followed.items[next]
     positions = @runs_of(at, edit evidence, examine)
     may_be_back = @look_for_return(at, positions, evidence)
     @follow(at, positions, may_be_back, edit evidence, examine)
@@ -155,7 +151,9 @@ fn Tracer.look_for_return(edit self, at: Size, positions: [Size], evidence: Evid
 }
 
 fn Tracer.enqueue(edit self, at: Size) {
-  if @register.request.items[at].decision is not :keep and @queued.add(at) { @queue.push(at) }
+  if @register.request.items[at].decision is not :keep and @queued.add(at) {
+    @followed.items.push(at)
+  }
 }
 
 fn Tracer.cross(edit self, tie: Size) {
@@ -182,8 +180,8 @@ fn Tracer.follow(
   for position in positions {
     run = runs[position]
     if may_be_back {
-      @unfollowed_files.push((run.file, at))
-    } else if @followed_files.add(run.file) {
+      @followed.held_back.push((run.file, at))
+    } else if @followed.files.add(run.file) {
       links = @register.add_names_of(run.file, item.contents, :hard_link(at))
       if links.size > 1 { @cross(@register.add_tie(:hard_links, links)) }
     }
@@ -205,57 +203,9 @@ fn Tracer.follow(
   }
 }
 
-fn Tracer.flag_unfollowed(edit self) {
-  var done = copy @followed_files
-  for (file, at) in copy @unfollowed_files {
-    if not done.add(file) { continue }
-    contents = copy @register.request.items[at].contents
-    _ = @register.add_names_of(file, contents, :same_file(at))
-  }
-}
-
-fn Tracer.flag_lookalikes(
-  edit self,
-  at: Size,
-  edit evidence: Evidence,
-  examine: fn(Size) -> Reading?,
-) {
-  claim evidence.keeps_readings(old evidence)
-
-  item = copy @register.request.items[at]
-  if @flagged_contents.add(item.contents) {
-    for file in evidence.files_with(item.contents, examine) {
-      _ = @register.add_names_of(file, item.contents, :same_contents(at))
-    }
-  }
-
-  if @flagged_paths.add(item.path) {
-    @register.add_all_at(item.path, :same_name(at), edit evidence, examine)
-  }
-}
-
-// A file on record that has been written to matches nothing, but the reviewer has to see its names.
-fn Tracer.flag_changed(
-  edit self,
-  at: Size,
-  edit evidence: Evidence,
-  examine: fn(Size) -> Reading?,
-) {
-  claim evidence.keeps_readings(old evidence)
-
-  catalog = @register.catalog
-  contents = copy @register.request.items[at].contents
-  files = Sight { catalog, evidence }.files_of(@register.request.items[at])
-  for file in files {
-    reading = evidence.reading(file, examine) else continue
-    if reading.contents == contents { continue }
-    _ = @register.add_names_of(file, reading.contents, :same_file(at))
-  }
-}
-
 // Items that aren't traced have to be located too, for the report. Their returns and the hard links
 // between them are kept, since a snapshot may expire before the reviewer decides.
-fn Tracer.note_unfollowed(edit self, edit evidence: Evidence, examine: fn(Size) -> Reading?) {
+fn Tracer.note_untraced(edit self, edit evidence: Evidence, examine: fn(Size) -> Reading?) {
   claim evidence.keeps_readings(old evidence)
 
   catalog = @register.catalog
@@ -266,7 +216,7 @@ fn Tracer.note_unfollowed(edit self, edit evidence: Evidence, examine: fn(Size) 
     runs = catalog.runs_at(@register.request.items[at].path)
     for position in positions {
       file = runs[position].file
-      if not @followed_files.has(file) { items_of.get_or_insert(file, Set()).add(at) }
+      if not @followed.files.has(file) { items_of.get_or_insert(file, Set()).add(at) }
     }
   }
 

@@ -1,5 +1,5 @@
 import ./report
-import ./requests { Decision }
+import ./requests { Contents, Decision }
 import ./status
 import ./sketches {
   before_any_erasure, begin_erasure, past_for, read_sketched, sketch, trace_again, trace_listed,
