@@ -34,10 +34,13 @@ pub data Item {
   has_retention_ended: Bool = false,  // whether a search has ended it by that date
   erased_at: Moment? = none,          // when its removal was last begun
   was_found_since: Bool = false,      // whether a search has found it after that
-
-  // Once a search has seen it come back, the positions of its ties that had been followed by then.
-  earlier_ties: Set<Size>? = none,
+  seen_return: Return? = none,        // once a search has seen it come back
 }
+
+pub Item is Json { seen_return as "earlier_ties" }
+
+// The record of an item's return: the positions of its ties that had been followed by then.
+pub type Return = distinct Set<Size>
 
 // A path whose contents were replaced in the snapshot that has this name.
 pub data Change { path: Text, snapshot: Text, before: Contents, after: Contents }
@@ -89,13 +92,16 @@ pub fn Item.hold(self) -> Hold? { Hold { reason: try @retention, last_day: @last
 
 pub fn Item.is_retained(self) -> Bool { @retention is not none and not @has_retention_ended }
 
-// At a known path, it doesn't matter whether an item is one document or two.
-pub fn Item.has_come_back(self) -> Bool { @earlier_ties is not none and @clue is not :known_path }
+// Returns the item's return if that limits the trail. At a known path it doesn't, since there it
+// doesn't matter whether an item is one document or two.
+fn Item.limiting_return(self) -> read Return? {
+  if @clue is :known_path { none } else { @seen_return }
+}
+
+pub fn Item.has_come_back(self) -> Bool { @limiting_return() is not none }
 
 // Returns true if the trail may go on from this item by the tie at this position.
-pub fn Item.leads_by(self, tie: Size) -> Bool {
-  @clue is :known_path or (@earlier_ties?.has(tie) else true)
-}
+pub fn Item.leads_by(self, tie: Size) -> Bool { @limiting_return()?.value.has(tie) else true }
 
 pub fn Request.new(name: Str) -> Request { Request { name } }
 
@@ -133,7 +139,7 @@ pub fn Request.mark_known(edit self, at: Size) {
 pub fn Request.mark_returned(edit self, at: Size, take earlier_ties: Set<Size>) {
   require at < @items.size
 
-  if @items[at].earlier_ties is none { @items[at].earlier_ties = earlier_ties }
+  if @items[at].seen_return is none { @items[at].seen_return = Return(earlier_ties) }
 }
 
 // Records where a search has found an item.
@@ -276,10 +282,9 @@ pub spec fn keeps_returns(before: [Item], after: [Item]) -> Bool {
   before.size <= after.size and every at, item in after {
     if at < before.size {
       (item.clue == before[at].clue or item.clue is :known_path)
-        and (before[at].earlier_ties is none
-          or identical(item.earlier_ties, before[at].earlier_ties))
+        and (before[at].seen_return is none or identical(item.seen_return, before[at].seen_return))
     } else if item.clue is :hard_link(source) | :version(source) and source < before.size {
-      before[source].earlier_ties is none or after[source].clue is :known_path
+      before[source].seen_return is none or after[source].clue is :known_path
     } else {
       true
     }

@@ -21,7 +21,7 @@ pub fn Past.new(requests: [Request], catalog: Catalog, take areas: List<Text>) -
   for request in requests {
     for item in request.items {
       if catalog.runs_at(item.path).is_empty() { continue }
-      if item.earlier_ties is not none {
+      if item.seen_return is not none {
         past.returned.add((item.path, item.contents))
       } else if item.erased_at is not none {
         past.erased.get_or_insert((item.path, item.contents), []).push(item.whereabouts.on_record())
