@@ -35,41 +35,69 @@ pub fn Past.new(requests: [Request], catalog: Catalog, take areas: List<Text>) -
 // Neighboring snapshots that all have the item, and its files in them from the oldest on.
 data Stay { first: Size, last: Size, files: List<Size> }
 
+// Snapshots that seem to be without the item, from `start` up to but not including `end`.
+data Absence { start: Size, end: Size }
+
 // `runs` are those that have the item, in order.
 pub fn Past.judge(self, item: Item, runs: [Run], sight: Sight) -> Verdict {
   if @returned.has((item.path, item.contents)) { return :seen }
   catalog = sight.catalog
-  erased = (@erased.get((item.path, item.contents)) else []).map(
-    record => Set.of(record.filter_map(id => sight.position_of(id)))
-  )
-
+  known_to_erasers = @files_known_to_erasers(item, sight)
   var verdict = Verdict.unseen
   for in_series in runs.chunks_by(run => catalog.snapshots[run.first].series) {
     stays = stays_in(in_series, catalog)
-    var earlier = Set<Size>()
-    for at, stay in stays {
-      file = stay.files[0]
-      if erased.any(files => not files.has(file)) { return :seen }
+    if is_back_after_erasure(stays, known_to_erasers) { return :seen }
 
-      // If the file is new, these are the snapshots since the item was last there.
-      (start, end) = if at == 0 and not sight.files_of(item).has(file) {
-        (@first_after_expired(item, stay.first, catalog), stay.first)
-      } else if at > 0 and not earlier.has(file) {
-        (min(stays[at - 1].last, stay.last) + 1, max(stays[at - 1].first, stay.first))
-      } else {
-        (0, 0)
-      }
-
-      for snapshot in start..end {
+    var absences = absences_between(stays)
+    if @absence_before(stays[0], item, sight) is some(absence) { absences.push(absence) }
+    for absence in absences {
+      for snapshot in absence.start..absence.end {
         if not may_have(item, snapshot, sight) { return :seen }
         verdict = :possible
       }
-
-      earlier.extend(stay.files)
     }
   }
 
   verdict
+}
+
+// For each request that has erased the item, returns the files in sight that it has on record.
+fn Past.files_known_to_erasers(self, item: Item, sight: Sight) -> List<Set<Size>> {
+  records = @erased.get((item.path, item.contents)) else []
+  records.map(record => Set.of(record.filter_map(id => sight.position_of(id))))
+}
+
+// The first kind of return: a stay begins with a file that an erasure didn't know.
+fn is_back_after_erasure(stays: [Stay], known_to_erasers: [Set<Size>]) -> Bool {
+  known_to_erasers.any(files => stays.any(stay => not files.has(stay.files[0])))
+}
+
+// The second kind: a stay begins with a file that no older stay had. Returns the snapshots between
+// each such stay and the one before it.
+fn absences_between(stays: [Stay]) -> List<Absence> {
+  var absences = List<Absence>(), older_files = Set<Size>()
+  for at in 1..stays.size {
+    older = stays[at - 1]
+    stay = stays[at]
+    older_files.extend(older.files)
+    if older_files.has(stay.files[0]) { continue }
+
+    // With rsnapshot's names, the older stay has the higher positions.
+    absences.push(Absence {
+      start: min(older.last, stay.last) + 1,
+      end: max(older.first, stay.first),
+    })
+  }
+
+  absences
+}
+
+// The third kind: the oldest stay begins with a file that isn't on the item's record, and the stay
+// before it has expired. Returns the snapshots since then.
+fn Past.absence_before(self, oldest: Stay, item: Item, sight: Sight) -> Absence? {
+  if sight.files_of(item).has(oldest.files[0]) { return none }
+  start = @first_after_expired(item, oldest.first, sight.catalog)
+  if start < oldest.first { Absence { start, end: oldest.first } } else { none }
 }
 
 // Returns the stays in one series, from the oldest on.
