@@ -6,7 +6,7 @@ import json { Json }
 import ./catalog { Catalog, FileId, Run }
 import ./evidence { Evidence, Reading }
 import ./plan { Target }
-import ./requests { Change, Contents, Request }
+import ./requests { Change, Contents, Move, Request }
 
 // Two contents that follow each other at one name. It names no snapshot, since those get renamed.
 pub data Replacement { path: Text, before: Contents, after: Contents }
@@ -118,9 +118,49 @@ fn Detector.add(edit self, replacement: Replacement, other_path: Str) {
   @remembered.get_or_insert(replacement, []).push_unique(other_path)
 }
 
+// What two runs with other contents at one path are to each other.
+pub type Succession =
+  | apart  // They aren't in neighboring snapshots.
+  // This search sees that the earlier file moved away, or that the later one moved in.
+  | moved(Move)
+  | recalled_move  // The sign of that has gone, or may have.
+  | versions
+
+// Both files have to have been read. `earlier_moves` has the other path of each move that the
+// request's earlier searches saw.
+pub fn Detector.judge(
+  edit self,
+  catalog: Catalog,
+  path: Str,
+  earlier: Run,
+  later: Run,
+  earlier_moves: Map<Change, Text>,
+  edit evidence: Evidence,
+  examine: fn(Size) -> Reading?,
+) -> Succession {
+  claim evidence.keeps_readings(old evidence)
+
+  if not catalog.are_neighbors(earlier, later) { return :apart }
+  before = evidence.known(earlier.file)?.contents else panic("the caller has read both files")
+  after = evidence.known(later.file)?.contents else panic("the caller has read both files")
+  change = Change { path, snapshot: catalog.snapshots[later.first].name, before, after }
+  replacement = Replacement { path, before, after }
+  if @sign_of_move(catalog, replacement, earlier, later, edit evidence, examine)
+      is some(other_path) {
+    return :moved(Move { change, other_path })
+  }
+
+  if earlier_moves.get(change) is some(other_path)
+      and not catalog.stays_into(other_path, later.first) {
+    return :recalled_move
+  }
+
+  if @recalls(catalog, replacement, earlier, later) { :recalled_move } else { :versions }
+}
+
 // The two runs are the neighbors that make this replacement. Returns a path that the earlier file
 // moved to just then, or that the later one came from.
-pub fn Detector.sign_of_move(
+fn Detector.sign_of_move(
   edit self,
   catalog: Catalog,
   replacement: Replacement,
@@ -179,7 +219,7 @@ fn paths_of(files: Set<Size>, catalog: Catalog) -> Set<Text> {
 }
 
 // Returns true if an erasure may have hidden that these two runs are a move.
-pub fn Detector.recalls(
+fn Detector.recalls(
   self,
   catalog: Catalog,
   replacement: Replacement,

@@ -1,12 +1,12 @@
 // Finds a customer's documents under all of their names, starting from the known paths.
-import ./catalog { Catalog, Run }
+import ./catalog { Catalog }
 import ./evidence { Evidence, Reading }
 import ./flagging
 import ./identity { Sight }
-import ./moves { Detector, Replacement }
+import ./moves { Detector }
 import ./names
 import ./register { Register }
-import ./requests { Change, Move, Request }
+import ./requests { Change, Request }
 import ./returns { Past }
 import ./trail
 
@@ -191,11 +191,12 @@ fn Tracer.follow(
       reading = evidence.reading(neighbor.file, examine) else continue
       if reading.contents == item.contents { continue }
       (earlier, later) = if other < position { (neighbor, run) } else { (run, neighbor) }
+      succession =
+        @detector.judge(catalog, item.path, earlier, later, @earlier_moves, edit evidence, examine)
 
-      // An incomplete search asks too, so that it records the moves that it does see.
-      if @are_versions(item.path, earlier, later, edit evidence, examine)
-          and @is_complete
-          and not may_be_back {
+      // Any search records the moves that it sees, even one that may follow no version.
+      if succession is :moved(move) { @register.add_move(move) }
+      if succession is :versions and @is_complete and not may_be_back {
         version = @register.add(item.path, reading.contents, :version(at))
         @cross(@register.add_tie(:versions, [at, version]))
       }
@@ -223,37 +224,4 @@ fn Tracer.note_untraced(edit self, edit evidence: Evidence, examine: fn(Size) ->
   for _, links in items_of {
     if links.size > 1 { _ = @register.add_tie(:hard_links, links.keys()) }
   }
-}
-
-// Returns true if two runs at one path are successive versions of one document. They aren't if the
-// earlier file moved away or the later one moved in, as happens every day to inbox/scan.pdf.
-fn Tracer.are_versions(
-  edit self,
-  path: Str,
-  earlier: Run,
-  later: Run,
-  edit evidence: Evidence,
-  examine: fn(Size) -> Reading?,
-) -> Bool {
-  claim evidence.keeps_readings(old evidence)
-
-  catalog = @register.catalog
-  if not catalog.are_neighbors(earlier, later) { return false }
-  before = evidence.known(earlier.file)?.contents else panic("the caller has read both files")
-  after = evidence.known(later.file)?.contents else panic("the caller has read both files")
-  change = Change { path, snapshot: catalog.snapshots[later.first].name, before, after }
-  replacement = Replacement { path, before, after }
-  if @detector.sign_of_move(catalog, replacement, earlier, later, edit evidence, examine)
-      is some(other_path) {
-    @register.add_move(Move { change, other_path })
-    return false
-  }
-
-  // A move still counts once its sign has gone.
-  if @earlier_moves.get(change) is some(other_path)
-      and not catalog.stays_into(other_path, later.first) {
-    return false
-  }
-
-  not @detector.recalls(catalog, replacement, earlier, later)
 }
