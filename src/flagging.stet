@@ -14,7 +14,7 @@ pub fn flag(
 ) {
   claim register.keeps_record(old register) and evidence.keeps_readings(old evidence)
 
-  traced = followed.items.sorted()
+  traced = followed.items.keys().sorted()
   flag_held_back(edit register, followed)
   flag_lookalikes(edit register, traced, edit evidence, examine)
   flag_rewritten(edit register, traced, edit evidence, examine)

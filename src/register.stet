@@ -39,6 +39,27 @@ pub spec fn Register.keeps_record(self, earlier: Register) -> Bool {
     and requests.keeps_returns(earlier.request.items, @request.items)
 }
 
+// Returns the positions of the runs that have the item, among those at its path.
+pub fn Register.runs_of(
+  self,
+  at: Size,
+  edit evidence: Evidence,
+  examine: fn(Size) -> Reading?,
+) -> List<Size> {
+  claim evidence.keeps_readings(old evidence)
+
+  item = @request.items[at]
+  var positions = List<Size>()
+  for position, run in @catalog.runs_at(item.path) {
+    if @catalog.files[run.file].id.size == item.contents.size
+        and evidence.reading(run.file, examine)?.contents == item.contents {
+      positions.push(position)
+    }
+  }
+
+  positions
+}
+
 // Returns the item's position. One that's already listed keeps its clue.
 pub fn Register.add(edit self, path: Str, contents: Contents, clue: Clue) -> Size {
   require if clue is :hard_link(source) | :version(source) {

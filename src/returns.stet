@@ -2,12 +2,59 @@
 // without it, or after its erasure. One name with one contents may then be two documents, as when
 // each letter starts from a template.
 import ./catalog { Catalog, Run, Snapshot }
+import ./evidence { Evidence }
 import ./identity { Identity, Sight }
 import ./names
+import ./register { Register }
 import ./requests { Contents, Item, Request }
+import ./trail { Tie }
 
 // It's `possible` if none of the snapshots that seem to be without the item could be read there.
 pub type Verdict = unseen | possible | seen
+
+// Returns true if the item has come back, or if only a gap in the search leaves that open.
+pub fn may_be_back(item: Item, verdict: Verdict) -> Bool {
+  claim result or not item.has_come_back()
+
+  item.has_come_back() or (verdict is :possible and item.clue is not :known_path)
+}
+
+// Serves one search for one request. It's made before that search follows anything.
+pub type Lookout {
+  past: read Past,
+  followed_ties: List<List<Size>>,  // for each item, its ties that earlier searches followed
+}
+
+// `ties_of` has the positions of each item's ties.
+pub fn Lookout.new(past: Past, ties: [Tie], ties_of: [List<Size>]) -> Lookout {
+  from past
+
+  Lookout {
+    past,
+    followed_ties: ties_of.map(of_item => of_item.filter(tie => ties[tie].is_followed)),
+  }
+}
+
+// Records the item's return, if this search shows one. `positions` are from `Register.runs_of`.
+pub fn Lookout.record_return(
+  self,
+  edit register: Register,
+  at: Size,
+  positions: [Size],
+  evidence: Evidence,
+) -> Verdict {
+  claim register.keeps_record(old register)
+
+  catalog = register.catalog
+  runs = catalog.runs_at(register.request.items[at].path)
+  sight = Sight { catalog, evidence }
+  verdict = @past.judge(register.request.items[at], positions.map(each => runs[each]), sight)
+  if verdict is :seen {
+    register.mark_returned(at, Set.of(@followed_ties.get(at) else []))
+  }
+
+  verdict
+}
 
 // What earlier searches and erasures have left on record, in any request. It serves one catalog.
 pub type Past {
@@ -39,7 +86,7 @@ data Stay { first: Size, last: Size, files: List<Size> }
 data Absence { start: Size, end: Size }
 
 // `runs` are those that have the item, in order.
-pub fn Past.judge(self, item: Item, runs: [Run], sight: Sight) -> Verdict {
+fn Past.judge(self, item: Item, runs: [Run], sight: Sight) -> Verdict {
   if @returned.has((item.path, item.contents)) { return :seen }
   catalog = sight.catalog
   known_to_erasers = @files_known_to_erasers(item, sight)

@@ -2,12 +2,11 @@
 import ./catalog { Catalog }
 import ./evidence { Evidence, Reading }
 import ./flagging
-import ./identity { Sight }
 import ./moves { Detector }
 import ./names
 import ./register { Register }
 import ./requests { Change, Request }
-import ./returns { Past }
+import ./returns { Lookout, Past }
 import ./trail
 
 // Adds what the catalog has for a request to its items and ties. No decision is made or changed.
@@ -28,20 +27,22 @@ pub fn trace(
   var register = Register.new(request, catalog)
   if not register.request.has_ties { register.recover_ties() }
   add_known(edit register, edit evidence, examine)
-  var tracer = Tracer { register, is_complete, past, detector }
+  ties_of = trail.index(register.request.items.size, register.request.ties)
+  lookout = Lookout.new(past, register.request.ties, ties_of)
+  var tracer = Tracer { register, is_complete, detector }
   for move in tracer.register.request.moves { tracer.earlier_moves[move.change] = move.other_path }
 
   // Links and versions come before any flags, so that an item gets the strongest clue that it has.
-  tracer.follow_all(edit evidence, examine)
+  tracer.follow_all(ties_of, lookout, edit evidence, examine)
   flagging.flag(edit tracer.register, tracer.followed, edit evidence, examine)
-  tracer.note_untraced(edit evidence, examine)
+  note_untraced(edit tracer.register, tracer.followed, lookout, edit evidence, examine)
   request = (take tracer.register).finish()
   detector = take tracer.detector
 }
 
 // Where the trail has led in one search.
 pub data Followed {
-  items: List<Size> = [],    // the traced items, in the order in which they're followed
+  items: Set<Size> = Set(),  // those that are traced
   files: Set<Size> = Set(),  // those whose hard links were followed
   // each file of a traced item that may have come back, with that item
   held_back: List<(Size, Size)> = [],
@@ -50,13 +51,11 @@ pub data Followed {
 type Tracer {
   register: Register,
   is_complete: Bool,
-  past: read Past,
   detector: Detector,
   earlier_moves: Map<Change, Text> = Map(),
   followed: Followed = Followed {},
-  queued: Set<Size> = Set(),
+  queue: List<Size> = [],  // the traced items, in the order in which they're followed
   crossed_ties: Set<Size> = Set(),
-  followed_before: List<List<Size>> = [],  // for each item, its ties that earlier searches followed
 }
   claim every method { @register.keeps_record(old @register) }
 
@@ -81,21 +80,25 @@ fn add_known(edit register: Register, edit evidence: Evidence, examine: fn(Size)
 }
 
 // Follows each traced item, and whatever that leads to, by this search's ties or an earlier one's.
-fn Tracer.follow_all(edit self, edit evidence: Evidence, examine: fn(Size) -> Reading?) {
+fn Tracer.follow_all(
+  edit self,
+  ties_of: [List<Size>],
+  lookout: Lookout,
+  edit evidence: Evidence,
+  examine: fn(Size) -> Reading?,
+) {
   claim evidence.keeps_readings(old evidence)
 
-  ties_of = trail.index(@register.request.items.size, @register.request.ties)
-  @followed_before =
-    ties_of.map(ties => ties.filter(tie => @register.request.ties[tie].is_followed))
   for at, clue in @register.request.traced() {
     if clue is not none { @enqueue(at) }
   }
 
   var next = 0
-  while next < @followed.items.size {
-    at = @followed.items[next]
-    positions = @runs_of(at, edit evidence, examine)
-    may_be_back = @look_for_return(at, positions, evidence)
+  while next < @queue.size {
+    at = @queue[next]
+    positions = @register.runs_of(at, edit evidence, examine)
+    verdict = lookout.record_return(edit @register, at, positions, evidence)
+    may_be_back = returns.may_be_back(@register.request.items[at], verdict)
     @follow(at, positions, may_be_back, edit evidence, examine)
     for tie in ties_of.get(at) else [] {
       if not may_be_back
@@ -109,50 +112,9 @@ fn Tracer.follow_all(edit self, edit evidence: Evidence, examine: fn(Size) -> Re
   }
 }
 
-// Returns the positions of the runs that have the item, among those at its path.
-fn Tracer.runs_of(
-  self,
-  at: Size,
-  edit evidence: Evidence,
-  examine: fn(Size) -> Reading?,
-) -> List<Size> {
-  claim evidence.keeps_readings(old evidence)
-
-  item = @register.request.items[at]
-  var positions = List<Size>()
-  for position, run in @register.catalog.runs_at(item.path) {
-    if @register.catalog.files[run.file].id.size == item.contents.size
-        and evidence.reading(run.file, examine)?.contents == item.contents {
-      positions.push(position)
-    }
-  }
-
-  positions
-}
-
-// Records a return that this search shows. Returns true if the item has come back, or if only a gap
-// in the search leaves that open.
-fn Tracer.look_for_return(edit self, at: Size, positions: [Size], evidence: Evidence) -> Bool {
-  claim result or not @register.request.items[at].has_come_back()
-
-  catalog = @register.catalog
-  runs = catalog.runs_at(@register.request.items[at].path)
-  verdict = @past.judge(@register.request.items[at], positions.map(each => runs[each]), Sight {
-    catalog,
-    evidence,
-  })
-
-  if verdict is :seen {
-    @register.mark_returned(at, Set.of(@followed_before.get(at) else []))
-  }
-
-  item = @register.request.items[at]
-  item.has_come_back() or (verdict is :possible and item.clue is not :known_path)
-}
-
 fn Tracer.enqueue(edit self, at: Size) {
-  if @register.request.items[at].decision is not :keep and @queued.add(at) {
-    @followed.items.push(at)
+  if @register.request.items[at].decision is not :keep and @followed.items.add(at) {
+    @queue.push(at)
   }
 }
 
@@ -206,22 +168,31 @@ fn Tracer.follow(
 
 // Items that aren't traced have to be located too, for the report. Their returns and the hard links
 // between them are kept, since a snapshot may expire before the reviewer decides.
-fn Tracer.note_untraced(edit self, edit evidence: Evidence, examine: fn(Size) -> Reading?) {
-  claim evidence.keeps_readings(old evidence)
+fn note_untraced(
+  edit register: Register,
+  followed: Followed,
+  lookout: Lookout,
+  edit evidence: Evidence,
+  examine: fn(Size) -> Reading?,
+) {
+  claim register.keeps_record(old register) and evidence.keeps_readings(old evidence)
 
-  catalog = @register.catalog
+  catalog = register.catalog
   var items_of = Map<Size, Set<Size>>()
-  for at in 0..@register.request.items.size {
-    positions = @runs_of(at, edit evidence, examine)
-    if not @queued.has(at) { _ = @look_for_return(at, positions, evidence) }
-    runs = catalog.runs_at(@register.request.items[at].path)
+  for at in 0..register.request.items.size {
+    positions = register.runs_of(at, edit evidence, examine)
+    if not followed.items.has(at) {
+      _ = lookout.record_return(edit register, at, positions, evidence)
+    }
+
+    runs = catalog.runs_at(register.request.items[at].path)
     for position in positions {
       file = runs[position].file
-      if not @followed.files.has(file) { items_of.get_or_insert(file, Set()).add(at) }
+      if not followed.files.has(file) { items_of.get_or_insert(file, Set()).add(at) }
     }
   }
 
   for _, links in items_of {
-    if links.size > 1 { _ = @register.add_tie(:hard_links, links.keys()) }
+    if links.size > 1 { _ = register.add_tie(:hard_links, links.keys()) }
   }
 }
