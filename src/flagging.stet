@@ -1,9 +1,9 @@
 // Lists what only resembles a traced item, for the reviewer to decide on.
 import ./evidence { Evidence, Reading }
+import ./following { Followed }
 import ./identity { Sight }
 import ./register { Register }
 import ./requests { Contents }
-import ./tracing { Followed }
 
 // An item keeps its first clue, so the stronger ones come first.
 pub fn flag(

@@ -2,10 +2,11 @@
 import ./catalog { Catalog }
 import ./evidence { Evidence, Reading }
 import ./flagging
+import ./following { Followed }
 import ./moves { Detector }
 import ./names
 import ./register { Register }
-import ./requests { Change, Request }
+import ./requests { Request }
 import ./returns { Lookout, Past }
 import ./trail
 
@@ -29,35 +30,21 @@ pub fn trace(
   add_known(edit register, edit evidence, examine)
   ties_of = trail.index(register.request.items.size, register.request.ties)
   lookout = Lookout.new(past, register.request.ties, ties_of)
-  var tracer = Tracer { register, is_complete, detector }
-  for move in tracer.register.request.moves { tracer.earlier_moves[move.change] = move.other_path }
 
   // Links and versions come before any flags, so that an item gets the strongest clue that it has.
-  tracer.follow_all(ties_of, lookout, edit evidence, examine)
-  flagging.flag(edit tracer.register, tracer.followed, edit evidence, examine)
-  note_untraced(edit tracer.register, tracer.followed, lookout, edit evidence, examine)
-  request = (take tracer.register).finish()
-  detector = take tracer.detector
+  followed = following.follow(
+    edit register,
+    ties_of,
+    lookout,
+    is_complete,
+    edit detector,
+    edit evidence,
+    examine,
+  )
+  flagging.flag(edit register, followed, edit evidence, examine)
+  note_untraced(edit register, followed, lookout, edit evidence, examine)
+  request = register.finish()
 }
-
-// Where the trail has led in one search.
-pub data Followed {
-  items: Set<Size> = Set(),  // those that are traced
-  files: Set<Size> = Set(),  // those whose hard links were followed
-  // each file of a traced item that may have come back, with that item
-  held_back: List<(Size, Size)> = [],
-}
-
-type Tracer {
-  register: Register,
-  is_complete: Bool,
-  detector: Detector,
-  earlier_moves: Map<Change, Text> = Map(),
-  followed: Followed = Followed {},
-  queue: List<Size> = [],  // the traced items, in the order in which they're followed
-  crossed_ties: Set<Size> = Set(),
-}
-  claim every method { @register.keeps_record(old @register) }
 
 fn add_known(edit register: Register, edit evidence: Evidence, examine: fn(Size) -> Reading?) {
   claim register.keeps_record(old register) and evidence.keeps_readings(old evidence)
@@ -75,93 +62,6 @@ fn add_known(edit register: Register, edit evidence: Evidence, examine: fn(Size)
   for top in tops {
     for path in evidence.paths_within(top) {
       register.add_all_at(path, :known_path, edit evidence, examine)
-    }
-  }
-}
-
-// Follows each traced item, and whatever that leads to, by this search's ties or an earlier one's.
-fn Tracer.follow_all(
-  edit self,
-  ties_of: [List<Size>],
-  lookout: Lookout,
-  edit evidence: Evidence,
-  examine: fn(Size) -> Reading?,
-) {
-  claim evidence.keeps_readings(old evidence)
-
-  for at, clue in @register.request.traced() {
-    if clue is not none { @enqueue(at) }
-  }
-
-  var next = 0
-  while next < @queue.size {
-    at = @queue[next]
-    positions = @register.runs_of(at, edit evidence, examine)
-    verdict = lookout.record_return(edit @register, at, positions, evidence)
-    may_be_back = returns.may_be_back(@register.request.items[at], verdict)
-    @follow(at, positions, may_be_back, edit evidence, examine)
-    for tie in ties_of.get(at) else [] {
-      if not may_be_back
-          or (@register.request.ties[tie].is_followed
-            and @register.request.items[at].leads_by(tie)) {
-        @cross(tie)
-      }
-    }
-
-    next += 1
-  }
-}
-
-fn Tracer.enqueue(edit self, at: Size) {
-  if @register.request.items[at].decision is not :keep and @followed.items.add(at) {
-    @queue.push(at)
-  }
-}
-
-fn Tracer.cross(edit self, tie: Size) {
-  if not @crossed_ties.add(tie) { return }
-  @register.mark_followed(tie)
-  for at in copy @register.request.ties[tie].items { @enqueue(at) }
-}
-
-// Adds an item's hard links, and the versions just before and after it. If it `may_be_back`,
-// they're left to be flagged.
-fn Tracer.follow(
-  edit self,
-  at: Size,
-  positions: [Size],
-  may_be_back: Bool,
-  edit evidence: Evidence,
-  examine: fn(Size) -> Reading?,
-) {
-  claim evidence.keeps_readings(old evidence)
-
-  catalog = @register.catalog
-  item = copy @register.request.items[at]
-  runs = catalog.runs_at(item.path)
-  for position in positions {
-    run = runs[position]
-    if may_be_back {
-      @followed.held_back.push((run.file, at))
-    } else if @followed.files.add(run.file) {
-      links = @register.add_names_of(run.file, item.contents, :hard_link(at))
-      if links.size > 1 { @cross(@register.add_tie(:hard_links, links)) }
-    }
-
-    for other in [position - 1, position + 1] {
-      neighbor = runs.get(other) else continue
-      reading = evidence.reading(neighbor.file, examine) else continue
-      if reading.contents == item.contents { continue }
-      (earlier, later) = if other < position { (neighbor, run) } else { (run, neighbor) }
-      succession =
-        @detector.judge(catalog, item.path, earlier, later, @earlier_moves, edit evidence, examine)
-
-      // Any search records the moves that it sees, even one that may follow no version.
-      if succession is :moved(move) { @register.add_move(move) }
-      if succession is :versions and @is_complete and not may_be_back {
-        version = @register.add(item.path, reading.contents, :version(at))
-        @cross(@register.add_tie(:versions, [at, version]))
-      }
     }
   }
 }
