@@ -3,11 +3,13 @@ import file_details
 import io
 import time { Date }
 import ./areas { Area }
+import ./attributes
 import ./catalog { Catalog, Departure, File }
+import ./failures
+import ./inodes
 import ./names
 import ./plan { Batch, Siblings }
 import ./retention { Hold }
-import ./search
 import ./unlocking
 
 // Removes the names in one folder, and records that in the catalog. Returns a message for each
@@ -39,8 +41,8 @@ pub fn remove_batch(
   var problems = List<Text>()
   unlocking.with_unlocked(list_folder, area, snapshot.name, batch.folder, folder => {
     // A folder may have been marked since the search.
-    new_mark = search.current_mark(area, snapshot.name, batch.folder) catch e {
-      problems.push(search.problem(names.join(top, batch.folder), e))
+    new_mark = attributes.current_mark(area, snapshot.name, batch.folder) catch e {
+      problems.push(failures.problem(names.join(top, batch.folder), e))
       return
     }
 
@@ -66,18 +68,18 @@ pub fn remove_batch(
           }
         }
 
-        problems.push(search.problem(names.join(top, target.path), cause))
+        problems.push(failures.problem(names.join(top, target.path), cause))
         continue
       }
 
       catalog.record(batch.snapshot, target.path, target.file, departure)
       if departure is :already_missing {
-        problems.push(search.problem(names.join(top, target.path), folder.error("", :changed)))
+        problems.push(failures.problem(names.join(top, target.path), folder.error("", :changed)))
       }
     }
   }) catch io.Error(e) {
-    problems.push(search.problem(names.join(top, batch.folder), e))
-    if search.is_absent(e) {
+    problems.push(failures.problem(names.join(top, batch.folder), e))
+    if failures.is_absent(e) {
       for target in batch.targets {
         catalog.record(batch.snapshot, target.path, target.file, :already_missing)
       }
@@ -95,7 +97,7 @@ fn remove_name(folder: io.Folder, name: Str, file: File, today: Date) -> Departu
   // A name is removed only if it was just seen to lead to the file that the search read.
   claim before io.Folder.remove(_, removed, _) {
     any file_details.metadata_in(_, checked) returned some(seen) {
-      removed == name and checked == name and search.id_of(seen) == file.id
+      removed == name and checked == name and inodes.id_of(seen) == file.id
     }
   }
 
@@ -116,14 +118,14 @@ fn remove_name(folder: io.Folder, name: Str, file: File, today: Date) -> Departu
 
   // A new link isn't in the saved list yet, so a crash after this removal could hide it.
   if before.links > file.links or file.has_new_link { fail NewLink { links: before.links } }
-  if search.id_of(before) != file.id { fail folder.error(name, :changed) }
+  if inodes.id_of(before) != file.id { fail folder.error(name, :changed) }
 
   if opened is some(handle) and not file_details.metadata_of(handle).is_same_file(before) {
     fail folder.error(name, :changed)
   }
 
   // The attribute changes neither size nor time, and may have been set since the file was read.
-  if opened is some(handle) and retention.is_in_force(search.retention_of(handle), today) {
+  if opened is some(handle) and retention.is_in_force(attributes.retention_of(handle), today) {
     fail folder.error(name, :changed)
   }
 
@@ -159,7 +161,7 @@ pub fn remove_empty(
   // It goes by the mark that the parent is under, as read while the parent is unlocked.
   claim before remove_folder(_, _, above, day) {
     day == today
-      and last search.current_mark(_, in_snapshot, below) returned mark
+      and last attributes.current_mark(_, in_snapshot, below) returned mark
       and in_snapshot == snapshot
       and below == siblings.parent
       and above == mark?.hold
@@ -172,10 +174,10 @@ pub fn remove_empty(
 
     mark = {
       if not area.folder.list_names(names.join(snapshot, path)).is_empty() { continue }
-      search.current_mark(area, snapshot, path)
+      attributes.current_mark(area, snapshot, path)
     } catch e {
-      if not search.is_absent(e) {
-        sweep.problems.push(search.problem(names.join(top, path), e))
+      if not failures.is_absent(e) {
+        sweep.problems.push(failures.problem(names.join(top, path), e))
       }
 
       continue
@@ -194,15 +196,15 @@ pub fn remove_empty(
   var failure: io.Error? = none
   unlocking.with_unlocked(list_folder, area, snapshot, siblings.parent, parent => {
     // A folder may have been marked while this one was being unlocked.
-    above = search.current_mark(area, snapshot, siblings.parent) catch e {
+    above = attributes.current_mark(area, snapshot, siblings.parent) catch e {
       failure = e
       return
     }
 
     for path in empty {
       fate = remove_folder(parent, names.split(path).1, above?.hold, today) catch e {
-        if not search.is_absent(e) {
-          sweep.problems.push(search.problem(names.join(top, path), e))
+        if not failures.is_absent(e) {
+          sweep.problems.push(failures.problem(names.join(top, path), e))
         }
 
         continue
@@ -215,8 +217,8 @@ pub fn remove_empty(
     failure = e
   }
 
-  if failure is some(e) and not search.is_absent(e) {
-    sweep.problems.append(empty.map(path => search.problem(names.join(top, path), e)))
+  if failure is some(e) and not failures.is_absent(e) {
+    sweep.problems.append(empty.map(path => failures.problem(names.join(top, path), e)))
   }
 
   sweep
@@ -232,12 +234,12 @@ fn remove_folder(parent: io.Folder, name: Str, above: Hold?, today: Date) -> Fat
 
   // No folder goes while user.retention holds on it.
   claim before io.Folder.remove_folder_if_empty(_, _, _) {
-    last search.retention_of_folder returned own
+    last attributes.retention_of_folder returned own
       and not retention.is_in_force(own, today)
       and not retention.is_in_force(above, today)
   }
 
-  hold = retention.longer(search.retention_of_folder(parent.subfolder(name)), above)
+  hold = retention.longer(attributes.retention_of_folder(parent.subfolder(name)), above)
   if retention.is_in_force(hold, today) { return :retained }
   if parent.remove_folder_if_empty(name, durable: false) { :removed } else { :no_longer_empty }
 }

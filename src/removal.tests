@@ -2,6 +2,7 @@ import system { FakeDisk, FileTime }
 import unix { FakeProcess }
 import ./backups { make_files, mark_file, mark_folder, picture, seal, without }
 import ./plan { Target }
+import ./search
 import ./sketches { today }
 
 with Fs, Disk, FileInfo, FileControl = FakeDisk.new()

@@ -6,15 +6,16 @@ import file_trees
 import io
 import sha256
 import system
-import unix { FileInfo }
+import unix
 import ./areas { Area }
+import ./attributes
 import ./catalog { Catalog, Entry, FileId, Kind, Snapshot }
 import ./evidence { Reading }
+import ./failures
+import ./inodes
 import ./names
 import ./requests { Contents }
 import ./retention { FolderMark, Hold, longer, longest_mark }
-
-const retention_attribute = "user.retention"
 
 // `gaps` has a message for each thing that couldn't be read.
 pub data Scan { catalog: Catalog, gaps: List<Text> }
@@ -122,7 +123,7 @@ fn Listing.walk(edit self, top: Str, folder: io.Folder) {
 }
 
 fn Listing.read_mark(edit self, path: Str, folder: io.Folder) {
-  if retention_of_folder(folder) is some(hold) { @marked[path] = hold }
+  if attributes.retention_of_folder(folder) is some(hold) { @marked[path] = hold }
 }
 
 fn Listing.mark_on(self, folder: Str) -> FolderMark? {
@@ -131,7 +132,7 @@ fn Listing.mark_on(self, folder: Str) -> FolderMark? {
 }
 
 fn Listing.add_gap(edit self, top: Str, path: Str, failure: io.Error) {
-  @gaps.push(problem(names.join(top, path), failure))
+  @gaps.push(failures.problem(names.join(top, path), failure))
   @unlisted.push(path)
   @hold_on_gaps = longer(@hold_on_gaps, @mark_on(path)?.hold)
 }
@@ -159,17 +160,13 @@ fn Listing.add(edit self, top: Str, take path: Text, metadata: unix.Metadata) {
   }
 
   folder_mark = @mark_on(path[..path.find_last('/') else 0])
-  @entries.push(Entry { path, id: id_of(metadata), kind, links: metadata.links, folder_mark })
-}
-
-pub fn id_of(metadata: unix.Metadata) -> FileId {
-  FileId {
-    device: metadata.device,
-    inode: metadata.inode,
-    size: metadata.size,
-    modified_seconds: metadata.modified.seconds,
-    modified_nanos: metadata.modified.subsecond_nanos,
-  }
+  @entries.push(Entry {
+    path,
+    id: inodes.id_of(metadata),
+    kind,
+    links: metadata.links,
+    folder_mark,
+  })
 }
 
 // Reads the catalog's file at `position`. If that fails, it adds to `gaps` and returns none.
@@ -180,7 +177,7 @@ pub fn examine(areas: [Area], catalog: Catalog, position: Size, edit gaps: List<
   (series, below) = first_name_of(catalog, position)
   area = areas[series]
   read_file(area.folder, below, file.kind, file.id) catch e {
-    gaps.push(problem(area.full_path(below), e))
+    gaps.push(failures.problem(area.full_path(below), e))
     none
   }
 }
@@ -193,7 +190,11 @@ pub fn look_up_birth_time(areas: [Area], catalog: Catalog, position: Size) -> In
   (series, below) = first_name_of(catalog, position)
   {
     file = areas[series].folder.open(below)
-    if id_of(file_details.metadata_of(file)) == seen.id { birth_time(file.handle) } else { none }
+    if inodes.id_of(file_details.metadata_of(file)) == seen.id {
+      inodes.birth_time(file.handle)
+    } else {
+      none
+    }
   } catch _ {
     none
   }
@@ -208,29 +209,20 @@ fn first_name_of(catalog: Catalog, position: Size) -> (Size, Text) {
   (snapshot.series, names.join(snapshot.name, path))
 }
 
-// Returns nanoseconds since 1970, or none if the disk doesn't say. Some give 0 for every file.
-pub fn birth_time(handle: system.OpenFile) -> Int? {
-  match FileInfo.id_of(handle) {
-    :ok(identity) => if identity.created == 0 { none } else { identity.created }
-    :unsupported => none
-    :failed(reason) => fail reason
-  }
-}
-
 fn read_file(top: io.Folder, path: Str, kind: Kind, id: FileId) -> Reading {
   var hash = sha256.Sha256.new(), retention: Hold? = none, created: Int? = none
   metadata = if kind is :regular {
     file = top.open(path)
     file.read_with(chunk => hash.add(chunk))
-    retention = retention_of(file)
-    created = birth_time(file.handle) catch reason { fail file.error(reason) }
+    retention = attributes.retention_of(file)
+    created = inodes.birth_time(file.handle) catch reason { fail file.error(reason) }
     some(file_details.metadata_of(file))
   } else {
     if kind is :symlink { hash.add(file_details.link_target_in(top, path)) }
     file_details.metadata_in(top, path)
   }
 
-  if metadata.map(id_of) != id { fail top.error(path, :changed) }
+  if metadata.map(inodes.id_of) != id { fail top.error(path, :changed) }
 
   // The prefix keeps a link from matching a regular file that holds the link's target.
   prefix = if kind is :regular { "" } else { "{kind.name}:" }
@@ -250,7 +242,7 @@ pub fn folders_within(area: Area, snapshot: Str, top: Str, edit gaps: List<Text>
   while pending.pop() is some(path) {
     below = names.join(snapshot, path)
     entries = area.folder.list(below) catch e {
-      if not is_absent(e) { gaps.push(problem(area.full_path(below), e)) }
+      if not failures.is_absent(e) { gaps.push(failures.problem(area.full_path(below), e)) }
       continue
     }
 
@@ -262,49 +254,4 @@ pub fn folders_within(area: Area, snapshot: Str, top: Str, edit gaps: List<Text>
   }
 
   found
-}
-
-// Returns true if a call failed because its path leads to no folder, unless by a symbolic link.
-pub fn is_absent(failure: io.Error) -> Bool { failure.reason is :missing | :not_folder | :link }
-
-// Reads the mark that a snapshot's folder is under now.
-pub fn current_mark(area: Area, snapshot: Str, folder: Str) -> FolderMark? {
-  below = folder.split('/').filter(name => name != "")
-  area.with_folder(snapshot, top => {
-    var longest = retention_of_folder(top).map(hold => FolderMark { hold, levels_up: below.size })
-    var above: io.Folder? = none  // Opening each folder from the top would be slow in a deep tree.
-    for at, name in below {
-      opened = if above is some(parent) { parent.subfolder(name) } else { top.subfolder(name) }
-      if retention_of_folder(opened) is some(hold) {
-        mark = FolderMark { hold, levels_up: below.size - 1 - at }
-        if mark.outranks(longest) { longest = mark }
-      }
-
-      above = opened
-    }
-
-    longest
-  })
-}
-
-pub fn retention_of(file: io.File) -> Hold? {
-  attribute_of(file.handle) catch reason { fail file.error(reason) }
-}
-
-pub fn retention_of_folder(folder: io.Folder) -> Hold? {
-  attribute_of(folder.handle) catch reason { fail folder.error("", reason) }
-}
-
-fn attribute_of(handle: system.OpenFile) -> Hold? {
-  match FileInfo.get_attribute(handle, retention_attribute) {
-    :ok(value) => Hold.from_attribute(value.utf8_lossy())
-    :failed(:missing | :unsupported) => none
-    :failed(reason) => fail reason
-  }
-}
-
-// Says why a call on `path` failed. The library's own message lacks the full path.
-pub fn problem(path: Str, failure: io.Error) -> Text {
-  reason = io.Error { path: "x", reason: failure.reason }.unquoted()
-  "{names.show(path)}: {reason.trim_prefix("x: ")}"
 }

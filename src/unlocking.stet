@@ -8,8 +8,8 @@ import json { Json }
 import system { FileTime }
 import unix { Process }
 import ./areas { Area }
+import ./inodes
 import ./names
-import ./search
 
 const owner_may_edit = 0o300
 const set_group_id = 0o2000
@@ -89,7 +89,7 @@ pub fn with_unlocked(list_folder: Path, area: Area, snapshot: Str, path: Str, wo
 }
 
 fn birth_time(folder: io.Folder) -> Int? {
-  search.birth_time(folder.handle) catch reason { fail folder.error("", reason) }
+  inodes.birth_time(folder.handle) catch reason { fail folder.error("", reason) }
 }
 
 // Fails if this user could change the folder, but not change it back.
