@@ -7,23 +7,33 @@ import ./retention { FolderMark, Hold }
 
 const retention_attribute = "user.retention"
 
+// A folder on the way down from a snapshot's top, with the mark that it's under. It stays open,
+// since opening each folder from the top would be slow in a deep tree.
+pub type Level {
+  opened: io.Folder?,  // none for the top itself, which the caller has open
+  pub readonly mark: FolderMark?,
+}
+
+pub fn Level.at_top(top: io.Folder) -> Level {
+  Level { opened: none, mark: retention.folder_mark(retention_of_folder(top), none) }
+}
+
+// Opens this folder's subfolder `name`, and reads its attribute.
+pub fn Level.below(self, top: io.Folder, name: Str) -> Level {
+  opened = if @opened is some(parent) { parent.subfolder(name) } else { top.subfolder(name) }
+  mark = retention.folder_mark(retention_of_folder(opened), @mark)
+  Level { opened, mark }
+}
+
 // Reads the mark that a snapshot's folder is under now.
 pub fn current_mark(area: Area, snapshot: Str, folder: Str) -> FolderMark? {
-  below = folder.split('/').filter(name => name != "")
   area.with_folder(snapshot, top => {
-    var longest = retention_of_folder(top).map(hold => FolderMark { hold, levels_up: below.size })
-    var above: io.Folder? = none  // Opening each folder from the top would be slow in a deep tree.
-    for at, name in below {
-      opened = if above is some(parent) { parent.subfolder(name) } else { top.subfolder(name) }
-      if retention_of_folder(opened) is some(hold) {
-        mark = FolderMark { hold, levels_up: below.size - 1 - at }
-        if mark.outranks(longest) { longest = mark }
-      }
-
-      above = opened
+    var level = Level.at_top(top)
+    for name in folder.split('/') {
+      if name != "" { level = level.below(top, name) }
     }
 
-    longest
+    level.mark
   })
 }
 

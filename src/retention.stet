@@ -1,7 +1,6 @@
 // Marks for files that the law requires to be kept.
 import time { Date }
 import ./calendar
-import ./names
 import ./patterns { Name, Pattern }
 
 pub type Years = Int where 1 <= it <= 100
@@ -124,21 +123,13 @@ pub fn FolderMark.outranks(self, other: FolderMark?) -> Bool {
     or (@hold.last_day == known.hold.last_day and @levels_up < known.levels_up)
 }
 
-// Returns the mark that outranks all others on `folder` and above it. A snapshot's top is the empty
-// path.
-pub fn longest_mark<E>(folder: Str, attribute_of: fn(Str) -> Hold? fails E) -> FolderMark? {
-  var path = copy folder, levels_up = 0, longest: FolderMark? = none
-  loop {
-    if attribute_of(path) is some(hold) {
-      mark = FolderMark { hold, levels_up }
-      if hold.last_day is none { return mark }
-      if mark.outranks(longest) { longest = mark }
-    }
-
-    if path.is_empty() { return longest }
-    path = names.split(path).0
-    levels_up += 1
-  }
+// Returns the mark that a folder is under, given its own attribute and the mark that its parent is
+// under. That's the one that outranks all others, from the snapshot's top down.
+pub fn folder_mark(own: Hold?, of_parent: FolderMark?) -> FolderMark? {
+  inherited = of_parent.map(mark => FolderMark { ..mark, levels_up: mark.levels_up + 1 })
+  hold = own else return inherited
+  mark = FolderMark { hold, levels_up: 0 }
+  if mark.outranks(inherited) { mark } else { inherited }
 }
 
 // Returns the hold on a file that ends last, given all of its paths, its time and the attribute

@@ -8,14 +8,14 @@ import sha256
 import system
 import unix
 import ./areas { Area }
-import ./attributes
+import ./attributes { Level }
 import ./catalog { Catalog, Entry, FileId, Kind, Snapshot }
 import ./evidence { Reading }
 import ./failures
 import ./inodes
 import ./names
 import ./requests { Contents }
-import ./retention { FolderMark, Hold, longer, longest_mark }
+import ./retention { FolderMark, Hold, longer }
 
 // `gaps` has a message for each thing that couldn't be read.
 pub data Scan { catalog: Catalog, gaps: List<Text> }
@@ -35,7 +35,7 @@ data Listing {
   snapshot: Snapshot,
   entries: List<Entry> = [],
   folders: List<FolderSeen> = [],
-  marked: Map<Text, Hold> = Map(),  // the retention attribute of each folder that has one
+  marked: Map<Text, FolderMark> = Map(),  // each folder that's under a mark, its own or another's
   gaps: List<Text> = [],
   unlisted: List<Text> = [],  // the path of each gap
   hold_on_gaps: Hold? = none,
@@ -92,23 +92,18 @@ fn list_snapshot(area: Area, snapshot: Snapshot) -> Listing {
 
 fn Listing.walk(edit self, top: Str, folder: io.Folder) {
   @add(top, "", file_details.metadata_of(folder))
-  @read_mark("", folder)
-  var above = List<io.Folder>()  // Opening each folder from the top would be slow in a deep tree.
+  var levels: List<Level> = [Level.at_top(folder)]  // from the top down to the folder at hand
+  @note_mark("", levels[0])
   file_trees.walk_in(folder, entry => {
     if entry.event is :leaving(..) { return :enter }
     path = system.decode_file_name(entry.relative_path)
     metadata = {
       if entry.event is :found(:folder) {
-        above.truncate(path.count("/"))
-        name = names.split(path).1
-        opened = if above.last() is some(parent) {
-          parent.subfolder(name)
-        } else {
-          folder.subfolder(name)
-        }
-
-        @read_mark(path, opened)
-        above.push(opened)
+        depth = path.count("/")
+        levels.truncate(depth + 1)
+        level = levels[depth].below(folder, names.split(path).1)
+        @note_mark(path, level)
+        levels.push(level)
       }
 
       metadata_of_entry(entry)
@@ -122,19 +117,23 @@ fn Listing.walk(edit self, top: Str, folder: io.Folder) {
   })
 }
 
-fn Listing.read_mark(edit self, path: Str, folder: io.Folder) {
-  if attributes.retention_of_folder(folder) is some(hold) { @marked[path] = hold }
+fn Listing.note_mark(edit self, path: Str, level: Level) {
+  if level.mark is some(mark) { @marked[path] = mark }
 }
 
-fn Listing.mark_on(self, folder: Str) -> FolderMark? {
+// Returns the mark on the folder that holds `path`.
+fn Listing.mark_above(self, path: Str) -> FolderMark? {
   if @marked.is_empty() { return none }
-  longest_mark(folder, path => @marked.get(path))
+  @marked.get(path[..path.find_last('/') else 0])
 }
 
 fn Listing.add_gap(edit self, top: Str, path: Str, failure: io.Error) {
   @gaps.push(failures.problem(names.join(top, path), failure))
   @unlisted.push(path)
-  @hold_on_gaps = longer(@hold_on_gaps, @mark_on(path)?.hold)
+
+  // It only has a mark of its own if it's a folder, and that could be opened.
+  hold = @marked.get(path)?.hold else @mark_above(path)?.hold
+  @hold_on_gaps = longer(@hold_on_gaps, hold)
 }
 
 fn metadata_of_entry(entry: file_trees.WalkEntry) -> unix.Metadata? {
@@ -159,7 +158,7 @@ fn Listing.add(edit self, top: Str, take path: Text, metadata: unix.Metadata) {
     else => :special
   }
 
-  folder_mark = @mark_on(path[..path.find_last('/') else 0])
+  folder_mark = @mark_above(path)
   @entries.push(Entry {
     path,
     id: inodes.id_of(metadata),
