@@ -137,11 +137,31 @@ fn remove_name(folder: io.Folder, name: Str, file: File, today: Date) -> Departu
   :removed(after.links)
 }
 
+type Fate = removed | retained | not_empty
+
 // What became of some empty folders. `retained` has the full path of each that's kept for
 // retention, and `problems` a message for each other that couldn't be removed.
 pub data Sweep { removed: Size = 0, retained: List<Text> = [], problems: List<Text> = [] }
 
-// Removes those of the folders that are empty, unless user.retention holds on them.
+// `path` is the folder's full one.
+fn Sweep.add(edit self, path: Str, fate: Fate) {
+  match fate {
+    :removed => @removed += 1
+    :retained => @retained.push(path)
+    :not_empty => {}
+  }
+}
+
+// A folder that's no longer there is no problem.
+fn Sweep.add_failure(edit self, path: Str, failure: io.Error) {
+  if not failures.is_absent(failure) { @problems.push(failures.problem(path, failure)) }
+}
+
+// Removes those of the folders that are empty, unless user.retention holds on them. A mark can be
+// set at any time, so the marks are read at three points:
+// 1. Before the parent is unlocked, so that it's left alone if nothing in it is to go.
+// 2. Once it's unlocked, which may have meant waiting, for a late mark on it or above it.
+// 3. Just before each removal, for a late mark on that folder itself.
 pub fn remove_empty(
   list_folder: Path,
   area: Area,
@@ -168,63 +188,54 @@ pub fn remove_empty(
   }
 
   top = area.full_path(snapshot)
-  var sweep = Sweep {}, empty = List<Text>()
+  var sweep = Sweep {}, going = List<Text>()
   for path in siblings.paths {
-    invariant every each in empty { siblings.paths.has(each) }
+    invariant every each in going { siblings.paths.has(each) }
 
-    mark = {
-      if not area.folder.list_names(names.join(snapshot, path)).is_empty() { continue }
-      attributes.current_mark(area, snapshot, path)
-    } catch e {
-      if not failures.is_absent(e) {
-        sweep.problems.push(failures.problem(names.join(top, path), e))
-      }
-
+    fate = reason_to_stay(area, snapshot, path, today) catch e {
+      sweep.add_failure(names.join(top, path), e)
       continue
     }
 
-    if retention.is_in_force(mark?.hold, today) {
-      sweep.retained.push(names.join(top, path))
-    } else {
-      empty.push(path)
-    }
+    if fate is some(staying) { sweep.add(names.join(top, path), staying) } else { going.push(path) }
   }
 
   // A parent that has nothing to lose isn't touched, so it can't fail the run either.
-  if empty.is_empty() { return sweep }
+  if going.is_empty() { return sweep }
 
-  var failure: io.Error? = none
+  var parent_failure: io.Error? = none
   unlocking.with_unlocked(list_folder, area, snapshot, siblings.parent, parent => {
-    // A folder may have been marked while this one was being unlocked.
+    // This is the second reading of the marks.
     above = attributes.current_mark(area, snapshot, siblings.parent) catch e {
-      failure = e
+      parent_failure = e
       return
     }
 
-    for path in empty {
+    for path in going {
       fate = remove_folder(parent, names.split(path).1, above?.hold, today) catch e {
-        if not failures.is_absent(e) {
-          sweep.problems.push(failures.problem(names.join(top, path), e))
-        }
-
+        sweep.add_failure(names.join(top, path), e)
         continue
       }
 
-      if fate is :removed { sweep.removed += 1 }
-      if fate is :retained { sweep.retained.push(names.join(top, path)) }
+      sweep.add(names.join(top, path), fate)
     }
   }) catch io.Error(e) {
-    failure = e
+    parent_failure = e
   }
 
-  if failure is some(e) and not failures.is_absent(e) {
-    sweep.problems.append(empty.map(path => failures.problem(names.join(top, path), e)))
+  if parent_failure is some(failure) {
+    for path in going { sweep.add_failure(names.join(top, path), failure) }
   }
 
   sweep
 }
 
-type Fate = removed | retained | no_longer_empty
+// Returns none if the folder looks as if it can go. This has the first reading of the marks.
+fn reason_to_stay(area: Area, snapshot: Str, path: Str, today: Date) -> Fate? {
+  if not area.folder.list_names(names.join(snapshot, path)).is_empty() { return :not_empty }
+  mark = attributes.current_mark(area, snapshot, path)
+  if retention.is_in_force(mark?.hold, today) { :retained } else { none }
+}
 
 // Linux checks that it's an empty folder in the same step, so whatever came meanwhile is safe.
 // `above` is the longest hold on `parent` and the folders above it.
@@ -239,7 +250,8 @@ fn remove_folder(parent: io.Folder, name: Str, above: Hold?, today: Date) -> Fat
       and not retention.is_in_force(above, today)
   }
 
+  // This is the third reading of the marks.
   hold = retention.longer(attributes.retention_of_folder(parent.subfolder(name)), above)
   if retention.is_in_force(hold, today) { return :retained }
-  if parent.remove_folder_if_empty(name, durable: false) { :removed } else { :no_longer_empty }
+  if parent.remove_folder_if_empty(name, durable: false) { :removed } else { :not_empty }
 }
