@@ -1,8 +1,7 @@
 // Follows hard links and versions, from the items that are traced to further ones.
 import ./evidence { Evidence, Reading }
-import ./moves { Detector }
+import ./moves { Change, Detector }
 import ./register { Register }
-import ./requests { Change }
 import ./returns { Lookout }
 
 // Where the trail has led in one search.

@@ -6,6 +6,10 @@ import ./requests { Item }
 
 // A file as a search last saw it. `created` is its birth time in nanoseconds since 1970, if it's a
 // regular file, and both the disk and that release told it.
+//
+// A `FileId` is a file's key within one search, whose scan reads no birth times, and an Identity
+// finds it again in the next. It spells out a FileId's fields because the list saves them beside
+// `created`. A `format.Flat<FileId>` would save the same, but makes a large list slower to load.
 pub data Identity {
   device: Int,
   inode: Int,

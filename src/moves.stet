@@ -2,15 +2,30 @@
 //
 // The only sign of a move is the document's other name, which an erasure may remove. So each
 // erasure first remembers the moves around the files that it's about to remove.
+//
+// The list keeps a move in two shapes, and both are still written. In either, a document moved to
+// or from `other_path` just as the contents at `path` were replaced.
+// - A `Move` is what a search saw while it traced one request, and is kept with that request. It
+//   counts even if its sign goes without an erasure, but only at the snapshot that it names.
+// - A `SeenMove` is what an erasure saw, and is kept in the list's `Memory`. It counts for every
+//   request, and names no snapshot, since those get renamed.
 import json { Json }
 import ./catalog { Catalog, FileId, Run }
 import ./evidence { Evidence, Reading }
 import ./plan { Target }
-import ./requests { Change, Contents, Move, Request }
+import ./requests { Contents, Request }
 
-// Two contents that follow each other at one name. It names no snapshot, since those get renamed.
+// Two contents that follow each other at one name.
 pub data Replacement { path: Text, before: Contents, after: Contents }
 
+// A replacement in the snapshot that has this name.
+pub data Change { path: Text, snapshot: Text, before: Contents, after: Contents }
+
+fn Change.replacement(self) -> Replacement {
+  Replacement { path: @path, before: @before, after: @after }
+}
+
+pub data Move { change: Change, other_path: Text }
 data SeenMove { replacement: Replacement, other_path: Text }
 
 // An erased name whose contents were edited under some name. While it's only partly erased, or
@@ -101,12 +116,14 @@ pub fn Detector.new(memory: Memory, requests: [Request]) -> Detector {
     }
   }
 
-  // Erasures used to remember nothing, but the searches before them may have seen the move.
+  // Once its sign has been erased, a request's own move counts as a SeenMove does. That matters if
+  // the erasure didn't record it, as none did before the list had a Memory.
   for request in requests {
     for move in request.moves {
-      Change { path, before, after, .. } = move.change
-      if [before, after].any(contents => erased.has((move.other_path, contents))) {
-        detector.add(Replacement { path, before, after }, move.other_path)
+      if [move.change.before, move.change.after].any(
+        contents => erased.has((move.other_path, contents))
+      ) {
+        detector.add(move.change.replacement(), move.other_path)
       }
     }
   }
@@ -144,7 +161,7 @@ pub fn Detector.judge(
   before = evidence.known(earlier.file)?.contents else panic("the caller has read both files")
   after = evidence.known(later.file)?.contents else panic("the caller has read both files")
   change = Change { path, snapshot: catalog.snapshots[later.first].name, before, after }
-  replacement = Replacement { path, before, after }
+  replacement = change.replacement()
   if @sign_of_move(catalog, replacement, earlier, later, edit evidence, examine)
       is some(other_path) {
     return :moved(Move { change, other_path })

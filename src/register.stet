@@ -3,7 +3,8 @@
 import ./catalog { Catalog }
 import ./evidence { Evidence, Reading }
 import ./identity { Identity }
-import ./requests { Clue, Contents, Move, Request }
+import ./moves { Move }
+import ./requests { Clue, Contents, Request }
 import ./trail { Tie, TieKind }
 
 pub type Register {

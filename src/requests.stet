@@ -2,6 +2,7 @@
 import json { Json }
 import time { Date }
 import ./calendar
+import ./moves { Move }
 import ./retention { Hold, is_in_force }
 import ./trail { Tie }
 import ./whereabouts { Whereabouts }
@@ -29,9 +30,13 @@ pub data Item {
   decision: Decision = :undecided,
   traced_by: Clue? = none,  // how it was traced when it was decided, if not by `clue`
   whereabouts: Whereabouts = Whereabouts.new(),
-  retention: Text? = none,            // why it has or had to be kept, as of the last search
-  last_day: Date? = none,             // of that retention, unless it has no end
-  has_retention_ended: Bool = false,  // whether a search has ended it by that date
+
+  // These two are a `Hold`, which `hold` reads and `set_hold` writes. They're apart because lists
+  // from before periods have just the reason, as a text.
+  retention: Text? = none,
+  last_day: Date? = none,
+
+  has_retention_ended: Bool = false,  // whether a search has ended that hold by its last day
   erased_at: Moment? = none,          // when its removal was last begun
   was_found_since: Bool = false,      // whether a search has found it after that
   seen_return: Return? = none,        // once a search has seen it come back
@@ -41,12 +46,6 @@ pub Item is Json { seen_return as "earlier_ties" }
 
 // The record of an item's return: the positions of its ties that had been followed by then.
 pub type Return = distinct Set<Size>
-
-// A path whose contents were replaced in the snapshot that has this name.
-pub data Change { path: Text, snapshot: Text, before: Contents, after: Contents }
-
-// A change that isn't a new version, since a document moved to or from `other_path` just then.
-pub data Move { change: Change, other_path: Text }
 
 // `areas` describes each folder that was searched, and `gaps` each thing that couldn't be read.
 pub data SearchNote { at: Moment, areas: List<Text>, gaps: List<Text> }
@@ -89,6 +88,11 @@ pub fn Item.removed_at(self) -> Moment? {
 
 // Returns the longest hold on the item's files, as of the last search that found it.
 pub fn Item.hold(self) -> Hold? { Hold { reason: try @retention, last_day: @last_day } }
+
+fn Item.set_hold(edit self, hold: Hold?) {
+  @retention = hold?.reason
+  @last_day = hold?.last_day
+}
 
 pub fn Item.is_retained(self) -> Bool { @retention is not none and not @has_retention_ended }
 
@@ -174,8 +178,7 @@ pub fn Request.update_retention(edit self, at: Size, hold: Hold?, today: Date, i
   was_in_force = @last_search is some(search) and is_in_force(hold, calendar.day_of(search.at))
   edit item = @items[at]
   was_retained = item.is_retained()
-  item.retention = hold?.reason
-  item.last_day = hold?.last_day
+  item.set_hold(hold)
   item.has_retention_ended =
     hold is not none and not is_in_force(hold, today) and (is_complete or not was_retained)
   if (was_retained or was_in_force) and not item.is_retained() and item.decision is :erase {
