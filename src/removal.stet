@@ -143,18 +143,19 @@ type Fate = removed | retained | not_empty
 // retention, and `problems` a message for each other that couldn't be removed.
 pub data Sweep { removed: Size = 0, retained: List<Text> = [], problems: List<Text> = [] }
 
-// `path` is the folder's full one.
-fn Sweep.add(edit self, path: Str, fate: Fate) {
+// `top` is the full path of the folder's snapshot.
+fn Sweep.add(edit self, top: Str, path: Str, fate: Fate) {
   match fate {
     :removed => @removed += 1
-    :retained => @retained.push(path)
+    :retained => @retained.push(names.join(top, path))
     :not_empty => {}
   }
 }
 
 // A folder that's no longer there is no problem.
-fn Sweep.add_failure(edit self, path: Str, failure: io.Error) {
-  if not failures.is_absent(failure) { @problems.push(failures.problem(path, failure)) }
+fn Sweep.add_failure(edit self, top: Str, path: Str, failure: io.Error) {
+  if failures.is_absent(failure) { return }
+  @problems.push(failures.problem(names.join(top, path), failure))
 }
 
 // Removes those of the folders that are empty, unless user.retention holds on them. A mark can be
@@ -193,11 +194,11 @@ pub fn remove_empty(
     invariant every each in going { siblings.paths.has(each) }
 
     fate = reason_to_stay(area, snapshot, path, today) catch e {
-      sweep.add_failure(names.join(top, path), e)
+      sweep.add_failure(top, path, e)
       continue
     }
 
-    if fate is some(staying) { sweep.add(names.join(top, path), staying) } else { going.push(path) }
+    if fate is some(staying) { sweep.add(top, path, staying) } else { going.push(path) }
   }
 
   // A parent that has nothing to lose isn't touched, so it can't fail the run either.
@@ -213,18 +214,18 @@ pub fn remove_empty(
 
     for path in going {
       fate = remove_folder(parent, names.split(path).1, above?.hold, today) catch e {
-        sweep.add_failure(names.join(top, path), e)
+        sweep.add_failure(top, path, e)
         continue
       }
 
-      sweep.add(names.join(top, path), fate)
+      sweep.add(top, path, fate)
     }
   }) catch io.Error(e) {
     parent_failure = e
   }
 
   if parent_failure is some(failure) {
-    for path in going { sweep.add_failure(names.join(top, path), failure) }
+    for path in going { sweep.add_failure(top, path, failure) }
   }
 
   sweep
